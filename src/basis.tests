@@ -1,3 +1,5 @@
+import ./samples { rows_of }
+
 // Limbs at which carries begin and end.
 type Limb = zero | half | below_half | full | other(u64)
 
@@ -9,14 +11,6 @@ fn number(limbs: [Limb]) -> Nat {
     :full => u64.max_value()
     :other(value) => value
   }))
-}
-
-fn rows<n>(basis: Basis<n>) -> List<List<Integer>> {
-  List.filled_by(n, row => {
-    var weights = [0; n]
-    weights[row] = 1
-    basis.combination(weights)
-  })
 }
 
 fn plus_multiple(row: [Integer], factor: Integer, other: [Integer]) -> List<Integer> {
@@ -43,7 +37,7 @@ test "a basis agrees with rows of big integers" (a: List<Limb>, m: List<Limb>, s
     [zero, minus_a, one],
   ]
 
-  expect rows(basis) == model
+  expect rows_of(basis) == model
   for step in steps {
     match step {
       :add(target, source, factor, shift) if target != source => {
@@ -62,7 +56,7 @@ test "a basis agrees with rows of big integers" (a: List<Limb>, m: List<Limb>, s
       else => {}
     }
 
-    expect rows(basis) == model
+    expect rows_of(basis) == model
     for row in 0..3 { expect is_close(basis.rounded_row(row), model[row]) }
   }
 }

@@ -1,0 +1,159 @@
+// Makes a basis short and nearly perpendicular, by the LLL algorithm.
+//
+// As in Lehmer's method for the GCD, it works in rounds. Each reduces a model of the basis, records
+// its steps in a matrix of small integers, and applies that to the long integers once. A rounding
+// error can only make a round less useful, since any such matrix leaves the lattice as it was.
+import ./basis { Basis, Link }
+import ./model { Model, minus_multiple, model_of }
+
+// Two rows are swapped if that takes a squared height below this much of what it was. The search
+// finds the shortest vector either way, but its error bound depends on this and on `max_mu`.
+pub const swap_gain = 0.75
+
+// This is a little over 1/2, so that rounding can't send a row back and forth.
+pub const max_mu = 0.51
+
+// If a row operation's inputs and result are below this, so that its product is below 2^53, floats
+// do it exactly.
+const max_matrix_entry = (1.0).ldexp(51)
+
+pub data Reduced<n> {
+  model: Model<n>,  // A fresh model of the reduced basis, in which LLL finds nothing to do.
+  link: Link<n>,    // This extends the basis to the next dimension.
+}
+
+// The basis has to be new or newly extended, so that only its last row isn't reduced.
+pub fn reduce<n>(edit basis: Basis<n>) -> Reduced<n> {
+  var model = model_of(basis)
+  while shorten(edit basis, edit model, n - 1) { model = model_of(basis) }
+  link = basis.link()
+
+  loop {
+    var matrix = identity<n>()
+    stopped_at = reduce_model(edit model, edit matrix)
+    if matrix != identity<n>() {
+      basis.transform(to_integers(matrix))
+    } else if stopped_at is some(row) {
+      _ = shorten(edit basis, edit model, row)
+    } else {
+      return Reduced<n> { model, link }
+    }
+
+    model = model_of(basis)
+  }
+}
+
+// Subtracts the nearest multiples of the earlier rows from row k, directly in the basis, so they
+// can be of any size. Returns false if they're all zero.
+fn shorten<n>(edit basis: Basis<n>, edit model: Model<n>, k: Int) -> Bool {
+  var is_changed = false
+  for j in reverse 0..k {
+    multiple = nearest_multiple(model, k, j)
+    if multiple == 0.0 { continue }
+
+    model.mu[k] = minus_multiple(model.mu[k], multiple, model.mu[j])
+    (factor, shift) = factor_and_shift(-multiple)
+    basis.add_multiple(k, j, factor, shift + model.shifts[k] - model.shifts[j])
+    is_changed = true
+  }
+
+  is_changed
+}
+
+// Runs LLL on the model, and does each step to the matrix too. If the matrix can't hold a step, it
+// stops before that one and returns the row that needs it.
+fn reduce_model<n>(edit model: Model<n>, edit matrix: [[F64; n]; n]) -> Int? {
+  var k = 1
+  while k < n {
+    if not subtract(edit model, edit matrix, k, k - 1) { return k }
+
+    mu = model.mu[k][k - 1]
+    above = model.squared_heights[k - 1]
+    if_swapped = model.squared_heights[k] + mu * mu * above
+    if if_swapped < swap_gain * above {
+      swap_down(edit model, k, if_swapped)
+      matrix.swap(k - 1, k)
+      k = max(k - 1, 1)
+    } else {
+      for j in reverse 0..k - 1 {
+        if not subtract(edit model, edit matrix, k, j) { return k }
+      }
+
+      k += 1
+    }
+  }
+
+  none
+}
+
+// Returns the multiple of row j that's best taken from row k, or 0 if that wouldn't clearly help.
+inline fn nearest_multiple<n>(model: Model<n>, k: Int, j: Int) -> F64 {
+  mu = model.mu[k][j]
+  is_worthwhile = mu.abs() > max_mu and mu * mu * model.squared_heights[j] > model.squared_noise[k]
+  if is_worthwhile { mu.round_half_even() } else { 0.0 }
+}
+
+// Subtracts the nearest multiple of row j from row k. Returns false, and changes nothing, if the
+// matrix can't hold that exactly.
+inline fn subtract<n>(edit model: Model<n>, edit matrix: [[F64; n]; n], k: Int, j: Int) -> Bool {
+  multiple = nearest_multiple(model, k, j)
+  if multiple == 0.0 { return true }
+
+  row = minus_multiple(matrix[k], multiple, matrix[j])
+  var total = 0.0
+  for entry in row { total += entry.abs() }
+  if total >= max_matrix_entry or model.shifts[k] != model.shifts[j] { return false }
+
+  matrix[k] = row
+  model.mu[k] = minus_multiple(model.mu[k], multiple, model.mu[j])
+  true
+}
+
+// Swaps rows k - 1 and k. `squared_height` is what row k will have in its new place.
+inline fn swap_down<n>(edit model: Model<n>, k: Int, squared_height: F64) {
+  mu = model.mu[k][k - 1]
+  ratio = model.squared_heights[k - 1] / squared_height
+  new_mu = mu * ratio
+  model.squared_heights[k] *= ratio
+  model.squared_heights[k - 1] = squared_height
+  model.squared_noise.swap(k - 1, k)
+  model.shifts.swap(k - 1, k)
+  model.mu.swap(k - 1, k)
+
+  // The two perpendicular parts turn in their plane, which changes two columns of mu.
+  for row in k + 1..n {
+    along_second = model.mu[row][k]
+    model.mu[row][k] = model.mu[row][k - 1] - mu * along_second
+    model.mu[row][k - 1] = along_second + new_mu * model.mu[row][k]
+  }
+
+  model.mu[k - 1][k - 1] = 1.0
+  model.mu[k - 1][k] = 0.0
+  model.mu[k][k - 1] = new_mu
+  model.mu[k][k] = 1.0
+}
+
+inline fn identity<n>() -> [[F64; n]; n] {
+  var matrix = [[0.0; n]; n]
+  for k in 0..n { matrix[k][k] = 1.0 }
+  matrix
+}
+
+inline fn to_integers<n>(matrix: [[F64; n]; n]) -> [[Int; n]; n] {
+  var integers = [[0; n]; n]
+  for row in 0..n {
+    for column in 0..n { integers[row][column] = whole(matrix[row][column]) }
+  }
+
+  integers
+}
+
+// Writes a whole float of any size as factor * 2^shift.
+inline fn factor_and_shift(number: F64) -> (Int, Size) {
+  if number.to_int() is some(factor) { return (factor, 0) }
+
+  (fraction, exponent) = number.frexp()
+  (whole(fraction.ldexp(53)), exponent - 53)
+}
+
+pub inline fn whole(number: F64) -> Int { number.to_int() else panic("a model is out of range") }

@@ -1,0 +1,51 @@
+// Generators for tests to try. Random multipliers nearly always give a well-rounded lattice, so
+// most of these are shaped to give a lopsided one, which is where floats run short.
+import big { Integer, Nat }
+import random
+import ./basis { Basis }
+
+pub type Shape = any_size | short | near_fraction | sparse | near_root | near_modulus
+
+pub data Sample { bits: u8, is_power_of_two: Bool, shape: Shape, seed: u32 }
+
+pub data Generator { multiplier: Integer, modulus: Integer }
+
+// The modulus has up to 256 times `scale` bits.
+pub fn Sample.generator(self, scale: Int = 1) -> Generator {
+  var rng = random.new(@seed)
+  bits = (Int(@bits) + 1) * scale
+  one = Integer.from_int(1)
+  modulus = if @is_power_of_two { one.shl(bits) } else { below(edit rng, bits).add(one.shl(bits)) }
+  short = below(edit rng, rng.below(bits + 1))
+  multiplier = match @shape {
+    :any_size => below(edit rng, bits + 2)
+    :short => short
+    :near_fraction => {
+      division = modulus.div_rem_floor(below(edit rng, rng.below(bits)).add(one)) else panic("zero")
+      division.quotient.add(short)
+    }
+    :sparse => one.shl(rng.below(bits)).add(one.shl(rng.below(bits))).add_int(rng.below(4) - 1)
+    :near_root => one.shl(bits / (2 + rng.below(7))).add_int(rng.below(3) - 1)
+    :near_modulus => modulus.sub(short)
+  }
+
+  Generator { multiplier, modulus }
+}
+
+fn below(edit rng: random.Rng, bits: Size) -> Integer {
+  var limbs = List<u64>()
+  for _ in 0..=bits / 64 {
+    limbs.push((u64(rng.below(1 << 32)) << 32) | u64(rng.below(1 << 32)))
+  }
+
+  Nat.from_limbs(limbs).low_bits(bits).to_integer()
+}
+
+// Returns the basis's rows as big integers.
+pub fn rows_of<n>(basis: Basis<n>) -> List<List<Integer>> {
+  List.filled_by(n, row => {
+    var weights = [0; n]
+    weights[row] = 1
+    basis.combination(weights)
+  })
+}
