@@ -1,0 +1,92 @@
+import ./basis { first_basis }
+import ./lattice { max_dimension }
+import ./plain
+import ./reduction { reduce }
+import ./samples { Generator, Sample, Shape }
+
+fn lengths_from<n>(take basis: Basis<n>, generator: Generator) -> List<Integer> {
+  reduced = reduce(edit basis)
+  vector = shortest_vector(basis, reduced.model, generator.multiplier, generator.modulus)
+  var lengths: List<Integer> = [vector.squared_length]
+  if n < max_dimension {
+    lengths.append(lengths_from(basis.extended(reduced.link), generator))
+  }
+
+  lengths
+}
+
+fn lengths(generator: Generator) -> List<Integer> {
+  lengths_from(first_basis(generator.multiplier.magnitude, generator.modulus.magnitude), generator)
+}
+
+fn lengths_for(multiplier: Int, modulus: Integer) -> List<Int> {
+  found = lengths(Generator { multiplier: Integer.from_int(multiplier), modulus })
+  found.map(length => length.to_int() else panic("too long"))
+}
+
+fn expect_same_as_plain(generator: Generator) {
+  expected = plain.shortest_squared_lengths(generator.multiplier, generator.modulus, max_dimension)
+  expect lengths(generator) == expected
+}
+
+// These are in The Art of Computer Programming, 3.3.4, Table 1, for dimensions 2 to 6.
+test "it finds Knuth's published lengths" {
+  mersenne = Integer.from_int((1 << 31) - 1)
+  expect lengths_for(16807, mersenne)[..5] == [282475250, 408197, 21682, 4439, 895]
+  expect lengths_for(48271, mersenne)[..5] == [1990735345, 1433881, 47418, 4404, 1402]
+  expect lengths_for(1664525, Integer.from_int(1 << 32))[..5]
+    == [4938916874, 2322494, 63712, 4092, 1038]
+  expect lengths_for(6364136223846793005, Integer.from_int(1).shl(64))[..5]
+    == [8810664174654508192, 6398304806574, 4112636266, 45662836, 1846368]
+}
+
+// No reduction here. For each remainder, it keeps the least squared length of a nonzero vector
+// whose polynomial has that remainder, and adds a coordinate at a time.
+fn brute_force(multiplier: Int, modulus: Int) -> List<Int> {
+  too_long = modulus * modulus + 1
+  var least = List.filled(modulus, too_long), power = 1, lengths = List<Int>()
+  for _ in 0..max_dimension {
+    var next = copy least
+    for x in -8..=8 {  // Below a modulus of 70, no shortest vector is as long as 9.
+      if x == 0 { continue }
+      for remainder, length in least {
+        edit entry = next[(remainder + x * power).floor_mod(modulus)]
+        entry = min(entry, x * x + if remainder == 0 { 0 } else { length })
+      }
+    }
+
+    least = next
+    power = power * multiplier % modulus
+    lengths.push(least[0])
+  }
+
+  copy lengths[1..]
+}
+
+test "it agrees with brute force for every multiplier of every small modulus" {
+  for modulus in 2..70 {
+    for multiplier in 0..=modulus {
+      expect lengths_for(multiplier, Integer.from_int(modulus)) == brute_force(multiplier, modulus)
+    }
+  }
+}
+
+test "it agrees with the plain version" (sample: Sample) {
+  expect_same_as_plain(sample.generator())
+}
+
+test "it agrees with the plain version at real sizes, and where a float can't hold an entry" {
+  (bits, scale) = each((u8(127), 1), (u8(255), 1), (u8(255), 5))
+  sample = Sample { bits, is_power_of_two: each(true, false), shape: each(Shape.all), seed: 7 }
+  expect_same_as_plain(sample.generator(scale))
+}
+
+// With m = a^2 + d, the lattice has (a, -1) and (d, a). For a = 2^100 their squared lengths differ
+// only in the last few of 200 bits.
+test "it tells apart vectors whose lengths are equal as floats" {
+  multiplier = Integer.from_int(1).shl(100)
+  d = each(-2..=2)
+  generator = Generator { multiplier, modulus: multiplier.pow(2).add_int(d) }
+  expect lengths(generator)[0] == multiplier.pow(2).add_int(min(d * d, 1))
+  expect_same_as_plain(generator)
+}
