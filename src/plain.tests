@@ -21,6 +21,13 @@ pub fn shortest_squared_lengths(multiplier: Integer, modulus: Integer, last: Int
   lengths
 }
 
+pub fn merit(squared_length: Integer, t: Int, modulus: Integer) -> F64 {
+  gamma = [4.0 / 3.0, 2.0, 4.0, 8.0, 64.0 / 3.0, 64.0, 256.0][t - 2].pow(1.0 / F64(t))
+  (float(squared_length) / gamma).sqrt() / float(modulus).pow(1.0 / F64(t))
+}
+
+fn float(n: Integer) -> F64 { n.to_float() else panic("too large for a float") }
+
 // d[i] is the Gram determinant of the first i rows, and lambda[k][j] is mu[k][j] * d[j + 1].
 type Lattice { rows: List<List<Integer>>, d: List<Integer>, lambda: List<List<Integer>> }
 

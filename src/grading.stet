@@ -1,0 +1,127 @@
+// Tests one multiplier, a dimension at a time, and stops at the first that it fails.
+import big { Integer }
+import ./basis { Basis, first_basis }
+import ./lattice { Dimension, Vector, is_in_lattice, max_dimension }
+import ./merit { Bar, Fraction, Merit, reaches }
+import ./reduction { reduce }
+import ./search { shortest_vector }
+
+pub type Modulus = Integer where it.compare(Integer.from_int(2)) >= 0
+
+// What every candidate is tested against.
+pub type Criteria {
+  pub readonly modulus: Modulus,
+  pub readonly threshold: Fraction,
+  pub readonly last_dimension: Dimension,
+  bars: List<Bar>,
+}
+  claim @bars.size == @last_dimension - 1
+  claim every at, bar in @bars {
+    bar.dimension == at + 2 and bar.modulus == @modulus and bar.threshold == @threshold
+  }
+
+pub fn Criteria.new(modulus: Modulus, threshold: Fraction, last_dimension: Dimension) -> Criteria {
+  claim result.modulus == modulus and result.threshold == threshold
+  claim result.last_dimension == last_dimension
+
+  var bars = List<Bar>()
+  for at in 0..last_dimension - 1 { bars.push(Bar(at + 2, modulus, threshold)) }
+  Criteria { modulus, threshold, last_dimension, bars }
+}
+
+// `vectors` has a shortest vector for each dimension from 2 up, and `worst` is their least merit.
+pub data Accepted { multiplier: Integer, vectors: List<Vector>, worst: Merit }
+
+// `vector` is a shortest vector of the first dimension that misses the threshold.
+pub data Rejected { multiplier: Integer, vector: Vector }
+
+pub type Verdict = accepted(Accepted) | rejected(Rejected)
+
+spec fn Criteria.is_met_by(self, vector: Vector) -> Bool {
+  reaches(vector.squared_length.value(), vector.coordinates.size, @modulus.value(), @threshold)
+}
+
+// Whether the vector shows that the multiplier misses the threshold in a dimension that's tested.
+spec fn Criteria.is_failure(self, multiplier: Integer, vector: Vector) -> Bool {
+  is_in_lattice(vector.coordinates, multiplier.value(), @modulus.value())
+    and vector.coordinates.size <= @last_dimension
+    and not @is_met_by(vector)
+}
+
+// Whether these are vectors of the multiplier's lattices in dimensions 2, 3 and so on, none of
+// which misses the threshold.
+spec fn Criteria.are_passes(self, multiplier: Integer, vectors: [Vector]) -> Bool {
+  every at, vector in vectors {
+    vector.coordinates.size == at + 2
+      and is_in_lattice(vector.coordinates, multiplier.value(), @modulus.value())
+      and @is_met_by(vector)
+  }
+}
+
+pub fn Criteria.grade(self, multiplier: Integer) -> Verdict {
+  require not multiplier.negative
+
+  // A rejection rests on a vector that's really in the lattice, and not on the search being right.
+  claim if result is :rejected(rejected) {
+    rejected.multiplier == multiplier and @is_failure(multiplier, rejected.vector)
+  }
+
+  claim if result is :accepted(accepted) {
+    accepted.multiplier == multiplier
+      and accepted.vectors.size == @last_dimension - 1
+      and @are_passes(multiplier, accepted.vectors)
+  }
+
+  var vectors = List<Vector>()
+  basis = first_basis(multiplier.magnitude, @modulus.magnitude)
+  if first_failure(basis, self, multiplier, edit vectors) is some(vector) {
+    return :rejected(Rejected { multiplier, vector })
+  }
+
+  worst = worst_merit(vectors, @modulus)
+  :accepted(Accepted { multiplier, vectors, worst })
+}
+
+// Tests dimension n and those after it, and adds the vector of each that passes to `passes`.
+fn first_failure<n>(
+  take basis: Basis<n>,
+  criteria: Criteria,
+  multiplier: Integer,
+  edit passes: List<Vector>,
+) -> Vector? {
+  proved require passes.size == n - 2 and n <= criteria.last_dimension
+  proved require criteria.are_passes(multiplier, passes)
+  claim if result is some(vector) {
+    criteria.is_failure(multiplier, vector)
+  } else {
+    passes.size == criteria.last_dimension - 1 and criteria.are_passes(multiplier, passes)
+  }
+
+  reduced = reduce(edit basis)
+  vector = shortest_vector(basis, reduced.model, multiplier, criteria.modulus)
+  if not criteria.bars[n - 2].is_reached_by(vector.squared_length) { return vector }
+
+  passes.push(vector)
+  if n < max_dimension {
+    if n < criteria.last_dimension {
+      return first_failure(basis.extended(reduced.link), criteria, multiplier, edit passes)
+    }
+  }
+
+  none
+}
+
+// Of equal merits, it returns the one in the lowest dimension.
+fn worst_merit(vectors: [Vector], modulus: Integer) -> Merit {
+  var worst = merit_of(vectors[0], modulus)
+  for vector in vectors[1..] {
+    next = merit_of(vector, modulus)
+    if next.compare(worst, modulus) < 0 { worst = next }
+  }
+
+  worst
+}
+
+pub fn merit_of(vector: Vector, modulus: Integer) -> Merit {
+  Merit(vector.dimension(), vector.squared_length, modulus)
+}

@@ -1,0 +1,64 @@
+import ./plain
+import ./samples { Sample }
+
+fn whole(n: Int) -> Integer { Integer.from_int(n) }
+
+fn percent(n: Int) -> Fraction { Fraction { numerator: whole(n), denominator: whole(100) } }
+
+test "RANDU passes in two dimensions, and is rejected in the third" {
+  expect Criteria(whole(1 << 31), percent(90), 2).grade(whole(65539)) is :accepted(_)
+
+  :rejected(rejected) = Criteria(whole(1 << 31), percent(90), 8).grade(whole(65539)) else {
+    panic("accepted")
+  }
+
+  expect rejected.vector.coordinates == [whole(9), whole(-6), whole(1)]
+}
+
+// Modulo 7200, a squared length of 30 in dimension 4 has a merit of exactly 1/2.
+test "a multiplier whose worst merit equals the threshold is accepted" {
+  modulus = whole(7200)
+  just_above = Fraction { numerator: whole(1).shl(199).add_int(1), denominator: whole(1).shl(200) }
+  var ties = 0
+  for multiplier in 0..3600 {
+    lengths = plain.shortest_squared_lengths(whole(multiplier), modulus, 4)
+    others = min(plain.merit(lengths[0], 2, modulus), plain.merit(lengths[1], 3, modulus))
+    if others > 0.51 and lengths[2] == whole(30) {
+      ties += 1
+      expect Criteria(modulus, percent(50), 4).grade(whole(multiplier)) is :accepted(_)
+      expect Criteria(modulus, just_above, 4).grade(whole(multiplier)) is :rejected(_)
+    }
+  }
+
+  expect ties > 0
+}
+
+type Percent = Int where 0 <= it <= 100
+
+test "stopping early gives the verdict that testing every dimension would" (
+  sample: Sample,
+  threshold: Percent,
+  last: Dimension,
+) {
+  generator = sample.generator()
+  lengths = plain.shortest_squared_lengths(generator.multiplier, generator.modulus, last)
+  merits = List.filled_by(last - 1, at => plain.merit(lengths[at], at + 2, generator.modulus))
+
+  // A merit within rounding of the threshold could be on either side, as far as floats can tell.
+  low = F64(threshold) / 100.0 * (1.0 - 1e-12)
+  high = F64(threshold) / 100.0 * (1.0 + 1e-12)
+  match Criteria(generator.modulus, percent(threshold), last).grade(generator.multiplier) {
+    :accepted(accepted) => {
+      least = merits.min() else panic("no dimensions")
+      expect least >= low
+      expect accepted.vectors.map(vector => vector.squared_length) == lengths
+      expect (merits[accepted.worst.dimension - 2] / least).is_near(1.0, 1e-12)
+      expect (accepted.worst.rounded() / least).is_near(1.0, 1e-12)
+    }
+    :rejected(rejected) => {
+      at = rejected.vector.dimension() - 2
+      expect rejected.vector.squared_length == lengths[at]
+      expect merits[at] < high and merits[..at].all(merit => merit >= low)
+    }
+  }
+}
