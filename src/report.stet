@@ -1,0 +1,69 @@
+// The text of a ranking.
+import arrays
+import big { Integer }
+import ./grading { Accepted, Rejected, merit_of }
+import ./lattice { Vector }
+import ./merit { log2 }
+import ./ranking { Ranking }
+
+// Says what became of the candidates, including those that aren't listed.
+pub fn summary(ranking: Ranking) -> Text {
+  candidates = ranking.candidate_count().with_noun("candidate", "candidates")
+  var text = "{candidates}: {ranking.accepted_count.with_commas()} accepted, "
+  text.add("{ranking.rejected_count().with_commas()} rejected\n")
+  for dimension, count in ranking.rejected_in {
+    if count > 0 {
+      text.add("  {count.with_commas()} rejected in dimension {dimension}\n")
+    }
+  }
+
+  text
+}
+
+pub fn accepted_entry(place: Int, accepted: Accepted, modulus: Integer) -> Text {
+  worst = accepted.worst
+  heading = "{place}. {name(accepted.multiplier)}: "
+    + "merit {worst.rounded().to_fixed(6)}, worst in dimension {worst.dimension}"
+
+  // The test can't see this, and such a generator falls into a subset of its values for good.
+  is_coprime = accepted.multiplier.magnitude.gcd(modulus.magnitude).to_u64() == 1
+  warning = if is_coprime { "" } else { "  warning: it shares a factor with the modulus\n" }
+  "\n{heading}\n{warning}{evidence(accepted.vectors, modulus)}"
+}
+
+pub fn rejected_entry(rejected: Rejected, modulus: Integer) -> Text {
+  heading = "rejected {name(rejected.multiplier)} in dimension {rejected.vector.dimension()}"
+  "\n{heading}\n{evidence([rejected.vector], modulus)}"
+}
+
+fn name(multiplier: Integer) -> Text { "{multiplier} (0x{multiplier.to_radix(16)})" }
+
+const titles: [Str; 4] = ["dim", "merit", "gap", "squared length"]
+
+// A table with a row for each vector.
+fn evidence(vectors: [Vector], modulus: Integer) -> Text {
+  rows = vectors.map(vector => measures(vector, modulus))
+  var widths = arrays.map(titles, title => title.size)
+  for row in rows {
+    for column, cell in row { widths[column] = max(widths[column], cell.size) }
+  }
+
+  var text = ""
+  for column, title in titles { text.add("  {title.pad_start(widths[column])}") }
+  text.add("  shortest vector\n")
+  for at, row in rows {
+    for column, cell in row { text.add("  {cell.pad_start(widths[column])}") }
+    text.add("  ({vectors[at].coordinates.map(x => x.decimal()).join(", ")})\n")
+  }
+
+  text
+}
+
+fn measures(vector: Vector, modulus: Integer) -> [Text; 4] {
+  [
+    "{vector.dimension()}",
+    merit_of(vector, modulus).rounded().to_fixed(6),
+    "2^-{(log2(vector.squared_length) / 2.0).to_fixed(2)}",
+    vector.squared_length.decimal(),
+  ]
+}
