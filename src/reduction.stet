@@ -8,10 +8,10 @@ import ./model { Model, minus_multiple, model_of }
 
 // Two rows are swapped if that takes a squared height below this much of what it was. The search
 // finds the shortest vector either way, but its error bound depends on this and on `max_mu`.
-pub const swap_gain = 0.75
+const swap_gain = 0.75
 
 // This is a little over 1/2, so that rounding can't send a row back and forth.
-pub const max_mu = 0.51
+const max_mu = 0.51
 
 // If a row operation's inputs and result are below this, so that its product is below 2^53, floats
 // do it exactly.
@@ -29,18 +29,24 @@ pub fn reduce<n>(edit basis: Basis<n>) -> Reduced<n> {
   link = basis.link()
 
   loop {
-    var matrix = identity<n>()
-    stopped_at = reduce_model(edit model, edit matrix)
+    matrix = reduce_model(edit model)
     if matrix != identity<n>() {
       basis.transform(to_integers(matrix))
-    } else if stopped_at is some(row) {
-      _ = shorten(edit basis, edit model, row)
-    } else {
+    } else if not shorten_first_long_row(edit basis, edit model) {
       return Reduced<n> { model, link }
     }
 
     model = model_of(basis)
   }
+}
+
+// Takes a step that was too large for a matrix. Returns false if there's none left.
+fn shorten_first_long_row<n>(edit basis: Basis<n>, edit model: Model<n>) -> Bool {
+  for k in 1..n {
+    if shorten(edit basis, edit model, k) { return true }
+  }
+
+  false
 }
 
 // Subtracts the nearest multiples of the earlier rows from row k, directly in the basis, so they
@@ -60,30 +66,50 @@ fn shorten<n>(edit basis: Basis<n>, edit model: Model<n>, k: Int) -> Bool {
   is_changed
 }
 
-// Runs LLL on the model, and does each step to the matrix too. If the matrix can't hold a step, it
-// stops before that one and returns the row that needs it.
-fn reduce_model<n>(edit model: Model<n>, edit matrix: [[F64; n]; n]) -> Int? {
-  var k = 1
-  while k < n {
-    if not subtract(edit model, edit matrix, k, k - 1) { return k }
+// Only neighbors decide a swap. Subtracting the other rows just keeps the numbers small, so it can
+// wait for this many sweeps.
+const sweeps_per_cleanup = 4
 
-    mu = model.mu[k][k - 1]
-    above = model.squared_heights[k - 1]
-    if_swapped = model.squared_heights[k] + mu * mu * above
-    if if_swapped < swap_gain * above {
-      swap_down(edit model, k, if_swapped)
-      matrix.swap(k - 1, k)
-      k = max(k - 1, 1)
-    } else {
-      for j in reverse 0..k - 1 {
-        if not subtract(edit model, edit matrix, k, j) { return k }
+// Runs LLL on the model, and returns its steps as a matrix. It leaves out any that the matrix can't
+// hold.
+//
+// Where the textbook walks up and down the rows, this sweeps over all odd pairs and then all even
+// ones. Every index is then a constant, and the processor can overlap the pairs' divisions.
+simd fn reduce_model<n>(edit model: Model<n>) -> [[F64; n]; n] {
+  var matrix = identity<n>(), is_swapped = true
+  while is_swapped {
+    for _ in 0..sweeps_per_cleanup {
+      is_swapped = false
+      for pair in 0..n / 2 {
+        if reduce_pair(edit model, edit matrix, 2 * pair + 1) { is_swapped = true }
       }
 
-      k += 1
+      for pair in 0..(n - 1) / 2 {
+        if reduce_pair(edit model, edit matrix, 2 * pair + 2) { is_swapped = true }
+      }
+
+      if not is_swapped { break }
+    }
+
+    for k in 2..n {
+      for j in reverse 0..k - 1 { subtract(edit model, edit matrix, k, j) }
     }
   }
 
-  none
+  matrix
+}
+
+// Shortens row k by row k - 1, and swaps them if that gains enough. Returns true if it swapped.
+inline fn reduce_pair<n>(edit model: Model<n>, edit matrix: [[F64; n]; n], k: Int) -> Bool {
+  subtract(edit model, edit matrix, k, k - 1)
+  mu = model.mu[k][k - 1]
+  above = model.squared_heights[k - 1]
+  if_swapped = model.squared_heights[k] + mu * mu * above
+  if if_swapped >= swap_gain * above { return false }
+
+  swap_down(edit model, k, if_swapped)
+  matrix.swap(k - 1, k)
+  true
 }
 
 // Returns the multiple of row j that's best taken from row k, or 0 if that wouldn't clearly help.
@@ -93,20 +119,18 @@ inline fn nearest_multiple<n>(model: Model<n>, k: Int, j: Int) -> F64 {
   if is_worthwhile { mu.round_half_even() } else { 0.0 }
 }
 
-// Subtracts the nearest multiple of row j from row k. Returns false, and changes nothing, if the
-// matrix can't hold that exactly.
-inline fn subtract<n>(edit model: Model<n>, edit matrix: [[F64; n]; n], k: Int, j: Int) -> Bool {
+// Subtracts the nearest multiple of row j from row k, unless the matrix can't hold that exactly.
+inline fn subtract<n>(edit model: Model<n>, edit matrix: [[F64; n]; n], k: Int, j: Int) {
   multiple = nearest_multiple(model, k, j)
-  if multiple == 0.0 { return true }
+  if multiple == 0.0 { return }
 
   row = minus_multiple(matrix[k], multiple, matrix[j])
   var total = 0.0
   for entry in row { total += entry.abs() }
-  if total >= max_matrix_entry or model.shifts[k] != model.shifts[j] { return false }
-
-  matrix[k] = row
-  model.mu[k] = minus_multiple(model.mu[k], multiple, model.mu[j])
-  true
+  if total < max_matrix_entry and model.shifts[k] == model.shifts[j] {
+    matrix[k] = row
+    for column in 0..=j { model.mu[k][column] -= multiple * model.mu[j][column] }
+  }
 }
 
 // Swaps rows k - 1 and k. `squared_height` is what row k will have in its new place.
@@ -118,7 +142,9 @@ inline fn swap_down<n>(edit model: Model<n>, k: Int, squared_height: F64) {
   model.squared_heights[k - 1] = squared_height
   model.squared_noise.swap(k - 1, k)
   model.shifts.swap(k - 1, k)
-  model.mu.swap(k - 1, k)
+  for column in 0..k - 1 {
+    (model.mu[k - 1][column], model.mu[k][column]) = (model.mu[k][column], model.mu[k - 1][column])
+  }
 
   // The two perpendicular parts turn in their plane, which changes two columns of mu.
   for row in k + 1..n {
@@ -127,10 +153,7 @@ inline fn swap_down<n>(edit model: Model<n>, k: Int, squared_height: F64) {
     model.mu[row][k - 1] = along_second + new_mu * model.mu[row][k]
   }
 
-  model.mu[k - 1][k - 1] = 1.0
-  model.mu[k - 1][k] = 0.0
   model.mu[k][k - 1] = new_mu
-  model.mu[k][k] = 1.0
 }
 
 inline fn identity<n>() -> [[F64; n]; n] {
