@@ -20,8 +20,47 @@ pub fn Ranking.rejected_count(self) -> Int { @rejected_in.sum() }
 
 pub fn Ranking.candidate_count(self) -> Int { @accepted_count + @rejected_count() }
 
-// This is enough to keep the cores busy, and few enough that its verdicts stay in the cache.
-const default_batch_size = 4096
+fn Ranking.record(edit self, take verdict: Verdict, keep: Keep) {
+  match take verdict {
+    :accepted(accepted) => {
+      @accepted_count += 1
+      @best.push(accepted)
+    }
+    :rejected(rejected) => {
+      @rejected_in[rejected.vector.dimension()] += 1
+      if keep.rejections { @rejections.push(rejected) }
+    }
+  }
+}
+
+fn Ranking.append(edit self, take later: Ranking) {
+  @accepted_count += later.accepted_count
+  for dimension, count in later.rejected_in { @rejected_in[dimension] += count }
+  @best.append(take later.best)
+  @rejections.append(take later.rejections)
+}
+
+// Drops candidates that can't make the top. Waiting for twice as many as are wanted keeps the time
+// for sorting in proportion to the input.
+fn Ranking.prune(edit self, keep: Keep, modulus: Integer) {
+  if keep.top is some(top) and @best.size / 2 >= top { @sort_and_trim(keep, modulus) }
+}
+
+fn Ranking.sort_and_trim(edit self, keep: Keep, modulus: Integer) {
+  @best.sort_with((a, b) => outranks(a, b, modulus))
+  if keep.top is some(top) and top < @best.size { @best.truncate(top) }
+}
+
+// A tie goes to the smaller multiplier, so that the order of the input doesn't matter.
+fn outranks(a: Accepted, b: Accepted, modulus: Integer) -> Bool {
+  order = a.worst.compare(b.worst, modulus)
+  if order == 0 { a.multiplier.compare(b.multiplier) < 0 } else { order > 0 }
+}
+
+// Candidates are graded a batch at a time. The cores share out a batch's parts, and each drops the
+// evidence that isn't wanted while it's still in that core's cache.
+const default_batch_size = 1 << 16
+const parts_per_batch = 128
 
 pub type Contest {
   criteria: Criteria,
@@ -46,39 +85,26 @@ pub fn Contest.enter(edit self, take multiplier: Integer) {
 
 pub fn Contest.finish(take self) -> Ranking {
   @grade_waiting()
-  @sort_and_trim()
+  @so_far.sort_and_trim(@keep, @criteria.modulus)
   take @so_far
 }
 
 fn Contest.grade_waiting(edit self) {
-  verdicts = parallel.map(@waiting, multiplier => @criteria.grade(multiplier))
+  if @waiting.is_empty() { return }
+
+  part_size = @waiting.size.ceil_div(parts_per_batch)
+  parts = parallel.map(@waiting.chunks(part_size).list(), part => @grade_part(part))
+  for part in take parts { @so_far.append(part) }
+  @so_far.prune(@keep, @criteria.modulus)
   @waiting.clear()
-  for verdict in take verdicts { @record(verdict) }
-
-  // Waiting for twice as many as are wanted keeps the time for sorting in proportion to the input.
-  if @keep.top is some(top) and @so_far.best.size / 2 >= top { @sort_and_trim() }
 }
 
-fn Contest.record(edit self, take verdict: Verdict) {
-  match take verdict {
-    :accepted(accepted) => {
-      @so_far.accepted_count += 1
-      @so_far.best.push(accepted)
-    }
-    :rejected(rejected) => {
-      @so_far.rejected_in[rejected.vector.dimension()] += 1
-      if @keep.rejections { @so_far.rejections.push(rejected) }
-    }
+fn Contest.grade_part(self, multipliers: [Integer]) -> Ranking {
+  var ranking = Ranking {}
+  for multiplier in multipliers {
+    ranking.record(@criteria.grade(multiplier), @keep)
+    ranking.prune(@keep, @criteria.modulus)
   }
-}
 
-fn Contest.sort_and_trim(edit self) {
-  @so_far.best.sort_with((a, b) => outranks(a, b, @criteria.modulus))
-  if @keep.top is some(top) and top < @so_far.best.size { @so_far.best.truncate(top) }
-}
-
-// A tie goes to the smaller multiplier, so that the order of the input doesn't matter.
-fn outranks(a: Accepted, b: Accepted, modulus: Integer) -> Bool {
-  order = a.worst.compare(b.worst, modulus)
-  if order == 0 { a.multiplier.compare(b.multiplier) < 0 } else { order > 0 }
+  ranking
 }

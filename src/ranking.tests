@@ -28,7 +28,13 @@ fn plain_merits(multiplier: u8, modulus: Int, last: Dimension) -> List<Int> {
 
 type Few = Int where 1 <= it <= 5
 
-fn expect_plain_ranking(multipliers: [u8], modulus: Int, last: Dimension, keep: Keep, batch: Few) {
+fn expect_plain_ranking(
+  multipliers: [u8],
+  modulus: Int,
+  last: Dimension,
+  keep: Keep,
+  batch: Limit,
+) {
   var passed = List<(Int, u8)>(), failed = List<Integer>(), failed_in = [0; 9]
   for multiplier in multipliers {
     merits = plain_merits(multiplier, modulus, last)
@@ -67,4 +73,9 @@ test "every multiplier of a modulus is ranked the same in either order" {
   ascending = List.filled_by(251, n => u8(n))
   multipliers = each(ascending, ascending.reversed())
   expect_plain_ranking(multipliers, 251, each(3, 8), each(Keep {}, Keep { top: 6 }), 5)
+}
+
+test "parts that drop all but their own best lose none of the best overall" {
+  multipliers = List.filled_by(1500, n => u8(n * 37 % 251))
+  expect_plain_ranking(multipliers, 251, 3, Keep { top: 2, rejections: true }, 1000)
 }
