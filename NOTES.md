@@ -15,3 +15,15 @@
 5. A multiplier is never ranked above one whose worst dimension is better.
 6. Every multiplier that I supply is ranked or counted as rejected. If one can't be read, I get an
    error and no ranking.
+
+## Other rules
+- Equal merits are ranked with the smaller multiplier first. If two of a multiplier's dimensions tie
+  for worst, the lower is named.
+- A multiplier can be any whole number from 0 up. One that's at least the modulus is graded as its
+  remainder would be, and printed unreduced. One that's supplied twice is listed twice.
+- A multiplier that shares a factor with the modulus is ranked like any other, with a warning.
+- A vector's first nonzero coordinate is positive. If several are equally short, one is shown.
+- Rejected candidates are listed in the order that they were supplied, and `--top` doesn't limit them.
+- Supplying no multipliers at all is an error.
+- In `2^K`, K has to be below 2^32.
+- A closed output pipe ends the program quietly, with 141.
