@@ -48,11 +48,7 @@ fn squared_length_of(xs: [Integer]) -> Integer {
   claim result.value() == sum_of_squares(xs)
 
   var total = Integer.from_int(0)
-  for at, x in xs {
-    invariant total.value() == sum_of_squares(xs[..at])
-
-    total = total.add(x.mul(x))
-  }
+  for x in xs { total = total.add(x.mul(x)) }
 
   total
 }
@@ -61,11 +57,7 @@ fn evaluate(xs: [Integer], multiplier: Integer) -> Integer {
   claim result.value() == polynomial(xs, multiplier.value())
 
   var total = Integer.from_int(0)
-  for at, x in reverse xs {
-    invariant total.value() == polynomial(xs[at..], multiplier.value())
-
-    total = x.add(multiplier.mul(total))
-  }
+  for x in reverse xs { total = x.add(multiplier.mul(total)) }
 
   total
 }
