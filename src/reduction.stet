@@ -164,10 +164,13 @@ inline fn identity<n>() -> [[F64; n]; n] {
 
 inline fn to_integers<n>(matrix: [[F64; n]; n]) -> [[Int; n]; n] {
   var integers = [[0; n]; n]
-  for row in 0..n {
-    for column in 0..n { integers[row][column] = whole(matrix[row][column]) }
-  }
+  for row in 0..n { integers[row] = whole_row(matrix[row]) }
+  integers
+}
 
+pub inline fn whole_row<n>(row: [F64; n]) -> [Int; n] {
+  var integers = [0; n]
+  for column in 0..n { integers[column] = whole(row[column]) }
   integers
 }
 
@@ -179,4 +182,4 @@ inline fn factor_and_shift(number: F64) -> (Int, Size) {
   (whole(fraction.ldexp(53)), exponent - 53)
 }
 
-pub inline fn whole(number: F64) -> Int { number.to_int() else panic("a model is out of range") }
+inline fn whole(number: F64) -> Int { number.to_int() else panic("a model is out of range") }

@@ -1,5 +1,4 @@
 // The text of a ranking.
-import arrays
 import big { Integer }
 import ./grading { Accepted, Rejected, merit_of }
 import ./lattice { Vector }
@@ -43,7 +42,7 @@ const titles: [Str; 4] = ["dim", "merit", "gap", "squared length"]
 // A table with a row for each vector.
 fn evidence(vectors: [Vector], modulus: Integer) -> Text {
   rows = vectors.map(vector => measures(vector, modulus))
-  var widths = arrays.map(titles, title => title.size)
+  var widths = titles.map(title => title.size)
   for row in rows {
     for column, cell in row { widths[column] = max(widths[column], cell.size) }
   }

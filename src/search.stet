@@ -1,11 +1,10 @@
 // Finds a shortest vector of a reduced basis. Floats rule out the combinations of rows that are
 // clearly too long, and exact arithmetic chooses among the rest.
-import arrays
 import big { Integer }
 import ./basis { Basis }
 import ./lattice { Vector }
 import ./model { Model }
-import ./reduction { whole }
+import ./reduction { whole_row }
 
 // A combination is kept if its squared length is within this factor of the least in the model.
 //
@@ -36,7 +35,7 @@ pub fn shortest_vector<n>(
   for contender in search.found {
     if contender.squared_length > search.bound { continue }
 
-    coordinates = with_positive_sign(basis.combination(arrays.map(contender.weights, whole)))
+    coordinates = with_positive_sign(basis.combination(whole_row(contender.weights)))
     vector = Vector.checked(coordinates, multiplier, modulus) else panic("left the lattice")
     if shortest is some(best) and best.squared_length.compare(vector.squared_length) <= 0 {
       continue
