@@ -1,0 +1,120 @@
+import big { Integer, Nat }
+import ./digits { digits_of, integer_of }
+
+fn whole(n: Int) -> Integer { Integer.from_int(n) }
+
+pub fn rows_in<n>(batch: Batch<n>, at: Size) -> List<List<Integer>> {
+  List.filled_by(n, row => List.filled_by(n, column => {
+    integer_of(List.filled_by(batch.sizes[column], place => {
+      batch.planes[index<n>(place, at / lane_count)][column][row].of[at % lane_count]
+    }))
+  }))
+}
+
+fn plus_multiple(row: [Integer], factor: Integer, other: [Integer]) -> List<Integer> {
+  List.filled_by(row.size, column => row[column].add(factor.mul(other[column])))
+}
+
+fn product<n>(weights: [[Int; n]; n], rows: [List<Integer>]) -> List<List<Integer>> {
+  List.filled_by(n, row => {
+    var sum = List.filled(n, whole(0))
+    for k in 0..n { sum = plus_multiple(sum, whole(weights[row][k]), rows[k]) }
+    sum
+  })
+}
+
+// Applies the weights in every lane, and checks the last candidate against big integers.
+fn expect_transform<n>(edit batch: Batch<n>, weights: [[Int; n]; n]) {
+  at = batch.count - 1
+  is_exact = weights.all(row => F64(row.sum(weight => weight.abs())) < max_weight)
+  expected = if is_exact { product(weights, rows_in(batch, at)) } else { rows_in(batch, at) }
+
+  var change = Change<n> { weights: [[zeros(); n]; n], rounded: [[zeros(); n]; n] }
+  for row in 0..n {
+    for k in 0..n { change.weights[row][k] = all_lanes(F64(weights[row][k])) }
+  }
+
+  var changes = List.filled(batch.group_count(), change)
+  batch.transform(edit changes)
+  expect rows_in(batch, at) == expected
+  for row in 0..n {
+    for column in 0..n {
+      exact = expected[row][column].to_float() else panic("too large")
+      rounded = changes[at / lane_count].rounded[row][column].of[at % lane_count]
+      expect (rounded - exact).abs() <= exact.abs().ldexp(-51)
+    }
+  }
+}
+
+// Weights at which sums are largest, or just too large.
+type Weight = zero | one | half_of_most | minus_half_of_most | too_large | other(i32)
+
+fn Weight.value(self) -> Int {
+  match self {
+    :zero => 0
+    :one => 1
+    :half_of_most => (1 << 26) - 513
+    :minus_half_of_most => 513 - (1 << 26)
+    :too_large => (1 << 27) + 1
+    :other(value) => Int(value) >> 6
+  }
+}
+
+fn values<n>(weights: [[Weight; n]; n]) -> [[Int; n]; n] {
+  var numbers = [[0; n]; n]
+  for row in 0..n {
+    for k in 0..n { numbers[row][k] = weights[row][k].value() }
+  }
+
+  numbers
+}
+
+type Offset = Int where 0 <= it <= 3
+
+test "a batch agrees with rows of big integers" (
+  limbs: [u64; 4],
+  is_full_of_ones: Bool,
+  firsts: [[[Weight; 2]; 2]; 3],
+  link_weights: [Weight; 2],
+  offset: Offset,
+  seconds: [[[Weight; 3]; 3]; 3],
+) {
+  multiplier = if is_full_of_ones {
+    Nat.from_limbs([u64.max_value(); 2])
+  } else {
+    Nat.from_limbs(limbs[..2])
+  }
+
+  modulus = Nat.from_limbs(limbs[2..])
+  minus_a = multiplier.to_integer().neg()
+  var batch = Batch.new<2>(5)
+  for _ in 0..10 { batch.add(_ => 0.0) }
+  batch.add(place => digits.digit_at(multiplier.limbs, place))
+  batch.start(digits_of(modulus, 5))
+  batch.append_links()
+  expect rows_in(batch, 10) == [[modulus.to_integer(), whole(0)], [minus_a, whole(1)]]
+  for weights in firsts { expect_transform(edit batch, values(weights)) }
+
+  var next = Batch.new<3>(5), chosen: u64 = 0b100_0000_0010
+  batch.move_up(edit chosen, edit next, (from, to) => { expect (from, to) is (1, 0) | (10, 1) })
+  next.link_to_multipliers()
+  (first, second) = (link_weights[0].value(), link_weights[1].value())
+  unit = all_lanes(unit_of(offset))
+  next.add_to_links(offset, _ => [unit * F64(first), unit * F64(second), unit], (_, _) => {})
+  next.append_links()
+
+  var rows = rows_in(batch, 10).map(row => row + [whole(0)])
+  var link: List<Integer> = [whole(0), minus_a, whole(1)]
+  if F64(first.abs() + second.abs()) < max_weight {
+    link = plus_multiple(link, whole(first).shl(26 * offset), rows[0])
+    link = plus_multiple(link, whole(second).shl(26 * offset), rows[1])
+  }
+
+  rows.push(link)
+  expect chosen == 0 and rows_in(next, 1) == rows
+  for weights in seconds { expect_transform(edit next, values(weights)) }
+
+  next.clear()
+  expect next.planes.all(plane => plane == [[zeros(); 3]; 3])
+  expect next.links.all(digits => digits == [zeros(); 3])
+}

@@ -1,0 +1,55 @@
+// Long integers that are held exactly in floats, so that vector instructions can work on them.
+//
+// A number is the sum of its digits. The digit in place p is a whole multiple of that place's unit,
+// 2^(26 p), and is at most 2^26 units either side of zero. A number of `size` places is below half
+// of the next place's unit.
+import big { Integer, Nat }
+import ./lanes { Lanes }
+
+pub const digit_bits = 26
+
+pub const radix = (1.0).ldexp(digit_bits)
+
+// Digits can be multiplied by whole weights and added up, if the weights' magnitudes add up to less
+// than this. Every partial sum is then below 2^53 units, even with a carry, so none is rounded.
+pub const max_weight = (1.0).ldexp(27) - 1024.0
+
+const units = List.filled_by(40, place => (1.0).ldexp(digit_bits * place))
+
+pub inline fn unit_of(place: Int) -> F64 { units[place] }
+
+// Returns the digit of a sum in the place before the one whose unit is `next_unit`, and leaves the
+// rest in `carry`. The digit is *balanced*: it's at most half of `next_unit`.
+pub inline fn carry_out(sum: Lanes, next_unit: F64, edit carry: Lanes) -> Lanes {
+  carry = sum.rounded_to(next_unit)
+  sum - carry
+}
+
+// Returns how many places a number needs, from its rounded magnitude. If its digits are balanced,
+// those in any later place are zero.
+pub inline fn places_for(magnitude: F64) -> Size {
+  var size: Size = 1
+  while magnitude > 0.499 * unit_of(size) { size += 1 }
+  size
+}
+
+// Returns a number's digits, none of which is negative.
+pub fn digits_of(number: Nat, size: Size) -> List<F64> {
+  List.filled_by(size, place => digit_at(number.limbs, place))
+}
+
+pub fn digit_at(limbs: [u64], place: Size) -> F64 {
+  (at, shift) = (digit_bits * place / 64, digit_bits * place % 64)
+  low = if at < limbs.size { limbs[at] >> shift } else { 0 }
+  high = if at + 1 < limbs.size and shift > 0 { limbs[at + 1] <<% (64 - shift) } else { 0 }
+  F64((low | high) % (1 << digit_bits)) * unit_of(place)
+}
+
+pub fn integer_of(digits: [F64]) -> Integer {
+  var total = Integer.from_int(0)
+  for digit in digits {
+    total = total.add(Integer.from_float(digit) else panic("not a digit"))
+  }
+
+  total
+}

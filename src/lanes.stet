@@ -1,0 +1,83 @@
+// Eight floats that are worked on side by side, each for a different candidate. In a `simd fn`,
+// each of these operations is one instruction with AVX-512, or two with AVX2.
+
+pub const lane_count = 8
+
+pub type Lane = Int where 0 <= it < lane_count
+
+pub data Lanes { of: [F64; lane_count] }
+
+pub Lanes is vector
+
+pub inline fn each_lane(value: fn(Lane) -> F64) -> Lanes {
+  var of = [0.0; lane_count]
+  for lane in 0..lane_count { of[lane] = value(lane) }
+  Lanes { of }
+}
+
+pub inline fn all_lanes(value: F64) -> Lanes { Lanes { of: [value; lane_count] } }
+
+pub inline fn zeros() -> Lanes { all_lanes(0.0) }
+
+pub inline fn Lanes.times(self, other: Lanes) -> Lanes { each_lane(k => @of[k] * other.of[k]) }
+
+pub inline fn Lanes.over(self, other: Lanes) -> Lanes { each_lane(k => @of[k] / other.of[k]) }
+
+// These two round only once.
+pub inline fn Lanes.plus_product(self, a: Lanes, b: Lanes) -> Lanes {
+  each_lane(k => a.of[k].mul_add(b.of[k], @of[k]))
+}
+
+pub inline fn Lanes.minus_product(self, a: Lanes, b: Lanes) -> Lanes {
+  each_lane(k => (-a.of[k]).mul_add(b.of[k], @of[k]))
+}
+
+pub inline fn Lanes.abs(self) -> Lanes { each_lane(k => @of[k].abs()) }
+
+pub inline fn Lanes.rounded(self) -> Lanes { each_lane(k => @of[k].round_half_even()) }
+
+// A float of this size has no fraction, so adding it and taking it away rounds a smaller number.
+pub const rounder = (1.5).ldexp(52)
+
+// Rounds to a multiple of `unit`, which is a power of two. It's the nearest multiple if the number
+// is under 2^51 units.
+pub inline fn Lanes.rounded_to(self, unit: F64) -> Lanes {
+  large = all_lanes(rounder * unit)
+  self + large - large
+}
+
+// Chooses `then` where a < b. Like all that follow, it takes a comparison with a NaN as false.
+pub inline fn if_less(a: Lanes, b: Lanes, then: Lanes, otherwise: Lanes) -> Lanes {
+  each_lane(k => if a.of[k] < b.of[k] { then.of[k] } else { otherwise.of[k] })
+}
+
+// These two ignore a NaN in `other`.
+pub inline fn Lanes.or_lower(self, other: Lanes) -> Lanes { if_less(other, self, other, self) }
+
+pub inline fn Lanes.or_higher(self, other: Lanes) -> Lanes { if_less(self, other, other, self) }
+
+// Has bit k set if a < b in lane k.
+pub inline fn where_less(a: Lanes, b: Lanes) -> u64 {
+  var mask: u64 = 0
+  for k in 0..lane_count { mask |= if a.of[k] < b.of[k] { u64(1) << k } else { 0 } }
+  mask
+}
+
+pub inline fn Lanes.highest(self) -> F64 {
+  var highest = @of[0]
+  for k in 1..lane_count { highest = if highest < @of[k] { @of[k] } else { highest } }
+  highest
+}
+
+// Only the first `size` coordinates count.
+pub inline fn dot<n>(a: [Lanes; n], b: [Lanes; n], size: Int) -> Lanes {
+  var sum = a[0] * b[0]
+  for column in 1..size { sum = sum.plus_product(a[column], b[column]) }
+  sum
+}
+
+pub inline fn sum_of_magnitudes<n>(row: [Lanes; n]) -> Lanes {
+  var sum = row[0].abs()
+  for column in 1..n { sum += row[column].abs() }
+  sum
+}
