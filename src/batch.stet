@@ -2,7 +2,6 @@
 //
 // Whatever weights it's given, a batch's rows stay in their lattices: each change either is exact
 // or isn't made. A lane that has no candidate holds anything, and its results are ignored.
-import hint
 import masks
 import ./digits { carry_out, max_weight, places_for, radix, unit_of }
 import ./lanes { Lanes, all_lanes, if_less, lane_count, sum_of_magnitudes, zeros }
@@ -21,7 +20,7 @@ pub type Batch<n> {
   planes: List<[[Lanes; n]; n]> = [],  // Digits of the rows, by column and then by row.
   sizes: [Size; n] = [0; n],           // How many places each column has.
   links: List<[Lanes; n]> = [],        // Digits of a vector whose last coordinate is 1.
-  link_size: Size = 0,
+  pub readonly link_size: Size = 0,
 }
 
 // Multipliers will have `size` places.
@@ -46,7 +45,6 @@ inline fn Batch.make_room(edit self, size: Size) {
 }
 
 fn Batch.grow(edit self, size: Size) {
-  hint.no_inline()
   @planes.grow_to(index<n>(size, 0), [[zeros(); n]; n])
   @links.grow_to(index<n>(size, 0), [zeros(); n])
 }
@@ -267,7 +265,6 @@ inline fn drop_inexact<n>(edit weights: [[Lanes; n]; n]) {
 }
 
 fn leave_unchanged<n>(edit weights: [[Lanes; n]; n], chosen: u64) {
-  hint.no_inline()
   for lane in 0..lane_count {
     if (chosen >> lane) & 1 == 0 { continue }
     for row in 0..n {

@@ -1,0 +1,40 @@
+// The Gram-Schmidt decomposition of eight bases, as model.stet has it for one.
+import ./lanes { Lanes, all_lanes, dot, zeros }
+
+// Row k is its perpendicular part plus mu[k][j] times that of each row j before it.
+pub data Model<n> { mu: [[Lanes; n]; n], squared_heights: [Lanes; n] }
+
+pub fn Model.new<n>() -> Model<n> {
+  Model<n> { mu: [[zeros(); n]; n], squared_heights: [zeros(); n] }
+}
+
+// Pictures the first `size` coordinates of the rows, by the modified Gram-Schmidt process.
+pub inline fn Model.picture(edit self, of: [[Lanes; n]; n], size: Int) {
+  var rows = copy of
+  for j in 0..size {
+    squared_height = dot(rows[j], rows[j], size)
+    @squared_heights[j] = squared_height
+    inverse = all_lanes(1.0) / squared_height
+    for k in j + 1..n {
+      mu = dot(rows[k], rows[j], size) * inverse
+      @mu[k][j] = mu
+      for column in 0..size { rows[k][column] = rows[k][column].minus_product(mu, rows[j][column]) }
+    }
+  }
+}
+
+// Returns weights with which the rows add up to 0 in every coordinate but the last. The last weight
+// is 1.
+pub inline fn relation_of<n>(rows: [[Lanes; n]; n]) -> [Lanes; n] {
+  var model = Model<n> { mu: [[zeros(); n]; n], squared_heights: [zeros(); n] }
+  model.picture(rows, n - 1)
+
+  var weights = [all_lanes(1.0); n]
+  for j in reverse 0..n - 1 {
+    var weight = -model.mu[n - 1][j]
+    for k in j + 1..n - 1 { weight = weight.minus_product(weights[k], model.mu[k][j]) }
+    weights[j] = weight
+  }
+
+  weights
+}

@@ -1,0 +1,276 @@
+// Reduces a batch of bases, with the same steps in every lane.
+//
+// A new dimension's rows are long, and lie almost in the plane where the last coordinate is 0. So
+// some weighted sum of them is nearly 0, and a Euclidean algorithm on those weights shortens them
+// all, at a third of what LLL would cost. It leaves them somewhat skewed, which LLL then mends.
+//
+// Nothing here has to be right. The batch keeps its rows in the lattice, and batch_search.stet
+// tests whether they came out as a good basis.
+import ./batch { Batch, Change, groups_in }
+import ./batch_model { Model, relation_of }
+import ./digits { places_for }
+import ./lanes { Lanes, all_lanes, dot, if_less, rounder, sum_of_magnitudes, where_less, zeros }
+
+type Relation<n> {
+  weights: [Lanes; n],  // The rows, times these, add up to 0 in all but the last coordinate.
+  least_pivot: Lanes,   // Dividing by a smaller weight would take the round too far.
+}
+
+// Each list has an item for each of a batch's groups.
+pub type Reducer<n> {
+  pub readonly changes: List<Change<n>>,  // Afterward, these have the reduced rows, rounded.
+  relations: List<Relation<n>>,
+  models: List<Model<n>>,
+  side: F64,  // The side of a cube whose volume is the modulus.
+  max_rounds: Int,
+}
+
+pub fn Reducer.new<n>(modulus: F64) -> Reducer<n> {
+  matrix = [[zeros(); n]; n]
+  bits = modulus.frexp().1
+  Reducer<n> {
+    changes: List.filled(groups_in<n>(), Change<n> { weights: matrix, rounded: matrix }),
+    relations: List.filled(groups_in<n>(), Relation<n> {
+      weights: matrix[0],
+      least_pivot: zeros(),
+    }),
+    models: List.filled(groups_in<n>(), Model.new<n>()),
+    side: modulus.pow(1.0 / F64(n)),
+    max_rounds: bits / (20 * n) + 2,
+  }
+}
+
+// The batch has to have the reduced rows of the dimension before, and its links.
+pub fn Reducer.reduce(edit self, edit batch: Batch<n>) {
+  edit changes = @changes[..batch.group_count()]
+  edit relations = @relations[..changes.size]
+  begin(edit batch, edit changes, edit relations, @max_rounds)
+  for round in 1..=@max_rounds {
+    growth = plan_round(edit changes, edit relations, @side)
+    is_last = growth < round_growth<n>() or round == @max_rounds
+    divide(edit changes, edit relations, step_count<n>(growth))
+    if is_last { straighten(edit changes, edit @models[..changes.size]) }
+    apply(edit batch, edit changes)
+    if is_last { return }
+  }
+}
+
+// Shortens the links by the other rows, a digit at a time, and makes them the last rows.
+simd fn begin<n>(
+  edit batch: Batch<n>,
+  edit changes: [Change<n>],
+  edit relations: [Relation<n>],
+  max_rounds: Int,
+) {
+  for group, edit change in changes { batch.round_start(group, edit change.rounded) }
+  if n > 2 {
+    for _ in 0..2 * max_rounds {
+      var largest = zeros()
+      for group, edit relation in relations {
+        relation.weights = relation_of(changes[group].rounded)
+        largest = largest.or_higher(sum_of_magnitudes(relation.weights))
+      }
+
+      offset = min(places_for(largest.highest().min_ignoring_nan(1e100) / 3.0), batch.link_size) - 1
+      batch.add_to_links(
+        offset,
+        group => relations[group].weights,
+        (group, link) => { changes[group].rounded[n - 1] = link },
+      )
+      if offset == 0 { break }
+    }
+  }
+
+  batch.append_links()
+}
+
+// A round makes the last coordinates at most this many times larger, which nearly always keeps its
+// weights below digits.max_weight.
+inline fn round_growth<n>() -> F64 {
+  if n == 2 { (1.0).ldexp(26) } else { (1.0).ldexp(25) }
+}
+
+// Finds each lane's relation. Returns the most by which any lane's last coordinates have to grow,
+// to be as large as the others will then be.
+simd fn plan_round<n>(edit changes: [Change<n>], edit relations: [Relation<n>], side: F64) -> F64 {
+  var growth = all_lanes(1.0)
+  for group, edit change in changes {
+    var weights = [zeros(); n]
+    if n == 2 {
+      (weights[0], weights[1]) = (-change.rounded[1][0], change.rounded[0][0])
+    } else {
+      weights = relation_of(change.rounded)
+    }
+
+    // This sum never changes, so the last coordinates grow as the weights shrink.
+    var sum = zeros()
+    for row in 0..n {
+      sum = sum.plus_product(weights[row], change.rounded[row][n - 1])
+    }
+
+    (total, final) = (sum_of_magnitudes(weights), sum.abs() * (0.5 / side))
+    growth = growth.or_higher(total / final)
+    least_pivot = final.or_higher(total * (1.0 / round_growth<n>()))
+    relations[group] = Relation<n> { weights, least_pivot }
+    for row in 0..n {
+      for k in 0..n {
+        change.weights[row][k] = all_lanes(if row == k { 1.0 } else { 0.0 })
+      }
+    }
+  }
+
+  growth.highest()
+}
+
+// A step gains about 2.5 bits. A lane that falls behind catches up in the next round, or in LLL.
+fn step_count<n>(growth: F64) -> Int {
+  bits = growth.min_ignoring_nan(round_growth<n>()).frexp().1
+  bits * 2 / 5 + 2
+}
+
+// The nearest-integer Jacobi-Perron algorithm, which in dimension 2 is Euclid's.
+simd fn divide<n>(edit changes: [Change<n>], edit relations: [Relation<n>], steps: Int) {
+  require changes.size == relations.size
+
+  var left = steps
+  loop {
+    for pivot in 0..n {
+      if left <= 0 { return }
+      left -= 1
+      for group, edit change in changes {
+        divide_by(edit relations[group], edit change.weights, pivot)
+      }
+    }
+  }
+}
+
+// Replaces the other weights by their remainders, and changes the pivot's row to keep the relation.
+inline fn divide_by<n>(edit relation: Relation<n>, edit matrix: [[Lanes; n]; n], pivot: Int) {
+  divisor = copy relation.weights[pivot]
+  inverse = if_less(relation.least_pivot, divisor.abs(), all_lanes(1.0) / divisor, zeros())
+  var row = copy matrix[pivot]
+  for k in 0..n {
+    if k != pivot {
+      weight = copy relation.weights[k]
+      quotient = all_lanes(rounder).plus_product(weight, inverse) - all_lanes(rounder)
+      relation.weights[k] = weight.minus_product(quotient, divisor)
+      for column in 0..n {
+        row[column] = row[column].plus_product(quotient, matrix[k][column])
+      }
+    }
+  }
+
+  matrix[pivot] = row
+}
+
+// Two rows are swapped if that takes a squared height below this much of what it was.
+const swap_gain = 0.95
+
+// Sweeps go on only while some swap does better than this.
+const large_gain = 0.4
+
+const max_sweeps = 24
+const sweeps_per_cleanup = 4
+
+// Adds the steps of LLL to the changes. Like reduction.stet, it sweeps over fixed pairs of rows.
+simd fn straighten<n>(edit changes: [Change<n>], edit models: [Model<n>]) {
+  require changes.size == models.size
+
+  for group, change in changes {
+    var rows = [[zeros(); n]; n]
+    for row in 0..n {
+      for column in 0..n {
+        var sum = change.weights[row][0] * change.rounded[0][column]
+        for k in 1..n {
+          sum = sum.plus_product(change.weights[row][k], change.rounded[k][column])
+        }
+
+        rows[row][column] = sum
+      }
+    }
+
+    models[group].picture(rows, n)
+  }
+
+  for sweep in 1..=max_sweeps {
+    var gains: u64 = 0
+    for pair in 0..n / 2 {
+      for group, edit change in changes {
+        gains |= reduce_pair(edit models[group], edit change.weights, 2 * pair + 1)
+      }
+    }
+
+    for pair in 0..(n - 1) / 2 {
+      for group, edit change in changes {
+        gains |= reduce_pair(edit models[group], edit change.weights, 2 * pair + 2)
+      }
+    }
+
+    if gains == 0 or sweep % sweeps_per_cleanup == 0 {
+      for group, edit change in changes { shorten_all(edit models[group], edit change.weights) }
+    }
+
+    if gains == 0 { return }
+  }
+}
+
+// Subtracts the nearest multiple of each earlier row from each row.
+inline fn shorten_all<n>(edit model: Model<n>, edit matrix: [[Lanes; n]; n]) {
+  for k in 1..n {
+    var row = copy matrix[k], mu = copy model.mu[k]
+    for j in reverse 0..k {
+      multiple = mu[j].rounded()
+      mu[j] -= multiple
+      for column in 0..j {
+        mu[column] = mu[column].minus_product(multiple, model.mu[j][column])
+      }
+
+      for column in 0..n {
+        row[column] = row[column].minus_product(multiple, matrix[j][column])
+      }
+    }
+
+    matrix[k] = row
+    for j in 0..k { model.mu[k][j] = mu[j] }
+  }
+}
+
+// Shortens row k by row k - 1, and swaps them if that gains enough. Returns a mask of the lanes
+// where the gain was large.
+inline fn reduce_pair<n>(edit model: Model<n>, edit matrix: [[Lanes; n]; n], k: Int) -> u64 {
+  multiple = model.mu[k][k - 1].rounded()
+  mu = model.mu[k][k - 1] - multiple
+  (above, below) = (copy model.squared_heights[k - 1], copy model.squared_heights[k])
+  if_swapped = below.plus_product(mu * mu, above)
+  bar = above * swap_gain
+  ratio = above / if_swapped
+  new_mu = mu * ratio
+  model.squared_heights[k - 1] = if_less(if_swapped, bar, if_swapped, above)
+  model.squared_heights[k] = if_less(if_swapped, bar, below * ratio, below)
+  model.mu[k][k - 1] = if_less(if_swapped, bar, new_mu, mu)
+  for column in 0..n {
+    first = copy matrix[k - 1][column]
+    second = matrix[k][column].minus_product(multiple, first)
+    matrix[k - 1][column] = if_less(if_swapped, bar, second, first)
+    matrix[k][column] = if_less(if_swapped, bar, first, second)
+  }
+
+  for column in 0..k - 1 {
+    first = copy model.mu[k - 1][column]
+    second = model.mu[k][column].minus_product(multiple, first)
+    model.mu[k - 1][column] = if_less(if_swapped, bar, second, first)
+    model.mu[k][column] = if_less(if_swapped, bar, first, second)
+  }
+
+  // The two perpendicular parts turn in their plane, which changes two columns of mu.
+  for row in k + 1..n {
+    (first, second) = (copy model.mu[row][k - 1], copy model.mu[row][k])
+    turned = first.minus_product(mu, second)
+    model.mu[row][k - 1] = if_less(if_swapped, bar, second.plus_product(new_mu, turned), first)
+    model.mu[row][k] = if_less(if_swapped, bar, turned, second)
+  }
+
+  where_less(if_swapped, above * large_gain)
+}
+
+simd fn apply<n>(edit batch: Batch<n>, edit changes: [Change<n>]) { batch.transform(edit changes) }
