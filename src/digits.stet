@@ -53,3 +53,13 @@ pub fn integer_of(digits: [F64]) -> Integer {
 
   total
 }
+
+// Sets the bits of a digit that isn't negative. They have to be clear, and within the limbs.
+pub fn put_digit(edit limbs: [u64], place: Size, digit: F64) {
+  (at, shift) = (digit_bits * place / 64, digit_bits * place % 64)
+  bits = u64((digit / unit_of(place)).to_int() else panic("not a digit"))
+  if bits == 0 { return }
+
+  limbs[at] |= bits <<% shift
+  if shift > 0 and bits >> (64 - shift) != 0 { limbs[at + 1] |= bits >> (64 - shift) }
+}

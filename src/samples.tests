@@ -32,7 +32,7 @@ pub fn Sample.generator(self, scale: Int = 1) -> Generator {
   Generator { multiplier, modulus }
 }
 
-fn below(edit rng: random.Rng, bits: Size) -> Integer {
+pub fn below(edit rng: random.Rng, bits: Size) -> Integer {
   var limbs = List<u64>()
   for _ in 0..=bits / 64 {
     limbs.push((u64(rng.below(1 << 32)) << 32) | u64(rng.below(1 << 32)))

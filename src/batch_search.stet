@@ -1,0 +1,126 @@
+// Measures the shortest vectors of eight lattices at once, in floats, and says in which lanes the
+// answer can be trusted.
+import ./batch_model { Model }
+import ./lanes { Lanes, all_lanes, dot, each_lane, if_less, where_less, zeros }
+
+// A lane is *sound* if the product of its rows' squared lengths is below this many times m^2.
+//
+// Rows of the lattice have a determinant that's a whole multiple of m. In a sound lane it's below
+// 32 m, and the model gives it to many digits, so we can tell if it's m and the rows are a basis.
+const max_defect = 1024.0
+
+// In a sound lane, a measured squared length is within this fraction of the true one.
+//
+// The model is exact for rows that are each off by under 2^-46 of their length. In a combination of
+// the rows, no |weight| * |row| can be more than 32 times the combination's own length, by Cramer's
+// rule and Hadamard's inequality. So for 8 rows, lengths are right to 2^-38, and squared lengths to
+// 2^-37. The search's own sums have the same bound. That leaves a factor of 16 to spare.
+pub const tolerance = (1.0).ldexp(-32)
+
+pub type Search<n> {
+  model: Model<n>,
+  pub readonly sound: u64,    // A bit for each lane.
+  pub readonly least: Lanes,  // The least squared length of a nonzero vector that has been seen.
+  bound: Lanes,               // Only vectors whose squared length is below this are wanted.
+}
+
+// `rows` are vectors of the lattices, rounded. At first, `least` is that of the shortest row.
+pub inline fn Search.new<n>(rows: [[Lanes; n]; n], squared_modulus: F64) -> Search<n> {
+  var model = Model<n> { mu: [[zeros(); n]; n], squared_heights: [zeros(); n] }
+  model.picture(rows, n)
+
+  var least = dot(rows[0], rows[0], n), product = least, volume = model.squared_heights[0]
+  for k in 1..n {
+    squared_length = dot(rows[k], rows[k], n)
+    least = least.or_lower(squared_length)
+    product *= squared_length
+    volume *= model.squared_heights[k]
+  }
+
+  is_basis = where_less((volume - all_lanes(squared_modulus)).abs(), all_lanes(squared_modulus / 2.0))
+  sound = is_basis & where_less(product, all_lanes(max_defect * squared_modulus))
+  Search<n> { model, sound, least, bound: zeros() }
+}
+
+// In each sound lane, lowers `least` to that of the shortest vector. It doesn't look for vectors
+// that are longer than `ceiling`, or in lanes where a row is already below `floor`.
+pub inline fn Search.run(edit self, floor: F64, ceiling: Lanes) {
+  wanted = @sound & ~where_less(@least, all_lanes(floor))
+  bound = @least.or_lower(ceiling)
+  @bound = each_lane(k => if (wanted >> k) & 1 == 1 { bound.of[k] } else { 0.0 })
+
+  // A vector and its negative are equally short, so the last nonzero weight is kept positive.
+  for k in 1..n {
+    var weight = 1.0
+    loop {
+      spent = @model.squared_heights[k] * (weight * weight)
+      if (weight > 1.0 or k > 3) and where_less(spent, @bound) == 0 { break }
+
+      var centers = [zeros(); n]
+      for j in 0..k { centers[j] = @model.mu[k][j] * -weight }
+      match k - 1 {
+        0 => @choose_first(centers, spent)
+        1 => @choose_second(centers, spent)
+        2 => @choose_third(centers, spent)
+        else => @choose_later(k - 1, centers, spent)
+      }
+
+      weight += 1.0
+    }
+  }
+}
+
+// Each of these tries the weights for one row, and for those before it. `centers` has the best
+// weight for each, if it didn't have to be whole. `spent` is the squared length of the part that
+// the later rows have fixed. Only the rarest is recursive, so that the rest can be inlined.
+inline fn Search.choose_first(edit self, centers: [Lanes; n], spent: Lanes) {
+  offset = centers[0] - centers[0].rounded()
+  squared_length = spent.plus_product(offset * offset, @model.squared_heights[0])
+  @least = if_less(squared_length, @bound, squared_length, @least)
+  @bound = @bound.or_lower(squared_length)
+}
+
+inline fn Search.choose_second(edit self, centers: [Lanes; n], spent: Lanes) {
+  @choose(1, centers, spent, (edit search, next, total) => search.choose_first(next, total))
+}
+
+inline fn Search.choose_third(edit self, centers: [Lanes; n], spent: Lanes) {
+  if n > 3 {
+    @choose(2, centers, spent, (edit search, next, total) => search.choose_second(next, total))
+  }
+}
+
+simd fn Search.choose_later(edit self, k: Int, centers: [Lanes; n], spent: Lanes) {
+  @choose(k, centers, spent, (edit search, next, total) => {
+    if k == 3 { search.choose_third(next, total) } else { search.choose_later(k - 1, next, total) }
+  })
+}
+
+// Tries weights for row k, from the nearest to its center outward, until every lane is past its
+// bound.
+inline fn Search.choose(
+  edit self,
+  k: Int,
+  centers: [Lanes; n],
+  spent: Lanes,
+  descend: fn(edit Search<n>, [Lanes; n], Lanes),
+) {
+  center = centers[k]
+  nearest = center.rounded()
+  direction = if_less(center, nearest, all_lanes(-1.0), all_lanes(1.0))
+  var step = 0.0, tries = 0
+  loop {
+    weight = nearest.plus_product(direction, all_lanes(step))
+    distance = weight - center
+    total = spent.plus_product(distance * distance, @model.squared_heights[k])
+
+    // Near the first row, trying a weight costs less than mispredicting whether to.
+    if tries >= 3 - k and where_less(total, @bound) == 0 { break }
+
+    var next = copy centers
+    for j in 0..n - 2 { next[j] = next[j].minus_product(weight, @model.mu[k][j]) }
+    descend(edit self, next, total)
+    step = if tries % 2 == 0 { 1.0 - step } else { -step }
+    tries += 1
+  }
+}

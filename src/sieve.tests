@@ -1,0 +1,81 @@
+import random
+import ./grading { Criteria }
+import ./merit { Fraction }
+import ./samples { Sample, Shape }
+
+fn whole(n: Int) -> Integer { Integer.from_int(n) }
+
+// Compares the sieve with exact grading, and returns how many it handed back.
+fn expect_exact_verdicts(
+  multipliers: [Integer],
+  modulus: Integer,
+  percent: Int,
+  last: Dimension,
+) -> Int {
+  plan = Plan.of(modulus, last) else panic("too large")
+  var sieve = Sieve(plan, F64(percent) / 100.0)
+  for multiplier in multipliers { sieve.enter(multiplier.magnitude) }
+  screened = sieve.finish()
+
+  criteria =
+    Criteria(modulus, Fraction { numerator: whole(percent), denominator: whole(100) }, last)
+  var doubtful = copy screened.doubtful, rejected_in = [0; 9], at = 0
+  for multiplier in multipliers {
+    if doubtful.find(multiplier) is some(found) {
+      _ = doubtful.remove(found)
+      continue
+    }
+
+    match criteria.grade(multiplier) {
+      :rejected(rejected) => rejected_in[rejected.vector.dimension()] += 1
+      :accepted(accepted) => {
+        limbs = screened.multipliers[at * plan.limb_count..][..plan.limb_count]
+        expect Nat.from_limbs(limbs) == multiplier.magnitude
+        expect (screened.merits[at] / accepted.worst.rounded().powi(2)).is_near(
+          1.0,
+          tolerance / 16.0,
+        )
+        at += 1
+      }
+    }
+  }
+
+  expect doubtful.is_empty() and at == screened.merits.size and rejected_in == screened.rejected_in
+  screened.doubtful.size
+}
+
+test "it settles nearly all random multipliers, as exact grading would" {
+  bits = each(31, 64, 127, 128, 256)
+  modulus = whole(1).shl(bits).sub_int(bits % 2)
+  var rng = random.new(2)
+  multipliers = List.filled_by(150, _ => samples.below(edit rng, bits))
+  expect expect_exact_verdicts(multipliers, modulus, each(0, 50), 8) <= 2
+}
+
+type Percent = Int where 0 <= it <= 100
+
+test "whatever it settles of lopsided lattices is right" (
+  sample: Sample,
+  percent: Percent,
+  has_threshold: Bool,
+  last: Dimension,
+) {
+  modulus = sample.generator().modulus
+  multipliers = Shape.all.map(shape => Sample { ..sample, shape }.generator().multiplier)
+  _ = expect_exact_verdicts(multipliers, modulus, if has_threshold { percent } else { 0 }, last)
+}
+
+test "whatever it settles for a small modulus is right" {
+  modulus = each(2, 3, 4, 7, 16, 101, 256)
+  multipliers = List.filled_by(modulus + 3, whole)
+  _ = expect_exact_verdicts(multipliers, whole(modulus), each(0, 50, 75, 100), 8)
+}
+
+// Modulo 7200, a squared length of 30 in dimension 4 has a merit of exactly 1/2.
+test "a merit that equals the threshold is handed back" {
+  expect expect_exact_verdicts(List.filled_by(3600, whole), whole(7200), 50, 4) > 0
+}
+
+test "a modulus that's too large has no plan" {
+  expect Plan.of(whole(1).shl(max_modulus_bits).add_int(1), 8) is none
+}
