@@ -18,7 +18,9 @@ pub inline fn Model.picture(edit self, of: [[Lanes; n]; n], size: Int) {
     for k in j + 1..n {
       mu = dot(rows[k], rows[j], size) * inverse
       @mu[k][j] = mu
-      for column in 0..size { rows[k][column] = rows[k][column].minus_product(mu, rows[j][column]) }
+      for column in 0..size {
+        rows[k][column] = rows[k][column].minus_product(mu, rows[j][column])
+      }
     }
   }
 }

@@ -37,7 +37,8 @@ pub inline fn Search.new<n>(rows: [[Lanes; n]; n], squared_modulus: F64) -> Sear
     volume *= model.squared_heights[k]
   }
 
-  is_basis = where_less((volume - all_lanes(squared_modulus)).abs(), all_lanes(squared_modulus / 2.0))
+  is_basis =
+    where_less((volume - all_lanes(squared_modulus)).abs(), all_lanes(squared_modulus / 2.0))
   sound = is_basis & where_less(product, all_lanes(max_defect * squared_modulus))
   Search<n> { model, sound, least, bound: zeros() }
 }

@@ -59,13 +59,19 @@ pub inline fn Lanes.or_higher(self, other: Lanes) -> Lanes { if_less(self, other
 // Has bit k set if a < b in lane k.
 pub inline fn where_less(a: Lanes, b: Lanes) -> u64 {
   var mask: u64 = 0
-  for k in 0..lane_count { mask |= if a.of[k] < b.of[k] { u64(1) << k } else { 0 } }
+  for k in 0..lane_count {
+    mask |= if a.of[k] < b.of[k] { u64(1) << k } else { 0 }
+  }
+
   mask
 }
 
 pub inline fn Lanes.highest(self) -> F64 {
   var highest = @of[0]
-  for k in 1..lane_count { highest = if highest < @of[k] { @of[k] } else { highest } }
+  for k in 1..lane_count {
+    highest = if highest < @of[k] { @of[k] } else { highest }
+  }
+
   highest
 }
 

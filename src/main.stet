@@ -1,6 +1,7 @@
 // spectral --modulus M [options] [MULTIPLIER...]
 //
 // Reads the command line and the candidates, and prints their ranking.
+import big { Integer }
 import cli
 import io
 import parallel
@@ -8,7 +9,7 @@ import system
 import ./grading { Criteria, Modulus }
 import ./lattice { Dimension, max_dimension }
 import ./numbers { parse_threshold, parse_whole }
-import ./ranking { Contest, Keep, Limit, Ranking }
+import ./ranking { Contest, Keep, Limit, Ranking, Tally }
 import ./report
 
 // Ranks multipliers for congruential generators by the spectral test. Numbers are decimal,
@@ -51,27 +52,41 @@ fn criteria_for(options: Options) -> Criteria {
   Criteria(modulus, threshold, options.dimensions)
 }
 
+// Candidates are graded this many at a time, and the cores share out their parts.
+const round_size = 1 << 16
+const parts_per_round = 32
+
+fn enter_round(contest: Contest, edit tally: Tally, multipliers: [Integer]) {
+  contest.enter_all(edit tally, multipliers, multipliers.size / parts_per_round + 1)
+}
+
 // Blank lines are skipped, and # begins a comment.
-fn enter_from_input(edit contest: Contest) {
-  var line_number = 0
+fn enter_from_input(contest: Contest, edit tally: Tally) {
+  var line_number = 0, waiting = List<Integer>()
   io.each_stdin_line(line => {
     line_number += 1
     text = line.cut('#').0.trim().utf8() else fail Problem.bad_line(line_number)
     if not text.is_empty() {
-      contest.enter(parse_whole(text) else fail Problem.bad_line(line_number))
+      waiting.push(parse_whole(text) else fail Problem.bad_line(line_number))
+    }
+
+    if waiting.size == round_size {
+      enter_round(contest, edit tally, waiting)
+      waiting.clear()
     }
   })
+
+  enter_round(contest, edit tally, waiting)
 }
 
-fn rank(options: Options, criteria: Criteria) -> Ranking {
-  var contest = Contest(criteria, Keep { top: options.top, rejections: options.show_rejected })
-  if options.multipliers.is_empty() { enter_from_input(edit contest) }
-  for text in options.multipliers {
-    contest.enter(parse_whole(text) else fail Problem.bad_operand(text))
-  }
+fn rank(options: Options, contest: Contest) -> Ranking {
+  var tally = contest.new_tally()
+  if options.multipliers.is_empty() { enter_from_input(contest, edit tally) }
+  operands = options.multipliers.map(text => parse_whole(text) else fail Problem.bad_operand(text))
+  enter_round(contest, edit tally, operands)
 
-  ranking = contest.finish()
-  if ranking.candidate_count() == 0 { fail Problem.no_candidates }
+  ranking = contest.finish(tally)
+  if ranking.counts.candidates() == 0 { fail Problem.no_candidates }
   ranking
 }
 
@@ -88,8 +103,11 @@ fn print_entries(count: Size, entry: pure fn(Int) -> Text) {
 fn print_ranking(options: Options, criteria: Criteria, ranking: Ranking) {
   modulus = criteria.modulus
   tested = "dimensions up to {options.dimensions}, threshold {options.threshold}"
-  io.write_stdout("modulus {modulus}, {tested}\n{report.summary(ranking)}")
-  print_entries(ranking.best.size, at => report.accepted_entry(at + 1, ranking.best[at], modulus))
+  io.write_stdout("modulus {modulus}, {tested}\n{report.summary(ranking.counts)}")
+  print_entries(ranking.best.size(), at => {
+    report.accepted_entry(at + 1, ranking.best.entrant(at).evidence(criteria), modulus)
+  })
+
   print_entries(
     ranking.rejections.size,
     at => report.rejected_entry(ranking.rejections[at], modulus),
@@ -98,13 +116,14 @@ fn print_ranking(options: Options, criteria: Criteria, ranking: Ranking) {
 
 fn run(options: Options) -> u8 {
   criteria = criteria_for(options)
-  ranking = rank(options, criteria)
+  keep = Keep { top: options.top, rejections: options.show_rejected }
+  ranking = rank(options, Contest(criteria, keep))
   print_ranking(options, criteria, ranking) catch e {
     if e.reason is :closed { return 141 }  // As after `| head`, which needs no message.
     return io.report(3, "spectral: the output is incomplete: {e}")
   }
 
-  if ranking.accepted_count > 0 { 0 } else { 1 }
+  if ranking.counts.accepted > 0 { 0 } else { 1 }
 }
 
 fn main() -> u8 {

@@ -1,110 +1,139 @@
-// Grades many candidates on all cores, and puts those that pass in order.
+// Grades many candidates, a part at a time, and puts those that pass in order.
 import big { Integer }
 import parallel
-import ./grading { Accepted, Criteria, Rejected, Verdict }
+import ./grading { Criteria, Rejected }
 import ./lattice { max_dimension }
+import ./sieve { Plan, Screened, Sieve }
+import ./standings { Listing, Standings }
 
 pub type Limit = Int where it >= 1
 
-// What to keep the evidence for. Everything else is only counted, and takes no memory.
+// What to list. Everything else is only counted, and takes no memory.
 pub data Keep { top: Limit? = none, rejections: Bool = false }
 
-pub data Ranking {
-  best: List<Accepted> = [],        // Best first.
-  rejections: List<Rejected> = [],  // In the order that they were supplied.
-  accepted_count: Int = 0,
-  rejected_in: [Int; max_dimension + 1] = [0; max_dimension + 1],  // A count for each dimension.
+pub data Counts {
+  accepted: Int = 0,
+  rejected_in: [Int; max_dimension + 1] = [0; max_dimension + 1],  // One for each dimension.
 }
 
-pub fn Ranking.rejected_count(self) -> Int { @rejected_in.sum() }
+pub fn Counts.rejected(self) -> Int { @rejected_in.sum() }
 
-pub fn Ranking.candidate_count(self) -> Int { @accepted_count + @rejected_count() }
+pub fn Counts.candidates(self) -> Int { @accepted + @rejected() }
 
-fn Ranking.record(edit self, take verdict: Verdict, keep: Keep) {
-  match take verdict {
-    :accepted(accepted) => {
-      @accepted_count += 1
-      @best.push(accepted)
-    }
-    :rejected(rejected) => {
-      @rejected_in[rejected.vector.dimension()] += 1
-      if keep.rejections { @rejections.push(rejected) }
-    }
-  }
+fn Counts.add(edit self, other: Counts) {
+  @accepted += other.accepted
+  for dimension, count in other.rejected_in { @rejected_in[dimension] += count }
 }
 
-fn Ranking.append(edit self, take later: Ranking) {
-  @accepted_count += later.accepted_count
-  for dimension, count in later.rejected_in { @rejected_in[dimension] += count }
-  @best.append(take later.best)
-  @rejections.append(take later.rejections)
+// The rejections are in the order that they were supplied.
+pub data Ranking { counts: Counts, best: Listing, rejections: List<Rejected> }
+
+// What has become of some of the candidates.
+pub type Tally {
+  counts: Counts = Counts {},
+  standings: Standings,
+  rejections: List<Rejected> = [],
+  pub readonly floor: F64 = 0.0,  // A squared merit below this can no longer make the top.
+}
+
+pub type Contest {
+  pub readonly criteria: Criteria,
+  keep: Keep,
+  pub readonly plan: Plan?,  // This is none if every candidate has to be graded exactly.
+}
+
+pub fn Contest.new(take criteria: Criteria, keep: Keep) -> Contest {
+  // The sieve doesn't find the vector that a rejection is listed with.
+  plan = if keep.rejections { none } else { Plan.of(criteria.modulus, criteria.last_dimension) }
+  Contest { criteria, keep, plan }
+}
+
+pub fn Contest.new_tally(self) -> Tally { Tally { standings: Standings(@plan?.limb_count else 1) } }
+
+// Adds the tally of the candidates that came next.
+pub fn Contest.join(self, edit tally: Tally, take later: Tally) {
+  tally.counts.add(later.counts)
+  tally.standings.append(take later.standings)
+  tally.rejections.append(take later.rejections)
+  tally.floor = max(tally.floor, later.floor)
+  @prune(edit tally)
 }
 
 // Drops candidates that can't make the top. Waiting for twice as many as are wanted keeps the time
 // for sorting in proportion to the input.
-fn Ranking.prune(edit self, keep: Keep, modulus: Integer) {
-  if keep.top is some(top) and @best.size / 2 >= top { @sort_and_trim(keep, modulus) }
+fn Contest.prune(self, edit tally: Tally) {
+  if @keep.top is some(top) and tally.standings.size() / 2 >= top {
+    tally.floor = max(tally.floor, tally.standings.trim(top, @criteria))
+  }
 }
 
-fn Ranking.sort_and_trim(edit self, keep: Keep, modulus: Integer) {
-  @best.sort_with((a, b) => outranks(a, b, modulus))
-  if keep.top is some(top) and top < @best.size { @best.truncate(top) }
+pub fn Contest.finish(self, take tally: Tally) -> Ranking {
+  Tally { counts, standings, rejections, .. } = take tally
+  count = min(standings.size(), @keep.top else standings.size())
+  Ranking { counts, best: standings.into_listing(count, @criteria), rejections }
 }
 
-// A tie goes to the smaller multiplier, so that the order of the input doesn't matter.
-fn outranks(a: Accepted, b: Accepted, modulus: Integer) -> Bool {
-  order = a.worst.compare(b.worst, modulus)
-  if order == 0 { a.multiplier.compare(b.multiplier) < 0 } else { order > 0 }
+// Grades the multipliers on all cores, in parts of `part_size`.
+pub fn Contest.enter_all(self, edit tally: Tally, multipliers: [Integer], part_size: Limit) {
+  floor = tally.floor
+  parts = parallel.map(multipliers.chunks(part_size).list(), part => {
+    var heat = @start_heat(floor)
+    for multiplier in part { heat.enter(multiplier) }
+    heat.finish()
+  })
+
+  for part in take parts { @join(edit tally, part) }
 }
 
-// Candidates are graded a batch at a time. The cores share out a batch's parts, and each drops the
-// evidence that isn't wanted while it's still in that core's cache.
-const default_batch_size = 1 << 16
-const parts_per_batch = 128
+// A part of a contest that one core runs by itself.
+pub type Heat { contest: read Contest, pub sieve: Sieve?, tally: Tally }
 
-pub type Contest {
-  criteria: Criteria,
-  keep: Keep,
-  batch_size: Limit,
-  waiting: List<Integer> = [],
-  so_far: Ranking = Ranking {},  // Its `best` isn't in order yet.
-}
-
-pub fn Contest.new(
-  take criteria: Criteria,
-  keep: Keep,
-  batch_size: Limit = default_batch_size,
-) -> Contest {
-  Contest { criteria, keep, batch_size }
-}
-
-pub fn Contest.enter(edit self, take multiplier: Integer) {
-  @waiting.push(multiplier)
-  if @waiting.size >= @batch_size { @grade_waiting() }
-}
-
-pub fn Contest.finish(take self) -> Ranking {
-  @grade_waiting()
-  @so_far.sort_and_trim(@keep, @criteria.modulus)
-  take @so_far
-}
-
-fn Contest.grade_waiting(edit self) {
-  if @waiting.is_empty() { return }
-
-  part_size = @waiting.size.ceil_div(parts_per_batch)
-  parts = parallel.map(@waiting.chunks(part_size).list(), part => @grade_part(part))
-  for part in take parts { @so_far.append(part) }
-  @so_far.prune(@keep, @criteria.modulus)
-  @waiting.clear()
-}
-
-fn Contest.grade_part(self, multipliers: [Integer]) -> Ranking {
-  var ranking = Ranking {}
-  for multiplier in multipliers {
-    ranking.record(@criteria.grade(multiplier), @keep)
-    ranking.prune(@keep, @criteria.modulus)
+// `floor` can be that of any tally in the same contest.
+pub fn Contest.start_heat(self, floor: F64) -> Heat {
+  var heat = Heat { contest: self, sieve: none, tally: @new_tally() }
+  if @plan is some(plan) {
+    threshold = @criteria.threshold
+    rounded = threshold.numerator.divide_to_float(threshold.denominator) else 0.0
+    heat.sieve = Sieve(plan, if @accepts_all() { floor.sqrt() } else { rounded })
   }
 
-  ranking
+  heat
+}
+
+// Then the sieve can be set to turn away candidates that can't make the top, in whichever dimension
+// shows it first. They still count as accepted.
+fn Contest.accepts_all(self) -> Bool { @criteria.threshold.numerator.is_zero() }
+
+pub fn Heat.enter(edit self, multiplier: Integer) {
+  if edit @sieve is some(sieve) { sieve.enter(multiplier.magnitude) } else { @grade(multiplier) }
+}
+
+pub fn Heat.finish(take self) -> Tally {
+  if edit @sieve is some(sieve) { @record_screened(sieve.finish()) }
+  take @tally
+}
+
+fn Heat.record_screened(edit self, screened: Screened) {
+  turned_away = Counts { rejected_in: screened.rejected_in }
+  @tally.counts.add(
+    if @contest.accepts_all() { Counts { accepted: turned_away.rejected() } } else { turned_away }
+  )
+  @tally.counts.accepted += screened.merits.size
+  @tally.standings.add_screened(screened.multipliers, screened.merits)
+  @contest.prune(edit @tally)
+  for multiplier in screened.doubtful { @grade(multiplier) }
+}
+
+fn Heat.grade(edit self, multiplier: Integer) {
+  match @contest.criteria.grade(multiplier) {
+    :accepted(accepted) => {
+      @tally.counts.accepted += 1
+      @tally.standings.add_graded(accepted)
+      @contest.prune(edit @tally)
+    }
+    :rejected(rejected) => {
+      @tally.counts.rejected_in[rejected.vector.dimension()] += 1
+      if @contest.keep.rejections { @tally.rejections.push(rejected) }
+    }
+  }
 }

@@ -4,18 +4,21 @@ import ./plain
 
 fn whole(n: Int) -> Integer { Integer.from_int(n) }
 
-fn rank(
-  multipliers: [u8],
-  modulus: Int,
-  last: Dimension,
-  keep: Keep,
-  batch_size: Limit,
-) -> Ranking {
-  // At these sizes, no merit is within rounding of this threshold.
-  threshold = Fraction { numerator: whole(4321), denominator: whole(10_000) }
-  var contest = Contest(Criteria(whole(modulus), threshold, last), keep, batch_size)
-  for multiplier in multipliers { contest.enter(whole(multiplier)) }
-  contest.finish()
+// At these sizes, no merit is within rounding of the threshold that isn't 0.
+table Threshold | billionths: Int {
+  zero          | 0
+  middling      | 432_100_000
+}
+
+// Each round of two parts starts from the floor that the rounds before it reached.
+fn rank(multipliers: [u8], criteria: Criteria, keep: Keep, part_size: Limit) -> Ranking {
+  contest = Contest(criteria, keep)
+  var tally = contest.new_tally()
+  for round in multipliers.map(a => whole(a)).chunks(2 * part_size) {
+    contest.enter_all(edit tally, round, part_size)
+  }
+
+  contest.finish(tally)
 }
 
 // Returns the merits in billionths, so that equal ones are equal whatever the rounding.
@@ -33,12 +36,13 @@ fn expect_plain_ranking(
   modulus: Int,
   last: Dimension,
   keep: Keep,
-  batch: Limit,
+  threshold: Threshold,
+  part_size: Limit,
 ) {
   var passed = List<(Int, u8)>(), failed = List<Integer>(), failed_in = [0; 9]
   for multiplier in multipliers {
     merits = plain_merits(multiplier, modulus, last)
-    if merits.find_where(merit => merit < 432_100_000) is some(at) {
+    if merits.find_where(merit => merit < threshold.billionths) is some(at) {
       failed.push(whole(multiplier))
       failed_in[at + 2] += 1
     } else {
@@ -48,12 +52,15 @@ fn expect_plain_ranking(
 
   passed.sort()
   shown = passed.first_items(keep.top else passed.size)
-  ranking = rank(multipliers, modulus, last, keep, batch)
-  expect ranking.best.map(accepted => accepted.multiplier) == shown.map(entry => whole(entry.1))
+  fraction = Fraction { numerator: whole(threshold.billionths), denominator: whole(1_000_000_000) }
+  criteria = Criteria(whole(modulus), fraction, last)
+  ranking = rank(multipliers, criteria, keep, part_size)
+  best = List.filled_by(ranking.best.size(), at => ranking.best.entrant(at).evidence(criteria))
+  expect best.map(accepted => accepted.multiplier) == shown.map(entry => whole(entry.1))
   expect ranking.rejections.map(rejected => rejected.multiplier)
     == if keep.rejections { failed } else { [] }
-  expect ranking.accepted_count == passed.size and ranking.rejected_in == failed_in
-  expect ranking.candidate_count() == multipliers.size
+  expect ranking.counts == Counts { accepted: passed.size, rejected_in: failed_in }
+  expect ranking.counts.candidates() == multipliers.size
 }
 
 test "the ranking is that of sorting by the plain version's worst merit" (
@@ -62,20 +69,23 @@ test "the ranking is that of sorting by the plain version's worst merit" (
   last: Dimension,
   top: Few?,
   rejections: Bool,
-  batch_size: Few,
+  threshold: Threshold,
+  part_size: Few,
 ) {
   keep = Keep { top: if top is some(count) { count } else { none }, rejections }
-  expect_plain_ranking(multipliers, Int(modulus) + 2, last, keep, batch_size)
+  expect_plain_ranking(multipliers, Int(modulus) + 2, last, keep, threshold, part_size)
 }
 
 // A multiplier ties with its inverse and its negative, so these are full of ties.
 test "every multiplier of a modulus is ranked the same in either order" {
   ascending = List.filled_by(251, n => u8(n))
   multipliers = each(ascending, ascending.reversed())
-  expect_plain_ranking(multipliers, 251, each(3, 8), each(Keep {}, Keep { top: 6 }), 5)
+  keep = each(Keep {}, Keep { top: 6 })
+  expect_plain_ranking(multipliers, 251, each(3, 8), keep, each(Threshold.all), 5)
 }
 
 test "parts that drop all but their own best lose none of the best overall" {
   multipliers = List.filled_by(1500, n => u8(n * 37 % 251))
-  expect_plain_ranking(multipliers, 251, 3, Keep { top: 2, rejections: true }, 1000)
+  keep = Keep { top: 2, rejections: each(true, false) }
+  expect_plain_ranking(multipliers, 251, 3, keep, each(Threshold.all), 100)
 }

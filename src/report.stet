@@ -3,14 +3,14 @@ import big { Integer }
 import ./grading { Accepted, Rejected, merit_of }
 import ./lattice { Vector }
 import ./merit { log2 }
-import ./ranking { Ranking }
+import ./ranking { Counts }
 
 // Says what became of the candidates, including those that aren't listed.
-pub fn summary(ranking: Ranking) -> Text {
-  candidates = ranking.candidate_count().with_noun("candidate", "candidates")
-  var text = "{candidates}: {ranking.accepted_count.with_commas()} accepted, "
-  text.add("{ranking.rejected_count().with_commas()} rejected\n")
-  for dimension, count in ranking.rejected_in {
+pub fn summary(counts: Counts) -> Text {
+  candidates = counts.candidates().with_noun("candidate", "candidates")
+  var text = "{candidates}: {counts.accepted.with_commas()} accepted, "
+  text.add("{counts.rejected().with_commas()} rejected\n")
+  for dimension, count in counts.rejected_in {
     if count > 0 {
       text.add("  {count.with_commas()} rejected in dimension {dimension}\n")
     }
