@@ -6,10 +6,14 @@ import masks
 import ./digits { carry_out, max_weight, places_for, radix, unit_of }
 import ./lanes { Lanes, all_lanes, if_less, lane_count, sum_of_magnitudes, zeros }
 
+// A u64 has a bit for each candidate of the largest batch.
+pub const max_groups = 8
+pub const batch_size = max_groups * lane_count
+
 // A step for one group has to wait for a division, so the processor is given several groups to
 // overlap. Larger matrices need fewer, and more wouldn't fit in its first cache.
 pub inline fn groups_in<n>() -> Size {
-  if n <= 3 { 8 } else if n <= 5 { 4 } else { 2 }
+  if n <= 3 { max_groups } else if n <= 5 { 4 } else { 2 }
 }
 
 // In each list of digits, those of one place for all of the groups come before the next place's.

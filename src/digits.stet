@@ -38,11 +38,13 @@ pub fn digits_of(number: Nat, size: Size) -> List<F64> {
   List.filled_by(size, place => digit_at(number.limbs, place))
 }
 
-pub fn digit_at(limbs: [u64], place: Size) -> F64 {
+pub fn digit_at(limbs: [u64], place: Size) -> F64 { F64(bits_at(limbs, place)) * unit_of(place) }
+
+pub fn bits_at(limbs: [u64], place: Size) -> u32 {
   (at, shift) = (digit_bits * place / 64, digit_bits * place % 64)
   low = if at < limbs.size { limbs[at] >> shift } else { 0 }
   high = if at + 1 < limbs.size and shift > 0 { limbs[at + 1] <<% (64 - shift) } else { 0 }
-  F64((low | high) % (1 << digit_bits)) * unit_of(place)
+  u32((low | high) % (1 << digit_bits))
 }
 
 pub fn integer_of(digits: [F64]) -> Integer {

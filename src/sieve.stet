@@ -4,7 +4,7 @@
 // pass move up to the next. So the lanes stay busy however many are rejected along the way.
 import big { Integer, Nat }
 import masks
-import ./batch { Batch, Change, groups_in }
+import ./batch { Batch, max_groups }
 import ./batch_reduction { Reducer }
 import ./batch_search { Search, tolerance }
 import ./digits { digit_bits, digit_at, digits_of, integer_of }
@@ -51,7 +51,7 @@ type Stage<n> {
   batch: Batch<n>,
   reducer: Reducer<n>,
   best: F64,                                // The squared length whose merit is 1.
-  worst_merits: [Lanes; 8] = [zeros(); 8],  // Each candidate's so far, squared.
+  worst_merits: [Lanes; max_groups] = [zeros(); max_groups],  // Each candidate's so far, squared.
   passed: u64 = 0,                          // A bit for each that has yet to move up.
 }
 
@@ -145,7 +145,7 @@ simd fn Stage.screen(edit self, plan: Plan, squared_threshold: F64, edit screene
   if @batch.count == 0 { return }
   if n == 2 {
     @batch.start(plan.digits)
-    @worst_merits = [all_lanes(2.0); 8]
+    @worst_merits = [all_lanes(2.0); max_groups]
   }
 
   if n == 3 { @batch.link_to_multipliers() }

@@ -1,0 +1,155 @@
+// Reads 64 numbers at once, one in each lane, if they're plain decimal or plain hexadecimal.
+//
+// A number is cut into *words* of eight characters, from its end. The eight bytes of a word are
+// checked and combined within a u64, so arithmetic on them is meant to wrap.
+import big { Nat }
+import ./batch { batch_size, max_groups }
+import ./digits { bits_at, digit_bits, unit_of }
+import ./lanes { Lanes, each_lane, lane_count }
+import ./sieve { Plan }
+
+type Row = [u64; batch_size]
+
+// A word is worth `factor` in a place's digit.
+data Term { word: Size, factor: u32 }
+
+// How numbers that fit a plan are read in one radix.
+type Notation { word_count: Size, terms: List<List<Term>> }
+
+fn Notation.new(word_radix: u64, plan: Plan) -> Notation {
+  var terms = List.filled(plan.digits.size, List<Term>()), power = Nat.from_u64(1), word: Size = 0
+  while power.bit_length() <= plan.width {
+    for place, edit list in terms {
+      factor = bits_at(power.limbs, place)
+      if factor != 0 { list.push(Term { word, factor }) }
+    }
+
+    power = power.mul(Nat.from_u64(word_radix))
+    word += 1
+  }
+
+  Notation { word_count: word, terms }
+}
+
+pub type NumberReader {
+  decimal: Notation,
+  hexadecimal: Notation,
+  top_bits: Int where 0 <= it < 64,  // How many bits a number can have in its last place.
+  words: List<Row>,                  // The least significant first.
+  pub readonly digits: List<Lanes>,  // Laid out as a batch's multipliers are.
+}
+
+pub fn NumberReader.new(plan: Plan) -> NumberReader {
+  decimal = Notation(100_000_000, plan)
+  NumberReader {
+    hexadecimal: Notation(1 << 32, plan),
+    top_bits: plan.width - digit_bits * (plan.digits.size - 1),
+    words: List.filled(decimal.word_count, [0; batch_size]),
+    digits: List.filled(plan.digits.size * max_groups, lanes.zeros()),
+    decimal,
+  }
+}
+
+// A line can't be read unless at least this many bytes of the text come before its end.
+pub const margin = 96
+
+// Reads the lines that lie between each of `breaks` and the next, in the radix of the first.
+// Returns a bit for each one that it could read. The others' digits mean nothing.
+pub simd fn NumberReader.read(edit self, text: [u8], breaks: [Size]) -> u64 {
+  require 2 <= breaks.size <= batch_size + 1, breaks[0] + 1 >= margin
+
+  is_hexadecimal =
+    text[breaks[0] + 1..].starts_with("0x") or text[breaks[0] + 1..].starts_with("0X")
+  notation = if is_hexadecimal { @hexadecimal } else { @decimal }
+  edit words = @words[..notation.word_count]
+
+  var lengths = [0; batch_size], heads = [u64(0); batch_size]
+  for at in 0..breaks.size - 1 {
+    start = breaks[at] + 1
+    end = breaks[at + 1] - Int(text[breaks[at + 1] - 1] == '\r')
+    lengths[at] = end - start
+    heads[at] = text.load_be16(start - Int(end == start))
+    for word, edit row in words { row[at] = text.load_le64(end - 8 * (word + 1)) }
+  }
+
+  var faults = [u64(0); batch_size]
+  if is_hexadecimal {
+    for at in 0..batch_size {
+      faults[at] = (heads[at] | 0x20) ^ 0x3078
+      lengths[at] -= 2
+    }
+  }
+
+  for at in 0..batch_size {
+    faults[at] |= if 0 < lengths[at] <= 8 * words.size { 0 } else { 1 }
+  }
+
+  for word, edit row in words {
+    if is_hexadecimal {
+      for at in 0..batch_size {
+        row[at] = hexadecimal_value(last_bytes(row[at], lengths[at] - 8 * word), edit faults[at])
+      }
+    } else {
+      for at in 0..batch_size {
+        row[at] = decimal_value(last_bytes(row[at], lengths[at] - 8 * word), edit faults[at])
+      }
+    }
+  }
+
+  var sums = [u64(0); batch_size]
+  for place, terms in notation.terms {
+    // There are at most 10 terms of 58 bits.
+    for term in terms {
+      row = words[term.word]
+      for at in 0..batch_size { sums[at] +%= u64(u32.wrap(row[at])) * u64(term.factor) }
+    }
+
+    if place == notation.terms.size - 1 {
+      for at in 0..batch_size { faults[at] |= sums[at] >> @top_bits }
+    }
+
+    unit = unit_of(place)
+    for group in 0..max_groups {
+      @digits[place * max_groups + group] =
+        each_lane(lane => F64(Int(sums[group * lane_count + lane] % (1 << digit_bits))) * unit)
+    }
+
+    for at in 0..batch_size { sums[at] >>= digit_bits }
+  }
+
+  var readable: u64 = 0
+  for at in 0..batch_size {
+    readable |= if faults[at] == 0 { u64(1) << at } else { 0 }
+  }
+
+  readable
+}
+
+const each_byte: u64 = 0x0101_0101_0101_0101
+
+// Turns the characters 0 to 9 into their values, and clears all but the last `count`.
+inline fn last_bytes(word: u64, count: Int) -> u64 {
+  dropped = 64 - 8 * count.clamp(1, 8)
+  if count > 0 { ((word ^ (0x30 * each_byte)) >> dropped) <<% dropped } else { 0 }
+}
+
+inline fn decimal_value(bytes: u64, edit faults: u64) -> u64 {
+  faults |= ((bytes +% 0x76 * each_byte) | bytes) & (0x80 * each_byte)
+  combined(bytes, 10)
+}
+
+// After `last_bytes`, the letters are 0x51 to 0x56 and 0x71 to 0x76.
+inline fn hexadecimal_value(bytes: u64, edit faults: u64) -> u64 {
+  letters = (bytes >> 6) & each_byte
+  values = (bytes & ~(letters <<% 5)) -% letters *% 0x47
+  from_ten = ((values +% 6 * each_byte) >> 4) & each_byte
+  faults |= (values & (0xf0 * each_byte)) | (from_ten ^ letters)
+  combined(values, 16)
+}
+
+// Joins eight digits, the first in the lowest byte, by pairs, then fours and then all.
+inline fn combined(values: u64, radix: u64) -> u64 {
+  pairs = ((values *% ((radix << 8) + 1)) >> 8) & 0x00ff_00ff_00ff_00ff
+  fours = ((pairs *% (((radix * radix) << 16) + 1)) >> 16) & 0x0000_ffff_0000_ffff
+  (fours *% (((radix * radix * radix * radix) << 32) + 1)) >> 32
+}
