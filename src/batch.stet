@@ -61,6 +61,12 @@ pub inline fn Batch.add(edit self, digit: fn(Size) -> F64) {
   @count += 1
 }
 
+// Fills an empty batch with `count` multipliers, whose digits are laid out as its own are.
+pub inline fn Batch.fill(edit self, multipliers: [Lanes], count: Size) {
+  @multipliers.copy_from(multipliers)
+  @count = count
+}
+
 // Gives every lane the row (m, 0) and the link (-a, 1). This is how dimension 2 begins.
 pub inline fn Batch.start(edit self, modulus: [F64]) {
   @make_room(modulus.size)

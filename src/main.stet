@@ -1,12 +1,12 @@
 // spectral --modulus M [options] [MULTIPLIER...]
 //
 // Reads the command line and the candidates, and prints their ranking.
-import big { Integer }
 import cli
 import io
 import parallel
 import system
 import ./grading { Criteria, Modulus }
+import ./input
 import ./lattice { Dimension, max_dimension }
 import ./numbers { parse_threshold, parse_whole }
 import ./ranking { Contest, Keep, Limit, Ranking, Tally }
@@ -52,38 +52,22 @@ fn criteria_for(options: Options) -> Criteria {
   Criteria(modulus, threshold, options.dimensions)
 }
 
-// Candidates are graded this many at a time, and the cores share out their parts.
-const round_size = 1 << 16
-const parts_per_round = 32
+// Operands are shared among the cores in about this many parts.
+const part_count = 32
 
-fn enter_round(contest: Contest, edit tally: Tally, multipliers: [Integer]) {
-  contest.enter_all(edit tally, multipliers, multipliers.size / parts_per_round + 1)
-}
-
-// Blank lines are skipped, and # begins a comment.
-fn enter_from_input(contest: Contest, edit tally: Tally) {
-  var line_number = 0, waiting = List<Integer>()
-  io.each_stdin_line(line => {
-    line_number += 1
-    text = line.cut('#').0.trim().utf8() else fail Problem.bad_line(line_number)
-    if not text.is_empty() {
-      waiting.push(parse_whole(text) else fail Problem.bad_line(line_number))
-    }
-
-    if waiting.size == round_size {
-      enter_round(contest, edit tally, waiting)
-      waiting.clear()
-    }
-  })
-
-  enter_round(contest, edit tally, waiting)
+fn enter_operands(contest: Contest, operands: [Text]) -> Tally {
+  multipliers = operands.map(text => parse_whole(text) else fail Problem.bad_operand(text))
+  var tally = contest.new_tally()
+  contest.enter_all(edit tally, multipliers, multipliers.size / part_count + 1)
+  tally
 }
 
 fn rank(options: Options, contest: Contest) -> Ranking {
-  var tally = contest.new_tally()
-  if options.multipliers.is_empty() { enter_from_input(contest, edit tally) }
-  operands = options.multipliers.map(text => parse_whole(text) else fail Problem.bad_operand(text))
-  enter_round(contest, edit tally, operands)
+  tally = if options.multipliers.is_empty() {
+    input.enter_input(contest) catch input.BadLine(bad) { fail Problem.bad_line(bad.line_number) }
+  } else {
+    enter_operands(contest, options.multipliers)
+  }
 
   ranking = contest.finish(tally)
   if ranking.counts.candidates() == 0 { fail Problem.no_candidates }

@@ -92,3 +92,13 @@ test "a reader that goes away ends the tool with 141" with scenarios {
     expect process.wait_for_exit(1m) == 141
   })
 }
+
+test "input that arrives in many pieces is read as operands are" with scenarios {
+  with_tool(() => {
+    numbers = List.filled_by(1000, at => "{u64(at) *% 0x9e37_79b9_7f4a_7c15}")
+    input = "\u{feff}{numbers.join("\n")}\n#{"-".repeat(20_000)}\n"
+    options = "-m 2^64 -d 3 --top 3"
+    expect run_command(options, input: input) == run_command("{options} {numbers.join(" ")}")
+    expect run_command(options, input: "{input}\u{feff}5").stderr.contains("line 1002 isn't")
+  })
+}

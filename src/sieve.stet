@@ -50,9 +50,10 @@ pub data Screened {
 type Stage<n> {
   batch: Batch<n>,
   reducer: Reducer<n>,
-  best: F64,                                // The squared length whose merit is 1.
+  best: F64,  // The squared length whose merit is 1.
   worst_merits: [Lanes; max_groups] = [zeros(); max_groups],  // Each candidate's so far, squared.
-  passed: u64 = 0,                          // A bit for each that has yet to move up.
+  vacant: u64 = 0,  // A bit for each lane that was skipped.
+  passed: u64 = 0,  // A bit for each that has yet to move up.
 }
 
 fn Stage.new<n>(plan: Plan) -> Stage<n> {
@@ -91,6 +92,16 @@ pub fn Sieve.enter(edit self, multiplier: Nat) {
 
   @stages.0.batch.add(place => digit_at(multiplier.limbs, place))
   if @stages.0.batch.is_full() { @run(2) }
+}
+
+// Screens those of a batch's worth of multipliers that `chosen` has bits for. They have to fit.
+pub fn Sieve.enter_batch(edit self, multipliers: [Lanes], chosen: u64) {
+  if chosen == 0 { return }
+  if @stages.0.batch.count > 0 { @run(2) }
+
+  @stages.0.batch.fill(multipliers, chosen.bit_width())
+  @stages.0.vacant = ~chosen
+  @run(2)
 }
 
 // Screens the candidates that are still waiting, and says what became of all since the last call.
@@ -168,7 +179,7 @@ simd fn Stage.screen(edit self, plan: Plan, squared_threshold: F64, edit screene
     passed |= is_long <<% (lane_count * group)
   }
 
-  occupied = u64.max_value() >> (64 - @batch.count)
+  occupied = (u64.max_value() >> (64 - @batch.count)) & ~replace(edit @vacant, 0)
   screened.rejected_in[n] += (rejected & occupied).count_ones()
   doubtful = occupied & ~(rejected | passed)
   if doubtful != 0 { @hand_back(doubtful, edit screened) }

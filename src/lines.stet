@@ -1,0 +1,113 @@
+// Enters the multiplier on each line of some text. Blank lines are skipped, and # begins a comment.
+import masks
+import ./batch { batch_size }
+import ./batch_numbers { NumberReader, margin }
+import ./numbers { parse_whole }
+import ./ranking { Heat, Tally }
+
+// The tally of some lines. If one can't be read, it's the last that's counted.
+pub data Outcome { tally: Tally, line_count: Int, has_bad_line: Bool }
+
+pub type LineReader {
+  heat: Heat,
+  numbers: NumberReader?,
+  line_count: Int = 0,
+  has_bad_line: Bool = false,
+}
+
+pub fn LineReader.new(take heat: Heat) -> LineReader {
+  numbers = if heat.sieve is some(sieve) { NumberReader(sieve.plan) } else { none }
+  LineReader { heat, numbers }
+}
+
+pub fn LineReader.finish(take self) -> Outcome {
+  LineReader { heat, line_count, has_bad_line, .. } = take self
+  Outcome { tally: heat.finish(), line_count, has_bad_line }
+}
+
+// Line breaks are found this many at a time, or a few more.
+const breaks_per_pass = 4 * batch_size
+
+// Enters the lines from `start` on, the last of which ends with a line feed like the rest. What
+// comes before `start` is only padding.
+pub fn LineReader.enter(edit self, text: [u8], start: Size) {
+  require margin <= start <= text.size
+
+  var breaks: [Size; breaks_per_pass + 72] = [start - 1; breaks_per_pass + 72]
+  var count: Size = 1, scanned = start
+  while not @has_bad_line and (scanned < text.size or count > 1) {
+    find_breaks(text, edit scanned, edit breaks, edit count)
+    line_count = min(count - 1, breaks_per_pass)
+    for first in 0..line_count by batch_size {
+      @enter_batch(text, breaks[first..=min(first + batch_size, line_count)])
+    }
+
+    count -= line_count
+    breaks.copy_items(line_count, 0, count)
+  }
+}
+
+// Adds to `breaks` until it has enough for a pass, or the text ends.
+simd fn find_breaks(
+  text: [u8],
+  edit scanned: Size,
+  edit breaks: [Size; breaks_per_pass + 72],
+  edit count: Size,
+) {
+  var at = scanned, size = count
+  while size <= breaks_per_pass and at + 64 <= text.size {
+    block = text[at..at + 64]
+    var found = masks.bitmask_x64(k => block[k] == '\n')
+    end = size + found.count_ones()
+
+    // Storing four at a time, whether they're there or not, saves mispredicting how many there are.
+    while size < end {
+      for k in 0..4 {
+        breaks[size + k] = at + masks.first_set_bit(found)
+        found = masks.clear_first_set_bit(found)
+      }
+
+      size += 4
+    }
+
+    (at, size) = (at + 64, end)
+  }
+
+  while size <= breaks_per_pass and at < text.size {
+    breaks[size] = at
+    size += Int(text[at] == '\n')
+    at += 1
+  }
+
+  (scanned, count) = (at, size)
+}
+
+fn LineReader.enter_batch(edit self, text: [u8], breaks: [Size]) {
+  if @has_bad_line { return }
+
+  count = breaks.size - 1
+  var unread = u64.max_value() >> (64 - count)
+  if edit @numbers is some(numbers) and edit @heat.sieve is some(sieve) {
+    readable = numbers.read(text, breaks)
+    sieve.enter_batch(numbers.digits, readable)
+    unread &= ~readable
+  }
+
+  while unread != 0 {
+    at = masks.first_set_bit(unread)
+    unread = masks.clear_first_set_bit(unread)
+    if not @enter_line(text[breaks[at] + 1..breaks[at + 1]]) {
+      (@line_count, @has_bad_line) = (@line_count + at + 1, true)
+      return
+    }
+  }
+
+  @line_count += count
+}
+
+// Returns false if the line can't be read.
+fn LineReader.enter_line(edit self, line: [u8]) -> Bool {
+  text = line.cut('#').0.trim().utf8() else return false
+  if not text.is_empty() { @heat.enter(parse_whole(text) else return false) }
+  true
+}
