@@ -2,9 +2,11 @@
 //
 // Whatever weights it's given, a batch's rows stay in their lattices: each change either is exact
 // or isn't made. A lane that has no candidate holds anything, and its results are ignored.
-import masks
 import ./digits { carry_out, max_weight, places_for, radix, unit_of }
-import ./lanes { Lanes, all_lanes, if_less, lane_count, sum_of_magnitudes, zeros }
+import ./lanes {
+  Lanes, Packing, all_lanes, if_less, lane_count, store, sum_of_magnitudes, where_less, zero_matrix,
+  zero_row, zeros,
+}
 
 // A u64 has a bit for each candidate of the largest batch.
 pub const max_groups = 8
@@ -16,32 +18,56 @@ pub inline fn groups_in<n>() -> Size {
   if n <= 3 { max_groups } else if n <= 5 { 4 } else { 2 }
 }
 
-// In each list of digits, those of one place for all of the groups come before the next place's.
-// Digits past a number's size are zero.
+// One number for each candidate. The spare group at the end is for `Packing` to spill into.
+pub type Strip = [Lanes; max_groups + 1]
+
+pub fn zero_strip() -> Strip { zero_row<max_groups + 1>() }
+
+// The digits of one place for all of the groups, and a spare one, come before the next place's.
+inline fn index<n>(place: Int, group: Int) -> Int { place * (groups_in<n>() + 1) + group }
+
+// Digits past a number's size mean nothing.
 pub type Batch<n> {
   pub readonly count: Size = 0,
-  multipliers: List<Lanes>,
+  pub notes: Strip = zero_strip(),     // These go along with the candidates, for the batch's owner.
+  multipliers: List<Strip>,            // One for each place.
   planes: List<[[Lanes; n]; n]> = [],  // Digits of the rows, by column and then by row.
   sizes: [Size; n] = [0; n],           // How many places each column has.
-  links: List<[Lanes; n]> = [],        // Digits of a vector whose last coordinate is 1.
+  links: List<[Lanes; n - 1]> = [],    // Digits of a vector, apart from its last coordinate of 1.
   pub readonly link_size: Size = 0,
 }
 
 // Multipliers will have `size` places.
 pub fn Batch.new<n>(size: Size) -> Batch<n> {
-  Batch<n> { multipliers: List.filled(size * groups_in<n>(), zeros()) }
+  Batch<n> { multipliers: List.filled(size, zero_strip()) }
 }
-
-inline fn index<n>(place: Int, group: Int) -> Int { place * groups_in<n>() + group }
 
 pub inline fn Batch.is_full(self) -> Bool { @count == groups_in<n>() * lane_count }
 
 pub inline fn Batch.group_count(self) -> Size { @count.ceil_div(lane_count) }
 
-pub inline fn Batch.multiplier_size(self) -> Size { @multipliers.size / groups_in<n>() }
+pub inline fn Batch.multiplier_size(self) -> Size { @multipliers.size }
 
 pub inline fn Batch.multiplier_digit(self, at: Size, place: Int) -> F64 {
-  @multipliers[index<n>(place, at / lane_count)].of[at % lane_count]
+  @multipliers[place][at / lane_count].of[at % lane_count]
+}
+
+pub inline fn Batch.clear(edit self) { @count = 0 }
+
+pub inline fn Batch.add(edit self, digit: fn(Size) -> F64) {
+  for place, edit strip in @multipliers {
+    strip[@count / lane_count].of[@count % lane_count] = digit(place)
+  }
+
+  @count += 1
+}
+
+// Fills an empty batch with `count` multipliers, and leaves other digits in their place.
+pub inline fn Batch.fill(edit self, edit multipliers: List<Strip>, count: Size) {
+  require multipliers.size == @multipliers.size
+
+  swap(edit @multipliers, edit multipliers)
+  @count = count
 }
 
 inline fn Batch.make_room(edit self, size: Size) {
@@ -49,179 +75,39 @@ inline fn Batch.make_room(edit self, size: Size) {
 }
 
 fn Batch.grow(edit self, size: Size) {
-  @planes.grow_to(index<n>(size, 0), [[zeros(); n]; n])
-  @links.grow_to(index<n>(size, 0), [zeros(); n])
+  @planes.grow_to(index<n>(size, 0), zero_matrix<n>())
+  @links.grow_to(index<n>(size, 0), zero_row<n - 1>())
 }
 
-pub inline fn Batch.add(edit self, digit: fn(Size) -> F64) {
-  for place in 0..@multiplier_size() {
-    @multipliers[index<n>(place, @count / lane_count)].of[@count % lane_count] = digit(place)
-  }
-
-  @count += 1
+// Gives a column at least `size` places.
+inline fn Batch.widen(edit self, column: Int, size: Size) {
+  if @sizes[column] < size { @pad_column(column, size) }
 }
 
-// Fills an empty batch with `count` multipliers, whose digits are laid out as its own are.
-pub inline fn Batch.fill(edit self, multipliers: [Lanes], count: Size) {
-  @multipliers.copy_from(multipliers)
-  @count = count
-}
-
-// Gives every lane the row (m, 0) and the link (-a, 1). This is how dimension 2 begins.
-pub inline fn Batch.start(edit self, modulus: [F64]) {
-  @make_room(modulus.size)
-  for place, digit in modulus {
-    for group in 0..@group_count() { @planes[index<n>(place, group)][0][0] = all_lanes(digit) }
-  }
-
-  @sizes[0] = modulus.size
-  @link_to_multipliers()
-}
-
-// Makes each link (..., 0, -a, 1).
-pub inline fn Batch.link_to_multipliers(edit self) {
-  @link_size = @multiplier_size()
-  @make_room(@link_size)
-  for group in 0..@group_count() {
-    for place in 0..@link_size {
-      @links[index<n>(place, group)][n - 2] = -@multipliers[index<n>(place, group)]
-    }
-
-    @links[group][n - 1] = all_lanes(1.0)
-  }
-}
-
-// Moves the candidates that `chosen` has bits for into the next dimension, until `next` is full,
-// and clears their bits. As in basis.stet, each row gets a 0 after it, and the link a 0 before it.
-// The links of dimension 2 are left for `link_to_multipliers`, which is quicker.
-pub inline fn Batch.move_up(
-  self,
-  edit chosen: u64,
-  edit next: Batch<n + 1>,
-  on_move: fn(Size, Size),
-) {
-  var size = 0
-  for column in 0..n {
-    size = max(size, @sizes[column])
-    next.sizes[column] = max(next.sizes[column], @sizes[column])
-  }
-
-  if n > 2 { next.link_size = max(next.link_size, @link_size) }
-  next.make_room(max(size, next.link_size))
-  while chosen != 0 and not next.is_full() {
-    from = masks.first_set_bit(chosen)
-    chosen = masks.clear_first_set_bit(chosen)
-    (group, lane) = (from / lane_count, from % lane_count)
-    (to_group, to_lane) = (next.count / lane_count, next.count % lane_count)
-    for place in 0..size {
-      plane = @planes[index<n>(place, group)]
-      edit to = next.planes[index<n + 1>(place, to_group)]
-      for column in 0..n {
-        for row in 0..n { to[column][row].of[to_lane] = plane[column][row].of[lane] }
-      }
-    }
-
-    if n > 2 {
-      for place in 0..@link_size {
-        link = @links[index<n>(place, group)]
-        edit to = next.links[index<n + 1>(place, to_group)]
-        for column in 0..n { to[column + 1].of[to_lane] = link[column].of[lane] }
-      }
-    }
-
-    on_move(from, next.count)
-    next.add(place => @multipliers[index<n>(place, group)].of[lane])
-  }
-}
-
-pub inline fn Batch.clear(edit self) {
-  for group in 0..@group_count() {
-    for column in 0..n {
-      for place in 0..@sizes[column] { @planes[index<n>(place, group)][column] = [zeros(); n] }
-    }
-
-    for place in 0..@link_size { @links[index<n>(place, group)] = [zeros(); n] }
-  }
-
-  (@count, @sizes, @link_size) = (0, [0; n], 0)
-}
-
-// Returns the rows so far, and then the link, with each entry rounded to a float.
-pub inline fn Batch.round_start(self, group: Int, edit rounded: [[Lanes; n]; n]) {
-  for column in 0..n {
-    var totals = [zeros(); n]
-    for place in 0..@sizes[column] {
-      for row in 0..n - 1 { totals[row] += @planes[index<n>(place, group)][column][row] }
-    }
-
-    for row in 0..n - 1 { rounded[row][column] = totals[row] }
-  }
-
-  rounded[n - 1] = @rounded_link(group)
-}
-
-inline fn Batch.rounded_link(self, group: Int) -> [Lanes; n] {
-  var totals = [zeros(); n]
-  for place in 0..@link_size {
-    for column in 0..n { totals[column] += @links[index<n>(place, group)][column] }
-  }
-
-  totals
-}
-
-// Adds multiples of the first n - 1 rows to each link. The weights are rounded to the unit of
-// `offset`, and lanes where they're too large are left alone. `on_link` gets each rounded result.
-pub inline fn Batch.add_to_links(
-  edit self,
-  offset: Size,
-  weights_of: fn(Int) -> [Lanes; n],
-  on_link: fn(Int, [Lanes; n]),
-) {
-  var end = @link_size
-  for column in 0..n - 1 { end = max(end, offset + @sizes[column]) }
-  @make_room(end + 2)
-  @link_size = end + 1
-
-  var largest = zeros()
-  for group in 0..@group_count() {
-    var weights = weights_of(group)
-    for row in 0..n - 1 { weights[row] = weights[row].rounded_to(unit_of(offset)) }
-    weights[n - 1] = zeros()
-    (total, limit) = (sum_of_magnitudes(weights), all_lanes(max_weight * unit_of(offset)))
-    for row in 0..n - 1 { weights[row] = if_less(total, limit, weights[row], zeros()) }
-
-    var carries = [zeros(); n]
-    for place in offset..end {
-      plane = @planes[index<n>(place - offset, group)]
-      edit link = @links[index<n>(place, group)]
-      for column in 0..n - 1 {
-        var sum = link[column]
-        for row in 0..n - 1 { sum = sum.plus_product(weights[row], plane[column][row]) }
-        link[column] = carry_out(sum + carries[column], unit_of(place + 1), edit carries[column])
-      }
-    }
-
-    @links[index<n>(end, group)] = carries
-    rounded = @rounded_link(group)
-    for column in 0..n { largest = largest.or_higher(rounded[column].abs()) }
-    on_link(group, rounded)
-  }
-
-  // Digits before the offset may not be balanced.
-  @link_size = max(places_for(largest.highest()), offset + 1)
-}
-
-// Completes each basis, with a copy of its link as the last row.
-pub inline fn Batch.append_links(edit self) {
-  for group in 0..@group_count() {
-    for place in 0..@link_size {
-      at = index<n>(place, group)
-      for column in 0..n { @planes[at][column][n - 1] = @links[at][column] }
+simd fn Batch.pad_column(edit self, column: Int, size: Size) {
+  @make_room(size)
+  for place in @sizes[column]..size {
+    for group in 0..@group_count() {
+      store(edit @planes[index<n>(place, group)][column], zero_row<n>())
     }
   }
 
-  for column in 0..n - 1 { @sizes[column] = max(@sizes[column], @link_size) }
-  @sizes[n - 1] = 1
+  @sizes[column] = size
+}
+
+inline fn Batch.widen_links(edit self, size: Size) {
+  if @link_size < size { @pad_links(size) }
+}
+
+simd fn Batch.pad_links(edit self, size: Size) {
+  @make_room(size)
+  for place in @link_size..size {
+    for group in 0..@group_count() {
+      store(edit @links[index<n>(place, group)], zero_row<n - 1>())
+    }
+  }
+
+  @link_size = size
 }
 
 // A change of basis for one group, and what comes of it.
@@ -230,18 +116,191 @@ pub data Change<n> {
   rounded: [[Lanes; n]; n],  // The new rows. Each entry is right to within 2^-51 of itself.
 }
 
+// Gives each lane the rows (m, 0) and (-a, 1). This is how dimension 2 begins.
+pub inline fn Batch.start(edit self, modulus: [F64], edit changes: [Change<n>]) {
+  @make_room(modulus.size)
+  for group, edit change in changes {
+    var totals = zero_row<2>()
+    for place, digit in modulus {
+      edit digits = @planes[index<n>(place, group)][0]
+      (first, second) = (all_lanes(digit), -@multipliers[place][group])
+      (digits[0], digits[1]) = (first, second)
+      (totals[0], totals[1]) = (totals[0] + first, totals[1] + second)
+    }
+
+    for row in 0..2 {
+      @planes[group][1][row] = all_lanes(F64(row))
+      (change.rounded[row][0], change.rounded[row][1]) = (totals[row], all_lanes(F64(row)))
+    }
+  }
+
+  (@sizes[0], @sizes[1]) = (modulus.size, 1)
+}
+
+// Moves the candidates that `chosen` has bits for into the next dimension, until `next` is full,
+// and clears their bits. As in basis.stet, each row gets a 0 after it, and the link a 0 before it.
+// `start_links` does the rest.
+pub inline fn Batch.move_up(edit self, edit chosen: u64, edit next: Batch<n + 1>) {
+  if next.count == 0 { (next.sizes, next.link_size) = ([0; n + 1], 0) }
+
+  var size = next.sizes[0]
+  for column in 0..n { size = max(size, @sizes[column]) }
+  for column in 0..n {
+    @widen(column, size)
+    next.widen(column, size)
+  }
+
+  if n > 2 {
+    @widen_links(next.link_size)
+    next.widen_links(@link_size)
+  }
+
+  for group in 0..@group_count() {
+    room = groups_in<n + 1>() * lane_count - next.count
+    if room == 0 { break }
+
+    packing = Packing(u8.wrap(chosen >> (lane_count * group)), next.count % lane_count, room)
+    to = next.count / lane_count
+    chosen &= ~(u64(packing.taken) <<% (lane_count * group))
+    next.count += packing.taken.count_ones()
+
+    packing.pack(@notes[group], edit next.notes[to], edit next.notes[to + 1])
+    for place, edit strip in next.multipliers {
+      packing.pack(@multipliers[place][group], edit strip[to], edit strip[to + 1])
+    }
+
+    for place in 0..size {
+      plane = @planes[index<n>(place, group)]
+      edit pair = next.planes[index<n + 1>(place, to)..][..2]
+      for column in 0..n {
+        for row in 0..n {
+          packing.pack(plane[column][row], edit pair[0][column][row], edit pair[1][column][row])
+        }
+      }
+    }
+
+    if n > 2 {
+      for place in 0..@link_size {
+        link = @links[index<n>(place, group)]
+        edit pair = next.links[index<n + 1>(place, to)..][..2]
+        for column in 0..n - 1 {
+          packing.pack(link[column], edit pair[0][column + 1], edit pair[1][column + 1])
+        }
+      }
+    }
+  }
+}
+
+// Completes the links of candidates that have moved up, which in dimension 3 are all (0, -a, 1).
+// Rounds the rows so far, and the links after them, leaving out the last coordinate.
+pub inline fn Batch.start_links(edit self, edit changes: [Change<n>]) {
+  if n == 3 {
+    @link_size = @multipliers.size
+    @make_room(@link_size)
+  }
+
+  for group, edit change in changes {
+    var link_totals = zero_row<n - 1>()
+    for place in 0..@link_size {
+      edit link = @links[index<n>(place, group)]
+      link[0] = zeros()
+      if n == 3 { link[1] = -@multipliers[place][group] }
+      for column in 1..n - 1 { link_totals[column] += link[column] }
+    }
+
+    for column in 0..n - 1 {
+      var totals = zero_row<n - 1>()
+      for place in 0..@sizes[0] {
+        for row in 0..n - 1 { totals[row] += @planes[index<n>(place, group)][column][row] }
+      }
+
+      for row in 0..n - 1 { change.rounded[row][column] = totals[row] }
+      change.rounded[n - 1][column] = link_totals[column]
+    }
+  }
+}
+
+// Adds multiples of the other rows to each link, by the last row of each change's weights. Those
+// are rounded to the unit of `offset`, and lanes where they're too large are left alone.
+pub inline fn Batch.add_to_links(edit self, offset: Size, edit changes: [Change<n>]) {
+  end = max(@link_size, offset + @sizes[0])
+  for column in 0..n - 1 { @widen(column, end - offset) }
+  @widen_links(end)
+  @make_room(end + 1)
+
+  var largest = zeros()
+  (unit, limit) = (unit_of(offset), all_lanes(max_weight * unit_of(offset)))
+  for group, edit change in changes {
+    var weights = zero_row<n - 1>(), carries = zero_row<n - 1>(), totals = zero_row<n - 1>()
+    for row in 0..n - 1 { weights[row] = change.weights[n - 1][row].rounded_to(unit) }
+    total = sum_of_magnitudes(weights)
+    for row in 0..n - 1 { weights[row] = if_less(total, limit, weights[row], zeros()) }
+
+    for place in 0..offset {
+      for column in 0..n - 1 { totals[column] += @links[index<n>(place, group)][column] }
+    }
+
+    var next_unit = unit
+    for place in offset..end {
+      next_unit *= radix
+      plane = @planes[index<n>(place - offset, group)]
+      edit link = @links[index<n>(place, group)]
+      for column in 0..n - 1 {
+        var sum = link[column]
+        for row in 0..n - 1 { sum = sum.plus_product(weights[row], plane[column][row]) }
+        digit = carry_out(sum + carries[column], next_unit, edit carries[column])
+        link[column] = digit
+        totals[column] += digit
+      }
+    }
+
+    store(edit @links[index<n>(end, group)], carries)
+    for column in 0..n - 1 {
+      rounded = totals[column] + carries[column]
+      change.rounded[n - 1][column] = rounded
+      largest = largest.or_higher(rounded.abs())
+    }
+  }
+
+  // Digits before the offset may not be balanced, so those after them may not be zero.
+  size = max(places_for(largest), offset + 1)
+  @link_size = end + 1
+  @widen_links(size)
+  @link_size = size
+}
+
+// Completes each basis, with a copy of its link as the last row.
+pub inline fn Batch.append_links(edit self, edit changes: [Change<n>]) {
+  for column in 0..n - 1 { @widen(column, @link_size) }
+  @widen_links(@sizes[0])
+  @sizes[n - 1] = 1
+  for group, edit change in changes {
+    for place in 0..@link_size {
+      at = index<n>(place, group)
+      for column in 0..n - 1 { @planes[at][column][n - 1] = @links[at][column] }
+    }
+
+    for row in 0..n {
+      last = all_lanes(if row == n - 1 { 1.0 } else { 0.0 })
+      @planes[group][n - 1][row] = last
+      change.rounded[row][n - 1] = last
+    }
+  }
+}
+
 // Applies each group's change, except in lanes where its weights are too large to be exact.
 pub inline fn Batch.transform(edit self, edit changes: [Change<n>]) {
-  for column in 0..n { @make_room(@sizes[column] + 2) }
   for edit change in changes { drop_inexact(edit change.weights) }
   for column in 0..n {
     size = @sizes[column]
+    @make_room(size + 1)
     var largest = zeros()
     for group, edit change in changes {
-      var carries = [zeros(); n], totals = [zeros(); n], next_unit = radix
+      var carries = zero_row<n>(), totals = zero_row<n>(), next_unit = radix
       for place in 0..size {
         edit digits = @planes[index<n>(place, group)][column]
-        before = copy digits
+        var before = zero_row<n>()
+        store(edit before, digits)
         for row in 0..n {
           var sum = carries[row]
           for k in 0..n { sum = sum.plus_product(change.weights[row][k], before[k]) }
@@ -253,7 +312,7 @@ pub inline fn Batch.transform(edit self, edit changes: [Change<n>]) {
         next_unit *= radix
       }
 
-      @planes[index<n>(size, group)][column] = carries
+      store(edit @planes[index<n>(size, group)][column], carries)
       for row in 0..n {
         total = totals[row] + carries[row]
         change.rounded[row][column] = total
@@ -261,20 +320,23 @@ pub inline fn Batch.transform(edit self, edit changes: [Change<n>]) {
       }
     }
 
-    @sizes[column] = places_for(largest.highest())
+    new_size = places_for(largest)
+    @sizes[column] = size + 1
+    @widen(column, new_size)
+    @sizes[column] = new_size
   }
 }
 
 inline fn drop_inexact<n>(edit weights: [[Lanes; n]; n]) {
   var exact = (u64(1) << lane_count) - 1
   for row in 0..n {
-    exact &= lanes.where_less(sum_of_magnitudes(weights[row]), all_lanes(max_weight))
+    exact &= where_less(sum_of_magnitudes(weights[row]), all_lanes(max_weight))
   }
 
   if exact != (u64(1) << lane_count) - 1 { leave_unchanged(edit weights, ~exact) }
 }
 
-fn leave_unchanged<n>(edit weights: [[Lanes; n]; n], chosen: u64) {
+simd fn leave_unchanged<n>(edit weights: [[Lanes; n]; n], chosen: u64) {
   for lane in 0..lane_count {
     if (chosen >> lane) & 1 == 0 { continue }
     for row in 0..n {

@@ -23,18 +23,26 @@ fn product<n>(weights: [[Int; n]; n], rows: [List<Integer>]) -> List<List<Intege
   })
 }
 
+fn changes_for<n>(batch: Batch<n>) -> List<Change<n>> {
+  List.filled(batch.group_count(), Change<n> {
+    weights: zero_matrix<n>(),
+    rounded: zero_matrix<n>(),
+  })
+}
+
 // Applies the weights in every lane, and checks the last candidate against big integers.
 fn expect_transform<n>(edit batch: Batch<n>, weights: [[Int; n]; n]) {
   at = batch.count - 1
   is_exact = weights.all(row => F64(row.sum(weight => weight.abs())) < max_weight)
   expected = if is_exact { product(weights, rows_in(batch, at)) } else { rows_in(batch, at) }
 
-  var change = Change<n> { weights: [[zeros(); n]; n], rounded: [[zeros(); n]; n] }
-  for row in 0..n {
-    for k in 0..n { change.weights[row][k] = all_lanes(F64(weights[row][k])) }
+  var changes = changes_for(batch)
+  for edit change in changes {
+    for row in 0..n {
+      for k in 0..n { change.weights[row][k] = all_lanes(F64(weights[row][k])) }
+    }
   }
 
-  var changes = List.filled(batch.group_count(), change)
   batch.transform(edit changes)
   expect rows_in(batch, at) == expected
   for row in 0..n {
@@ -90,18 +98,20 @@ test "a batch agrees with rows of big integers" (
   var batch = Batch.new<2>(5)
   for _ in 0..10 { batch.add(_ => 0.0) }
   batch.add(place => digits.digit_at(multiplier.limbs, place))
-  batch.start(digits_of(modulus, 5))
-  batch.append_links()
+  var changes = changes_for(batch)
+  batch.start(digits_of(modulus, 5), edit changes)
   expect rows_in(batch, 10) == [[modulus.to_integer(), whole(0)], [minus_a, whole(1)]]
   for weights in firsts { expect_transform(edit batch, values(weights)) }
 
   var next = Batch.new<3>(5), chosen: u64 = 0b100_0000_0010
-  batch.move_up(edit chosen, edit next, (from, to) => { expect (from, to) is (1, 0) | (10, 1) })
-  next.link_to_multipliers()
+  batch.move_up(edit chosen, edit next)
+  var next_changes = changes_for(next)
+  next.start_links(edit next_changes)
   (first, second) = (link_weights[0].value(), link_weights[1].value())
   unit = all_lanes(unit_of(offset))
-  next.add_to_links(offset, _ => [unit * F64(first), unit * F64(second), unit], (_, _) => {})
-  next.append_links()
+  next_changes[0].weights[2] = [unit * F64(first), unit * F64(second), unit]
+  next.add_to_links(offset, edit next_changes)
+  next.append_links(edit next_changes)
 
   var rows = rows_in(batch, 10).map(row => row + [whole(0)])
   var link: List<Integer> = [whole(0), minus_a, whole(1)]
@@ -113,8 +123,29 @@ test "a batch agrees with rows of big integers" (
   rows.push(link)
   expect chosen == 0 and rows_in(next, 1) == rows
   for weights in seconds { expect_transform(edit next, values(weights)) }
+}
 
-  next.clear()
-  expect next.planes.all(plane => plane == [[zeros(); 3]; 3])
-  expect next.links.all(digits => digits == [zeros(); 3])
+test "candidates move up in order, however they're spread over groups and batches" (
+  masks: [u64; 3],
+) {
+  var next = Batch.new<4>(1), moved = List<F64>(), expected = List<F64>()
+  for round, mask in masks {
+    var batch = Batch.new<3>(1), chosen = mask
+    for at in 0..batch_size {
+      batch.add(_ => F64(round * batch_size + at))
+      if (mask >> at) & 1 == 1 { expected.push(F64(round * batch_size + at)) }
+    }
+
+    loop {
+      batch.move_up(edit chosen, edit next)
+      if next.is_full() or round == 2 {
+        for at in 0..next.count { moved.push(next.multiplier_digit(at, 0)) }
+        next.clear()
+      }
+
+      if chosen == 0 { break }
+    }
+  }
+
+  expect moved == expected
 }

@@ -1,16 +1,17 @@
 // The Gram-Schmidt decomposition of eight bases, as model.stet has it for one.
-import ./lanes { Lanes, all_lanes, dot, zeros }
+import ./lanes { Lanes, all_lanes, dot, store, zero_matrix, zero_row, zeros }
 
 // Row k is its perpendicular part plus mu[k][j] times that of each row j before it.
 pub data Model<n> { mu: [[Lanes; n]; n], squared_heights: [Lanes; n] }
 
 pub fn Model.new<n>() -> Model<n> {
-  Model<n> { mu: [[zeros(); n]; n], squared_heights: [zeros(); n] }
+  Model<n> { mu: zero_matrix<n>(), squared_heights: zero_row<n>() }
 }
 
 // Pictures the first `size` coordinates of the rows, by the modified Gram-Schmidt process.
 pub inline fn Model.picture(edit self, of: [[Lanes; n]; n], size: Int) {
-  var rows = copy of
+  var rows = zero_matrix<n>()
+  for k in 0..n { store(edit rows[k], of[k]) }
   for j in 0..size {
     squared_height = dot(rows[j], rows[j], size)
     @squared_heights[j] = squared_height
@@ -25,18 +26,32 @@ pub inline fn Model.picture(edit self, of: [[Lanes; n]; n], size: Int) {
   }
 }
 
-// Returns weights with which the rows add up to 0 in every coordinate but the last. The last weight
-// is 1.
+// Returns weights with which the rows add up to 0 in every coordinate but the last. Above dimension
+// 3, the last weight is 1.
 pub inline fn relation_of<n>(rows: [[Lanes; n]; n]) -> [Lanes; n] {
-  var model = Model<n> { mu: [[zeros(); n]; n], squared_heights: [zeros(); n] }
+  var weights = zero_row<n>()
+  if n == 2 {
+    (weights[0], weights[1]) = (-rows[1][0], rows[0][0])
+  } else if n == 3 {
+    for k in 0..3 {
+      (i, j) = ((k + 1) % 3, (k + 2) % 3)
+      weights[k] = (rows[i][0] * rows[j][1]).minus_product(rows[i][1], rows[j][0])
+    }
+  } else {
+    solve(rows, edit weights)
+  }
+
+  weights
+}
+
+inline fn solve<n>(rows: [[Lanes; n]; n], edit weights: [Lanes; n]) {
+  var model = Model<n> { mu: zero_matrix<n>(), squared_heights: zero_row<n>() }
   model.picture(rows, n - 1)
 
-  var weights = [all_lanes(1.0); n]
+  weights[n - 1] = all_lanes(1.0)
   for j in reverse 0..n - 1 {
     var weight = -model.mu[n - 1][j]
     for k in j + 1..n - 1 { weight = weight.minus_product(weights[k], model.mu[k][j]) }
     weights[j] = weight
   }
-
-  weights
 }

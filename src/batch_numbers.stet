@@ -3,7 +3,7 @@
 // A number is cut into *words* of eight characters, from its end. The eight bytes of a word are
 // checked and combined within a u64, so arithmetic on them is meant to wrap.
 import big { Nat }
-import ./batch { batch_size, max_groups }
+import ./batch { Strip, batch_size, max_groups, zero_strip }
 import ./digits { bits_at, digit_bits, unit_of }
 import ./lanes { Lanes, each_lane, lane_count }
 import ./sieve { Plan }
@@ -36,7 +36,7 @@ pub type NumberReader {
   hexadecimal: Notation,
   top_bits: Int where 0 <= it < 64,  // How many bits a number can have in its last place.
   words: List<Row>,                  // The least significant first.
-  pub readonly digits: List<Lanes>,  // Laid out as a batch's multipliers are.
+  pub digits: List<Strip>,           // One for each place.
 }
 
 pub fn NumberReader.new(plan: Plan) -> NumberReader {
@@ -45,7 +45,7 @@ pub fn NumberReader.new(plan: Plan) -> NumberReader {
     hexadecimal: Notation(1 << 32, plan),
     top_bits: plan.width - digit_bits * (plan.digits.size - 1),
     words: List.filled(decimal.word_count, [0; batch_size]),
-    digits: List.filled(plan.digits.size * max_groups, lanes.zeros()),
+    digits: List.filled(plan.digits.size, zero_strip()),
     decimal,
   }
 }
@@ -85,14 +85,23 @@ pub simd fn NumberReader.read(edit self, text: [u8], breaks: [Size]) -> u64 {
   }
 
   for word, edit row in words {
-    if is_hexadecimal {
-      for at in 0..batch_size {
-        row[at] = hexadecimal_value(last_bytes(row[at], lengths[at] - 8 * word), edit faults[at])
+    for group in 0..max_groups {
+      var values = [u64(0); lane_count], found = [u64(0); lane_count]
+      at = group * lane_count
+      for k in 0..lane_count {
+        values[k] = last_bytes(row[at + k], lengths[at + k] -% 8 * word)
       }
-    } else {
-      for at in 0..batch_size {
-        row[at] = decimal_value(last_bytes(row[at], lengths[at] - 8 * word), edit faults[at])
+
+      if is_hexadecimal {
+        for k in 0..lane_count { found[k] = hexadecimal_faults(values[k]) }
+        for k in 0..lane_count { values[k] = hexadecimal_value(values[k]) }
+      } else {
+        for k in 0..lane_count { found[k] = decimal_faults(values[k]) }
+        for k in 0..lane_count { values[k] = decimal_value(values[k]) }
       }
+
+      for k in 0..lane_count { faults[at + k] |= found[k] }
+      for k in 0..lane_count { row[at + k] = values[k] }
     }
   }
 
@@ -110,7 +119,7 @@ pub simd fn NumberReader.read(edit self, text: [u8], breaks: [Size]) -> u64 {
 
     unit = unit_of(place)
     for group in 0..max_groups {
-      @digits[place * max_groups + group] =
+      @digits[place][group] =
         each_lane(lane => F64(Int(sums[group * lane_count + lane] % (1 << digit_bits))) * unit)
     }
 
@@ -133,23 +142,35 @@ inline fn last_bytes(word: u64, count: Int) -> u64 {
   if count > 0 { ((word ^ (0x30 * each_byte)) >> dropped) <<% dropped } else { 0 }
 }
 
-inline fn decimal_value(bytes: u64, edit faults: u64) -> u64 {
-  faults |= ((bytes +% 0x76 * each_byte) | bytes) & (0x80 * each_byte)
-  combined(bytes, 10)
+inline fn decimal_faults(bytes: u64) -> u64 {
+  ((bytes +% 0x76 * each_byte) | bytes) & (0x80 * each_byte)
 }
 
 // After `last_bytes`, the letters are 0x51 to 0x56 and 0x71 to 0x76.
-inline fn hexadecimal_value(bytes: u64, edit faults: u64) -> u64 {
-  letters = (bytes >> 6) & each_byte
-  values = (bytes & ~(letters <<% 5)) -% letters *% 0x47
-  from_ten = ((values +% 6 * each_byte) >> 4) & each_byte
-  faults |= (values & (0xf0 * each_byte)) | (from_ten ^ letters)
-  combined(values, 16)
+inline fn letters_in(bytes: u64) -> u64 { (bytes >> 6) & each_byte }
+
+inline fn hexadecimal_digits(bytes: u64) -> u64 {
+  (bytes & (0x0f * each_byte)) +% (letters_in(bytes) | (letters_in(bytes) <<% 3))
 }
 
-// Joins eight digits, the first in the lowest byte, by pairs, then fours and then all.
-inline fn combined(values: u64, radix: u64) -> u64 {
-  pairs = ((values *% ((radix << 8) + 1)) >> 8) & 0x00ff_00ff_00ff_00ff
-  fours = ((pairs *% (((radix * radix) << 16) + 1)) >> 16) & 0x0000_ffff_0000_ffff
-  (fours *% (((radix * radix * radix * radix) << 32) + 1)) >> 32
+inline fn hexadecimal_faults(bytes: u64) -> u64 {
+  (letters, values) = (letters_in(bytes), hexadecimal_digits(bytes))
+  wrong_high_half = (bytes | (letters <<% 5)) ^ ((letters <<% 7) -% (letters <<% 4))
+  wrong_low_half = ((values +% 6 * each_byte) ^ (letters <<% 4)) | values
+  (wrong_high_half | wrong_low_half) & (0xf0 * each_byte)
+}
+
+// These join eight digits, the first in the lowest byte, by pairs, then fours and then all. They
+// use shifts where they can, since a product of 64-bit lanes takes several instructions.
+inline fn hexadecimal_value(bytes: u64) -> u64 {
+  values = hexadecimal_digits(bytes)
+  pairs = ((values <<% 4) | (values >> 8)) & 0x00ff_00ff_00ff_00ff
+  fours = ((pairs <<% 8) | (pairs >> 16)) & 0x0000_ffff_0000_ffff
+  u64(u32.wrap((fours <<% 16) | (fours >> 32)))
+}
+
+inline fn decimal_value(values: u64) -> u64 {
+  pairs = ((values <<% 3) +% (values <<% 1) +% (values >> 8)) & 0x00ff_00ff_00ff_00ff
+  fours = ((pairs <<% 6) +% (pairs <<% 5) +% (pairs <<% 2) +% (pairs >> 16)) & 0x0000_ffff_0000_ffff
+  u64(u32.wrap(fours)) * 10_000 + (fours >> 32)
 }

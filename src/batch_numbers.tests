@@ -22,7 +22,7 @@ fn read_lines(lines: [List<u8>], plan: Plan) -> List<Bool> {
     if (readable >> at) & 1 == 0 { return false }
 
     number = integer_of(List.filled_by(plan.digits.size, place => {
-      reader.digits[place * max_groups + at / lane_count].of[at % lane_count]
+      reader.digits[place][at / lane_count].of[at % lane_count]
     }))
 
     expect parse_whole((lines[at].strip_suffix("\r") else lines[at]).utf8_lossy()) == number

@@ -9,7 +9,10 @@
 import ./batch { Batch, Change, groups_in }
 import ./batch_model { Model, relation_of }
 import ./digits { places_for }
-import ./lanes { Lanes, all_lanes, dot, if_less, rounder, sum_of_magnitudes, where_less, zeros }
+import ./lanes {
+  Lanes, all_lanes, dot, if_less, rounder, sum_of_magnitudes, where_less, store, zero_matrix,
+  zero_row, zeros,
+}
 
 type Relation<n> {
   weights: [Lanes; n],  // The rows, times these, add up to 0 in all but the last coordinate.
@@ -21,13 +24,15 @@ pub type Reducer<n> {
   pub readonly changes: List<Change<n>>,  // Afterward, these have the reduced rows, rounded.
   relations: List<Relation<n>>,
   models: List<Model<n>>,
-  side: F64,  // The side of a cube whose volume is the modulus.
+  modulus: List<F64>,  // Its digits.
+  side: F64,           // The side of a cube whose volume is the modulus.
   max_rounds: Int,
 }
 
-pub fn Reducer.new<n>(modulus: F64) -> Reducer<n> {
-  matrix = [[zeros(); n]; n]
-  bits = modulus.frexp().1
+pub fn Reducer.new<n>(modulus: [F64]) -> Reducer<n> {
+  rounded = modulus.sum()
+  matrix = zero_matrix<n>()
+  bits = rounded.frexp().1
   Reducer<n> {
     changes: List.filled(groups_in<n>(), Change<n> { weights: matrix, rounded: matrix }),
     relations: List.filled(groups_in<n>(), Relation<n> {
@@ -35,53 +40,59 @@ pub fn Reducer.new<n>(modulus: F64) -> Reducer<n> {
       least_pivot: zeros(),
     }),
     models: List.filled(groups_in<n>(), Model.new<n>()),
-    side: modulus.pow(1.0 / F64(n)),
+    modulus,
+    side: rounded.pow(1.0 / F64(n)),
     max_rounds: bits / (20 * n) + 2,
   }
 }
 
-// The batch has to have the reduced rows of the dimension before, and its links.
+// Above dimension 2, the candidates have to have moved up with reduced rows.
 pub fn Reducer.reduce(edit self, edit batch: Batch<n>) {
   edit changes = @changes[..batch.group_count()]
   edit relations = @relations[..changes.size]
-  begin(edit batch, edit changes, edit relations, @max_rounds)
+  begin(edit batch, edit changes, @modulus)
   for round in 1..=@max_rounds {
     growth = plan_round(edit changes, edit relations, @side)
     is_last = growth < round_growth<n>() or round == @max_rounds
-    divide(edit changes, edit relations, step_count<n>(growth))
-    if is_last { straighten(edit changes, edit @models[..changes.size]) }
+    if n == 2 and is_last {
+      finish_pairs(edit changes)
+    } else {
+      divide(edit changes, edit relations, step_count<n>(growth))
+      if is_last { straighten(edit changes, edit @models[..changes.size]) }
+    }
+
     apply(edit batch, edit changes)
     if is_last { return }
   }
 }
 
-// Shortens the links by the other rows, a digit at a time, and makes them the last rows.
-simd fn begin<n>(
-  edit batch: Batch<n>,
-  edit changes: [Change<n>],
-  edit relations: [Relation<n>],
-  max_rounds: Int,
-) {
-  for group, edit change in changes { batch.round_start(group, edit change.rounded) }
-  if n > 2 {
-    for _ in 0..2 * max_rounds {
+// Gives the batch its first basis. A link is shortened by the other rows, a digit at a time.
+simd fn begin<n>(edit batch: Batch<n>, edit changes: [Change<n>], modulus: [F64]) {
+  if n == 2 {
+    batch.start(modulus, edit changes)
+  } else {
+    batch.start_links(edit changes)
+    for _ in 0..=modulus.size / 2 {
       var largest = zeros()
-      for group, edit relation in relations {
-        relation.weights = relation_of(changes[group].rounded)
-        largest = largest.or_higher(sum_of_magnitudes(relation.weights))
+      for edit change in changes {
+        relation = relation_of(change.rounded)
+        scale = if n == 3 { all_lanes(1.0) / relation[n - 1] } else { all_lanes(1.0) }
+        var weights = zero_row<n - 1>()
+        for row in 0..n - 1 {
+          weights[row] = relation[row] * scale
+          change.weights[n - 1][row] = weights[row]
+        }
+
+        largest = largest.or_higher(sum_of_magnitudes(weights))
       }
 
-      offset = min(places_for(largest.highest().min_ignoring_nan(1e100) / 3.0), batch.link_size) - 1
-      batch.add_to_links(
-        offset,
-        group => relations[group].weights,
-        (group, link) => { changes[group].rounded[n - 1] = link },
-      )
+      offset = min(places_for(largest * (1.0 / 3.0)), batch.link_size) - 1
+      batch.add_to_links(offset, edit changes)
       if offset == 0 { break }
     }
-  }
 
-  batch.append_links()
+    batch.append_links(edit changes)
+  }
 }
 
 // A round makes the last coordinates at most this many times larger, which nearly always keeps its
@@ -95,12 +106,7 @@ inline fn round_growth<n>() -> F64 {
 simd fn plan_round<n>(edit changes: [Change<n>], edit relations: [Relation<n>], side: F64) -> F64 {
   var growth = all_lanes(1.0)
   for group, edit change in changes {
-    var weights = [zeros(); n]
-    if n == 2 {
-      (weights[0], weights[1]) = (-change.rounded[1][0], change.rounded[0][0])
-    } else {
-      weights = relation_of(change.rounded)
-    }
+    weights = relation_of(change.rounded)
 
     // This sum never changes, so the last coordinates grow as the weights shrink.
     var sum = zeros()
@@ -110,8 +116,9 @@ simd fn plan_round<n>(edit changes: [Change<n>], edit relations: [Relation<n>], 
 
     (total, final) = (sum_of_magnitudes(weights), sum.abs() * (0.5 / side))
     growth = growth.or_higher(total / final)
-    least_pivot = final.or_higher(total * (1.0 / round_growth<n>()))
-    relations[group] = Relation<n> { weights, least_pivot }
+    edit relation = relations[group]
+    store(edit relation.weights, weights)
+    relation.least_pivot = final.or_higher(total * (1.0 / round_growth<n>()))
     for row in 0..n {
       for k in 0..n {
         change.weights[row][k] = all_lanes(if row == k { 1.0 } else { 0.0 })
@@ -147,20 +154,57 @@ simd fn divide<n>(edit changes: [Change<n>], edit relations: [Relation<n>], step
 // Replaces the other weights by their remainders, and changes the pivot's row to keep the relation.
 inline fn divide_by<n>(edit relation: Relation<n>, edit matrix: [[Lanes; n]; n], pivot: Int) {
   divisor = copy relation.weights[pivot]
-  inverse = if_less(relation.least_pivot, divisor.abs(), all_lanes(1.0) / divisor, zeros())
-  var row = copy matrix[pivot]
+  (least, size) = (copy relation.least_pivot, divisor.abs())
+  inverse = if_less(least, size, all_lanes(1.0) / divisor, zeros())
+  var quotients = zero_row<n>()
   for k in 0..n {
     if k != pivot {
       weight = copy relation.weights[k]
-      quotient = all_lanes(rounder).plus_product(weight, inverse) - all_lanes(rounder)
-      relation.weights[k] = weight.minus_product(quotient, divisor)
-      for column in 0..n {
-        row[column] = row[column].plus_product(quotient, matrix[k][column])
+      quotients[k] = if n == 2 {
+        if_less(least, size, (weight / divisor).rounded(), zeros())
+      } else {
+        all_lanes(rounder).plus_product(weight, inverse) - all_lanes(rounder)
       }
+
+      relation.weights[k] = weight.minus_product(quotients[k], divisor)
     }
   }
 
-  matrix[pivot] = row
+  for column in 0..n {
+    var sum = copy matrix[pivot][column]
+    for k in 0..n {
+      if k != pivot { sum = sum.plus_product(quotients[k], matrix[k][column]) }
+    }
+
+    matrix[pivot][column] = sum
+  }
+}
+
+// Gauss's algorithm takes the place of both of the others in the last round of dimension 2.
+simd fn finish_pairs<n>(edit changes: [Change<n>]) {
+  for _ in 0..max_sweeps by 2 {
+    var largest = zeros()
+    for edit change in changes { _ = shorten_by(edit change, 0) }
+    for edit change in changes {
+      largest = largest.or_higher(shorten_by(edit change, 1).abs())
+    }
+
+    if where_less(zeros(), largest) == 0 { return }
+  }
+}
+
+// Returns the multiple of the pivot's row that it took from the other.
+inline fn shorten_by<n>(edit change: Change<n>, pivot: Int) -> Lanes {
+  edit rows = change.rounded
+  multiple = (dot(rows[0], rows[1], 2) / dot(rows[pivot], rows[pivot], 2)).rounded()
+  for column in 0..2 {
+    rows[1 - pivot][column] = rows[1 - pivot][column].minus_product(multiple, rows[pivot][column])
+    edit weights = change.weights
+    weights[1 - pivot][column] =
+      weights[1 - pivot][column].minus_product(multiple, weights[pivot][column])
+  }
+
+  multiple
 }
 
 // Two rows are swapped if that takes a squared height below this much of what it was.
@@ -177,7 +221,7 @@ simd fn straighten<n>(edit changes: [Change<n>], edit models: [Model<n>]) {
   require changes.size == models.size
 
   for group, change in changes {
-    var rows = [[zeros(); n]; n]
+    var rows = zero_matrix<n>()
     for row in 0..n {
       for column in 0..n {
         var sum = change.weights[row][0] * change.rounded[0][column]
@@ -217,7 +261,9 @@ simd fn straighten<n>(edit changes: [Change<n>], edit models: [Model<n>]) {
 // Subtracts the nearest multiple of each earlier row from each row.
 inline fn shorten_all<n>(edit model: Model<n>, edit matrix: [[Lanes; n]; n]) {
   for k in 1..n {
-    var row = copy matrix[k], mu = copy model.mu[k]
+    var row = zero_row<n>(), mu = zero_row<n>()
+    store(edit row, matrix[k])
+    for j in 0..k { mu[j] = model.mu[k][j] }
     for j in reverse 0..k {
       multiple = mu[j].rounded()
       mu[j] -= multiple
@@ -230,7 +276,7 @@ inline fn shorten_all<n>(edit model: Model<n>, edit matrix: [[Lanes; n]; n]) {
       }
     }
 
-    matrix[k] = row
+    store(edit matrix[k], row)
     for j in 0..k { model.mu[k][j] = mu[j] }
   }
 }

@@ -6,7 +6,7 @@ import ./lattice { Vector, max_dimension }
 
 // Each row is in the lattice, and the product of their lengths is near the modulus.
 fn expect_reduced_from<n>(take batch: Batch<n>, multipliers: [Integer], modulus: Integer) {
-  var reducer = Reducer.new<n>(modulus.to_float() else panic("too large"))
+  var reducer = Reducer.new<n>(digits_of(modulus.magnitude, batch.multiplier_size()))
   reducer.reduce(edit batch)
   for at, multiplier in multipliers {
     var product = Integer.from_int(1)
@@ -21,8 +21,7 @@ fn expect_reduced_from<n>(take batch: Batch<n>, multipliers: [Integer], modulus:
   if n < max_dimension {
     var next = Batch.new<n + 1>(batch.multiplier_size())
     var chosen = (u64(1) << multipliers.size) - 1
-    batch.move_up(edit chosen, edit next, (_, _) => {})
-    if n == 2 { next.link_to_multipliers() }
+    batch.move_up(edit chosen, edit next)
     expect_reduced_from(next, multipliers, modulus)
   }
 }
@@ -39,6 +38,5 @@ test "random multipliers' bases come out nearly perpendicular" {
     multipliers.push(multiplier.to_integer())
   }
 
-  batch.start(digits_of(modulus.magnitude, size))
   expect_reduced_from(batch, multipliers, modulus)
 }

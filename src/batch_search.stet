@@ -1,7 +1,9 @@
 // Measures the shortest vectors of eight lattices at once, in floats, and says in which lanes the
 // answer can be trusted.
 import ./batch_model { Model }
-import ./lanes { Lanes, all_lanes, dot, each_lane, if_less, where_less, zeros }
+import ./lanes {
+  Lanes, all_lanes, dot, each_lane, if_less, where_less, store, zero_matrix, zero_row, zeros,
+}
 
 // A lane is *sound* if the product of its rows' squared lengths is below this many times m^2.
 //
@@ -26,7 +28,7 @@ pub type Search<n> {
 
 // `rows` are vectors of the lattices, rounded. At first, `least` is that of the shortest row.
 pub inline fn Search.new<n>(rows: [[Lanes; n]; n], squared_modulus: F64) -> Search<n> {
-  var model = Model<n> { mu: [[zeros(); n]; n], squared_heights: [zeros(); n] }
+  var model = Model<n> { mu: zero_matrix<n>(), squared_heights: zero_row<n>() }
   model.picture(rows, n)
 
   var least = dot(rows[0], rows[0], n), product = least, volume = model.squared_heights[0]
@@ -57,7 +59,7 @@ pub inline fn Search.run(edit self, floor: F64, ceiling: Lanes) {
       spent = @model.squared_heights[k] * (weight * weight)
       if (weight > 1.0 or k > 3) and where_less(spent, @bound) == 0 { break }
 
-      var centers = [zeros(); n]
+      var centers = zero_row<n>()
       for j in 0..k { centers[j] = @model.mu[k][j] * -weight }
       match k - 1 {
         0 => @choose_first(centers, spent)

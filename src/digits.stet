@@ -4,7 +4,7 @@
 // 2^(26 p), and is at most 2^26 units either side of zero. A number of `size` places is below half
 // of the next place's unit.
 import big { Integer, Nat }
-import ./lanes { Lanes }
+import ./lanes { Lanes, all_lanes, where_less }
 
 pub const digit_bits = 26
 
@@ -25,11 +25,11 @@ pub inline fn carry_out(sum: Lanes, next_unit: F64, edit carry: Lanes) -> Lanes 
   sum - carry
 }
 
-// Returns how many places a number needs, from its rounded magnitude. If its digits are balanced,
-// those in any later place are zero.
-pub inline fn places_for(magnitude: F64) -> Size {
-  var size: Size = 1
-  while magnitude > 0.499 * unit_of(size) { size += 1 }
+// Returns how many places some numbers need, from their rounded magnitudes. If their digits are
+// balanced, those in any later place are zero.
+pub inline fn places_for(magnitudes: Lanes) -> Size {
+  var size: Size = 1, most = 0.499 * radix
+  while where_less(all_lanes(most), magnitudes) != 0 { (size, most) = (size + 1, most * radix) }
   size
 }
 

@@ -14,6 +14,6 @@ test "a sum is split into a balanced digit and a carry" (sum: i32, place: u8) {
 }
 
 test "half of a place's unit needs that place" {
-  expect places_for(0.0) == 1 and places_for(radix / 4.0) == 1 and places_for(radix / 2.0) == 2
-  expect places_for((1.0).ldexp(128)) == 5 and places_for((1.0).ldexp(129)) == 6
+  sizes = [0.0, radix / 4.0, radix / 2.0, (1.0).ldexp(128), (1.0).ldexp(129)]
+  expect sizes.map(size => places_for(all_lanes(size))) == [1, 1, 2, 5, 6]
 }

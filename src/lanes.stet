@@ -19,6 +19,15 @@ pub inline fn all_lanes(value: F64) -> Lanes { Lanes { of: [value; lane_count] }
 
 pub inline fn zeros() -> Lanes { all_lanes(0.0) }
 
+// A small array of Lanes stays in registers only if it's made by these, and stored by `store`.
+pub inline fn zero_row<n>() -> [Lanes; n] { [Lanes { of: [0.0; lane_count] }; n] }
+
+pub inline fn zero_matrix<n>() -> [[Lanes; n]; n] { [[Lanes { of: [0.0; lane_count] }; n]; n] }
+
+pub inline fn store<n>(edit to: [Lanes; n], from: [Lanes; n]) {
+  for k in 0..n { to[k] = from[k] }
+}
+
 pub inline fn Lanes.times(self, other: Lanes) -> Lanes { each_lane(k => @of[k] * other.of[k]) }
 
 pub inline fn Lanes.over(self, other: Lanes) -> Lanes { each_lane(k => @of[k] / other.of[k]) }
@@ -86,4 +95,39 @@ pub inline fn sum_of_magnitudes<n>(row: [Lanes; n]) -> Lanes {
   var sum = row[0].abs()
   for column in 1..n { sum += row[column].abs() }
   sum
+}
+
+// For each mask of lanes, those lanes in order.
+const lanes_in = List.filled_by(256, mask => listed_lanes(mask))
+
+fn listed_lanes(mask: Int) -> [u8; lane_count] {
+  var lanes = [u8(0); lane_count], count = 0
+  for lane in 0..lane_count {
+    if (mask >> lane) & 1 == 0 { continue }
+    lanes[count] = u8(lane)
+    count += 1
+  }
+
+  lanes
+}
+
+// A way to move some lanes of one group to follow those that another already has.
+pub type Packing { pub readonly taken: u8, sources: [Int; lane_count], filled: Int }
+
+// Takes the lanes that `chosen` has bits for, up to `room` of them.
+pub inline fn Packing.new(chosen: u8, filled: Lane, room: Size) -> Packing {
+  listed = lanes_in[Int(chosen)]
+  var wide = [0; lane_count], sources = [0; lane_count]
+  for k in 0..lane_count { wide[k] = Int(listed[k]) }
+  for k in 0..lane_count { sources[k] = wide[(k - filled) & 7] }
+  taken = if chosen.count_ones() <= room { chosen } else { chosen & ((u8(1) << listed[room]) - 1) }
+  Packing { taken, sources, filled }
+}
+
+// Lanes that don't fit in `to` begin `next`. What follows them is a copy of some other lane.
+pub inline fn Packing.pack(self, from: Lanes, edit to: Lanes, edit next: Lanes) {
+  row = copy from.of
+  moved = each_lane(k => row[@sources[k] & 7])
+  to = each_lane(k => if k < @filled { to.of[k] } else { moved.of[k] })
+  next = moved
 }

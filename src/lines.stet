@@ -89,7 +89,7 @@ fn LineReader.enter_batch(edit self, text: [u8], breaks: [Size]) {
   var unread = u64.max_value() >> (64 - count)
   if edit @numbers is some(numbers) and edit @heat.sieve is some(sieve) {
     readable = numbers.read(text, breaks)
-    sieve.enter_batch(numbers.digits, readable)
+    sieve.enter_batch(edit numbers.digits, readable)
     unread &= ~readable
   }
 

@@ -4,7 +4,7 @@
 // pass move up to the next. So the lanes stay busy however many are rejected along the way.
 import big { Integer, Nat }
 import masks
-import ./batch { Batch, max_groups }
+import ./batch { Batch, Strip }
 import ./batch_reduction { Reducer }
 import ./batch_search { Search, tolerance }
 import ./digits { digit_bits, digit_at, digits_of, integer_of }
@@ -47,11 +47,11 @@ pub data Screened {
   doubtful: List<Integer> = [],  // These have to be graded exactly.
 }
 
+// A batch's notes have each candidate's worst merit so far, squared.
 type Stage<n> {
   batch: Batch<n>,
   reducer: Reducer<n>,
-  best: F64,  // The squared length whose merit is 1.
-  worst_merits: [Lanes; max_groups] = [zeros(); max_groups],  // Each candidate's so far, squared.
+  best: F64,        // The squared length whose merit is 1.
   vacant: u64 = 0,  // A bit for each lane that was skipped.
   passed: u64 = 0,  // A bit for each that has yet to move up.
 }
@@ -59,7 +59,7 @@ type Stage<n> {
 fn Stage.new<n>(plan: Plan) -> Stage<n> {
   (above, below) = hermite_power(n)
   best = (F64(above) / F64(below) * plan.rounded * plan.rounded).pow(1.0 / F64(n))
-  Stage<n> { batch: Batch.new<n>(plan.digits.size), reducer: Reducer.new<n>(plan.rounded), best }
+  Stage<n> { batch: Batch.new<n>(plan.digits.size), reducer: Reducer.new<n>(plan.digits), best }
 }
 
 pub type Sieve {
@@ -95,11 +95,11 @@ pub fn Sieve.enter(edit self, multiplier: Nat) {
 }
 
 // Screens those of a batch's worth of multipliers that `chosen` has bits for. They have to fit.
-pub fn Sieve.enter_batch(edit self, multipliers: [Lanes], chosen: u64) {
+pub fn Sieve.enter_batch(edit self, edit multipliers: List<Strip>, chosen: u64) {
   if chosen == 0 { return }
   if @stages.0.batch.count > 0 { @run(2) }
 
-  @stages.0.batch.fill(multipliers, chosen.bit_width())
+  @stages.0.batch.fill(edit multipliers, chosen.bit_width())
   @stages.0.vacant = ~chosen
   @run(2)
 }
@@ -143,23 +143,14 @@ fn Sieve.move_up(edit self, dimension: Dimension) -> Bool {
 simd fn Stage.move_up(edit self, edit next: Stage<n + 1>) -> Bool {
   if @passed == 0 { return false }
 
-  @batch.move_up(edit @passed, edit next.batch, (from, to) => {
-    worst = @worst_merits[from / lane_count].of[from % lane_count]
-    next.worst_merits[to / lane_count].of[to % lane_count] = worst
-  })
-
+  @batch.move_up(edit @passed, edit next.batch)
   if @passed == 0 { @batch.clear() }
   next.batch.is_full()
 }
 
 simd fn Stage.screen(edit self, plan: Plan, squared_threshold: F64, edit screened: Screened) {
   if @batch.count == 0 { return }
-  if n == 2 {
-    @batch.start(plan.digits)
-    @worst_merits = [all_lanes(2.0); max_groups]
-  }
 
-  if n == 3 { @batch.link_to_multipliers() }
   @reducer.reduce(edit @batch)
 
   // Between these two, a length could be on either side of the threshold.
@@ -167,7 +158,8 @@ simd fn Stage.screen(edit self, plan: Plan, squared_threshold: F64, edit screene
   long_enough = squared_threshold * @best * (1.0 + 2.0 * tolerance)
   var rejected: u64 = 0, passed: u64 = 0
   for group in 0..@batch.group_count() {
-    edit worst = @worst_merits[group]
+    edit worst = @batch.notes[group]
+    if n == 2 { worst = all_lanes(2.0) }
     var search = Search.new<n>(@reducer.changes[group].rounded, plan.rounded * plan.rounded)
     search.run(too_short, worst * @best)
     worst = worst.or_lower(search.least * (1.0 / @best))
@@ -201,7 +193,7 @@ fn Stage.accept(edit self, plan: Plan, edit screened: Screened) {
   while @passed != 0 {
     at = masks.first_set_bit(@passed)
     @passed = masks.clear_first_set_bit(@passed)
-    screened.merits.push(@worst_merits[at / lane_count].of[at % lane_count])
+    screened.merits.push(@batch.notes[at / lane_count].of[at % lane_count])
 
     start = screened.multipliers.size
     screened.multipliers.grow_by(plan.limb_count, 0)
