@@ -327,6 +327,24 @@ pub inline fn Batch.transform(edit self, edit changes: [Change<n>]) {
   }
 }
 
+// Writes the sum of one group's rows, each times a small weight, with the same number of balanced
+// digits for each coordinate. That has to be enough to hold it.
+pub inline fn Batch.combine(self, group: Int, weights: [Lanes], edit coordinates: [Lanes]) {
+  size = coordinates.size / n
+  for column in 0..n {
+    var carry = zeros()
+    for place in 0..size {
+      var sum = carry
+      if place < @sizes[column] {
+        digits = @planes[index<n>(place, group)][column]
+        for row in 0..n { sum = sum.plus_product(weights[row], digits[row]) }
+      }
+
+      coordinates[column * size + place] = carry_out(sum, unit_of(place + 1), edit carry)
+    }
+  }
+}
+
 inline fn drop_inexact<n>(edit weights: [[Lanes; n]; n]) {
   var exact = (u64(1) << lane_count) - 1
   for row in 0..n {

@@ -6,7 +6,7 @@ import big { Nat }
 import ./batch { Strip, batch_size, max_groups, zero_strip }
 import ./digits { bits_at, digit_bits, unit_of }
 import ./lanes { Lanes, each_lane, lane_count }
-import ./sieve { Plan }
+import ./cascade { Plan }
 
 type Row = [u64; batch_size]
 

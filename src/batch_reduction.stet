@@ -72,7 +72,8 @@ simd fn begin<n>(edit batch: Batch<n>, edit changes: [Change<n>], modulus: [F64]
     batch.start(modulus, edit changes)
   } else {
     batch.start_links(edit changes)
-    for _ in 0..=modulus.size / 2 {
+    var offset = batch.link_size
+    while offset > 0 {
       var largest = zeros()
       for edit change in changes {
         relation = relation_of(change.rounded)
@@ -86,9 +87,9 @@ simd fn begin<n>(edit batch: Batch<n>, edit changes: [Change<n>], modulus: [F64]
         largest = largest.or_higher(sum_of_magnitudes(weights))
       }
 
-      offset = min(places_for(largest * (1.0 / 3.0)), batch.link_size) - 1
+      // The offset always goes down, so that a lane that's stuck can't hold up the others.
+      offset = min(places_for(largest * (1.0 / 3.0)), offset) - 1
       batch.add_to_links(offset, edit changes)
-      if offset == 0 { break }
     }
 
     batch.append_links(edit changes)

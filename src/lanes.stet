@@ -65,6 +65,11 @@ pub inline fn Lanes.or_lower(self, other: Lanes) -> Lanes { if_less(other, self,
 
 pub inline fn Lanes.or_higher(self, other: Lanes) -> Lanes { if_less(self, other, other, self) }
 
+// Is 0 in the lanes that `mask` has no bit for.
+pub inline fn Lanes.only_in(self, mask: u64) -> Lanes {
+  each_lane(k => if (mask >> k) & 1 == 1 { @of[k] } else { 0.0 })
+}
+
 // Has bit k set if a < b in lane k.
 pub inline fn where_less(a: Lanes, b: Lanes) -> u64 {
   var mask: u64 = 0

@@ -16,7 +16,7 @@ pub type LineReader {
 }
 
 pub fn LineReader.new(take heat: Heat) -> LineReader {
-  numbers = if heat.sieve is some(sieve) { NumberReader(sieve.plan) } else { none }
+  numbers = if heat.sieve is some(sieve) { NumberReader(sieve.plan()) } else { none }
   LineReader { heat, numbers }
 }
 

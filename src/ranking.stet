@@ -3,7 +3,8 @@ import big { Integer }
 import parallel
 import ./grading { Criteria, Rejected }
 import ./lattice { max_dimension }
-import ./sieve { Plan, Screened, Sieve }
+import ./cascade { Plan }
+import ./sieve { Screened, Sieve }
 import ./standings { Listing, Standings }
 
 pub type Limit = Int where it >= 1

@@ -1,5 +1,6 @@
 import random
 import ./grading { Criteria }
+import ./lattice { Dimension }
 import ./merit { Fraction }
 import ./samples { Sample, Shape }
 
@@ -77,5 +78,5 @@ test "a merit that equals the threshold is handed back" {
 }
 
 test "a modulus that's too large has no plan" {
-  expect Plan.of(whole(1).shl(max_modulus_bits).add_int(1), 8) is none
+  expect Plan.of(whole(1).shl(256).add_int(1), 8) is none
 }

@@ -1,0 +1,81 @@
+import big { Integer }
+import random
+import ./digits { integer_of }
+import ./grading { Criteria }
+import ./merit { Fraction }
+import ./samples { Sample, Shape }
+
+fn whole(n: Int) -> Integer { Integer.from_int(n) }
+
+fn finder_for(multipliers: [Integer], modulus: Integer, last: Dimension) -> Finder {
+  plan = Plan.of(modulus, last) else panic("too large")
+  limbs = multipliers.map(multiplier => multiplier.magnitude.low_limbs(plan.limb_count))
+  var finder = Finder(plan)
+  for _ in 0..2 { finder.find(limbs.map(each_one => each_one[..])) }
+  finder
+}
+
+// Compares what it finds with exact grading, and returns how many it left out.
+fn expect_exact_vectors(multipliers: [Integer], modulus: Integer, last: Dimension) -> Int {
+  evidence = finder_for(multipliers, modulus, last).evidence
+  criteria = Criteria(modulus, Fraction { numerator: whole(0), denominator: whole(1) }, last)
+  for at, multiplier in multipliers {
+    if (evidence.found >> at) & 1 == 0 { continue }
+
+    :accepted(accepted) = criteria.grade(multiplier) else panic("rejected")
+    for k, vectors in evidence.vectors {
+      coordinates = List.filled_by(k + 2, column => {
+        integer_of(
+          vectors.coordinate(at / lane_count, column).map(digit => digit.of[at % lane_count])
+        )
+      })
+
+      expect coordinates == accepted.vectors[k].coordinates
+    }
+  }
+
+  multipliers.size - evidence.found.count_ones()
+}
+
+test "it finds the vectors of nearly all random multipliers" {
+  bits = each(64, 78, 103, 127, 128, 256)
+  var rng = random.new(3)
+  multipliers = List.filled_by(each(64, 43), _ => samples.below(edit rng, bits))
+  expect expect_exact_vectors(multipliers, whole(1).shl(bits).sub_int(bits % 2), 8) <= 1
+}
+
+test "whatever it finds in lopsided lattices is right" (sample: Sample, last: Dimension) {
+  modulus = sample.generator().modulus
+  multipliers = Shape.all.map(shape => {
+    Sample { ..sample, shape }.generator().multiplier.magnitude
+      .low_bits(Int(sample.bits) + 1)
+      .to_integer()
+  })
+
+  if Plan.of(modulus, last) is not none { _ = expect_exact_vectors(multipliers, modulus, last) }
+}
+
+test "it leaves out multipliers with two shortest vectors" {
+  modulus = each(2, 5, 64, 1009, 65536)
+  multipliers = List.filled_by(64, at => whole(at * 37))
+  _ = expect_exact_vectors(multipliers, whole(modulus), each(2, 4, 8))
+  expect expect_exact_vectors([whole(2)], whole(5), 2) == 1
+}
+
+test "the check refuses a vector with any digit changed, and the zero vector" {
+  var rng = random.new(4)
+  modulus = whole(1).shl(128).sub_int(each(0, 159))
+  evidence = finder_for(List.filled_by(8, _ => samples.below(edit rng, 128)), modulus, 8).evidence
+  expect evidence.solutions_in(0) == 0xff
+  for k, vectors in evidence.vectors {
+    for at in 0..vectors.dimension * vectors.size {
+      var changed = copy evidence
+      changed.vectors[k].digits[at].of[3] += digits.unit_of(at % vectors.size)
+      expect changed.solutions_in(0) == 0xf7
+    }
+
+    var emptied = copy evidence
+    for edit digit in emptied.vectors[k].digits { digit.of[0] = 0.0 }
+    expect emptied.solutions_in(0) == 0xfe
+  }
+}
