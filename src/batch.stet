@@ -289,8 +289,13 @@ pub inline fn Batch.append_links(edit self, edit changes: [Change<n>]) {
 }
 
 // Applies each group's change, except in lanes where its weights are too large to be exact.
-pub inline fn Batch.transform(edit self, edit changes: [Change<n>]) {
-  for edit change in changes { drop_inexact(edit change.weights) }
+// Returns false if there were any.
+pub inline fn Batch.transform(edit self, edit changes: [Change<n>]) -> Bool {
+  var is_complete = true
+  for edit change in changes {
+    if drop_inexact(edit change.weights) { is_complete = false }
+  }
+
   for column in 0..n {
     size = @sizes[column]
     @make_room(size + 1)
@@ -325,6 +330,8 @@ pub inline fn Batch.transform(edit self, edit changes: [Change<n>]) {
     @widen(column, new_size)
     @sizes[column] = new_size
   }
+
+  is_complete
 }
 
 // Writes the sum of one group's rows, each times a small weight, with the same number of balanced
@@ -345,13 +352,16 @@ pub inline fn Batch.combine(self, group: Int, weights: [Lanes], edit coordinates
   }
 }
 
-inline fn drop_inexact<n>(edit weights: [[Lanes; n]; n]) {
+inline fn drop_inexact<n>(edit weights: [[Lanes; n]; n]) -> Bool {
   var exact = (u64(1) << lane_count) - 1
   for row in 0..n {
     exact &= where_less(sum_of_magnitudes(weights[row]), all_lanes(max_weight))
   }
 
-  if exact != (u64(1) << lane_count) - 1 { leave_unchanged(edit weights, ~exact) }
+  if exact == (u64(1) << lane_count) - 1 { return false }
+
+  leave_unchanged(edit weights, ~exact)
+  true
 }
 
 simd fn leave_unchanged<n>(edit weights: [[Lanes; n]; n], chosen: u64) {

@@ -43,7 +43,7 @@ fn expect_transform<n>(edit batch: Batch<n>, weights: [[Int; n]; n]) {
     }
   }
 
-  batch.transform(edit changes)
+  expect batch.transform(edit changes) == is_exact
   expect rows_in(batch, at) == expected
   for row in 0..n {
     for column in 0..n {

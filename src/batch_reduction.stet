@@ -8,6 +8,7 @@
 // tests whether they came out as a good basis.
 import ./batch { Batch, Change, groups_in }
 import ./batch_model { Model, relation_of }
+import ./batch_search { max_defect }
 import ./digits { places_for }
 import ./lanes {
   Lanes, all_lanes, dot, if_less, rounder, sum_of_magnitudes, where_less, store, zero_matrix,
@@ -25,7 +26,8 @@ pub type Reducer<n> {
   relations: List<Relation<n>>,
   models: List<Model<n>>,
   modulus: List<F64>,  // Its digits.
-  side: F64,           // The side of a cube whose volume is the modulus.
+  squared_modulus: F64,
+  side: F64,  // The side of a cube whose volume is the modulus.
   max_rounds: Int,
 }
 
@@ -41,8 +43,9 @@ pub fn Reducer.new<n>(modulus: [F64]) -> Reducer<n> {
     }),
     models: List.filled(groups_in<n>(), Model.new<n>()),
     modulus,
+    squared_modulus: rounded * rounded,
     side: rounded.pow(1.0 / F64(n)),
-    max_rounds: bits / (20 * n) + 2,
+    max_rounds: bits / (20 * n) + 3,
   }
 }
 
@@ -51,9 +54,12 @@ pub fn Reducer.reduce(edit self, edit batch: Batch<n>) {
   edit changes = @changes[..batch.group_count()]
   edit relations = @relations[..changes.size]
   begin(edit batch, edit changes, @modulus)
+
+  // If a last round asks too much of some lane, its work is split between two more.
+  var was_dropped = false
   for round in 1..=@max_rounds {
     growth = plan_round(edit changes, edit relations, @side)
-    is_last = growth < round_growth<n>() or round == @max_rounds
+    is_last = (growth < round_growth<n>() and not was_dropped) or round == @max_rounds
     if n == 2 and is_last {
       finish_pairs(edit changes)
     } else {
@@ -61,8 +67,11 @@ pub fn Reducer.reduce(edit self, edit batch: Batch<n>) {
       if is_last { straighten(edit changes, edit @models[..changes.size]) }
     }
 
-    apply(edit batch, edit changes)
-    if is_last { return }
+    was_dropped = not apply(edit batch, edit changes) and is_last
+    if not is_last or was_dropped { continue }
+
+    // Many rounds can skew a basis by more than floats can mend at once.
+    if n == 2 or round <= 2 or not is_any_skewed(changes, @squared_modulus) { return }
   }
 }
 
@@ -320,4 +329,17 @@ inline fn reduce_pair<n>(edit model: Model<n>, edit matrix: [[Lanes; n]; n], k: 
   where_less(if_swapped, above * large_gain)
 }
 
-simd fn apply<n>(edit batch: Batch<n>, edit changes: [Change<n>]) { batch.transform(edit changes) }
+simd fn is_any_skewed<n>(changes: [Change<n>], squared_modulus: F64) -> Bool {
+  var largest = zeros()
+  for change in changes {
+    var product = all_lanes(1.0)
+    for row in 0..n { product *= dot(change.rounded[row], change.rounded[row], n) }
+    largest = largest.or_higher(product)
+  }
+
+  where_less(all_lanes(max_defect * squared_modulus), largest) != 0
+}
+
+simd fn apply<n>(edit batch: Batch<n>, edit changes: [Change<n>]) -> Bool {
+  batch.transform(edit changes)
+}

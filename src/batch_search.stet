@@ -7,7 +7,7 @@ import ./lanes { Lanes, all_lanes, dot, if_less, where_less, store, zero_matrix,
 //
 // Rows of the lattice have a determinant that's a whole multiple of m. In a sound lane it's below
 // 32 m, and the model gives it to many digits, so we can tell if it's m and the rows are a basis.
-const max_defect = 1024.0
+pub const max_defect = 1024.0
 
 // In a sound lane, a measured squared length is within this fraction of the true one.
 //
