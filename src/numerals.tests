@@ -1,0 +1,44 @@
+import big { Integer, Nat }
+import ./digits { balance, digit_at }
+
+fn expect_written(number: Integer) {
+  sign = F64(number.sign())
+  var digits =
+    List.filled_by(11, place => all_lanes(sign * digit_at(number.magnitude.limbs, place)))
+  _ = balance(edit digits)
+
+  var numerals = Numerals(), page = Page(200)
+  _ = numerals.add([all_lanes(7.0)], 1)
+  numeral = numerals.add(digits, words_for(number.abs().to_float() else panic("too large")))
+  page.prepend_hexadecimal(number.magnitude.low_limbs(4))
+  page.prepend_spaces(17)
+  page.prepend_number(numerals, numeral, 5)
+  page.prepend("<")
+  expect page.text().utf8_lossy() == "<{number}{" ".repeat(17)}{number.magnitude.to_radix(16)}"
+}
+
+test "numbers are written as big integers write them" (
+  limbs: [u64; 4],
+  shift: u8,
+  is_negative: Bool,
+) {
+  magnitude = Nat.from_limbs(limbs).shr(shift)
+  expect_written(
+    Integer.from_sign_and_magnitude(is_negative and not magnitude.is_zero(), magnitude)
+  )
+}
+
+test "so are those around each power of ten, and half of each" {
+  power = Integer.from_int(10).pow(each(0..77))
+  for number in [power, power.mul_int(5)] {
+    for step in -1..=1 { expect_written(number.add_int(step)) }
+  }
+}
+
+test "each group of four digits is right in both halves of a word" {
+  for n in 0..10_000 {
+    for word in [n * 10_001, n * 10_000, n * 10_000 + 9999] {
+      expect characters_of_word(u32(word)).le_bytes()[..].utf8_lossy() == word.zero_pad(8)
+    }
+  }
+}
