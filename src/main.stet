@@ -2,13 +2,16 @@
 //
 // Reads the command line and the candidates, and prints their ranking.
 import cli
+import cores
 import io
-import parallel
 import system
+import ./batch { batch_size }
+import ./batch_report
 import ./grading { Criteria, Modulus }
 import ./input
 import ./lattice { Dimension, max_dimension }
 import ./numbers { parse_threshold, parse_whole }
+import ./numerals { Page }
 import ./ranking { Contest, Keep, Limit, Ranking, Tally }
 import ./report
 
@@ -74,35 +77,37 @@ fn rank(options: Options, contest: Contest) -> Ranking {
   ranking
 }
 
-// Entries are formatted on all cores, this many at a time.
-const entries_per_write = 1024
-
-fn print_entries(count: Size, entry: pure fn(Int) -> Text) {
-  for start in 0..count by entries_per_write {
-    size = min(entries_per_write, count - start)
-    io.write_stdout(parallel.filled_by(size, at => entry(start + at)).join(""))
-  }
-}
-
-fn print_ranking(options: Options, criteria: Criteria, ranking: Ranking) {
-  modulus = criteria.modulus
-  tested = "dimensions up to {options.dimensions}, threshold {options.threshold}"
-  io.write_stdout("modulus {modulus}, {tested}\n{report.summary(ranking.counts)}")
-  print_entries(ranking.best.size(), at => {
-    report.accepted_entry(at + 1, ranking.best.entrant(at).evidence(criteria), modulus)
-  })
-
-  print_entries(
-    ranking.rejections.size,
-    at => report.rejected_entry(ranking.rejections[at], modulus),
+// Formats entries on all cores, a range at a time, and writes each range while later ones are made.
+fn print_entries(count: Size, format: concurrent fn(Size, Size) -> Page) {
+  size = (count / 16).clamp(1, 2 * batch_size)
+  starts = List.filled_by(count.ceil_div(size), at => at * size)
+  _ = cores.fold(
+    starts,
+    :in_order,
+    (),
+    start => format(start, min(start + size, count)),
+    (edit _, take page) => io.write_stdout(page.text()),
   )
 }
 
+fn print_ranking(options: Options, contest: Contest, ranking: Ranking) {
+  modulus = contest.criteria.modulus
+  tested = "dimensions up to {options.dimensions}, threshold {options.threshold}"
+  io.write_stdout("modulus {modulus}, {tested}\n{report.summary(ranking.counts)}")
+  print_entries(ranking.best.size(), (start, end) => {
+    batch_report.entries(ranking.best, start, end, contest.criteria, contest.plan)
+  })
+
+  print_entries(ranking.rejections.size, (start, end) => {
+    Page.of(ranking.rejections[start..end].map(one => report.rejected_entry(one, modulus)).join(""))
+  })
+}
+
 fn run(options: Options) -> u8 {
-  criteria = criteria_for(options)
   keep = Keep { top: options.top, rejections: options.show_rejected }
-  ranking = rank(options, Contest(criteria, keep))
-  print_ranking(options, criteria, ranking) catch e {
+  contest = Contest(criteria_for(options), keep)
+  ranking = rank(options, contest)
+  print_ranking(options, contest, ranking) catch e {
     if e.reason is :closed { return 141 }  // As after `| head`, which needs no message.
     return io.report(3, "spectral: the output is incomplete: {e}")
   }

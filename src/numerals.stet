@@ -97,7 +97,19 @@ pub fn Page.new(capacity: Size) -> Page {
   Page { bytes: List.filled(overshoot + capacity, 0), start: overshoot + capacity }
 }
 
+pub fn Page.of(take text: Text) -> Page { Page { bytes: text.into_bytes(), start: 0 } }
+
 pub fn Page.text(self) -> [u8] { @bytes[@start..] }
+
+pub inline fn Page.make_room(edit self, size: Size) {
+  if @start < overshoot + size { @grow(size) }
+}
+
+fn Page.grow(edit self, size: Size) {
+  var larger = Page(2 * @text().size + size)
+  larger.prepend(@text())
+  self = larger
+}
 
 pub inline fn Page.prepend(edit self, text: [u8]) {
   @bytes[@start - text.size..@start].copy_from(text)

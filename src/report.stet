@@ -1,5 +1,5 @@
 // The text of a ranking.
-import big { Integer }
+import big { Integer, Nat }
 import ./grading { Accepted, Rejected, merit_of }
 import ./lattice { Vector }
 import ./merit { log2 }
@@ -24,10 +24,20 @@ pub fn accepted_entry(place: Int, accepted: Accepted, modulus: Integer) -> Text 
   heading = "{place}. {name(accepted.multiplier)}: "
     + "merit {worst.rounded().to_fixed(6)}, worst in dimension {worst.dimension}"
 
-  // The test can't see this, and such a generator falls into a subset of its values for good.
-  is_coprime = accepted.multiplier.magnitude.gcd(modulus.magnitude).to_u64() == 1
-  warning = if is_coprime { "" } else { "  warning: it shares a factor with the modulus\n" }
+  warning = if is_coprime(accepted.multiplier.magnitude, modulus) {
+    ""
+  } else {
+    shared_factor_warning
+  }
+
   "\n{heading}\n{warning}{evidence(accepted.vectors, modulus)}"
+}
+
+// The test can't see this, and such a generator falls into a subset of its values for good.
+pub const shared_factor_warning = "  warning: it shares a factor with the modulus\n"
+
+pub fn is_coprime(multiplier: Nat, modulus: Integer) -> Bool {
+  multiplier.gcd(modulus.magnitude).to_u64() == 1
 }
 
 pub fn rejected_entry(rejected: Rejected, modulus: Integer) -> Text {

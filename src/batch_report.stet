@@ -1,0 +1,253 @@
+// Writes many entries of a ranking, exactly as `report.accepted_entry` would, from the vectors that
+// a finder gives. That function still writes any entry that floats leave in doubt.
+import big { Nat }
+import ./batch { batch_size }
+import ./cascade { Plan }
+import ./digits { add_product, balance, digit_at, places_for }
+import ./finder { Finder }
+import ./grading { Criteria }
+import ./lanes { Lane, Lanes, all_lanes, each_lane, if_less, lane_count, where_less, zeros }
+import ./numerals { Numeral, Numerals, Page, characters_of, words_for }
+import ./report
+import ./standings { Listing }
+
+// Starting a batch takes as long as grading about this many exactly.
+const least_batch = 12
+
+// Returns the entries that come after the first `start`, up to place `end`.
+pub fn entries(listing: Listing, start: Size, end: Size, criteria: Criteria, plan: Plan?) -> Page {
+  var writer: Writer? = none
+  if plan is some(fast) and end - start >= least_batch { writer = Writer(fast) }
+  var page = Page((end - start) * (writer?.entry_size else 0))
+  for batch in reverse 0..(end - start).ceil_div(batch_size) {
+    first = start + batch * batch_size
+    count = min(batch_size, end - first)
+    if edit writer is some(active) { active.find(listing, first, count) }
+    for at in reverse 0..count {
+      if edit writer is some(active)
+          and active.prepend_entry(edit page, listing, first, at, criteria) {
+        continue
+      }
+
+      accepted = listing.entrant(first + at).evidence(criteria)
+      text = report.accepted_entry(first + at + 1, accepted, criteria.modulus)
+      page.make_room(text.size)
+      page.prepend(text)
+    }
+  }
+
+  page
+}
+
+// One line of a table, for each lane.
+type Row {
+  merit: [u64; lane_count],  // The characters of millionths.
+  gap: [u64; lane_count],    // The characters of hundredths.
+  gap_length: [Int; lane_count],
+  squared_length: Numeral,
+}
+
+// What has been worked out for one group.
+type Figures {
+  group: Int,
+  sure: u64,  // A bit for each lane that these are right for.
+  place: Numeral,
+  multiplier: Numeral,
+  worst: Lanes,  // The worst dimension.
+}
+
+type Writer {
+  finder: Finder,
+  entry_size: Size,  // No entry is longer than this.
+  best_squared_lengths: List<F64>,
+  screened: u64 = 0,  // A bit for each of the batch that the finder was given.
+  figures: Figures? = none,
+  numerals: Numerals = Numerals(),
+  rows: List<Row> = [],
+  coordinates: List<Numeral> = [],  // Those of each row in turn.
+  scratch: List<Lanes> = [],
+}
+
+fn Writer.new(plan: Plan) -> Writer {
+  // A row has two numbers' worth of decimal digits, and the heading has three.
+  digits = plan.width * 10 / 33 + 1
+  Writer {
+    finder: Finder(plan),
+    entry_size: 200 + 3 * digits + (plan.last_dimension - 1) * (80 + 2 * digits),
+    best_squared_lengths: List.filled_by(
+      plan.last_dimension - 1,
+      at => plan.best_squared_length(at + 2),
+    ),
+  }
+}
+
+fn Writer.find(edit self, listing: Listing, first: Size, count: Size) {
+  (@screened, @figures) = (0, none)
+  var multipliers = List<[u64]>()
+  for at in 0..count {
+    if listing.entrant(first + at) is :screened(limbs) {
+      // One that was graded exactly keeps its lane, with a copy of the next multiplier in it.
+      multipliers.grow_to(at + 1, limbs)
+      @screened |= u64(1) << at
+    }
+  }
+
+  if @screened != 0 { @finder.find(multipliers) }
+}
+
+// Returns false, and writes nothing, if the entry is in doubt.
+fn Writer.prepend_entry(
+  edit self,
+  edit page: Page,
+  listing: Listing,
+  first: Size,
+  at: Size,
+  criteria: Criteria,
+) -> Bool {
+  if ((@screened & @finder.evidence.found) >> at) & 1 == 0 { return false }
+
+  (group, lane) = (at / lane_count, at % lane_count)
+  if @figures?.group != group { @work_out(group, first + group * lane_count + 1) }
+  some(figures) = @figures else panic("no figures")
+  :screened(limbs) = listing.entrant(first + at) else panic("not screened")
+  if (figures.sure >> lane) & 1 == 0 { return false }
+
+  page.make_room(@entry_size)
+  @prepend_table(edit page, lane)
+  if not @is_coprime(group, lane, limbs, criteria) { page.prepend(report.shared_factor_warning) }
+
+  dimension = figures.worst.of[lane].to_int(2, 8) else panic("no worst dimension")
+  page.prepend([u8(dimension) + '0', '\n'])
+  page.prepend(", worst in dimension ")
+  prepend_merit(edit page, @rows[dimension - 2].merit[lane])
+  page.prepend("): merit ")
+  page.prepend_hexadecimal(limbs)
+  page.prepend(" (0x")
+  page.prepend_number(@numerals, figures.multiplier, lane)
+  page.prepend(". ")
+  page.prepend_number(@numerals, figures.place, lane)
+  page.prepend("\n")
+  true
+}
+
+fn Writer.prepend_table(self, edit page: Page, lane: Lane) {
+  var gap_width = 0, length_width = "squared length".size
+  for row in @rows {
+    gap_width = max(gap_width, row.gap_length[lane])
+    length_width = max(length_width, row.squared_length.lengths[lane])
+  }
+
+  var left = @coordinates.size
+  for at, row in reverse @rows {
+    page.prepend(")\n")
+    for column in reverse 0..at + 2 {
+      left -= 1
+      page.prepend_number(@numerals, @coordinates[left], lane)
+      if column > 0 { page.prepend(", ") }
+    }
+
+    page.prepend("  (")
+    page.prepend_number(@numerals, row.squared_length, lane)
+    page.prepend_spaces(2 + length_width - row.squared_length.lengths[lane])
+    page.prepend_word(row.gap[lane], 2)
+    page.prepend(".")
+    page.prepend_word(row.gap[lane] <<% 16, row.gap_length[lane] - "2^-.00".size)
+    page.prepend("2^-")
+    page.prepend_spaces(2 + gap_width - row.gap_length[lane])
+    prepend_merit(edit page, row.merit[lane])
+    page.prepend([' ', ' ', ' ', ' ', u8(at + 2) + '0', ' ', ' '])
+  }
+
+  page.prepend("squared length  shortest vector\n")
+  page.prepend_spaces(2 + length_width - "squared length".size)
+  page.prepend("gap")
+  page.prepend_spaces(2 + gap_width - "gap".size)
+  page.prepend("  dim     merit")
+}
+
+inline fn prepend_merit(edit page: Page, millionths: u64) {
+  page.prepend_word(millionths, 6)
+  page.prepend(".")
+  page.prepend_word(millionths <<% 48, 1)
+}
+
+// A factor of both the multiplier and the modulus divides every vector's first coordinate. Those of
+// the last few dimensions are small, and seldom have one in common.
+fn Writer.is_coprime(self, group: Int, lane: Lane, multiplier: [u64], criteria: Criteria) -> Bool {
+  var common = 0
+  for vectors in reverse @finder.evidence.vectors {
+    if vectors.size > 2 { break }
+
+    first = vectors.coordinate(group, 0).sum(digit => digit.of[lane])
+    common = common.gcd(first.to_int() else panic("not a coordinate"))
+    if common == 1 { return true }
+  }
+
+  report.is_coprime(Nat.from_limbs(multiplier), criteria.modulus)
+}
+
+// The floats here and in report.stet differ by far less than this fraction.
+const rounding_doubt = 1e-11
+
+simd fn Writer.work_out(edit self, group: Int, first_place: Size) {
+  evidence = @finder.evidence
+  @numerals.clear()
+  @rows.clear()
+  @coordinates.clear()
+
+  var sure: u64 = 0xff, least = all_lanes(2.0), second_least = all_lanes(3.0), worst = zeros()
+  for at, vectors in evidence.vectors {
+    best = @best_squared_lengths[at]
+    @scratch.grow_to(2 * vectors.size + 1, zeros())
+    edit square = @scratch[..2 * vectors.size + 1]
+    for edit digit in square { digit = zeros() }
+    word_count = words_for(best.sqrt())
+    for column in 0..vectors.dimension {
+      coordinate = vectors.coordinate(group, column)
+      @coordinates.push(@numerals.add(coordinate, word_count))
+      add_product(edit square, coordinate, coordinate)
+    }
+
+    squared_length = balance(edit square)
+    merit = each_lane(k => (squared_length.of[k] / best).sqrt())
+    second_least = second_least.or_lower(least.or_higher(merit))
+    worst = if_less(merit, least, all_lanes(F64(vectors.dimension)), worst)
+    least = least.or_lower(merit)
+
+    millionths = surely_rounded(merit * 1e6, edit sure)
+    hundredths = surely_rounded(each_lane(k => squared_length.of[k].log2()) * 50.0, edit sure)
+    var gap_length = [0; lane_count]
+    for k in 0..lane_count {
+      gap_length[k] = "2^-0.00".size + Int(hundredths.of[k] >= 1e3) + Int(hundredths.of[k] >= 1e4)
+    }
+
+    @rows.push(Row {
+      merit: characters_of(millionths),
+      gap: characters_of(hundredths),
+      gap_length,
+      squared_length: @numerals.add(square[..places_for(all_lanes(best))], words_for(best)),
+    })
+  }
+
+  sure &= where_less(least * (1.0 + rounding_doubt), second_least)
+  @scratch.grow_to(3, zeros())
+  edit place = @scratch[..3]
+  for at, edit digit in place { digit = each_lane(k => digit_at([u64(first_place + k)], at)) }
+  @figures = Figures {
+    group,
+    sure,
+    place: @numerals.add(place, words_for(F64(first_place + lane_count))),
+    multiplier: @numerals.add(
+      evidence.multiplier(group),
+      words_for((1.0).ldexp(evidence.plan.width)),
+    ),
+    worst,
+  }
+}
+
+// Clears the bit of any lane that's too near a half to call.
+inline fn surely_rounded(number: Lanes, edit sure: u64) -> Lanes {
+  rounded = number.rounded()
+  sure &= where_less((number - rounded).abs() + number * rounding_doubt, all_lanes(0.5))
+  rounded
+}

@@ -1,0 +1,52 @@
+import big { Integer }
+import random
+import ./lattice { Dimension }
+import ./merit { Fraction }
+import ./ranking { Contest, Keep }
+import ./samples { Sample, Shape }
+
+fn whole(n: Int) -> Integer { Integer.from_int(n) }
+
+fn expect_plain_entries(multipliers: [Integer], modulus: Integer, last: Dimension, start: Size) {
+  criteria = Criteria(modulus, Fraction { numerator: whole(0), denominator: whole(1) }, last)
+  contest = Contest(criteria, Keep {})
+  var tally = contest.new_tally()
+  contest.enter_all(edit tally, multipliers, 100)
+  listing = contest.finish(tally).best
+
+  var expected = ""
+  for at in start..listing.size() {
+    expected.add(report.accepted_entry(at + 1, listing.entrant(at).evidence(criteria), modulus))
+  }
+
+  expect entries(listing, start, listing.size(), criteria, contest.plan).text().utf8_lossy()
+    == expected
+}
+
+test "it writes random multipliers' entries as the plain report does" {
+  bits = each(20, 48, 64, 127, 128, 256)
+  var rng = random.new(5)
+  multipliers = List.filled_by(110, at => samples.below(edit rng, bits + Int(at % 20 == 0)))
+  expect_plain_entries(multipliers, whole(1).shl(bits).sub_int(bits % 2), each(2, 8), 3)
+}
+
+test "so it does for lopsided lattices" (sample: Sample, last: Dimension) {
+  multipliers = Shape.all.map(shape => Sample { ..sample, shape }.generator().multiplier)
+  near = multipliers.flat_map(multiplier => List.filled_by(2, at => multiplier.add_int(at)))
+  expect_plain_entries(near, sample.generator().modulus, last, 0)
+}
+
+// These have equal vectors, equal merits in two dimensions and shared factors.
+test "so it does for small moduli" {
+  modulus = each(2, 36, 256, 1009, 7200)
+  expect_plain_entries(List.filled_by(150, at => whole(at * 7)), whole(modulus), each(2, 4, 8), 0)
+}
+
+test "a half is too near to call" {
+  var sure: u64 = 0xff
+  _ = surely_rounded(
+    Lanes { of: [0.0, 0.4999, 0.5, 7812.5, 7812.500000001, 7812.501, 1e6, 2.0] },
+    edit sure,
+  )
+  expect sure == 0b1110_0011
+}
