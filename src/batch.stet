@@ -4,8 +4,8 @@
 // or isn't made. A lane that has no candidate holds anything, and its results are ignored.
 import ./digits { carry_out, max_weight, places_for, radix, unit_of }
 import ./lanes {
-  Lanes, Packing, all_lanes, if_less, lane_count, store, sum_of_magnitudes, where_less, zero_matrix,
-  zero_row, zeros,
+  Lanes, Packing, all_lanes, rounder, if_less, lane_count, store, sum_of_magnitudes, where_less,
+  zero_matrix, zero_row, zeros,
 }
 
 // A u64 has a bit for each candidate of the largest batch.
@@ -28,6 +28,7 @@ inline fn index<n>(place: Int, group: Int) -> Int { place * (groups_in<n>() + 1)
 
 // Digits past a number's size mean nothing.
 pub type Batch<n> {
+  dimension: Size,
   pub readonly count: Size = 0,
   pub notes: Strip = zero_strip(),     // These go along with the candidates, for the batch's owner.
   multipliers: List<Strip>,            // One for each place.
@@ -39,7 +40,13 @@ pub type Batch<n> {
 
 // Multipliers will have `size` places.
 pub fn Batch.new<n>(size: Size) -> Batch<n> {
-  Batch<n> { multipliers: List.filled(size, zero_strip()) }
+  Batch<n> { dimension: n, multipliers: List.filled(size, zero_strip()) }
+}
+
+// This is n. A loop that counts to it isn't unrolled for a large matrix, where that would make more
+// code than the processor's caches can feed it.
+pub inline fn Batch.column_count(self) -> Size {
+  if n <= 3 { n } else { @dimension }
 }
 
 pub inline fn Batch.is_full(self) -> Bool { @count == groups_in<n>() * lane_count }
@@ -145,7 +152,7 @@ pub inline fn Batch.move_up(edit self, edit chosen: u64, edit next: Batch<n + 1>
 
   var size = next.sizes[0]
   for column in 0..n { size = max(size, @sizes[column]) }
-  for column in 0..n {
+  for column in 0..@column_count() {
     @widen(column, size)
     next.widen(column, size)
   }
@@ -172,7 +179,7 @@ pub inline fn Batch.move_up(edit self, edit chosen: u64, edit next: Batch<n + 1>
     for place in 0..size {
       plane = @planes[index<n>(place, group)]
       edit pair = next.planes[index<n + 1>(place, to)..][..2]
-      for column in 0..n {
+      for column in 0..@column_count() {
         for row in 0..n {
           packing.pack(plane[column][row], edit pair[0][column][row], edit pair[1][column][row])
         }
@@ -208,23 +215,24 @@ pub inline fn Batch.start_links(edit self, edit changes: [Change<n>]) {
       for column in 1..n - 1 { link_totals[column] += link[column] }
     }
 
-    for column in 0..n - 1 {
+    for column in 0..@column_count() - 1 {
       var totals = zero_row<n - 1>()
       for place in 0..@sizes[0] {
         for row in 0..n - 1 { totals[row] += @planes[index<n>(place, group)][column][row] }
       }
 
       for row in 0..n - 1 { change.rounded[row][column] = totals[row] }
-      change.rounded[n - 1][column] = link_totals[column]
     }
+
+    for column in 0..n - 1 { change.rounded[n - 1][column] = link_totals[column] }
   }
 }
 
 // Adds multiples of the other rows to each link, by the last row of each change's weights. Those
 // are rounded to the unit of `offset`, and lanes where they're too large are left alone.
 pub inline fn Batch.add_to_links(edit self, offset: Size, edit changes: [Change<n>]) {
-  end = max(@link_size, offset + @sizes[0])
-  for column in 0..n - 1 { @widen(column, end - offset) }
+  products_end = offset + @sizes[0]
+  end = max(@link_size, products_end)
   @widen_links(end)
   @make_room(end + 1)
 
@@ -243,12 +251,20 @@ pub inline fn Batch.add_to_links(edit self, offset: Size, edit changes: [Change<
     var next_unit = unit
     for place in offset..end {
       next_unit *= radix
-      plane = @planes[index<n>(place - offset, group)]
       edit link = @links[index<n>(place, group)]
+      var sums = zero_row<n - 1>()
+      store(edit sums, link)
+      if place < products_end {
+        plane = @planes[index<n>(place - offset, group)]
+        for row in 0..n - 1 {
+          for column in 0..n - 1 {
+            sums[column] = sums[column].plus_product(weights[row], plane[column][row])
+          }
+        }
+      }
+
       for column in 0..n - 1 {
-        var sum = link[column]
-        for row in 0..n - 1 { sum = sum.plus_product(weights[row], plane[column][row]) }
-        digit = carry_out(sum + carries[column], next_unit, edit carries[column])
+        digit = carry_out(sums[column] + carries[column], next_unit, edit carries[column])
         link[column] = digit
         totals[column] += digit
       }
@@ -271,13 +287,16 @@ pub inline fn Batch.add_to_links(edit self, offset: Size, edit changes: [Change<
 
 // Completes each basis, with a copy of its link as the last row.
 pub inline fn Batch.append_links(edit self, edit changes: [Change<n>]) {
-  for column in 0..n - 1 { @widen(column, @link_size) }
-  @widen_links(@sizes[0])
+  for column in 0..@column_count() - 1 { @widen(column, @link_size) }
   @sizes[n - 1] = 1
   for group, edit change in changes {
     for place in 0..@link_size {
       at = index<n>(place, group)
       for column in 0..n - 1 { @planes[at][column][n - 1] = @links[at][column] }
+    }
+
+    for place in @link_size..@sizes[0] {
+      for column in 0..n - 1 { @planes[index<n>(place, group)][column][n - 1] = zeros() }
     }
 
     for row in 0..n {
@@ -296,42 +315,64 @@ pub inline fn Batch.transform(edit self, edit changes: [Change<n>]) -> Bool {
     if drop_inexact(edit change.weights) { is_complete = false }
   }
 
-  for column in 0..n {
-    size = @sizes[column]
-    @make_room(size + 1)
-    var largest = zeros()
-    for group, edit change in changes {
-      var carries = zero_row<n>(), totals = zero_row<n>(), next_unit = radix
-      for place in 0..size {
-        edit digits = @planes[index<n>(place, group)][column]
-        var before = zero_row<n>()
-        store(edit before, digits)
-        for row in 0..n {
-          var sum = carries[row]
-          for k in 0..n { sum = sum.plus_product(change.weights[row][k], before[k]) }
-          digit = carry_out(sum, next_unit, edit carries[row])
-          digits[row] = digit
-          totals[row] += digit
-        }
-
-        next_unit *= radix
-      }
-
-      store(edit @planes[index<n>(size, group)][column], carries)
-      for row in 0..n {
-        total = totals[row] + carries[row]
-        change.rounded[row][column] = total
-        largest = largest.or_higher(total.abs())
-      }
-    }
-
-    new_size = places_for(largest)
-    @sizes[column] = size + 1
-    @widen(column, new_size)
-    @sizes[column] = new_size
-  }
+  for column in 0..@column_count() { @transform_column(column, edit changes) }
 
   is_complete
+}
+
+inline fn Batch.transform_column(edit self, column: Int, edit changes: [Change<n>]) {
+  require 0 <= column < n
+
+  size = @sizes[column]
+  @make_room(size + 1)
+  var largest = zeros()
+  for group, edit change in changes {
+    var carries = zero_row<n>(), totals = zero_row<n>(), large = all_lanes(rounder * radix)
+    var place = 0
+    loop {
+      edit digits = @planes[index<n>(place, group)][column]
+
+      // The rows' sums are built side by side, so that none waits for its last step. Short ones
+      // take the carry last, since the next place has to wait for it.
+      var sums = zero_row<n>()
+      for k in 0..n {
+        digit = copy digits[k]
+        for row in 0..n {
+          weight = change.weights[row][k]
+          sums[row] = if k > 0 {
+            sums[row].plus_product(weight, digit)
+          } else if n <= 3 {
+            weight * digit
+          } else {
+            carries[row].plus_product(weight, digit)
+          }
+        }
+      }
+
+      for row in 0..n {
+        sum = if n <= 3 { sums[row] + carries[row] } else { sums[row] }
+        carries[row] = sum + large - large
+        digit = sum - carries[row]
+        digits[row] = digit
+        totals[row] += digit
+      }
+
+      (place, large) = (place + 1, large * radix)
+      if place >= size { break }
+    }
+
+    store(edit @planes[index<n>(size, group)][column], carries)
+    for row in 0..n {
+      total = totals[row] + carries[row]
+      change.rounded[row][column] = total
+      largest = largest.or_higher(total.abs())
+    }
+  }
+
+  new_size = places_for(largest)
+  @sizes[column] = size + 1
+  @widen(column, new_size)
+  @sizes[column] = new_size
 }
 
 // Writes the sum of one group's rows, each times a small weight, with the same number of balanced

@@ -13,11 +13,22 @@ pub inline fn Model.picture(edit self, of: [[Lanes; n]; n], size: Int) {
   var rows = zero_matrix<n>()
   for k in 0..n { store(edit rows[k], of[k]) }
   for j in 0..size {
-    squared_height = dot(rows[j], rows[j], size)
-    @squared_heights[j] = squared_height
-    inverse = all_lanes(1.0) / squared_height
+    // The products with row j are built side by side, so that none waits for its last step.
+    var products = zero_row<n>()
+    for column in 0..size {
+      for k in j..n {
+        products[k] = if column == 0 {
+          rows[k][0] * rows[j][0]
+        } else {
+          products[k].plus_product(rows[k][column], rows[j][column])
+        }
+      }
+    }
+
+    @squared_heights[j] = products[j]
+    inverse = all_lanes(1.0) / products[j]
     for k in j + 1..n {
-      mu = dot(rows[k], rows[j], size) * inverse
+      mu = products[k] * inverse
       @mu[k][j] = mu
       for column in 0..size {
         rows[k][column] = rows[k][column].minus_product(mu, rows[j][column])

@@ -180,14 +180,17 @@ inline fn divide_by<n>(edit relation: Relation<n>, edit matrix: [[Lanes; n]; n],
     }
   }
 
-  for column in 0..n {
-    var sum = copy matrix[pivot][column]
-    for k in 0..n {
-      if k != pivot { sum = sum.plus_product(quotients[k], matrix[k][column]) }
+  var row = zero_row<n>()
+  store(edit row, matrix[pivot])
+  for k in 0..n {
+    if k != pivot {
+      for column in 0..n {
+        row[column] = row[column].plus_product(quotients[k], matrix[k][column])
+      }
     }
-
-    matrix[pivot][column] = sum
   }
+
+  store(edit matrix[pivot], row)
 }
 
 // Gauss's algorithm takes the place of both of the others in the last round of dimension 2.
@@ -233,13 +236,15 @@ simd fn straighten<n>(edit changes: [Change<n>], edit models: [Model<n>]) {
   for group, change in changes {
     var rows = zero_matrix<n>()
     for row in 0..n {
-      for column in 0..n {
-        var sum = change.weights[row][0] * change.rounded[0][column]
-        for k in 1..n {
-          sum = sum.plus_product(change.weights[row][k], change.rounded[k][column])
+      for k in 0..n {
+        for column in 0..n {
+          (weight, entry) = (change.weights[row][k], change.rounded[k][column])
+          rows[row][column] = if k == 0 {
+            weight * entry
+          } else {
+            rows[row][column].plus_product(weight, entry)
+          }
         }
-
-        rows[row][column] = sum
       }
     }
 
