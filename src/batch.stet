@@ -325,54 +325,71 @@ inline fn Batch.transform_column(edit self, column: Int, edit changes: [Change<n
 
   size = @sizes[column]
   @make_room(size + 1)
-  var largest = zeros()
-  for group, edit change in changes {
-    var carries = zero_row<n>(), totals = zero_row<n>(), large = all_lanes(rounder * radix)
-    var place = 0
-    loop {
-      edit digits = @planes[index<n>(place, group)][column]
 
-      // The rows' sums are built side by side, so that none waits for its last step. Short ones
-      // take the carry last, since the next place has to wait for it.
-      var sums = zero_row<n>()
-      for k in 0..n {
-        digit = copy digits[k]
-        for row in 0..n {
-          weight = change.weights[row][k]
-          sums[row] = if k > 0 {
-            sums[row].plus_product(weight, digit)
-          } else if n <= 3 {
-            weight * digit
-          } else {
-            carries[row].plus_product(weight, digit)
-          }
-        }
-      }
-
-      for row in 0..n {
-        sum = if n <= 3 { sums[row] + carries[row] } else { sums[row] }
-        carries[row] = sum + large - large
-        digit = sum - carries[row]
-        digits[row] = digit
-        totals[row] += digit
-      }
-
-      (place, large) = (place + 1, large * radix)
-      if place >= size { break }
+  // Each place has to wait for the last one's carry, so small matrices go a few groups at a time.
+  var largest = zeros(), group = 0
+  if n <= 3 {
+    while group + 8 / n <= changes.size {
+      @transform_groups<8 / n>(column, group, edit changes, edit largest)
+      group += 8 / n
     }
+  }
 
-    store(edit @planes[index<n>(size, group)][column], carries)
-    for row in 0..n {
-      total = totals[row] + carries[row]
-      change.rounded[row][column] = total
-      largest = largest.or_higher(total.abs())
-    }
+  for last in group..changes.size {
+    @transform_groups<1>(column, last, edit changes, edit largest)
   }
 
   new_size = places_for(largest)
   @sizes[column] = size + 1
   @widen(column, new_size)
   @sizes[column] = new_size
+}
+
+inline fn Batch.transform_groups<n, count>(
+  edit self,
+  column: Int,
+  first: Int,
+  edit all_changes: [Change<n>],
+  edit largest: Lanes,
+) {
+  size = @sizes[column]
+  edit changes = all_changes[first..first + count]
+  var sums = zero_row<count * n>(), totals = zero_row<count * n>()
+  var place = 0, large = all_lanes(rounder * radix)
+  loop {
+    edit planes = @planes[index<n>(place, first)..index<n>(place, first) + count]
+    for k in 0..n {
+      for group in 0..count {
+        digit = copy planes[group][column][k]
+        for row in 0..n {
+          sums[group * n + row] =
+            sums[group * n + row].plus_product(changes[group].weights[row][k], digit)
+        }
+      }
+    }
+
+    for group in 0..count {
+      for row in 0..n {
+        sum = copy sums[group * n + row]
+        carry = sum + large - large
+        planes[group][column][row] = sum - carry
+        totals[group * n + row] += sum - carry
+        sums[group * n + row] = carry
+      }
+    }
+
+    (place, large) = (place + 1, large * radix)
+    if place >= size { break }
+  }
+
+  for group in 0..count {
+    for row in 0..n {
+      @planes[index<n>(size, first + group)][column][row] = sums[group * n + row]
+      total = totals[group * n + row] + sums[group * n + row]
+      changes[group].rounded[row][column] = total
+      largest = largest.or_higher(total.abs())
+    }
+  }
 }
 
 // Writes the sum of one group's rows, each times a small weight, with the same number of balanced

@@ -53,8 +53,9 @@ pub fn NumberReader.new(plan: Plan) -> NumberReader {
 // A line can't be read unless at least this many bytes of the text come before its end.
 pub const margin = 96
 
-// Reads the lines that lie between each of `breaks` and the next, in the radix of the first.
-// Returns a bit for each one that it could read. The others' digits mean nothing.
+// Reads the lines that lie between each of `breaks` and the next, in the radix of the first. They
+// can end with CR LF if it does. Returns a bit for each one that it could read. The others' digits
+// mean nothing.
 pub simd fn NumberReader.read(edit self, text: [u8], breaks: [Size]) -> u64 {
   require 2 <= breaks.size <= batch_size + 1, breaks[0] + 1 >= margin
 
@@ -63,25 +64,37 @@ pub simd fn NumberReader.read(edit self, text: [u8], breaks: [Size]) -> u64 {
   notation = if is_hexadecimal { @hexadecimal } else { @decimal }
   edit words = @words[..notation.word_count]
 
-  var lengths = [0; batch_size], heads = [u64(0); batch_size]
-  for at in 0..breaks.size - 1 {
-    start = breaks[at] + 1
-    end = breaks[at + 1] - Int(text[breaks[at + 1] - 1] == '\r')
-    lengths[at] = end - start
-    heads[at] = text.load_be16(start - Int(end == start))
-    for word, edit row in words { row[at] = text.load_le64(end - 8 * (word + 1)) }
+  count = breaks.size - 1
+  var ends = [0; batch_size], lengths = [0; batch_size], faults = [u64(0); batch_size]
+  for at in 0..count {
+    (ends[at], lengths[at]) = (breaks[at + 1], breaks[at + 1] - breaks[at] - 1)
   }
 
-  var faults = [u64(0); batch_size]
+  if text[breaks[1] - 1] == '\r' {
+    for at in 0..count {
+      is_return = Int(text[ends[at] - 1] == '\r')
+      (ends[at], lengths[at]) = (ends[at] - is_return, lengths[at] - is_return)
+    }
+  }
+
   if is_hexadecimal {
+    for at in 0..count {
+      faults[at] = text.load_le16(min(breaks[at] + 1, text.size - 2))
+    }
+
     for at in 0..batch_size {
-      faults[at] = (heads[at] | 0x20) ^ 0x3078
-      lengths[at] -= 2
+      faults[at] = (faults[at] | 0x2000) ^ 0x7830
+      lengths[at] -%= 2
     }
   }
 
   for at in 0..batch_size {
     faults[at] |= if 0 < lengths[at] <= 8 * words.size { 0 } else { 1 }
+  }
+
+  for word, edit row in words {
+    shifted = text[margin - 1 - 8 * (word + 1)..]
+    for at in 0..count { row[at] = shifted.load_le64(ends[at] -% (margin - 1)) }
   }
 
   for word, edit row in words {

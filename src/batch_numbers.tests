@@ -46,7 +46,7 @@ test "it reads just the numbers that fit" (bits: u8, limbs: [u64; 5], is_hex: Bo
 }
 
 test "it notices any wrong byte in any position" {
-  good = each("0x0123456789abcdefABCDEF", "12345678901234567", "0X1", "7")
+  good = each("0x0123456789abcdefABCDEF", "12345678901234567", "0X1", "7", "0x12\r", "345\r")
   is_hex = good.size > 2 and good[1].is_letter()
   for at in 0..good.size {
     for bytes in List.filled_by(256, n => u8(n)).chunks(32) {
@@ -58,7 +58,8 @@ test "it notices any wrong byte in any position" {
       }
 
       expected = lines.map(line => {
-        trimmed = (line.strip_suffix("\r") else line).utf8_lossy()
+        has_return = good.ends_with("\r") and line.ends_with("\r")
+        trimmed = line[..line.size - Int(has_return)].utf8_lossy()
         parse_whole(trimmed) is not none
           and not trimmed.has('^')
           and is_hex == trimmed.lower_ascii().has('x')

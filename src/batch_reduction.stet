@@ -59,11 +59,11 @@ pub fn Reducer.reduce(edit self, edit batch: Batch<n>) {
   var was_dropped = false
   for round in 1..=@max_rounds {
     growth = plan_round(edit changes, edit relations, @side)
-    is_last = (growth < round_growth<n>() and not was_dropped) or round == @max_rounds
+    is_last = (growth < round_growth and not was_dropped) or round == @max_rounds
     if n == 2 and is_last {
       finish_pairs(edit changes)
     } else {
-      divide(edit changes, edit relations, step_count<n>(growth))
+      divide(edit changes, edit relations, step_count(growth))
       if is_last { straighten(edit changes, edit @models[..changes.size]) }
     }
 
@@ -107,9 +107,7 @@ simd fn begin<n>(edit batch: Batch<n>, edit changes: [Change<n>], modulus: [F64]
 
 // A round makes the last coordinates at most this many times larger, which nearly always keeps its
 // weights below digits.max_weight.
-inline fn round_growth<n>() -> F64 {
-  if n == 2 { (1.0).ldexp(26) } else { (1.0).ldexp(25) }
-}
+const round_growth = (1.0).ldexp(26)
 
 // Finds each lane's relation. Returns the most by which any lane's last coordinates have to grow,
 // to be as large as the others will then be.
@@ -124,11 +122,11 @@ simd fn plan_round<n>(edit changes: [Change<n>], edit relations: [Relation<n>], 
       sum = sum.plus_product(weights[row], change.rounded[row][n - 1])
     }
 
-    (total, final) = (sum_of_magnitudes(weights), sum.abs() * (0.5 / side))
+    (total, final) = (sum_of_magnitudes(weights), sum.abs() * (1.0 / side))
     growth = growth.or_higher(total / final)
     edit relation = relations[group]
     store(edit relation.weights, weights)
-    relation.least_pivot = final.or_higher(total * (1.0 / round_growth<n>()))
+    relation.least_pivot = final.or_higher(total * (1.0 / round_growth))
     for row in 0..n {
       for k in 0..n {
         change.weights[row][k] = all_lanes(if row == k { 1.0 } else { 0.0 })
@@ -140,8 +138,8 @@ simd fn plan_round<n>(edit changes: [Change<n>], edit relations: [Relation<n>], 
 }
 
 // A step gains about 2.5 bits. A lane that falls behind catches up in the next round, or in LLL.
-fn step_count<n>(growth: F64) -> Int {
-  bits = growth.min_ignoring_nan(round_growth<n>()).frexp().1
+fn step_count(growth: F64) -> Int {
+  bits = growth.min_ignoring_nan(round_growth).frexp().1
   bits * 2 / 5 + 2
 }
 
@@ -224,10 +222,10 @@ inline fn shorten_by<n>(edit change: Change<n>, pivot: Int) -> Lanes {
 const swap_gain = 0.95
 
 // Sweeps go on only while some swap does better than this.
-const large_gain = 0.4
+const large_gain = 0.2
 
 const max_sweeps = 24
-const sweeps_per_cleanup = 4
+const sweeps_per_cleanup = 8
 
 // Adds the steps of LLL to the changes. Like reduction.stet, it sweeps over fixed pairs of rows.
 simd fn straighten<n>(edit changes: [Change<n>], edit models: [Model<n>]) {
