@@ -4,8 +4,8 @@
 // or isn't made. A lane that has no candidate holds anything, and its results are ignored.
 import ./digits { carry_out, max_weight, places_for, radix, unit_of }
 import ./lanes {
-  Lanes, Packing, all_lanes, rounder, if_less, lane_count, store, sum_of_magnitudes, where_less,
-  zero_matrix, zero_row, zeros,
+  Lanes, Packing, all_lanes, group_of, rounder, if_less, lane_count, store, sum_of_magnitudes,
+  where_less, zero_matrix, zero_row, zeros,
 }
 
 // A u64 has a bit for each candidate of the largest batch.
@@ -14,24 +14,28 @@ pub const batch_size = max_groups * lane_count
 
 // A step for one group has to wait for a division, so the processor is given several groups to
 // overlap. Larger matrices need fewer, and more wouldn't fit in its first cache.
-pub inline fn groups_in<n>() -> Size {
-  if n <= 3 { max_groups } else if n <= 5 { 4 } else { 2 }
-}
+pub inline fn groups_in<n>() -> Size { min(24 / n, max_groups) }
 
-// One number for each candidate. The spare group at the end is for `Packing` to spill into.
-pub type Strip = [Lanes; max_groups + 1]
+// One number for each candidate, and room for a last group of lanes to spill over.
+pub type Strip<n> = [F64; lane_count * (min(24 / n, max_groups) + 1)]
 
-pub fn zero_strip() -> Strip { zero_row<max_groups + 1>() }
+pub inline fn zero_strip<n>() -> Strip<n> { [0.0; lane_count * (min(24 / n, max_groups) + 1)] }
 
-// The digits of one place for all of the groups, and a spare one, come before the next place's.
-inline fn index<n>(place: Int, group: Int) -> Int { place * (groups_in<n>() + 1) + group }
+// The digits of one place for all of the groups come before the next place's.
+inline fn index<n>(place: Int, group: Int) -> Int { place * groups_in<n>() + group }
 
 // Digits past a number's size mean nothing.
 pub type Batch<n> {
   dimension: Size,
   pub readonly count: Size = 0,
-  pub notes: Strip = zero_strip(),     // These go along with the candidates, for the batch's owner.
-  multipliers: List<Strip>,            // One for each place.
+  strips: List<Strip<n>>,  // Each place of the multipliers, and then the notes.
+
+  // What the candidates brought from the dimension before, by place, column and row.
+  old_rows: List<[[Strip<n>; n - 1]; n - 1]> = [],
+  old_size: Size = 0,
+  old_links: List<[Strip<n>; n - 2]> = [],
+  old_link_size: Size = 0,
+
   planes: List<[[Lanes; n]; n]> = [],  // Digits of the rows, by column and then by row.
   sizes: [Size; n] = [0; n],           // How many places each column has.
   links: List<[Lanes; n - 1]> = [],    // Digits of a vector, apart from its last coordinate of 1.
@@ -40,7 +44,7 @@ pub type Batch<n> {
 
 // Multipliers will have `size` places.
 pub fn Batch.new<n>(size: Size) -> Batch<n> {
-  Batch<n> { dimension: n, multipliers: List.filled(size, zero_strip()) }
+  Batch<n> { dimension: n, strips: List.filled(size + 1, zero_strip<n>()) }
 }
 
 // This is n. A loop that counts to it isn't unrolled for a large matrix, where that would make more
@@ -53,27 +57,26 @@ pub inline fn Batch.is_full(self) -> Bool { @count == groups_in<n>() * lane_coun
 
 pub inline fn Batch.group_count(self) -> Size { @count.ceil_div(lane_count) }
 
-pub inline fn Batch.multiplier_size(self) -> Size { @multipliers.size }
+pub inline fn Batch.multiplier_size(self) -> Size { @strips.size - 1 }
 
-pub inline fn Batch.multiplier_digit(self, at: Size, place: Int) -> F64 {
-  @multipliers[place][at / lane_count].of[at % lane_count]
-}
+pub inline fn Batch.multiplier_digit(self, at: Size, place: Int) -> F64 { @strips[place][at] }
 
-pub inline fn Batch.clear(edit self) { @count = 0 }
+// These go along with the candidates, for the batch's owner.
+pub inline fn Batch.notes(self) -> edit Strip<n> { @strips[@strips.size - 1] }
+
+pub inline fn Batch.clear(edit self) { (@count, @old_size, @old_link_size) = (0, 0, 0) }
 
 pub inline fn Batch.add(edit self, digit: fn(Size) -> F64) {
-  for place, edit strip in @multipliers {
-    strip[@count / lane_count].of[@count % lane_count] = digit(place)
-  }
-
+  for place in 0..@multiplier_size() { @strips[place][@count] = digit(place) }
   @count += 1
 }
 
-// Fills an empty batch with `count` multipliers, and leaves other digits in their place.
-pub inline fn Batch.fill(edit self, edit multipliers: List<Strip>, count: Size) {
-  require multipliers.size == @multipliers.size
+// Fills an empty batch with `count` candidates, and leaves other numbers in their place. There has
+// to be a strip for each place of the multipliers, and one for the notes.
+pub inline fn Batch.fill(edit self, edit strips: List<Strip<n>>, count: Size) {
+  require strips.size == @strips.size
 
-  swap(edit @multipliers, edit multipliers)
+  swap(edit @strips, edit strips)
   @count = count
 }
 
@@ -130,7 +133,7 @@ pub inline fn Batch.start(edit self, modulus: [F64], edit changes: [Change<n>]) 
     var totals = zero_row<2>()
     for place, digit in modulus {
       edit digits = @planes[index<n>(place, group)][0]
-      (first, second) = (all_lanes(digit), -@multipliers[place][group])
+      (first, second) = (all_lanes(digit), -group_of(@strips[place], group))
       (digits[0], digits[1]) = (first, second)
       (totals[0], totals[1]) = (totals[0] + first, totals[1] + second)
     }
@@ -148,83 +151,94 @@ pub inline fn Batch.start(edit self, modulus: [F64], edit changes: [Change<n>]) 
 // and clears their bits. As in basis.stet, each row gets a 0 after it, and the link a 0 before it.
 // `start_links` does the rest.
 pub inline fn Batch.move_up(edit self, edit chosen: u64, edit next: Batch<n + 1>) {
-  if next.count == 0 { (next.sizes, next.link_size) = ([0; n + 1], 0) }
-
-  var size = next.sizes[0]
+  var size = next.old_size
   for column in 0..n { size = max(size, @sizes[column]) }
-  for column in 0..@column_count() {
-    @widen(column, size)
-    next.widen(column, size)
+  for column in 0..@column_count() { @widen(column, size) }
+  if n > 2 { @widen_links(next.old_link_size) }
+  if next.old_size < size or next.old_link_size < @link_size {
+    next.expect_places(size, @link_size)
   }
 
-  if n > 2 {
-    @widen_links(next.link_size)
-    next.widen_links(@link_size)
-  }
-
+  var count = next.count
   for group in 0..@group_count() {
-    room = groups_in<n + 1>() * lane_count - next.count
-    if room == 0 { break }
+    room = groups_in<n + 1>() * lane_count - count
+    if room <= 0 { break }
 
-    packing = Packing(u8.wrap(chosen >> (lane_count * group)), next.count % lane_count, room)
-    to = next.count / lane_count
-    chosen &= ~(u64(packing.taken) <<% (lane_count * group))
-    next.count += packing.taken.count_ones()
-
-    packing.pack(@notes[group], edit next.notes[to], edit next.notes[to + 1])
-    for place, edit strip in next.multipliers {
-      packing.pack(@multipliers[place][group], edit strip[to], edit strip[to + 1])
+    packing = Packing(u8.wrap(chosen >> (lane_count * group)), room)
+    for place, edit strip in next.strips {
+      packing.pack(group_of(@strips[place], group), edit strip, count)
     }
 
-    for place in 0..size {
+    for place, edit to in next.old_rows[..size] {
       plane = @planes[index<n>(place, group)]
-      edit pair = next.planes[index<n + 1>(place, to)..][..2]
       for column in 0..@column_count() {
         for row in 0..n {
-          packing.pack(plane[column][row], edit pair[0][column][row], edit pair[1][column][row])
+          packing.pack(plane[column][row], edit to[column][row], count)
         }
       }
     }
 
-    if n > 2 {
-      for place in 0..@link_size {
-        link = @links[index<n>(place, group)]
-        edit pair = next.links[index<n + 1>(place, to)..][..2]
-        for column in 0..n - 1 {
-          packing.pack(link[column], edit pair[0][column + 1], edit pair[1][column + 1])
-        }
-      }
+    for place, edit to in next.old_links[..@link_size] {
+      link = @links[index<n>(place, group)]
+      for column in 0..n - 1 { packing.pack(link[column], edit to[column], count) }
     }
+
+    chosen &= ~(u64(packing.taken) <<% (lane_count * group))
+    count += packing.taken.count_ones()
   }
+
+  next.count = count
 }
 
-// Completes the links of candidates that have moved up, which in dimension 3 are all (0, -a, 1).
-// Rounds the rows so far, and the links after them, leaving out the last coordinate.
-pub inline fn Batch.start_links(edit self, edit changes: [Change<n>]) {
-  if n == 3 {
-    @link_size = @multipliers.size
-    @make_room(@link_size)
+// Makes room for longer rows and links, and gives zeros to the candidates that are already here.
+fn Batch.expect_places(edit self, size: Size, link_size: Size) {
+  if @count > 0 {
+    @old_rows.truncate(@old_size)
+    @old_links.truncate(@old_link_size)
   }
 
+  if @old_rows.size < size { @old_rows.grow_to(size, [[zero_strip<n>(); n - 1]; n - 1]) }
+  if @old_links.size < link_size { @old_links.grow_to(link_size, [zero_strip<n>(); n - 2]) }
+  (@old_size, @old_link_size) = (size, link_size)
+}
+
+// Takes in the rows and links of candidates that have moved up. In dimension 3, the links are all
+// (0, -a, 1). Rounds the rows, and the links after them, leaving out the last coordinate.
+pub inline fn Batch.start_links(edit self, edit changes: [Change<n>]) {
+  @link_size = if n == 3 { @multiplier_size() } else { @old_link_size }
+  @sizes = [@old_size; n]
+  @make_room(max(@link_size, @old_size))
   for group, edit change in changes {
     var link_totals = zero_row<n - 1>()
     for place in 0..@link_size {
       edit link = @links[index<n>(place, group)]
       link[0] = zeros()
-      if n == 3 { link[1] = -@multipliers[place][group] }
-      for column in 1..n - 1 { link_totals[column] += link[column] }
+      for column in 1..n - 1 {
+        digit = if n == 3 {
+          -group_of(@strips[place], group)
+        } else {
+          group_of(@old_links[place][column - 1], group)
+        }
+
+        link[column] = digit
+        link_totals[column] += digit
+      }
     }
 
+    for column in 0..n - 1 { change.rounded[n - 1][column] = link_totals[column] }
     for column in 0..@column_count() - 1 {
       var totals = zero_row<n - 1>()
-      for place in 0..@sizes[0] {
-        for row in 0..n - 1 { totals[row] += @planes[index<n>(place, group)][column][row] }
+      for place, old_plane in @old_rows[..@old_size] {
+        edit digits = @planes[index<n>(place, group)][column]
+        for row in 0..n - 1 {
+          digit = group_of(old_plane[column][row], group)
+          digits[row] = digit
+          totals[row] += digit
+        }
       }
 
       for row in 0..n - 1 { change.rounded[row][column] = totals[row] }
     }
-
-    for column in 0..n - 1 { change.rounded[n - 1][column] = link_totals[column] }
   }
 }
 

@@ -5,7 +5,7 @@
 import big { Nat }
 import ./batch { Strip, batch_size, max_groups, zero_strip }
 import ./digits { bits_at, digit_bits, unit_of }
-import ./lanes { Lanes, each_lane, lane_count }
+import ./lanes { lane_count }
 import ./cascade { Plan }
 
 type Row = [u64; batch_size]
@@ -36,7 +36,7 @@ pub type NumberReader {
   hexadecimal: Notation,
   top_bits: Int where 0 <= it < 64,  // How many bits a number can have in its last place.
   words: List<Row>,                  // The least significant first.
-  pub digits: List<Strip>,           // One for each place.
+  pub digits: List<Strip<2>>,        // One for each place.
 }
 
 pub fn NumberReader.new(plan: Plan) -> NumberReader {
@@ -45,7 +45,7 @@ pub fn NumberReader.new(plan: Plan) -> NumberReader {
     hexadecimal: Notation(1 << 32, plan),
     top_bits: plan.width - digit_bits * (plan.digits.size - 1),
     words: List.filled(decimal.word_count, [0; batch_size]),
-    digits: List.filled(plan.digits.size, zero_strip()),
+    digits: List.filled(plan.digits.size + 1, zero_strip<2>()),
     decimal,
   }
 }
@@ -131,11 +131,8 @@ pub simd fn NumberReader.read(edit self, text: [u8], breaks: [Size]) -> u64 {
     }
 
     unit = unit_of(place)
-    for group in 0..max_groups {
-      @digits[place][group] =
-        each_lane(lane => F64(Int(sums[group * lane_count + lane] % (1 << digit_bits))) * unit)
-    }
-
+    edit strip = @digits[place]
+    for at in 0..batch_size { strip[at] = F64(Int(sums[at] % (1 << digit_bits))) * unit }
     for at in 0..batch_size { sums[at] >>= digit_bits }
   }
 

@@ -21,9 +21,7 @@ fn read_lines(lines: [List<u8>], plan: Plan) -> List<Bool> {
   List.filled_by(lines.size, at => {
     if (readable >> at) & 1 == 0 { return false }
 
-    number = integer_of(List.filled_by(plan.digits.size, place => {
-      reader.digits[place][at / lane_count].of[at % lane_count]
-    }))
+    number = integer_of(List.filled_by(plan.digits.size, place => { reader.digits[place][at] }))
 
     expect parse_whole((lines[at].strip_suffix("\r") else lines[at]).utf8_lossy()) == number
     true

@@ -191,16 +191,18 @@ inline fn divide_by<n>(edit relation: Relation<n>, edit matrix: [[Lanes; n]; n],
   store(edit matrix[pivot], row)
 }
 
-// Gauss's algorithm takes the place of both of the others in the last round of dimension 2.
+// Gauss's algorithm takes the place of both of the others in the last round of dimension 2. Only
+// its last step or two can take a single row from the other.
 simd fn finish_pairs<n>(edit changes: [Change<n>]) {
-  for _ in 0..max_sweeps by 2 {
-    var largest = zeros()
-    for edit change in changes { _ = shorten_by(edit change, 0) }
-    for edit change in changes {
-      largest = largest.or_higher(shorten_by(edit change, 1).abs())
-    }
+  for round in 0..max_sweeps {
+    for pivot in 0..2 {
+      var largest = zeros()
+      for edit change in changes {
+        largest = largest.or_higher(shorten_by(edit change, pivot).abs())
+      }
 
-    if where_less(zeros(), largest) == 0 { return }
+      if round + pivot > 0 and where_less(all_lanes(1.0), largest) == 0 { return }
+    }
   }
 }
 

@@ -116,23 +116,31 @@ fn listed_lanes(mask: Int) -> [u8; lane_count] {
   lanes
 }
 
-// A way to move some lanes of one group to follow those that another already has.
-pub type Packing { pub readonly taken: u8, sources: [Int; lane_count], filled: Int }
-
-// Takes the lanes that `chosen` has bits for, up to `room` of them.
-pub inline fn Packing.new(chosen: u8, filled: Lane, room: Size) -> Packing {
-  listed = lanes_in[Int(chosen)]
-  var wide = [0; lane_count], sources = [0; lane_count]
-  for k in 0..lane_count { wide[k] = Int(listed[k]) }
-  for k in 0..lane_count { sources[k] = wide[(k - filled) & 7] }
-  taken = if chosen.count_ones() <= room { chosen } else { chosen & ((u8(1) << listed[room]) - 1) }
-  Packing { taken, sources, filled }
+// Returns the `group`th eight numbers.
+pub inline fn group_of(numbers: [F64], group: Int) -> Lanes {
+  part = numbers[group * lane_count..group * lane_count + lane_count]
+  each_lane(k => part[k])
 }
 
-// Lanes that don't fit in `to` begin `next`. What follows them is a copy of some other lane.
-pub inline fn Packing.pack(self, from: Lanes, edit to: Lanes, edit next: Lanes) {
+pub inline fn Lanes.store_at(self, edit numbers: [F64], at: Int) {
+  edit part = numbers[at..at + lane_count]
+  for k in 0..lane_count { part[k] = @of[k] }
+}
+
+// A way to bring some lanes together.
+pub type Packing { pub readonly taken: u8, sources: [Int; lane_count] }
+
+// Takes the lanes that `chosen` has bits for, up to `room` of them.
+pub inline fn Packing.new(chosen: u8, room: Size) -> Packing {
+  listed = lanes_in[Int(chosen)]
+  var sources = [0; lane_count]
+  for k in 0..lane_count { sources[k] = Int(listed[k]) }
+  taken = if chosen.count_ones() <= room { chosen } else { chosen & ((u8(1) << listed[room]) - 1) }
+  Packing { taken, sources }
+}
+
+// Writes eight numbers, which begin with the lanes that were taken.
+pub inline fn Packing.pack(self, from: Lanes, edit to: [F64], at: Int) {
   row = copy from.of
-  moved = each_lane(k => row[@sources[k] & 7])
-  to = each_lane(k => if k < @filled { to.of[k] } else { moved.of[k] })
-  next = moved
+  each_lane(k => row[@sources[k] & 7]).store_at(edit to, at)
 }

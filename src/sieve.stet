@@ -5,7 +5,7 @@ import ./batch { Batch, Change, Strip }
 import ./batch_search { Search, tolerance }
 import ./cascade { Cascade, Judge, Plan }
 import ./digits { digit_at, integer_of, put_digit }
-import ./lanes { all_lanes, lane_count, where_less, zeros }
+import ./lanes { all_lanes, group_of, lane_count, where_less, zeros }
 import ./lattice { max_dimension }
 
 // What became of the candidates.
@@ -46,7 +46,7 @@ pub fn Sieve.enter(edit self, multiplier: Nat) {
 }
 
 // Screens those of a batch's worth of multipliers that `chosen` has bits for. They have to fit.
-pub fn Sieve.enter_batch(edit self, edit multipliers: List<Strip>, chosen: u64) {
+pub fn Sieve.enter_batch(edit self, edit multipliers: List<Strip<2>>, chosen: u64) {
   if chosen == 0 { return }
   if @cascade.first_batch().count > 0 { @cascade.run(2, edit @screener) }
 
@@ -85,10 +85,10 @@ simd fn Screener.measure<n>(self, edit batch: Batch<n>, reduced: [Change<n>]) ->
   long_enough = @squared_threshold * best * (1.0 + 2.0 * tolerance)
   var short: u64 = 0, long: u64 = 0
   for group, change in reduced {
-    worst = if n == 2 { all_lanes(2.0) } else { batch.notes[group] }
+    worst = if n == 2 { all_lanes(2.0) } else { group_of(batch.notes(), group) }
     var search = Search.new<n, 0>(change.rounded, @plan.rounded * @plan.rounded)
     search.measure(too_short, worst * best)
-    batch.notes[group] = worst.or_lower(search.least * (1.0 / best))
+    worst.or_lower(search.least * (1.0 / best)).store_at(edit batch.notes(), group * lane_count)
 
     // Any nonzero vector that's too short is enough to reject, even in a lane that isn't sound.
     is_short = where_less(zeros(), search.least) & where_less(search.least, all_lanes(too_short))
@@ -101,7 +101,7 @@ simd fn Screener.measure<n>(self, edit batch: Batch<n>, reduced: [Change<n>]) ->
 }
 
 fn Screener.accept<n>(edit self, batch: Batch<n>, at: Size) {
-  @screened.merits.push(batch.notes[at / lane_count].of[at % lane_count])
+  @screened.merits.push(batch.notes()[at])
   start = @screened.multipliers.size
   @screened.multipliers.grow_by(@plan.limb_count, 0)
   for place in 0..batch.multiplier_size() {
