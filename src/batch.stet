@@ -44,7 +44,17 @@ pub type Batch<n> {
 
 // Multipliers will have `size` places.
 pub fn Batch.new<n>(size: Size) -> Batch<n> {
-  Batch<n> { dimension: n, strips: List.filled(size + 1, zero_strip<n>()) }
+  var batch = Batch<n> { dimension: n, strips: List.filled(size + 1, zero_strip<n>()) }
+
+  // Rows and links are nearly always this short. Lists that grew to it would leave garbage behind.
+  row_size = size.ceil_div(n - 1)
+  batch.planes.reserve(index<n>(row_size + 2, 0))
+  if n > 2 {
+    batch.old_rows.reserve(row_size + 1)
+    batch.links.reserve(index<n>(size.ceil_div(n - 2) + 2, 0))
+  }
+
+  batch
 }
 
 // This is n. A loop that counts to it isn't unrolled for a large matrix, where that would make more
@@ -81,13 +91,16 @@ pub inline fn Batch.fill(edit self, edit strips: List<Strip<n>>, count: Size) {
 }
 
 inline fn Batch.make_room(edit self, size: Size) {
-  if @planes.size < index<n>(size, 0) { @grow(size) }
+  if @planes.size < index<n>(size, 0) { @grow_planes(size) }
 }
 
-fn Batch.grow(edit self, size: Size) {
-  @planes.grow_to(index<n>(size, 0), zero_matrix<n>())
-  @links.grow_to(index<n>(size, 0), zero_row<n - 1>())
+inline fn Batch.make_link_room(edit self, size: Size) {
+  if @links.size < index<n>(size, 0) { @grow_links(size) }
 }
+
+fn Batch.grow_planes(edit self, size: Size) { @planes.grow_to(index<n>(size, 0), zero_matrix<n>()) }
+
+fn Batch.grow_links(edit self, size: Size) { @links.grow_to(index<n>(size, 0), zero_row<n - 1>()) }
 
 // Gives a column at least `size` places.
 inline fn Batch.widen(edit self, column: Int, size: Size) {
@@ -110,7 +123,7 @@ inline fn Batch.widen_links(edit self, size: Size) {
 }
 
 simd fn Batch.pad_links(edit self, size: Size) {
-  @make_room(size)
+  @make_link_room(size)
   for place in @link_size..size {
     for group in 0..@group_count() {
       store(edit @links[index<n>(place, group)], zero_row<n - 1>())
@@ -207,7 +220,8 @@ fn Batch.expect_places(edit self, size: Size, link_size: Size) {
 pub inline fn Batch.start_links(edit self, edit changes: [Change<n>]) {
   @link_size = if n == 3 { @multiplier_size() } else { @old_link_size }
   @sizes = [@old_size; n]
-  @make_room(max(@link_size, @old_size))
+  @make_room(@old_size)
+  @make_link_room(@link_size)
   for group, edit change in changes {
     var link_totals = zero_row<n - 1>()
     for place in 0..@link_size {
@@ -248,7 +262,7 @@ pub inline fn Batch.add_to_links(edit self, offset: Size, edit changes: [Change<
   products_end = offset + @sizes[0]
   end = max(@link_size, products_end)
   @widen_links(end)
-  @make_room(end + 1)
+  @make_link_room(end + 1)
 
   var largest = zeros()
   (unit, limit) = (unit_of(offset), all_lanes(max_weight * unit_of(offset)))

@@ -2,38 +2,44 @@
 // a finder gives. That function still writes any entry that floats leave in doubt.
 import big { Nat }
 import ./batch { batch_size }
-import ./cascade { Plan }
+import ./cascade { Plan, least_batch }
 import ./digits { add_product, balance, digit_at, places_for }
 import ./finder { Finder }
 import ./grading { Criteria }
 import ./lanes { Lane, Lanes, all_lanes, each_lane, if_less, lane_count, where_less, zeros }
 import ./numerals { Numeral, Numerals, Page, characters_of, words_for }
+import ./ranking { Contest }
 import ./report
 import ./standings { Listing }
 
-// Starting a batch takes as long as grading about this many exactly.
-const least_batch = 12
+// Returns the entries that come after the first `start`, up to place `end`. `writer` is none at
+// first, and can be passed again for the same contest.
+pub fn entries(
+  listing: Listing,
+  start: Size,
+  end: Size,
+  contest: Contest,
+  edit writer: Writer?,
+) -> Page {
+  require start < end <= start + batch_size
 
-// Returns the entries that come after the first `start`, up to place `end`.
-pub fn entries(listing: Listing, start: Size, end: Size, criteria: Criteria, plan: Plan?) -> Page {
-  var writer: Writer? = none
-  if plan is some(fast) and end - start >= least_batch { writer = Writer(fast) }
+  criteria = contest.criteria
+  if writer is none and end - start >= least_batch and contest.plan is some(plan) {
+    writer = Writer(plan)
+  }
+
   var page = Page((end - start) * (writer?.entry_size else 0))
-  for batch in reverse 0..(end - start).ceil_div(batch_size) {
-    first = start + batch * batch_size
-    count = min(batch_size, end - first)
-    if edit writer is some(active) { active.find(listing, first, count) }
-    for at in reverse 0..count {
-      if edit writer is some(active)
-          and active.prepend_entry(edit page, listing, first, at, criteria) {
-        continue
-      }
-
-      accepted = listing.entrant(first + at).evidence(criteria)
-      text = report.accepted_entry(first + at + 1, accepted, criteria.modulus)
-      page.make_room(text.size)
-      page.prepend(text)
+  if edit writer is some(active) { active.find(listing, start, end - start) }
+  for at in reverse 0..end - start {
+    if edit writer is some(active)
+        and active.prepend_entry(edit page, listing, start, at, criteria) {
+      continue
     }
+
+    accepted = listing.entrant(start + at).evidence(criteria)
+    text = report.accepted_entry(start + at + 1, accepted, criteria.modulus)
+    page.make_room(text.size)
+    page.prepend(text)
   }
 
   page
@@ -56,7 +62,7 @@ type Figures {
   worst: Lanes,  // The worst dimension.
 }
 
-type Writer {
+pub type Writer {
   finder: Finder,
   entry_size: Size,  // No entry is longer than this.
   best_squared_lengths: List<F64>,

@@ -2,7 +2,7 @@ import big { Integer }
 import random
 import ./lattice { Dimension }
 import ./merit { Fraction }
-import ./ranking { Contest, Keep }
+import ./ranking { Keep }
 import ./samples { Sample, Shape }
 
 fn whole(n: Int) -> Integer { Integer.from_int(n) }
@@ -19,8 +19,13 @@ fn expect_plain_entries(multipliers: [Integer], modulus: Integer, last: Dimensio
     expected.add(report.accepted_entry(at + 1, listing.entrant(at).evidence(criteria), modulus))
   }
 
-  expect entries(listing, start, listing.size(), criteria, contest.plan).text().utf8_lossy()
-    == expected
+  var written = "", writer: Writer? = none
+  for first in start..listing.size() by batch_size {
+    page = entries(listing, first, min(first + batch_size, listing.size()), contest, edit writer)
+    written.add(page.text().utf8_lossy())
+  }
+
+  expect written == expected
 }
 
 test "it writes random multipliers' entries as the plain report does" {

@@ -12,6 +12,9 @@ import ./merit { hermite_power }
 // Beyond this, too many bases come out of the batches skewed, and are handed back.
 const max_modulus_bits = 256
 
+// Setting up a cascade takes about as long as grading this many candidates exactly.
+pub const least_batch = 12
+
 // What a cascade needs to know about the modulus, and the dimensions to test.
 pub type Plan {
   pub readonly digits: List<F64>,

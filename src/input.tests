@@ -77,10 +77,10 @@ fn read_in_ranges(file: io.File, range_size: Size, first_chunk_size: Size) -> Re
   reading_of(rules, tally)
 }
 
-type Chunk = Int where 1 <= it <= 300
+type Chunk = Int where 1 <= it <= 900
 
 test "each line of a file is read once, wherever its ranges and chunks end" (
-  lines: [Line; 12],
+  lines: [Line; 30],
   is_clean: Bool,
   has_mark: Bool,
   has_last_break: Bool,

@@ -10,15 +10,12 @@ pub data Outcome { tally: Tally, line_count: Int, has_bad_line: Bool }
 
 pub type LineReader {
   heat: Heat,
-  numbers: NumberReader?,
+  numbers: NumberReader? = none,
   line_count: Int = 0,
   has_bad_line: Bool = false,
 }
 
-pub fn LineReader.new(take heat: Heat) -> LineReader {
-  numbers = if heat.sieve is some(sieve) { NumberReader(sieve.plan()) } else { none }
-  LineReader { heat, numbers }
-}
+pub fn LineReader.new(take heat: Heat) -> LineReader { LineReader { heat } }
 
 pub fn LineReader.finish(take self) -> Outcome {
   LineReader { heat, line_count, has_bad_line, .. } = take self
@@ -87,6 +84,8 @@ fn LineReader.enter_batch(edit self, text: [u8], breaks: [Size]) {
 
   count = breaks.size - 1
   var unread = u64.max_value() >> (64 - count)
+  @heat.prepare_for(count)
+  if @numbers is none and @heat.sieve is some(sieve) { @numbers = NumberReader(sieve.plan()) }
   if edit @numbers is some(numbers) and edit @heat.sieve is some(sieve) {
     readable = numbers.read(text, breaks)
     sieve.enter_batch(edit numbers.digits, readable)

@@ -6,7 +6,7 @@ import cores
 import io
 import system
 import ./batch { batch_size }
-import ./batch_report
+import ./batch_report { Writer }
 import ./grading { Criteria, Modulus }
 import ./input
 import ./lattice { Dimension, max_dimension }
@@ -79,7 +79,7 @@ fn rank(options: Options, contest: Contest) -> Ranking {
 
 // Formats entries on all cores, a range at a time, and writes each range while later ones are made.
 fn print_entries(count: Size, format: concurrent fn(Size, Size) -> Page) {
-  size = (count / 16).clamp(1, 2 * batch_size)
+  size = (count / 16).clamp(1, batch_size)
   starts = List.filled_by(count.ceil_div(size), at => at * size)
   _ = cores.fold(
     starts,
@@ -90,13 +90,27 @@ fn print_entries(count: Size, format: concurrent fn(Size, Size) -> Page) {
   )
 }
 
+// A writer is costly to set up, so the cores pass a few around.
+type IdleWriters { writers: List<Writer> = [] }
+
+fn IdleWriters.take_one(edit self) -> Writer? { @writers.pop() }
+
+fn IdleWriters.give_back(edit self, take writer: Writer) { @writers.push(writer) }
+
+locked port Writers = IdleWriters { take_one, give_back }
+
 fn print_ranking(options: Options, contest: Contest, ranking: Ranking) {
   modulus = contest.criteria.modulus
   tested = "dimensions up to {options.dimensions}, threshold {options.threshold}"
   io.write_stdout("modulus {modulus}, {tested}\n{report.summary(ranking.counts)}")
-  print_entries(ranking.best.size(), (start, end) => {
-    batch_report.entries(ranking.best, start, end, contest.criteria, contest.plan)
-  })
+  with Writers = IdleWriters {} {
+    print_entries(ranking.best.size(), (start, end) => {
+      var writer = Writers.take_one()
+      page = batch_report.entries(ranking.best, start, end, contest, edit writer)
+      if take writer is some(used) { Writers.give_back(used) }
+      page
+    })
+  }
 
   print_entries(ranking.rejections.size, (start, end) => {
     Page.of(ranking.rejections[start..end].map(one => report.rejected_entry(one, modulus)).join(""))

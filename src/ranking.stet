@@ -3,7 +3,7 @@ import big { Integer }
 import parallel
 import ./grading { Criteria, Rejected }
 import ./lattice { max_dimension }
-import ./cascade { Plan }
+import ./cascade { Plan, least_batch }
 import ./sieve { Screened, Sieve }
 import ./standings { Listing, Standings }
 
@@ -79,6 +79,7 @@ pub fn Contest.enter_all(self, edit tally: Tally, multipliers: [Integer], part_s
   floor = tally.floor
   parts = parallel.map(multipliers.chunks(part_size).list(), part => {
     var heat = @start_heat(floor)
+    heat.prepare_for(part.size)
     for multiplier in part { heat.enter(multiplier) }
     heat.finish()
   })
@@ -87,18 +88,20 @@ pub fn Contest.enter_all(self, edit tally: Tally, multipliers: [Integer], part_s
 }
 
 // A part of a contest that one core runs by itself.
-pub type Heat { contest: read Contest, pub sieve: Sieve?, tally: Tally }
+pub type Heat { contest: read Contest, floor: F64, pub sieve: Sieve? = none, tally: Tally }
 
 // `floor` can be that of any tally in the same contest.
 pub fn Contest.start_heat(self, floor: F64) -> Heat {
-  var heat = Heat { contest: self, sieve: none, tally: @new_tally() }
-  if @plan is some(plan) {
-    threshold = @criteria.threshold
-    rounded = threshold.numerator.divide_to_float(threshold.denominator) else 0.0
-    heat.sieve = Sieve(plan, if @accepts_all() { floor.sqrt() } else { rounded })
-  }
+  Heat { contest: self, floor, tally: @new_tally() }
+}
 
-  heat
+// Sets up a sieve, if there can be one, and this many candidates are worth it.
+pub fn Heat.prepare_for(edit self, count: Size) {
+  if @sieve is none and count >= least_batch and @contest.plan is some(plan) {
+    threshold = @contest.criteria.threshold
+    rounded = threshold.numerator.divide_to_float(threshold.denominator) else 0.0
+    @sieve = Sieve(plan, if @contest.accepts_all() { @floor.sqrt() } else { rounded })
+  }
 }
 
 // Then the sieve can be set to turn away candidates that can't make the top, in whichever dimension

@@ -71,9 +71,17 @@ test "the ranking is that of sorting by the plain version's worst merit" (
   rejections: Bool,
   threshold: Threshold,
   part_size: Few,
+  is_screened: Bool,
 ) {
   keep = Keep { top: if top is some(count) { count } else { none }, rejections }
-  expect_plain_ranking(multipliers, Int(modulus) + 2, last, keep, threshold, part_size)
+  expect_plain_ranking(
+    multipliers,
+    Int(modulus) + 2,
+    last,
+    keep,
+    threshold,
+    part_size + if is_screened { least_batch } else { 0 },
+  )
 }
 
 // A multiplier ties with its inverse and its negative, so these are full of ties.
@@ -81,7 +89,7 @@ test "every multiplier of a modulus is ranked the same in either order" {
   ascending = List.filled_by(251, n => u8(n))
   multipliers = each(ascending, ascending.reversed())
   keep = each(Keep {}, Keep { top: 6 })
-  expect_plain_ranking(multipliers, 251, each(3, 8), keep, each(Threshold.all), 5)
+  expect_plain_ranking(multipliers, 251, each(3, 8), keep, each(Threshold.all), each(5, 15))
 }
 
 test "parts that drop all but their own best lose none of the best overall" {
