@@ -104,7 +104,9 @@ pub simd fn reduce(edit number: [Lanes], modulus: [Lanes], rounded_modulus: F64)
   for offset in reverse 0..places_for(total.abs() * (0.5 / rounded_modulus)) {
     quotient = (total * (1.0 / rounded_modulus)).rounded_to(unit_of(offset))
     add_multiple(edit number, -quotient, offset, modulus)
-    total = balance(edit number[..min(offset + modulus.size + 2, number.size)], offset)
+
+    // The next quotient depends on the place below too, if the modulus is small.
+    total = balance(edit number[..min(offset + modulus.size + 2, number.size)], max(offset - 1, 0))
   }
 
   total

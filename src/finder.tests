@@ -79,3 +79,11 @@ test "the check refuses a vector with any digit changed, and the zero vector" {
     expect emptied.solutions_in(0) == 0xfe
   }
 }
+
+// Their products have digits that are larger than the modulus, which `reduce` once left out.
+test "the check passes multipliers that are far above a small modulus" {
+  (modulus, bits) = each((243, 25), (564069, 25), (47873217, 51))
+  var rng = random.new(5)
+  multipliers = List.filled_by(64, _ => samples.below(edit rng, bits))
+  _ = expect_exact_vectors(multipliers, whole(modulus), each(4, 8))
+}
