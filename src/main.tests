@@ -102,3 +102,16 @@ test "input that arrives in many pieces is read as operands are" with scenarios 
     expect run_command(options, input: "{input}\u{feff}5").stderr.contains("line 1002 isn't")
   })
 }
+
+// The cores share a rising floor while they read, and a few writers while they print. With
+// --show-rejected there's no sieve, floor or writer, and a threshold of 0 rejects nothing.
+test "in whatever order the cores run, they print what exact grading does" with scenarios {
+  with_tool(() => {
+    numbers = List.filled_by(800, at => "{u64(at * at) *% 0x9e37_79b9_7f4a_7c15}")
+    input = numbers.join("\n#{"-".repeat(30)}\n")
+    options = "-m 2^64 -d 2 --top {each(3, 200)}"
+    expected = run_command("{options} --show-rejected", input: input)
+    expect expected.exit_code == 0
+    expect simulate(only: [], () => run_command(options, input: input)) == expected
+  })
+}

@@ -6,6 +6,7 @@ import random
 import re
 import subprocess
 import sys
+import tempfile
 from fractions import Fraction
 
 if hasattr(sys, "set_int_max_str_digits"):
@@ -20,15 +21,20 @@ def merit_power(squared_length, t, modulus):
     return Fraction(squared_length**t, modulus**2) / HERMITE_POWERS[t]
 
 
-def run(modulus, multipliers, *options, cores="4"):
-    done = subprocess.run(
-        [os.environ["PROGRAM"], "-m", hex(modulus), *options],
-        input="".join(hex(a) + "\n" for a in multipliers),
-        env={**os.environ, "STET_CORES": cores},
-        capture_output=True,
-        text=True,
-        timeout=300,
-    )
+def run(modulus, multipliers, *options, cores="4", spell=hex, is_piped=True):
+    text = "".join(spell(a) + "\n" for a in multipliers)
+    with tempfile.TemporaryFile("w+") as file:
+        if not is_piped:
+            file.write(text)
+            file.seek(0)
+        done = subprocess.run(
+            [os.environ["PROGRAM"], "-m", hex(modulus), *options],
+            **({"input": text} if is_piped else {"stdin": file}),
+            env={**os.environ, "STET_CORES": cores},
+            capture_output=True,
+            text=True,
+            timeout=300,
+        )
     assert done.returncode == 0 and done.stderr == "", done.stderr
     return done.stdout
 
@@ -96,8 +102,33 @@ def check_symmetry(modulus, count):
         assert lengths[a] == lengths[inverse] == lengths[negative], (modulus, a)
 
 
+def check_sieve(modulus, multipliers, *options):
+    """With --show-rejected, every candidate is graded exactly. The sieve has to agree with that."""
+    exact = run(modulus, multipliers, *options, "--show-rejected").split("\nrejected ")[0]
+    assert run(modulus, multipliers, *options) == exact, (modulus, options)
+    assert run(modulus, multipliers, *options, spell=str, is_piped=False) == exact
+    assert run(modulus, multipliers, *options, cores="1", is_piped=False) == exact
+
+
+def odd_multipliers(modulus, count):
+    """Those whose lattices are lopsided or alike, or that are above the modulus."""
+    bits = modulus.bit_length()
+    shapes = [
+        lambda: rng.randrange(modulus),
+        lambda: rng.getrandbits(rng.randrange(1, bits + 30)),
+        lambda: modulus - rng.getrandbits(rng.randrange(1, bits)),
+        lambda: 2 ** rng.randrange(bits) + 2 ** rng.randrange(bits) + 1,
+        lambda: modulus * rng.randrange(50) // rng.randrange(50, 5000),
+    ]
+    multipliers = [rng.choice(shapes)() for _ in range(count)]
+    return multipliers + multipliers[: count // 10]
+
+
 def check_a_million():
-    report = run(2**128, (rng.getrandbits(128) | 1 for _ in range(10**6)), "-t", "0.7", "--top", "5")
+    multipliers = [rng.getrandbits(128) | 1 for _ in range(10**6)]
+    options = ["-t", "0.7", "--top", "5"]
+    report = run(2**128, multipliers, *options)
+    assert report == run(2**128, multipliers, *options, spell=str, is_piped=False)
     counts = re.search(r"^1000000 candidates: (\d+) accepted", report.replace(",", ""), re.M)
     assert int(counts[1]) > 5 and len(read_entries(report, 2**128)[0]) == 5
 
@@ -106,4 +137,11 @@ check_screening(2**128, 5000, "0.55")
 check_screening(2**255 - 19, 500, "0.5")
 for modulus, count in [(2**128, 1000), (2**521 - 1, 200), (2**4096, 20), (3**10000, 3)]:
     check_symmetry(modulus, count)
+for modulus in [2**64, 2**127 - 1, 2**128, 2**256]:
+    multipliers = [rng.randrange(modulus) for _ in range(30000)]
+    for options in [["-t", "0.7", "--top", "10"], ["--top", "10"], ["-t", "0.5"]]:
+        check_sieve(modulus, multipliers, *options)
+for modulus in [243, 564069, 47873217, 2**32, 2**52 + 1, 2**128, 10**60, 2**256 - 189]:
+    for options in [[], ["-t", "0.4", "--top", "300"], ["-d", "3", "--top", "3"]]:
+        check_sieve(modulus, odd_multipliers(modulus, 2000), *options)
 check_a_million()
