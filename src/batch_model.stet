@@ -1,5 +1,5 @@
 // The Gram-Schmidt decomposition of eight bases, as model.stet has it for one.
-import ./lanes { Lanes, all_lanes, dot, store, zero_matrix, zero_row, zeros }
+import ./lanes { Lanes, all_lanes, store, zero_matrix, zero_row }
 
 // Row k is its perpendicular part plus mu[k][j] times that of each row j before it.
 pub data Model<n> { mu: [[Lanes; n]; n], squared_heights: [Lanes; n] }

@@ -1,7 +1,7 @@
 // Measures the shortest vectors of eight lattices at once, in floats, and says in which lanes the
 // answer can be trusted.
 import ./batch_model { Model }
-import ./lanes { Lanes, all_lanes, dot, if_less, where_less, store, zero_matrix, zero_row, zeros }
+import ./lanes { Lanes, all_lanes, dot, if_less, where_less, zero_matrix, zero_row, zeros }
 
 // A lane is *sound* if the product of its rows' squared lengths is below this many times m^2.
 //

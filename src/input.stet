@@ -3,23 +3,29 @@
 import cores
 import io
 import ./batch_numbers { margin }
-import ./lines { LineReader, Outcome }
+import ./lines { LineReader }
 import ./ranking { Contest, Tally }
 
 pub data BadLine { line_number: Int }
 
 // Returns the tally of all the lines, or fails at the first that can't be read.
 pub fn enter_input(contest: Contest) -> Tally {
-  if io.open_stdin() is some(file) { return enter_file(contest, file) }
+  is_screened = contest.plan is not none
+  if is_screened and io.open_stdin() is some(file) { return enter_file(contest, file) }
 
-  enter_pieces(contest, Stream { reader: io.stdin() }, Stream.next, (piece, edit reader) => {
+  // Without a sieve, reading takes little of the time, and one line can be work enough for a core.
+  stream = Stream { reader: io.stdin(), least_size: if is_screened { least_to_screen } else { 1 } }
+  enter_pieces(contest, stream, Stream.next, (piece, edit reader) => {
     reader.enter(piece.text, piece.start)
   })
 }
 
 // Pieces start small and grow with the input. So even a short input keeps every core busy, and the
 // floor has risen before the large ones begin.
-fn piece_size(position: Size) -> Size { (position / 16).clamp(1 << 13, 1 << 21) }
+fn piece_size(position: Size, least: Size) -> Size { min(max(position / 16, least), 1 << 21) }
+
+// A sieve needs a few batches of lines to be worth setting up.
+const least_to_screen = 1 << 13
 
 type Progress { tally: Tally, line_count: Int = 0 }
 
@@ -63,7 +69,7 @@ fn enter_pieces<Source: Owned, Piece: Owned>(
 
 const byte_order_mark: [u8; 3] = [0xef, 0xbb, 0xbf]
 
-type Stream { reader: io.Reader, position: Size = 0 }
+type Stream { reader: io.Reader, least_size: Size, position: Size = 0 }
 
 // Whole lines, from `start` on.
 type Lines { text: List<u8>, start: Size }
@@ -78,7 +84,7 @@ fn Stream.next(edit self) -> Lines? {
   arrived = @reader.buffered()
   if arrived.is_empty() { return none }
 
-  wanted = arrived.first_items(piece_size(@position))
+  wanted = arrived.first_items(piece_size(@position, @least_size))
   size = ((wanted.find_last('\n') else arrived.find('\n')) else arrived.size - 1) + 1
   has_mark = @position == 0 and arrived.starts_with(byte_order_mark)
   var text = List<u8>()
@@ -111,7 +117,7 @@ fn next_range(edit from: Size, file_size: Size) -> Range? {
   if from == no_end { return none }
 
   // They shrink again near the end, so that the cores finish together.
-  size = piece_size(min(from, 2 * (file_size - from)))
+  size = piece_size(min(from, 2 * (file_size - from)), least_to_screen)
   range = Range { from, to: if size < file_size - from { from + size } else { no_end } }
   from = range.to
   range
