@@ -63,7 +63,11 @@ test "whatever it settles of lopsided lattices is right" (
 ) {
   modulus = sample.generator().modulus
   multipliers = Shape.all.map(shape => Sample { ..sample, shape }.generator().multiplier)
-  _ = expect_exact_verdicts(multipliers, modulus, if has_threshold { percent } else { 0 }, last)
+  has_sieve = modulus.compare(whole(1).shl(256)) <= 0
+  expect (Plan.of(modulus, last) is not none) == has_sieve
+  if has_sieve {
+    _ = expect_exact_verdicts(multipliers, modulus, if has_threshold { percent } else { 0 }, last)
+  }
 }
 
 test "whatever it settles for a small modulus is right" {

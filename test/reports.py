@@ -141,7 +141,7 @@ for modulus in [2**64, 2**127 - 1, 2**128, 2**256]:
     multipliers = [rng.randrange(modulus) for _ in range(30000)]
     for options in [["-t", "0.7", "--top", "10"], ["--top", "10"], ["-t", "0.5"]]:
         check_sieve(modulus, multipliers, *options)
-for modulus in [243, 564069, 47873217, 2**32, 2**52 + 1, 2**128, 10**60, 2**256 - 189]:
+for modulus in [243, 564069, 47873217, 2**32, 2**52 + 1, 2**128, 10**60, 2**256 - 189, 2**256 + 1]:
     for options in [[], ["-t", "0.4", "--top", "300"], ["-d", "3", "--top", "3"]]:
         check_sieve(modulus, odd_multipliers(modulus, 2000), *options)
 check_a_million()
