@@ -34,7 +34,7 @@ begins a comment. This screens a million of them for a 128-bit generator:
 | `-m`, `--modulus M` | At least 2. Numbers can be written like `65539`, `0x10003`, `2^128` or `2^31-1`. |
 | `-t`, `--threshold MERIT` | Abandon a candidate at the first dimension whose merit is below this. From 0, the default, to 1. |
 | `-d`, `--dimensions N` | Test dimensions 2 to N. The default, and the most, is 8. |
-| `--top N` | List only the best N. Each one that's listed takes about 3 KB of memory at 128 bits. |
+| `--top N` | List only the best N. At 128 bits, each one that's listed takes about 50 bytes of memory, or 3 KB if it's graded exactly (see below). |
 | `--show-rejected` | List each rejected candidate, with the vector that rules it out. |
 
 It exits with 0 if any candidate is accepted, 1 if none is, 2 for bad input and 3 if output is lost.
@@ -51,23 +51,49 @@ and a multiplier that's 5 modulo 8, it only visits a quarter of the values, so g
 modulus.
 
 ## How it works
-The basis is kept exactly, in 64-bit digits (src/basis.stet). Each round of reduction pictures it in
-floats (src/model.stet), runs LLL on the picture, and applies the steps to the long integers at once
-(src/reduction.stet). A search in floats then keeps every vector that's within a safe margin of the
-shortest, and exact arithmetic chooses among them (src/search.stet).
+**Exact grading** takes one candidate at a time. The basis is kept exactly, in 64-bit digits
+(src/basis.stet). Each round of reduction pictures it in floats (src/model.stet), runs LLL on the
+picture, and applies the steps to the long integers at once (src/reduction.stet). A search in floats
+then keeps every vector that's within a safe margin of the shortest, and exact arithmetic chooses
+among them (src/search.stet).
 
-| Modulus | Random candidates | Threshold | Time on 4 cores, with `--top 10` |
-|-|-:|-|-:|
-| 2^128 | 1,000,000 | 0.7 | 0.7 s |
-| 2^128 | 1,000,000 | none | 6 s |
-| 2^1024 | 20,000 | none | 0.6 s |
-| 2^65536 | 8 | none | 0.2 s |
+**The sieve** goes first, for a modulus up to 2^256. It takes eight candidates side by side in
+vector registers, with their bases held exactly in floats of 26-bit digits (src/batch.stet), and
+moves the survivors of each dimension up to the next (src/cascade.stet). It gives a verdict only
+where the reduced basis passes a test of its shape and the merit is clear of the threshold by more
+than any rounding (src/batch_search.stet). The rest are graded exactly, and so are those whose
+places are too close to call (src/standings.stet). With `--top` and no threshold, it drops a
+candidate as soon as it can't make the list. It keeps no vectors, so those that are listed are found
+again: by exact grading for a list of under 192, and otherwise mostly in lanes (src/finder.stet).
+
+There's no sieve with `--show-rejected`, or for under 12 lines of input, or under 352 operands.
+
+| Modulus | Random candidates | Threshold | Listed | Time on 4 cores | Memory |
+|-|-:|-|-|-:|-:|
+| 2^64 | 10,000,000 | 0.7 | top 10 | 0.13 s | 7 MB |
+| 2^128 | 10,000,000 | 0.7 | top 10 | 0.21 s | 8 MB |
+| 2^128 | 1,000,000 | 0.5 | all 192,725 | 0.22 s | 17 MB |
+| 2^127-1 | 1,000,000 | none | top 10 | 0.03 s | 8 MB |
+| 2^256 | 2,000,000 | 0.7 | top 10 | 0.08 s | 9 MB |
+| 2^1024 | 20,000 | none | top 10 | 0.6 s | 7 MB |
+| 2^65536 | 8 | none | all | 0.2 s | 13 MB |
+
+These are with AVX-512, and with a file as standard input. The first five take about 2.7 times as
+long with only AVX2. Through a pipe, ten million at 2^128 take 0.3 s.
+
+src/main.counts has branch counts that save about 3%. After changing the code, make it again with
+`stet build --profile -- COMMAND`, where the command runs tmp/main on loads like all of these.
 
 ## What's proved, and what isn't
-**Checked on every vector, by a check that's proved right:** the vector is nonzero, satisfies its
-congruence, and has the squared length that's given with it. The program stops if one doesn't.
+The proofs cover exact grading. **In a large screening, nearly every verdict comes from the sieve,
+which is only tested.** `--show-rejected` has every candidate graded exactly.
 
-**Proved, of each candidate's verdict:**
+**Checked on every vector that's printed:** it's nonzero and satisfies its congruence. The program
+stops if one doesn't. For a vector from exact grading, the check is proved right, and covers its
+squared length too. For one that was found in lanes, the check and the squared length are only
+tested.
+
+**Proved, of the verdict on each candidate that's graded exactly:**
 - A rejected candidate has such a vector, in a dimension that was asked for, whose merit is strictly
   below the threshold. So early rejection can't remove one that would have met it, even if the
   search is wrong.
@@ -75,6 +101,9 @@ congruence, and has the squared length that's given with it. The program stops i
   has a merit below the threshold.
 
 **Only tested:**
+- The sieve's verdicts, and its dropping of candidates that can't make the top. src/batch.stet and
+  src/batch_search.stet argue its exactness and its rounding margin by hand. The tests compare it
+  with exact grading, on random, lopsided and tied candidates.
 - That each vector is the shortest, and so that an accepted candidate really meets the threshold.
   src/search.stet argues its rounding margin by hand. The tests compare it with brute force, with
   Knuth's published table, and with a plain version that uses no floats.
