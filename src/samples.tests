@@ -49,3 +49,14 @@ pub fn rows_of<n>(basis: Basis<n>) -> List<List<Integer>> {
     basis.combination(weights)
   })
 }
+
+// Returns a generator whose two shortest vectors in dimension 2 have coordinates of about `bits`
+// bits, and lengths that differ by about `step`.
+pub fn near_tie(edit rng: random.Rng, bits: Size, step: Integer) -> Generator {
+  x = below(edit rng, bits - 1).add(Integer.from_int(1).shl(bits))
+  y = below(edit rng, bits - 1).add(Integer.from_int(1).shl(bits))
+
+  // The vectors are (x, y) and (-x - step, y + 1).
+  other_x = x.add(step)
+  Generator { multiplier: x.add(other_x), modulus: x.mul(y.add_int(1)).add(y.mul(other_x)) }
+}

@@ -81,6 +81,24 @@ test "a merit that equals the threshold is handed back" {
   expect expect_exact_verdicts(List.filled_by(3600, whole), whole(7200), 50, 4) > 0
 }
 
+// The sieve's floats can be off by `tolerance`, so it mustn't take a side on anything closer.
+test "so is one that's within the tolerance of it, in any dimension and on either side" {
+  (bits, last) = (each(40, 128, 256), each(2..=8))
+  modulus = whole(1).shl(bits).sub_int(each(0, 189))
+  plan = Plan.of(modulus, last) else panic("too large")
+  criteria = Criteria(modulus, Fraction { numerator: whole(0), denominator: whole(1) }, last)
+  var rng = random.new(last)
+  for _ in 0..3 {
+    multiplier = samples.below(edit rng, bits)
+    :accepted(accepted) = criteria.grade(multiplier) else panic("rejected")
+    for offset in [-1.0, -0.01, 0.0, 0.01, 1.0] {
+      var sieve = Sieve(plan, accepted.worst.rounded() * (1.0 + offset * tolerance).sqrt())
+      sieve.enter(multiplier.magnitude)
+      expect sieve.finish() == Screened { doubtful: [multiplier] }
+    }
+  }
+}
+
 test "a modulus that's too large has no plan" {
   expect Plan.of(whole(1).shl(256).add_int(1), 8) is none
 }

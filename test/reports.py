@@ -124,6 +124,28 @@ def odd_multipliers(modulus, count):
     return multipliers + multipliers[: count // 10]
 
 
+def threshold_below(lengths, modulus, places):
+    """Returns the highest threshold that these lengths meet, in units of its last decimal place."""
+    low, high = 0, 10**places + 1
+    while high - low > 1:
+        middle = (low + high) // 2
+        bar = Fraction(middle, 10**places)
+        is_met = all(merit_power(n, t, modulus) >= bar ** (2 * t) for t, n in lengths.items())
+        low, high = (middle, high) if is_met else (low, middle)
+    return low
+
+
+def check_close_thresholds(modulus):
+    """A threshold just below a multiplier's merit keeps it, and the next one up rejects it."""
+    multipliers = [rng.randrange(modulus) for _ in range(100)]
+    everyone, _ = read_entries(run(modulus, multipliers), modulus)
+    for place in range(1, 13):
+        below = threshold_below(everyone[place][1], modulus, 40)
+        for threshold, count in [(below, place + 1), (below + 1, place)]:
+            report = run(modulus, multipliers, "-t", f"0.{threshold:040}")
+            assert read_entries(report, modulus)[0] == everyone[:count], (modulus, threshold)
+
+
 def check_a_million():
     multipliers = [rng.getrandbits(128) | 1 for _ in range(10**6)]
     options = ["-t", "0.7", "--top", "5"]
@@ -144,4 +166,6 @@ for modulus in [2**64, 2**127 - 1, 2**128, 2**256]:
 for modulus in [243, 564069, 47873217, 2**32, 2**52 + 1, 2**128, 10**60, 2**256 - 189, 2**256 + 1]:
     for options in [[], ["-t", "0.4", "--top", "300"], ["-d", "3", "--top", "3"]]:
         check_sieve(modulus, odd_multipliers(modulus, 2000), *options)
+for modulus in [2**64, 2**127 - 1, 2**256]:
+    check_close_thresholds(modulus)
 check_a_million()

@@ -1,0 +1,140 @@
+import big { Integer }
+import random
+import ./basis { Basis, first_basis }
+import ./lattice { max_dimension }
+import ./plain
+import ./reduction { reduce }
+import ./samples { Generator, Sample, rows_of }
+
+fn float(number: Integer) -> F64 { number.to_float() else panic("too large") }
+
+fn search_in<n, finds>(rows: [List<Integer>], modulus: Integer) -> Search<n, finds> {
+  var rounded = zero_matrix<n>()
+  for row in 0..n {
+    for column in 0..n { rounded[row][column] = all_lanes(float(rows[row][column])) }
+  }
+
+  Search.new<n, finds>(rounded, float(modulus) * float(modulus))
+}
+
+fn plus_multiple(row: [Integer], factor: Int, other: [Integer]) -> List<Integer> {
+  List.filled_by(row.size, column => row[column].add(other[column].mul_int(factor)))
+}
+
+fn squared_length_of(rows: [List<Integer>], weights: [Lanes]) -> Integer {
+  var sum = List.filled(rows.size, Integer.from_int(0)), total = Integer.from_int(0)
+  for k, row in rows {
+    sum = plus_multiple(sum, whole_weight(weights[k].of[0]), row)
+  }
+
+  for x in sum { total = total.add(x.mul(x)) }
+  total
+}
+
+fn whole_weight(weight: F64) -> Int { weight.to_int() else panic("not a weight") }
+
+// Returns whether the rows are sound. If they are, the search has to be as accurate as `tolerance`
+// argues, which is with a factor of 16 to spare.
+fn expect_shortest<n>(rows: [List<Integer>], modulus: Integer, shortest: Integer) -> Bool {
+  var measured = search_in<n, 0>(rows, modulus), finder = search_in<n, 1>(rows, modulus)
+  measured.measure(0.0, all_lanes(F64.infinity()))
+  found = finder.find()
+  if found != 0 {
+    expect squared_length_of(rows, finder.best_weights) == shortest
+  }
+
+  // Even where they aren't, it never measures a vector that the lattice doesn't have.
+  ratio = measured.least.of[0] / float(shortest)
+  expect ratio >= 1.0 - tolerance / 16.0
+  if measured.sound != 0 { expect ratio <= 1.0 + tolerance / 16.0 }
+  measured.sound != 0
+}
+
+// Skews each reduced basis a step at a time, until it's past what the search accepts.
+fn expect_shortest_from<n>(
+  take basis: Basis<n>,
+  generator: Generator,
+  lengths: [Integer],
+  edit rng: random.Rng,
+) {
+  reduced = reduce(edit basis)
+  var rows = rows_of(basis)
+  for _ in 0..40 {
+    if not expect_shortest<n>(rows, generator.modulus, lengths[n - 2]) { break }
+
+    target = rng.below(n)
+    source = (target + 1 + rng.below(n - 1)) % n
+    rows[target] = plus_multiple(rows[target], 2 * rng.below(2) - 1, rows[source])
+    rows.swap(rng.below(n), rng.below(n))
+  }
+
+  if n < max_dimension {
+    expect_shortest_from(basis.extended(reduced.link), generator, lengths, edit rng)
+  }
+}
+
+fn expect_shortest_for(generator: Generator, seed: u32) {
+  var rng = random.new(seed)
+  lengths = plain.shortest_squared_lengths(generator.multiplier, generator.modulus, max_dimension)
+  basis = first_basis(generator.multiplier.magnitude, generator.modulus.magnitude)
+  expect_shortest_from(basis, generator, lengths, edit rng)
+}
+
+test "it finds the shortest vector of any sound basis, however skewed" (bits: u8, seed: u32) {
+  sample = Sample { bits, is_power_of_two: false, shape: :any_size, seed }
+  expect_shortest_for(sample.generator(), seed)
+}
+
+test "so it does at real sizes" {
+  sample = Sample { bits: each(63, 127, 255), is_power_of_two: true, shape: :any_size, seed: 1 }
+  expect_shortest_for(sample.generator(), u32(each(0..4)))
+}
+
+fn reduced_rows(generator: Generator) -> List<List<Integer>> {
+  var basis = first_basis(generator.multiplier.magnitude, generator.modulus.magnitude)
+  _ = reduce(edit basis)
+  rows_of(basis)
+}
+
+test "it only chooses between two vectors if their lengths differ by more than the tolerance" {
+  var rng = random.new(6)
+  for step_bits in 0..90 {
+    for sign in [-1, 1] {
+      generator = samples.near_tie(edit rng, 100, Integer.from_int(sign).shl(step_bits))
+      rows = reduced_rows(generator)
+      lengths = plain.shortest_squared_lengths(generator.multiplier, generator.modulus, 2)
+      expect expect_shortest<2>(rows, generator.modulus, lengths[0])
+
+      var search = search_in<2, 1>(rows, generator.modulus)
+      found = search.find()
+      if step_bits <= 100 - 32 { expect found == 0 }
+      if step_bits >= 100 - 28 { expect found == 0xff }
+    }
+  }
+}
+
+fn whole_rows(rows: [[Int; 3]]) -> List<List<Integer>> {
+  rows.map(row => row.map(x => Integer.from_int(x)))
+}
+
+// These are short enough to pass the test of their shape, but they miss some of the lattice.
+test "rows that aren't a basis are never sound" {
+  (first, second, third) = ([3, 1, 0], [0, 3, 1], [1, 0, 3])
+  modulus = Integer.from_int(28)
+  expect search_in<3, 0>(whole_rows([first, second, third]), modulus).sound == 0xff
+
+  last = each([2, 0, 6], [3, 0, 9], [5, 1, 6], [3, 4, 1], first, [0, 0, 0])
+  expect search_in<3, 0>(whole_rows([first, second, last]), modulus).sound == 0
+  expect search_in<3, 0>(whole_rows([last, first, second]), modulus).sound == 0
+
+  var search = search_in<3, 1>(whole_rows([first, second, last]), modulus)
+  expect search.find() == 0
+}
+
+// The margin is argued for rows whose lengths multiply to less than 32 times the modulus.
+test "a basis that's too skewed for the margin is never sound" {
+  for skew in 0..100 {
+    rows = whole_rows([[1, 0, 0], [0, 1, 0], [skew, 0, 1]])
+    expect search_in<3, 0>(rows, Integer.from_int(1)).sound == if skew < 32 { 0xff } else { 0 }
+  }
+}
