@@ -1,5 +1,7 @@
 import big { Integer }
 import random
+import sim
+import tasks
 import ./digits { integer_of }
 import ./grading { Criteria }
 import ./merit { Fraction }
@@ -78,6 +80,26 @@ test "the check refuses a vector with any digit changed, and the zero vector" {
     for edit digit in emptied.vectors[k].digits { digit.of[0] = 0.0 }
     expect emptied.solutions_in(0) == 0xfe
   }
+}
+
+// This finder searches the lattices of one modulus, and checks its vectors against another.
+test "it stops on a vector that fails its check" {
+  sim.allow_panics(1)
+  searched = Plan.of(whole(1).shl(128), 8) else panic("too large")
+  offset = each(0, 1)
+  checked = Plan.of(whole(1).shl(128).sub_int(offset), 8) else panic("too large")
+  var rng = random.new(6)
+  multipliers =
+    List.filled_by(each(8, 64), _ => samples.below(edit rng, 128).magnitude.low_limbs(2))
+  is_stopped = tasks.isolated(() => {
+    var finder = Finder { ..Finder(checked), cascade: Cascade(searched) }
+    finder.find(multipliers.map(each_one => each_one[..]))
+    false
+  }) catch _ {
+    true
+  }
+
+  expect is_stopped == (offset == 1)
 }
 
 // Their products have digits that are larger than the modulus, which `reduce` once left out.

@@ -93,8 +93,8 @@ test "so is one that's within the tolerance of it, in any dimension and on eithe
     :accepted(accepted) = criteria.grade(multiplier) else panic("rejected")
     for offset in [-1.0, -0.01, 0.0, 0.01, 1.0] {
       var sieve = Sieve(plan, accepted.worst.rounded() * (1.0 + offset * tolerance).sqrt())
-      sieve.enter(multiplier.magnitude)
-      expect sieve.finish() == Screened { doubtful: [multiplier] }
+      for _ in 0..lane_count { sieve.enter(multiplier.magnitude) }
+      expect sieve.finish() == Screened { doubtful: List.filled(lane_count, multiplier) }
     }
   }
 }
