@@ -2,8 +2,9 @@
 import big { Integer }
 import ./basis { Basis, first_basis }
 import ./lattice { Dimension, Vector, is_in_lattice, max_dimension }
-import ./merit { Bar, Fraction, Merit, reaches }
+import ./merit { Bar, Fraction, Merit, Scale, reaches, squared_merit }
 import ./reduction { reduce }
+import ./roots { Root }
 import ./search { shortest_vector }
 
 pub type Modulus = Integer where it.compare(Integer.from_int(2)) >= 0
@@ -13,8 +14,10 @@ pub type Criteria {
   pub readonly modulus: Modulus,
   pub readonly threshold: Fraction,
   pub readonly last_dimension: Dimension,
+  pub readonly scale: Scale,
   bars: List<Bar>,
 }
+  claim @scale.modulus == @modulus
   claim @bars.size == @last_dimension - 1
   claim every at, bar in @bars {
     bar.dimension == at + 2 and bar.modulus == @modulus and bar.threshold == @threshold
@@ -26,7 +29,7 @@ pub fn Criteria.new(modulus: Modulus, threshold: Fraction, last_dimension: Dimen
 
   var bars = List<Bar>()
   for at in 0..last_dimension - 1 { bars.push(Bar(at + 2, modulus, threshold)) }
-  Criteria { modulus, threshold, last_dimension, bars }
+  Criteria { modulus, threshold, last_dimension, scale: Scale(modulus, last_dimension), bars }
 }
 
 // `vectors` has a shortest vector for each dimension from 2 up, and `worst` is their least merit.
@@ -58,6 +61,24 @@ spec fn Criteria.are_passes(self, multiplier: Integer, vectors: [Vector]) -> Boo
   }
 }
 
+spec fn squared_merit_of(vector: Vector, modulus: Int) -> Root {
+  squared_merit(vector.squared_length.value(), vector.coordinates.size, modulus)
+}
+
+// Whether `worst` is the merit of one of the vectors, none of them has a lower one, and none before
+// it has as low a one.
+spec fn is_worst(worst: Merit, vectors: [Vector], modulus: Int) -> Bool {
+  first = worst.dimension - 2
+  first < vectors.size
+    and vectors[first].squared_length == worst.squared_length
+    and (every vector in vectors {
+      worst.square(modulus).is_at_most(squared_merit_of(vector, modulus))
+    })
+    and every at in 0..first {
+      worst.square(modulus).is_below(squared_merit_of(vectors[at], modulus))
+    }
+}
+
 pub fn Criteria.grade(self, multiplier: Integer) -> Verdict {
   require not multiplier.negative
 
@@ -72,13 +93,17 @@ pub fn Criteria.grade(self, multiplier: Integer) -> Verdict {
       and @are_passes(multiplier, accepted.vectors)
   }
 
+  claim if result is :accepted(accepted) {
+    is_worst(accepted.worst, accepted.vectors, @modulus.value())
+  }
+
   var vectors = List<Vector>()
   basis = first_basis(multiplier.magnitude, @modulus.magnitude)
   if first_failure(basis, self, multiplier, edit vectors) is some(vector) {
     return :rejected(Rejected { multiplier, vector })
   }
 
-  worst = worst_merit(vectors, @modulus)
+  worst = worst_merit(vectors, @scale)
   :accepted(Accepted { multiplier, vectors, worst })
 }
 
@@ -111,17 +136,37 @@ fn first_failure<n>(
   none
 }
 
-// Of equal merits, it returns the one in the lowest dimension.
-fn worst_merit(vectors: [Vector], modulus: Integer) -> Merit {
-  var worst = merit_of(vectors[0], modulus)
-  for vector in vectors[1..] {
-    next = merit_of(vector, modulus)
-    if next.compare(worst, modulus) < 0 { worst = next }
+fn worst_merit(vectors: [Vector], scale: Scale) -> Merit {
+  proved require every at, vector in vectors { vector.coordinates.size == at + 2 }
+  spec modulus = scale.modulus.value()
+  claim is_worst(result, vectors, modulus)
+
+  var worst = merit_of(vectors[0], scale.modulus)
+  for at in 1..vectors.size {
+    invariant is_worst(worst, vectors[..at], modulus)
+
+    next = merit_of(vectors[at], scale.modulus)
+    if next.compare(worst, scale) < 0 {
+      prove every vector in vectors[..at] {
+        next.square(modulus).is_below(squared_merit_of(vector, modulus))
+      } by {
+        roots.is_transitive(
+          next.square(modulus),
+          worst.square(modulus),
+          squared_merit_of(vector, modulus),
+        )
+      }
+
+      worst = next
+    }
   }
 
   worst
 }
 
 pub fn merit_of(vector: Vector, modulus: Integer) -> Merit {
+  claim result.dimension == vector.coordinates.size
+  claim result.squared_length == vector.squared_length
+
   Merit(vector.dimension(), vector.squared_length, modulus)
 }

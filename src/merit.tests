@@ -42,10 +42,30 @@ test "a bar agrees with the rounded merit" (dimension: Dimension, length: u8, mo
 test "merits that no float can tell apart are compared exactly" {
   k = each(1, 10, 200)
   modulus = whole(1).shl(24 * k + 1)
+  scale = Scale(modulus, 4)
   in_four = Merit(4, whole(1).shl(12 * k - 1), modulus)
   step = each(-1, 0, 1)
   in_three = Merit(3, whole(1).shl(16 * k - 1).add_int(step), modulus)
   expect in_three.rounded().to_fixed(3) == "0.500"
-  expect in_three.compare(in_four, modulus) == step and in_four.compare(in_three, modulus) == -step
-  expect Merit(4, whole(1).shl(12 * k - 1).add_int(step), modulus).compare(in_four, modulus) == step
+  expect in_three.compare(in_four, scale) == step and in_four.compare(in_three, scale) == -step
+  expect Merit(4, whole(1).shl(12 * k - 1).add_int(step), modulus).compare(in_four, scale) == step
+}
+
+// `Bracket.new` stops the program if its guess doesn't pass.
+fn expect_narrow_brackets(modulus: Integer) {
+  for bracket in Scale(modulus, 8).brackets {
+    width = bracket.high.sub(bracket.low).divide_to_float(bracket.low) else panic("no bracket")
+    expect width < F64(modulus.magnitude.bit_length() + 256) * 3e-14
+  }
+}
+
+test "every modulus has narrow brackets" (limbs: List<u64>, shift: u8) {
+  expect_narrow_brackets(big.Nat.from_limbs(limbs).shr(shift).to_integer().add_int(2))
+}
+
+test "so does each small one, and those around each power of two" {
+  for modulus in 2..2000 { expect_narrow_brackets(whole(modulus)) }
+  for bits in List.filled_by(300, at => at + 2) + [1023, 1024, 1025, 4096, 65536] {
+    for step in -1..=1 { expect_narrow_brackets(whole(1).shl(bits).add_int(step)) }
+  }
 }

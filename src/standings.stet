@@ -7,7 +7,7 @@ import parallel
 import sorted/numbers { sort_u64s }
 import ./batch_search { tolerance }
 import ./grading { Accepted, Criteria }
-import ./merit { Merit }
+import ./merit { Merit, Scale }
 
 // Candidates are numbered from 0, with the screened ones before the graded ones.
 pub type Standings {
@@ -61,7 +61,8 @@ pub fn Standings.trim(edit self, count: Size, criteria: Criteria) -> F64 {
 }
 
 // Rounded squared merits that differ by more than this fraction are in the right order. The second
-// term is for a graded candidate's, as in `Merit.compare`.
+// term is for a graded candidate's. Its logarithm comes from a few roundings of numbers up to twice
+// the modulus's bit length, and this is hundreds of times what those can add up to.
 fn doubt(criteria: Criteria) -> F64 {
   4.0 * tolerance + F64(criteria.modulus.magnitude.bit_length()) * 2e-12
 }
@@ -109,13 +110,13 @@ fn Standings.exact_order(self, numbers: [u64], criteria: Criteria) -> List<u64> 
     Rival { number, multiplier, worst }
   })
 
-  rivals.sort_with((a, b) => outranks(a, b, criteria.modulus))
+  rivals.sort_with((a, b) => outranks(a, b, criteria.scale))
   rivals.map(rival => rival.number)
 }
 
 // A tie goes to the smaller multiplier, so that the order of the input doesn't matter.
-fn outranks(a: Rival, b: Rival, modulus: Integer) -> Bool {
-  order = a.worst.compare(b.worst, modulus)
+fn outranks(a: Rival, b: Rival, scale: Scale) -> Bool {
+  order = a.worst.compare(b.worst, scale)
   if order == 0 { a.multiplier.compare(b.multiplier) < 0 } else { order > 0 }
 }
 
