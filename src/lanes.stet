@@ -70,8 +70,12 @@ pub inline fn Lanes.only_in(self, mask: u64) -> Lanes {
   each_lane(k => if (mask >> k) & 1 == 1 { @of[k] } else { 0.0 })
 }
 
+pub spec fn has_lane(mask: u64, lane: Lane) -> Bool { (mask >> lane) & 1 == 1 }
+
 // Has bit k set if a < b in lane k.
 pub inline fn where_less(a: Lanes, b: Lanes) -> u64 {
+  claim every k in 0..lane_count { has_lane(result, k) == (a.of[k] < b.of[k]) }
+
   var mask: u64 = 0
   for k in 0..lane_count {
     mask |= if a.of[k] < b.of[k] { u64(1) << k } else { 0 }

@@ -23,6 +23,8 @@ pub table hermite_power(dimension: Dimension) -> (Int, Int) {
 
 pub data Fraction { numerator: Integer, denominator: Integer }
 
+pub spec fn Fraction.value(self) -> Root { ratio(@numerator.value(), @denominator.value()) }
+
 // Whether merit^(2t) >= threshold^(2t), with the denominators multiplied out.
 pub spec fn reaches(squared_length: Int, t: Dimension, modulus: Int, threshold: Fraction) -> Bool {
   (gamma_above, gamma_below) = hermite_power(t)

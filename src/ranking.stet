@@ -4,6 +4,9 @@ import parallel
 import ./grading { Criteria, Rejected }
 import ./lattice { max_dimension }
 import ./cascade { Plan, least_batch }
+import ./floats { in_grains, one_in_grains, value_at }
+import ./merit { Fraction }
+import ./roots { ratio }
 import ./sieve { Screened, Sieve }
 import ./standings { Listing, Standings }
 
@@ -98,10 +101,23 @@ pub fn Contest.start_heat(self, floor: F64) -> Heat {
 // Sets up a sieve, if there can be one, and this many candidates are worth it.
 pub fn Heat.prepare_for(edit self, count: Size) {
   if @sieve is none and count >= least_batch and @contest.plan is some(plan) {
-    threshold = @contest.criteria.threshold
-    rounded = threshold.numerator.divide_to_float(threshold.denominator) else 0.0
-    @sieve = Sieve(plan, if @contest.accepts_all() { @floor.sqrt() } else { rounded })
+    @sieve = Sieve(plan, @contest.criteria.scale, @contest.least_squared_merit(@floor))
   }
+}
+
+// Returns the squared merit below which a sieve turns candidates away.
+fn Contest.least_squared_merit(self, floor: F64) -> Fraction {
+  spec above = @criteria.threshold.numerator.value()
+  spec below = @criteria.threshold.denominator.value()
+  claim result.value()
+    == if above == 0 { value_at(floor.bits()) } else { ratio(above * above, below * below) }
+
+  if @accepts_all() {
+    return Fraction { numerator: in_grains(floor), denominator: one_in_grains() }
+  }
+
+  Fraction { numerator, denominator } = @criteria.threshold
+  Fraction { numerator: numerator.mul(numerator), denominator: denominator.mul(denominator) }
 }
 
 // Then the sieve can be set to turn away candidates that can't make the top, in whichever dimension

@@ -104,7 +104,7 @@ proof fn power_grows_strictly(low: Int, high: Int, n: Int) {
   if n > 1 { power_grows_strictly(low, high, n - 1) }
 }
 
-proof fn fractions_chain(a: Int, b: Int, c: Int, d: Int, e: Int, f: Int) {
+pub proof fn fractions_chain(a: Int, b: Int, c: Int, d: Int, e: Int, f: Int) {
   require b > 0, d > 0, f > 0, a * d <= c * b, c * f <= e * d
   claim a * f <= e * b
 

@@ -2,11 +2,13 @@
 import big { Integer, Nat }
 import masks
 import ./batch { Batch, Change, Strip }
-import ./batch_search { Search, tolerance }
+import ./batch_search { Search }
 import ./cascade { Cascade, Judge, Plan }
+import ./cutoff { Cutoff }
 import ./digits { digit_at, integer_of, put_digit }
-import ./lanes { all_lanes, group_of, lane_count, where_less, zeros }
+import ./lanes { all_lanes, group_of, lane_count }
 import ./lattice { max_dimension }
+import ./merit { Fraction, Scale }
 
 // What became of the candidates.
 pub data Screened {
@@ -18,19 +20,24 @@ pub data Screened {
 
 type Screener {
   plan: Plan,
-  squared_threshold: F64,
-  best_squared_lengths: List<F64>,  // From dimension 2 up.
+  best_squared_lengths: List<F64>,  // From dimension 2 up,
+  cutoffs: List<Cutoff>,            // as these are.
   vacant: u64 = 0,                  // A bit for each lane of the first batch that was skipped.
   screened: Screened = Screened {},
 }
 
 pub type Sieve { cascade: Cascade, screener: Screener }
 
-// The threshold only has to be right to within a few roundings.
-pub fn Sieve.new(plan: Plan, threshold: F64) -> Sieve {
-  best_squared_lengths = List.filled_by(max_dimension - 1, at => plan.best_squared_length(at + 2))
-  screener = Screener { plan, squared_threshold: threshold * threshold, best_squared_lengths }
-  Sieve { cascade: Cascade(plan), screener }
+// The plan and the scale have to be for the same modulus and dimensions.
+pub fn Sieve.new(plan: Plan, scale: Scale, squared_threshold: Fraction) -> Sieve {
+  var best_squared_lengths = List<F64>(), cutoffs = List<Cutoff>()
+  for bracket in scale.brackets {
+    best = plan.best_squared_length(bracket.dimension)
+    best_squared_lengths.push(best)
+    cutoffs.push(Cutoff(squared_threshold, bracket, best))
+  }
+
+  Sieve { cascade: Cascade(plan), screener: Screener { plan, best_squared_lengths, cutoffs } }
 }
 
 pub fn Sieve.plan(self) -> read Plan { @screener.plan }
@@ -80,19 +87,18 @@ Screener is Judge {
 // Returns bits for the candidates that surely miss the threshold, and for those that surely meet
 // it. Keeps each one's worst merit so far, squared, in the batch's notes.
 simd fn Screener.measure<n>(self, edit batch: Batch<n>, reduced: [Change<n>]) -> (u64, u64) {
-  best = @best_squared_lengths[n - 2]
-  too_short = @squared_threshold * best * (1.0 - 2.0 * tolerance)
-  long_enough = @squared_threshold * best * (1.0 + 2.0 * tolerance)
+  (best, cutoff) = (@best_squared_lengths[n - 2], copy @cutoffs[n - 2])
   var short: u64 = 0, long: u64 = 0
   for group, change in reduced {
     worst = if n == 2 { all_lanes(2.0) } else { group_of(batch.notes(), group) }
     var search = Search.new<n, 0>(change.rounded, @plan.rounded * @plan.rounded)
-    search.measure(too_short, worst * best)
+    ceiling = worst * best
+    search.measure(cutoff.too_short, ceiling)
     worst.or_lower(search.least * (1.0 / best)).store_at(edit batch.notes(), group * lane_count)
 
     // Any nonzero vector that's too short is enough to reject, even in a lane that isn't sound.
-    is_short = where_less(zeros(), search.least) & where_less(search.least, all_lanes(too_short))
-    is_long = search.sound & where_less(all_lanes(long_enough), search.least)
+    is_short = cutoff.missed_in(search.least)
+    is_long = search.sound & cutoff.met_in(search.least.or_lower(ceiling))
     short |= is_short <<% (lane_count * group)
     long |= is_long <<% (lane_count * group)
   }

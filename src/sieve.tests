@@ -1,7 +1,8 @@
 import random
+import ./batch_search { tolerance }
+import ./floats
 import ./grading { Criteria }
 import ./lattice { Dimension }
-import ./merit { Fraction }
 import ./samples { Sample, Shape }
 
 fn whole(n: Int) -> Integer { Integer.from_int(n) }
@@ -14,7 +15,8 @@ fn expect_exact_verdicts(
   last: Dimension,
 ) -> Int {
   plan = Plan.of(modulus, last) else panic("too large")
-  var sieve = Sieve(plan, F64(percent) / 100.0)
+  square = Fraction { numerator: whole(percent * percent), denominator: whole(100 * 100) }
+  var sieve = Sieve(plan, Scale(modulus, last), square)
   for multiplier in multipliers { sieve.enter(multiplier.magnitude) }
   screened = sieve.finish()
 
@@ -92,7 +94,9 @@ test "so is one that's within the tolerance of it, in any dimension and on eithe
     multiplier = samples.below(edit rng, bits)
     :accepted(accepted) = criteria.grade(multiplier) else panic("rejected")
     for offset in [-1.0, -0.01, 0.0, 0.01, 1.0] {
-      var sieve = Sieve(plan, accepted.worst.rounded() * (1.0 + offset * tolerance).sqrt())
+      numerator = floats.in_grains(accepted.worst.rounded().powi(2) * (1.0 + offset * tolerance))
+      square = Fraction { numerator, denominator: floats.one_in_grains() }
+      var sieve = Sieve(plan, criteria.scale, square)
       for _ in 0..lane_count { sieve.enter(multiplier.magnitude) }
       expect sieve.finish() == Screened { doubtful: List.filled(lane_count, multiplier) }
     }

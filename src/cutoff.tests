@@ -1,0 +1,44 @@
+import ./cascade { Plan }
+import ./lattice { Dimension }
+
+fn whole(n: Int) -> Integer { Integer.from_int(n) }
+
+fn cutoff_for(squared_threshold: Fraction, modulus: Integer, dimension: Dimension) -> Cutoff {
+  plan = Plan.of(modulus, dimension) else panic("too large")
+  Cutoff(squared_threshold, Bracket(dimension, modulus), plan.best_squared_length(dimension))
+}
+
+// `Cutoff.new` stops the program if its margins don't pass.
+test "every threshold has a cutoff, however small it is" (
+  limbs: [u64; 4],
+  shift: u8,
+  dimension: Dimension,
+  above: u64,
+  halvings: u16,
+) {
+  modulus = big.Nat.from_limbs(limbs).shr(Int(shift) + 1).to_integer().add_int(2)
+  numerator = big.Nat.from_u64(above).to_integer()
+  threshold = Fraction { numerator, denominator: whole(1).shl(64 + halvings % 1200) }
+  cutoff = cutoff_for(threshold, modulus, dimension)
+  expect cutoff.too_short < cutoff.long_enough
+}
+
+test "so does each power of two, down past the smallest float" {
+  (modulus, dimension) = (each(whole(2), whole(1).shl(256)), each(2, 8))
+  for halvings in 0..1100 {
+    threshold = Fraction { numerator: whole(1), denominator: whole(1).shl(halvings) }
+    cutoff = cutoff_for(threshold, modulus, dimension)
+    expect cutoff.too_short < cutoff.long_enough
+  }
+}
+
+// In dimension 8 with a modulus of 2^128, a squared length of 2^31 has a merit of 1/2.
+test "it settles lengths that are clear of the threshold, and no others" {
+  cutoff = cutoff_for(Fraction { numerator: whole(1), denominator: whole(4) }, whole(1).shl(128), 8)
+  exact = (1.0).ldexp(31)
+  lengths = Lanes {
+    of: [1.0, exact - 2.0, exact - 0.5, exact, exact + 0.5, exact + 2.0, 0.0, 0.0 / 0.0],
+  }
+
+  expect cutoff.missed_in(lengths) == 0b00_0011 and cutoff.met_in(lengths) == 0b10_0000
+}
