@@ -79,21 +79,55 @@ simd fn find_breaks(
   (scanned, count) = (at, size)
 }
 
+spec fn is_blank(line: [u8]) -> Bool { line.cut('#').0.trim().size == 0 }
+
+// How many of the first `count` lines between the breaks are blank.
+spec fn blanks_in(text: [u8], breaks: [Size], count: Int) -> Int {
+  range_list(0, count).count(at => {
+    0 <= at < breaks.size - 1
+      and breaks[at] < breaks[at + 1] <= text.size
+      and is_blank(text[breaks[at] + 1..breaks[at + 1]])
+  })
+}
+
 fn LineReader.enter_batch(edit self, text: [u8], breaks: [Size]) {
+  require 2 <= breaks.size <= batch_size + 1
+  spec line_count = breaks.size - 1
+  spec all_entered = (old @heat).count() + line_count
+
+  // No line is entered twice, and none is passed over unless it's blank or there's an error.
+  claim @heat.count() <= all_entered
+  claim @has_bad_line or @heat.count() >= all_entered - blanks_in(text, breaks, line_count)
+  claim if old @has_bad_line { @has_bad_line }
+
   if @has_bad_line { return }
 
   count = breaks.size - 1
   var unread = u64.max_value() >> (64 - count)
+  prove unread.count_ones() == count by bits
   @heat.prepare_for(count)
   if @numbers is none and @heat.sieve is some(sieve) { @numbers = NumberReader(sieve.plan()) }
-  if edit @numbers is some(numbers) and edit @heat.sieve is some(sieve) {
-    readable = numbers.read(text, breaks)
-    sieve.enter_batch(edit numbers.digits, readable)
+  if edit @numbers is some(numbers) {
+    readable = numbers.read(text, breaks) & unread
+    @heat.enter_batch(edit numbers.digits, readable)
+    proof ones_split(unread, readable)
     unread &= ~readable
   }
 
+  spec var done = 0
   while unread != 0 {
+    invariant 0 <= done <= count and every k in 0..64 {
+      if has_bit(unread, k) { done <= k < count }
+    }
+
+    invariant @heat.count() - (old @heat).count() + unread.count_ones() <= count
+    invariant @heat.count() - (old @heat).count() + unread.count_ones()
+      >= count - blanks_in(text, breaks, done)
+
     at = masks.first_set_bit(unread)
+    prove masks.clear_first_set_bit(unread).count_ones() == unread.count_ones() - 1 by bits
+    prove blanks_in(text, breaks, done) <= blanks_in(text, breaks, at)
+    spec done = at + 1
     unread = masks.clear_first_set_bit(unread)
     if not @enter_line(text[breaks[at] + 1..breaks[at + 1]]) {
       (@line_count, @has_bad_line) = (@line_count + at + 1, true)
@@ -104,8 +138,30 @@ fn LineReader.enter_batch(edit self, text: [u8], breaks: [Size]) {
   @line_count += count
 }
 
+proof fn ones_split(mask: u64, part: u64) {
+  require part & ~mask == 0
+  claim mask.count_ones() == part.count_ones() + (mask & ~part).count_ones()
+  decreases mask
+
+  if mask != 0 {
+    ones_split(mask >> 1, part >> 1)
+    lowest_one(mask)
+    lowest_one(part)
+    lowest_one(mask & ~part)
+    prove (mask & ~part) >> 1 == (mask >> 1) & ~(part >> 1) by bits
+    prove (mask & 1) == (part & 1) + ((mask & ~part) & 1) by bits
+  }
+}
+
+proof fn lowest_one(mask: u64) {
+  claim mask.count_ones() == (mask >> 1).count_ones() + Int(mask & 1) by bits
+}
+
 // Returns false if the line can't be read.
 fn LineReader.enter_line(edit self, line: [u8]) -> Bool {
+  claim @heat.count() == (old @heat).count() + Int(result and not is_blank(line))
+  claim @has_bad_line == old @has_bad_line
+
   text = line.cut('#').0.trim().utf8() else return false
   if not text.is_empty() { @heat.enter(parse_whole(text) else return false) }
   true

@@ -59,6 +59,8 @@ fn criteria_for(options: Options) -> Criteria {
 const part_count = 32
 
 fn enter_operands(contest: Contest, operands: [Text]) -> Tally {
+  claim if succeeds { result.counts.total() == operands.size }
+
   multipliers = operands.map(text => parse_whole(text) else fail Problem.bad_operand(text))
   var tally = contest.new_tally()
   contest.enter_all(edit tally, multipliers, multipliers.size / part_count + 1)

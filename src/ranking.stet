@@ -1,12 +1,13 @@
 // Grades many candidates, a part at a time, and puts those that pass in order.
 import big { Integer }
 import parallel
+import ./batch { Strip }
 import ./grading { Criteria, Rejected }
 import ./lattice { max_dimension }
 import ./cascade { Plan, least_batch }
 import ./floats { in_grains, one_in_grains, value_at }
 import ./merit { Fraction }
-import ./roots { ratio }
+import ./roots { Root, ratio }
 import ./sieve { Screened, Sieve }
 import ./standings { Listing, Standings }
 
@@ -22,9 +23,18 @@ pub data Counts {
 
 pub fn Counts.rejected(self) -> Int { @rejected_in.sum() }
 
-pub fn Counts.candidates(self) -> Int { @accepted + @rejected() }
+pub spec fn Counts.total(self) -> Int { @accepted + @rejected_in.sum() }
+
+pub fn Counts.candidates(self) -> Int {
+  claim result == @total()
+
+  @accepted + @rejected()
+}
 
 fn Counts.add(edit self, other: Counts) {
+  claim @accepted == old @accepted + other.accepted
+  claim @rejected_in.sum() == (old @rejected_in).sum() + other.rejected_in.sum()
+
   @accepted += other.accepted
   for dimension, count in other.rejected_in { @rejected_in[dimension] += count }
 }
@@ -34,7 +44,7 @@ pub data Ranking { counts: Counts, best: Listing, rejections: List<Rejected> }
 
 // What has become of some of the candidates.
 pub type Tally {
-  counts: Counts = Counts {},
+  pub readonly counts: Counts = Counts {},
   standings: Standings,
   rejections: List<Rejected> = [],
   pub readonly floor: F64 = 0.0,  // A squared merit below this can no longer make the top.
@@ -52,10 +62,16 @@ pub fn Contest.new(take criteria: Criteria, keep: Keep) -> Contest {
   Contest { criteria, keep, plan }
 }
 
-pub fn Contest.new_tally(self) -> Tally { Tally { standings: Standings(@plan?.limb_count else 1) } }
+pub fn Contest.new_tally(self) -> Tally {
+  claim result.counts.total() == 0
+
+  Tally { standings: Standings(@plan?.limb_count else 1) }
+}
 
 // Adds the tally of the candidates that came next.
 pub fn Contest.join(self, edit tally: Tally, take later: Tally) {
+  claim tally.counts.total() == (old tally).counts.total() + (old later).counts.total()
+
   tally.counts.add(later.counts)
   tally.standings.append(take later.standings)
   tally.rejections.append(take later.rejections)
@@ -66,51 +82,84 @@ pub fn Contest.join(self, edit tally: Tally, take later: Tally) {
 // Drops candidates that can't make the top. Waiting for twice as many as are wanted keeps the time
 // for sorting in proportion to the input.
 fn Contest.prune(self, edit tally: Tally) {
+  claim tally.counts == old tally.counts
+
   if @keep.top is some(top) and tally.standings.size() / 2 >= top {
     tally.floor = max(tally.floor, tally.standings.trim(top, @criteria))
   }
 }
 
+// The program stops if too few were kept to fill the list.
 pub fn Contest.finish(self, take tally: Tally) -> Ranking {
+  claim result.counts == old tally.counts
+  claim result.best.size() == min(result.counts.accepted, @keep.top else result.counts.accepted)
+
   Tally { counts, standings, rejections, .. } = take tally
-  count = min(standings.size(), @keep.top else standings.size())
+  count = min(counts.accepted, @keep.top else counts.accepted)
+  if standings.size() < count { panic("a candidate that's needed was dropped") }
   Ranking { counts, best: standings.into_listing(count, @criteria), rejections }
 }
 
 // Grades the multipliers on all cores, in parts of `part_size`.
 pub fn Contest.enter_all(self, edit tally: Tally, multipliers: [Integer], part_size: Limit) {
+  claim tally.counts.total() == (old tally).counts.total() + multipliers.size
+
   floor = tally.floor
-  parts = parallel.map(multipliers.chunks(part_size).list(), part => {
-    var heat = @start_heat(floor)
-    heat.prepare_for(part.size)
-    for multiplier in part { heat.enter(multiplier) }
-    heat.finish()
+  parts = parallel.filled_by(multipliers.size.ceil_div(part_size), at => {
+    @run_heat(multipliers[at * part_size..].first_items(part_size), floor)
   })
 
-  for part in take parts { @join(edit tally, part) }
+  for at, part in take parts {
+    invariant tally.counts.total()
+      == (old tally).counts.total() + min(at * part_size, multipliers.size)
+
+    @join(edit tally, part)
+  }
+}
+
+fn Contest.run_heat(self, multipliers: [Integer], floor: F64) -> Tally {
+  claim result.counts.total() == multipliers.size
+
+  var heat = @start_heat(floor)
+  heat.prepare_for(multipliers.size)
+  for multiplier in multipliers { heat.enter(multiplier) }
+  heat.finish()
 }
 
 // A part of a contest that one core runs by itself.
-pub type Heat { contest: read Contest, floor: F64, pub sieve: Sieve? = none, tally: Tally }
+pub type Heat { contest: read Contest, floor: F64, pub readonly sieve: Sieve? = none, tally: Tally }
+
+// How many candidates have been entered.
+pub spec fn Heat.count(self) -> Int { @tally.counts.total() + (@sieve?.entered else 0) }
 
 // `floor` can be that of any tally in the same contest.
 pub fn Contest.start_heat(self, floor: F64) -> Heat {
+  claim result.count() == 0
+
   Heat { contest: self, floor, tally: @new_tally() }
 }
 
 // Sets up a sieve, if there can be one, and this many candidates are worth it.
 pub fn Heat.prepare_for(edit self, count: Size) {
+  claim @count() == (old self).count()
+  claim if old @sieve is none and @sieve is some(sieve) {
+    sieve.is_set_to(@contest.criteria.modulus, @contest.turns_away_below(@floor))
+  }
+
   if @sieve is none and count >= least_batch and @contest.plan is some(plan) {
     @sieve = Sieve(plan, @contest.criteria.scale, @contest.least_squared_merit(@floor))
   }
 }
 
-// Returns the squared merit below which a sieve turns candidates away.
+// The squared merit below which a sieve turns candidates away.
+spec fn Contest.turns_away_below(self, floor: F64) -> Root {
+  threshold = @criteria.threshold.value()
+  if threshold.above == 0 { return value_at(floor.bits()) }
+  ratio(threshold.above * threshold.above, threshold.below * threshold.below)
+}
+
 fn Contest.least_squared_merit(self, floor: F64) -> Fraction {
-  spec above = @criteria.threshold.numerator.value()
-  spec below = @criteria.threshold.denominator.value()
-  claim result.value()
-    == if above == 0 { value_at(floor.bits()) } else { ratio(above * above, below * below) }
+  claim result.value() == @turns_away_below(floor)
 
   if @accepts_all() {
     return Fraction { numerator: in_grains(floor), denominator: one_in_grains() }
@@ -125,15 +174,29 @@ fn Contest.least_squared_merit(self, floor: F64) -> Fraction {
 fn Contest.accepts_all(self) -> Bool { @criteria.threshold.numerator.is_zero() }
 
 pub fn Heat.enter(edit self, multiplier: Integer) {
+  claim @count() == (old self).count() + 1
+
   if edit @sieve is some(sieve) { sieve.enter(multiplier.magnitude) } else { @grade(multiplier) }
 }
 
+// As `Sieve.enter_batch`, so there has to be a sieve.
+pub fn Heat.enter_batch(edit self, edit multipliers: List<Strip<2>>, chosen: u64) {
+  claim @count() == (old self).count() + chosen.count_ones()
+
+  edit sieve = @sieve else panic("no sieve")
+  sieve.enter_batch(edit multipliers, chosen)
+}
+
 pub fn Heat.finish(take self) -> Tally {
+  claim result.counts.total() == (old self).count()
+
   if edit @sieve is some(sieve) { @record_screened(sieve.finish()) }
   take @tally
 }
 
 fn Heat.record_screened(edit self, screened: Screened) {
+  claim @tally.counts.total() == (old @tally).counts.total() + screened.count()
+
   turned_away = Counts { rejected_in: screened.rejected_in }
   @tally.counts.add(
     if @contest.accepts_all() { Counts { accepted: turned_away.rejected() } } else { turned_away }
@@ -141,10 +204,17 @@ fn Heat.record_screened(edit self, screened: Screened) {
   @tally.counts.accepted += screened.merits.size
   @tally.standings.add_screened(screened.multipliers, screened.merits)
   @contest.prune(edit @tally)
-  for multiplier in screened.doubtful { @grade(multiplier) }
+  spec settled = @tally.counts.total()
+  for at, multiplier in screened.doubtful {
+    invariant @tally.counts.total() == settled + at
+
+    @grade(multiplier)
+  }
 }
 
 fn Heat.grade(edit self, multiplier: Integer) {
+  claim @tally.counts.total() == (old @tally).counts.total() + 1
+
   match @contest.criteria.grade(multiplier) {
     :accepted(accepted) => {
       @tally.counts.accepted += 1

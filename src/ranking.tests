@@ -1,6 +1,8 @@
+import random
 import ./lattice { Dimension }
 import ./merit { Fraction }
 import ./plain
+import ./samples
 
 fn whole(n: Int) -> Integer { Integer.from_int(n) }
 
@@ -96,4 +98,30 @@ test "parts that drop all but their own best lose none of the best overall" {
   multipliers = List.filled_by(1500, n => u8(n * 37 % 251))
   keep = Keep { top: 2, rejections: each(true, false) }
   expect_plain_ranking(multipliers, 251, 3, keep, each(Threshold.all), 100)
+}
+
+// A multiplier ties with its negative, and wins if it's the smaller. Here it arrives later, when
+// the sieve is dropping whatever is below the merit that they share.
+test "a candidate that only just makes the top isn't dropped" {
+  (bits, last, top) = (each(64, 127, 256), each(2, 5, 8), each(1, 3))
+  modulus = whole(1).shl(bits).sub_int(bits % 2)
+  var rng = random.new(bits + last)
+  winners = List.filled_by(24, _ => samples.below(edit rng, bits - 1))
+  criteria = Criteria(modulus, Fraction { numerator: whole(0), denominator: whole(1) }, last)
+  rounds = [winners.map(winner => modulus.sub(winner)), winners]
+
+  var listed = List<List<Integer>>()
+  for is_exact in [true, false] {
+    contest = Contest(criteria, Keep { top, rejections: is_exact })
+    var tally = contest.new_tally()
+    for round in rounds {
+      contest.enter_all(edit tally, round, 24)
+      expect tally.floor > 0.0
+    }
+
+    best = contest.finish(tally).best
+    listed.push(List.filled_by(top, at => best.entrant(at).evidence(criteria).multiplier))
+  }
+
+  expect listed[0] == listed[1] and winners.has(listed[1][0])
 }

@@ -9,6 +9,7 @@ import ./digits { digit_at, integer_of, put_digit }
 import ./lanes { all_lanes, group_of, lane_count }
 import ./lattice { max_dimension }
 import ./merit { Fraction, Scale }
+import ./roots { Root }
 
 // What became of the candidates.
 pub data Screened {
@@ -18,6 +19,8 @@ pub data Screened {
   doubtful: List<Integer> = [],  // These have to be graded exactly.
 }
 
+pub spec fn Screened.count(self) -> Int { @rejected_in.sum() + @merits.size + @doubtful.size }
+
 type Screener {
   plan: Plan,
   best_squared_lengths: List<F64>,  // From dimension 2 up,
@@ -26,10 +29,25 @@ type Screener {
   screened: Screened = Screened {},
 }
 
-pub type Sieve { cascade: Cascade, screener: Screener }
+pub type Sieve {
+  cascade: Cascade,
+  screener: Screener,
+  pub readonly entered: Int = 0,  // How many candidates it has been given since it last finished.
+}
+
+// Whether it judges each dimension by this modulus and threshold.
+pub spec fn Sieve.is_set_to(self, modulus: Integer, squared_threshold: Root) -> Bool {
+  every at, cutoff in @screener.cutoffs {
+    cutoff.bracket.dimension == at + 2
+      and cutoff.bracket.modulus == modulus
+      and cutoff.squared_threshold.value() == squared_threshold
+  }
+}
 
 // The plan and the scale have to be for the same modulus and dimensions.
 pub fn Sieve.new(plan: Plan, scale: Scale, squared_threshold: Fraction) -> Sieve {
+  claim result.entered == 0 and result.is_set_to(scale.modulus, squared_threshold.value())
+
   var best_squared_lengths = List<F64>(), cutoffs = List<Cutoff>()
   for bracket in scale.brackets {
     best = plan.best_squared_length(bracket.dimension)
@@ -43,6 +61,9 @@ pub fn Sieve.new(plan: Plan, scale: Scale, squared_threshold: Fraction) -> Sieve
 pub fn Sieve.plan(self) -> read Plan { @screener.plan }
 
 pub fn Sieve.enter(edit self, multiplier: Nat) {
+  claim @entered == old @entered + 1
+
+  @entered += 1
   if multiplier.bit_length() > @plan().width {
     @screener.screened.doubtful.push(Integer.from_sign_and_magnitude(false, multiplier))
     return
@@ -54,6 +75,9 @@ pub fn Sieve.enter(edit self, multiplier: Nat) {
 
 // Screens those of a batch's worth of multipliers that `chosen` has bits for. They have to fit.
 pub fn Sieve.enter_batch(edit self, edit multipliers: List<Strip<2>>, chosen: u64) {
+  claim @entered == old @entered + chosen.count_ones()
+
+  @entered += chosen.count_ones()
   if chosen == 0 { return }
   if @cascade.first_batch().count > 0 { @cascade.run(2, edit @screener) }
 
@@ -63,9 +87,17 @@ pub fn Sieve.enter_batch(edit self, edit multipliers: List<Strip<2>>, chosen: u6
 }
 
 // Screens the candidates that are still waiting, and says what became of all since the last call.
+// The program stops if the cascade has lost any, or judged any twice.
 pub fn Sieve.finish(edit self) -> Screened {
+  claim result.count() == old @entered and @entered == 0
+
   @cascade.finish(edit @screener)
-  replace(edit @screener.screened, Screened {})
+  screened = replace(edit @screener.screened, Screened {})
+  judged = screened.rejected_in.sum() + screened.merits.size + screened.doubtful.size
+  if judged != @entered { panic("the sieve lost count") }
+
+  @entered = 0
+  screened
 }
 
 Screener is Judge {

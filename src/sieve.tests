@@ -1,4 +1,6 @@
 import random
+import sim
+import tasks
 import ./batch_search { tolerance }
 import ./floats
 import ./grading { Criteria }
@@ -101,6 +103,24 @@ test "so is one that's within the tolerance of it, in any dimension and on eithe
       expect sieve.finish() == Screened { doubtful: List.filled(lane_count, multiplier) }
     }
   }
+}
+
+test "it stops if the cascade loses a candidate" {
+  sim.allow_panics(1)
+  (modulus, is_lost) = (whole(1009), each(false, true))
+  plan = Plan.of(modulus, 3) else panic("too large")
+  is_stopped = tasks.isolated(() => {
+    var sieve =
+      Sieve(plan, Scale(modulus, 3), Fraction { numerator: whole(1), denominator: whole(4) })
+    for multiplier in 0..70 { sieve.enter(whole(multiplier).magnitude) }
+    if is_lost { sieve.cascade.first_batch().clear() }
+    _ = sieve.finish()
+    false
+  }) catch _ {
+    true
+  }
+
+  expect is_stopped == is_lost
 }
 
 test "a modulus that's too large has no plan" {

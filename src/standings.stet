@@ -11,7 +11,7 @@ import ./merit { Merit, Scale }
 
 // Candidates are numbered from 0, with the screened ones before the graded ones.
 pub type Standings {
-  limb_count: Size where it > 0,
+  limb_count: Int where it > 0,
   multipliers: List<u64> = [],  // `limb_count` limbs for each screened candidate.
   keys: List<u64> = [],         // One for each screened candidate.
   graded: List<Accepted> = [],
@@ -79,6 +79,9 @@ fn Standings.best_numbers(
   count: Size,
   criteria: Criteria,
 ) -> List<u64> {
+  require count <= keys.size + @graded.size
+  claim result.size == count
+
   // Each key's lowest bits give way to its number, so that plain integers can be sorted.
   var order = @with_graded_keys(keys)
   mask = (u64(1) << order.size.bit_width()) - 1
@@ -143,6 +146,7 @@ pub type Listing { standings: Standings, numbers: List<u64> }
 
 pub fn Standings.into_listing(take self, count: Size, criteria: Criteria) -> Listing {
   require count <= @size()
+  claim result.size() == count
 
   keys = replace(edit @keys, [])
   numbers = @best_numbers(keys, count, criteria)
