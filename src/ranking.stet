@@ -9,7 +9,7 @@ import ./floats { in_grains, one_in_grains, value_at }
 import ./merit { Fraction }
 import ./roots { Root, ratio }
 import ./sieve { Screened, Sieve }
-import ./standings { Listing, Standings }
+import ./standings { Listing, Standings, has_each_once, is_ranked }
 
 pub type Limit = Int where it >= 1
 
@@ -83,6 +83,7 @@ pub fn Contest.join(self, edit tally: Tally, take later: Tally) {
 // for sorting in proportion to the input.
 fn Contest.prune(self, edit tally: Tally) {
   claim tally.counts == old tally.counts
+  claim identical(tally, old tally) or @keep.top == tally.standings.size()
 
   if @keep.top is some(top) and tally.standings.size() / 2 >= top {
     tally.floor = max(tally.floor, tally.standings.trim(top, @criteria))
@@ -93,6 +94,11 @@ fn Contest.prune(self, edit tally: Tally) {
 pub fn Contest.finish(self, take tally: Tally) -> Ranking {
   claim result.counts == old tally.counts
   claim result.best.size() == min(result.counts.accepted, @keep.top else result.counts.accepted)
+  claim result.best.order.size == result.best.entrants.size() and has_each_once(result.best.order)
+  claim identical(result.best.entrants, old tally.standings.entrants)
+  claim if (old tally).standings.is_accurate(@criteria) {
+    is_ranked(result.best.order, result.best.size(), result.best.entrants, @criteria)
+  }
 
   Tally { counts, standings, rejections, .. } = take tally
   count = min(counts.accepted, @keep.top else counts.accepted)

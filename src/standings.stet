@@ -1,158 +1,402 @@
-// The candidates that were accepted, and their order.
+// The order of the candidates that were accepted.
 //
-// One that the sieve accepted is kept as just its multiplier and a rounded merit. Rounded merits
-// settle most of the order, and candidates that they can't tell apart are graded exactly.
-import big { Integer, Nat }
+// Each has a rounded merit. Those settle most of the order, and candidates that they can't tell
+// apart are graded exactly.
+part proofs/standings
+
+import big { Integer }
 import parallel
 import sorted/numbers { sort_u64s }
 import ./batch_search { tolerance }
+import ./entrants { Entrant, Entrants, Standing, standing_of }
+import ./floats { value_at }
 import ./grading { Accepted, Criteria }
-import ./merit { Merit, Scale }
+import ./merit { Merit }
+import ./roots { Root }
 
-// Candidates are numbered from 0, with the screened ones before the graded ones.
 pub type Standings {
-  limb_count: Int where it > 0,
-  multipliers: List<u64> = [],  // `limb_count` limbs for each screened candidate.
-  keys: List<u64> = [],         // One for each screened candidate.
-  graded: List<Accepted> = [],
+  pub readonly entrants: Entrants,
+  keys: List<u64> = [],         // One for each screened candidate,
+  graded_keys: List<u64> = [],  // and for each graded one.
 }
+  claim @keys.size == @entrants.screened_count and @graded_keys.size == @entrants.graded.size
 
 // A better merit has a lower key.
 fn key_of(squared_merit: F64) -> u64 { ~squared_merit.bits() }
 
-fn squared_merit_of(key: u64) -> F64 { F64.from_bits(~key) }
+// The claims allow a rounded squared merit to be off by this many steps from float to float. That's
+// at least 2^-31 of itself, and more for a large modulus.
+spec fn allowed_error(criteria: Criteria) -> Int {
+  (1 << 22) + 9000 * big.bit_size(criteria.modulus.magnitude.value())
+}
 
-pub fn Standings.new(limb_count: Size) -> Standings { Standings { limb_count } }
+spec fn is_near(key: u64, merit: Root, error: Int) -> Bool {
+  value_at(~key - error).is_at_most(merit) and merit.is_at_most(value_at(~key + error))
+}
 
-pub fn Standings.size(self) -> Size { @screened_count() + @graded.size }
+spec fn are_near(keys: [u64], entrants: Entrants, criteria: Criteria) -> Bool {
+  every number, key in keys {
+    is_near(key, entrants.standing(number, criteria).merit, allowed_error(criteria))
+  }
+}
 
-fn Standings.screened_count(self) -> Size { @multipliers.size / @limb_count }
+// Whether each candidate's rounded merit is near its exact one. The claims about the order only
+// hold if so.
+pub spec fn Standings.is_accurate(self, criteria: Criteria) -> Bool {
+  are_near(@keys + @graded_keys, @entrants, criteria)
+}
+
+// Whether `order` has each candidate's number once, and none of the first `count` is outranked by
+// one that comes after it.
+pub spec fn is_ranked(order: [u64], count: Int, entrants: Entrants, criteria: Criteria) -> Bool {
+  every i in 0..min(count, order.size) {
+    every j in i + 1..order.size {
+      not entrants.standing(order[j], criteria).outranks(entrants.standing(order[i], criteria))
+    }
+  }
+}
+
+// Whether the list has each number from 0 up to its size, and so has none twice.
+pub spec fn has_each_once(order: [u64]) -> Bool {
+  (every number in order { number < order.size }) and every number in 0..order.size {
+    any listed in order { listed == number }
+  }
+}
+
+pub fn Standings.new(limb_count: Size) -> Standings { Standings { entrants: Entrants(limb_count) } }
+
+pub fn Standings.size(self) -> Size { @entrants.size() }
 
 pub fn Standings.add_screened(edit self, multipliers: [u64], squared_merits: [F64]) {
-  require multipliers.size == @limb_count * squared_merits.size
-
-  @multipliers.extend(multipliers)
+  @entrants.add_screened(multipliers, squared_merits.size)
   for squared_merit in squared_merits { @keys.push(key_of(squared_merit)) }
 }
 
-pub fn Standings.add_graded(edit self, take accepted: Accepted) { @graded.push(accepted) }
-
-pub fn Standings.append(edit self, take other: Standings) {
-  @multipliers.extend(other.multipliers)
-  @keys.extend(other.keys)
-  @graded.append(take other.graded)
+pub fn Standings.add_graded(edit self, take accepted: Accepted) {
+  @graded_keys.push(key_of(accepted.worst.rounded().powi(2)))
+  @entrants.add_graded(accepted)
 }
 
-// Keeps only the best `count`. Returns a squared merit that each of those is surely above.
+pub fn Standings.append(edit self, take other: Standings) {
+  @keys.extend(other.keys)
+  @graded_keys.extend(other.graded_keys)
+  @entrants.append(take other.entrants)
+}
+
+// Keeps only the best `count`, and returns a *floor*: a squared merit that none of those is below.
 pub fn Standings.trim(edit self, count: Size, criteria: Criteria) -> F64 {
   require 0 < count <= @size()
+  spec before = old @entrants
+  spec was_accurate = (old self).is_accurate(criteria)
+  claim @size() == count
+  claim if was_accurate { @is_accurate(criteria) }
 
-  var kept = Standings(@limb_count), last_key: u64 = 0
-  for number in @best_numbers(copy @keys, count, criteria) {
-    match @entrant(number) {
-      :screened(limbs) => kept.add_screened(limbs, [squared_merit_of(@keys[Int(number)])])
-      :graded(accepted) => kept.add_graded(accepted)
+  // A candidate is only dropped if it outranks none of those that are kept.
+  claim if was_accurate {
+    every number in 0..before.size() {
+      (any kept in 0..count {
+        @entrants.standing(kept, criteria) == before.standing(number, criteria)
+      })
+        or every kept in 0..count {
+          not before.standing(number, criteria).outranks(@entrants.standing(kept, criteria))
+        }
     }
   }
 
-  for key in kept.with_graded_keys(copy kept.keys) { last_key = max(last_key, key) }
-  self = kept
-  squared_merit_of(last_key) * (1.0 - doubt(criteria))
+  claim if was_accurate {
+    every kept in 0..count {
+      value_at(result.bits()).is_at_most(@entrants.standing(kept, criteria).merit)
+    }
+  }
+
+  keys = @keys + @graded_keys
+  order = best_first(@entrants, keys, count, criteria)
+  var numbers = copy order[..count]
+  sort_u64s(edit numbers)
+
+  entrants = @entrants.only(numbers)
+  kept_keys = numbers.map(number => keys[Int(number)])
+  (first, rest) = (kept_keys[..entrants.screened_count], kept_keys[entrants.screened_count..])
+  self = Standings { entrants, keys: first, graded_keys: rest }
+  floor_of(kept_keys, @entrants, criteria)
 }
 
-// Rounded squared merits that differ by more than this fraction are in the right order. The second
-// term is for a graded candidate's. Its logarithm comes from a few roundings of numbers up to twice
-// the modulus's bit length, and this is hundreds of times what those can add up to.
-fn doubt(criteria: Criteria) -> F64 {
-  4.0 * tolerance + F64(criteria.modulus.magnitude.bit_length()) * 2e-12
+fn floor_of(keys: [u64], entrants: Entrants, criteria: Criteria) -> F64 {
+  claim if are_near(keys, entrants, criteria) {
+    every number in 0..keys.size {
+      value_at(result.bits()).is_at_most(entrants.standing(number, criteria).merit)
+    }
+  }
+
+  last_key = keys.max() else panic("no keys")
+  steps = max(Int(~last_key) - doubt(criteria), 0)
+  floor = F64.from_bits(u64(steps))
+  if floor.bits() != steps { panic("a merit isn't a number") }
+
+  prove every number, key in keys {
+    if is_near(key, entrants.standing(number, criteria).merit, allowed_error(criteria)) {
+      value_at(steps).is_at_most(entrants.standing(number, criteria).merit)
+    }
+  } by {
+    is_above(steps, ~key - allowed_error(criteria), entrants.standing(number, criteria).merit)
+  }
+
+  floor
 }
 
-fn Standings.with_graded_keys(self, take keys: List<u64>) -> List<u64> {
-  for accepted in @graded { keys.push(key_of(accepted.worst.rounded().powi(2))) }
-  keys
+// A float's next one up is larger by a fraction of at least 2^-53.
+const sieve_doubt = (2.0 * tolerance).ldexp(53).to_int_clamped()
+
+// A rounded squared merit is within this many steps of the exact one. A graded candidate's comes
+// from a few roundings of logarithms up to twice the modulus's bit length, and the second term is
+// hundreds of times what those can add up to.
+fn doubt(criteria: Criteria) -> Int {
+  claim result >= allowed_error(criteria)
+
+  sieve_doubt + 9000 * criteria.modulus.magnitude.bit_length()
 }
 
-// Returns the numbers of the best `count`, best first, in the memory that held the keys.
-fn Standings.best_numbers(
-  self,
+// Returns the candidates' numbers, in the memory that held their keys. It begins with the best
+// `count`, best first.
+fn best_first(
+  entrants: Entrants,
   take keys: List<u64>,
   count: Size,
   criteria: Criteria,
 ) -> List<u64> {
-  require count <= keys.size + @graded.size
-  claim result.size == count
+  require count <= keys.size
+  claim result.size == (old keys).size and has_each_once(result)
+  claim if are_near(old keys, entrants, criteria) { is_ranked(result, count, entrants, criteria) }
 
-  // Each key's lowest bits give way to its number, so that plain integers can be sorted.
-  var order = @with_graded_keys(keys)
-  mask = (u64(1) << order.size.bit_width()) - 1
-  for number, edit key in order { key = (key & ~mask) | u64(number) }
-  sort_u64s(edit order)
+  spec given = keys
+  var order = keys
+  mask = sort_with_numbers(edit order)
+  gap = 2 * u64(doubt(criteria)) + 2 * mask
+  runs = close_runs(order, count, gap)
+  spec tagged = order
+  for at, edit key in order {
+    invariant order.size == tagged.size
+    invariant every i in 0..order.size {
+      order[i] == if i < at { tagged[i] & mask } else { tagged[i] }
+    }
 
-  // A float's next one up is larger by a fraction of at least 2^-53.
-  gap = u64(doubt(criteria).ldexp(53).to_int() else panic("too much doubt")) + 2 * mask
-  var close_runs = List<(Size, Size)>(), start: Size = 0
+    key &= mask
+  }
+
+  spec rough = order
+  spec is_accurate = are_near(given, entrants, criteria)
+  prove has_each_once(rough)
+  prove every at in 0..=rough.size {
+    if is_accurate and has_gap_at(tagged, at, gap) { is_parted_at(rough, at, entrants, criteria) }
+  } by {
+    gap_parts(given, tagged, mask, gap, rough, at, entrants, criteria)
+  }
+
+  in_order = parallel.filled_by(
+    runs.size,
+    at => exact_order(order[runs[at].from..runs[at].to], entrants, criteria),
+  )
+  for at, run in runs {
+    spec done = end_of(runs, at)
+
+    invariant order.size == rough.size and has_each_once(order)
+    invariant every i in done..order.size { order[i] == rough[i] }
+    invariant if is_accurate { is_ranked(order, done, entrants, criteria) }
+
+    spec before = order
+    order[run.from..run.to].copy_from(in_order[at])
+    proof {
+      prove before[run.from..run.to] == rough[run.from..run.to]
+      keeps_each(before, order, run, in_order[at])
+      if is_accurate {
+        ranks_up_to(before, rough, done, run.from, entrants, criteria)
+        ranks_run(before, order, rough, run, in_order[at], entrants, criteria)
+      }
+    }
+  }
+
+  proof if is_accurate {
+    ranks_up_to(order, rough, end_of(runs, runs.size), count, entrants, criteria)
+  }
+
+  order
+}
+
+// Each key's lowest bits give way to its number, so that plain integers can be sorted. Returns a
+// mask of those bits.
+fn sort_with_numbers(edit keys: List<u64>) -> u64 {
+  claim keys.size == (old keys).size and are_numbered(keys, old keys, result)
+  claim every number in 0..keys.size {
+    any key in keys { (key & result) == number }
+  }
+
+  mask = (u64(1) << keys.size.bit_width()) - 1
+  prove keys.size <= mask and mask & (mask + 1) == 0
+  for number, edit key in keys {
+    invariant keys.size == (old keys).size
+    invariant every i in 0..keys.size {
+      keys[i] == if i < number { numbered((old keys)[i], u64(i), mask) } else { (old keys)[i] }
+    }
+
+    key = numbered(key, u64(number), mask)
+  }
+
+  spec unsorted = keys
+  prove every i in 0..keys.size {
+    (keys[i] & mask) == i and -Int(mask) <= keys[i] - (old keys)[i] <= mask
+  }
+
+  sort_u64s(edit keys)
+  prove every key in keys { unsorted.has(key) }
+  prove every key in unsorted { keys.has(key) }
+  prove every number in 0..keys.size { keys.has(unsorted[number]) }
+  mask
+}
+
+inline fn numbered(key: u64, number: u64, mask: u64) -> u64 {
+  claim if number <= mask and mask & (mask +% 1) == 0 {
+    (result & mask) == number and -Int(mask) <= result - key <= mask
+  }
+
+  (key & ~mask) | number
+}
+
+data Run { from: Size, to: Size }
+
+spec fn has_gap_at(keys: [u64], at: Int, gap: Int) -> Bool {
+  at <= 0 or at >= keys.size or keys[at] - keys[at - 1] > gap
+}
+
+spec fn end_of(runs: [Run], count: Int) -> Int {
+  if 0 < count <= runs.size { runs[count - 1].to } else { 0 }
+}
+
+// Returns the runs of keys that are within `gap` of the next, as far as the first `count` reach.
+fn close_runs(keys: [u64], count: Size, gap: u64) -> List<Run> {
+  require count <= keys.size
+  claim every at, run in result {
+    end_of(result, at) <= run.from < run.to <= keys.size
+      and has_gap_at(keys, run.to, gap)
+      and every between in end_of(result, at)..=run.from { has_gap_at(keys, between, gap) }
+  }
+
+  claim every after in end_of(result, result.size)..=count { has_gap_at(keys, after, gap) }
+
+  var runs = List<Run>(), start: Size = 0
   while start < count {
+    invariant end_of(runs, runs.size) <= start <= keys.size
+    invariant every at, run in runs {
+      end_of(runs, at) <= run.from < run.to <= keys.size
+        and has_gap_at(keys, run.to, gap)
+        and every between in end_of(runs, at)..=run.from { has_gap_at(keys, between, gap) }
+    }
+
+    invariant every after in end_of(runs, runs.size)..=start { has_gap_at(keys, after, gap) }
+
     var end = start + 1
-    while end < order.size and order[end] - order[end - 1] <= gap { end += 1 }
-    if end - start > 1 { close_runs.push((start, end)) }
+    while end < keys.size and keys[end] - keys[end - 1] <= gap { end += 1 }
+    if end - start > 1 { runs.push(Run { from: start, to: end }) }
     start = end
   }
 
-  for edit key in order { key &= mask }
-  in_order = parallel.map(close_runs, ((from, to)) => @exact_order(order[from..to], criteria))
-  for at, (from, to) in close_runs { order[from..to].copy_from(in_order[at]) }
-  order.truncate(count)
-  order
+  runs
 }
 
 type Rival { number: u64, multiplier: Integer, worst: Merit }
 
-fn Standings.exact_order(self, numbers: [u64], criteria: Criteria) -> List<u64> {
-  var rivals = parallel.map(numbers, number => {
-    Accepted { multiplier, worst, .. } = @entrant(number).evidence(criteria)
-    Rival { number, multiplier, worst }
-  })
+fn exact_order(numbers: [u64], entrants: Entrants, criteria: Criteria) -> List<u64> {
+  claim result.size == numbers.size
+  claim every number in numbers { result.has(number) }
+  claim every number in result { numbers.has(number) }
+  claim is_ranked(result, result.size, entrants, criteria)
 
-  rivals.sort_with((a, b) => outranks(a, b, criteria.scale))
-  rivals.map(rival => rival.number)
+  var rivals = parallel.filled_by(numbers.size, at => rival(numbers[at], entrants, criteria))
+  prove every at, one in rivals {
+    one.number == numbers[at] and one.standing(criteria) == entrants.standing(one.number, criteria)
+  }
+
+  rivals.sort_with((a, b) => outranks(a, b, criteria))
+  prove every one in rivals {
+    one.standing(criteria) == entrants.standing(one.number, criteria)
+  }
+
+  if not are_in_order(rivals, criteria) { panic("a sort left rivals out of order") }
+  rivals.map(one => one.number)
 }
 
-// A tie goes to the smaller multiplier, so that the order of the input doesn't matter.
-fn outranks(a: Rival, b: Rival, scale: Scale) -> Bool {
-  order = a.worst.compare(b.worst, scale)
-  if order == 0 { a.multiplier.compare(b.multiplier) < 0 } else { order > 0 }
+// The sort's own claim needs every comparison to return, and one of long integers may run out of
+// memory. So its result is checked.
+fn are_in_order(rivals: [Rival], criteria: Criteria) -> Bool {
+  claim if result { is_descending(rivals, rivals.size, criteria) }
+
+  for at in 1..rivals.size {
+    invariant is_descending(rivals, at, criteria)
+
+    if outranks(rivals[at], rivals[at - 1], criteria) { return false }
+    prove every i in 0..at {
+      not rivals[at].standing(criteria).outranks(rivals[i].standing(criteria))
+    } by {
+      ranks_weakly(
+        rivals[at].standing(criteria),
+        rivals[at - 1].standing(criteria),
+        rivals[i].standing(criteria),
+      )
+    }
+  }
+
+  true
 }
 
-pub type Entrant = screened([u64]) | graded(read Accepted)
-
-fn Standings.entrant(self, number: u64) -> Entrant {
-  at = Int(number)
-  if at >= @screened_count() { return :graded(@graded[at - @screened_count()]) }
-  :screened(@multipliers[at * @limb_count..][..@limb_count])
-}
-
-pub fn Entrant.evidence(self, criteria: Criteria) -> Accepted {
-  match self {
-    :graded(accepted) => accepted
-    :screened(limbs) => match criteria.grade(Nat.from_limbs(limbs).to_integer()) {
-      :accepted(accepted) => accepted
-      :rejected(_) => panic("the sieve passed a multiplier that misses the threshold")
+spec fn is_descending(rivals: [Rival], count: Int, criteria: Criteria) -> Bool {
+  every j in 0..min(count, rivals.size) {
+    every i in 0..j {
+      not rivals[j].standing(criteria).outranks(rivals[i].standing(criteria))
     }
   }
 }
 
-// The candidates to list, best first.
-pub type Listing { standings: Standings, numbers: List<u64> }
+spec fn Rival.standing(self, criteria: Criteria) -> Standing {
+  standing_of(@multiplier, @worst, criteria)
+}
+
+fn rival(number: u64, entrants: Entrants, criteria: Criteria) -> Rival {
+  claim result.number == number
+  claim result.standing(criteria) == entrants.standing(number, criteria)
+
+  Accepted { multiplier, worst, .. } = entrants.get(Int(number)).evidence(criteria)
+  Rival { number, multiplier, worst }
+}
+
+fn outranks(a: Rival, b: Rival, criteria: Criteria) -> Bool {
+  claim result == a.standing(criteria).outranks(b.standing(criteria))
+
+  order = a.worst.compare(b.worst, criteria.scale)
+  if order == 0 { a.multiplier.compare(b.multiplier) < 0 } else { order > 0 }
+}
+
+// The candidates to list are the first `count` of the order.
+pub type Listing { pub readonly entrants: Entrants, pub readonly order: List<u64>, count: Size }
 
 pub fn Standings.into_listing(take self, count: Size, criteria: Criteria) -> Listing {
   require count <= @size()
-  claim result.size() == count
+  claim result.size() == count and identical(result.entrants, old @entrants)
+  claim result.order.size == result.entrants.size() and has_each_once(result.order)
+  claim if (old self).is_accurate(criteria) {
+    is_ranked(result.order, count, result.entrants, criteria)
+  }
 
-  keys = replace(edit @keys, [])
-  numbers = @best_numbers(keys, count, criteria)
-  Listing { standings: self, numbers }
+  Standings { entrants, keys, graded_keys } = take self
+  order = best_first(entrants, keys + graded_keys, count, criteria)
+  Listing { entrants, order, count }
 }
 
-pub fn Listing.size(self) -> Size { @numbers.size }
+pub fn Listing.size(self) -> Size { @count }
 
-pub fn Listing.entrant(self, at: Int) -> Entrant { @standings.entrant(@numbers[at]) }
+pub fn Listing.entrant(self, at: Int) -> Entrant {
+  require 0 <= at < @count
+  claim every criteria: Criteria {
+    result.standing(criteria) == @entrants.standing(@order[at], criteria)
+  }
+
+  @entrants.get(Int(@order[at]))
+}

@@ -1,3 +1,4 @@
+import big
 import ./merit { Fraction }
 
 fn whole(n: Int) -> Integer { Integer.from_int(n) }
