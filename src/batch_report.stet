@@ -3,14 +3,15 @@
 import big { Nat }
 import ./batch { batch_size }
 import ./cascade { Plan, least_batch }
-import ./digits { add_product, balance, digit_at, places_for }
+import ./digits { bits_at }
 import ./finder { Finder }
-import ./grading { Criteria }
+import ./grading { Criteria, Modulus }
 import ./lanes { Lane, Lanes, all_lanes, each_lane, if_less, lane_count, where_less, zeros }
 import ./numerals { Numeral, Numerals, Page, characters_of, words_for }
 import ./ranking { Contest }
 import ./report
 import ./standings { Listing }
+import ./wholes { each_whole, rounded }
 
 // Returns the entries that come after the first `start`, up to place `end`. `writer` is none at
 // first, and can be passed again for the same contest.
@@ -25,7 +26,7 @@ pub fn entries(
 
   criteria = contest.criteria
   if writer is none and end - start >= least_batch and contest.plan is some(plan) {
-    writer = Writer(plan)
+    writer = Writer(plan, criteria.modulus)
   }
 
   var page = Page((end - start) * (writer?.entry_size else 0))
@@ -71,14 +72,13 @@ pub type Writer {
   numerals: Numerals = Numerals(),
   rows: List<Row> = [],
   coordinates: List<Numeral> = [],  // Those of each row in turn.
-  scratch: List<Lanes> = [],
 }
 
-fn Writer.new(plan: Plan) -> Writer {
+fn Writer.new(plan: Plan, modulus: Modulus) -> Writer {
   // A row has two numbers' worth of decimal digits, and the heading has three.
   digits = plan.width * 10 / 33 + 1
   Writer {
-    finder: Finder(plan),
+    finder: Finder(plan, modulus),
     entry_size: 200 + 3 * digits + (plan.last_dimension - 1) * (80 + 2 * digits),
     best_squared_lengths: List.filled_by(
       plan.last_dimension - 1,
@@ -110,9 +110,9 @@ fn Writer.prepend_entry(
   at: Size,
   criteria: Criteria,
 ) -> Bool {
-  if ((@screened & @finder.evidence.found) >> at) & 1 == 0 { return false }
-
   (group, lane) = (at / lane_count, at % lane_count)
+  if (@screened >> at) & 1 == 0 or (@finder.groups[group].found >> lane) & 1 == 0 { return false }
+
   if @figures?.group != group { @work_out(group, first + group * lane_count + 1) }
   some(figures) = @figures else panic("no figures")
   :screened(limbs) = listing.entrant(first + at) else panic("not screened")
@@ -181,10 +181,10 @@ inline fn prepend_merit(edit page: Page, millionths: u64) {
 // the last few dimensions are small, and seldom have one in common.
 fn Writer.is_coprime(self, group: Int, lane: Lane, multiplier: [u64], criteria: Criteria) -> Bool {
   var common = 0
-  for vectors in reverse @finder.evidence.vectors {
-    if vectors.size > 2 { break }
+  for vectors in reverse @finder.groups[group].vectors {
+    if vectors.coordinates[0].size > 2 { break }
 
-    first = vectors.coordinate(group, 0).sum(digit => digit.of[lane])
+    first = rounded(vectors.coordinates[0]).of[lane]
     common = common.gcd(first.to_int() else panic("not a coordinate"))
     if common == 1 { return true }
   }
@@ -196,7 +196,7 @@ fn Writer.is_coprime(self, group: Int, lane: Lane, multiplier: [u64], criteria: 
 const rounding_doubt = 1e-11
 
 simd fn Writer.work_out(edit self, group: Int, first_place: Size) {
-  evidence = @finder.evidence
+  evidence = @finder.groups[group]
   @numerals.clear()
   @rows.clear()
   @coordinates.clear()
@@ -204,20 +204,15 @@ simd fn Writer.work_out(edit self, group: Int, first_place: Size) {
   var sure: u64 = 0xff, least = all_lanes(2.0), second_least = all_lanes(3.0), worst = zeros()
   for at, vectors in evidence.vectors {
     best = @best_squared_lengths[at]
-    @scratch.grow_to(2 * vectors.size + 1, zeros())
-    edit square = @scratch[..2 * vectors.size + 1]
-    for edit digit in square { digit = zeros() }
     word_count = words_for(best.sqrt())
-    for column in 0..vectors.dimension {
-      coordinate = vectors.coordinate(group, column)
+    for coordinate in vectors.coordinates {
       @coordinates.push(@numerals.add(coordinate, word_count))
-      add_product(edit square, coordinate, coordinate)
     }
 
-    squared_length = balance(edit square)
+    squared_length = rounded(vectors.squared_length)
     merit = each_lane(k => (squared_length.of[k] / best).sqrt())
     second_least = second_least.or_lower(least.or_higher(merit))
-    worst = if_less(merit, least, all_lanes(F64(vectors.dimension)), worst)
+    worst = if_less(merit, least, all_lanes(F64(at + 2)), worst)
     least = least.or_lower(merit)
 
     millionths = surely_rounded(merit * 1e6, edit sure)
@@ -231,29 +226,24 @@ simd fn Writer.work_out(edit self, group: Int, first_place: Size) {
       merit: characters_of(millionths),
       gap: characters_of(hundredths),
       gap_length,
-      squared_length: @numerals.add(square[..places_for(all_lanes(best))], words_for(best)),
+      squared_length: @numerals.add(vectors.squared_length, words_for(best)),
     })
   }
 
   sure &= where_less(least * (1.0 + rounding_doubt), second_least)
-  @scratch.grow_to(3, zeros())
-  edit place = @scratch[..3]
-  for at, edit digit in place { digit = each_lane(k => digit_at([u64(first_place + k)], at)) }
+  place = List.filled_by(3, at => each_whole(k => bits_at([u64(first_place + k)], at)))
   @figures = Figures {
     group,
     sure,
     place: @numerals.add(place, words_for(F64(first_place + lane_count))),
-    multiplier: @numerals.add(
-      evidence.multiplier(group),
-      words_for((1.0).ldexp(evidence.plan.width)),
-    ),
+    multiplier: @numerals.add(evidence.multiplier, words_for((1.0).ldexp(@finder.plan.width))),
     worst,
   }
 }
 
 // Clears the bit of any lane that's too near a half to call.
 inline fn surely_rounded(number: Lanes, edit sure: u64) -> Lanes {
-  rounded = number.rounded()
-  sure &= where_less((number - rounded).abs() + number * rounding_doubt, all_lanes(0.5))
-  rounded
+  nearest = number.rounded()
+  sure &= where_less((number - nearest).abs() + number * rounding_doubt, all_lanes(0.5))
+  nearest
 }

@@ -4,7 +4,7 @@
 // 2^(26 p), and is at most 2^26 units either side of zero. A number of `size` places is below half
 // of the next place's unit.
 import big { Integer, Nat }
-import ./lanes { Lanes, all_lanes, where_less, zeros }
+import ./lanes { Lanes, all_lanes, where_less }
 
 pub const digit_bits = 26
 
@@ -64,50 +64,4 @@ pub fn put_digit(edit limbs: [u64], place: Size, digit: F64) {
 
   limbs[at] |= bits <<% shift
   if shift > 0 and bits >> (64 - shift) != 0 { limbs[at + 1] |= bits >> (64 - shift) }
-}
-
-// Adds `factor`, a digit in place `offset`, times a number to a sum. Each of the sum's digits grows
-// by at most 2^27 units, and isn't carried until `balance`.
-pub inline fn add_multiple(edit sum: [Lanes], factor: Lanes, offset: Size, number: [Lanes]) {
-  edit part = sum[offset..=offset + number.size]
-  var carry = zeros(), next_unit = unit_of(offset)
-  for place, digit in number {
-    next_unit *= radix
-    below = carry
-    part[place] += carry_out(factor * digit, next_unit, edit carry) + below
-  }
-
-  part[number.size] += carry
-}
-
-pub inline fn add_product(edit sum: [Lanes], a: [Lanes], b: [Lanes]) {
-  for place, digit in a { add_multiple(edit sum, digit, place, b) }
-}
-
-// Balances all but the last of the digits from `offset` on, and returns their sum, rounded.
-pub inline fn balance(edit number: [Lanes], offset: Size = 0) -> Lanes {
-  var carry = zeros(), total = zeros(), next_unit = unit_of(offset)
-  for edit digit in number[offset..number.size - 1] {
-    next_unit *= radix
-    digit = carry_out(digit + carry, next_unit, edit carry)
-    total += digit
-  }
-
-  number[number.size - 1] += carry
-  total + number[number.size - 1]
-}
-
-// Subtracts multiples of the modulus until the number is at most about half of it, and returns
-// what's left, rounded. The number's last two places have to be spare.
-pub simd fn reduce(edit number: [Lanes], modulus: [Lanes], rounded_modulus: F64) -> Lanes {
-  var total = balance(edit number)
-  for offset in reverse 0..places_for(total.abs() * (0.5 / rounded_modulus)) {
-    quotient = (total * (1.0 / rounded_modulus)).rounded_to(unit_of(offset))
-    add_multiple(edit number, -quotient, offset, modulus)
-
-    // The next quotient depends on the place below too, if the modulus is small.
-    total = balance(edit number[..min(offset + modulus.size + 2, number.size)], max(offset - 1, 0))
-  }
-
-  total
 }

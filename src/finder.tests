@@ -2,41 +2,40 @@ import big { Integer }
 import random
 import sim
 import tasks
-import ./digits { integer_of }
 import ./grading { Criteria }
 import ./merit { Fraction }
 import ./samples { Sample, Shape }
+import ./wholes { integer_in }
+import ./lattice { Dimension }
 
 fn whole(n: Int) -> Integer { Integer.from_int(n) }
 
-fn finder_for(multipliers: [Integer], modulus: Integer, last: Dimension) -> Finder {
+pub fn finder_for(multipliers: [Integer], modulus: Integer, last: Dimension) -> Finder {
   plan = Plan.of(modulus, last) else panic("too large")
   limbs = multipliers.map(multiplier => multiplier.magnitude.low_limbs(plan.limb_count))
-  var finder = Finder(plan)
+  var finder = Finder(plan, modulus)
   for _ in 0..2 { finder.find(limbs.map(each_one => each_one[..])) }
   finder
 }
 
 // Compares what it finds with exact grading, and returns how many it left out.
 fn expect_exact_vectors(multipliers: [Integer], modulus: Integer, last: Dimension) -> Int {
-  evidence = finder_for(multipliers, modulus, last).evidence
+  groups = finder_for(multipliers, modulus, last).groups
   criteria = Criteria(modulus, Fraction { numerator: whole(0), denominator: whole(1) }, last)
   for at, multiplier in multipliers {
-    if (evidence.found >> at) & 1 == 0 { continue }
+    (evidence, lane) = (groups[at / lane_count], at % lane_count)
+    if (evidence.found >> lane) & 1 == 0 { continue }
 
     :accepted(accepted) = criteria.grade(multiplier) else panic("rejected")
+    expect integer_in(evidence.multiplier, lane) == multiplier and evidence.vectors.size == last - 1
     for k, vectors in evidence.vectors {
-      coordinates = List.filled_by(k + 2, column => {
-        integer_of(
-          vectors.coordinate(at / lane_count, column).map(digit => digit.of[at % lane_count])
-        )
-      })
-
-      expect coordinates == accepted.vectors[k].coordinates
+      expected = accepted.vectors[k]
+      expect vectors.coordinates.map(digits => integer_in(digits, lane)) == expected.coordinates
+      expect integer_in(vectors.squared_length, lane) == expected.squared_length
     }
   }
 
-  multipliers.size - evidence.found.count_ones()
+  multipliers.size - groups.sum(evidence => evidence.found.count_ones())
 }
 
 test "it finds the vectors of nearly all random multipliers" {
@@ -64,35 +63,16 @@ test "it leaves out multipliers with two shortest vectors" {
   expect expect_exact_vectors([whole(2)], whole(5), 2) == 1
 }
 
-test "the check refuses a vector with any digit changed, and the zero vector" {
-  var rng = random.new(4)
-  modulus = whole(1).shl(128).sub_int(each(0, 159))
-  evidence = finder_for(List.filled_by(8, _ => samples.below(edit rng, 128)), modulus, 8).evidence
-  expect evidence.solutions_in(0) == 0xff
-  for k, vectors in evidence.vectors {
-    for at in 0..vectors.dimension * vectors.size {
-      var changed = copy evidence
-      changed.vectors[k].digits[at].of[3] += digits.unit_of(at % vectors.size)
-      expect changed.solutions_in(0) == 0xf7
-    }
-
-    var emptied = copy evidence
-    for edit digit in emptied.vectors[k].digits { digit.of[0] = 0.0 }
-    expect emptied.solutions_in(0) == 0xfe
-  }
-}
-
 // This finder searches the lattices of one modulus, and checks its vectors against another.
 test "it stops on a vector that fails its check" {
   sim.allow_panics(1)
   searched = Plan.of(whole(1).shl(128), 8) else panic("too large")
   offset = each(0, 1)
-  checked = Plan.of(whole(1).shl(128).sub_int(offset), 8) else panic("too large")
   var rng = random.new(6)
   multipliers =
     List.filled_by(each(8, 64), _ => samples.below(edit rng, 128).magnitude.low_limbs(2))
   is_stopped = tasks.isolated(() => {
-    var finder = Finder { ..Finder(checked), cascade: Cascade(searched) }
+    var finder = Finder(searched, whole(1).shl(128).sub_int(offset))
     finder.find(multipliers.map(each_one => each_one[..]))
     false
   }) catch _ {

@@ -1,7 +1,7 @@
 // Tests one multiplier, a dimension at a time, and stops at the first that it fails.
 import big { Integer }
 import ./basis { Basis, first_basis }
-import ./lattice { Dimension, Vector, is_in_lattice, max_dimension }
+import ./lattice { Dimension, Vector, is_in_lattice, max_dimension, values }
 import ./merit { Bar, Fraction, Merit, Scale, reaches, squared_merit }
 import ./reduction { reduce }
 import ./roots { Root }
@@ -46,7 +46,7 @@ spec fn Criteria.is_met_by(self, vector: Vector) -> Bool {
 
 // Whether the vector shows that the multiplier misses the threshold in a dimension that's tested.
 spec fn Criteria.is_failure(self, multiplier: Integer, vector: Vector) -> Bool {
-  is_in_lattice(vector.coordinates, multiplier.value(), @modulus.value())
+  is_in_lattice(values(vector.coordinates), multiplier.value(), @modulus.value())
     and vector.coordinates.size <= @last_dimension
     and not @is_met_by(vector)
 }
@@ -56,7 +56,7 @@ spec fn Criteria.is_failure(self, multiplier: Integer, vector: Vector) -> Bool {
 spec fn Criteria.are_passes(self, multiplier: Integer, vectors: [Vector]) -> Bool {
   every at, vector in vectors {
     vector.coordinates.size == at + 2
-      and is_in_lattice(vector.coordinates, multiplier.value(), @modulus.value())
+      and is_in_lattice(values(vector.coordinates), multiplier.value(), @modulus.value())
       and @is_met_by(vector)
   }
 }

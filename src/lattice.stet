@@ -10,20 +10,32 @@ pub const max_dimension = 8
 pub type Dimension = Int where 2 <= it <= max_dimension
 
 // x1 + a x2 + ... + a^(t-1) xt
-pub spec fn polynomial(xs: [Integer], a: Int) -> Int {
-  if xs.size == 0 { 0 } else { xs[0].value() + a * polynomial(xs[1..], a) }
+pub spec fn polynomial(xs: [Int], a: Int) -> Int {
+  if xs.size == 0 { 0 } else { xs[0] + a * polynomial(xs[1..], a) }
 }
 
-pub spec fn sum_of_squares(xs: [Integer]) -> Int { xs.sum(x => x.value() * x.value()) }
+pub spec fn sum_of_squares(xs: [Int]) -> Int { xs.sum(x => x * x) }
 
 // Whether `xs` is a nonzero vector of the lattice.
-pub spec fn is_in_lattice(xs: [Integer], multiplier: Int, modulus: Int) -> Bool {
+pub spec fn is_in_lattice(xs: [Int], multiplier: Int, modulus: Int) -> Bool {
   sum_of_squares(xs) > 0 and big.is_congruent(polynomial(xs, multiplier), 0, modulus)
+}
+
+pub spec fn values(xs: [Integer]) -> [Int] { xs.map(x => x.value()) }
+
+pub proof fn next_term(xs: [Int], a: Int, at: Int) {
+  require 0 <= at < xs.size
+  claim polynomial(xs[..at + 1], a) == polynomial(xs[..at], a) + xs[at] * a.power(at)
+
+  if at > 0 {
+    next_term(xs[1..], a, at - 1)
+    prove xs[..at + 1][1..] == xs[1..][..at] and xs[..at][1..] == xs[1..][..at - 1]
+  }
 }
 
 pub type Vector { pub readonly coordinates: List<Integer>, pub readonly squared_length: Integer }
   claim 2 <= @coordinates.size <= max_dimension
-  claim @squared_length.value() == sum_of_squares(@coordinates)
+  claim @squared_length.value() == sum_of_squares(values(@coordinates))
 
 // Returns none unless the coordinates are those of a nonzero vector of the lattice. This is the
 // only way to make a Vector, so a mistake in a search can't put a false one in a report.
@@ -33,7 +45,8 @@ pub fn Vector.checked(
   modulus: Integer,
 ) -> Vector? {
   require 2 <= coordinates.size <= max_dimension, modulus.sign() > 0
-  claim (result is not none) == is_in_lattice(old coordinates, multiplier.value(), modulus.value())
+  claim (result is not none)
+    == is_in_lattice(values(old coordinates), multiplier.value(), modulus.value())
   claim if result is some(vector) { vector.coordinates == old coordinates }
 
   squared_length = squared_length_of(coordinates)
@@ -45,7 +58,7 @@ pub fn Vector.checked(
 pub fn Vector.dimension(self) -> Dimension { @coordinates.size }
 
 fn squared_length_of(xs: [Integer]) -> Integer {
-  claim result.value() == sum_of_squares(xs)
+  claim result.value() == sum_of_squares(values(xs))
 
   var total = Integer.from_int(0)
   for x in xs { total = total.add(x.mul(x)) }
@@ -54,10 +67,15 @@ fn squared_length_of(xs: [Integer]) -> Integer {
 }
 
 fn evaluate(xs: [Integer], multiplier: Integer) -> Integer {
-  claim result.value() == polynomial(xs, multiplier.value())
+  claim result.value() == polynomial(values(xs), multiplier.value())
 
   var total = Integer.from_int(0)
-  for x in reverse xs { total = x.add(multiplier.mul(total)) }
+  for at, x in reverse xs {
+    invariant total.value() == polynomial(values(xs)[at..], multiplier.value())
+
+    prove values(xs)[at..][1..] == values(xs)[at + 1..]
+    total = x.add(multiplier.mul(total))
+  }
 
   total
 }

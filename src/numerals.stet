@@ -1,6 +1,7 @@
 // Writes long numbers in decimal, eight at a time, and puts text together from its end.
-import ./digits { radix, unit_of }
+import ./digits { radix }
 import ./lanes { Lane, Lanes, all_lanes, if_less, lane_count, where_less, zeros }
+import ./wholes { Wholes, rounded }
 
 // A *word* is eight decimal digits.
 const word_radix = 1e8
@@ -25,17 +26,16 @@ pub fn Numerals.new() -> Numerals { Numerals {} }
 pub fn Numerals.clear(edit self) { @words.clear() }
 
 // The number's digits have to be balanced, or else all positive.
-pub simd fn Numerals.add(edit self, digits: [Lanes], word_count: Size) -> Numeral {
-  var total = zeros()
-  for digit in digits { total += digit }
+pub simd fn Numerals.add(edit self, digits: [Wholes], word_count: Size) -> Numeral {
+  total = rounded(digits)
   sign = if_less(total, zeros(), all_lanes(-1.0), all_lanes(1.0))
 
   // Horner's rule, with words that are at most half of their radix, so that no sum is rounded.
   @values.grow_to(word_count, zeros())
   edit values = @values[..word_count]
   for edit value in values { value = zeros() }
-  for place, digit in reverse digits {
-    var carry = digit * sign * (1.0 / unit_of(place))
+  for digit in reverse digits {
+    var carry = digit.floats() * sign
     for edit value in values {
       sum = carry.plus_product(value, all_lanes(radix))
       carry = (sum * (1.0 / word_radix)).rounded()

@@ -1,14 +1,13 @@
 import big { Integer, Nat }
-import ./digits { balance, digit_at }
+import ./wholes { add_product, balance, each_whole, in_all_lanes, zero }
 
 fn expect_written(number: Integer) {
-  sign = F64(number.sign())
-  var digits =
-    List.filled_by(11, place => all_lanes(sign * digit_at(number.magnitude.limbs, place)))
-  _ = balance(edit digits)
+  var digits = zero(11)
+  add_product(edit digits, [each_whole(_ => number.sign())], in_all_lanes(number.abs()))
+  balance(edit digits)
 
   var numerals = Numerals(), page = Page(200)
-  _ = numerals.add([all_lanes(7.0)], 1)
+  _ = numerals.add([each_whole(_ => 7)], 1)
   numeral = numerals.add(digits, words_for(number.abs().to_float() else panic("too large")))
   page.prepend_hexadecimal(number.magnitude.low_limbs(4))
   page.prepend_spaces(17)

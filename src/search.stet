@@ -26,7 +26,11 @@ pub fn shortest_vector<n>(
   modulus: Integer,
 ) -> Vector {
   claim result.coordinates.size == n
-  claim lattice.is_in_lattice(result.coordinates, multiplier.value(), modulus.value())
+  claim lattice.is_in_lattice(
+    lattice.values(result.coordinates),
+    multiplier.value(),
+    modulus.value(),
+  )
 
   var search = Search<n> { weights: [0.0; n], bound: model.squared_heights[0] * slack, found: [] }
   search.descend(model, n - 1, 0.0)

@@ -5,7 +5,7 @@
 part proofs/wholes
 
 import big { Integer, is_congruent }
-import ./digits { digit_bits, places_for, unit_of }
+import ./digits { digit_bits, places_for, radix, unit_of }
 import ./lanes { Lane, Lanes, each_lane, has_lane, lane_count, zeros }
 
 const base = 1 << digit_bits
@@ -32,7 +32,8 @@ pub inline fn Wholes.of_floats(digits: Lanes, place: Size) -> Wholes {
   each_whole(k => counts.of[k].to_int_clamped(-base, base))
 }
 
-pub inline fn Wholes.floats(self) -> Lanes { each_lane(k => F64(i32(@of[k]))) }
+// The digits have to fit in 32 bits.
+pub inline fn Wholes.floats(self) -> Lanes { each_lane(k => F64(i32.wrap(@of[k]))) }
 
 // The digits have to be balanced, or else all positive.
 pub inline fn rounded(number: [Wholes]) -> Lanes {
@@ -65,8 +66,38 @@ pub fn in_all_lanes(number: Integer) -> List<Wholes> {
   digits
 }
 
+// A product of such digits takes one instruction, and needs no guard.
+spec fn Wholes.is_small(self) -> Bool {
+  every digit in @of { -2 * base <= digit < 2 * base }
+}
+
+inline fn are_small(number: [Wholes]) -> Bool {
+  claim if result {
+    every digit in number { digit.is_small() }
+  }
+
+  var excess = Wholes { of: [0; lane_count] }
+  for place, digit in number {
+    invariant every lane in 0..lane_count {
+      if excess.of[lane] == 0 {
+        every at in 0..place { -2 * base <= number[at].of[lane] < 2 * base }
+      }
+    }
+
+    excess = each_whole(k => if -2 * base <= digit.of[k] < 2 * base { excess.of[k] } else { 1 })
+  }
+
+  mask = zero_lanes([excess])
+  prove every lane in 0..lane_count {
+    if mask == 0xff { has_lane(mask, lane) and excess.of[lane] == 0 }
+  }
+
+  mask == 0xff
+}
+
 // Adds `factor`, a digit in place `offset`, times a number to a sum, with no carries.
 inline fn add_multiple(edit sum: [Wholes], factor: Wholes, offset: Size, number: [Wholes]) {
+  proved require factor.is_small() and every digit in number { digit.is_small() }
   claim sum.size == (old sum).size
   claim every lane in 0..lane_count {
     value(sum, lane)
@@ -83,8 +114,12 @@ inline fn add_multiple(edit sum: [Wholes], factor: Wholes, offset: Size, number:
 
     spec before = sum
     total = copy sum[offset + place]
+    prove every lane in 0..lane_count {
+      i32.wrap(factor.of[lane]) == factor.of[lane] and i32.wrap(digit.of[lane]) == digit.of[lane]
+    }
+
     sum[offset + place] =
-      each_whole(k => total.of[k] + Int(i32(factor.of[k])) * Int(i32(digit.of[k])))
+      each_whole(k => total.of[k] + Int(i32.wrap(factor.of[k])) * Int(i32.wrap(digit.of[k])))
     prove every lane in 0..lane_count {
       value(sum, lane)
         == value(old sum, lane)
@@ -100,6 +135,7 @@ inline fn add_multiple(edit sum: [Wholes], factor: Wholes, offset: Size, number:
 // The sum has to have as many places as the two factors together, and isn't carried until
 // `balance`.
 pub simd fn add_product(edit sum: [Wholes], a: [Wholes], b: [Wholes]) {
+  require are_small(a) and are_small(b)
   claim sum.size == (old sum).size
   claim every lane in 0..lane_count {
     value(sum, lane) == value(old sum, lane) + value(a, lane) * value(b, lane)
@@ -125,22 +161,45 @@ pub simd fn balance(edit number: [Wholes]) {
   claim number.size == (old number).size
   claim every lane in 0..lane_count { value(number, lane) == value(old number, lane) }
 
-  for place in 1..number.size {
-    invariant number.size == (old number).size
-    invariant every lane in 0..lane_count { value(number, lane) == value(old number, lane) }
+  _ = balance_between(edit number, 0, number.size - 1)
+}
 
-    spec before = number
-    (low, high) = (copy number[place - 1], copy number[place])
-    carry = each_whole(k => (low.of[k] +% base / 2) >> digit_bits)
-    number[place - 1] = each_whole(k => low.of[k] - carry.of[k] * base)
-    spec between = number
-    number[place] = each_whole(k => high.of[k] + carry.of[k])
-    prove every lane in 0..lane_count { value(number, lane) == value(before, lane) } by {
-      with_digit(before, place - 1, number[place - 1], lane)
-      with_digit(between, place, number[place], lane)
+// Carries from place `first` up to place `last`, and returns the sum of those places, rounded.
+inline fn balance_between(edit number: [Wholes], first: Size, last: Size) -> Lanes {
+  require first <= last < number.size
+  claim number.size == (old number).size
+  claim every lane in 0..lane_count { value(number, lane) == value(old number, lane) }
+
+  var sum = copy number[first], total = zeros(), unit = unit_of(first)
+  for place in first..last {
+    invariant number.size == (old number).size
+    invariant every lane in 0..lane_count {
+      value(number.with_item_at(place, sum), lane) == value(old number, lane)
+    }
+
+    spec before = number.with_item_at(place, sum)
+    (low, high) = (copy sum, copy number[place + 1])
+    digit = each_whole(k => low_digit(low.of[k]))
+    sum = each_whole(k => high.of[k] + carry_of(low.of[k]))
+    number[place] = digit
+    (total, unit) = (total + digit.floats() * unit, unit * radix)
+    prove every lane in 0..lane_count {
+      value(number.with_item_at(place + 1, sum), lane) == value(before, lane)
+    } by {
+      prove before.with_item_at(place, digit) == number
+      splits(low.of[lane])
+      with_digit(before, place, digit, lane)
+      with_digit(number, place + 1, sum, lane)
     }
   }
+
+  number[last] = sum
+  total + sum.floats() * unit
 }
+
+inline fn low_digit(sum: Int) -> Int { ((sum +% base / 2) & (base - 1)) - base / 2 }
+
+inline fn carry_of(sum: Int) -> Int { ((sum >> (digit_bits - 1)) + 1) >> 1 }
 
 // Drops the highest places, as long as they're zero in every lane.
 pub simd fn trim(edit number: List<Wholes>) {
@@ -193,25 +252,61 @@ pub inline fn zero_lanes(number: [Wholes]) -> u64 {
   mask
 }
 
+// Returns a bit for each lane whose number isn't zero, if its digits are balanced.
+pub inline fn nonzero_lanes(number: [Wholes]) -> u64 {
+  claim every lane in 0..lane_count {
+    if has_lane(result, lane) { value(number, lane) != 0 }
+  }
+
+  var large = Wholes { of: [0; lane_count] }
+  for place, digit in number {
+    invariant every lane in 0..lane_count {
+      if large.of[lane] == 0 {
+        every at in 0..place { -base < number[at].of[lane] < base }
+      }
+    }
+
+    large = each_whole(k => if -base < digit.of[k] < base { large.of[k] } else { 1 })
+  }
+
+  mask = zero_lanes([large]) & ~zero_lanes(number)
+  prove every lane in 0..lane_count {
+    if has_lane(mask, lane) { value(number, lane) != 0 }
+  } by {
+    prove has_lane(zero_lanes([large]), lane) and not has_lane(zero_lanes(number), lane)
+    prove large.of[lane] == 0
+    some_digit(number, lane)
+  }
+
+  mask
+}
+
 // Subtracts multiples of the modulus until the number is at most about half of it, and balances it.
 // Floats choose the multiples. The number's last two places have to be spare.
 pub simd fn reduce(edit number: [Wholes], modulus: [Wholes], rounded_modulus: F64) {
+  require are_small(modulus)
   proved require every lane in 0..lane_count { value(modulus, lane) > 0 }
   claim every lane in 0..lane_count {
     is_congruent(value(number, lane), value(old number, lane), value(modulus, lane))
   }
 
-  balance(edit number)
-  for offset in reverse 0..places_for(rounded(number).abs() * (0.5 / rounded_modulus)) {
+  var total = balance_between(edit number, 0, number.size - 1)
+  for offset in reverse 0..places_for(total.abs() * (0.5 / rounded_modulus)) {
     invariant every lane in 0..lane_count {
       is_congruent(value(number, lane), value(old number, lane), value(modulus, lane))
     }
 
-    quotient = (rounded(number) * (-1.0 / rounded_modulus / unit_of(offset))).rounded()
-    factor = each_whole(k => quotient.of[k].to_int_clamped(-2 * base, 2 * base))
+    quotient = (total * (-1.0 / rounded_modulus / unit_of(offset))).rounded()
+    factor = each_whole(k => quotient.of[k].to_int_clamped(-2 * base, 2 * base - 1))
     spec before = number
     add_multiple(edit number, factor, offset, modulus)
-    balance(edit number)
+
+    // The next quotient depends on the place below too, if the modulus is small.
+    total = balance_between(
+      edit number,
+      max(offset - 1, 0),
+      min(offset + modulus.size + 1, number.size - 1),
+    )
     prove every lane in 0..lane_count {
       is_congruent(value(number, lane), value(old number, lane), value(modulus, lane))
     } by {

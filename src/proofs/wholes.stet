@@ -31,3 +31,16 @@ proof fn next_digit(number: [Wholes], place: Int, lane: Lane) {
     prove number[..place][1..] == number[1..][..place - 1]
   }
 }
+
+// The lowest digit that isn't zero is too small for the higher ones to cancel.
+proof fn some_digit(number: [Wholes], lane: Lane) {
+  require every digit in number { -base < digit.of[lane] < base }
+  claim value(number, lane) != 0 or every digit in number { digit.of[lane] == 0 }
+
+  if number.size > 0 { some_digit(number[1..], lane) }
+}
+
+proof fn splits(sum: Int) {
+  require Int.min_value() <= sum <= Int.max_value()
+  claim sum == low_digit(sum) + base * carry_of(sum) by bits
+}
