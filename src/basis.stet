@@ -127,6 +127,14 @@ pub fn Basis.combination(self, weights: [Int; n]) -> List<Integer> {
   List.filled_by(n, column => @coordinate(weights, column))
 }
 
+pub fn Basis.rows(self) -> List<List<Integer>> {
+  List.filled_by(n, row => {
+    var weights = [0; n]
+    weights[row] = 1
+    @combination(weights)
+  })
+}
+
 fn Basis.coordinate(self, weights: [Int; n], column: Int) -> Integer {
   var limbs = List<u64>(), carry: i128 = 0
   limbs.reserve(@planes.size + 1)

@@ -1,5 +1,3 @@
-import ./samples { rows_of }
-
 // Limbs at which carries begin and end.
 type Limb = zero | half | below_half | full | other(u64)
 
@@ -37,7 +35,7 @@ test "a basis agrees with rows of big integers" (a: List<Limb>, m: List<Limb>, s
     [zero, minus_a, one],
   ]
 
-  expect rows_of(basis) == model
+  expect basis.rows() == model
   for step in steps {
     match step {
       :add(target, source, factor, shift) if target != source => {
@@ -56,7 +54,7 @@ test "a basis agrees with rows of big integers" (a: List<Limb>, m: List<Limb>, s
       else => {}
     }
 
-    expect rows_of(basis) == model
+    expect basis.rows() == model
     for row in 0..3 { expect is_close(basis.rounded_row(row), model[row]) }
   }
 }

@@ -1,6 +1,6 @@
 // Writes many entries of a ranking, exactly as `report.accepted_entry` would, from the vectors that
 // a finder gives. That function still writes any entry that floats leave in doubt.
-import big { Nat }
+import big { Integer, Nat }
 import ./batch { batch_size }
 import ./cascade { Plan, least_batch }
 import ./digits { bits_at }
@@ -13,6 +13,15 @@ import ./report
 import ./standings { Listing }
 import ./wholes { each_whole, rounded }
 
+// The first places are the ones that get used, so their vectors are confirmed as the shortest.
+// That would take too long for more of them, or for a larger modulus.
+const confirmed_places = 10
+const max_confirmed_modulus = Integer.from_int(1).shl(1024)
+
+fn needs_confirming(place: Int, modulus: Modulus) -> Bool {
+  place <= confirmed_places and modulus.compare(max_confirmed_modulus) <= 0
+}
+
 // Returns the entries that come after the first `start`, up to place `end`. `writer` is none at
 // first, and can be passed again for the same contest.
 pub fn entries(
@@ -24,6 +33,15 @@ pub fn entries(
 ) -> Page {
   require start < end <= start + batch_size
 
+  // An entry that needs confirming is only ever written from vectors that have been.
+  claim before report.accepted_entry(place, accepted, _) {
+    if needs_confirming(place, contest.criteria.modulus) { contest.criteria.is_confirmed(accepted) }
+  }
+
+  claim before Writer.prepend_entry(_, _, _, first, at, _) {
+    not needs_confirming(first + at + 1, contest.criteria.modulus)
+  }
+
   criteria = contest.criteria
   if writer is none and end - start >= least_batch and contest.plan is some(plan) {
     writer = Writer(plan, criteria.modulus)
@@ -32,12 +50,15 @@ pub fn entries(
   var page = Page((end - start) * (writer?.entry_size else 0))
   if edit writer is some(active) { active.find(listing, start, end - start) }
   for at in reverse 0..end - start {
-    if edit writer is some(active)
+    is_to_confirm = needs_confirming(start + at + 1, criteria.modulus)
+    if not is_to_confirm
+        and edit writer is some(active)
         and active.prepend_entry(edit page, listing, start, at, criteria) {
       continue
     }
 
-    accepted = listing.entrant(start + at).evidence(criteria)
+    graded = listing.entrant(start + at).evidence(criteria)
+    accepted = if is_to_confirm { criteria.confirm(graded.multiplier) } else { graded }
     text = report.accepted_entry(start + at + 1, accepted, criteria.modulus)
     page.make_room(text.size)
     page.prepend(text)

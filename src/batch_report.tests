@@ -1,4 +1,3 @@
-import big { Integer }
 import random
 import ./lattice { Dimension }
 import ./merit { Fraction }
@@ -37,7 +36,7 @@ test "it writes random multipliers' entries as the plain report does" {
 
 test "so it does for lopsided lattices" (sample: Sample, last: Dimension) {
   multipliers = Shape.all.map(shape => Sample { ..sample, shape }.generator().multiplier)
-  near = multipliers.flat_map(multiplier => List.filled_by(2, at => multiplier.add_int(at)))
+  near = multipliers.flat_map(multiplier => List.filled_by(6, at => multiplier.add_int(at)))
   expect_plain_entries(near, sample.generator().modulus, last, 0)
 }
 
@@ -54,4 +53,11 @@ test "a half is too near to call" {
     edit sure,
   )
   expect sure == 0b1110_0011
+}
+
+// README.md promises these.
+test "the first ten places are confirmed, for a modulus up to 2^1024" {
+  limit = whole(1).shl(1024)
+  expect needs_confirming(each(1, 10), each(whole(2), limit))
+  expect not needs_confirming(11, whole(2)) and not needs_confirming(1, limit.add_int(1))
 }

@@ -3,8 +3,8 @@ import random
 import ./basis { Basis, first_basis }
 import ./lattice { max_dimension }
 import ./plain
-import ./reduction { reduce }
-import ./samples { Generator, Sample, rows_of }
+import ./reduction { reduce, reduced_rows }
+import ./samples { Generator, Sample }
 
 fn float(number: Integer) -> F64 { number.to_float() else panic("too large") }
 
@@ -58,7 +58,7 @@ fn expect_shortest_from<n>(
   edit rng: random.Rng,
 ) {
   reduced = reduce(edit basis)
-  var rows = rows_of(basis)
+  var rows = basis.rows()
   for _ in 0..40 {
     if not expect_shortest<n>(rows, generator.modulus, lengths[n - 2]) { break }
 
@@ -90,18 +90,13 @@ test "so it does at real sizes" {
   expect_shortest_for(sample.generator(), u32(each(0..4)))
 }
 
-fn reduced_rows(generator: Generator) -> List<List<Integer>> {
-  var basis = first_basis(generator.multiplier.magnitude, generator.modulus.magnitude)
-  _ = reduce(edit basis)
-  rows_of(basis)
-}
-
 test "it only chooses between two vectors if their lengths differ by more than the tolerance" {
   var rng = random.new(6)
   for step_bits in 0..90 {
     for sign in [-1, 1] {
       generator = samples.near_tie(edit rng, 100, Integer.from_int(sign).shl(step_bits))
-      rows = reduced_rows(generator)
+      rows =
+        reduced_rows(first_basis(generator.multiplier.magnitude, generator.modulus.magnitude), 2)[0]
       lengths = plain.shortest_squared_lengths(generator.multiplier, generator.modulus, 2)
       expect expect_shortest<2>(rows, generator.modulus, lengths[0])
 

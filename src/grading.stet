@@ -1,11 +1,13 @@
 // Tests one multiplier, a dimension at a time, and stops at the first that it fails.
 import big { Integer }
 import ./basis { Basis, first_basis }
-import ./lattice { Dimension, Vector, is_in_lattice, max_dimension, values }
+import ./lattice { Dimension, Vector, is_in_lattice, max_dimension, sum_of_squares, values }
 import ./merit { Bar, Fraction, Merit, Scale, reaches, squared_merit }
-import ./reduction { reduce }
+import ./quadratic { Point }
+import ./reduction { reduce, reduced_rows }
 import ./roots { Root }
 import ./search { shortest_vector }
+import ./shortest { confirms, is_least }
 
 pub type Modulus = Integer where it.compare(Integer.from_int(2)) >= 0
 
@@ -79,6 +81,20 @@ spec fn is_worst(worst: Merit, vectors: [Vector], modulus: Int) -> Bool {
     }
 }
 
+spec fn Criteria.are_shortest(self, multiplier: Integer, vectors: [Vector]) -> Bool {
+  every at, vector in vectors {
+    is_least(vector.squared_length.value(), at + 2, multiplier.value(), @modulus.value())
+  }
+}
+
+// Whether it has a true shortest vector for each dimension, and the worst of their merits.
+pub spec fn Criteria.is_confirmed(self, accepted: Accepted) -> Bool {
+  accepted.vectors.size == @last_dimension - 1
+    and @are_passes(accepted.multiplier, accepted.vectors)
+    and @are_shortest(accepted.multiplier, accepted.vectors)
+    and is_worst(accepted.worst, accepted.vectors, @modulus.value())
+}
+
 pub fn Criteria.grade(self, multiplier: Integer) -> Verdict {
   require not multiplier.negative
 
@@ -105,6 +121,49 @@ pub fn Criteria.grade(self, multiplier: Integer) -> Verdict {
 
   worst = worst_merit(vectors, @scale)
   :accepted(Accepted { multiplier, vectors, worst })
+}
+
+// Grades a multiplier that has been accepted, and checks exactly that each of its vectors is the
+// shortest. The program stops if one isn't. This takes some tens of times as long as `grade`.
+pub fn Criteria.confirm(self, multiplier: Integer) -> Accepted {
+  require not multiplier.negative
+  claim result.multiplier == multiplier and @is_confirmed(result)
+
+  // No vector at all, in any dimension that's tested, has a merit below the threshold.
+  claim every dimension in 2..=@last_dimension {
+    every vector: Point {
+      if vector.of.size == dimension
+          and is_in_lattice(vector.of, multiplier.value(), @modulus.value()) {
+        reaches(sum_of_squares(vector.of), dimension, @modulus.value(), @threshold)
+      }
+    }
+  }
+
+  :accepted(accepted) = @grade(multiplier) else panic("a listed multiplier misses the threshold")
+  bases = reduced_rows(first_basis(multiplier.magnitude, @modulus.magnitude), @last_dimension)
+  for at, vector in accepted.vectors {
+    invariant @are_shortest(multiplier, accepted.vectors[..at])
+
+    if bases[at].size != at + 2
+        or not confirms(bases[at], vector.squared_length, multiplier, @modulus) {
+      panic("a vector couldn't be confirmed as the shortest")
+    }
+  }
+
+  prove every dimension in 2..=@last_dimension {
+    every vector: Point {
+      if vector.of.size == dimension
+          and is_in_lattice(vector.of, multiplier.value(), @modulus.value()) {
+        reaches(sum_of_squares(vector.of), dimension, @modulus.value(), @threshold)
+      }
+    }
+  } by {
+    least = accepted.vectors[dimension - 2].squared_length.value()
+    prove is_least(least, dimension, multiplier.value(), @modulus.value())
+    merit.longer_reaches(least, sum_of_squares(vector.of), dimension, @modulus.value(), @threshold)
+  }
+
+  accepted
 }
 
 // Tests dimension n and those after it, and adds the vector of each that passes to `passes`.

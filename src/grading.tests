@@ -62,3 +62,9 @@ test "stopping early gives the verdict that testing every dimension would" (
     }
   }
 }
+
+test "confirming a multiplier gives what grading it did" (sample: Sample, last: Dimension) {
+  generator = sample.generator()
+  criteria = Criteria(generator.modulus, percent(0), last)
+  expect criteria.grade(generator.multiplier) == :accepted(criteria.confirm(generator.multiplier))
+}

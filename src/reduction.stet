@@ -3,7 +3,9 @@
 // As in Lehmer's method for the GCD, it works in rounds. Each reduces a model of the basis, records
 // its steps in a matrix of small integers, and applies that to the long integers once. A rounding
 // error can only make a round less useful, since any such matrix leaves the lattice as it was.
+import big { Integer }
 import ./basis { Basis, Link }
+import ./lattice { Dimension, max_dimension }
 import ./model { Model, minus_multiple, model_of }
 
 // Two rows are swapped if that takes a squared height below this much of what it was. The search
@@ -38,6 +40,17 @@ pub fn reduce<n>(edit basis: Basis<n>) -> Reduced<n> {
 
     model = model_of(basis)
   }
+}
+
+// Returns reduced rows for dimension n, and for each after it up to `last`.
+pub fn reduced_rows<n>(take basis: Basis<n>, last: Dimension) -> List<List<List<Integer>>> {
+  link = reduce(edit basis).link
+  var bases: List<List<List<Integer>>> = [basis.rows()]
+  if n < max_dimension {
+    if n < last { bases.append(reduced_rows(basis.extended(link), last)) }
+  }
+
+  bases
 }
 
 // Takes a step that was too large for a matrix. Returns false if there's none left.

@@ -1,7 +1,6 @@
-import big { Integer }
 import ./basis { first_basis }
-import ./lattice { Vector, max_dimension }
-import ./samples { Generator, Sample, rows_of }
+import ./lattice { Vector }
+import ./samples { Generator, Sample }
 
 // Bareiss's method, without the sign.
 fn absolute_determinant(take rows: List<List<Integer>>) -> Integer {
@@ -26,7 +25,7 @@ fn absolute_determinant(take rows: List<List<Integer>>) -> Integer {
 // perpendicular if the product of their lengths isn't far above that determinant.
 fn expect_reduced_from<n>(take basis: Basis<n>, generator: Generator) {
   reduced = reduce(edit basis)
-  rows = rows_of(basis)
+  rows = basis.rows()
   expect absolute_determinant(rows) == generator.modulus
 
   var product = Integer.from_int(1)

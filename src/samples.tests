@@ -2,7 +2,6 @@
 // most of these are shaped to give a lopsided one, which is where floats run short.
 import big { Integer, Nat }
 import random
-import ./basis { Basis }
 
 pub type Shape = any_size | short | near_fraction | sparse | near_root | near_modulus
 
@@ -39,15 +38,6 @@ pub fn below(edit rng: random.Rng, bits: Size) -> Integer {
   }
 
   Nat.from_limbs(limbs).low_bits(bits).to_integer()
-}
-
-// Returns the basis's rows as big integers.
-pub fn rows_of<n>(basis: Basis<n>) -> List<List<Integer>> {
-  List.filled_by(n, row => {
-    var weights = [0; n]
-    weights[row] = 1
-    basis.combination(weights)
-  })
 }
 
 // Returns a generator whose two shortest vectors in dimension 2 have coordinates of about `bits`

@@ -81,3 +81,22 @@ pub proof fn thresholds_agree(
   power_of_sum(below, t, t)
   roots.order_with_ratio(above * above, below * below, squared_merit(squared_length, t, modulus))
 }
+
+pub proof fn longer_reaches(
+  short: Int,
+  long: Int,
+  t: Dimension,
+  modulus: Int,
+  threshold: Fraction,
+) {
+  require 0 <= short <= long, reaches(short, t, modulus, threshold)
+  claim reaches(long, t, modulus, threshold)
+
+  below = threshold.denominator.value()
+  roots.same_power(short, t)
+  roots.same_power(long, t)
+  roots.same_power(below, 2 * t)
+  power_of_sum(below, t, t)
+  power_grows_with_base(short, long, t)
+  prove big.power(below, 2 * t) * hermite_power(t).1 >= 0
+}
