@@ -1,3 +1,4 @@
+import random
 import ./basis { first_basis }
 import ./lattice { max_dimension }
 import ./plain
@@ -89,4 +90,57 @@ test "it tells apart vectors whose lengths are equal as floats" {
   generator = Generator { multiplier, modulus: multiplier.pow(2).add_int(d) }
   expect lengths(generator)[0] == multiplier.pow(2).add_int(min(d * d, 1))
   expect_same_as_plain(generator)
+}
+
+test "it finds the shorter of two vectors, however near their lengths are" {
+  var rng = random.new(7)
+  bits = each(60, 100, 700)
+  for step_bits in 0..bits - 10 by bits / 60 {
+    for sign in [-1, 1] {
+      generator = samples.near_tie(edit rng, bits, Integer.from_int(sign).shl(step_bits))
+      expected = plain.shortest_squared_lengths(generator.multiplier, generator.modulus, 2)
+      expect lengths(generator)[0] == expected[0]
+    }
+  }
+}
+
+fn modeled_squared_length<n>(model: Model<n>, weights: [Int; n]) -> F64 {
+  var total = 0.0
+  for k in 0..n {
+    var along = 0.0
+    for row in k..n { along += F64(weights[row]) * model.mu[row][k] }
+    total += along * along * model.squared_heights[k]
+  }
+
+  total
+}
+
+// The comment on `slack` argues that a squared length is right to 2^-27, and that two of them can't
+// be out of order by more than twice that.
+fn expect_accurate_from<n>(take basis: Basis<n>, edit rng: random.Rng) {
+  reduced = reduce(edit basis)
+  shift = reduced.model.shifts[0]
+  for _ in 0..20 {
+    var weights = [0; n]
+    for k in 0..n {
+      weights[k] = if reduced.model.shifts[k] == shift { rng.below(7) - 3 } else { 0 }
+    }
+
+    var exact = Integer.from_int(0)
+    for x in basis.combination(weights) { exact = exact.add(x.mul(x)) }
+    scaled = exact.divide_to_float(Integer.from_int(1).shl(2 * shift)) else panic("too long")
+    error = (modeled_squared_length(reduced.model, weights) - scaled).abs()
+    expect error <= scaled.ldexp(-27) and 1.0 + (1.0).ldexp(-26) < slack
+  }
+
+  if n < max_dimension { expect_accurate_from(basis.extended(reduced.link), edit rng) }
+}
+
+test "a model's squared lengths are as accurate as the margin assumes" (
+  sample: Sample,
+  is_huge: Bool,
+) {
+  Generator { multiplier, modulus } = sample.generator(scale: if is_huge { 8 } else { 1 })
+  var rng = random.new(sample.seed)
+  expect_accurate_from(first_basis(multiplier.magnitude, modulus.magnitude), edit rng)
 }
