@@ -46,6 +46,19 @@ test "so it does for small moduli" {
   expect_plain_entries(List.filled_by(150, at => whole(at * 7)), whole(modulus), each(2, 4, 8), 0)
 }
 
+// Modulo 2 k^6, these have a squared length in dimension 3 that's k times the one in dimension 4.
+test "so it does where two dimensions tie for worst" {
+  (modulus, multipliers) = each(
+    (8192, [1224, 2216, 3102, 3348, 942, 1528]),
+    (31250, [4487, 9827, 14605, 8735, 9580, 133]),
+    (93312, [21634, 215, 217, 647, 649, 1079]),
+    (235298, [22789, 115775, 110403, 110781, 113640, 1277]),
+  )
+
+  copies = multipliers.flat_map(multiplier => List.filled(12, whole(multiplier)))
+  expect_plain_entries(copies, whole(modulus), 4, 0)
+}
+
 test "a half is too near to call" {
   var sure: u64 = 0xff
   _ = surely_rounded(

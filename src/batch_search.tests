@@ -3,6 +3,7 @@ import random
 import ./basis { Basis, first_basis }
 import ./lattice { max_dimension }
 import ./plain
+import ./quadratic { gram_form, points_within }
 import ./reduction { reduce, reduced_rows }
 import ./samples { Generator, Sample }
 
@@ -132,4 +133,66 @@ test "a basis that's too skewed for the margin is never sound" {
     rows = whole_rows([[1, 0, 0], [0, 1, 0], [skew, 0, 1]])
     expect search_in<3, 0>(rows, Integer.from_int(1)).sound == if skew < 32 { 0xff } else { 0 }
   }
+}
+
+// Each row of these has a far smaller height than the first, as no reduced basis would. So the
+// shortest vector can need a weight that's several away from its center.
+fn expect_shortest_in_flat_bases<n>(edit rng: random.Rng) {
+  for _ in 0..150 {
+    var determinant = Integer.from_int(1), rows = List<List<Integer>>()
+    for row in 0..n {
+      height = if row == 0 { 10_000 } else { 300 + rng.below(3000) }
+      determinant = determinant.mul_int(height)
+      rows.push(
+        List.filled_by(
+          n,
+          column => Integer.from_int(
+            if column == row {
+              height
+            } else if column == 0 {
+              rng.below(5000)
+            } else if column < row {
+              rng.below(300)
+            } else {
+              0
+            }
+          ),
+        )
+      )
+    }
+
+    if search_in<n, 0>(rows, determinant).sound == 0 { continue }
+
+    form = gram_form(List.filled_by(n, column => rows.map(row => row[column])))
+    var shortest = form[1][0]
+    for found in points_within(form, form[1][0]) {
+      if found.value.sign() > 0 and found.value.compare(shortest) < 0 { shortest = found.value }
+    }
+
+    expect expect_shortest<n>(rows, determinant, shortest)
+  }
+}
+
+test "it finds the shortest vector of a flat basis" {
+  var rng = random.new(each(0..8))
+  expect_shortest_in_flat_bases<3>(edit rng)
+  expect_shortest_in_flat_bases<4>(edit rng)
+  expect_shortest_in_flat_bases<5>(edit rng)
+  expect_shortest_in_flat_bases<6>(edit rng)
+}
+
+// The rows are perpendicular, so the search would pass over the longer one if it had no slack.
+test "it notices a rival to the shortest vector in any row" {
+  (shortest, rival) = (each(0..8), each(0..8))
+  (step, is_clear) = each((1 << 7, false), (1 << 12, true))
+  var determinant = Integer.from_int(1), rows = List.filled(8, List.filled(8, Integer.from_int(0)))
+  for k, edit row in rows {
+    row[k] = Integer.from_int(
+      (1 << 40) + if k == shortest { 0 } else if k == rival { step } else { 1 << 38 }
+    )
+    determinant = determinant.mul(row[k])
+  }
+
+  var search = search_in<8, 1>(rows, determinant)
+  expect search.find() == if is_clear or rival == shortest { 0xff } else { 0 }
 }

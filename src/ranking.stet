@@ -203,6 +203,14 @@ pub fn Heat.finish(take self) -> Tally {
 fn Heat.record_screened(edit self, screened: Screened) {
   claim @tally.counts.total() == (old @tally).counts.total() + screened.count()
 
+  // One that's turned away counts as rejected if there's a threshold, and as accepted if not.
+  claim if @contest.criteria.threshold.numerator.value() == 0 {
+    @tally.counts.accepted >= old @tally.counts.accepted + screened.rejected_in.sum()
+  } else {
+    @tally.counts.rejected_in.sum()
+      >= (old @tally).counts.rejected_in.sum() + screened.rejected_in.sum()
+  }
+
   turned_away = Counts { rejected_in: screened.rejected_in }
   @tally.counts.add(
     if @contest.accepts_all() { Counts { accepted: turned_away.rejected() } } else { turned_away }
@@ -210,9 +218,11 @@ fn Heat.record_screened(edit self, screened: Screened) {
   @tally.counts.accepted += screened.merits.size
   @tally.standings.add_screened(screened.multipliers, screened.merits)
   @contest.prune(edit @tally)
-  spec settled = @tally.counts.total()
+  spec settled = @tally.counts
   for at, multiplier in screened.doubtful {
-    invariant @tally.counts.total() == settled + at
+    invariant @tally.counts.total() == settled.total() + at
+    invariant @tally.counts.accepted >= settled.accepted
+    invariant @tally.counts.rejected_in.sum() >= settled.rejected_in.sum()
 
     @grade(multiplier)
   }
