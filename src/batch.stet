@@ -2,7 +2,7 @@
 //
 // Whatever weights it's given, a batch's rows stay in their lattices: each change either is exact
 // or isn't made. A lane that has no candidate holds anything, and its results are ignored.
-import ./digits { carry_out, max_weight, places_for, radix, unit_of }
+import ./digits { carry_out, max_places, max_weight, places_for, radix, unit_of }
 import ./lanes {
   Lanes, Packing, all_lanes, group_of, rounder, if_less, lane_count, store, sum_of_magnitudes,
   where_less, zero_matrix, zero_row, zeros,
@@ -257,9 +257,12 @@ pub inline fn Batch.start_links(edit self, edit changes: [Change<n>]) {
 }
 
 // Adds multiples of the other rows to each link, by the last row of each change's weights. Those
-// are rounded to the unit of `offset`, and lanes where they're too large are left alone.
+// are rounded to the unit of `offset`, and lanes where they're too large are left alone. So are all
+// of the lanes, if a basis has grown too long for floats.
 pub inline fn Batch.add_to_links(edit self, offset: Size, edit changes: [Change<n>]) {
   products_end = offset + @sizes[0]
+  if products_end > max_places { return }
+
   end = max(@link_size, products_end)
   @widen_links(end)
   @make_link_room(end + 1)
@@ -336,11 +339,12 @@ pub inline fn Batch.append_links(edit self, edit changes: [Change<n>]) {
 }
 
 // Applies each group's change, except in lanes where its weights are too large to be exact.
-// Returns false if there were any.
+// Returns false if there were any. No lane changes if a basis has grown too long for floats.
 pub inline fn Batch.transform(edit self, edit changes: [Change<n>]) -> Bool {
+  limit = if @sizes.any(size => size > max_places) { 0.0 } else { max_weight }
   var is_complete = true
   for edit change in changes {
-    if drop_inexact(edit change.weights) { is_complete = false }
+    if drop_inexact(edit change.weights, limit) { is_complete = false }
   }
 
   for column in 0..@column_count() { @transform_column(column, edit changes) }
@@ -438,10 +442,10 @@ pub inline fn Batch.combine(self, group: Int, weights: [Lanes], edit coordinates
   }
 }
 
-inline fn drop_inexact<n>(edit weights: [[Lanes; n]; n]) -> Bool {
+inline fn drop_inexact<n>(edit weights: [[Lanes; n]; n], limit: F64) -> Bool {
   var exact = (u64(1) << lane_count) - 1
   for row in 0..n {
-    exact &= where_less(sum_of_magnitudes(weights[row]), all_lanes(max_weight))
+    exact &= where_less(sum_of_magnitudes(weights[row]), all_lanes(limit))
   }
 
   if exact == (u64(1) << lane_count) - 1 { return false }

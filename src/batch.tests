@@ -149,3 +149,27 @@ test "candidates move up in order, however they're spread over groups and batche
 
   expect moved == expected
 }
+
+// Each step makes the rows 26 bits longer.
+test "rows stop growing before their floats can overflow" {
+  var batch = Batch.new<2>(1)
+  batch.add(_ => 3.0)
+  var changes = changes_for(batch)
+  batch.start([7.0], edit changes)
+  weights = [[1 << 26, 1], [1, 1 << 26]]
+  while batch.sizes.all(size => size <= max_places) { expect_transform(edit batch, weights) }
+
+  rows = rows_in(batch, 0)
+  changes[0].weights = [[all_lanes(radix), all_lanes(1.0)], [all_lanes(1.0), all_lanes(radix)]]
+  expect not batch.transform(edit changes) and rows_in(batch, 0) == rows
+
+  var next = Batch.new<3>(1), chosen: u64 = 1
+  batch.move_up(edit chosen, edit next)
+  var next_changes = changes_for(next)
+  next.start_links(edit next_changes)
+  offset = each(0..4)
+  next_changes[0].weights[2] = [all_lanes(unit_of(offset)); 3]
+  next.add_to_links(offset, edit next_changes)
+  next.append_links(edit next_changes)
+  expect rows_in(next, 0) == rows.map(row => row + [whole(0)]) + [[whole(0), whole(-3), whole(1)]]
+}

@@ -74,6 +74,11 @@ spec fn Cutoff.is_missed_by(self, length: Length) -> Bool {
 
 // Returns a bit for each lane that's surely too short.
 pub inline fn Cutoff.missed_in(self, measured: Lanes) -> u64 {
+  // A row of zeros is no evidence.
+  claim every lane in 0..lane_count {
+    if has_lane(result, lane) { measured.of[lane] > 0.0 }
+  }
+
   // A vector that's no longer than was measured, give or take the tolerance, misses the threshold.
   claim every lane in 0..lane_count {
     every length: Length {

@@ -14,6 +14,9 @@ pub const radix = (1.0).ldexp(digit_bits)
 // than this. Every partial sum is then below 2^53 units, even with a carry, so none is rounded.
 pub const max_weight = (1.0).ldexp(27) - 1024.0
 
+// A sum can have products in this many places. Rounding the carries of a longer one could overflow.
+pub const max_places = 35
+
 const units = List.filled_by(40, place => (1.0).ldexp(digit_bits * place))
 
 pub inline fn unit_of(place: Int) -> F64 { units[place] }

@@ -105,6 +105,33 @@ test "so is one that's within the tolerance of it, in any dimension and on eithe
   }
 }
 
+// A lopsided lattice misses any ordinary threshold, so a wrong rejection only shows at its own
+// merit.
+test "it never takes the wrong side of a threshold that's near a lopsided lattice's merit" (
+  sample: Sample,
+  last: Dimension,
+  closeness: u8,
+) {
+  generator = sample.generator()
+  plan = Plan.of(generator.modulus, last) else return
+  criteria =
+    Criteria(generator.modulus, Fraction { numerator: whole(0), denominator: whole(1) }, last)
+  :accepted(accepted) = criteria.grade(generator.multiplier) else panic("rejected")
+  for side in [-1.0, 1.0] {
+    factor = 1.0 + side.ldexp(-1 - Int(closeness % 40))
+    numerator = floats.in_grains(accepted.worst.rounded().powi(2) * factor)
+    var sieve =
+      Sieve(plan, criteria.scale, Fraction { numerator, denominator: floats.one_in_grains() })
+    for _ in 0..lane_count { sieve.enter(generator.multiplier.magnitude) }
+    screened = sieve.finish()
+    if side < 0.0 {
+      expect screened.rejected_in.sum() == 0
+    } else {
+      expect screened.merits.is_empty()
+    }
+  }
+}
+
 test "it stops if the cascade loses a candidate" {
   sim.allow_panics(1)
   (modulus, is_lost) = (whole(1009), each(false, true))
