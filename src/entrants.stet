@@ -129,12 +129,6 @@ pub fn Entrants.only(self, numbers: [u64]) -> Entrants {
   var kept = Entrants { limb_count: @limb_count }
   for done, number in numbers {
     invariant kept.limb_count == @limb_count and kept.screened_count + kept.graded.size == done
-    invariant kept.graded.size == 0 or numbers[done - 1] >= @screened_count
-    invariant every at in 0..done {
-      every criteria: Criteria {
-        kept.standing(at, criteria) == @standing(numbers[at], criteria)
-      }
-    }
 
     kept.push(@get(Int(number)))
   }

@@ -97,30 +97,9 @@ simd fn solutions_in(vectors: [Vectors], multiplier: [Wholes], modulus: Divisor)
 
   powers = powers_of(multiplier, vectors.size + 1, modulus)
   var solutions: u64 = 0xff
-  for at, one in vectors {
-    invariant every lane in 0..lane_count {
-      if has_lane(solutions, lane) {
-        are_solutions(vectors[..at], multiplier, modulus.exact.value(), lane)
-      }
-    }
-
+  for one in vectors {
     left = remainder_of(one.coordinates, powers, proof_only(multiplier), modulus)
-    solved = zero_lanes(left) & nonzero_lanes(one.squared_length)
-    prove every lane in 0..lane_count {
-      if has_lane(solved, lane) {
-        is_in_lattice(
-          in_lane(one.coordinates, lane),
-          value(multiplier, lane),
-          modulus.exact.value(),
-        )
-      }
-    }
-
-    prove every lane in 0..lane_count {
-      has_lane(solutions & solved, lane) == (has_lane(solutions, lane) and has_lane(solved, lane))
-    }
-
-    solutions &= solved
+    solutions &= zero_lanes(left) & nonzero_lanes(one.squared_length)
   }
 
   solutions
@@ -151,24 +130,6 @@ fn powers_of(multiplier: [Wholes], count: Size, modulus: Divisor) -> List<List<W
     add_product(edit power, last, multiplier)
     reduce(edit power, modulus.digits, modulus.rounded)
     trim(edit power)
-    prove every lane in 0..lane_count {
-      is_congruent(
-        value(power, lane),
-        value(multiplier, lane).power(powers.size),
-        modulus.exact.value(),
-      )
-    } by {
-      add_term(
-        value(power, lane),
-        0,
-        0,
-        value(multiplier, lane),
-        value(last, lane),
-        value(multiplier, lane).power(powers.size - 1),
-        modulus.exact.value(),
-      )
-    }
-
     powers.push(power)
   }
 
@@ -202,7 +163,6 @@ fn remainder_of(
       )
     }
 
-    spec before = sum
     add_product(edit sum, coordinate, powers[at])
     prove every lane in 0..lane_count {
       is_congruent(
@@ -213,57 +173,9 @@ fn remainder_of(
     } by {
       (xs, a) = (in_lane(coordinates, lane), value(multiplier, lane))
       lattice.next_term(xs, a, at)
-      big.congruent_to_remainder(value(sum, lane), m)
-      add_term(
-        value(sum, lane),
-        value(before, lane),
-        polynomial(xs[..at], a),
-        xs[at],
-        value(powers[at], lane),
-        a.power(at),
-        m,
-      )
     }
   }
 
-  spec unreduced = sum
   reduce(edit sum, modulus.digits, modulus.rounded)
-  prove every lane in 0..lane_count {
-    is_congruent(
-      polynomial(in_lane(coordinates, lane), value(multiplier, lane)),
-      value(sum, lane),
-      m,
-    )
-  } by {
-    prove in_lane(coordinates, lane)[..coordinates.size] == in_lane(coordinates, lane)
-    big.congruence_is_transitive(
-      value(sum, lane),
-      value(unreduced, lane),
-      polynomial(in_lane(coordinates, lane), value(multiplier, lane)),
-      m,
-    )
-  }
-
   sum
-}
-
-// A sum and a power can each be replaced by a number that's congruent to it.
-proof fn add_term(
-  total: Int,
-  sum: Int,
-  true_sum: Int,
-  x: Int,
-  power: Int,
-  true_power: Int,
-  m: Int,
-) {
-  require is_congruent(total, sum + x * power, m)
-  require is_congruent(sum, true_sum, m), is_congruent(power, true_power, m)
-  claim is_congruent(total, true_sum + x * true_power, m)
-
-  big.difference_is_multiple(sum, true_sum, m)
-  big.difference_is_multiple(power, true_power, m)
-  multiple = (sum - true_sum) / m + x * ((power - true_power) / m)
-  big.congruent_by_multiple(sum + x * power, true_sum + x * true_power, multiple, m)
-  big.congruence_is_transitive(total, sum + x * power, true_sum + x * true_power, m)
 }

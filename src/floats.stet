@@ -50,25 +50,12 @@ pub proof fn grows_with_steps(low: Int, high: Int) {
   claim if 0 <= low < high { grains_at(low) < grains_at(high) }
   decreases high - low
 
-  if low < high {
-    grows_by_a_step(high - 1)
-    grows_with_steps(low, high - 1)
-  }
-}
-
-proof fn grows_by_a_step(steps: Int) {
-  claim if steps < 0 {
-    grains_at(steps) == grains_at(steps + 1)
-  } else {
-    grains_at(steps) < grains_at(steps + 1)
-  }
+  if low < high { grows_with_steps(low, high - 1) }
 }
 
 pub proof fn keeps_order(low: F64, high: F64) {
   require 0.0 < low < high
   claim grains(low) < grains(high)
-
-  prove low.bits() < high.bits()
 
   grows_with_steps(low.bits(), high.bits())
 }

@@ -159,7 +159,6 @@ pub fn Criteria.confirm(self, multiplier: Integer) -> Accepted {
     }
   } by {
     least = accepted.vectors[dimension - 2].squared_length.value()
-    prove is_least(least, dimension, multiplier.value(), @modulus.value())
     merit.longer_reaches(least, sum_of_squares(vector.of), dimension, @modulus.value(), @threshold)
   }
 

@@ -27,10 +27,7 @@ pub proof fn next_term(xs: [Int], a: Int, at: Int) {
   require 0 <= at < xs.size
   claim polynomial(xs[..at + 1], a) == polynomial(xs[..at], a) + xs[at] * a.power(at)
 
-  if at > 0 {
-    next_term(xs[1..], a, at - 1)
-    prove xs[..at + 1][1..] == xs[1..][..at] and xs[..at][1..] == xs[1..][..at - 1]
-  }
+  if at > 0 { next_term(xs[1..], a, at - 1) }
 }
 
 pub type Vector { pub readonly coordinates: List<Integer>, pub readonly squared_length: Integer }
@@ -70,12 +67,7 @@ fn evaluate(xs: [Integer], multiplier: Integer) -> Integer {
   claim result.value() == polynomial(values(xs), multiplier.value())
 
   var total = Integer.from_int(0)
-  for at, x in reverse xs {
-    invariant total.value() == polynomial(values(xs)[at..], multiplier.value())
-
-    prove values(xs)[at..][1..] == values(xs)[at + 1..]
-    total = x.add(multiplier.mul(total))
-  }
+  for x in reverse xs { total = x.add(multiplier.mul(total)) }
 
   total
 }

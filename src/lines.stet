@@ -110,7 +110,6 @@ fn LineReader.enter_batch(edit self, text: [u8], breaks: [Size]) {
   if edit @numbers is some(numbers) {
     readable = numbers.read(text, breaks) & unread
     @heat.enter_batch(edit numbers.digits, readable)
-    proof ones_split(unread, readable)
     unread &= ~readable
   }
 
@@ -136,25 +135,6 @@ fn LineReader.enter_batch(edit self, text: [u8], breaks: [Size]) {
   }
 
   @line_count += count
-}
-
-proof fn ones_split(mask: u64, part: u64) {
-  require part & ~mask == 0
-  claim mask.count_ones() == part.count_ones() + (mask & ~part).count_ones()
-  decreases mask
-
-  if mask != 0 {
-    ones_split(mask >> 1, part >> 1)
-    lowest_one(mask)
-    lowest_one(part)
-    lowest_one(mask & ~part)
-    prove (mask & ~part) >> 1 == (mask >> 1) & ~(part >> 1) by bits
-    prove (mask & 1) == (part & 1) + ((mask & ~part) & 1) by bits
-  }
-}
-
-proof fn lowest_one(mask: u64) {
-  claim mask.count_ones() == (mask >> 1).count_ones() + Int(mask & 1) by bits
 }
 
 // Returns false if the line can't be read.

@@ -44,7 +44,6 @@ pub fn gram_form(columns: [List<Integer>]) -> List<List<Integer>> {
   one = Integer.from_int(1)
   var form = zero_form(columns.size)
   for at, column in columns {
-    invariant is_form(form) and form.size == columns.size
     invariant every point: Point {
       if point.of.size == columns.size {
         value_at(form, point.of) == sum_of_squared_dots(columns[..at], point.of)
@@ -88,9 +87,7 @@ fn plus_square(
   if form.is_empty() { return [] }
 
   var rows = plus_square(form[1..], scale, sign, line[1..], divisor)
-  spec later = rows
   rows.insert(0, blend(scale, form[0], line[0].mul_int(sign), line, divisor))
-  prove rows[1..] == later
   prove every point: Point {
     if point.of.size == form.size {
       divisor.value() * value_at(rows, point.of)
@@ -98,10 +95,6 @@ fn plus_square(
           + sign * dot(line, point.of) * dot(line, point.of)
     }
   } by {
-    tail = Point { of: point.of[1..] }
-    prove divisor.value() * value_at(later, tail.of)
-      == scale.value() * value_at(form[1..], tail.of)
-        + sign * dot(line[1..], tail.of) * dot(line[1..], tail.of)
     adds_a_row(rows, form, scale.value(), sign, line, divisor.value(), point.of)
   }
 
@@ -158,7 +151,6 @@ pub fn dot_product(xs: [Integer], ys: [Integer]) -> Integer {
   for at, x in reverse xs {
     invariant total.value() == dot(xs[at..], values(ys)[at..])
 
-    prove xs[at..][1..] == xs[at + 1..] and values(ys)[at..][1..] == values(ys)[at + 1..]
     total = total.add(x.mul(ys[at]))
   }
 
@@ -209,12 +201,10 @@ pub fn points_within(
     tail = Point { of: point.of[1..] }
     prove last_pivot.value() * value_at(rest, tail.of)
       == pivot.value() * value_at(form[1..], tail.of) - dot(line, tail.of) * dot(line, tail.of)
-    square_is_completed(form, rest, last_pivot.value(), point.of)
   }
 
   var found = List<Found>()
   for at, tail in tails {
-    invariant have_values(found, form)
     invariant every point: Point {
       if point.of.size == form.size
           and value_at(form, point.of) <= bound.value()
@@ -223,18 +213,7 @@ pub fn points_within(
       }
     }
 
-    spec before = found
-    extended = extend(tail, form, proof_only(rest), bound, last_pivot)
-    found.extend(extended)
-    prove every point: Point {
-      if is_listed(before, point.of) or is_listed(extended, point.of) { is_listed(found, point.of) }
-    }
-
-    prove every point: Point {
-      if point.of.size == form.size and is_listed(tails[..at + 1], point.of[1..]) {
-        is_listed(tails[..at], point.of[1..]) or values(tail.point) == point.of[1..]
-      }
-    }
+    found.extend(extend(tail, form, proof_only(rest), bound, last_pivot))
   }
 
   prove every point: Point {
@@ -313,15 +292,7 @@ fn extend(
     }
   } by {
     head = Whole { value: point.of[0] }
-    prove completes_square(form, rest, multiple.value(), point.of)
     prove pivot.value() * value_at(form, point.of) <= pivot.value() * bound.value()
-    prove is_within(
-      pivot.value(),
-      offset.value(),
-      pivot.value() * bound.value() - spent.value(),
-      head,
-    )
-    prove first <= head.value < end
     prove values(found[head.value - first].point) == point.of
   }
 

@@ -31,8 +31,6 @@ pub proof fn order_with_ratio(above: Int, below: Int, root: Root) {
   claim root.is_at_most(ratio(above, below)) == (right <= left)
 }
 
-pub proof fn is_total(a: Root, b: Root) { claim a.is_at_most(b) or b.is_at_most(a) }
-
 pub proof fn is_transitive(a: Root, b: Root, c: Root) {
   require a.is_valid(), b.is_valid(), c.is_valid()
   claim if a.is_at_most(b) and b.is_at_most(c) { a.is_at_most(c) }
@@ -40,8 +38,6 @@ pub proof fn is_transitive(a: Root, b: Root, c: Root) {
   claim if a.is_at_most(b) and b.is_below(c) { a.is_below(c) }
 
   chain(a, b, c)
-  chain(b, c, a)
-  chain(c, a, b)
 }
 
 proof fn chain(a: Root, b: Root, c: Root) {
@@ -52,17 +48,6 @@ proof fn chain(a: Root, b: Root, c: Root) {
   raised(a, b, u)
   raised(b, c, s)
   raised(a, c, t)
-  prove b.below.power(s * u) > 0 and a.below.power(t * u) > 0 and c.below.power(s * t) > 0
-  if a.is_at_most(b) and b.is_at_most(c) {
-    fractions_chain(
-      a.above.power(t * u),
-      a.below.power(t * u),
-      b.above.power(s * u),
-      b.below.power(s * u),
-      c.above.power(s * t),
-      c.below.power(s * t),
-    )
-  }
 }
 
 // Raising two roots to a further power keeps their order.
@@ -85,31 +70,16 @@ proof fn power_of_powers(x: Int, i: Int, y: Int, j: Int, n: Int) {
 
   power_of_product(x.power(i), y.power(j), n)
   power_of_power(x, i, n)
-  power_of_power(y, j, n)
-  power_grows_with_base(0, x, i)
-  power_grows_with_base(0, y, j)
 }
 
 pub proof fn power_keeps_order(x: Int, y: Int, n: Int) {
   require x >= 0, y >= 0, n >= 1
   claim (x <= y) == (x.power(n) <= y.power(n))
-
-  if x <= y { power_grows_with_base(x, y, n) } else { power_grows_strictly(y, x, n) }
-}
-
-proof fn power_grows_strictly(low: Int, high: Int, n: Int) {
-  require 0 <= low < high, n >= 1
-  claim 0 <= low.power(n) < high.power(n)
-
-  if n > 1 { power_grows_strictly(low, high, n - 1) }
 }
 
 pub proof fn fractions_chain(a: Int, b: Int, c: Int, d: Int, e: Int, f: Int) {
   require b > 0, d > 0, f > 0, a * d <= c * b, c * f <= e * d
   claim a * f <= e * b
-
-  prove a * d * f <= c * b * f and c * f * b <= e * d * b
-  prove (e * b - a * f) * d >= 0
 }
 
 // The claims of big's functions have a power of their own.

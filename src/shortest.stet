@@ -41,6 +41,7 @@ pub fn confirms(
       sum_of_squares(vector.of) >= squared_length.value()
     }
   } by {
+    // The vector is a weighted sum of the rows. If it were shorter, its weights would be listed.
     point = Point { of: weights_from(0, weights, vector.of, multiplier.value(), modulus.value()) }
     is_spanned(weights, columns, vector.of, multiplier.value(), modulus.value())
     prove quadratic.value_at(form, point.of) == sum_of_squares(vector.of)
@@ -83,8 +84,6 @@ fn gives_all(weights: [List<Integer>], columns: [List<Integer>], targets: [List<
   }
 
   for row, target in targets {
-    invariant every done in 0..row { is_sum(targets[done], weights[done], columns) }
-
     if not gives(weights[row], columns, target) { return false }
   }
 

@@ -174,14 +174,7 @@ fn best_first(
   gap = 2 * u64(doubt(criteria)) + 2 * mask
   runs = close_runs(order, count, gap)
   spec tagged = order
-  for at, edit key in order {
-    invariant order.size == tagged.size
-    invariant every i in 0..order.size {
-      order[i] == if i < at { tagged[i] & mask } else { tagged[i] }
-    }
-
-    key &= mask
-  }
+  for edit key in order { key &= mask }
 
   spec rough = order
   spec is_accurate = are_near(given, entrants, criteria)
@@ -199,14 +192,13 @@ fn best_first(
   for at, run in runs {
     spec done = end_of(runs, at)
 
-    invariant order.size == rough.size and has_each_once(order)
-    invariant every i in done..order.size { order[i] == rough[i] }
+    // Those before `done` are in their final places, and the rest are as the sort left them.
     invariant if is_accurate { is_ranked(order, done, entrants, criteria) }
+    invariant every i in done..order.size { order[i] == rough[i] }
 
     spec before = order
     order[run.from..run.to].copy_from(in_order[at])
     proof {
-      prove before[run.from..run.to] == rough[run.from..run.to]
       keeps_each(before, order, run, in_order[at])
       if is_accurate {
         ranks_up_to(before, rough, done, run.from, entrants, criteria)
@@ -232,24 +224,13 @@ fn sort_with_numbers(edit keys: List<u64>) -> u64 {
 
   mask = (u64(1) << keys.size.bit_width()) - 1
   prove keys.size <= mask and mask & (mask + 1) == 0
-  for number, edit key in keys {
-    invariant keys.size == (old keys).size
-    invariant every i in 0..keys.size {
-      keys[i] == if i < number { numbered((old keys)[i], u64(i), mask) } else { (old keys)[i] }
-    }
+  for number, edit key in keys { key = numbered(key, u64(number), mask) }
 
-    key = numbered(key, u64(number), mask)
-  }
-
-  spec unsorted = keys
   prove every i in 0..keys.size {
     (keys[i] & mask) == i and -Int(mask) <= keys[i] - (old keys)[i] <= mask
   }
 
   sort_u64s(edit keys)
-  prove every key in keys { unsorted.has(key) }
-  prove every key in unsorted { keys.has(key) }
-  prove every number in 0..keys.size { keys.has(unsorted[number]) }
   mask
 }
 
@@ -285,12 +266,6 @@ fn close_runs(keys: [u64], count: Size, gap: u64) -> List<Run> {
   var runs = List<Run>(), start: Size = 0
   while start < count {
     invariant end_of(runs, runs.size) <= start <= keys.size
-    invariant every at, run in runs {
-      end_of(runs, at) <= run.from < run.to <= keys.size
-        and has_gap_at(keys, run.to, gap)
-        and every between in end_of(runs, at)..=run.from { has_gap_at(keys, between, gap) }
-    }
-
     invariant every after in end_of(runs, runs.size)..=start { has_gap_at(keys, after, gap) }
 
     var end = start + 1

@@ -60,9 +60,7 @@ pub fn in_all_lanes(number: Integer) -> List<Wholes> {
   division = number.div_rem_floor(Integer.from_int(base)) else panic("no base")
   lowest = division.remainder.to_int() else panic("not a digit")
   var digits = in_all_lanes(division.quotient)
-  spec rest = digits
   digits.insert(0, Wholes { of: [lowest; lane_count] })
-  prove digits[1..] == rest
   digits
 }
 
@@ -87,12 +85,7 @@ inline fn are_small(number: [Wholes]) -> Bool {
     excess = each_whole(k => if -2 * base <= digit.of[k] < 2 * base { excess.of[k] } else { 1 })
   }
 
-  mask = zero_lanes([excess])
-  prove every lane in 0..lane_count {
-    if mask == 0xff { has_lane(mask, lane) and excess.of[lane] == 0 }
-  }
-
-  mask == 0xff
+  zero_lanes([excess]) == 0xff
 }
 
 // Adds `factor`, a digit in place `offset`, times a number to a sum, with no carries.
@@ -105,7 +98,6 @@ inline fn add_multiple(edit sum: [Wholes], factor: Wholes, offset: Size, number:
   }
 
   for place, digit in number {
-    invariant sum.size == (old sum).size
     invariant every lane in 0..lane_count {
       value(sum, lane)
         == value(old sum, lane)
@@ -114,10 +106,6 @@ inline fn add_multiple(edit sum: [Wholes], factor: Wholes, offset: Size, number:
 
     spec before = sum
     total = copy sum[offset + place]
-    prove every lane in 0..lane_count {
-      i32.wrap(factor.of[lane]) == factor.of[lane] and i32.wrap(digit.of[lane]) == digit.of[lane]
-    }
-
     sum[offset + place] =
       each_whole(k => total.of[k] + Int(i32.wrap(factor.of[k])) * Int(i32.wrap(digit.of[k])))
     prove every lane in 0..lane_count {
@@ -142,7 +130,6 @@ pub simd fn add_product(edit sum: [Wholes], a: [Wholes], b: [Wholes]) {
   }
 
   for place, digit in a {
-    invariant sum.size == (old sum).size
     invariant every lane in 0..lane_count {
       value(sum, lane) == value(old sum, lane) + value(a[..place], lane) * value(b, lane)
     }
@@ -172,11 +159,6 @@ inline fn balance_between(edit number: [Wholes], first: Size, last: Size) -> Lan
 
   var sum = copy number[first], total = zeros(), unit = unit_of(first)
   for place in first..last {
-    invariant number.size == (old number).size
-    invariant every lane in 0..lane_count {
-      value(number.with_item_at(place, sum), lane) == value(old number, lane)
-    }
-
     spec before = number.with_item_at(place, sum)
     (low, high) = (copy sum, copy number[place + 1])
     digit = each_whole(k => low_digit(low.of[k]))
@@ -186,7 +168,6 @@ inline fn balance_between(edit number: [Wholes], first: Size, last: Size) -> Lan
     prove every lane in 0..lane_count {
       value(number.with_item_at(place + 1, sum), lane) == value(before, lane)
     } by {
-      prove before.with_item_at(place, digit) == number
       splits(low.of[lane])
       with_digit(before, place, digit, lane)
       with_digit(number, place + 1, sum, lane)
@@ -206,14 +187,10 @@ pub simd fn trim(edit number: List<Wholes>) {
   claim every lane in 0..lane_count { value(number, lane) == value(old number, lane) }
 
   while number.size > 0 and zero_lanes(number[number.size - 1..]) == 0xff {
-    invariant every lane in 0..lane_count { value(number, lane) == value(old number, lane) }
-
     spec before = number
     _ = number.pop()
     prove every lane in 0..lane_count { value(number, lane) == value(before, lane) } by {
       next_digit(before, number.size, lane)
-      prove before[..number.size + 1] == before and before[..number.size] == number
-      prove has_lane(0xff, lane)
     }
   }
 }
@@ -242,7 +219,6 @@ pub inline fn zero_lanes(number: [Wholes]) -> u64 {
     mask |= if bits.of[k] == 0 { u64(1) << k } else { 0 }
   }
 
-  prove every lane in 0..lane_count { has_lane(mask, lane) == (bits.of[lane] == 0) }
   prove every lane in 0..lane_count {
     if has_lane(mask, lane) { value(number, lane) == 0 }
   } by {
@@ -273,8 +249,6 @@ pub inline fn nonzero_lanes(number: [Wholes]) -> u64 {
   prove every lane in 0..lane_count {
     if has_lane(mask, lane) { value(number, lane) != 0 }
   } by {
-    prove has_lane(zero_lanes([large]), lane) and not has_lane(zero_lanes(number), lane)
-    prove large.of[lane] == 0
     some_digit(number, lane)
   }
 
@@ -298,7 +272,6 @@ pub simd fn reduce(edit number: [Wholes], modulus: [Wholes], rounded_modulus: F6
 
     quotient = (total * (-1.0 / rounded_modulus / unit_of(offset))).rounded()
     factor = each_whole(k => quotient.of[k].to_int_clamped(-2 * base, 2 * base - 1))
-    spec before = number
     add_multiple(edit number, factor, offset, modulus)
 
     // The next quotient depends on the place below too, if the modulus is small.
@@ -307,21 +280,5 @@ pub simd fn reduce(edit number: [Wholes], modulus: [Wholes], rounded_modulus: F6
       max(offset - 1, 0),
       min(offset + modulus.size + 1, number.size - 1),
     )
-    prove every lane in 0..lane_count {
-      is_congruent(value(number, lane), value(old number, lane), value(modulus, lane))
-    } by {
-      big.congruent_by_multiple(
-        value(number, lane),
-        value(before, lane),
-        factor.of[lane] * base.power(offset),
-        value(modulus, lane),
-      )
-      big.congruence_is_transitive(
-        value(number, lane),
-        value(before, lane),
-        value(old number, lane),
-        value(modulus, lane),
-      )
-    }
   }
 }

@@ -30,7 +30,6 @@ proof fn long_meets(cutoff: Cutoff, measured: F64, length: Length) {
   (bracket, threshold) = (cutoff.bracket, cutoff.squared_threshold.value())
   least = ratio(length.value * fineness, bracket.high.value())
   floats.keeps_order(cutoff.long_enough, measured)
-  prove length.value >= 0
   roots.fractions_chain(
     threshold.above * bracket.high.value(),
     threshold.below * fineness,
@@ -52,7 +51,4 @@ proof fn long_meets(cutoff: Cutoff, measured: F64, length: Length) {
 proof fn below_through(a: Int, b: Int, c: Int, d: Int, e: Int) {
   require b > 0, d > 0, a * b < c, c * d <= e * b
   claim a * d < e
-
-  prove a * b * d < c * d
-  prove (e - a * d) * b > 0
 }

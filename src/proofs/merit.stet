@@ -6,8 +6,6 @@ proof fn is_valid_merit(squared_length: Int, t: Dimension, modulus: Int) {
   require squared_length >= 0, modulus > 0
 
   claim squared_merit(squared_length, t, modulus).is_valid()
-
-  power_grows_with_base(0, squared_length, t)
 }
 
 // In one dimension, merits are in the order of their lengths.
@@ -18,7 +16,6 @@ pub proof fn longer_is_better(a: Int, b: Int, t: Dimension, modulus: Int) {
   (first, second) = (squared_merit(a, t, modulus), squared_merit(b, t, modulus))
   roots.power_keeps_order(a, b, t)
   roots.power_keeps_order(first.above, second.above, t)
-  prove first.below.power(t) > 0
 }
 
 // A squared length over each end of a bracket is on that side of its squared merit.
@@ -35,7 +32,6 @@ pub proof fn is_bracketed(squared_length: Int, bracket: Bracket) {
   roots.order_with_ratio(squared_length * fineness, bracket.low.value(), merit)
   roots.order_with_ratio(squared_length * fineness, bracket.high.value(), merit)
   power_of_product(squared_length, fineness, t)
-  power_grows_with_base(0, squared_length, t)
   prove squared_length.power(t) * (low * gamma_below) <= squared_length.power(t) * exact
   prove squared_length.power(t) * (high * gamma_below) >= squared_length.power(t) * exact
 }
@@ -51,7 +47,6 @@ proof fn order_by_brackets(a: Int, of_a: Bracket, b: Int, of_b: Bracket) {
 
   (most, least) = (ratio(a * fineness, of_a.low.value()), ratio(b * fineness, of_b.high.value()))
   roots.order_of_ratios(least, most)
-  roots.is_total(first, second)
   is_bracketed(a, of_a)
   is_bracketed(b, of_b)
   roots.is_transitive(first, most, least)
@@ -72,7 +67,6 @@ pub proof fn thresholds_agree(
   claim reaches(squared_length, t, modulus, threshold)
     == ratio(above * above, below * below).is_at_most(squared_merit(squared_length, t, modulus))
 
-  roots.same_power(squared_length, t)
   roots.same_power(above, 2 * t)
   roots.same_power(below, 2 * t)
   power_of_product(above, above, t)
@@ -94,9 +88,6 @@ pub proof fn longer_reaches(
 
   below = threshold.denominator.value()
   roots.same_power(short, t)
-  roots.same_power(long, t)
-  roots.same_power(below, 2 * t)
   power_of_sum(below, t, t)
   power_grows_with_base(short, long, t)
-  prove big.power(below, 2 * t) * hermite_power(t).1 >= 0
 }

@@ -34,7 +34,6 @@ proof fn dot_of_blend(
 
   if xs.size > 0 and zs.size > 0 {
     dot_of_blend(blended[1..], a, xs[1..], b, ys[1..], divisor, zs[1..])
-    prove divisor * blended[0].value() * zs[0] == (a * xs[0].value() + b * ys[0].value()) * zs[0]
   }
 }
 
@@ -57,24 +56,6 @@ proof fn adds_a_row(
 
   (z, first, later) = (zs[0], line[0].value(), dot(line[1..], zs[1..]))
   dot_of_blend(rows[0][1..], scale, form[0][1..], first * sign, line[1..], divisor, zs[1..])
-  prove divisor * rows[0][0].value() * z * z
-    == (scale * form[0][0].value() + first * sign * first) * z * z
-  prove divisor * dot(rows[0][1..], zs[1..]) * z
-    == (scale * dot(form[0][1..], zs[1..]) + first * sign * later) * z
-  prove dot(line, zs) == first * z + later
-}
-
-proof fn square_is_completed(
-  form: [List<Integer>],
-  rest: [List<Integer>],
-  multiple: Int,
-  zs: [Int],
-) {
-  require form.size > 0, form[0].size > 0, zs.size > 0
-  require multiple * value_at(rest, zs[1..])
-    == form[0][0].value() * value_at(form[1..], zs[1..])
-      - dot(form[0][1..], zs[1..]) * dot(form[0][1..], zs[1..])
-  claim completes_square(form, rest, multiple, zs)
 }
 
 proof fn tail_is_within(
@@ -100,6 +81,4 @@ proof fn grows_outward(step: Int, offset: Int, near: Int, far: Int) {
   claim if near <= far {
     (step * near + offset) * (step * near + offset) <= (step * far + offset) * (step * far + offset)
   }
-
-  if near <= far { prove step * near <= step * far }
 }

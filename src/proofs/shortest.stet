@@ -37,10 +37,7 @@ proof fn dot_is_linear(column: [Integer], zs: [Int], factor: Int, other: [Int]) 
   claim dot(column, plus_multiple(zs, factor, other))
     == dot(column, zs) + factor * dot(column, other)
 
-  if column.size > 0 and zs.size > 0 {
-    dot_is_linear(column[1..], zs[1..], factor, other[1..])
-    prove plus_multiple(zs, factor, other)[1..] == plus_multiple(zs[1..], factor, other[1..])
-  }
+  if column.size > 0 and zs.size > 0 { dot_is_linear(column[1..], zs[1..], factor, other[1..]) }
 }
 
 // Whether these weights make each generator from the rows.
@@ -80,8 +77,6 @@ proof fn coordinate_from(
       values(weights[row]),
     )
     prove dot(columns[at], values(weights[row])) == generator_entry(row, at, a, m)
-  } else {
-    quadratic.dot_with_zeros(columns[at], weights_from(row, weights, xs, a, m))
   }
 }
 
@@ -94,8 +89,5 @@ proof fn is_spanned(weights: [List<Integer>], columns: [List<Integer>], xs: [Int
 
   prove every at in 0..xs.size { dot(columns[at], zs) == xs[at] } by {
     coordinate_from(0, at, weights, columns, xs, a, m)
-    big.difference_is_multiple(polynomial(xs, a), 0, m)
-    prove xs[at..][1..] == xs[at + 1..] and xs[0..] == xs
-    prove polynomial(xs[at..], a) == xs[at] + a * share(at + 1, xs, a, m)
   }
 }

@@ -5,7 +5,6 @@ proof fn is_above(low: Int, high: Int, merit: Root) {
   claim if value_at(high).is_at_most(merit) { value_at(low).is_at_most(merit) }
 
   floats.grows_with_steps(min(low, high), high)
-  prove floats.grains_at(low) <= floats.grains_at(high)
   roots.order_of_ratios(value_at(low), value_at(high))
   roots.is_transitive(value_at(low), value_at(high), merit)
 }
@@ -50,7 +49,6 @@ proof fn gap_parts(
       not entrants.standing(order[j], criteria).outranks(entrants.standing(order[i], criteria))
     }
   } by {
-    prove keys[i] <= keys[at - 1] and keys[at] <= keys[j]
     far_keys_decide(
       given[order[i]],
       entrants.standing(order[i], criteria).merit,
@@ -73,7 +71,6 @@ proof fn far_keys_decide(low: u64, better: Root, high: u64, worse: Root, error: 
     < floats.grains_at(~low - error) * floats.grains_in_one()
   roots.is_transitive(worse, most, least)
   roots.is_transitive(worse, least, better)
-  roots.is_total(worse, better)
 }
 
 // Whether `after` is `before`, with the numbers of a run replaced by the same ones in another
@@ -92,16 +89,6 @@ spec fn is_shuffled(before: [u64], after: [u64], run: Run, numbers: [u64]) -> Bo
 proof fn keeps_each(before: [u64], after: [u64], run: Run, numbers: [u64]) {
   require is_shuffled(before, after, run, numbers), has_each_once(before)
   claim has_each_once(after)
-
-  prove every i in 0..before.size { after.has(before[i]) } by {
-    if run.from <= i < run.to and numbers.find(before[i]) is some(found) {
-      prove after[run.from + found] == before[i]
-    } else if run.from <= i < run.to {
-      prove before[run.from..run.to][i - run.from] == before[i]
-    } else {
-      prove after[i] == before[i]
-    }
-  }
 }
 
 // A candidate with a gap on each side is already in its place.
@@ -136,10 +123,6 @@ proof fn ranks_run(
   require is_ranked(numbers, numbers.size, entrants, criteria)
   require is_parted_at(rough, run.to, entrants, criteria)
   claim is_ranked(after, run.to, entrants, criteria)
-
-  prove every i in run.from..run.to {
-    any k in run.from..run.to { after[i] == before[k] }
-  }
 }
 
 // If one candidate outranks another, any third is behind the first or ahead of the second.
@@ -147,8 +130,5 @@ proof fn ranks_weakly(a: Standing, b: Standing, c: Standing) {
   require a.merit.is_valid(), b.merit.is_valid(), c.merit.is_valid()
   claim if a.outranks(c) { a.outranks(b) or b.outranks(c) }
 
-  roots.is_total(a.merit, b.merit)
-  roots.is_total(b.merit, c.merit)
   roots.is_transitive(a.merit, b.merit, c.merit)
-  roots.is_transitive(c.merit, b.merit, a.merit)
 }

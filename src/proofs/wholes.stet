@@ -12,12 +12,7 @@ proof fn with_digit(number: [Wholes], place: Int, digit: Wholes, lane: Lane) {
   claim value(number.with_item_at(place, digit), lane)
     == value(number, lane) + (digit.of[lane] - number[place].of[lane]) * base.power(place)
 
-  if place > 0 {
-    with_digit(number[1..], place - 1, digit, lane)
-    prove number.with_item_at(place, digit)[1..] == number[1..].with_item_at(place - 1, digit)
-  } else {
-    prove number.with_item_at(place, digit)[1..] == number[1..]
-  }
+  if place > 0 { with_digit(number[1..], place - 1, digit, lane) }
 }
 
 proof fn next_digit(number: [Wholes], place: Int, lane: Lane) {
@@ -25,11 +20,7 @@ proof fn next_digit(number: [Wholes], place: Int, lane: Lane) {
   claim value(number[..place + 1], lane)
     == value(number[..place], lane) + number[place].of[lane] * base.power(place)
 
-  if place > 0 {
-    next_digit(number[1..], place - 1, lane)
-    prove number[..place + 1][1..] == number[1..][..place]
-    prove number[..place][1..] == number[1..][..place - 1]
-  }
+  if place > 0 { next_digit(number[1..], place - 1, lane) }
 }
 
 // The lowest digit that isn't zero is too small for the higher ones to cancel.
