@@ -28,6 +28,8 @@ pub type Finder {
   claim every group in @groups { group.modulus == @modulus.exact }
 
 pub fn Finder.new(plan: Plan, modulus: Integer) -> Finder {
+  claim result.modulus.exact == modulus
+
   sizes = List.filled_by(plan.last_dimension - 1, at => {
     places_for(all_lanes(plan.best_squared_length(at + 2).sqrt()))
   })
@@ -41,6 +43,7 @@ pub fn Finder.new(plan: Plan, modulus: Integer) -> Finder {
 // isn't a nonzero solution of its congruence.
 pub fn Finder.find(edit self, multipliers: [[u64]]) {
   require 0 < multipliers.size <= batch_size
+  claim @modulus.exact == old @modulus.exact
 
   groups = multipliers.chunks(lane_count).map(group => digits_of(group, @plan.digits.size))
   for at in 0..multipliers.size {

@@ -1,5 +1,7 @@
-import big
-import ./merit { Fraction }
+import random
+import ./lattice { Dimension }
+import ./merit { Bracket, Fraction, fineness }
+import ./samples
 
 fn whole(n: Int) -> Integer { Integer.from_int(n) }
 
@@ -89,4 +91,33 @@ test "a worse candidate that's rounded up stays behind a better one that's round
   )
 
   expect_best([first, second, :trim], each(1, 2))
+}
+
+// The claims about the order only hold if this does. A merit can be far below the smallest float.
+test "a graded candidate's rounded merit is within its doubt" (
+  dimension: Dimension,
+  seed: u32,
+  size: u8,
+  is_lopsided: Bool,
+) {
+  var rng = random.new(seed)
+  bits = 8 + Int(size) * Int(size) / 8
+  modulus = samples.below(edit rng, bits).add(whole(1).shl(bits))
+  most = 2 * bits / dimension
+  length = samples.below(edit rng, if is_lopsided { rng.below(most) } else { most }).add_int(1)
+
+  var standings = Standings(1)
+  standings.add_graded(Accepted {
+    multiplier: whole(0),
+    vectors: [],
+    worst: Merit(dimension, length, modulus),
+  })
+
+  (steps, error) = (Int(~standings.graded_keys[0]), doubt(criteria_for(modulus)) / 16)
+  low = floats.in_grains(F64.from_bits(u64(max(steps - error, 0))))
+  high = floats.in_grains(F64.from_bits(u64(steps + error)))
+
+  bracket = Bracket(dimension, modulus)
+  exact = length.mul_int(fineness).mul(floats.one_in_grains())
+  expect low.mul(bracket.high).compare(exact) <= 0 and exact.compare(high.mul(bracket.low)) <= 0
 }
