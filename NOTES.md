@@ -24,6 +24,7 @@
 - A multiplier that shares a factor with the modulus is ranked like any other, with a warning.
 - A vector's first nonzero coordinate is positive. If several are equally short, one is shown.
 - Rejected candidates are listed in the order that they were supplied, and `--top` doesn't limit them.
+- If one of the program's own checks fails, it stops with 101, perhaps partway through the ranking.
 - Supplying no multipliers at all is an error.
 - In `2^K`, K has to be below 2^32.
 - A closed output pipe ends the program quietly, with 141.

@@ -66,13 +66,17 @@ places are too close to call (src/standings.stet). With `--top` and no threshold
 candidate as soon as it can't make the list. It keeps no vectors, so those that are listed are found
 again: by exact grading for a list of under 192, and otherwise mostly in lanes (src/finder.stet).
 
+**The first ten places are confirmed** before they're printed, for a modulus up to 2^1024. A second
+search, with no floats, checks that none of their lattices has a shorter vector (src/shortest.stet).
+That takes about half a millisecond for each place at 128 bits, and 3 ms at 1,024.
+
 There's no sieve with `--show-rejected`, or for under 12 lines of input, or under 352 operands.
 
 | Modulus | Random candidates | Threshold | Listed | Time on 4 cores | Memory |
 |-|-:|-|-|-:|-:|
 | 2^64 | 10,000,000 | 0.7 | top 10 | 0.13 s | 7 MB |
 | 2^128 | 10,000,000 | 0.7 | top 10 | 0.21 s | 8 MB |
-| 2^128 | 1,000,000 | 0.5 | all 192,725 | 0.22 s | 17 MB |
+| 2^128 | 1,000,000 | 0.5 | all 192,725 | 0.24 s | 19 MB |
 | 2^127-1 | 1,000,000 | none | top 10 | 0.03 s | 8 MB |
 | 2^256 | 2,000,000 | 0.7 | top 10 | 0.08 s | 9 MB |
 | 2^1024 | 20,000 | none | top 10 | 0.6 s | 7 MB |
@@ -85,28 +89,73 @@ src/main.counts has branch counts that save about 3%. After changing the code, m
 `stet build --profile -- COMMAND`, where the command runs tmp/main on loads like all of these.
 
 ## What's proved, and what isn't
-The proofs cover exact grading. **In a large screening, nearly every verdict comes from the sieve,
-which is only tested.** `--show-rejected` has every candidate graded exactly.
+The rules are numbered as in NOTES.md. Where one is *checked*, the program tests it on every run,
+and stops if it fails. No proof says that the program finishes, or that it never stops in that way.
 
-**Checked on every vector that's printed:** it's nonzero and satisfies its congruence. The program
-stops if one doesn't. For a vector from exact grading, the check is proved right, and covers its
-squared length too. For one that was found in lanes, the check and the squared length are only
-tested.
+**The main gap:** in a large screening, nearly every rejection comes from the sieve, and **that the
+sieve measures a real vector is only tested.** `--show-rejected` has every candidate graded exactly.
 
-**Proved, of the verdict on each candidate that's graded exactly:**
-- A rejected candidate has such a vector, in a dimension that was asked for, whose merit is strictly
-  below the threshold. So early rejection can't remove one that would have met it, even if the
-  search is wrong.
-- An accepted candidate has such a vector for every dimension that was asked for, and none of those
-  has a merit below the threshold.
+### Every vector (rule 1)
+**Checked, by code that's proved right:** every vector that's printed is nonzero and satisfies its
+congruence. Its squared length is **proved** to be the sum of its coordinates' squares. That goes
+for vectors from exact grading (src/lattice.stet) and from lanes (src/evidence.stet).
 
-**Only tested:**
-- The sieve's verdicts, and its dropping of candidates that can't make the top. src/batch.stet and
-  src/batch_search.stet argue its exactness and its rounding margin by hand. The tests compare it
-  with exact grading, on random, lopsided and tied candidates.
-- That each vector is the shortest, and so that an accepted candidate really meets the threshold.
-  src/search.stet argues its rounding margin by hand. The tests compare it with brute force, with
-  Knuth's published table, and with a plain version that uses no floats.
-- That the reduction and the search always finish.
-- Hermite's constants, the choice of the worst dimension, the order of the ranking and its counts.
-- Reading the numbers and printing the report. test/reports.py checks printed reports in Python.
+The proofs stop at the numbers. Putting a multiplier in its lane, choosing the lane to print, and
+writing each number in the report are only tested. test/reports.py checks printed reports in Python.
+
+### Shortest vectors (rule 2)
+**Checked, by code that's proved right:** in the first ten places, for a modulus up to 2^1024, no
+vector is shorter than the one that's shown. So those multipliers really meet the threshold in every
+dimension that's tested (rule 4).
+
+For later places, larger moduli and rejected candidates, it's **only tested**, and rests on rounding
+margins that src/search.stet and src/batch_search.stet argue by hand. The tests measure the errors
+that those arguments bound, and try near ties and skewed bases. They compare the answers with the
+proved check, brute force, Knuth's published table and a plain version that uses no floats.
+
+### The threshold (rules 3 and 4)
+**Proved, of each candidate that's graded exactly:**
+- If it's rejected, it has a vector, in a dimension that was asked for, whose merit is strictly
+  below the threshold. So it's never rejected wrongly, even if the search is wrong.
+- If it's accepted, it has a vector for every dimension that was asked for, and none of those has a
+  merit below the threshold.
+
+**Proved, of the sieve, if a squared length that it measures is right to within 2^-32 of itself:**
+one that it calls too short is strictly below the threshold, and one that it calls long enough meets
+it (src/cutoff.stet). With `--top` and no threshold, the same goes for the *floor*, below which it
+drops a candidate. The margins that this needs are checked whenever a sieve is set up.
+
+**Only tested:** that its rows stay in their lattices, that its measurements are that accurate, that
+it can tell a basis, and that each verdict goes to the right candidate. The prover can't follow
+exact arithmetic in floats, so src/batch.stet argues that by hand. The tests check every row against
+long integers, and compare the verdicts with exact grading on random, lopsided and tied candidates.
+
+### The order (rule 5)
+**Proved:** merits are compared exactly. Exact grading names the dimension whose vector has the
+least merit, or the lowest of several that tie.
+
+**Proved, if each rounded squared merit is right to within 2^-31 of itself,** with more leeway for a
+huge modulus (src/standings.stet):
+- No candidate that's listed is outranked by one after it, or by one that was kept but not listed.
+  Equal merits go to the smaller multiplier. The sort of those that are too close to call is
+  checked.
+- When `--top N` trims the candidates that are kept, N are left, and none of them is outranked by
+  one that's dropped, unless that's a repeat of another that's left. None of them is below the new
+  floor.
+
+**Only tested:** that rounded merits are that accurate, that each stays with its candidate as the
+cores' results are joined, and that the floor reaches the other cores. So is the worst dimension
+that's printed for an entry from lanes.
+
+### The counts (rule 6)
+**Proved:** the counts add up to the number of operands. A batch of input lines adds no more to them
+than it has lines. Unless one can't be read, it adds at least as many as aren't blank. Both rest on
+the first of these checks.
+
+**Checked:** the sieve gives as many verdicts as it was given candidates, and enough candidates were
+kept to list all that were accepted, or as many as `--top` asks for.
+
+**Only tested:** cutting the input into pieces and lines, adding up the pieces, reading each number,
+and the dimension that a rejection is counted in.
+
+The claims take Hermite's constants as given. A test compares them with the densest lattices.
