@@ -85,6 +85,13 @@ test "bad input gets a message and no ranking" with scenarios {
   })
 }
 
+test "a comment doesn't hide lines that end with carriage returns" with scenarios {
+  with_tool(() => {
+    expect run_command("-m 2^31-1", input: "16807 # Park and Miller\r48271\r69621\r")
+      == refusal("line 1 isn't {number_forms}")
+  })
+}
+
 test "a reader that goes away ends the tool with 141" with scenarios {
   with_tool(() => {
     process = start_command("-m 7 3")
