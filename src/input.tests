@@ -96,6 +96,20 @@ test "each line of a file is read once, wherever its ranges and chunks end" (
   expect read_in_ranges(io.open("in"), range_size + 15, first_chunk_size) == plain_reading(texts)
 }
 
+type Break = Int where 1 <= it < 30
+
+// Whoever wrote the file sees the same lines, whichever of the two characters ends one.
+test "a line that ends with a lone carriage return is refused, or else loses no multiplier" (
+  lines: [Line; 30],
+  at: Break,
+  range_size: Chunk,
+) {
+  texts = lines.map(line => if line is :bad { "" } else { line.text() })
+  Fs.files["in"] = concat([texts[..at].join("\n"), "\r", texts[at..].join("\n")])
+  reading = read_in_ranges(io.open("in"), range_size + 15, chunk_size)
+  expect reading == :bad_line(at) or reading == plain_reading(texts)
+}
+
 test "the cores read a file of many pieces as one reader would" {
   var texts = List.filled_by(2500, at => {
     n = u64(at) *% 0x9e37_79b9_7f4a_7c15
