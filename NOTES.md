@@ -25,6 +25,8 @@
 - A vector's first nonzero coordinate is positive. If several are equally short, one is shown.
 - Rejected candidates are listed in the order that they were supplied, and `--top` doesn't limit them.
 - If one of the program's own checks fails, it stops with 101, perhaps partway through the ranking.
+- A line ends with LF or CR LF. A lone CR doesn't end one, and it's an error for a comment to go on
+  after a CR, since that could hide multipliers.
 - Supplying no multipliers at all is an error.
 - In `2^K`, K has to be below 2^32.
 - A closed output pipe ends the program quietly, with 141.

@@ -16,6 +16,7 @@ type Line =
   | blank
   | comment(u8)
   | crlf(u32)
+  | crlf_comment(u8)
   | bad
 
 fn Line.text(self) -> Text {
@@ -28,6 +29,7 @@ fn Line.text(self) -> Text {
     :blank => ""
     :comment(n) => "#{"é".repeat(n)}"
     :crlf(n) => "{n}\r"
+    :crlf_comment(n) => "{n} #{" ".repeat(n % 2)}\r"
     :bad => "0x12g"
   }
 }

@@ -142,7 +142,11 @@ fn LineReader.enter_line(edit self, line: [u8]) -> Bool {
   claim @heat.count() == (old @heat).count() + Int(result and not is_blank(line))
   claim @has_bad_line == old @has_bad_line
 
-  text = line.cut('#').0.trim().utf8() else return false
+  // If a file's lines end with lone carriage returns, the rest of them would pass for a comment.
+  (number, comment) = line.cut('#')
+  if comment is some(words) and words.trim_end().has('\r') { return false }
+
+  text = number.trim().utf8() else return false
   if not text.is_empty() { @heat.enter(parse_whole(text) else return false) }
   true
 }
