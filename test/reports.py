@@ -21,7 +21,7 @@ def merit_power(squared_length, t, modulus):
     return Fraction(squared_length**t, modulus**2) / HERMITE_POWERS[t]
 
 
-def run(modulus, multipliers, *options, cores="4", spell=hex, is_piped=True):
+def run(modulus, multipliers, *options, cores="4", spell=hex, is_piped=True, timeout=300):
     text = "".join(spell(a) + "\n" for a in multipliers)
     with tempfile.TemporaryFile("w+") as file:
         if not is_piped:
@@ -33,7 +33,7 @@ def run(modulus, multipliers, *options, cores="4", spell=hex, is_piped=True):
             env={**os.environ, "STET_CORES": cores},
             capture_output=True,
             text=True,
-            timeout=300,
+            timeout=timeout,
         )
     assert done.returncode == 0 and done.stderr == "", done.stderr
     return done.stdout
@@ -146,6 +146,13 @@ def check_close_thresholds(modulus):
             assert read_entries(report, modulus)[0] == everyone[:count], (modulus, threshold)
 
 
+def check_long_multiplier(modulus):
+    """One that's far above the modulus takes time in proportion to its length: under a second."""
+    good, long = 0xD1342543DE82EF95, modulus * rng.getrandbits(4 * 10**7) + 5
+    options = ["-t", "0.1"]
+    assert run(modulus, [good, long], *options, timeout=20) == run(modulus, [good, 5], *options)
+
+
 def check_a_million():
     multipliers = [rng.getrandbits(128) | 1 for _ in range(10**6)]
     options = ["-t", "0.7", "--top", "5"]
@@ -168,4 +175,5 @@ for modulus in [243, 564069, 47873217, 2**32, 2**52 + 1, 2**128, 10**60, 2**256 
         check_sieve(modulus, odd_multipliers(modulus, 2000), *options)
 for modulus in [2**64, 2**127 - 1, 2**256]:
     check_close_thresholds(modulus)
+check_long_multiplier(2**64)
 check_a_million()
