@@ -113,6 +113,10 @@ pub fn Criteria.grade(self, multiplier: Integer) -> Verdict {
     is_worst(accepted.worst, accepted.vectors, @modulus.value())
   }
 
+  // However long the multiplier is, the work is done on a number below the modulus.
+  claim before first_basis(a, m) { a.value() < m.value() }
+  claim before first_failure(_, _, a, _) { a.value() < @modulus.value() }
+
   var vectors = List<Vector>()
   basis = first_basis(multiplier.magnitude, @modulus.magnitude)
   if first_failure(basis, self, multiplier, edit vectors) is some(vector) {
@@ -138,6 +142,10 @@ pub fn Criteria.confirm(self, multiplier: Integer) -> Accepted {
       }
     }
   }
+
+  // As in `grade`, the work is done on a number below the modulus.
+  claim before first_basis(a, m) { a.value() < m.value() }
+  claim before confirms(_, _, a, m) { a.value() < m.value() }
 
   :accepted(accepted) = @grade(multiplier) else panic("a listed multiplier misses the threshold")
   bases = reduced_rows(first_basis(multiplier.magnitude, @modulus.magnitude), @last_dimension)
