@@ -118,8 +118,9 @@ pub fn Criteria.grade(self, multiplier: Integer) -> Verdict {
   claim before first_failure(_, _, a, _) { a.value() < @modulus.value() }
 
   var vectors = List<Vector>()
-  basis = first_basis(multiplier.magnitude, @modulus.magnitude)
-  if first_failure(basis, self, multiplier, edit vectors) is some(vector) {
+  remainder = remainder_of(multiplier, @modulus)
+  basis = first_basis(remainder.magnitude, @modulus.magnitude)
+  if first_failure(basis, self, remainder, edit vectors) is some(vector) {
     return :rejected(Rejected { multiplier, vector })
   }
 
@@ -148,12 +149,13 @@ pub fn Criteria.confirm(self, multiplier: Integer) -> Accepted {
   claim before confirms(_, _, a, m) { a.value() < m.value() }
 
   :accepted(accepted) = @grade(multiplier) else panic("a listed multiplier misses the threshold")
-  bases = reduced_rows(first_basis(multiplier.magnitude, @modulus.magnitude), @last_dimension)
+  remainder = remainder_of(multiplier, @modulus)
+  bases = reduced_rows(first_basis(remainder.magnitude, @modulus.magnitude), @last_dimension)
   for at, vector in accepted.vectors {
     invariant @are_shortest(multiplier, accepted.vectors[..at])
 
     if bases[at].size != at + 2
-        or not confirms(bases[at], vector.squared_length, multiplier, @modulus) {
+        or not confirms(bases[at], vector.squared_length, remainder, @modulus) {
       panic("a vector couldn't be confirmed as the shortest")
     }
   }
@@ -171,6 +173,25 @@ pub fn Criteria.confirm(self, multiplier: Integer) -> Accepted {
   }
 
   accepted
+}
+
+// A multiplier has the same lattices as its remainder.
+fn remainder_of(multiplier: Integer, modulus: Modulus) -> Integer {
+  claim 0 <= result.value() < modulus.value()
+  claim every vector: Point {
+    is_in_lattice(vector.of, result.value(), modulus.value())
+      == is_in_lattice(vector.of, multiplier.value(), modulus.value())
+  }
+
+  remainder = (multiplier.div_rem_floor(modulus) else panic("no modulus")).remainder
+  prove every vector: Point {
+    is_in_lattice(vector.of, remainder.value(), modulus.value())
+      == is_in_lattice(vector.of, multiplier.value(), modulus.value())
+  } by {
+    lattice.keeps_congruence(vector.of, remainder.value(), multiplier.value(), modulus.value())
+  }
+
+  remainder
 }
 
 // Tests dimension n and those after it, and adds the vector of each that passes to `passes`.

@@ -30,6 +30,13 @@ pub proof fn next_term(xs: [Int], a: Int, at: Int) {
   if at > 0 { next_term(xs[1..], a, at - 1) }
 }
 
+pub proof fn keeps_congruence(xs: [Int], a: Int, b: Int, modulus: Int) {
+  require big.is_congruent(a, b, modulus)
+  claim big.is_congruent(polynomial(xs, a), polynomial(xs, b), modulus)
+
+  if xs.size > 0 { keeps_congruence(xs[1..], a, b, modulus) }
+}
+
 pub type Vector { pub readonly coordinates: List<Integer>, pub readonly squared_length: Integer }
   claim 2 <= @coordinates.size <= max_dimension
   claim @squared_length.value() == sum_of_squares(values(@coordinates))
