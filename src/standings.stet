@@ -223,6 +223,8 @@ fn sort_with_numbers(edit keys: List<u64>) -> u64 {
   }
 
   mask = (u64(1) << keys.size.bit_width()) - 1
+
+  // Every number fits in the mask, which has no gaps.
   prove keys.size <= mask and mask & (mask + 1) == 0
   for number, edit key in keys { key = numbered(key, u64(number), mask) }
 
