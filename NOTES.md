@@ -5,6 +5,13 @@
   it's the only common one that can be compared across dimensions (README.md has the formula).
 - A generator with no increment and a power-of-two modulus is usually graded with a quarter of its
   modulus. SPEC.md doesn't mention this, so we test exactly the modulus that's given.
+- Should every rejection be checked in whole numbers? We trust the sieve's floats, for speed, so a
+  wrong rejection would go unnoticed. `--show-rejected` checks them all, but takes some tens of
+  times as long.
+- Should every listed vector be confirmed as the shortest? We confirm the first ten places, for a
+  modulus up to 2^1024. More would add about half a millisecond for each place at 128 bits.
+- Do large screenings of short multipliers matter, such as 64 bits for a 128-bit modulus? We grade
+  many of those exactly, which takes 10 to 200 times as long as the sieve (README.md has figures).
 
 ## Rules that must always hold
 1. Every vector that I'm shown is nonzero, satisfies its congruence exactly, and has the squared
@@ -25,8 +32,8 @@
 - A vector's first nonzero coordinate is positive. If several are equally short, one is shown.
 - Rejected candidates are listed in the order that they were supplied, and `--top` doesn't limit them.
 - If one of the program's own checks fails, it stops with 101, perhaps partway through the ranking.
-- A line ends with LF or CR LF. A lone CR doesn't end one, and it's an error for a comment to go on
-  after a CR, since that could hide multipliers.
+- A line ends with LF or CR LF. A lone CR doesn't end one, and it's an error for a comment to go
+  on after a CR, since that could hide multipliers.
 - Supplying no multipliers at all is an error.
 - In `2^K`, K has to be below 2^32.
 - A closed output pipe ends the program quietly, with 141.

@@ -85,6 +85,10 @@ There's no sieve with `--show-rejected`, or for under 12 lines of input, or unde
 These are with AVX-512, and with a file as standard input. The first five take about 2.7 times as
 long with only AVX2. Through a pipe, ten million at 2^128 take 0.3 s.
 
+They're for multipliers about as long as the modulus. Much shorter or longer ones often have to be
+graded exactly. At 2^128, a million of 64 or 65 bits take 0.2 to 0.6 s with a threshold of 0.7, up
+to 6 s with none, and 2.7 GB if they're all listed.
+
 src/main.counts has branch counts that save about 3%. After changing the code, make it again with
 `stet build --profile -- COMMAND`, where the command runs tmp/main on loads like all of these.
 
@@ -95,13 +99,15 @@ and stops if it fails. No proof says that the program finishes, or that it never
 **The main gap:** in a large screening, nearly every rejection comes from the sieve, and **that the
 sieve measures a real vector is only tested.** `--show-rejected` has every candidate graded exactly.
 
+**The proofs stop at the numbers.** Reading the options and the multipliers is only tested. So is
+printing the report, with each entry in its place. test/reports.py checks printed reports in Python.
+
 ### Every vector (rule 1)
 **Checked, by code that's proved right:** every vector that's printed is nonzero and satisfies its
 congruence. Its squared length is **proved** to be the sum of its coordinates' squares. That goes
 for vectors from exact grading (src/lattice.stet) and from lanes (src/evidence.stet).
 
-The proofs stop at the numbers. Putting a multiplier in its lane, choosing the lane to print, and
-writing each number in the report are only tested. test/reports.py checks printed reports in Python.
+Putting a multiplier in its lane, and choosing the lane to print, are only tested.
 
 ### Shortest vectors (rule 2)
 **Checked, by code that's proved right:** in the first ten places, for a modulus up to 2^1024, no
@@ -126,13 +132,16 @@ it (src/cutoff.stet). With `--top` and no threshold, the same goes for the *floo
 drops a candidate. The margins that this needs are checked whenever a sieve is set up.
 
 **Only tested:** that its rows stay in their lattices, that its measurements are that accurate, that
-it can tell a basis, and that each verdict goes to the right candidate. The prover can't follow
-exact arithmetic in floats, so src/batch.stet argues that by hand. The tests check every row against
-long integers, and compare the verdicts with exact grading on random, lopsided and tied candidates.
+it can tell a basis, and that it passes a candidate only on its shortest vectors. The prover can't
+follow exact arithmetic in floats, so src/batch.stet argues that by hand. The tests check every row
+against long integers, and compare the verdicts with exact grading on random, lopsided and tied
+candidates. That each verdict, from either source, goes to the right candidate and the right count
+is only tested too.
 
 ### The order (rule 5)
 **Proved:** merits are compared exactly. Exact grading names the dimension whose vector has the
-least merit, or the lowest of several that tie.
+least merit, or the lowest of several that tie. The merits here are those of the vectors that exact
+grading finds, so the order is only as sure as rule 2.
 
 **Proved, if each rounded squared merit is right to within 2^-31 of itself,** with more leeway for a
 huge modulus (src/standings.stet):
@@ -143,9 +152,10 @@ huge modulus (src/standings.stet):
   one that's dropped, unless that's a repeat of another that's left. None of them is below the new
   floor.
 
-**Only tested:** that rounded merits are that accurate, that each stays with its candidate as the
-cores' results are joined, and that the floor reaches the other cores. So is the worst dimension
-that's printed for an entry from lanes.
+**Only tested:** that rounded merits are that accurate, that no candidate or merit is lost or mixed
+up as the cores' results are joined, that trimming never keeps one candidate twice, and that the floor
+reaches the other cores. This means that **it's only tested that `--top N` lists the best N of the
+whole input.** So is the worst dimension that's printed for an entry from lanes.
 
 ### The counts (rule 6)
 **Proved:** the counts add up to the number of operands. A batch of input lines adds no more to them
@@ -155,7 +165,7 @@ the first of these checks.
 **Checked:** the sieve gives as many verdicts as it was given candidates, and enough candidates were
 kept to list all that were accepted, or as many as `--top` asks for.
 
-**Only tested:** cutting the input into pieces and lines, adding up the pieces, reading each number,
-and the dimension that a rejection is counted in.
+**Only tested:** cutting the input into pieces and lines, adding up the pieces, and the dimension
+that a rejection is counted in.
 
 The claims take Hermite's constants as given. A test compares them with the densest lattices.
