@@ -7,6 +7,7 @@ import io
 import system
 import ./batch { batch_size }
 import ./batch_report { Writer }
+import ./generator { Generator, Kind }
 import ./grading { Criteria, Modulus }
 import ./input
 import ./lattice { Dimension, max_dimension }
@@ -20,15 +21,17 @@ import ./report
 data Options {
   multipliers: List<Text>,  // the candidates. If there are none, reads one from each line of input
   modulus: Text,  // the generator's modulus
+  generator: Kind?,  // reject multipliers that are unfit for this kind, and grade on its lattice
   threshold: Text = "0",  // reject a merit below this, from 0 to 1
   dimensions: Dimension = max_dimension,  // the highest dimension to test
   top: Limit?,  // list only the best N
-  show_rejected: Bool,  // list each rejected candidate, with the vector that rules it out
+  show_rejected: Bool,  // list each rejected candidate, with the vector or reason that rules it out
 }
 
 Options is cli.Cli {
   multipliers as "MULTIPLIER",
   modulus as "-m --modulus M",
+  generator as "--generator KIND",
   threshold as "-t --threshold MERIT",
   dimensions as "-d --dimensions N",
   top as "--top N"
@@ -48,11 +51,19 @@ fn Problem.message(self) -> Text {
   }
 }
 
-fn criteria_for(options: Options) -> Criteria {
+fn contest_for(options: Options) -> Contest {
   number = parse_whole(options.modulus) else fail Problem.bad_modulus
   modulus = Modulus.of(number) else fail Problem.bad_modulus
   threshold = parse_threshold(options.threshold) else fail Problem.bad_threshold
-  Criteria(modulus, threshold, options.dimensions)
+  generator = generator_for(options, modulus)
+  criteria = Criteria(generator?.graded_modulus else modulus, threshold, options.dimensions)
+  Contest(criteria, Keep { top: options.top, rejections: options.show_rejected }, generator)
+}
+
+fn generator_for(options: Options, modulus: Modulus) -> Generator? {
+  match try options.generator {
+    :lcg => Generator.lcg(modulus)
+  }
 }
 
 // Operands are shared among the cores in about this many parts.
@@ -104,7 +115,9 @@ locked port Writers = IdleWriters { take_one, give_back }
 fn print_ranking(options: Options, contest: Contest, ranking: Ranking) {
   modulus = contest.criteria.modulus
   tested = "dimensions up to {options.dimensions}, threshold {options.threshold}"
-  io.write_stdout("modulus {modulus}, {tested}\n{report.summary(ranking.counts)}")
+  var heading = "modulus {contest.generator?.modulus else modulus}, {tested}\n"
+  if contest.generator is some(generator) { heading.add(report.generator_line(generator)) }
+  io.write_stdout("{heading}{report.summary(ranking.counts)}")
   with Writers = IdleWriters {} {
     print_entries(ranking.best.size(), (start, end) => {
       var writer = Writers.take_one()
@@ -120,8 +133,7 @@ fn print_ranking(options: Options, contest: Contest, ranking: Ranking) {
 }
 
 fn run(options: Options) -> u8 {
-  keep = Keep { top: options.top, rejections: options.show_rejected }
-  contest = Contest(criteria_for(options), keep)
+  contest = contest_for(options)
   ranking = rank(options, contest)
   print_ranking(options, contest, ranking) catch e {
     if e.reason is :closed { return 141 }  // As after `| head`, which needs no message.

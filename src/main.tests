@@ -122,3 +122,87 @@ test "in whatever order the cores run, they print what exact grading does" with 
     expect simulate(only: [], () => run_command(options, input: input)) == expected
   })
 }
+
+test "an lcg's unfit multipliers are rejected whatever their merit" with scenarios {
+  with_tool(() => {
+    expected = """
+      modulus 4294967296, dimensions up to 4, threshold 0.5
+      generator lcg, period 4294967296, graded modulo 4294967296
+      7 candidates: 4 accepted, 3 rejected
+        3 rejected as unfit
+
+      1. 1664525 (0x19660d): merit 0.829112, worst in dimension 4
+        dim     merit       gap  squared length  shortest vector
+          2  0.997933  2^-16.10      4938916874  (54907, 43865)
+          3  0.835255  2^-10.57         2322494  (133, 1073, -1074)
+          4  0.829112   2^-7.98           63712  (116, 32, 196, 104)
+
+      2. 69069 (0x10dcd): merit 0.754807, worst in dimension 4
+        dim     merit       gap  squared length  shortest vector
+          2  0.924981  2^-15.99      4243209856  (19400, -62184)
+          3  0.789030  2^-10.49         2072544  (88, 52, -1436)
+          4  0.754807   2^-7.84           52804  (177, -87, 91, 75)
+
+      3. 2891336453 (0xac564b05): merit 0.754659, worst in dimension 2
+        dim     merit       gap  squared length  shortest vector
+          2  0.754659  2^-15.70      2824432234  (52655, -7203)
+          3  0.803301  2^-10.52         2148194  (1279, -183, 692)
+          4  0.798201   2^-7.92           59050  (35, 180, 156, 33)
+
+      4. 22695477 (0x15a4e35): merit 0.596401, worst in dimension 3
+        dim     merit       gap  squared length  shortest vector
+          2  0.857748  2^-15.88      3648788008  (59998, 7002)
+          3  0.596401  2^-10.09         1184114  (828, 439, 553)
+          4  0.667282   2^-7.67           41268  (127, 43, -147, 41)
+
+      rejected 65539 (0x10003) as unfit: it doesn't give the full period
+
+      rejected 4294898227 (0xfffef233) as unfit: it doesn't give the full period
+
+      rejected 69070 (0x10dce) as unfit: it doesn't give the full period
+
+      """
+
+    command = "-m 2^32 --generator lcg -t 0.5 -d 4 --show-rejected 69069 65539 1664525 "
+      + "2891336453 22695477 4294898227 69070"
+    expect run_command(command) == CommandResult { stdout: expected }
+  })
+}
+
+test "an lcg's modulus needn't be a power of two" with scenarios {
+  with_tool(() => {
+    expected = """
+      modulus 10000000000, dimensions up to 3, threshold 0
+      generator lcg, period 10000000000, graded modulo 10000000000
+      5 candidates: 3 accepted, 2 rejected
+        2 rejected as unfit
+
+      1. 4219755981 (0xfb845dcd): merit 0.666211, worst in dimension 3
+        dim     merit       gap  squared length  shortest vector
+          2  0.963574  2^-16.66     10721093248  (24312, 100648)
+          3  0.666211  2^-10.65         2595578  (173, -1225, 1032)
+
+      2. 3141592621 (0xbb40e62d): merit 0.420636, worst in dimension 3
+        dim     merit       gap  squared length  shortest vector
+          2  0.629595  2^-16.05      4577114792  (67654, 226)
+          3  0.420636   2^-9.99         1034718  (227, 983, 130)
+
+      3. 13141592621 (0x30f4cca2d): merit 0.420636, worst in dimension 3
+        dim     merit       gap  squared length  shortest vector
+          2  0.629595  2^-16.05      4577114792  (67654, 226)
+          3  0.420636   2^-9.99         1034718  (227, 983, 130)
+
+      """
+
+    command = "-m 10000000000 --generator lcg -d 3 3141592621 3141592611 3141592653 13141592621 "
+      + "4219755981"
+    expect run_command(command) == CommandResult { stdout: expected }
+  })
+}
+
+test "there's no other kind of generator" with scenarios {
+  with_tool(() => {
+    expect run_command("-m 2^32 --generator xorshift 5")
+      == refusal("--generator has to be one of lcg (see --help)")
+  })
+}

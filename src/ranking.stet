@@ -2,6 +2,7 @@
 import big { Integer }
 import parallel
 import ./batch { Strip }
+import ./generator { Generator, Unfit }
 import ./grading { Criteria, Rejected }
 import ./lattice { max_dimension }
 import ./cascade { Plan, least_batch }
@@ -18,12 +19,13 @@ pub data Keep { top: Limit? = none, rejections: Bool = false }
 
 pub data Counts {
   accepted: Int = 0,
+  unfit: Int = 0,
   rejected_in: [Int; max_dimension + 1] = [0; max_dimension + 1],  // One for each dimension.
 }
 
-pub fn Counts.rejected(self) -> Int { @rejected_in.sum() }
+pub fn Counts.rejected(self) -> Int { @unfit + @rejected_in.sum() }
 
-pub spec fn Counts.total(self) -> Int { @accepted + @rejected_in.sum() }
+pub spec fn Counts.total(self) -> Int { @accepted + @unfit + @rejected_in.sum() }
 
 pub fn Counts.candidates(self) -> Int {
   claim result == @total()
@@ -32,34 +34,44 @@ pub fn Counts.candidates(self) -> Int {
 }
 
 fn Counts.add(edit self, other: Counts) {
-  claim @accepted == old @accepted + other.accepted
+  claim @accepted == old @accepted + other.accepted and @unfit == old @unfit + other.unfit
   claim @rejected_in.sum() == (old @rejected_in).sum() + other.rejected_in.sum()
 
   @accepted += other.accepted
+  @unfit += other.unfit
   for dimension, count in other.rejected_in { @rejected_in[dimension] += count }
 }
 
+pub type Rejection = unfit(Unfit) | below_threshold(Rejected)
+
 // The rejections are in the order that they were supplied.
-pub data Ranking { counts: Counts, best: Listing, rejections: List<Rejected> }
+pub data Ranking { counts: Counts, best: Listing, rejections: List<Rejection> }
 
 // What has become of some of the candidates.
 pub type Tally {
   pub readonly counts: Counts = Counts {},
   standings: Standings,
-  rejections: List<Rejected> = [],
+  rejections: List<Rejection> = [],
   pub readonly floor: F64 = 0.0,  // A squared merit below this can no longer make the top.
 }
 
 pub type Contest {
   pub readonly criteria: Criteria,
   keep: Keep,
-  pub readonly plan: Plan?,  // This is none if every candidate has to be graded exactly.
+  pub readonly generator: Generator?,  // If there's none, every candidate is fit.
+  pub readonly plan: Plan?,            // This is none if every candidate has to be graded exactly.
 }
 
-pub fn Contest.new(take criteria: Criteria, keep: Keep) -> Contest {
+pub fn Contest.new(
+  take criteria: Criteria,
+  keep: Keep,
+  take generator: Generator? = none,
+) -> Contest {
+  require (generator?.graded_modulus else criteria.modulus) == criteria.modulus
+
   // The sieve doesn't find the vector that a rejection is listed with.
   plan = if keep.rejections { none } else { Plan.of(criteria.modulus, criteria.last_dimension) }
-  Contest { criteria, keep, plan }
+  Contest { criteria, keep, generator, plan }
 }
 
 pub fn Contest.new_tally(self) -> Tally {
@@ -182,6 +194,15 @@ fn Contest.accepts_all(self) -> Bool { @criteria.threshold.numerator.is_zero() }
 pub fn Heat.enter(edit self, multiplier: Integer) {
   claim @count() == (old self).count() + 1
 
+  if @contest.generator is some(generator) and not generator.is_fit(multiplier) {
+    @tally.counts.unfit += 1
+    if @contest.keep.rejections {
+      @tally.rejections.push(:unfit(generator.explain(multiplier)))
+    }
+
+    return
+  }
+
   if edit @sieve is some(sieve) { sieve.enter(multiplier.magnitude) } else { @grade(multiplier) }
 }
 
@@ -190,7 +211,14 @@ pub fn Heat.enter_batch(edit self, edit multipliers: List<Strip<2>>, chosen: u64
   claim @count() == (old self).count() + chosen.count_ones()
 
   edit sieve = @sieve else panic("no sieve")
-  sieve.enter_batch(edit multipliers, chosen)
+  fit = if @contest.generator is some(generator) {
+    generator.fit_lanes(multipliers[..sieve.plan().digits.size], chosen)
+  } else {
+    chosen
+  }
+
+  @tally.counts.unfit += chosen.count_ones() - fit.count_ones()
+  sieve.enter_batch(edit multipliers, fit)
 }
 
 pub fn Heat.finish(take self) -> Tally {
@@ -239,7 +267,7 @@ fn Heat.grade(edit self, multiplier: Integer) {
     }
     :rejected(rejected) => {
       @tally.counts.rejected_in[rejected.vector.dimension()] += 1
-      if @contest.keep.rejections { @tally.rejections.push(rejected) }
+      if @contest.keep.rejections { @tally.rejections.push(:below_threshold(rejected)) }
     }
   }
 }

@@ -31,6 +31,13 @@ fn plain_merits(multiplier: u8, modulus: Int, last: Dimension) -> List<Int> {
   })
 }
 
+fn multiplier_of(rejection: Rejection) -> Integer {
+  match rejection {
+    :unfit(unfit) => unfit.multiplier
+    :below_threshold(rejected) => rejected.multiplier
+  }
+}
+
 type Few = Int where 1 <= it <= 5
 
 fn expect_plain_ranking(
@@ -59,8 +66,7 @@ fn expect_plain_ranking(
   ranking = rank(multipliers, criteria, keep, part_size)
   best = List.filled_by(ranking.best.size(), at => ranking.best.entrant(at).evidence(criteria))
   expect best.map(accepted => accepted.multiplier) == shown.map(entry => whole(entry.1))
-  expect ranking.rejections.map(rejected => rejected.multiplier)
-    == if keep.rejections { failed } else { [] }
+  expect ranking.rejections.map(multiplier_of) == if keep.rejections { failed } else { [] }
   expect ranking.counts == Counts { accepted: passed.size, rejected_in: failed_in }
   expect ranking.counts.candidates() == multipliers.size
 }
@@ -124,4 +130,40 @@ test "a candidate that only just makes the top isn't dropped" {
   }
 
   expect listed[0] == listed[1] and winners.has(listed[1][0])
+}
+
+// The ranking is that of the fit ones alone, with no generator. A multiplier ties with its
+// negative, which is often unfit, so those would take places and raise the floor if they were let
+// in.
+fn expect_only_fit_to_compete(generator: Generator) {
+  (top, rejections, tenths) = (each(3, 1000), each(false, true), each(0, 6))
+  multipliers = List.filled_by(400, at => whole(at * 37 % 401))
+  threshold = Fraction { numerator: whole(tenths), denominator: whole(10) }
+  criteria = Criteria(generator.graded_modulus, threshold, 3)
+  (fit, keep) = (multipliers.filter(a => generator.is_fit(a)), Keep { top, rejections })
+  ranking = rank_in(Contest(criteria, keep, generator), multipliers)
+  expected = rank_in(Contest(criteria, keep), fit)
+  expect ranking.counts == Counts { ..expected.counts, unfit: multipliers.size - fit.size }
+  expect listed_in(ranking, criteria) == listed_in(expected, criteria)
+  expect ranking.counts.accepted > 3 and ranking.counts.unfit > 0
+
+  missed = expected.rejections.map(multiplier_of)
+  expect ranking.rejections.map(one => (multiplier_of(one), one is :unfit(_)))
+    == multipliers
+      .filter(a => rejections and (missed.has(a) or not fit.has(a)))
+      .map(a => (a, not fit.has(a)))
+}
+
+fn rank_in(contest: Contest, multipliers: [Integer]) -> Ranking {
+  var tally = contest.new_tally()
+  for round in multipliers.chunks(100) { contest.enter_all(edit tally, round, 50) }
+  contest.finish(tally)
+}
+
+fn listed_in(ranking: Ranking, criteria: Criteria) -> List<Integer> {
+  List.filled_by(ranking.best.size(), at => ranking.best.entrant(at).evidence(criteria).multiplier)
+}
+
+test "an lcg's unfit multipliers are counted, and change nothing else" {
+  expect_only_fit_to_compete(Generator.lcg(whole(each(256, 243, 324))))
 }

@@ -1,15 +1,25 @@
 // The text of a ranking.
 import big { Integer, Nat }
-import ./grading { Accepted, Rejected, merit_of }
+import ./generator { Flaw, Generator }
+import ./grading { Accepted, merit_of }
 import ./lattice { Vector }
 import ./merit { log2 }
-import ./ranking { Counts }
+import ./ranking { Counts, Rejection }
+
+pub fn generator_line(generator: Generator) -> Text {
+  "generator {generator.kind.name}, period {generator.period}, "
+    + "graded modulo {generator.graded_modulus}\n"
+}
 
 // Says what became of the candidates, including those that aren't listed.
 pub fn summary(counts: Counts) -> Text {
   candidates = counts.candidates().with_noun("candidate", "candidates")
   var text = "{candidates}: {counts.accepted.with_commas()} accepted, "
   text.add("{counts.rejected().with_commas()} rejected\n")
+  if counts.unfit > 0 {
+    text.add("  {counts.unfit.with_commas()} rejected as unfit\n")
+  }
+
   for dimension, count in counts.rejected_in {
     if count > 0 {
       text.add("  {count.with_commas()} rejected in dimension {dimension}\n")
@@ -40,9 +50,20 @@ pub fn is_coprime(multiplier: Nat, modulus: Integer) -> Bool {
   multiplier.gcd(modulus.magnitude).to_u64() == 1
 }
 
-pub fn rejected_entry(rejected: Rejected, modulus: Integer) -> Text {
-  heading = "rejected {name(rejected.multiplier)} in dimension {rejected.vector.dimension()}"
-  "\n{heading}\n{evidence([rejected.vector], modulus)}"
+pub fn rejected_entry(rejection: Rejection, modulus: Integer) -> Text {
+  match rejection {
+    :unfit(unfit) => "\nrejected {name(unfit.multiplier)} as unfit: {reason(unfit.flaw)}\n"
+    :below_threshold(rejected) => {
+      heading = "rejected {name(rejected.multiplier)} in dimension {rejected.vector.dimension()}"
+      "\n{heading}\n{evidence([rejected.vector], modulus)}"
+    }
+  }
+}
+
+fn reason(flaw: Flaw) -> Text {
+  match flaw {
+    :no_full_period => "it doesn't give the full period"
+  }
 }
 
 fn name(multiplier: Integer) -> Text { "{multiplier} (0x{multiplier.to_radix(16)})" }

@@ -1,0 +1,82 @@
+// The kinds of generator: which multipliers are *fit* for each, the period that those give, and the
+// modulus of the lattice that its points lie on.
+import big { Integer, Nat }
+import ./batch { Strip, batch_size }
+import ./digits { integer_of }
+import ./grading { Modulus }
+import ./lanes { rounder }
+import ./primes { has_every_prime_of }
+
+pub type Kind =
+  | lcg  // an increment that's coprime to the modulus
+
+// Every fit multiplier leaves this remainder. The step is 1, 2, 4 or 8.
+data Ending { step: u64, remainder: u64 }
+
+pub type Generator {
+  pub readonly kind: Kind,
+  pub readonly modulus: Modulus,
+  pub readonly period: Integer,
+  pub readonly graded_modulus: Modulus,
+  ending: Ending,
+  is_binary: Bool,  // Whether the modulus is a power of two. If so, the ending is all that matters.
+}
+
+pub fn Generator.lcg(modulus: Modulus) -> Generator {
+  low = low_limb(modulus.magnitude)
+  step: u64 = if low % 4 == 0 { 4 } else if low % 2 == 0 { 2 } else { 1 }
+  Generator {
+    kind: :lcg,
+    modulus,
+    period: modulus,
+    graded_modulus: modulus,
+    ending: Ending { step, remainder: 1 % step },
+    is_binary: is_power_of_two(modulus.magnitude),
+  }
+}
+
+fn low_limb(number: Nat) -> u64 { number.limbs.first() else 0 }
+
+fn is_power_of_two(number: Nat) -> Bool { number == Nat.from_u64(1).shl(number.bit_length() - 1) }
+
+pub fn Generator.is_fit(self, multiplier: Integer) -> Bool {
+  require not multiplier.negative
+
+  if low_limb(multiplier.magnitude) % @ending.step != @ending.remainder { return false }
+  @is_binary or has_every_prime_of(multiplier.sub_int(1).magnitude, @modulus.magnitude)
+}
+
+// Returns those of `chosen`'s bits whose multipliers are fit. There's a strip for each place.
+pub fn Generator.fit_lanes(self, multipliers: [Strip<2>], chosen: u64) -> u64 {
+  var fit = chosen & lanes_with(@ending, multipliers[0])
+  if @is_binary { return fit }
+
+  for at in 0..batch_size {
+    bit = u64(1) << at
+    if fit & bit != 0 and not @is_fit(integer_of(multipliers.map(strip => strip[at]))) {
+      fit &= ~bit
+    }
+  }
+
+  fit
+}
+
+// Adding `rounder` to a digit leaves its value in the float's lowest bits.
+simd fn lanes_with(ending: Ending, lowest_digits: Strip<2>) -> u64 {
+  (mask, remainder) = (ending.step - 1, copy ending.remainder)
+  var found: u64 = 0
+  for at in 0..batch_size {
+    found |= if (lowest_digits[at] + rounder).bits() & mask == remainder { u64(1) << at } else { 0 }
+  }
+
+  found
+}
+
+// Why a multiplier is unfit.
+pub type Flaw = no_full_period
+
+pub data Unfit { multiplier: Integer, flaw: Flaw }
+
+pub fn Generator.explain(self, unfit: Integer) -> Unfit {
+  Unfit { multiplier: unfit, flaw: :no_full_period }
+}

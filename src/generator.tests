@@ -1,0 +1,55 @@
+import random
+import ./batch { zero_strip }
+import ./cascade { Plan }
+import ./digits { digit_at }
+import ./samples
+
+fn whole(n: Int) -> Integer { Integer.from_int(n) }
+
+// Runs x -> a x + c (mod m) from the seed, and returns the length of the cycle that it falls into.
+fn plain_period(a: Int, c: Int, m: Int, seed: Int) -> Int {
+  var x = seed
+  for _ in 0..m { x = (a * x + c) % m }
+  var y = (a * x + c) % m, period = 1
+  while y != x { (y, period) = ((a * y + c) % m, period + 1) }
+  period
+}
+
+test "an lcg's multiplier is fit just if the generator has the full period" {
+  m = each(2..=150)
+  generator = Generator.lcg(whole(m))
+  expect generator.period == whole(m) and generator.graded_modulus == whole(m)
+  for a in 0..=2 * m {
+    for c in [1, m - 1] {
+      expect generator.is_fit(whole(a)) == (plain_period(a, c, m, 0) == m)
+    }
+  }
+}
+
+test "an lcg needs every prime of a large modulus, however often it's repeated" {
+  large = whole(1).shl(521).sub_int(1)
+  generator = Generator.lcg(whole(3).pow(700).mul(large.pow(2)).shl(90))
+  expect generator.is_fit(large.mul_int(12).add_int(1))
+  expect not generator.is_fit(large.pow(2).mul_int(each(4, 6)).add_int(1))
+  expect not generator.is_fit(whole(12).pow(700).add_int(1))
+}
+
+fn expect_lanes_to_agree(generator: Generator, seed: u32, chosen: u64) {
+  plan = Plan.of(generator.modulus, 2) else panic("too large")
+  var rng = random.new(seed), strips = List.filled(plan.digits.size, zero_strip<2>())
+  var expected: u64 = 0
+  for at in 0..batch_size {
+    multiplier = samples.below(edit rng, plan.width)
+    for place, edit strip in strips { strip[at] = digit_at(multiplier.magnitude.limbs, place) }
+    if generator.is_fit(multiplier) { expected |= u64(1) << at }
+  }
+
+  expect generator.fit_lanes(strips, chosen) == expected & chosen
+  expect generator.fit_lanes(strips, ~chosen) == expected & ~chosen
+}
+
+test "lanes are fit just if their multipliers are" (seed: u32, chosen: u64) {
+  moduli = [whole(2), whole(4), whole(1).shl(256), whole(3).pow(80).mul_int(2), whole(10).pow(30)]
+  for modulus in moduli { expect_lanes_to_agree(Generator.lcg(modulus), seed, chosen) }
+  expect_lanes_to_agree(Generator.lcg(whole(3).pow(161)), seed, chosen)
+}
