@@ -24,9 +24,10 @@ pub type Plan {
   pub readonly rounded: F64,
 }
 
-// Returns none if the modulus is too large for a cascade.
-pub fn Plan.of(modulus: Integer, last_dimension: Dimension) -> Plan? {
-  bits = modulus.sub_int(1).magnitude.bit_length()
+// Returns none if the modulus is too large for a cascade. Multipliers will fit if they're up to
+// `extra_bits` longer than a remainder.
+pub fn Plan.of(modulus: Integer, last_dimension: Dimension, extra_bits: Size = 0) -> Plan? {
+  bits = modulus.sub_int(1).magnitude.bit_length() + extra_bits
   if bits > max_modulus_bits { return none }
 
   (size, limb_count) = (bits / digit_bits + 1, bits.ceil_div(64))

@@ -9,6 +9,7 @@ import ./primes { has_every_prime_of }
 
 pub type Kind =
   | lcg  // an increment that's coprime to the modulus
+  | mcg  // no increment
 
 // Every fit multiplier leaves this remainder. The step is 1, 2, 4 or 8.
 data Ending { step: u64, remainder: u64 }
@@ -32,6 +33,22 @@ pub fn Generator.lcg(modulus: Modulus) -> Generator {
     graded_modulus: modulus,
     ending: Ending { step, remainder: 1 % step },
     is_binary: is_power_of_two(modulus.magnitude),
+  }
+}
+
+// Returns none unless the modulus is a power of two from 8. An odd seed never changes its lowest
+// two bits, so the points are those of a generator with a quarter of the modulus.
+pub fn Generator.binary_mcg(modulus: Modulus) -> Generator? {
+  if not is_power_of_two(modulus.magnitude) { return none }
+
+  quarter = try Modulus.of(modulus.shr(2))
+  Generator {
+    kind: :mcg,
+    modulus,
+    period: quarter,
+    graded_modulus: quarter,
+    ending: Ending { step: 8, remainder: 5 },
+    is_binary: true,
   }
 }
 
@@ -73,10 +90,15 @@ simd fn lanes_with(ending: Ending, lowest_digits: Strip<2>) -> u64 {
 }
 
 // Why a multiplier is unfit.
-pub type Flaw = no_full_period
+pub type Flaw = no_full_period | not_5_modulo_8
 
 pub data Unfit { multiplier: Integer, flaw: Flaw }
 
 pub fn Generator.explain(self, unfit: Integer) -> Unfit {
-  Unfit { multiplier: unfit, flaw: :no_full_period }
+  flaw: Flaw = match @kind {
+    :lcg => :no_full_period
+    :mcg => :not_5_modulo_8
+  }
+
+  Unfit { multiplier: unfit, flaw }
 }

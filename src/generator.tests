@@ -34,6 +34,22 @@ test "an lcg needs every prime of a large modulus, however often it's repeated" 
   expect not generator.is_fit(whole(12).pow(700).add_int(1))
 }
 
+fn binary_mcg(bits: Size) -> Generator {
+  Generator.binary_mcg(whole(1).shl(bits)) else panic("too small")
+}
+
+test "at a power of two, an mcg's fit multipliers give its period from any odd seed" {
+  bits = each(3..=9)
+  (m, generator) = (1 << bits, binary_mcg(bits))
+  expect generator.period == whole(m / 4) and generator.graded_modulus == whole(m / 4)
+  for a in 0..=2 * m {
+    expect generator.is_fit(whole(a)) == (a % 8 == 5)
+    if generator.is_fit(whole(a)) {
+      for seed in 1..m by 2 { expect plain_period(a, 0, m, seed) == m / 4 }
+    }
+  }
+}
+
 fn expect_lanes_to_agree(generator: Generator, seed: u32, chosen: u64) {
   plan = Plan.of(generator.modulus, 2) else panic("too large")
   var rng = random.new(seed), strips = List.filled(plan.digits.size, zero_strip<2>())
@@ -52,4 +68,5 @@ test "lanes are fit just if their multipliers are" (seed: u32, chosen: u64) {
   moduli = [whole(2), whole(4), whole(1).shl(256), whole(3).pow(80).mul_int(2), whole(10).pow(30)]
   for modulus in moduli { expect_lanes_to_agree(Generator.lcg(modulus), seed, chosen) }
   expect_lanes_to_agree(Generator.lcg(whole(3).pow(161)), seed, chosen)
+  for bits in [3, 128] { expect_lanes_to_agree(binary_mcg(bits), seed, chosen) }
 }

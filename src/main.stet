@@ -37,13 +37,20 @@ Options is cli.Cli {
   top as "--top N"
 }
 
-type Problem = bad_modulus | bad_threshold | bad_operand(Text) | bad_line(Int) | no_candidates
+type Problem =
+  | bad_modulus
+  | bad_mcg_modulus
+  | bad_threshold
+  | bad_operand(Text)
+  | bad_line(Int)
+  | no_candidates
 
 const number_forms = "a whole number such as 65539, 0x10003 or 2^16+3"
 
 fn Problem.message(self) -> Text {
   match self {
     :bad_modulus => "the modulus must be at least 2, and {number_forms}"
+    :bad_mcg_modulus => "the modulus of an mcg must be a power of two from 8"
     :bad_threshold => "the threshold must be a decimal from 0 to 1, such as 0.7"
     :bad_operand(text) => "the multiplier \"{text}\" isn't {number_forms}"
     :bad_line(line_number) => "line {line_number} isn't {number_forms}"
@@ -63,6 +70,7 @@ fn contest_for(options: Options) -> Contest {
 fn generator_for(options: Options, modulus: Modulus) -> Generator? {
   match try options.generator {
     :lcg => Generator.lcg(modulus)
+    :mcg => Generator.binary_mcg(modulus) else fail Problem.bad_mcg_modulus
   }
 }
 

@@ -203,6 +203,99 @@ test "an lcg's modulus needn't be a power of two" with scenarios {
 test "there's no other kind of generator" with scenarios {
   with_tool(() => {
     expect run_command("-m 2^32 --generator xorshift 5")
-      == refusal("--generator has to be one of lcg (see --help)")
+      == refusal("--generator has to be one of lcg, mcg (see --help)")
+  })
+}
+
+test "an mcg with a power of two is graded modulo a quarter of it" with scenarios {
+  with_tool(() => {
+    input = """
+      0x52e15e35b500f16e2e714eb2b37916a5
+      0xda942042e4dd58b5
+      0xed1ea1ca4aff0e91d18eb14d4c86e95b
+      0x12e15e35b500f16e2e714eb2b37916a5
+      0x2360ed051fc65da44385df649fccf645
+      0x12e15e35b500f16e2e714eb2b37916a9
+      0x5bc8fbbcbde5c0994164d8399f767c45
+      0xd76d4330f1446beab0c11fdecb91ce37
+      0x87b0b125ec1d7da0a6eb8c9ebd69fe29
+      0xc6a5387777330bdbd7210dff076ce2ef
+      0xd464138a62332553fc1ea36f17fd375
+      0x5f2dd97f1cfb10f62827688de6a16a3b
+      0x617959ce3f1f65a8de5271007814e8a3
+      0x3fd4235992edcf451a1afe878b33e969
+      0x687c966c377b9aa2bb2edb20035b7399
+      0xde11cc9dea959c212e9c82b1478c281d
+
+      """
+
+    expected = """
+      modulus 340282366920938463463374607431768211456, dimensions up to 8, threshold 0
+      generator mcg, period 85070591730234615865843651857942052864, graded modulo 85070591730234615865843651857942052864
+      16 candidates: 7 accepted, 9 rejected
+        9 rejected as unfit
+
+      1. 25096281518912105342191851917838718629 (0x12e15e35b500f16e2e714eb2b37916a5): merit 0.765983, worst in dimension 8
+        dim     merit       gap                          squared length  shortest vector
+          2  0.835721  2^-62.84  68607420395038444615778557657519987114  (4252272847311545265, -7108135903811589917)
+          3  0.872680  2^-41.97              18559780393917387547687742  (3306857630889, -2471219637539, -1231887375530)
+          4  0.844558  2^-31.51                     9303864671242913616  (2526706294, -993515470, 561574954, 1271684142)
+          5  0.837489  2^-25.24                        1579383752086718  (9216888, -25698612, -17890590, -21628903, -6792011)
+          6  0.786829  2^-21.02                           4534513995822  (323993, 646266, -447080, 1628256, -465300, 971741)
+          7  0.792379  2^-18.09                             78157573272  (34451, 194908, -99979, -86252, 66311, -53905, -119346)
+          8  0.765983  2^-15.87                              3563794624  (5207, -49, -39607, -1766, 14487, 34310, -17018, 16976)
+
+      2. 110166873249146721208035503775780771493 (0x52e15e35b500f16e2e714eb2b37916a5): merit 0.765983, worst in dimension 8
+        dim     merit       gap                          squared length  shortest vector
+          2  0.835721  2^-62.84  68607420395038444615778557657519987114  (4252272847311545265, -7108135903811589917)
+          3  0.872680  2^-41.97              18559780393917387547687742  (3306857630889, -2471219637539, -1231887375530)
+          4  0.844558  2^-31.51                     9303864671242913616  (2526706294, -993515470, 561574954, 1271684142)
+          5  0.837489  2^-25.24                        1579383752086718  (9216888, -25698612, -17890590, -21628903, -6792011)
+          6  0.786829  2^-21.02                           4534513995822  (323993, 646266, -447080, 1628256, -465300, 971741)
+          7  0.792379  2^-18.09                             78157573272  (34451, 194908, -99979, -86252, 66311, -53905, -119346)
+          8  0.765983  2^-15.87                              3563794624  (5207, -49, -39607, -1766, 14487, 34310, -17018, 16976)
+
+      3. 47026247687942121848144207491837523525 (0x2360ed051fc65da44385df649fccf645): merit 0.647871, worst in dimension 4
+        dim     merit       gap                          squared length  shortest vector
+          2  0.827893  2^-62.83  67328196238967660415947728022709418298  (8079509043366215437, -1431687765237659177)
+          3  0.705818  2^-41.66              12140843412323952690979002  (1344786993296, 3106879003819, 824435692225)
+          4  0.647871  2^-31.12                     5474975187975434946  (200470022, 52688941, 2101977191, 1006828050)
+          5  0.752554  2^-25.09                        1275277898181850  (8947724, 20307078, 16998539, 22088830, -2443763)
+          6  0.662337  2^-20.77                           3213124597136  (1332694, -854199, -538160, -522823, -379901, 10513)
+          7  0.659183  2^-17.83                             54090089192  (169399, 76603, 21996, 474, 42197, -23984, 129175)
+          8  0.756107  2^-15.85                              3472490838  (8245, -37595, 6545, 1549, 38450, -20697, -2127, 5882)
+
+      """
+
+    command = "-m 2^128 --generator mcg --top 3"
+    expect run_command(command, input: input) == CommandResult { stdout: expected }
+  })
+}
+
+test "a multiplier that's 3 modulo 8 is unfit, though it has the period" with scenarios {
+  with_tool(() => {
+    expected = """
+      modulus 2147483648, dimensions up to 8, threshold 0
+      generator mcg, period 536870912, graded modulo 536870912
+      1 candidate: 0 accepted, 1 rejected
+        1 rejected as unfit
+
+      rejected 65539 (0x10003) as unfit: it isn't 5 modulo 8
+
+      """
+
+    expect run_command("-m 2^31 --generator mcg --show-rejected 65539")
+      == CommandResult { exit_code: 1, stdout: expected }
+  })
+}
+
+test "an mcg can't have just any modulus" with scenarios {
+  with_tool(() => {
+    for modulus in ["2", "4", "9", "24", "2^64+1", "2^64-1"] {
+      expect run_command("-m {modulus} --generator mcg 5")
+        == refusal("the modulus of an mcg must be a power of two from 8")
+    }
+
+    expect run_command("-m 8 --generator mcg 5").exit_code == 0
   })
 }

@@ -69,8 +69,17 @@ pub fn Contest.new(
 ) -> Contest {
   require (generator?.graded_modulus else criteria.modulus) == criteria.modulus
 
+  // Multipliers are as long as the generator's own modulus, which can be above the graded one.
+  supplied = generator?.modulus else criteria.modulus
+  extra_bits = supplied.magnitude.bit_length() - criteria.modulus.magnitude.bit_length()
+
   // The sieve doesn't find the vector that a rejection is listed with.
-  plan = if keep.rejections { none } else { Plan.of(criteria.modulus, criteria.last_dimension) }
+  plan = if keep.rejections {
+    none
+  } else {
+    Plan.of(criteria.modulus, criteria.last_dimension, extra_bits)
+  }
+
   Contest { criteria, keep, generator, plan }
 }
 

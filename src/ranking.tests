@@ -167,3 +167,16 @@ fn listed_in(ranking: Ranking, criteria: Criteria) -> List<Integer> {
 test "an lcg's unfit multipliers are counted, and change nothing else" {
   expect_only_fit_to_compete(Generator.lcg(whole(each(256, 243, 324))))
 }
+
+test "so are an mcg's" {
+  expect_only_fit_to_compete(Generator.binary_mcg(whole(each(256, 1024))) else panic("no mcg"))
+}
+
+// One that didn't fit would be graded exactly, which takes many times as long.
+test "the sieve takes an mcg's multipliers, though they're above the graded modulus" {
+  bits = each(3..=256)
+  generator = Generator.binary_mcg(whole(1).shl(bits)) else panic("no mcg")
+  zero = Fraction { numerator: whole(0), denominator: whole(1) }
+  contest = Contest(Criteria(generator.graded_modulus, zero, 2), Keep {}, generator)
+  expect contest.plan is some(plan) and plan.width >= bits
+}
