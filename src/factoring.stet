@@ -27,8 +27,8 @@ fn divide_out(edit number: Nat, primes: [Nat], edit found: List<Nat>) {
 }
 
 // Divides out every prime that the number shares with `factor`, as often as it goes.
-pub fn without(number: Nat, factor: Nat) -> Nat {
-  var rest = number, shared = number.gcd(factor)
+pub fn without(take number: Nat, factor: Nat) -> Nat {
+  var shared = number.gcd(factor), rest = number
   while not is_one(shared) {
     rest = divide(rest, shared).quotient
     shared = rest.gcd(shared)

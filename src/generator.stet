@@ -5,6 +5,7 @@ import ./batch { Strip, batch_size }
 import ./digits { integer_of }
 import ./grading { Modulus }
 import ./lanes { rounder }
+import ./periods { PrimeModulus }
 import ./primes { has_every_prime_of }
 
 pub type Kind =
@@ -21,6 +22,7 @@ pub type Generator {
   pub readonly graded_modulus: Modulus,
   ending: Ending,
   is_binary: Bool,  // Whether the modulus is a power of two. If so, the ending is all that matters.
+  prime: PrimeModulus? = none,  // Only for an mcg.
 }
 
 pub fn Generator.lcg(modulus: Modulus) -> Generator {
@@ -52,6 +54,19 @@ pub fn Generator.binary_mcg(modulus: Modulus) -> Generator? {
   }
 }
 
+// The modulus has to be an odd prime, and `primes` those of the number before it.
+pub fn Generator.prime_mcg(modulus: Modulus, primes: [Nat]) -> Generator {
+  Generator {
+    kind: :mcg,
+    modulus,
+    period: modulus.sub_int(1),
+    graded_modulus: modulus,
+    ending: Ending { step: 1, remainder: 0 },
+    is_binary: false,
+    prime: PrimeModulus(modulus.magnitude, primes),
+  }
+}
+
 fn low_limb(number: Nat) -> u64 { number.limbs.first() else 0 }
 
 fn is_power_of_two(number: Nat) -> Bool { number == Nat.from_u64(1).shl(number.bit_length() - 1) }
@@ -60,6 +75,7 @@ pub fn Generator.is_fit(self, multiplier: Integer) -> Bool {
   require not multiplier.negative
 
   if low_limb(multiplier.magnitude) % @ending.step != @ending.remainder { return false }
+  if @prime is some(prime) { return prime.has_full_period(multiplier.magnitude) }
   @is_binary or has_every_prime_of(multiplier.sub_int(1).magnitude, @modulus.magnitude)
 }
 
@@ -90,13 +106,14 @@ simd fn lanes_with(ending: Ending, lowest_digits: Strip<2>) -> u64 {
 }
 
 // Why a multiplier is unfit.
-pub type Flaw = no_full_period | not_5_modulo_8
+pub type Flaw = no_full_period | not_5_modulo_8 | short_period(Nat)
 
 pub data Unfit { multiplier: Integer, flaw: Flaw }
 
 pub fn Generator.explain(self, unfit: Integer) -> Unfit {
   flaw: Flaw = match @kind {
     :lcg => :no_full_period
+    :mcg if @prime is some(prime) => :short_period(prime.period_of(unfit.magnitude))
     :mcg => :not_5_modulo_8
   }
 

@@ -2,6 +2,7 @@ import random
 import ./batch { zero_strip }
 import ./cascade { Plan }
 import ./digits { digit_at }
+import ./factoring { primes_of }
 import ./samples
 
 fn whole(n: Int) -> Integer { Integer.from_int(n) }
@@ -50,6 +51,21 @@ test "at a power of two, an mcg's fit multipliers give its period from any odd s
   }
 }
 
+fn prime_mcg(modulus: Integer) -> Generator {
+  Generator.prime_mcg(modulus, primes_of(modulus.sub_int(1).magnitude, []))
+}
+
+test "at a prime, an mcg's multiplier is fit just if every nonzero seed has the period" {
+  m = each(3, 5, 17, 37, 61)
+  generator = prime_mcg(whole(m))
+  expect generator.period == whole(m - 1) and generator.graded_modulus == whole(m)
+  for a in 0..=2 * m {
+    for seed in 1..m {
+      expect generator.is_fit(whole(a)) == (plain_period(a, 0, m, seed) == m - 1)
+    }
+  }
+}
+
 fn expect_lanes_to_agree(generator: Generator, seed: u32, chosen: u64) {
   plan = Plan.of(generator.modulus, 2) else panic("too large")
   var rng = random.new(seed), strips = List.filled(plan.digits.size, zero_strip<2>())
@@ -69,4 +85,7 @@ test "lanes are fit just if their multipliers are" (seed: u32, chosen: u64) {
   for modulus in moduli { expect_lanes_to_agree(Generator.lcg(modulus), seed, chosen) }
   expect_lanes_to_agree(Generator.lcg(whole(3).pow(161)), seed, chosen)
   for bits in [3, 128] { expect_lanes_to_agree(binary_mcg(bits), seed, chosen) }
+  for bits in [2, 61] {
+    expect_lanes_to_agree(prime_mcg(whole(1).shl(bits).sub_int(1)), seed, chosen)
+  }
 }

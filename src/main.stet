@@ -1,27 +1,33 @@
 // spectral --modulus M [options] [MULTIPLIER...]
 //
 // Reads the command line and the candidates, and prints their ranking.
+import big { Nat }
 import cli
 import cores
 import io
 import system
 import ./batch { batch_size }
 import ./batch_report { Writer }
+import ./factoring { Unfactored, primes_of }
 import ./generator { Generator, Kind }
 import ./grading { Criteria, Modulus }
 import ./input
 import ./lattice { Dimension, max_dimension }
 import ./numbers { parse_threshold, parse_whole }
 import ./numerals { Page }
+import ./primes { divides, is_probable_prime, one_below }
 import ./ranking { Contest, Keep, Limit, Ranking, Tally }
 import ./report
 
 // Ranks multipliers for congruential generators by the spectral test. Numbers are decimal,
-// hexadecimal after 0x, or like 2^128 and 2^31-1.
+// hexadecimal after 0x, or like 2^128 and 2^31-1. A generator is an lcg if it has an increment
+// that's coprime to M. It's an mcg if it has none, and then M is a power of two from 8 or an odd
+// prime.
 data Options {
   multipliers: List<Text>,  // the candidates. If there are none, reads one from each line of input
   modulus: Text,  // the generator's modulus
   generator: Kind?,  // reject multipliers that are unfit for this kind, and grade on its lattice
+  factors: List<Text>,  // primes of M-1 that are too large to find, for an mcg with a prime modulus
   threshold: Text = "0",  // reject a merit below this, from 0 to 1
   dimensions: Dimension = max_dimension,  // the highest dimension to test
   top: Limit?,  // list only the best N
@@ -32,6 +38,7 @@ Options is cli.Cli {
   multipliers as "MULTIPLIER",
   modulus as "-m --modulus M",
   generator as "--generator KIND",
+  factors as "--factors P,Q",
   threshold as "-t --threshold MERIT",
   dimensions as "-d --dimensions N",
   top as "--top N"
@@ -40,6 +47,10 @@ Options is cli.Cli {
 type Problem =
   | bad_modulus
   | bad_mcg_modulus
+  | needless_factors
+  | bad_factor(Text)
+  | wrong_factor(Text)
+  | too_few_factors(Nat)
   | bad_threshold
   | bad_operand(Text)
   | bad_line(Int)
@@ -50,7 +61,12 @@ const number_forms = "a whole number such as 65539, 0x10003 or 2^16+3"
 fn Problem.message(self) -> Text {
   match self {
     :bad_modulus => "the modulus must be at least 2, and {number_forms}"
-    :bad_mcg_modulus => "the modulus of an mcg must be a power of two from 8"
+    :bad_mcg_modulus => "the modulus of an mcg must be a power of two from 8, or an odd prime"
+    :needless_factors => "--factors is only for --generator mcg with an odd prime modulus"
+    :bad_factor(text) => "in --factors, \"{text}\" isn't {number_forms}"
+    :wrong_factor(text) => "in --factors, {text} isn't a prime that divides M-1"
+    :too_few_factors(part) =>
+      "--factors needs more primes of M-1, since this couldn't be factored: {part}"
     :bad_threshold => "the threshold must be a decimal from 0 to 1, such as 0.7"
     :bad_operand(text) => "the multiplier \"{text}\" isn't {number_forms}"
     :bad_line(line_number) => "line {line_number} isn't {number_forms}"
@@ -68,10 +84,34 @@ fn contest_for(options: Options) -> Contest {
 }
 
 fn generator_for(options: Options, modulus: Modulus) -> Generator? {
+  number = modulus.magnitude
+  if options.generator == :mcg and number.is_odd() and is_probable_prime(number) {
+    return Generator.prime_mcg(modulus, all_primes(one_below(number), options.factors))
+  }
+
+  if not options.factors.is_empty() { fail Problem.needless_factors }
   match try options.generator {
     :lcg => Generator.lcg(modulus)
     :mcg => Generator.binary_mcg(modulus) else fail Problem.bad_mcg_modulus
   }
+}
+
+// Returns the primes of the period, with the help of the lists that were given to --factors.
+fn all_primes(period: Nat, lists: [Text]) -> List<Nat> {
+  var known = List<Nat>()
+  for list in lists {
+    for text in list.split(',') {
+      factor = (parse_whole(text) else fail Problem.bad_factor(text)).magnitude
+      if known.has(factor) { continue }
+      if not divides(factor, period) or not is_probable_prime(factor) {
+        fail Problem.wrong_factor(text)
+      }
+
+      known.push(factor)
+    }
+  }
+
+  primes_of(period, known) catch Unfactored(left) { fail Problem.too_few_factors(left.part) }
 }
 
 // Operands are shared among the cores in about this many parts.

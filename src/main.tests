@@ -291,11 +291,139 @@ test "a multiplier that's 3 modulo 8 is unfit, though it has the period" with sc
 
 test "an mcg can't have just any modulus" with scenarios {
   with_tool(() => {
-    for modulus in ["2", "4", "9", "24", "2^64+1", "2^64-1"] {
-      expect run_command("-m {modulus} --generator mcg 5")
-        == refusal("the modulus of an mcg must be a power of two from 8")
+    for modulus in ["2", "4", "9", "24", "2^64+1", "2^64-1", "3317044064679887385961981"] {
+      expect run_command("-m {modulus} --generator mcg 48271")
+        == refusal("the modulus of an mcg must be a power of two from 8, or an odd prime")
     }
 
-    expect run_command("-m 8 --generator mcg 5").exit_code == 0
+    for modulus in [3, 8] {
+      expect run_command("-m {modulus} --generator mcg 5").exit_code == 0
+    }
+  })
+}
+
+test "with a prime modulus, an unfit multiplier is listed with its period" with scenarios {
+  with_tool(() => {
+    expected = """
+      modulus 2147483647, dimensions up to 3, threshold 0.4
+      generator mcg, period 2147483646, graded modulo 2147483647
+      7 candidates: 2 accepted, 5 rejected
+        4 rejected as unfit
+        1 rejected in dimension 2
+
+      1. 48271 (0xbc8f): merit 0.826878, worst in dimension 3
+        dim     merit       gap  squared length  shortest vector
+          2  0.895998  2^-15.45      1990735345  (3399, 44488)
+          3  0.826878  2^-10.23         1433881  (451, 948, 576)
+
+      2. 69621 (0x10ff5): merit 0.783629, worst in dimension 2
+        dim     merit       gap  squared length  shortest vector
+          2  0.783629  2^-15.25      1522719629  (23902, 30845)
+          3  0.920460  2^-10.38         1776803  (633, -1045, 533)
+
+      rejected 16807 (0x41a7) in dimension 2
+        dim     merit       gap  squared length  shortest vector
+          2  0.337513  2^-14.04       282475250  (16807, -1)
+
+      rejected 2147435376 (0x7fff4370) as unfit: its period is 1073741823
+
+      rejected 2147483647 (0x7fffffff) as unfit: its period is 1
+
+      rejected 1513477735 (0x5a35d667) as unfit: its period is 3
+
+      rejected 182605794 (0xae257e2) as unfit: its period is 1073741823
+
+      """
+
+    command = "-m 2^31-1 --generator mcg -t 0.4 -d 3 --show-rejected 16807 48271 2147435376 "
+      + "69621 2147483647 1513477735 182605794"
+    expect run_command(command) == CommandResult { stdout: expected }
+  })
+}
+
+test "it finds the primes that a period depends on" with scenarios {
+  with_tool(() => {
+    expected = """
+      modulus 340282366920938463463374607431768211297, dimensions up to 8, threshold 0
+      generator mcg, period 340282366920938463463374607431768211296, graded modulo 340282366920938463463374607431768211297
+      2 candidates: 0 accepted, 2 rejected
+        2 rejected as unfit
+
+      rejected 178605552957541622557702543104228293937 (0x865e2da2eff780c6d5d1e199c9417d31) as unfit: its period is 76391093033130143777456838913248
+
+      rejected 338519812209716931072499079457853181956 (0xfeac8b57eb898c4c0eeb80ffd0089004) as unfit: its period is 5416191582795677395123296
+
+      """
+
+    command = "-m 2^128-159 --generator mcg --show-rejected "
+      + "178605552957541622557702543104228293937 338519812209716931072499079457853181956"
+    expect run_command(command) == CommandResult { exit_code: 1, stdout: expected }
+  })
+}
+
+test "--factors supplies a prime that's too large to find" with scenarios {
+  with_tool(() => {
+    expected = """
+      modulus 1807805299791364059984707350963129803451284258534763662409747, dimensions up to 3, threshold 0
+      generator mcg, period 1807805299791364059984707350963129803451284258534763662409746, graded modulo 1807805299791364059984707350963129803451284258534763662409747
+      2 candidates: 1 accepted, 1 rejected
+        1 rejected as unfit
+
+      1. 843445131852301402404725425650805665525959714404965064804338 (0x865e5a0f505b19d5238e631c133f77f8109049ccceb73287f2): merit 0.526676, worst in dimension 3
+        dim     merit       gap                                                squared length  shortest vector
+          2  0.552658  2^-99.33  637579243027441591261008401725445626084195521656813240320690  (798367129861321514347043369799, -13753871616289735048335248767)
+          3  0.526676  2^-65.96                      5186379350288446960645331318983454370318  (25016564419767166813, -33758314608507926818, -58488691639607452385)
+
+      rejected 1386637803915568539462782836754924251551111316654248586137012 (0xdce7762bfc3ae0516511b35c5dee3f392165d0136efd544db4) as unfit: its period is 2920666982925840541048404185186286
+
+      """
+
+    command = "-m 1807805299791364059984707350963129803451284258534763662409747 --generator mcg "
+      + "--factors 2^89-1 -d 3 --show-rejected "
+      + "1386637803915568539462782836754924251551111316654248586137012 "
+      + "843445131852301402404725425650805665525959714404965064804338"
+    expect run_command(command) == CommandResult { stdout: expected }
+  })
+}
+
+test "it asks for --factors if it needs them, and takes them in any order and form" with scenarios {
+  with_tool(() => {
+    // This is 20 * (2^61 - 1) * (2^64 - 59) + 1.
+    command =
+      "-m 850705917302346155568606886233070634141 --generator mcg -d 2 --show-rejected 2 3 5 7"
+    expect run_command(command) == refusal(
+      "--factors needs more primes of M-1, since this couldn't be factored: "
+        + "42535295865117307778430344311653531707"
+    )
+
+    expected = run_command("{command} --factors 2^61-1")
+    expect expected.exit_code == 0
+    for factors in ["0xffffffffffffffc5", "2^64-59,2,2^61-1,2", "2^61-1 --factors 2"] {
+      expect run_command("{command} --factors {factors}") == expected
+    }
+  })
+}
+
+test "a factor has to be a prime of M-1" with scenarios {
+  with_tool(() => {
+    command = "-m 2^31-1 --generator mcg --factors"
+    for factor in ["77", "5", "9", "0", "1", "2^31-1", "2^100000+1"] {
+      expect run_command("{command} 331,{factor} 48271")
+        == refusal("in --factors, {factor} isn't a prime that divides M-1")
+    }
+
+    for factor in ["", "-3", "seven"] {
+      expect run_command("{command} 331,{factor} 48271")
+        == refusal("in --factors, \"{factor}\" isn't {number_forms}")
+    }
+  })
+}
+
+test "--factors is only for an mcg with a prime modulus" with scenarios {
+  with_tool(() => {
+    for rest in ["7", "7 --generator lcg", "8 --generator mcg", "9 --generator mcg"] {
+      expect run_command("--factors 2 -m {rest} 5")
+        == refusal("--factors is only for --generator mcg with an odd prime modulus")
+    }
   })
 }

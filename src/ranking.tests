@@ -172,6 +172,13 @@ test "so are an mcg's" {
   expect_only_fit_to_compete(Generator.binary_mcg(whole(each(256, 1024))) else panic("no mcg"))
 }
 
+test "and so they are with a prime modulus" {
+  expect_only_fit_to_compete(Generator.prime_mcg(whole(251), [
+    whole(2).magnitude,
+    whole(5).magnitude,
+  ]))
+}
+
 // One that didn't fit would be graded exactly, which takes many times as long.
 test "the sieve takes an mcg's multipliers, though they're above the graded modulus" {
   bits = each(3..=256)

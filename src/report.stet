@@ -64,6 +64,7 @@ fn reason(flaw: Flaw) -> Text {
   match flaw {
     :no_full_period => "it doesn't give the full period"
     :not_5_modulo_8 => "it isn't 5 modulo 8"
+    :short_period(period) => "its period is {period}"
   }
 }
 
