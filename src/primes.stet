@@ -1,10 +1,32 @@
 // Prime numbers, and the arithmetic of remainders that goes with them.
+part proofs/primes
+
 import big { Integer, Nat }
 
-// Whether every prime that divides `other` divides `number` too. It needs no factors: no prime
-// divides `other` as many times as it has bits, so that power of `number` is a multiple of it.
+pub spec fn is_prime(number: Int) -> Bool {
+  number >= 2 and every divisor in 2..number { number % divisor != 0 }
+}
+
+// Whether every prime that divides `other` divides `number` too.
+pub spec fn shares_primes(number: Int, other: Int) -> Bool {
+  every prime in 2..=other {
+    if is_prime(prime) and other % prime == 0 { number % prime == 0 }
+  }
+}
+
+// This needs no factors. No prime divides `other` as many times as it has bits, so if `number` has
+// them all, that power of it is a multiple of `other`.
 pub fn has_every_prime_of(number: Nat, other: Nat) -> Bool {
-  power_mod(number, Nat.from_u64(u64(other.bit_length())), other).is_zero()
+  require not other.is_zero()
+  claim result == shares_primes(number.value(), other.value())
+
+  bits = other.bit_length()
+  prove (big.power(number.value(), bits) % other.value() == 0)
+      == shares_primes(number.value(), other.value()) by {
+    power_tells(number.value(), other.value(), bits)
+  }
+
+  power_mod(number, Nat.from_u64(u64(bits)), other).is_zero()
 }
 
 pub fn power_mod(base: Nat, exponent: Nat, modulus: Nat) -> Nat {

@@ -202,6 +202,17 @@ fn Contest.accepts_all(self) -> Bool { @criteria.threshold.numerator.is_zero() }
 
 pub fn Heat.enter(edit self, multiplier: Integer) {
   claim @count() == (old self).count() + 1
+  claim @contest.generator is none or Generator.is_fit(multiplier: multiplier) returned _
+
+  // An unfit one is counted as such, and can't take a place or raise the floor.
+  claim if Generator.is_fit returned false {
+    @tally.counts.unfit == (old @tally).counts.unfit + 1
+      and identical(@sieve, old @sieve)
+      and identical(@tally.standings, (old @tally).standings)
+      and identical(@tally.floor, (old @tally).floor)
+  } else {
+    @tally.counts.unfit == (old @tally).counts.unfit
+  }
 
   if @contest.generator is some(generator) and not generator.is_fit(multiplier) {
     @tally.counts.unfit += 1
@@ -267,6 +278,7 @@ fn Heat.record_screened(edit self, screened: Screened) {
 
 fn Heat.grade(edit self, multiplier: Integer) {
   claim @tally.counts.total() == (old @tally).counts.total() + 1
+  claim @tally.counts.unfit == (old @tally).counts.unfit
 
   match @contest.criteria.grade(multiplier) {
     :accepted(accepted) => {
