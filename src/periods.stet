@@ -5,7 +5,6 @@ part proofs/periods
 import big { Nat }
 import ./factoring { without }
 import ./primes { divide, divides, has_every_prime_of, is_one, is_prime, one_below, power_mod }
-import ./roots
 
 spec fn returns_after(a: Int, m: Int, steps: Int) -> Bool { big.power(a, steps) % m == 1 }
 
@@ -52,6 +51,7 @@ pub fn PrimeModulus.new(modulus: Nat, primes: [Nat]) -> PrimeModulus {
       every fraction in fractions { 0 < fraction.value() < longest.value() }
     }
 
+    // The product ends up with every prime of m - 1, so none goes without its fraction.
     invariant if are_prime(primes) { covers(fractions, longest.value(), product.value()) }
 
     if not divides(prime, longest) { panic("not a factor") }

@@ -10,20 +10,12 @@ proof fn skips_periods(a: Int, m: Int, period: Int, count: Int, rest: Int) {
     fewer = period * (count - 1) + rest
     skips_periods(a, m, period, count - 1, rest)
     big.exponents_add(a, period, fewer)
-    big.power_is_nonnegative(a, period)
-    big.power_is_nonnegative(a, fewer)
-    remainder_of_product(big.power(a, period), big.power(a, fewer), m)
   }
 }
 
 proof fn remainder_of_product(x: Int, y: Int, m: Int) {
   require x >= 0, y >= 0, m > 0
   claim x * y % m == (x % m) * (y % m) % m
-
-  big.congruent_to_remainder(x, m)
-  big.congruent_to_remainder(y, m)
-  big.congruent_products(x % m, x, y % m, y, m)
-  big.same_remainder((x % m) * (y % m), x * y, m)
 }
 
 spec fn survives_fractions(a: Int, m: Int) -> Bool {
@@ -62,22 +54,14 @@ proof fn halfway(a: Int, m: Int) {
 
   half = (m - 1) / 2
   big.exponents_add(a, half, half)
-  big.power_is_nonnegative(a, half)
   remainder_of_product(big.power(a, half), big.power(a, half), m)
   big.division_is_unique((m - 1) * (m - 1), m, m - 2, 1)
-  if is_prime(m) and root * root % m == 1 {
-    big.division_is_unique((root - 1) * (root + 1), m, root * root / m, 0)
-    primes.divides_a_factor(m, root - 1, root + 1)
-  }
+  if is_prime(m) and root * root % m == 1 { primes.divides_a_factor(m, root - 1, root + 1) }
 }
 
 proof fn same_powers(a: Int, m: Int, exponent: Int) {
   require a >= 0, m > 0, exponent >= 0
   claim big.power(a % m, exponent) % m == big.power(a, exponent) % m
-
-  roots.same_power(a, exponent)
-  roots.same_power(a % m, exponent)
-  power_of_remainder(a, exponent, m)
 }
 
 // Lucas's test.
@@ -93,12 +77,9 @@ proof fn tests_suffice(a: Int, m: Int, fractions: [Nat]) {
   same_powers(a, m, (m - 1) / 2)
   prove every fraction in fractions {
     returns_after(a % m, m, fraction.value()) == returns_after(a, m, fraction.value())
-  } by {
-    same_powers(a, m, fraction.value())
   }
 
   if passes {
-    prove survives_fractions(a, m)
     prove every steps in 1..m - 1 { not returns_after(a, m, steps) } by {
       no_early_return(a, m, steps)
     }

@@ -1,21 +1,11 @@
 part of primes
 
-pub proof fn divides_multiple(divisor: Int, number: Int, multiple: Int) {
-  require divisor > 0, number > 0, multiple >= 0, number % divisor == 0, multiple % number == 0
-  claim multiple % divisor == 0
-
-  big.division_is_unique(multiple, divisor, (multiple / number) * (number / divisor), 0)
-}
-
 // Euclid's lemma.
 pub proof fn divides_a_factor(prime: Int, a: Int, b: Int) {
   require is_prime(prime), a >= 0, b >= 0, a * b % prime == 0
   claim a % prime == 0 or b % prime == 0
 
-  if a % prime != 0 {
-    big.division_is_unique((a % prime) * b, prime, a * b / prime - (a / prime) * b, 0)
-    cancels(prime, a % prime, b)
-  }
+  if a % prime != 0 { cancels(prime, a % prime, b) }
 }
 
 proof fn cancels(prime: Int, small: Int, b: Int) {
@@ -23,18 +13,14 @@ proof fn cancels(prime: Int, small: Int, b: Int) {
   claim b % prime == 0
   decreases small
 
-  if small > 1 {
-    big.division_is_unique((prime % small) * b, prime, b - (prime / small) * (small * b / prime), 0)
-    cancels(prime, prime % small, b)
-  }
+  if small > 1 { cancels(prime, prime % small, b) }
 }
 
-pub proof fn divides_base(prime: Int, base: Int, exponent: Int) {
+proof fn divides_base(prime: Int, base: Int, exponent: Int) {
   require is_prime(prime), base >= 0, big.power(base, exponent) % prime == 0
   claim base % prime == 0
 
   if exponent > 0 {
-    big.power_is_nonnegative(base, exponent - 1)
     divides_a_factor(prime, base, big.power(base, exponent - 1))
     if base % prime != 0 { divides_base(prime, base, exponent - 1) }
   }
@@ -61,11 +47,6 @@ pub spec fn least_prime(number: Int) -> Int { least_divisor(number, 2) }
 pub proof fn has_a_prime(number: Int) {
   require number >= 2
   claim is_prime(least_prime(number)) and number % least_prime(number) == 0
-
-  least = least_prime(number)
-  prove every divisor in 2..least { least % divisor != 0 } by {
-    if least % divisor == 0 { divides_multiple(divisor, least, number) }
-  }
 }
 
 // Each of the primes of `other` takes at least one of its bits.
@@ -78,21 +59,7 @@ proof fn power_is_multiple(number: Int, other: Int, bits: Int) {
     has_a_prime(other)
     prime = least_prime(other)
     rest = other / prime
-    big.division_is_unique(other, rest, prime, 0)
-    prove every one in 2..=rest {
-      if is_prime(one) and rest % one == 0 { number % one == 0 }
-    } by {
-      divides_multiple(one, rest, other)
-    }
-
     power_is_multiple(number, rest, bits - 1)
-    big.power_is_nonnegative(number, bits)
-    big.division_is_unique(
-      big.power(number, bits),
-      other,
-      (number / prime) * (big.power(number, bits - 1) / rest),
-      0,
-    )
   }
 }
 
@@ -105,8 +72,6 @@ proof fn power_tells(number: Int, other: Int, bits: Int) {
     prove every prime in 2..=other {
       if is_prime(prime) and other % prime == 0 { number % prime == 0 }
     } by {
-      big.power_is_nonnegative(number, bits)
-      divides_multiple(prime, other, big.power(number, bits))
       divides_base(prime, number, bits)
     }
   }
@@ -117,9 +82,4 @@ pub proof fn has_only_twos(number: Int, bits: Int) {
   claim shares_primes(number, big.power(2, bits)) == (number % 2 == 0)
 
   prove is_prime(2) and big.power(2, bits) % 2 == 0
-  prove every prime in 2..=big.power(2, bits) {
-    if is_prime(prime) and big.power(2, bits) % prime == 0 { prime == 2 }
-  } by {
-    divides_base(prime, 2, bits)
-  }
 }
