@@ -32,10 +32,12 @@ begins a comment. This screens a million of them for a 128-bit generator:
 | Option | Meaning |
 |-|-|
 | `-m`, `--modulus M` | At least 2. Numbers can be written like `65539`, `0x10003`, `2^128` or `2^31-1`. |
+| `--generator KIND` | `lcg` or `mcg`. Reject multipliers that are unfit for this kind, and grade the rest on its own lattice (see below). |
+| `--factors P,Q` | Any primes of M-1, for `mcg` with a prime modulus. They're only needed if it asks for them. |
 | `-t`, `--threshold MERIT` | Abandon a candidate at the first dimension whose merit is below this. From 0, the default, to 1. |
 | `-d`, `--dimensions N` | Test dimensions 2 to N. The default, and the most, is 8. |
 | `--top N` | List only the best N. At 128 bits, each one that's listed takes about 50 bytes of memory, or 3 KB if it's graded exactly (see below). |
-| `--show-rejected` | List each rejected candidate, with the vector that rules it out. |
+| `--show-rejected` | List each rejected candidate, with the vector or the reason that rules it out. |
 
 It exits with 0 if any candidate is accepted, 1 if none is, 2 for bad input and 3 if output is lost.
 
@@ -46,11 +48,48 @@ that are 1 / length apart, which is the **gap**. The **merit** is `length / (sqr
 where gamma is Hermite's constant, so 1 is the best that any lattice can do. Merits and gaps are
 rounded for printing, but thresholds and places are decided exactly.
 
-The test says nothing about a generator's period. If a generator has no increment, a modulus of 2^k
-and a multiplier that's 5 modulo 8, it only visits a quarter of the values, so give 2^(k-2) as the
-modulus.
+## Grading for your kind of generator
+The spectral test says nothing about a generator's period, so a top-ranked multiplier can be
+unusable. `--generator` rejects those that are **unfit**, whatever their merit.
+
+| Kind | Modulus M | Fit multiplier a | Period | Graded modulo |
+|-|-|-|-|-|
+| `lcg`: an increment coprime to M | any | every prime of M divides a-1, and so does 4 if it divides M | M | M |
+| `mcg`: no increment, odd seed | a power of two, from 8 | 5 modulo 8 | M/4 | M/4 |
+| `mcg`: no increment, nonzero seed | an odd prime | its powers reach every nonzero remainder | M-1 | M |
+
+Any other modulus with `mcg` is bad input. At a power of two, multipliers that are 3 modulo 8 have
+the period too, but are unfit because their points aren't one lattice. Vectors, merits, the
+threshold and the order all use the graded modulus, which is the m of this page's formulas.
+
+```
+$ tmp/spectral -m 2^31-1 --generator mcg -d 2 --show-rejected 48271 1513477735
+modulus 2147483647, dimensions up to 2, threshold 0
+generator mcg, period 2147483646, graded modulo 2147483647
+2 candidates: 1 accepted, 1 rejected
+  1 rejected as unfit
+
+1. 48271 (0xbc8f): merit 0.895998, worst in dimension 2
+  dim     merit       gap  squared length  shortest vector
+    2  0.895998  2^-15.45      1990735345  (3399, 44488)
+
+rejected 1513477735 (0x5a35d667) as unfit: its period is 3
+```
+
+**A prime modulus** needs the primes of M-1. `--factors` supplies any of them, in any order, and
+repeats are harmless. The program finds the rest if all but the largest of them are below 2^32.
+Otherwise it may give up, and print the number that it couldn't factor. That takes about 2 s at
+1,024 bits, and 23 s at 4,423. The search is Pollard's rho (src/factoring.stet), which is allowed so
+many steps that a random walk would miss a prime below 2^32 with a chance of under e^-128. A miss
+would only make it ask for `--factors`.
+
+**Primality isn't proved.** The modulus and the primes of M-1 have to pass the Baillie-PSW test
+(src/primes.stet). No composite below 2^64 passes it, and none of any size is known to.
 
 ## How it works
+**Fitness** is decided first (src/generator.stet), so an unfit candidate is never graded. At a power
+of two it only takes a multiplier's lowest bits. Any other modulus takes modular powers.
+
 **Exact grading** takes one candidate at a time. The basis is kept exactly, in 64-bit digits
 (src/basis.stet). Each round of reduction pictures it in floats (src/model.stet), runs LLL on the
 picture, and applies the steps to the long integers at once (src/reduction.stet). A search in floats
@@ -81,6 +120,8 @@ There's no sieve with `--show-rejected`, or for under 12 lines of input, or unde
 | 2^256 | 2,000,000 | 0.7 | top 10 | 0.08 s | 9 MB |
 | 2^1024 | 20,000 | none | top 10 | 0.6 s | 7 MB |
 | 2^65536 | 8 | none | all | 0.2 s | 13 MB |
+| 2^128, `mcg` | 10,000,000, all fit | 0.7 | top 10 | 0.21 s | 9 MB |
+| 2^127-1, `mcg` | 1,000,000 | none | top 10 | 1.3 s | 8 MB |
 
 These are with AVX-512, and with a file as standard input. The first five take about 2.7 times as
 long with only AVX2. Through a pipe, ten million at 2^128 take 0.3 s.
@@ -97,7 +138,8 @@ The rules are numbered as in NOTES.md. Where one is *checked*, the program tests
 and stops if it fails. No proof says that the program finishes, or that it never stops in that way.
 
 **The main gap:** in a large screening, nearly every rejection comes from the sieve, and **that the
-sieve measures a real vector is only tested.** `--show-rejected` has every candidate graded exactly.
+sieve measures a real vector is only tested.** `--show-rejected` has every fit candidate graded
+exactly.
 
 **The proofs stop at the numbers.** Reading the options and the multipliers is only tested. So is
 printing the report, with each entry in its place. test/reports.py checks printed reports in Python.
@@ -167,5 +209,22 @@ kept to list all that were accepted, or as many as `--top` asks for.
 
 **Only tested:** cutting the input into pieces and lines, adding up the pieces, and the dimension
 that a rejection is counted in.
+
+### Fitness and the period (rules 7 and 8)
+**Proved, of the test of one multiplier** (src/generator.stet):
+- For `lcg`, and for `mcg` at a power of two, it's fit just if the table above says so.
+- For `mcg` at a prime, it's fit just if M-1 is the least power of it that leaves a remainder of 1
+  (src/periods.stet). This assumes that the numbers that pass Baillie-PSW are prime. That no prime
+  of M-1 is missing is **checked**, so a mistake in factoring can't let a short period through.
+
+**Proved:** a generator's period and graded modulus are those in the table. A multiplier that's
+entered by itself is always tested. It's counted as unfit just if it fails, and then it neither
+reaches the sieve nor changes the standings or the floor.
+
+**Only tested:** that the same goes for most lines of a large input, which are entered 64 at a time.
+So are the prime test, that factoring succeeds, and the period that's printed for an unfit
+multiplier. That the table's first two rows give their periods is a known theorem, which the tests
+try by running small generators. test/generators.py checks whole reports against Python's
+arithmetic.
 
 The claims take Hermite's constants as given. A test compares them with the densest lattices.

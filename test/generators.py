@@ -1,6 +1,6 @@
 #!/usr/bin/env python3
 """Runs the built program, $PROGRAM, with --generator at real sizes. Fitness is worked out here from
-known factors, and the fit multipliers have to be ranked as they'd be alone at the graded modulus."""
+known factors, and fit multipliers have to be ranked as they'd be alone at the graded modulus."""
 import math
 import os
 import random
