@@ -17,6 +17,8 @@ None.
 7. With `--generator`, every ranked multiplier really gives the period that the report states.
 8. An unfit multiplier is rejected as unfit whatever its merit, and never affects which others
    `--top` lists.
+9. With `--as-good-as A`, the threshold of rules 3 and 4 is A's exact merit, and not the rounded one
+   that's printed. It doesn't depend on which candidates I supply, or on their order.
 
 ## Other rules
 - Equal merits are ranked with the smaller multiplier first. If two of a multiplier's dimensions tie
@@ -27,7 +29,10 @@ None.
   other, with a warning. With it, such a multiplier is unfit.
 - Fitness goes by a multiplier's remainder modulo M, so a multiple of a prime M has a period of 1.
 - `--factors` can be given more than once, and all of its lists count. An empty item is bad input.
-- Bad input to `--generator` or `--factors` is reported before any multiplier is read.
+- Bad input to `--generator`, `--factors` or `--as-good-as` is reported before any multiplier is
+  read.
+- Without `--generator`, `--as-good-as` can name a multiplier that shares a factor with the modulus,
+  and there's no warning unless it's listed.
 - A vector's first nonzero coordinate is positive. If several are equally short, one is shown.
 - Rejected candidates are listed in the order that they were supplied, and `--top` doesn't limit them.
 - If one of the program's own checks fails, it stops with 101, perhaps partway through the ranking.
