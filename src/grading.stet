@@ -11,27 +11,56 @@ import ./shortest { confirms, is_least }
 
 pub type Modulus = Integer where it.compare(Integer.from_int(2)) >= 0
 
+// The least merit that's accepted. A multiplier's is irrational, so no fraction can stand for it.
+pub type Threshold = fraction(Fraction) | merit_of(Accepted)
+
 // What every candidate is tested against.
 pub type Criteria {
   pub readonly modulus: Modulus,
-  pub readonly threshold: Fraction,
+  pub readonly threshold: Threshold,
   pub readonly last_dimension: Dimension,
   pub readonly scale: Scale,
-  bars: List<Bar>,
+  bars: List<Bar>,  // Only for a fraction.
 }
   claim @scale.modulus == @modulus
-  claim @bars.size == @last_dimension - 1
-  claim every at, bar in @bars {
-    bar.dimension == at + 2 and bar.modulus == @modulus and bar.threshold == @threshold
+  claim if @threshold is :fraction(fraction) {
+    @bars.size == @last_dimension - 1 and every at, bar in @bars {
+      bar.dimension == at + 2 and bar.modulus == @modulus and bar.threshold == fraction
+    }
   }
 
 pub fn Criteria.new(modulus: Modulus, threshold: Fraction, last_dimension: Dimension) -> Criteria {
-  claim result.modulus == modulus and result.threshold == threshold
+  claim result.modulus == modulus and result.threshold == :fraction(threshold)
   claim result.last_dimension == last_dimension
 
   var bars = List<Bar>()
   for at in 0..last_dimension - 1 { bars.push(Bar(at + 2, modulus, threshold)) }
-  Criteria { modulus, threshold, last_dimension, scale: Scale(modulus, last_dimension), bars }
+  scale = Scale(modulus, last_dimension)
+  Criteria { modulus, threshold: :fraction(threshold), last_dimension, scale, bars }
+}
+
+// Confirming takes too long above this.
+pub const max_confirmed_modulus = Integer.from_int(1).shl(1024)
+
+// Makes a multiplier's merit the threshold. Every verdict rests on that, so it's confirmed.
+pub fn Criteria.as_good_as(
+  multiplier: Integer,
+  modulus: Modulus,
+  last_dimension: Dimension,
+) -> Criteria {
+  require not multiplier.negative
+  claim result.modulus == modulus and result.last_dimension == last_dimension
+
+  zero = Fraction { numerator: Integer.from_int(0), denominator: Integer.from_int(1) }
+  open = Criteria(modulus, zero, last_dimension)
+  named = if modulus.compare(max_confirmed_modulus) <= 0 {
+    open.confirm(multiplier)
+  } else {
+    :accepted(accepted) = open.grade(multiplier) else panic("a merit is below 0")
+    accepted
+  }
+
+  Criteria { ..open, threshold: :merit_of(named), bars: [] }
 }
 
 // `vectors` has a shortest vector for each dimension from 2 up, and `worst` is their least merit.
@@ -42,8 +71,28 @@ pub data Rejected { multiplier: Integer, vector: Vector }
 
 pub type Verdict = accepted(Accepted) | rejected(Rejected)
 
+// Whether a vector of this squared length has a merit of at least the threshold.
+spec fn Criteria.is_met_at(self, squared_length: Int, t: Dimension) -> Bool {
+  modulus = @modulus.value()
+  match @threshold {
+    :fraction(fraction) => reaches(squared_length, t, modulus, fraction)
+    :merit_of(named) =>
+      named.worst.square(modulus).is_at_most(squared_merit(squared_length, t, modulus))
+  }
+}
+
 spec fn Criteria.is_met_by(self, vector: Vector) -> Bool {
-  reaches(vector.squared_length.value(), vector.coordinates.size, @modulus.value(), @threshold)
+  @is_met_at(vector.squared_length.value(), vector.coordinates.size)
+}
+
+fn Criteria.passes(self, vector: Vector) -> Bool {
+  proved require vector.coordinates.size <= @last_dimension
+  claim result == @is_met_by(vector)
+
+  match @threshold {
+    :fraction(_) => @bars[vector.dimension() - 2].is_reached_by(vector.squared_length)
+    :merit_of(named) => merit_of(vector, @modulus).compare(named.worst, @scale) >= 0
+  }
 }
 
 // Whether the vector shows that the multiplier misses the threshold in a dimension that's tested.
@@ -139,7 +188,7 @@ pub fn Criteria.confirm(self, multiplier: Integer) -> Accepted {
     every vector: Point {
       if vector.of.size == dimension
           and is_in_lattice(vector.of, multiplier.value(), @modulus.value()) {
-        reaches(sum_of_squares(vector.of), dimension, @modulus.value(), @threshold)
+        @is_met_at(sum_of_squares(vector.of), dimension)
       }
     }
   }
@@ -164,15 +213,24 @@ pub fn Criteria.confirm(self, multiplier: Integer) -> Accepted {
     every vector: Point {
       if vector.of.size == dimension
           and is_in_lattice(vector.of, multiplier.value(), @modulus.value()) {
-        reaches(sum_of_squares(vector.of), dimension, @modulus.value(), @threshold)
+        @is_met_at(sum_of_squares(vector.of), dimension)
       }
     }
   } by {
     least = accepted.vectors[dimension - 2].squared_length.value()
-    merit.longer_reaches(least, sum_of_squares(vector.of), dimension, @modulus.value(), @threshold)
+    longer_meets(self, least, sum_of_squares(vector.of), dimension)
   }
 
   accepted
+}
+
+proof fn longer_meets(criteria: Criteria, short: Int, long: Int, t: Dimension) {
+  require 0 <= short <= long, criteria.is_met_at(short, t)
+  claim criteria.is_met_at(long, t)
+
+  if criteria.threshold is :fraction(fraction) {
+    merit.longer_reaches(short, long, t, criteria.modulus.value(), fraction)
+  }
 }
 
 // A multiplier has the same lattices as its remainder.
@@ -211,7 +269,7 @@ fn first_failure<n>(
 
   reduced = reduce(edit basis)
   vector = shortest_vector(basis, reduced.model, multiplier, criteria.modulus)
-  if not criteria.bars[n - 2].is_reached_by(vector.squared_length) { return vector }
+  if not criteria.passes(vector) { return vector }
 
   passes.push(vector)
   if n < max_dimension {

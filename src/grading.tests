@@ -68,3 +68,50 @@ test "confirming a multiplier gives what grading it did" (sample: Sample, last: 
   criteria = Criteria(generator.modulus, percent(0), last)
   expect criteria.grade(generator.multiplier) == :accepted(criteria.confirm(generator.multiplier))
 }
+
+test "a named multiplier meets its own threshold, and so does its negative" (
+  sample: Sample,
+  last: Dimension,
+) {
+  samples.Generator { multiplier, modulus } = sample.generator()
+  criteria = Criteria.as_good_as(multiplier, modulus, last)
+  :merit_of(named) = criteria.threshold else panic("no merit")
+  expect Criteria(modulus, percent(0), last).grade(multiplier) == :accepted(named)
+  expect criteria.grade(multiplier) == :accepted(named)
+  expect criteria.grade(multiplier.mul(modulus.sub_int(1))) is :accepted(_)
+}
+
+test "so it does at a modulus that's too large to confirm" {
+  (multiplier, modulus) = (whole(3).pow(700), max_confirmed_modulus.add_int(each(0, 1)))
+  expect Criteria.as_good_as(multiplier, modulus, 4).grade(multiplier) is :accepted(_)
+}
+
+// Modulo 64, a squared length in dimension 4 has the merit of half that length in dimension 8, so
+// there are ties between dimensions too. At this size, merits that are within 1e-9 are equal.
+test "a multiplier is accepted just if it's at least as good as the named one" {
+  (modulus, last) = (whole(each(64, 61)), each(3, 8))
+  merits = List.filled_by(64, multiplier => {
+    lengths = plain.shortest_squared_lengths(whole(multiplier), modulus, last)
+    List.filled_by(last - 1, at => plain.merit(lengths[at], at + 2, modulus))
+  })
+
+  for named in 0..64 {
+    criteria = Criteria.as_good_as(whole(named), modulus, last)
+    least = (merits[named].min() else panic("no dimensions")) - 1e-9
+    for multiplier in 0..64 {
+      missed_at = merits[multiplier].find_where(merit => merit < least)
+      match criteria.grade(whole(multiplier)) {
+        :accepted(_) => expect missed_at is none
+        :rejected(rejected) => expect missed_at == rejected.vector.dimension() - 2
+      }
+    }
+  }
+}
+
+// With x = 2^200, the multipliers x and x + 1 have the shortest vectors (x, -1) and (x + 1, -1).
+test "one that's worse by less than any float can show is rejected" {
+  (worse, modulus) = (whole(1).shl(200), whole(1).shl(402).add(whole(1).shl(199)))
+  better = worse.add_int(1)
+  expect Criteria.as_good_as(better, modulus, 2).grade(worse) is :rejected(_)
+  expect Criteria.as_good_as(worse, modulus, 2).grade(better) is :accepted(_)
+}

@@ -73,8 +73,8 @@ pub fn Contest.new(
   supplied = generator?.modulus else criteria.modulus
   extra_bits = supplied.magnitude.bit_length() - criteria.modulus.magnitude.bit_length()
 
-  // The sieve doesn't find the vector that a rejection is listed with.
-  plan = if keep.rejections {
+  // The sieve doesn't find the vector that a rejection is listed with, and only takes a fraction.
+  plan = if keep.rejections or criteria.threshold is :merit_of(_) {
     none
   } else {
     Plan.of(criteria.modulus, criteria.last_dimension, extra_bits)
@@ -180,9 +180,14 @@ pub fn Heat.prepare_for(edit self, count: Size) {
 
 // The squared merit below which a sieve turns candidates away.
 spec fn Contest.turns_away_below(self, floor: F64) -> Root {
-  threshold = @criteria.threshold.value()
-  if threshold.above == 0 { return value_at(floor.bits()) }
-  ratio(threshold.above * threshold.above, threshold.below * threshold.below)
+  match @criteria.threshold {
+    :fraction(fraction) => {
+      threshold = fraction.value()
+      if threshold.above == 0 { return value_at(floor.bits()) }
+      ratio(threshold.above * threshold.above, threshold.below * threshold.below)
+    }
+    :merit_of(named) => named.worst.square(@criteria.modulus.value())
+  }
 }
 
 fn Contest.least_squared_merit(self, floor: F64) -> Fraction {
@@ -192,13 +197,15 @@ fn Contest.least_squared_merit(self, floor: F64) -> Fraction {
     return Fraction { numerator: in_grains(floor), denominator: one_in_grains() }
   }
 
-  Fraction { numerator, denominator } = @criteria.threshold
+  :fraction(Fraction { numerator, denominator }) = @criteria.threshold else panic("no fraction")
   Fraction { numerator: numerator.mul(numerator), denominator: denominator.mul(denominator) }
 }
 
 // Then the sieve can be set to turn away candidates that can't make the top, in whichever dimension
 // shows it first. They still count as accepted.
-fn Contest.accepts_all(self) -> Bool { @criteria.threshold.numerator.is_zero() }
+fn Contest.accepts_all(self) -> Bool {
+  @criteria.threshold is :fraction(fraction) and fraction.numerator.is_zero()
+}
 
 pub fn Heat.enter(edit self, multiplier: Integer) {
   claim @count() == (old self).count() + 1
@@ -252,7 +259,7 @@ fn Heat.record_screened(edit self, screened: Screened) {
   claim @tally.counts.total() == (old @tally).counts.total() + screened.count()
 
   // One that's turned away counts as rejected if there's a threshold, and as accepted if not.
-  claim if @contest.criteria.threshold.numerator.value() == 0 {
+  claim if @contest.criteria.threshold is :fraction(fraction) and fraction.numerator.value() == 0 {
     @tally.counts.accepted >= old @tally.counts.accepted + screened.rejected_in.sum()
   } else {
     @tally.counts.rejected_in.sum()
