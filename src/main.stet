@@ -1,7 +1,7 @@
 // spectral --modulus M [options] [MULTIPLIER...]
 //
 // Reads the command line and the candidates, and prints their ranking.
-import big { Nat }
+import big { Integer, Nat }
 import cli
 import cores
 import io
@@ -9,7 +9,7 @@ import system
 import ./batch { batch_size }
 import ./batch_report { Writer }
 import ./factoring { Unfactored, primes_of }
-import ./generator { Generator, Kind }
+import ./generator { Generator, Kind, Unfit }
 import ./grading { Criteria, Modulus }
 import ./input
 import ./lattice { Dimension, max_dimension }
@@ -28,7 +28,8 @@ data Options {
   modulus: Text,  // the generator's modulus
   generator: Kind?,  // reject multipliers that are unfit for this kind, and grade on its lattice
   factors: List<Text>,  // primes of M-1 that are too large to find, for an mcg with a prime modulus
-  threshold: Text = "0",  // reject a merit below this, from 0 to 1
+  threshold: Text?,  // reject a merit below this, from 0 to 1 (0 by default)
+  as_good_as: Text?,  // reject a merit below this multiplier's, in place of --threshold
   dimensions: Dimension = max_dimension,  // the highest dimension to test
   top: Limit?,  // list only the best N
   show_rejected: Bool,  // list each rejected candidate, with the vector or reason that rules it out
@@ -40,6 +41,7 @@ Options is cli.Cli {
   generator as "--generator KIND",
   factors as "--factors P,Q",
   threshold as "-t --threshold MERIT",
+  as_good_as as "--as-good-as A",
   dimensions as "-d --dimensions N",
   top as "--top N"
 }
@@ -52,6 +54,9 @@ type Problem =
   | wrong_factor(Text)
   | too_few_factors(Nat)
   | bad_threshold
+  | two_thresholds
+  | bad_named(Text)
+  | unfit_named(Unfit)
   | bad_operand(Text)
   | bad_line(Int)
   | no_candidates
@@ -68,19 +73,42 @@ fn Problem.message(self) -> Text {
     :too_few_factors(part) =>
       "--factors needs more primes of M-1, since this couldn't be factored: {part}"
     :bad_threshold => "the threshold must be a decimal from 0 to 1, such as 0.7"
+    :two_thresholds => "--as-good-as sets the threshold, so it can't be used with --threshold"
+    :bad_named(text) => "in --as-good-as, \"{text}\" isn't {number_forms}"
+    :unfit_named(unfit) =>
+      "in --as-good-as, {unfit.multiplier} is unfit: {report.reason(unfit.flaw)}"
     :bad_operand(text) => "the multiplier \"{text}\" isn't {number_forms}"
     :bad_line(line_number) => "line {line_number} isn't {number_forms}"
     :no_candidates => "no multipliers were given"
   }
 }
 
+fn Options.threshold_text(self) -> Text { @threshold else "0" }
+
 fn contest_for(options: Options) -> Contest {
   number = parse_whole(options.modulus) else fail Problem.bad_modulus
   modulus = Modulus.of(number) else fail Problem.bad_modulus
-  threshold = parse_threshold(options.threshold) else fail Problem.bad_threshold
+  named = named_multiplier(options)
+  threshold = parse_threshold(options.threshold_text()) else fail Problem.bad_threshold
   generator = generator_for(options, modulus)
-  criteria = Criteria(generator?.graded_modulus else modulus, threshold, options.dimensions)
+  graded_modulus = generator?.graded_modulus else modulus
+  criteria = if named is some(multiplier) {
+    if generator is some(chosen) and not chosen.is_fit(multiplier) {
+      fail Problem.unfit_named(chosen.explain(multiplier))
+    }
+
+    Criteria.as_good_as(multiplier, graded_modulus, options.dimensions)
+  } else {
+    Criteria(graded_modulus, threshold, options.dimensions)
+  }
+
   Contest(criteria, Keep { top: options.top, rejections: options.show_rejected }, generator)
+}
+
+fn named_multiplier(options: Options) -> Integer? {
+  text = try options.as_good_as
+  if options.threshold is not none { fail Problem.two_thresholds }
+  parse_whole(text) else fail Problem.bad_named(text)
 }
 
 fn generator_for(options: Options, modulus: Modulus) -> Generator? {
@@ -162,7 +190,12 @@ locked port Writers = IdleWriters { take_one, give_back }
 
 fn print_ranking(options: Options, contest: Contest, ranking: Ranking) {
   modulus = contest.criteria.modulus
-  tested = "dimensions up to {options.dimensions}, threshold {options.threshold}"
+  threshold = match contest.criteria.threshold {
+    :fraction(_) => options.threshold_text()
+    :merit_of(named) => "{named.worst.rounded().to_fixed(6)} (merit of {named.multiplier})"
+  }
+
+  tested = "dimensions up to {options.dimensions}, threshold {threshold}"
   var heading = "modulus {contest.generator?.modulus else modulus}, {tested}\n"
   if contest.generator is some(generator) { heading.add(report.generator_line(generator)) }
   io.write_stdout("{heading}{report.summary(ranking.counts)}")

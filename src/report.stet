@@ -60,7 +60,7 @@ pub fn rejected_entry(rejection: Rejection, modulus: Integer) -> Text {
   }
 }
 
-fn reason(flaw: Flaw) -> Text {
+pub fn reason(flaw: Flaw) -> Text {
   match flaw {
     :no_full_period => "it doesn't give the full period"
     :not_5_modulo_8 => "it isn't 5 modulo 8"
