@@ -1,5 +1,4 @@
 import ./cascade { Plan }
-import ./lattice { Dimension }
 
 fn whole(n: Int) -> Integer { Integer.from_int(n) }
 
@@ -41,4 +40,22 @@ test "it settles lengths that are clear of the threshold, and no others" {
   }
 
   expect cutoff.missed_in(lengths) == 0b00_0011 and cutoff.met_in(lengths) == 0b10_0000
+}
+
+// `Cutoff.at_merit` stops the program too if its margins don't pass.
+test "every merit has a cutoff in every dimension" (
+  limbs: [u64; 4],
+  shift: u8,
+  worst: Dimension,
+  length_limbs: [u64; 4],
+  length_shift: u8,
+) {
+  modulus = big.Nat.from_limbs(limbs).shr(Int(shift) + 1).to_integer().add_int(2)
+  length = big.Nat.from_limbs(length_limbs).shr(length_shift).to_integer().add_int(1)
+  (threshold, scale) = (Merit(worst, length, modulus), Scale(modulus, 8))
+  plan = Plan.of(modulus, 8) else panic("too large")
+  for dimension in 2..=8 {
+    cutoff = Cutoff.at_merit(threshold, scale, dimension, plan.best_squared_length(dimension))
+    expect cutoff.too_short < cutoff.long_enough
+  }
 }

@@ -73,8 +73,8 @@ pub fn Contest.new(
   supplied = generator?.modulus else criteria.modulus
   extra_bits = supplied.magnitude.bit_length() - criteria.modulus.magnitude.bit_length()
 
-  // The sieve doesn't find the vector that a rejection is listed with, and only takes a fraction.
-  plan = if keep.rejections or criteria.threshold is :merit_of(_) {
+  // The sieve doesn't find the vector that a rejection is listed with.
+  plan = if keep.rejections {
     none
   } else {
     Plan.of(criteria.modulus, criteria.last_dimension, extra_bits)
@@ -174,7 +174,7 @@ pub fn Heat.prepare_for(edit self, count: Size) {
   }
 
   if @sieve is none and count >= least_batch and @contest.plan is some(plan) {
-    @sieve = Sieve(plan, @contest.criteria.scale, @contest.least_squared_merit(@floor))
+    @sieve = @contest.new_sieve(plan, @floor)
   }
 }
 
@@ -190,15 +190,21 @@ spec fn Contest.turns_away_below(self, floor: F64) -> Root {
   }
 }
 
-fn Contest.least_squared_merit(self, floor: F64) -> Fraction {
-  claim result.value() == @turns_away_below(floor)
+fn Contest.new_sieve(self, plan: Plan, floor: F64) -> Sieve {
+  claim result.entered == 0 and result.is_set_to(@criteria.modulus, @turns_away_below(floor))
 
-  if @accepts_all() {
-    return Fraction { numerator: in_grains(floor), denominator: one_in_grains() }
+  match @criteria.threshold {
+    :fraction(Fraction { numerator, denominator }) => {
+      squared = if @accepts_all() {
+        Fraction { numerator: in_grains(floor), denominator: one_in_grains() }
+      } else {
+        Fraction { numerator: numerator.mul(numerator), denominator: denominator.mul(denominator) }
+      }
+
+      Sieve(plan, @criteria.scale, squared)
+    }
+    :merit_of(named) => Sieve.at_merit(plan, @criteria.scale, named.worst)
   }
-
-  :fraction(Fraction { numerator, denominator }) = @criteria.threshold else panic("no fraction")
-  Fraction { numerator: numerator.mul(numerator), denominator: denominator.mul(denominator) }
 }
 
 // Then the sieve can be set to turn away candidates that can't make the top, in whichever dimension

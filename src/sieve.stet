@@ -8,7 +8,7 @@ import ./cutoff { Cutoff }
 import ./digits { digit_at, integer_of, put_digit }
 import ./lanes { all_lanes, group_of, lane_count }
 import ./lattice { max_dimension }
-import ./merit { Fraction, Scale }
+import ./merit { Bracket, Fraction, Merit, Scale }
 import ./roots { Root }
 
 // What became of the candidates.
@@ -40,7 +40,7 @@ pub spec fn Sieve.is_set_to(self, modulus: Integer, squared_threshold: Root) -> 
   every at, cutoff in @screener.cutoffs {
     cutoff.bracket.dimension == at + 2
       and cutoff.bracket.modulus == modulus
-      and cutoff.squared_threshold.value() == squared_threshold
+      and cutoff.squared_threshold == squared_threshold
   }
 }
 
@@ -48,11 +48,27 @@ pub spec fn Sieve.is_set_to(self, modulus: Integer, squared_threshold: Root) -> 
 pub fn Sieve.new(plan: Plan, scale: Scale, squared_threshold: Fraction) -> Sieve {
   claim result.entered == 0 and result.is_set_to(scale.modulus, squared_threshold.value())
 
+  sieve_with(plan, scale, (bracket, best) => Cutoff(squared_threshold, bracket, best))
+}
+
+// As `new`, for a threshold that's a merit in one of those dimensions.
+pub fn Sieve.at_merit(plan: Plan, scale: Scale, threshold: Merit) -> Sieve {
+  claim result.entered == 0
+  claim result.is_set_to(scale.modulus, threshold.square(scale.modulus.value()))
+
+  sieve_with(
+    plan,
+    scale,
+    (bracket, best) => Cutoff.at_merit(threshold, scale, bracket.dimension, best),
+  )
+}
+
+inline fn sieve_with(plan: Plan, scale: Scale, cutoff_for: fn(Bracket, F64) -> Cutoff) -> Sieve {
   var best_squared_lengths = List<F64>(), cutoffs = List<Cutoff>()
   for bracket in scale.brackets {
     best = plan.best_squared_length(bracket.dimension)
     best_squared_lengths.push(best)
-    cutoffs.push(Cutoff(squared_threshold, bracket, best))
+    cutoffs.push(cutoff_for(bracket, best))
   }
 
   Sieve { cascade: Cascade(plan), screener: Screener { plan, best_squared_lengths, cutoffs } }

@@ -19,11 +19,30 @@ fn expect_exact_verdicts(
   plan = Plan.of(modulus, last) else panic("too large")
   square = Fraction { numerator: whole(percent * percent), denominator: whole(100 * 100) }
   var sieve = Sieve(plan, Scale(modulus, last), square)
+  criteria =
+    Criteria(modulus, Fraction { numerator: whole(percent), denominator: whole(100) }, last)
+  expect_verdicts_of(criteria, edit sieve, multipliers)
+}
+
+// The same, where the threshold is the merit of `named`.
+fn expect_verdicts_at_merit(
+  multipliers: [Integer],
+  modulus: Integer,
+  named: Integer,
+  last: Dimension,
+) -> Int {
+  criteria = Criteria.as_good_as(named, modulus, last)
+  :merit_of(graded) = criteria.threshold else panic("no merit")
+  plan = Plan.of(modulus, last) else panic("too large")
+  var sieve = Sieve.at_merit(plan, criteria.scale, graded.worst)
+  expect_verdicts_of(criteria, edit sieve, multipliers)
+}
+
+fn expect_verdicts_of(criteria: Criteria, edit sieve: Sieve, multipliers: [Integer]) -> Int {
   for multiplier in multipliers { sieve.enter(multiplier.magnitude) }
   screened = sieve.finish()
 
-  criteria =
-    Criteria(modulus, Fraction { numerator: whole(percent), denominator: whole(100) }, last)
+  plan = sieve.plan()
   var doubtful = copy screened.doubtful, rejected_in = [0; 9], at = 0
   for multiplier in multipliers {
     if doubtful.find(multiplier) is some(found) {
@@ -152,4 +171,32 @@ test "it stops if the cascade loses a candidate" {
 
 test "a modulus that's too large has no plan" {
   expect Plan.of(whole(1).shl(256).add_int(1), 8) is none
+}
+
+test "at a multiplier's merit, it settles nearly all random ones, as exact grading would" {
+  bits = each(64, 127, 256)
+  modulus = whole(1).shl(bits).sub_int(bits % 2)
+  var rng = random.new(3)
+  multipliers = List.filled_by(150, _ => samples.below(edit rng, bits))
+  expect expect_verdicts_at_merit(multipliers, modulus, each(whole(1), multipliers[0]), 8) <= 2
+}
+
+// The named multiplier is one of those that are screened, so there's always a tie.
+test "whatever it settles at a lopsided lattice's merit is right" (
+  sample: Sample,
+  last: Dimension,
+) {
+  generator = sample.generator()
+  if Plan.of(generator.modulus, last) is none { return }
+
+  multipliers = Shape.all.map(shape => Sample { ..sample, shape }.generator().multiplier)
+  _ = expect_verdicts_at_merit(multipliers, generator.modulus, generator.multiplier, last)
+}
+
+test "so is whatever it settles at each merit of a small modulus" {
+  modulus = each(2, 3, 16, 61, 64)
+  multipliers = List.filled_by(modulus, whole)
+  for named in multipliers[..=modulus / 2] {
+    _ = expect_verdicts_at_merit(multipliers, whole(modulus), named, 8)
+  }
 }

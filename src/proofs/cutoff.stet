@@ -1,16 +1,16 @@
 part of cutoff
 
-proof fn short_misses(cutoff: Cutoff, measured: F64, length: Length) {
-  require 0.0 < measured < cutoff.too_short, length.is_at_most_about(measured)
-  claim cutoff.is_missed_by(length)
+proof fn short_misses(too_short: F64, bracket: Bracket, threshold: Root, length: Length) {
+  require threshold.is_valid(), threshold.degree == 1, length.can_be_below(too_short)
+  require grains(too_short) * parts * (threshold.below * fineness)
+    <= threshold.above * grains_in_one() * (parts - 1) * bracket.low.value()
+  claim length.misses(bracket, threshold)
 
-  (bracket, threshold) = (cutoff.bracket, cutoff.squared_threshold.value())
   most = ratio(length.value * fineness, bracket.low.value())
-  floats.keeps_order(measured, cutoff.too_short)
   below_through(
     length.value,
     grains_in_one() * (parts - 1),
-    grains(cutoff.too_short) * parts,
+    grains(too_short) * parts,
     threshold.below * fineness,
     threshold.above * bracket.low.value(),
   )
@@ -23,17 +23,17 @@ proof fn short_misses(cutoff: Cutoff, measured: F64, length: Length) {
   )
 }
 
-proof fn long_meets(cutoff: Cutoff, measured: F64, length: Length) {
-  require cutoff.long_enough < measured, length.is_at_least_about(measured)
-  claim not cutoff.is_missed_by(length)
+proof fn long_meets(long_enough: F64, bracket: Bracket, threshold: Root, length: Length) {
+  require threshold.is_valid(), threshold.degree == 1, length.can_be_above(long_enough)
+  require grains(long_enough) * parts * (threshold.below * fineness)
+    >= threshold.above * grains_in_one() * (parts + 1) * bracket.high.value()
+  claim not length.misses(bracket, threshold)
 
-  (bracket, threshold) = (cutoff.bracket, cutoff.squared_threshold.value())
   least = ratio(length.value * fineness, bracket.high.value())
-  floats.keeps_order(cutoff.long_enough, measured)
   roots.fractions_chain(
     threshold.above * bracket.high.value(),
     threshold.below * fineness,
-    grains(cutoff.long_enough) * parts,
+    grains(long_enough) * parts,
     grains_in_one() * (parts + 1),
     length.value,
     1,
