@@ -6,9 +6,9 @@ import big { Integer }
 import ./batch_search { tolerance }
 import ./floats { grains, grains_in_one, in_grains, one_in_grains }
 import ./lanes { Lanes, all_lanes, has_lane, lane_count, where_less, zeros }
+import ./lattice { Dimension }
 import ./merit { Bracket, Fraction, Merit, Scale, fineness, squared_merit }
 import ./roots { Root, ratio }
-import ./lattice { Dimension }
 
 // The claims allow a measurement to be off by one part in this many.
 const parts = 1 << 32

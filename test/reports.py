@@ -146,6 +146,37 @@ def check_close_thresholds(modulus):
             assert read_entries(report, modulus)[0] == everyone[:count], (modulus, threshold)
 
 
+def check_as_good_as(modulus, count):
+    """Just those whose exact merit is at least the named multiplier's are kept, ties included."""
+    multipliers = [rng.randrange(modulus) for _ in range(count)]
+    multipliers += odd_multipliers(modulus, count // 10)
+    multipliers += [-a % modulus for a in multipliers]
+    everyone, _ = read_entries(run(modulus, multipliers), modulus)
+    powers = {
+        a: {t: merit_power(n, t, modulus) for t, n in lengths.items()} for a, lengths in everyone
+    }
+    for place in [0, count // 10, count // 2, len(everyone) - 1]:
+        named = everyone[place][0]
+
+        def first_miss(a):
+            for t, power in powers[a].items():
+                if all(power**s < other**t for s, other in powers[named].items()):
+                    return t
+
+        misses = {a: first_miss(a) for a in multipliers}
+        options = ["--as-good-as", hex(named + modulus)]
+        report = run(modulus, multipliers, *options, "--show-rejected")
+        accepted, rejected = read_entries(report, modulus)
+        assert accepted == [entry for entry in everyone if not misses[entry[0]]], (modulus, named)
+        assert [(a, *lengths) for a, lengths in rejected] == [
+            (a, misses[a]) for a in multipliers if misses[a]
+        ]
+        merit = re.search(rf"^\d+\. {named} .*: merit (\S+),", report, re.M)[1]
+        assert report.split("\n")[0].endswith(f"threshold {merit} (merit of {named + modulus})")
+        check_sieve(modulus, multipliers, *options)
+        assert run(modulus, multipliers[::-1], *options) == report.split("\nrejected ")[0]
+
+
 def check_long_multiplier(modulus):
     """One that's far above the modulus takes time in proportion to its length: under a second."""
     good, long = 0xD1342543DE82EF95, modulus * rng.getrandbits(4 * 10**7) + 5
@@ -161,6 +192,10 @@ def check_a_million():
     counts = re.search(r"^1000000 candidates: (\d+) accepted", report.replace(",", ""), re.M)
     assert int(counts[1]) > 5 and len(read_entries(report, 2**128)[0]) == 5
 
+    best = read_entries(report, 2**128)[0]
+    report = run(2**128, multipliers, "--as-good-as", str(best[3][0]))
+    assert read_entries(report, 2**128)[0] == best[:4] and " 4 accepted" in report
+
 
 check_screening(2**128, 5000, "0.55")
 check_screening(2**255 - 19, 500, "0.5")
@@ -175,5 +210,7 @@ for modulus in [243, 564069, 47873217, 2**32, 2**52 + 1, 2**128, 10**60, 2**256 
         check_sieve(modulus, odd_multipliers(modulus, 2000), *options)
 for modulus in [2**64, 2**127 - 1, 2**256]:
     check_close_thresholds(modulus)
+for modulus, count in [(2**14, 300), (2**30, 300), (2**127 - 1, 150), (2**256, 60), (2**1025, 10)]:
+    check_as_good_as(modulus, count)
 check_long_multiplier(2**64)
 check_a_million()
