@@ -120,6 +120,19 @@ pub fn Cutoff.at_merit(threshold: Merit, scale: Scale, dimension: Dimension, bes
     and Merit(dimension, long, scale.modulus).compare(threshold, scale) >= 0
   if not has_margins { panic("a cutoff is too near its threshold") }
 
+  spec (bracket, least) = (scale.brackets[dimension - 2], threshold.square(scale.modulus.value()))
+  prove every length: Length {
+    if length.can_be_below(too_short) { length.misses(bracket, least) }
+  } by {
+    shorter_misses(length, short.value(), bracket, least)
+  }
+
+  prove every length: Length {
+    if length.can_be_above(long_enough) { not length.misses(bracket, least) }
+  } by {
+    merit.longer_is_as_good(long.value(), length.value, dimension, scale.modulus.value(), least)
+  }
+
   Cutoff {
     too_short,
     long_enough,
@@ -130,6 +143,9 @@ pub fn Cutoff.at_merit(threshold: Merit, scale: Scale, dimension: Dimension, bes
 
 // Returns measured * parts / divisor, rounded down.
 fn whole_part(measured: F64, divisor: Int) -> Integer {
+  require divisor > 0
+  claim result.value() == grains(measured) * parts / (grains_in_one() * divisor)
+
   division = in_grains(measured).mul_int(parts).div_rem_floor(one_in_grains().mul_int(divisor))
   (division else panic("no divisor")).quotient
 }

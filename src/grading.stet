@@ -51,6 +51,25 @@ pub fn Criteria.as_good_as(
   require not multiplier.negative
   claim result.modulus == modulus and result.last_dimension == last_dimension
 
+  // It's the worst merit of a vector from each of the multiplier's lattices that's tested,
+  claim result.threshold is :merit_of(named)
+    and named.multiplier == multiplier
+    and named.vectors.size == last_dimension - 1
+    and result.are_passes(multiplier, named.vectors)
+    and is_worst(named.worst, named.vectors, modulus.value())
+
+  // and no other vector of theirs misses it. So the multiplier can't be rejected by its own merit.
+  claim if modulus.value() <= max_confirmed_modulus.value() {
+    every dimension in 2..=last_dimension {
+      every vector: Point {
+        if vector.of.size == dimension
+            and is_in_lattice(vector.of, multiplier.value(), modulus.value()) {
+          result.is_met_at(sum_of_squares(vector.of), dimension)
+        }
+      }
+    }
+  }
+
   zero = Fraction { numerator: Integer.from_int(0), denominator: Integer.from_int(1) }
   open = Criteria(modulus, zero, last_dimension)
   named = if modulus.compare(max_confirmed_modulus) <= 0 {
@@ -60,7 +79,22 @@ pub fn Criteria.as_good_as(
     accepted
   }
 
-  Criteria { ..open, threshold: :merit_of(named), bars: [] }
+  spec vectors = named.vectors
+  criteria = Criteria { ..open, threshold: :merit_of(named), bars: [] }
+  prove every dimension in 2..=last_dimension {
+    every vector: Point {
+      if criteria.are_shortest(multiplier, vectors)
+          and vector.of.size == dimension
+          and is_in_lattice(vector.of, multiplier.value(), modulus.value()) {
+        criteria.is_met_at(sum_of_squares(vector.of), dimension)
+      }
+    }
+  } by {
+    least = vectors[dimension - 2].squared_length.value()
+    longer_meets(criteria, least, sum_of_squares(vector.of), dimension)
+  }
+
+  criteria
 }
 
 // `vectors` has a shortest vector for each dimension from 2 up, and `worst` is their least merit.
@@ -228,8 +262,11 @@ proof fn longer_meets(criteria: Criteria, short: Int, long: Int, t: Dimension) {
   require 0 <= short <= long, criteria.is_met_at(short, t)
   claim criteria.is_met_at(long, t)
 
-  if criteria.threshold is :fraction(fraction) {
-    merit.longer_reaches(short, long, t, criteria.modulus.value(), fraction)
+  modulus = criteria.modulus.value()
+  match criteria.threshold {
+    :fraction(fraction) => merit.longer_reaches(short, long, t, modulus, fraction)
+    :merit_of(named) =>
+      merit.longer_is_as_good(short, long, t, modulus, named.worst.square(modulus))
   }
 }
 

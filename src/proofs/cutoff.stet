@@ -52,3 +52,11 @@ proof fn below_through(a: Int, b: Int, c: Int, d: Int, e: Int) {
   require b > 0, d > 0, a * b < c, c * d <= e * b
   claim a * d < e
 }
+
+proof fn shorter_misses(length: Length, short: Int, bracket: Bracket, least: Root) {
+  require 0 <= length.value <= short, least.is_valid(), least.above > 0
+  require short == 0 or Length { value: short }.misses(bracket, least)
+  claim length.misses(bracket, least)
+
+  merit.longer_is_as_good(length.value, short, bracket.dimension, bracket.modulus.value(), least)
+}

@@ -91,3 +91,13 @@ pub proof fn longer_reaches(
   power_of_sum(below, t, t)
   power_grows_with_base(short, long, t)
 }
+
+pub proof fn longer_is_as_good(short: Int, long: Int, t: Dimension, modulus: Int, least: Root) {
+  require 0 <= short <= long, modulus > 0, least.is_valid()
+  claim if least.is_at_most(squared_merit(short, t, modulus)) {
+    least.is_at_most(squared_merit(long, t, modulus))
+  }
+
+  longer_is_better(short, long, t, modulus)
+  roots.is_transitive(least, squared_merit(short, t, modulus), squared_merit(long, t, modulus))
+}
