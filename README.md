@@ -35,6 +35,7 @@ begins a comment. This screens a million of them for a 128-bit generator:
 | `--generator KIND` | `lcg` or `mcg`. Reject multipliers that are unfit for this kind, and grade the rest on its own lattice (see below). |
 | `--factors P,Q` | Any primes of M-1, for `mcg` with a prime modulus. They're only needed if it asks for them. |
 | `-t`, `--threshold MERIT` | Abandon a candidate at the first dimension whose merit is below this. From 0, the default, to 1. |
+| `--as-good-as A` | Use the merit of the multiplier A as the threshold (see below). It can't be given with `--threshold`. |
 | `-d`, `--dimensions N` | Test dimensions 2 to N. The default, and the most, is 8. |
 | `--top N` | List only the best N. At 128 bits, each one that's listed takes about 50 bytes of memory, or 3 KB if it's graded exactly (see below). |
 | `--show-rejected` | List each rejected candidate, with the vector or the reason that rules it out. |
@@ -47,6 +48,26 @@ In dimension t, the **shortest vector** is a shortest nonzero integer solution o
 that are 1 / length apart, which is the **gap**. The **merit** is `length / (sqrt(gamma) m^(1/t))`,
 where gamma is Hermite's constant, so 1 is the best that any lattice can do. Merits and gaps are
 rounded for printing, but thresholds and places are decided exactly.
+
+## Comparing with the multiplier that you ship
+`--as-good-as A` makes the threshold the merit of A's worst tested dimension, under this run's
+modulus, `--dimensions` and `--generator`. It's bad input if A is unfit for that generator. A may be
+above the modulus, and is only counted or listed if you supply it as a candidate too.
+
+```
+$ tmp/spectral -m 2^31-1 -d 3 --as-good-as 69621 16807 48271
+modulus 2147483647, dimensions up to 3, threshold 0.783629 (merit of 69621)
+2 candidates: 1 accepted, 1 rejected
+  1 rejected in dimension 2
+
+1. 48271 (0xbc8f): merit 0.826878, worst in dimension 3
+  dim     merit       gap  squared length  shortest vector
+    2  0.895998  2^-15.45      1990735345  (3399, 44488)
+    3  0.826878  2^-10.23         1433881  (451, 948, 576)
+```
+
+The threshold is A's exact merit, so a candidate that ties with A is accepted. Copying the printed
+figure into `--threshold` can give another answer: `-t 0.783629` rejects 69621 itself.
 
 ## Grading for your kind of generator
 The spectral test says nothing about a generator's period, so a top-ranked multiplier can be
@@ -107,7 +128,8 @@ again: by exact grading for a list of under 192, and otherwise mostly in lanes (
 
 **The first ten places are confirmed** before they're printed, for a modulus up to 2^1024. A second
 search, with no floats, checks that none of their lattices has a shorter vector (src/shortest.stet).
-That takes about half a millisecond for each place at 128 bits, and 3 ms at 1,024.
+That takes about half a millisecond for each place at 128 bits, and 3 ms at 1,024. The multiplier
+that `--as-good-as` names is confirmed in the same way, before any candidate is read.
 
 There's no sieve with `--show-rejected`, or for under 12 lines of input, or under 352 operands.
 
@@ -129,6 +151,9 @@ long with only AVX2. Through a pipe, ten million at 2^128 take 0.3 s.
 They're for multipliers about as long as the modulus. Much shorter or longer ones often have to be
 graded exactly. At 2^128, a million of 64 or 65 bits take 0.2 to 0.6 s with a threshold of 0.7, up
 to 6 s with none, and 2.7 GB if they're all listed.
+
+`--as-good-as` takes about as long as a similar `--threshold`. Candidates that tie with A are graded
+exactly, which can add a sixth at 2^32, and more at a smaller modulus, where ties are commoner.
 
 src/main.counts has branch counts that save about 3%. After changing the code, make it again with
 `stet build --profile -- COMMAND`, where the command runs tmp/main on loads like all of these.
@@ -161,10 +186,16 @@ margins that src/search.stet and src/batch_search.stet argue by hand. The tests 
 that those arguments bound, and try near ties and skewed bases. They compare the answers with the
 proved check, brute force, Knuth's published table and a plain version that uses no floats.
 
-### The threshold (rules 3 and 4)
+### The threshold (rules 3, 4 and 9)
+**Proved, of the threshold that's made from a multiplier A:** it's exactly the least merit of A's
+vectors, one for each dimension that's tested. For a modulus up to 2^1024, it's **checked, by code
+that's proved right,** that A has no worse vector. Above that, the threshold is only as sure as
+rule 2. It's only tested that the command passes on the right A, modulus and dimensions, and refuses
+an A that's unfit. What follows holds for both kinds of threshold.
+
 **Proved, of each candidate that's graded exactly:**
 - If it's rejected, it has a vector, in a dimension that was asked for, whose merit is strictly
-  below the threshold. So it's never rejected wrongly, even if the search is wrong.
+  below the threshold. So it's never rejected wrongly, even if the search for its vectors is wrong.
 - If it's accepted, it has a vector for every dimension that was asked for, and none of those has a
   merit below the threshold.
 
