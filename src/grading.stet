@@ -11,7 +11,7 @@ import ./shortest { confirms, is_least }
 
 pub type Modulus = Integer where it.compare(Integer.from_int(2)) >= 0
 
-// The least merit that's accepted. A multiplier's is irrational, so no fraction can stand for it.
+// The least merit that's accepted. A multiplier's is seldom a fraction, so it's kept as it is.
 pub type Threshold = fraction(Fraction) | merit_of(Accepted)
 
 // What every candidate is tested against.
