@@ -162,9 +162,9 @@ src/main.counts has branch counts that save about 3%. After changing the code, m
 The rules are numbered as in NOTES.md. Where one is *checked*, the program tests it on every run,
 and stops if it fails. No proof says that the program finishes, or that it never stops in that way.
 
-**The main gap:** in a large screening, nearly every rejection comes from the sieve, and **that the
-sieve measures a real vector is only tested.** `--show-rejected` has every fit candidate graded
-exactly.
+**The main gap:** in a large screening, nearly every rejection comes from the sieve, and **it's only
+tested that the sieve never rejects a good multiplier.** `--show-rejected` turns the sieve off, so
+that every fit candidate is graded exactly.
 
 **The proofs stop at the numbers.** Reading the options and the multipliers is only tested. So is
 printing the report, with each entry in its place. test/reports.py checks printed reports in Python.
@@ -172,7 +172,8 @@ printing the report, with each entry in its place. test/reports.py checks printe
 ### Every vector (rule 1)
 **Checked, by code that's proved right:** every vector that's printed is nonzero and satisfies its
 congruence. Its squared length is **proved** to be the sum of its coordinates' squares. That goes
-for vectors from exact grading (src/lattice.stet) and from lanes (src/evidence.stet).
+for vectors from exact grading (src/lattice.stet), and for those of a long list, which are found
+eight at a time in *lanes* (src/evidence.stet).
 
 Putting a multiplier in its lane, and choosing the lane to print, are only tested.
 
@@ -187,43 +188,46 @@ that those arguments bound, and try near ties and skewed bases. They compare the
 proved check, brute force, Knuth's published table and a plain version that uses no floats.
 
 ### The threshold (rules 3, 4 and 9)
-**Proved, of the threshold that's made from a multiplier A:** it's exactly the least merit of A's
-vectors, one for each dimension that's tested. For a modulus up to 2^1024, it's **checked, by code
-that's proved right,** that A has no worse vector. Above that, the threshold is only as sure as
+**Proved, of `--as-good-as A`:** the threshold is exactly the least merit of the vectors that are
+found for A, one in each dimension that's tested. For a modulus up to 2^1024, it's **checked, by
+code that's proved right,** that A has no worse vector. Above that, the threshold is only as sure as
 rule 2. It's only tested that the command passes on the right A, modulus and dimensions, and refuses
-an A that's unfit. What follows holds for both kinds of threshold.
+an A that's unfit.
+
+What follows holds for both `--threshold` and `--as-good-as`.
 
 **Proved, of each candidate that's graded exactly:**
 - If it's rejected, it has a vector, in a dimension that was asked for, whose merit is strictly
   below the threshold. So it's never rejected wrongly, even if the search for its vectors is wrong.
 - If it's accepted, it has a vector for every dimension that was asked for, and none of those has a
-  merit below the threshold.
+  merit below the threshold. That it has no shorter ones is only as sure as rule 2.
 
-**Proved, of the sieve, if a squared length that it measures is right to within 2^-32 of itself:**
-one that it calls too short is strictly below the threshold, and one that it calls long enough meets
-it (src/cutoff.stet). With `--top` and no threshold, the same goes for the *floor*, below which it
-drops a candidate. The margins that this needs are checked whenever a sieve is set up.
+**Proved, of the sieve:** just the step that compares a measured squared length with the threshold
+(src/cutoff.stet). If the measurement is right to within one part in 2^32, a length that's called
+too short misses the threshold, and one that's called long enough meets it. With `--top` and no
+threshold, the same goes for the *floor*, the merit below which a candidate can no longer make the
+list. The margins that this needs are checked whenever a sieve is set up.
 
-**Only tested:** that its rows stay in their lattices, that its measurements are that accurate, that
-it can tell a basis, and that it passes a candidate only on its shortest vectors. The prover can't
-follow exact arithmetic in floats, so src/batch.stet argues that by hand. The tests check every row
-against long integers, and compare the verdicts with exact grading on random, lopsided and tied
-candidates. That each verdict, from either source, goes to the right candidate and the right count
-is only tested too.
+**Only tested:** the rest of the sieve. That is, that it measures vectors that satisfy their
+congruences, measures them that accurately, uses each dimension's own cutoff, and passes a candidate
+only on its shortest vectors. The prover can't follow exact arithmetic in floats, so src/batch.stet
+argues that by hand. The tests check the sieve's bases against long integers, and compare its
+verdicts with exact grading on random, lopsided and tied candidates. It's also only tested that each
+verdict, from the sieve or from exact grading, goes to the right candidate and the right count.
 
 ### The order (rule 5)
 **Proved:** merits are compared exactly. Exact grading names the dimension whose vector has the
 least merit, or the lowest of several that tie. The merits here are those of the vectors that exact
 grading finds, so the order is only as sure as rule 2.
 
-**Proved, if each rounded squared merit is right to within 2^-31 of itself,** with more leeway for a
-huge modulus (src/standings.stet):
+Candidates are first sorted by rounded merits. **Proved, if the square of each is right to within
+one part in 2^31,** with more leeway for a huge modulus (src/standings.stet):
 - No candidate that's listed is outranked by one after it, or by one that was kept but not listed.
   Equal merits go to the smaller multiplier. The sort of those that are too close to call is
   checked.
-- When `--top N` trims the candidates that are kept, N are left, and none of them is outranked by
-  one that's dropped, unless that's a repeat of another that's left. None of them is below the new
-  floor.
+- As it runs, `--top N` cuts the candidates that it has kept down to N. Each time, none that's left
+  is below the new floor, or is outranked by one that's dropped. The proof doesn't cover a dropped
+  repeat of one that's left.
 
 **Only tested:** that rounded merits are that accurate, that no candidate or merit is lost or mixed
 up as the cores' results are joined, that trimming never keeps one candidate twice, and that the floor
@@ -231,31 +235,34 @@ reaches the other cores. This means that **it's only tested that `--top N` lists
 whole input.** So is the worst dimension that's printed for an entry from lanes.
 
 ### The counts (rule 6)
-**Proved:** the counts add up to the number of operands. A batch of input lines adds no more to them
-than it has lines. Unless one can't be read, it adds at least as many as aren't blank. Both rest on
-the first of these checks.
+**Proved, of multipliers on the command line:** the counts add up to the number that were supplied.
 
-**Checked:** the sieve gives as many verdicts as it was given candidates, and enough candidates were
-kept to list all that were accepted, or as many as `--top` asks for.
+**Proved, of standard input:** only that each batch of up to 64 readable lines adds at least as many
+candidates as it has multipliers, and no more than it has lines.
 
-**Only tested:** cutting the input into pieces and lines, adding up the pieces, and the dimension
-that a rejection is counted in.
+**Checked:** the sieve gives as many verdicts as it was given candidates, which both proofs rest on.
+Enough candidates were kept to list all that were accepted, or as many as `--top` asks for.
+
+**Only tested:** cutting the input into lines and batches, adding up the batches, that blank lines
+and comments aren't counted, and the dimension that a rejection is counted in.
 
 ### Fitness and the period (rules 7 and 8)
 **Proved, of the test of one multiplier** (src/generator.stet):
-- For `lcg`, and for `mcg` at a power of two, it's fit just if the table above says so.
-- For `mcg` at a prime, it's fit just if M-1 is the least power of it that leaves a remainder of 1
-  (src/periods.stet). This assumes that the numbers that pass Baillie-PSW are prime. That no prime
-  of M-1 is missing is **checked**, so a mistake in factoring can't let a short period through.
+- For `lcg`, and for `mcg` at a power of two, it's fit exactly when the table of generators says so.
+- For `mcg` at a prime, it's fit exactly when its period is M-1 (src/periods.stet), provided that M
+  and the factors found for M-1 are prime. It's **checked** that those factors leave out no prime of
+  M-1. **That each of them is prime is only tested,** and one that wasn't could let a short period
+  through.
 
-**Proved:** a generator's period and graded modulus are those in the table. A multiplier that's
-entered by itself is always tested. It's counted as unfit just if it fails, and then it neither
-reaches the sieve nor changes the standings or the floor.
+**Proved:** a generator's period and graded modulus are those in the table.
 
-**Only tested:** that the same goes for most lines of a large input, which are entered 64 at a time.
-So are the prime test, that factoring succeeds, and the period that's printed for an unfit
-multiplier. That the table's first two rows give their periods is a known theorem, which the tests
-try by running small generators. test/generators.py checks whole reports against Python's
-arithmetic.
+**Proved, of the code that takes multipliers one at a time,** which is used for the command line and
+with `--show-rejected`: each is tested for fitness, and is counted as unfit exactly when it fails.
+An unfit one can't reach the sieve, take a place in the list or raise the floor.
+
+**Only tested:** that the same goes for most lines of a large input, which are taken 64 at a time.
+So are the prime test, factoring, and the period that's printed for an unfit multiplier. That the
+table's first two rows give their periods is a known theorem, which the tests try by running small
+generators. test/generators.py checks whole reports against Python's arithmetic.
 
 The claims take Hermite's constants as given. A test compares them with the densest lattices.
