@@ -1,5 +1,61 @@
 # Reviews
 
+## 2027-01-09, a second review, of 369caea
+The code is as it was for the review below. I found no new kind of bug, no wrong answer and no panic.
+That review's stall is still there, and it reaches further than was known.
+
+### Bug: the stall also hits smaller moduli, and multipliers that look ordinary
+    tmp/main -m 2^160 1120334131990127811380382201443231112980297436715
+
+**The right answer** is its report, in milliseconds. This is the inverse of `2^132+131`, so it runs
+that generator backwards, and has the same squared lengths: 1236652428878919237632, 294568566 three
+times, 27987938, 5031218 and 4086390. The program grades `2^132+131` in 10 ms, and exact LLL and
+enumeration with GMP give those lengths for both.
+
+**The program** printed nothing, and I stopped it after 25 minutes, 21 of them on a core. It stalls
+with `--top 1` and as `--as-good-as` too, but not with `-d 7` or `-t 0.1`. These are for whoever
+fixes it to test as well. The two that finished had the right lengths.
+
+| Modulus | Multiplier | Inverse of | Time |
+|-|-|-|-:|
+| `2^148` | `242767077346133409774358615342505988305628795` | `2^114+179` | 40 s |
+| `2^152` | `4943235858299813297942824492938675241718324055` | `2^126+103` | 7 s |
+| `2^167` | `61206746625233023848345327611441379318905962682975` | `2^129+415` | stopped at 30 s |
+| `2^2065` | `2^303-224` | | stopped at 30 s |
+
+2^148 is the smallest modulus at which I saw it. There was none in about 40 million tries with sparse
+multipliers and their inverses, at moduli from 2^64 to 2^144, most of them about 2^128.
+
+### For the owner to decide
+- **A file that's rewritten during a run gives a partial ranking, with no warning.** I emptied a file
+  of 2,000,000 candidates half a second into `-m 2^127-1 --generator mcg --top 1 < file`. It ranked
+  268,139 and exited with 0, so only the count shows it. Writing the file afresh did much the same.
+  Replacing it by a rename is safe. Most commands that read a file behave like this.
+- **`--show-rejected` holds every rejection in memory,** even with `--top`, and README.md doesn't say
+  so. Three million at 2^128 with `-t 0.7 --top 10` took 830 MB, against under 15 MB without it.
+- **An option that's given twice takes its last value,** with no warning, as in
+  `--as-good-as 5 --as-good-as 69069`. The report's first line shows which was used.
+
+### What I tried, and found right
+- About 7,700 whole reports, on 8 million candidates, against my own exact search with GMP. Two
+  thirds were from a build with `--no-avx512`, and they ran on one, three and four cores. They had
+  moduli from 2 to 2^4000, thresholds that match a candidate's merit to as many as 80 places, input
+  sorted by merit, runs of consecutive multipliers, and ties among a, -a and 1/a.
+- The sieve against `--show-rejected`, by the counts and the top ten of 35 million candidates. Half
+  had a short vector planted in them, as roots of small polynomials or of unity.
+- Confirming 550,000 multipliers, most of them badly skewed, ten at a time. Grading 58,000 more at
+  moduli from 2^3000 to 2^30000, and `2^4294967295` as a multiplier.
+- Two whole searches with `-d 6 -t 0.8`. All 2,147,483,646 multipliers of 2^31-1 leave 1,824, each of
+  which my search accepts, led among the fit ones by Fishman and Moore's 742938285. The 2^27 fit
+  ones below 2^30, for an `mcg` at 2^32, leave 132.
+- `--factors` at 1,500 primes built from known factors and their powers, with lists that were split,
+  repeated, hexadecimal or incomplete. Fitness and periods were right, and it only asked for more
+  when two large primes were missing.
+- Input from a terminal, a socket, a pipe that doesn't block or that breaks mid-line, and a file
+  that's open for writing or that grows. Output to a slow pipe that doesn't block.
+
+I didn't try a processor without AVX2, or any but x86-64.
+
 ## 2027-01-09, of 7d603d2
 I found one bug, which costs time. I found no wrong answer and no panic.
 
