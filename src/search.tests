@@ -1,6 +1,7 @@
 import random
 import ./basis { first_basis }
 import ./lattice { max_dimension }
+import ./numbers { parse_whole }
 import ./plain
 import ./reduction { reduce }
 import ./samples { Generator, Sample, Shape }
@@ -80,6 +81,31 @@ test "it agrees with the plain version at real sizes, and where a float can't ho
   (bits, scale) = each((u8(127), 1), (u8(255), 1), (u8(255), 5))
   sample = Sample { bits, is_power_of_two: each(true, false), shape: each(Shape.all), seed: 7 }
   expect_same_as_plain(sample.generator(scale))
+}
+
+// Reducing each of these passes through a basis with long rows that are nearly parallel, and that
+// only a step too large for a matrix can shorten.
+test "it agrees with the plain version on sparse multipliers and their inverses" {
+  (modulus, multiplier) = each(
+    ("2^148", "242767077346133409774358615342505988305628795"),
+    ("2^152", "4943235858299813297942824492938675241718324055"),
+    ("2^160", "1120334131990127811380382201443231112980297436715"),
+    ("2^167", "61206746625233023848345327611441379318905962682975"),
+    ("2^192", "2^75+524285"),
+    ("2^192", "2^75-524291"),
+    ("2^256-189", "2^204-1"),
+    ("2^256", "21990232555525"),
+    ("2^512", "2^118+1048577"),
+    ("2^607-1", "2^269+283"),
+    ("2^1024", "2^134-135"),
+    ("2^1024", "2^158-1190"),
+    ("2^2065", "2^303-224"),
+  )
+
+  expect_same_as_plain(Generator {
+    multiplier: parse_whole(multiplier) else panic("no multiplier"),
+    modulus: parse_whole(modulus) else panic("no modulus"),
+  })
 }
 
 // With m = a^2 + d, the lattice has (a, -1) and (d, a). For a = 2^100 their squared lengths differ
