@@ -19,6 +19,8 @@ None.
    `--top` lists.
 9. With `--as-good-as A`, the threshold of rules 3 and 4 is A's exact merit, and not the rounded one
    that's printed. It doesn't depend on which candidates I supply, or on their order.
+10. No multiplier stalls a run, whatever its shape. For a modulus up to 2^1024, each is graded in
+    well under a second, and none is refused or skipped to save time.
 
 ## Other rules
 - Equal merits are ranked with the smaller multiplier first. If two of a multiplier's dimensions tie
