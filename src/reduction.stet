@@ -31,14 +31,19 @@ pub fn reduce<n>(edit basis: Basis<n>) -> Reduced<n> {
   link = basis.link()
 
   loop {
-    matrix = reduce_model(edit model)
-    if matrix != identity<n>() {
-      basis.transform(to_integers(matrix))
-    } else if not shorten_first_long_row(edit basis, edit model) {
+    steps = reduce_model(edit model)
+    if steps.matrix != identity<n>() {
+      basis.transform(to_integers(steps.matrix))
+      model = model_of(basis)
+    } else if steps.is_complete {
       return Reduced<n> { model, link }
     }
 
-    model = model_of(basis)
+    // This can't wait until the small steps run out. Rows that are left long have heights that are
+    // mostly noise, and a later row can take small steps along them for billions of rounds.
+    if not steps.is_complete and shorten_first_long_row(edit basis, edit model) {
+      model = model_of(basis)
+    }
   }
 }
 
@@ -83,45 +88,49 @@ fn shorten<n>(edit basis: Basis<n>, edit model: Model<n>, k: Int) -> Bool {
 // wait for this many sweeps.
 const sweeps_per_cleanup = 4
 
-// Runs LLL on the model, and returns its steps as a matrix. It leaves out any that the matrix can't
-// hold.
+type Steps<n> {
+  matrix: [[F64; n]; n],
+  is_complete: Bool = true,  // This is false if a step was left out, as too large for the matrix.
+}
+
+// Runs LLL on the model, and returns its steps.
 //
 // Where the textbook walks up and down the rows, this sweeps over all odd pairs and then all even
 // ones. Every index is then a constant, and the processor can overlap the pairs' divisions.
-simd fn reduce_model<n>(edit model: Model<n>) -> [[F64; n]; n] {
-  var matrix = identity<n>(), is_swapped = true
+simd fn reduce_model<n>(edit model: Model<n>) -> Steps<n> {
+  var steps = Steps<n> { matrix: identity<n>() }, is_swapped = true
   while is_swapped {
     for _ in 0..sweeps_per_cleanup {
       is_swapped = false
       for pair in 0..n / 2 {
-        if reduce_pair(edit model, edit matrix, 2 * pair + 1) { is_swapped = true }
+        if reduce_pair(edit model, edit steps, 2 * pair + 1) { is_swapped = true }
       }
 
       for pair in 0..(n - 1) / 2 {
-        if reduce_pair(edit model, edit matrix, 2 * pair + 2) { is_swapped = true }
+        if reduce_pair(edit model, edit steps, 2 * pair + 2) { is_swapped = true }
       }
 
       if not is_swapped { break }
     }
 
     for k in 2..n {
-      for j in reverse 0..k - 1 { subtract(edit model, edit matrix, k, j) }
+      for j in reverse 0..k - 1 { subtract(edit model, edit steps, k, j) }
     }
   }
 
-  matrix
+  steps
 }
 
 // Shortens row k by row k - 1, and swaps them if that gains enough. Returns true if it swapped.
-inline fn reduce_pair<n>(edit model: Model<n>, edit matrix: [[F64; n]; n], k: Int) -> Bool {
-  subtract(edit model, edit matrix, k, k - 1)
+inline fn reduce_pair<n>(edit model: Model<n>, edit steps: Steps<n>, k: Int) -> Bool {
+  subtract(edit model, edit steps, k, k - 1)
   mu = model.mu[k][k - 1]
   above = model.squared_heights[k - 1]
   if_swapped = model.squared_heights[k] + mu * mu * above
   if if_swapped >= swap_gain * above { return false }
 
   swap_down(edit model, k, if_swapped)
-  matrix.swap(k - 1, k)
+  steps.matrix.swap(k - 1, k)
   true
 }
 
@@ -133,16 +142,18 @@ inline fn nearest_multiple<n>(model: Model<n>, k: Int, j: Int) -> F64 {
 }
 
 // Subtracts the nearest multiple of row j from row k, unless the matrix can't hold that exactly.
-inline fn subtract<n>(edit model: Model<n>, edit matrix: [[F64; n]; n], k: Int, j: Int) {
+inline fn subtract<n>(edit model: Model<n>, edit steps: Steps<n>, k: Int, j: Int) {
   multiple = nearest_multiple(model, k, j)
   if multiple == 0.0 { return }
 
-  row = minus_multiple(matrix[k], multiple, matrix[j])
+  row = minus_multiple(steps.matrix[k], multiple, steps.matrix[j])
   var total = 0.0
   for entry in row { total += entry.abs() }
   if total < max_matrix_entry and model.shifts[k] == model.shifts[j] {
-    matrix[k] = row
+    steps.matrix[k] = row
     for column in 0..=j { model.mu[k][column] -= multiple * model.mu[j][column] }
+  } else {
+    steps.is_complete = false
   }
 }
 
