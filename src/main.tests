@@ -404,6 +404,28 @@ test "it asks for --factors if it needs them, and takes them in any order and fo
   })
 }
 
+const search_notice = "spectral: searching for large primes of M-1, which may take minutes. "
+  + "--factors can shorten the search\n"
+
+test "above 2^1024, it says when it has to search for the primes of M-1" with scenarios {
+  with_tool(() => {
+    modulus = Integer.from_int(1).shl(1279).sub_int(1).mul_int(2 * 1073748059).add_int(1)
+    expected = """
+      modulus {modulus}, dimensions up to 2, threshold 0
+      generator mcg, period {modulus.sub_int(1)}, graded modulo {modulus}
+      1 candidate: 0 accepted, 1 rejected
+        1 rejected as unfit
+
+      """
+
+    command = "-m 0x{modulus.to_radix(16)} --generator mcg -d 2 4"
+    expect run_command(command)
+      == CommandResult { exit_code: 1, stdout: expected, stderr: search_notice }
+    expect run_command("{command} --factors 1073748059,2^1279-1")
+      == CommandResult { exit_code: 1, stdout: expected }
+  })
+}
+
 test "a factor has to be a prime of M-1" with scenarios {
   with_tool(() => {
     command = "-m 2^31-1 --generator mcg --factors"
