@@ -104,6 +104,11 @@ Otherwise it may give up, and print the number that it couldn't factor. That tak
 many steps that a random walk would miss a prime below 2^32 with a chance of under e^-128. A miss
 would only make it ask for `--factors`.
 
+For a modulus above 2^1024, it first says on standard error that the search may take minutes, and
+that `--factors` can shorten it. There's a search, and so that line, only if M-1 has two or more
+different primes above 4096 that you haven't supplied. The prime tests come before it, and take
+about 15 s at 2^19937-1.
+
 **Primality isn't proved.** The modulus and the primes of M-1 have to pass the Baillie-PSW test
 (src/primes.stet). No composite below 2^64 passes it, and none of any size is known to.
 

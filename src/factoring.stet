@@ -6,13 +6,18 @@ import ./primes { divide, divides, is_one, is_probable_prime, power_mod, product
 pub data Unfactored { part: Nat }
 
 // Returns each prime of the number once, in ascending order. `known` may have any primes.
-pub fn primes_of(number: Nat, known: [Nat]) -> List<Nat> {
+// If it has to search for some, it first calls `before_search`, once.
+pub fn primes_of(number: Nat, known: [Nat], before_search: fn()) -> List<Nat> {
   require not number.is_zero()
 
   var found = List<Nat>(), rest = number
   divide_out(edit rest, known, edit found)
   divide_out(edit rest, small_primes, edit found)
-  add_large_primes(rest, 1, edit found)
+  if not add_if_alone(rest, edit found) {
+    before_search()
+    search(rest, 1, edit found)
+  }
+
   found.sort_with((a, b) => a.compare(b) < 0)
   found
 }
@@ -37,19 +42,25 @@ pub fn without(take number: Nat, factor: Nat) -> Nat {
   rest
 }
 
+// Adds the number's prime, if it has just one. Returns false if it has more, which takes a search.
+fn add_if_alone(number: Nat, edit found: List<Nat>) -> Bool {
+  if is_one(number) { return true }
+
+  found.push(only_prime_of(number) else return false)
+  true
+}
+
+// Adds the primes of a number that has more than one.
+//
 // One walk serves for all of the number, so that many primes take no longer than one. A factor that
 // it finds is nearly always a prime, and otherwise needs a walk with another increment.
-fn add_large_primes(number: Nat, increment: u64, edit found: List<Nat>) {
+fn search(number: Nat, increment: u64, edit found: List<Nat>) {
   var rest = number, walk = Walk { increment: Nat.from_u64(increment) }
-  while not is_one(rest) {
-    if only_prime_of(rest) is some(prime) {
-      found.push(prime)
-      return
-    }
-
+  loop {
     factor = walk.next_factor(rest) else fail Unfactored { part: rest }
-    add_large_primes(factor, increment + 1, edit found)
+    if not add_if_alone(factor, edit found) { search(factor, increment + 1, edit found) }
     rest = without(rest, factor)
+    if add_if_alone(rest, edit found) { return }
   }
 }
 

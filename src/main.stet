@@ -139,7 +139,19 @@ fn all_primes(period: Nat, lists: [Text]) -> List<Nat> {
     }
   }
 
-  primes_of(period, known) catch Unfactored(left) { fail Problem.too_few_factors(left.part) }
+  primes_of(period, known, () => announce_search(period)) catch Unfactored(left) {
+    fail Problem.too_few_factors(left.part)
+  }
+}
+
+// For a modulus up to 2^1024, the search takes a few seconds at most.
+fn announce_search(period: Nat) {
+  if period.bit_length() <= 1024 { return }
+
+  io.print_error(
+    "spectral: searching for large primes of M-1, which may take minutes. "
+      + "--factors can shorten the search"
+  )
 }
 
 // Operands are shared among the cores in about this many parts.
