@@ -587,6 +587,63 @@ test "multipliers that tie with the named one are accepted" with scenarios {
   })
 }
 
+test "it warns if the named multiplier shares a factor with the modulus" with scenarios {
+  with_tool(() => {
+    expected = """
+      modulus 2147483648, dimensions up to 3, threshold 0.489712 (merit of 69070)
+        warning: 69070 shares a factor with the modulus
+      2 candidates: 1 accepted, 1 rejected
+        1 rejected in dimension 3
+
+      1. 69069 (0x10dcd): merit 0.497058, worst in dimension 3
+        dim     merit       gap  squared length  shortest vector
+          2  0.654060  2^-14.99      1060802464  (9700, -31092)
+          3  0.497058   2^-9.49          518136  (44, 26, -718)
+
+      """
+
+    command = "-m 2^31 -d 3 --as-good-as 69070 69069 65539"
+    expect run_command(command) == CommandResult { stdout: expected }
+  })
+}
+
+test "that warning has the multiplier unreduced, and a listed one keeps its own" with scenarios {
+  with_tool(() => {
+    expected = """
+      modulus 10000000000, dimensions up to 3, threshold 0.621182 (merit of 13141592625)
+        warning: 13141592625 shares a factor with the modulus
+      2 candidates: 1 accepted, 1 rejected
+        1 rejected in dimension 3
+
+      1. 3141592625 (0xbb40e631): merit 0.621182, worst in dimension 2
+        warning: it shares a factor with the modulus
+        dim     merit       gap  squared length  shortest vector
+          2  0.621182  2^-16.03      4455613576  (66750, 226)
+          3  0.674526  2^-10.67         2660774  (1625, 57, -130)
+
+      """
+
+    command = "-m 10000000000 -d 3 --as-good-as 13141592625 3141592621 3141592625"
+    expect run_command(command) == CommandResult { stdout: expected }
+  })
+}
+
+test "the warning is there even if no candidate is accepted" with scenarios {
+  with_tool(() => {
+    modulus = Integer.from_int(1).shl(1024)
+    expected = """
+      modulus {modulus}, dimensions up to 8, threshold 0.000000 (merit of 365375409332725729550921208179070754913983134554)
+        warning: 365375409332725729550921208179070754913983134554 shares a factor with the modulus
+      1 candidate: 0 accepted, 1 rejected
+        1 rejected in dimension 2
+
+      """
+
+    command = "-m 2^1024 --as-good-as 2^158-1190 2^134-135"
+    expect run_command(command) == CommandResult { exit_code: 1, stdout: expected }
+  })
+}
+
 test "bad input to --as-good-as gets a message that names it" with scenarios {
   with_tool(() => {
     for threshold in ["-t 0", "--threshold 0.5", "-t high"] {
