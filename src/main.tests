@@ -644,6 +644,41 @@ test "the warning is there even if no candidate is accepted" with scenarios {
   })
 }
 
+type SmallModulus = Int where 2 <= it <= 64
+
+test "no multiplier that shares a factor sets the threshold or is ranked without a warning" (
+  modulus: SmallModulus,
+  named: u8,
+  other: u8,
+  is_supplied: Bool,
+  kind: Kind?,
+) with scenarios {
+  with_tool(() => {
+    generator = kind.map(chosen => " --generator {chosen.name}") else ""
+    candidates = if is_supplied { "{other} {named}" } else { "{other}" }
+    result = run_command("-m {modulus}{generator} -d 3 --as-good-as {named} {candidates}")
+    is_shared = modulus.gcd(named) > 1
+    if kind is not none {
+      expect not result.stdout.contains("warning")
+      if is_shared { expect result.exit_code == 2 and result.stdout == "" }
+      return
+    }
+
+    parts = result.stdout.split_text("\n\n").list()
+    (heading, entries) = (parts[0], parts[1..])
+    expect result.stderr == "" and result.exit_code == Int(entries.is_empty())
+    expect heading.count("warning") == Int(is_shared)
+    if is_shared {
+      expect heading.lines()[1] == "  warning: {named} shares a factor with the modulus"
+    }
+
+    for entry in entries {
+      listed = entry.words().get(1)?.to_int() else panic("no multiplier")
+      expect entry.contains(report.shared_factor_warning) == (modulus.gcd(listed) > 1)
+    }
+  })
+}
+
 test "bad input to --as-good-as gets a message that names it" with scenarios {
   with_tool(() => {
     for threshold in ["-t 0", "--threshold 0.5", "-t high"] {
