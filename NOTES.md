@@ -33,8 +33,6 @@ None.
 - `--factors` can be given more than once, and all of its lists count. An empty item is bad input.
 - Bad input to `--generator`, `--factors` or `--as-good-as` is reported before any multiplier is
   read.
-- Without `--generator`, `--as-good-as` can name a multiplier that shares a factor with the modulus,
-  and there's no warning unless it's listed.
 - A vector's first nonzero coordinate is positive. If several are equally short, one is shown.
 - Rejected candidates are listed in the order that they were supplied, and `--top` doesn't limit them.
 - If one of the program's own checks fails, it stops with 101, perhaps partway through the ranking.

@@ -52,7 +52,9 @@ rounded for printing, but thresholds and places are decided exactly.
 ## Comparing with the multiplier that you ship
 `--as-good-as A` makes the threshold the merit of A's worst tested dimension, under this run's
 modulus, `--dimensions` and `--generator`. It's bad input if A is unfit for that generator. A may be
-above the modulus, and is only counted or listed if you supply it as a candidate too.
+above the modulus, and is only counted or listed if you supply it as a candidate too. With no
+`--generator`, an A that shares a factor with the modulus still sets the threshold, and the report's
+second line warns of it.
 
 ```
 $ tmp/spectral -m 2^31-1 -d 3 --as-good-as 69621 16807 48271

@@ -209,7 +209,12 @@ fn print_ranking(options: Options, contest: Contest, ranking: Ranking) {
 
   tested = "dimensions up to {options.dimensions}, threshold {threshold}"
   var heading = "modulus {contest.generator?.modulus else modulus}, {tested}\n"
-  if contest.generator is some(generator) { heading.add(report.generator_line(generator)) }
+  if contest.generator is some(generator) {
+    heading.add(report.generator_line(generator))
+  } else if contest.criteria.threshold is :merit_of(named) {
+    heading.add(report.named_warning(named.multiplier, modulus))
+  }
+
   io.write_stdout("{heading}{report.summary(ranking.counts)}")
   with Writers = IdleWriters {} {
     print_entries(ranking.best.size(), (start, end) => {

@@ -11,6 +11,12 @@ pub fn generator_line(generator: Generator) -> Text {
     + "graded modulo {generator.graded_modulus}\n"
 }
 
+// For the multiplier that sets the threshold. It's empty if there's nothing to warn of.
+pub fn named_warning(multiplier: Integer, modulus: Integer) -> Text {
+  if is_coprime(multiplier.magnitude, modulus) { return "" }
+  "  warning: {multiplier} shares a factor with the modulus\n"
+}
+
 // Says what became of the candidates, including those that aren't listed.
 pub fn summary(counts: Counts) -> Text {
   candidates = counts.candidates().with_noun("candidate", "candidates")
