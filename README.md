@@ -38,7 +38,9 @@ begins a comment. This screens a million of them for a 128-bit generator:
 | `--as-good-as A` | Use the merit of the multiplier A as the threshold (see below). It can't be given with `--threshold`. |
 | `-d`, `--dimensions N` | Test dimensions 2 to N. The default, and the most, is 8. |
 | `--top N` | List only the best N. At 128 bits, each one that's listed takes about 50 bytes of memory, or 3 KB if it's graded exactly (see below). |
-| `--show-rejected` | List each rejected candidate, with the vector or the reason that rules it out. |
+| `--show-rejected` | List each rejected candidate, with the vector or the reason that rules it out. It holds every rejection in memory, even with `--top`: about 280 bytes each at 128 bits. |
+
+If an option other than `--factors` is given twice, the last value counts.
 
 It exits with 0 if any candidate is accepted, 1 if none is, 2 for bad input and 3 if output is lost.
 

@@ -701,6 +701,24 @@ test "bad input to --as-good-as gets a message that names it" with scenarios {
   })
 }
 
+test "if an option is given twice, the last value counts" with scenarios {
+  with_tool(() => {
+    (first, last) = each(
+      ("-m 2^16", "-m 2^31"),
+      ("-d 2", "-d 3"),
+      ("-t 0.9", "-t 0.1"),
+      ("--top 2", "--top 1"),
+      ("--generator mcg", "--generator lcg"),
+      ("--as-good-as 5", "--as-good-as 69069"),
+    )
+
+    expect run_command("-m 2^32 {first} {last} 69069 1664525")
+      == run_command("-m 2^32 {last} 69069 1664525")
+    expect run_command("-m 2^32 {first} {last} 69069 1664525")
+      != run_command("-m 2^32 {first} 69069 1664525")
+  })
+}
+
 test "the help covers both ways to set the threshold" with scenarios {
   with_tool(() => {
     help = run_command("--help").stdout
