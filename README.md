@@ -176,7 +176,10 @@ tested that the sieve never rejects a good multiplier.** `--show-rejected` turns
 that every fit candidate is graded exactly.
 
 **The proofs stop at the numbers.** Reading the options and the multipliers is only tested. So is
-printing the report, with each entry in its place. test/reports.py checks printed reports in Python.
+printing the report, with each entry in its place, and the warnings and the notice of a search.
+test/reports.py checks printed reports in Python.
+
+The claims take Hermite's constants as given. A test compares them with the densest lattices.
 
 ### Every vector (rule 1)
 **Checked, by code that's proved right:** every vector that's printed is nonzero and satisfies its
@@ -274,4 +277,7 @@ So are the prime test, factoring, and the period that's printed for an unfit mul
 table's first two rows give their periods is a known theorem, which the tests try by running small
 generators. test/generators.py checks whole reports against Python's arithmetic.
 
-The claims take Hermite's constants as given. A test compares them with the densest lattices.
+### No stalls (rule 10)
+**Only tested.** test/stalls.py grades about 100,000 sparse, short and otherwise lopsided
+multipliers and their inverses, at moduli up to 2^1024. Each batch of some hundreds has to take
+under a second.
