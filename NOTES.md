@@ -4,32 +4,30 @@
 None.
 
 ## Rules that must always hold
+With `--generator`, vectors and merits go by the graded modulus.
+
 1. Every vector that I'm shown is nonzero, satisfies its congruence exactly, and has the squared
-   length that's printed beside it. With `--generator`, this and rules 2 to 5 go by the graded
-   modulus.
+   length that's printed beside it.
 2. No vector is shorter than the one that I'm shown, however large the modulus is.
-3. A multiplier that meets my threshold is never rejected, even if it meets it exactly, unless it's
-   unfit for the `--generator` that I named.
-4. A multiplier that misses my threshold in any tested dimension is never ranked.
-5. A multiplier is never ranked above one whose worst dimension is better.
-6. Every multiplier that I supply is counted exactly once, as accepted or rejected. If one can't be
+3. A multiplier that isn't unfit is accepted if it meets my threshold in every tested dimension,
+   even if it meets it exactly, and otherwise it's never ranked. With `--as-good-as A`, the
+   threshold is A's exact merit, and not the rounded one that's printed. It doesn't depend on which
+   candidates I supply, or on their order.
+4. A multiplier is never ranked above one whose worst dimension is better.
+5. Every multiplier that I supply is counted exactly once, as accepted or rejected. If one can't be
    read, I get an error and no ranking.
-7. With `--generator`, every ranked multiplier really gives the period that the report states.
-8. An unfit multiplier is rejected as unfit whatever its merit, and never affects which others
-   `--top` lists.
-9. With `--as-good-as A`, the threshold of rules 3 and 4 is A's exact merit, and not the rounded one
-   that's printed. It doesn't depend on which candidates I supply, or on their order.
-10. No multiplier stalls a run, whatever its shape. For a modulus up to 2^1024, each is graded in
-    well under a second, and none is refused or skipped to save time.
+6. With `--generator`, every ranked multiplier really gives the period that the report states. An
+   unfit one is rejected as unfit whatever its merit, and never affects which others `--top` lists.
+7. No multiplier stalls a run, whatever its shape. For a modulus up to 2^1024, each is graded in
+   well under a second, and none is refused or skipped to save time.
 
 ## Other rules
-- Equal merits are ranked with the smaller multiplier first. If two of a multiplier's dimensions tie
-  for worst, the lower is named.
-- A multiplier can be any whole number from 0 up. One that's at least the modulus is graded as its
-  remainder would be, and printed unreduced. One that's supplied twice is listed twice.
-- Without `--generator`, a multiplier that shares a factor with the modulus is ranked like any
-  other, with a warning. With it, such a multiplier is unfit.
-- Fitness goes by a multiplier's remainder modulo M, so a multiple of a prime M has a period of 1.
+- A multiplier can be any whole number from 0 up. One that's at least the modulus is graded and
+  tested for fitness as its remainder would be, and printed unreduced. So a multiple of a prime M
+  has a period of 1.
+- A multiplier that's supplied twice is listed twice.
+- Without `--generator`, a ranked multiplier that shares a factor with the modulus has a warning in
+  its entry. With it, such a multiplier is unfit.
 - `--factors` can be given more than once, and all of its lists count. An empty item is bad input.
 - Bad input to `--generator`, `--factors` or `--as-good-as` is reported before any multiplier is
   read.

@@ -192,14 +192,14 @@ Putting a multiplier in its lane, and choosing the lane to print, are only teste
 ### Shortest vectors (rule 2)
 **Checked, by code that's proved right:** in the first ten places, for a modulus up to 2^1024, no
 vector is shorter than the one that's shown. So those multipliers really meet the threshold in every
-dimension that's tested (rule 4).
+dimension that's tested (rule 3).
 
 For later places, larger moduli and rejected candidates, it's **only tested**, and rests on rounding
 margins that src/search.stet and src/batch_search.stet argue by hand. The tests measure the errors
 that those arguments bound, and try near ties and skewed bases. They compare the answers with the
 proved check, brute force, Knuth's published table and a plain version that uses no floats.
 
-### The threshold (rules 3, 4 and 9)
+### The threshold (rule 3)
 **Proved, of `--as-good-as A`:** the threshold is exactly the least merit of the vectors that are
 found for A, one in each dimension that's tested. For a modulus up to 2^1024, it's **checked, by
 code that's proved right,** that A has no worse vector. Above that, the threshold is only as sure as
@@ -227,7 +227,7 @@ argues that by hand. The tests check the sieve's bases against long integers, an
 verdicts with exact grading on random, lopsided and tied candidates. It's also only tested that each
 verdict, from the sieve or from exact grading, goes to the right candidate and the right count.
 
-### The order (rule 5)
+### The order (rule 4)
 **Proved:** merits are compared exactly. Exact grading names the dimension whose vector has the
 least merit, or the lowest of several that tie. The merits here are those of the vectors that exact
 grading finds, so the order is only as sure as rule 2.
@@ -246,7 +246,7 @@ up as the cores' results are joined, that trimming never keeps one candidate twi
 reaches the other cores. This means that **it's only tested that `--top N` lists the best N of the
 whole input.** So is the worst dimension that's printed for an entry from lanes.
 
-### The counts (rule 6)
+### The counts (rule 5)
 **Proved, of multipliers on the command line:** the counts add up to the number that were supplied.
 
 **Proved, of standard input:** only that each batch of up to 64 readable lines adds at least as many
@@ -258,7 +258,7 @@ Enough candidates were kept to list all that were accepted, or as many as `--top
 **Only tested:** cutting the input into lines and batches, adding up the batches, that blank lines
 and comments aren't counted, and the dimension that a rejection is counted in.
 
-### Fitness and the period (rules 7 and 8)
+### Fitness and the period (rule 6)
 **Proved, of the test of one multiplier** (src/generator.stet):
 - For `lcg`, and for `mcg` at a power of two, it's fit exactly when the table of generators says so.
 - For `mcg` at a prime, it's fit exactly when its period is M-1 (src/periods.stet), provided that M
@@ -277,7 +277,7 @@ So are the prime test, factoring, and the period that's printed for an unfit mul
 table's first two rows give their periods is a known theorem, which the tests try by running small
 generators. test/generators.py checks whole reports against Python's arithmetic.
 
-### No stalls (rule 10)
+### No stalls (rule 7)
 **Only tested.** test/stalls.py grades about 100,000 sparse, short and otherwise lopsided
 multipliers and their inverses, at moduli up to 2^1024. Each batch of some hundreds has to take
 under a second.
