@@ -1,13 +1,12 @@
 import random
 import ./lattice { Dimension }
-import ./merit { Fraction }
 import ./ranking { Keep }
 import ./samples { Sample, Shape }
 
 fn whole(n: Int) -> Integer { Integer.from_int(n) }
 
 fn expect_plain_entries(multipliers: [Integer], modulus: Integer, last: Dimension, start: Size) {
-  criteria = Criteria(modulus, Fraction { numerator: whole(0), denominator: whole(1) }, last)
+  criteria = Criteria(modulus, last)
   contest = Contest(criteria, Keep {})
   var tally = contest.new_tally()
   contest.enter_all(edit tally, multipliers, 100)

@@ -1,10 +1,17 @@
+import big { Integer }
 import ./cascade { Plan }
+import ./lattice { Dimension }
+import ./merit { Fraction, Merit, Scale }
 
 fn whole(n: Int) -> Integer { Integer.from_int(n) }
 
 fn cutoff_for(squared_threshold: Fraction, modulus: Integer, dimension: Dimension) -> Cutoff {
   plan = Plan.of(modulus, dimension) else panic("too large")
-  Cutoff(squared_threshold, Bracket(dimension, modulus), plan.best_squared_length(dimension))
+  Cutoff(
+    Bar.of_square(squared_threshold),
+    Bracket(dimension, modulus),
+    plan.best_squared_length(dimension),
+  )
 }
 
 // `Cutoff.new` stops the program if its margins don't pass.
@@ -42,7 +49,6 @@ test "it settles lengths that are clear of the threshold, and no others" {
   expect cutoff.missed_in(lengths) == 0b00_0011 and cutoff.met_in(lengths) == 0b10_0000
 }
 
-// `Cutoff.at_merit` stops the program too if its margins don't pass.
 test "every merit has a cutoff in every dimension" (
   limbs: [u64; 4],
   shift: u8,
@@ -52,10 +58,11 @@ test "every merit has a cutoff in every dimension" (
 ) {
   modulus = big.Nat.from_limbs(limbs).shr(Int(shift) + 1).to_integer().add_int(2)
   length = big.Nat.from_limbs(length_limbs).shr(length_shift).to_integer().add_int(1)
-  (threshold, scale) = (Merit(worst, length, modulus), Scale(modulus, 8))
+  scale = Scale(modulus, 8)
+  bar = Bar.of_merit(Merit(worst, length, modulus), scale)
   plan = Plan.of(modulus, 8) else panic("too large")
   for dimension in 2..=8 {
-    cutoff = Cutoff.at_merit(threshold, scale, dimension, plan.best_squared_length(dimension))
+    cutoff = Cutoff(bar, scale.brackets[dimension - 2], plan.best_squared_length(dimension))
     expect cutoff.too_short < cutoff.long_enough
   }
 }

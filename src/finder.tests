@@ -3,7 +3,6 @@ import random
 import sim
 import tasks
 import ./grading { Criteria }
-import ./merit { Fraction }
 import ./samples { Sample, Shape }
 import ./wholes { integer_in }
 import ./lattice { Dimension }
@@ -21,7 +20,7 @@ pub fn finder_for(multipliers: [Integer], modulus: Integer, last: Dimension) -> 
 // Compares what it finds with exact grading, and returns how many it left out.
 fn expect_exact_vectors(multipliers: [Integer], modulus: Integer, last: Dimension) -> Int {
   groups = finder_for(multipliers, modulus, last).groups
-  criteria = Criteria(modulus, Fraction { numerator: whole(0), denominator: whole(1) }, last)
+  criteria = Criteria(modulus, last)
   for at, multiplier in multipliers {
     (evidence, lane) = (groups[at / lane_count], at % lane_count)
     if (evidence.found >> lane) & 1 == 0 { continue }

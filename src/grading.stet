@@ -1,100 +1,93 @@
 // Tests one multiplier, a dimension at a time, and stops at the first that it fails.
 import big { Integer }
+import ./bar { Bar }
 import ./basis { Basis, first_basis }
 import ./lattice { Dimension, Vector, is_in_lattice, max_dimension, sum_of_squares, values }
-import ./merit { Bar, Fraction, Merit, Scale, reaches, squared_merit }
+import ./merit { Merit, Scale, squared_merit }
 import ./quadratic { Point }
 import ./reduction { reduce, reduced_rows }
-import ./roots { Root }
+import ./roots { Root, ratio }
 import ./search { shortest_vector }
 import ./shortest { confirms, is_least }
 
 pub type Modulus = Integer where it.compare(Integer.from_int(2)) >= 0
 
-// The least merit that's accepted. A multiplier's is seldom a fraction, so it's kept as it is.
-pub type Threshold = fraction(Fraction) | merit_of(Accepted)
-
 // What every candidate is tested against.
 pub type Criteria {
   pub readonly modulus: Modulus,
-  pub readonly threshold: Threshold,
+  pub readonly threshold: Bar,  // The least merit that's accepted.
   pub readonly last_dimension: Dimension,
   pub readonly scale: Scale,
-  bars: List<Bar>,  // Only for a fraction.
 }
-  claim @scale.modulus == @modulus
-  claim if @threshold is :fraction(fraction) {
-    @bars.size == @last_dimension - 1 and every at, bar in @bars {
-      bar.dimension == at + 2 and bar.modulus == @modulus and bar.threshold == fraction
-    }
-  }
+  claim @scale.modulus == @modulus and @scale.brackets.size == @last_dimension - 1
 
-pub fn Criteria.new(modulus: Modulus, threshold: Fraction, last_dimension: Dimension) -> Criteria {
-  claim result.modulus == modulus and result.threshold == :fraction(threshold)
-  claim result.last_dimension == last_dimension
+// The threshold is 0, so every multiplier is accepted.
+pub fn Criteria.new(modulus: Modulus, last_dimension: Dimension) -> Criteria {
+  claim result.modulus == modulus and result.last_dimension == last_dimension
+  claim result.threshold.square() == ratio(0, 1)
 
-  var bars = List<Bar>()
-  for at in 0..last_dimension - 1 { bars.push(Bar(at + 2, modulus, threshold)) }
-  scale = Scale(modulus, last_dimension)
-  Criteria { modulus, threshold: :fraction(threshold), last_dimension, scale, bars }
+  Criteria { modulus, threshold: Bar.zero(), last_dimension, scale: Scale(modulus, last_dimension) }
+}
+
+pub fn Criteria.with_threshold(take self, threshold: Bar) -> Criteria {
+  claim result.modulus == old @modulus and result.last_dimension == old @last_dimension
+  claim result.threshold == threshold
+
+  Criteria { ..self, threshold }
 }
 
 // Confirming takes too long above this.
 pub const max_confirmed_modulus = Integer.from_int(1).shl(1024)
 
-// Makes a multiplier's merit the threshold. Every verdict rests on that, so it's confirmed.
-pub fn Criteria.as_good_as(
-  multiplier: Integer,
-  modulus: Modulus,
-  last_dimension: Dimension,
-) -> Criteria {
-  require not multiplier.negative
-  claim result.modulus == modulus and result.last_dimension == last_dimension
+// A multiplier that others have to be as good as, and the bar that it sets.
+pub data Benchmark { graded: Accepted, bar: Bar }
 
-  // It's the worst merit of a vector from each of the multiplier's lattices that's tested,
-  claim result.threshold is :merit_of(named)
-    and named.multiplier == multiplier
-    and named.vectors.size == last_dimension - 1
-    and result.are_passes(multiplier, named.vectors)
-    and is_worst(named.worst, named.vectors, modulus.value())
+// Every verdict will rest on the multiplier's merit, so that's confirmed.
+pub fn Criteria.benchmark(self, multiplier: Integer) -> Benchmark {
+  require not multiplier.negative, @threshold.is_zero()
+  spec modulus = @modulus.value()
+
+  // The bar is the worst merit of a vector from each of the multiplier's lattices that's tested,
+  claim result.graded.multiplier == multiplier
+    and result.graded.vectors.size == @last_dimension - 1
+    and @are_passes(multiplier, result.graded.vectors)
+    and is_worst(result.graded.worst, result.graded.vectors, modulus)
+    and result.bar.square() == result.graded.worst.square(modulus)
 
   // and no other vector of theirs misses it. So the multiplier can't be rejected by its own merit.
-  claim if modulus.value() <= max_confirmed_modulus.value() {
-    every dimension in 2..=last_dimension {
+  claim if modulus <= max_confirmed_modulus.value() {
+    every dimension in 2..=@last_dimension {
       every vector: Point {
-        if vector.of.size == dimension
-            and is_in_lattice(vector.of, multiplier.value(), modulus.value()) {
-          result.is_met_at(sum_of_squares(vector.of), dimension)
+        if vector.of.size == dimension and is_in_lattice(vector.of, multiplier.value(), modulus) {
+          result.bar.square()
+            .is_at_most(squared_merit(sum_of_squares(vector.of), dimension, modulus))
         }
       }
     }
   }
 
-  zero = Fraction { numerator: Integer.from_int(0), denominator: Integer.from_int(1) }
-  open = Criteria(modulus, zero, last_dimension)
-  named = if modulus.compare(max_confirmed_modulus) <= 0 {
-    open.confirm(multiplier)
+  graded = if @modulus.compare(max_confirmed_modulus) <= 0 {
+    @confirm(multiplier)
   } else {
-    :accepted(accepted) = open.grade(multiplier) else panic("a merit is below 0")
+    :accepted(accepted) = @grade(multiplier) else panic("a merit is below 0")
     accepted
   }
 
-  spec vectors = named.vectors
-  criteria = Criteria { ..open, threshold: :merit_of(named), bars: [] }
-  prove every dimension in 2..=last_dimension {
+  spec worst = graded.worst.square(modulus)
+  prove every dimension in 2..=@last_dimension {
     every vector: Point {
-      if criteria.are_shortest(multiplier, vectors)
+      if @are_shortest(multiplier, graded.vectors)
           and vector.of.size == dimension
-          and is_in_lattice(vector.of, multiplier.value(), modulus.value()) {
-        criteria.is_met_at(sum_of_squares(vector.of), dimension)
+          and is_in_lattice(vector.of, multiplier.value(), modulus) {
+        worst.is_at_most(squared_merit(sum_of_squares(vector.of), dimension, modulus))
       }
     }
   } by {
-    least = vectors[dimension - 2].squared_length.value()
-    longer_meets(criteria, least, sum_of_squares(vector.of), dimension)
+    least = graded.vectors[dimension - 2].squared_length.value()
+    merit.longer_is_as_good(least, sum_of_squares(vector.of), dimension, modulus, worst)
   }
 
-  criteria
+  Benchmark { bar: Bar.of_merit(graded.worst, @scale), graded }
 }
 
 // `vectors` has a shortest vector for each dimension from 2 up, and `worst` is their least merit.
@@ -107,12 +100,7 @@ pub type Verdict = accepted(Accepted) | rejected(Rejected)
 
 // Whether a vector of this squared length has a merit of at least the threshold.
 spec fn Criteria.is_met_at(self, squared_length: Int, t: Dimension) -> Bool {
-  modulus = @modulus.value()
-  match @threshold {
-    :fraction(fraction) => reaches(squared_length, t, modulus, fraction)
-    :merit_of(named) =>
-      named.worst.square(modulus).is_at_most(squared_merit(squared_length, t, modulus))
-  }
+  @threshold.square().is_at_most(squared_merit(squared_length, t, @modulus.value()))
 }
 
 spec fn Criteria.is_met_by(self, vector: Vector) -> Bool {
@@ -123,10 +111,7 @@ fn Criteria.passes(self, vector: Vector) -> Bool {
   proved require vector.coordinates.size <= @last_dimension
   claim result == @is_met_by(vector)
 
-  match @threshold {
-    :fraction(_) => @bars[vector.dimension() - 2].is_reached_by(vector.squared_length)
-    :merit_of(named) => merit_of(vector, @modulus).compare(named.worst, @scale) >= 0
-  }
+  @threshold.is_reached_by(vector.squared_length, vector.dimension(), @scale)
 }
 
 // Whether the vector shows that the multiplier misses the threshold in a dimension that's tested.
@@ -252,22 +237,11 @@ pub fn Criteria.confirm(self, multiplier: Integer) -> Accepted {
     }
   } by {
     least = accepted.vectors[dimension - 2].squared_length.value()
-    longer_meets(self, least, sum_of_squares(vector.of), dimension)
+    length = sum_of_squares(vector.of)
+    merit.longer_is_as_good(least, length, dimension, @modulus.value(), @threshold.square())
   }
 
   accepted
-}
-
-proof fn longer_meets(criteria: Criteria, short: Int, long: Int, t: Dimension) {
-  require 0 <= short <= long, criteria.is_met_at(short, t)
-  claim criteria.is_met_at(long, t)
-
-  modulus = criteria.modulus.value()
-  match criteria.threshold {
-    :fraction(fraction) => merit.longer_reaches(short, long, t, modulus, fraction)
-    :merit_of(named) =>
-      merit.longer_is_as_good(short, long, t, modulus, named.worst.square(modulus))
-  }
 }
 
 // A multiplier has the same lattices as its remainder.

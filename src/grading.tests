@@ -1,14 +1,24 @@
+import ./merit { Fraction }
 import ./plain
 import ./samples { Sample }
 
 fn whole(n: Int) -> Integer { Integer.from_int(n) }
 
-fn percent(n: Int) -> Fraction { Fraction { numerator: whole(n), denominator: whole(100) } }
+fn percent(n: Int) -> Bar {
+  Bar.of_fraction(Fraction { numerator: whole(n), denominator: whole(100) })
+}
+
+fn as_good_as(named: Integer, modulus: Integer, last: Dimension) -> Criteria {
+  criteria = Criteria(modulus, last)
+  criteria.with_threshold(criteria.benchmark(named).bar)
+}
 
 test "RANDU passes in two dimensions, and is rejected in the third" {
-  expect Criteria(whole(1 << 31), percent(90), 2).grade(whole(65539)) is :accepted(_)
+  expect Criteria(whole(1 << 31), 2).with_threshold(percent(90)).grade(whole(65539)) is :accepted(_)
 
-  :rejected(rejected) = Criteria(whole(1 << 31), percent(90), 8).grade(whole(65539)) else {
+  :rejected(rejected) = Criteria(whole(1 << 31), 8)
+      .with_threshold(percent(90))
+      .grade(whole(65539)) else {
     panic("accepted")
   }
 
@@ -18,15 +28,21 @@ test "RANDU passes in two dimensions, and is rejected in the third" {
 // Modulo 7200, a squared length of 30 in dimension 4 has a merit of exactly 1/2.
 test "a multiplier whose worst merit equals the threshold is accepted" {
   modulus = whole(7200)
-  just_above = Fraction { numerator: whole(1).shl(199).add_int(1), denominator: whole(1).shl(200) }
+  just_above = Bar.of_fraction(Fraction {
+    numerator: whole(1).shl(199).add_int(1),
+    denominator: whole(1).shl(200),
+  })
+
   var ties = 0
   for multiplier in 0..3600 {
     lengths = plain.shortest_squared_lengths(whole(multiplier), modulus, 4)
     others = min(plain.merit(lengths[0], 2, modulus), plain.merit(lengths[1], 3, modulus))
     if others > 0.51 and lengths[2] == whole(30) {
       ties += 1
-      expect Criteria(modulus, percent(50), 4).grade(whole(multiplier)) is :accepted(_)
-      expect Criteria(modulus, just_above, 4).grade(whole(multiplier)) is :rejected(_)
+      expect Criteria(modulus, 4).with_threshold(percent(50)).grade(whole(multiplier))
+        is :accepted(_)
+      expect Criteria(modulus, 4).with_threshold(just_above).grade(whole(multiplier))
+        is :rejected(_)
     }
   }
 
@@ -47,7 +63,9 @@ test "stopping early gives the verdict that testing every dimension would" (
   // A merit within rounding of the threshold could be on either side, as far as floats can tell.
   low = F64(threshold) / 100.0 * (1.0 - 1e-12)
   high = F64(threshold) / 100.0 * (1.0 + 1e-12)
-  match Criteria(generator.modulus, percent(threshold), last).grade(generator.multiplier) {
+  match Criteria(generator.modulus, last)
+      .with_threshold(percent(threshold))
+      .grade(generator.multiplier) {
     :accepted(accepted) => {
       least = merits.min() else panic("no dimensions")
       expect least >= low
@@ -65,7 +83,7 @@ test "stopping early gives the verdict that testing every dimension would" (
 
 test "confirming a multiplier gives what grading it did" (sample: Sample, last: Dimension) {
   generator = sample.generator()
-  criteria = Criteria(generator.modulus, percent(0), last)
+  criteria = Criteria(generator.modulus, last)
   expect criteria.grade(generator.multiplier) == :accepted(criteria.confirm(generator.multiplier))
 }
 
@@ -74,16 +92,16 @@ test "a named multiplier meets its own threshold, and so does its negative" (
   last: Dimension,
 ) {
   samples.Generator { multiplier, modulus } = sample.generator()
-  criteria = Criteria.as_good_as(multiplier, modulus, last)
-  :merit_of(named) = criteria.threshold else panic("no merit")
-  expect Criteria(modulus, percent(0), last).grade(multiplier) == :accepted(named)
+  criteria = as_good_as(multiplier, modulus, last)
+  named = Criteria(modulus, last).benchmark(multiplier).graded
+  expect Criteria(modulus, last).grade(multiplier) == :accepted(named)
   expect criteria.grade(multiplier) == :accepted(named)
   expect criteria.grade(multiplier.mul(modulus.sub_int(1))) is :accepted(_)
 }
 
 test "so it does at a modulus that's too large to confirm" {
   (multiplier, modulus) = (whole(3).pow(700), max_confirmed_modulus.add_int(each(0, 1)))
-  expect Criteria.as_good_as(multiplier, modulus, 4).grade(multiplier) is :accepted(_)
+  expect as_good_as(multiplier, modulus, 4).grade(multiplier) is :accepted(_)
 }
 
 // Modulo 64, a squared length in dimension 4 has the merit of half that length in dimension 8, so
@@ -96,7 +114,7 @@ test "a multiplier is accepted just if it's at least as good as the named one" {
   })
 
   for named in 0..64 {
-    criteria = Criteria.as_good_as(whole(named), modulus, last)
+    criteria = as_good_as(whole(named), modulus, last)
     least = (merits[named].min() else panic("no dimensions")) - 1e-9
     for multiplier in 0..64 {
       missed_at = merits[multiplier].find_where(merit => merit < least)
@@ -112,6 +130,6 @@ test "a multiplier is accepted just if it's at least as good as the named one" {
 test "one that's worse by less than any float can show is rejected" {
   (worse, modulus) = (whole(1).shl(200), whole(1).shl(402).add(whole(1).shl(199)))
   better = worse.add_int(1)
-  expect Criteria.as_good_as(better, modulus, 2).grade(worse) is :rejected(_)
-  expect Criteria.as_good_as(worse, modulus, 2).grade(better) is :accepted(_)
+  expect as_good_as(better, modulus, 2).grade(worse) is :rejected(_)
+  expect as_good_as(worse, modulus, 2).grade(better) is :accepted(_)
 }

@@ -1,7 +1,6 @@
 import big { Integer }
 import system { FakeDisk }
 import ./grading { Criteria }
-import ./merit { Fraction }
 import ./numbers { parse_whole }
 import ./ranking { Keep }
 
@@ -34,10 +33,7 @@ fn Line.text(self) -> Text {
   }
 }
 
-fn contest() -> Contest {
-  zero = Fraction { numerator: Integer.from_int(0), denominator: Integer.from_int(1) }
-  Contest(Criteria(Integer.from_int(1).shl(64), zero, 2), Keep {})
-}
+fn contest() -> Contest { Contest(Criteria(Integer.from_int(1).shl(64), 2), Keep {}) }
 
 // Returns the multipliers in order of size, or the number of the first bad line.
 type Reading = multipliers(List<Integer>) | bad_line(Int)

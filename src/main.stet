@@ -6,11 +6,12 @@ import cli
 import cores
 import io
 import system
+import ./bar { Bar }
 import ./batch { batch_size }
 import ./batch_report { Writer }
 import ./factoring { Unfactored, primes_of }
 import ./generator { Generator, Kind, Unfit }
-import ./grading { Criteria, Modulus }
+import ./grading { Accepted, Benchmark, Criteria, Modulus }
 import ./input
 import ./lattice { Dimension, max_dimension }
 import ./numbers { parse_threshold, parse_whole }
@@ -85,24 +86,26 @@ fn Problem.message(self) -> Text {
 
 fn Options.threshold_text(self) -> Text { @threshold else "0" }
 
-fn contest_for(options: Options) -> Contest {
+// Also returns the grades of the multiplier that --as-good-as names.
+fn contest_for(options: Options) -> (Contest, Accepted?) {
   number = parse_whole(options.modulus) else fail Problem.bad_modulus
   modulus = Modulus.of(number) else fail Problem.bad_modulus
   named = named_multiplier(options)
-  threshold = parse_threshold(options.threshold_text()) else fail Problem.bad_threshold
+  fraction = parse_threshold(options.threshold_text()) else fail Problem.bad_threshold
   generator = generator_for(options, modulus)
-  graded_modulus = generator?.graded_modulus else modulus
-  criteria = if named is some(multiplier) {
-    if generator is some(chosen) and not chosen.is_fit(multiplier) {
-      fail Problem.unfit_named(chosen.explain(multiplier))
-    }
+  criteria = Criteria(generator?.graded_modulus else modulus, options.dimensions)
+  benchmark = named.map(multiplier => benchmark_for(multiplier, generator, criteria))
+  threshold = benchmark?.bar else Bar.of_fraction(fraction)
+  keep = Keep { top: options.top, rejections: options.show_rejected }
+  (Contest(criteria.with_threshold(threshold), keep, generator), benchmark?.graded)
+}
 
-    Criteria.as_good_as(multiplier, graded_modulus, options.dimensions)
-  } else {
-    Criteria(graded_modulus, threshold, options.dimensions)
+fn benchmark_for(multiplier: Integer, generator: Generator?, criteria: Criteria) -> Benchmark {
+  if generator is some(chosen) and not chosen.is_fit(multiplier) {
+    fail Problem.unfit_named(chosen.explain(multiplier))
   }
 
-  Contest(criteria, Keep { top: options.top, rejections: options.show_rejected }, generator)
+  criteria.benchmark(multiplier)
 }
 
 fn named_multiplier(options: Options) -> Integer? {
@@ -200,19 +203,20 @@ fn IdleWriters.give_back(edit self, take writer: Writer) { @writers.push(writer)
 
 locked port Writers = IdleWriters { take_one, give_back }
 
-fn print_ranking(options: Options, contest: Contest, ranking: Ranking) {
+fn print_ranking(options: Options, contest: Contest, named: Accepted?, ranking: Ranking) {
   modulus = contest.criteria.modulus
-  threshold = match contest.criteria.threshold {
-    :fraction(_) => options.threshold_text()
-    :merit_of(named) => "{named.worst.rounded().to_fixed(6)} (merit of {named.multiplier})"
+  threshold = if named is some(graded) {
+    "{graded.worst.rounded().to_fixed(6)} (merit of {graded.multiplier})"
+  } else {
+    options.threshold_text()
   }
 
   tested = "dimensions up to {options.dimensions}, threshold {threshold}"
   var heading = "modulus {contest.generator?.modulus else modulus}, {tested}\n"
   if contest.generator is some(generator) {
     heading.add(report.generator_line(generator))
-  } else if contest.criteria.threshold is :merit_of(named) {
-    heading.add(report.named_warning(named.multiplier, modulus))
+  } else if named is some(graded) {
+    heading.add(report.named_warning(graded.multiplier, modulus))
   }
 
   io.write_stdout("{heading}{report.summary(ranking.counts)}")
@@ -231,9 +235,9 @@ fn print_ranking(options: Options, contest: Contest, ranking: Ranking) {
 }
 
 fn run(options: Options) -> u8 {
-  contest = contest_for(options)
+  (contest, named) = contest_for(options)
   ranking = rank(options, contest)
-  print_ranking(options, contest, ranking) catch e {
+  print_ranking(options, contest, named, ranking) catch e {
     if e.reason is :closed { return 141 }  // As after `| head`, which needs no message.
     return io.report(3, "spectral: the output is incomplete: {e}")
   }

@@ -32,37 +32,6 @@ pub spec fn reaches(squared_length: Int, t: Dimension, modulus: Int, threshold: 
     >= big.power(threshold.numerator.value(), 2 * t) * gamma_above * (modulus * modulus)
 }
 
-// A threshold for one modulus and dimension. It holds the parts of `reaches` that are the same for
-// every candidate.
-pub type Bar {
-  pub readonly dimension: Dimension,
-  pub readonly modulus: Integer,
-  pub readonly threshold: Fraction,
-  scale: Integer,
-  least: Integer,
-}
-  claim @scale.value()
-    == big.power(@threshold.denominator.value(), 2 * @dimension) * hermite_power(@dimension).1
-  claim @least.value()
-    == big.power(@threshold.numerator.value(), 2 * @dimension) * hermite_power(@dimension).0
-      * (@modulus.value() * @modulus.value())
-
-pub fn Bar.new(dimension: Dimension, modulus: Integer, threshold: Fraction) -> Bar {
-  claim result.dimension == dimension and result.modulus == modulus
-  claim result.threshold == threshold
-
-  (gamma_above, gamma_below) = hermite_power(dimension)
-  scale = threshold.denominator.pow(2 * dimension).mul_int(gamma_below)
-  least = threshold.numerator.pow(2 * dimension).mul_int(gamma_above).mul(modulus.mul(modulus))
-  Bar { dimension, modulus, threshold, scale, least }
-}
-
-pub fn Bar.is_reached_by(self, squared_length: Integer) -> Bool {
-  claim result == reaches(squared_length.value(), @dimension, @modulus.value(), @threshold)
-
-  squared_length.pow(@dimension).mul(@scale).compare(@least) >= 0
-}
-
 // The exact merit of a vector, squared.
 pub spec fn squared_merit(squared_length: Int, t: Dimension, modulus: Int) -> Root {
   (gamma_above, gamma_below) = hermite_power(t)
@@ -71,6 +40,49 @@ pub spec fn squared_merit(squared_length: Int, t: Dimension, modulus: Int) -> Ro
     below: modulus * modulus * gamma_above,
     degree: t,
   }
+}
+
+// A `Root` that code can work with.
+pub data Radical { above: Integer, below: Integer, degree: Size }
+
+pub spec fn Radical.value(self) -> Root {
+  Root { above: @above.value(), below: @below.value(), degree: @degree }
+}
+
+pub fn Radical.squared_merit(squared_length: Integer, t: Dimension, modulus: Integer) -> Radical {
+  claim result.value() == squared_merit(squared_length.value(), t, modulus.value())
+
+  (gamma_above, gamma_below) = hermite_power(t)
+  proof roots.same_power(squared_length.value(), t)
+  Radical {
+    above: squared_length.pow(t).mul_int(gamma_below),
+    below: modulus.mul(modulus).mul_int(gamma_above),
+    degree: t,
+  }
+}
+
+// Returns -1, 0 or 1, as this is exactly less than, equal to or greater than `other`.
+pub fn Radical.compare(self, other: Radical) -> Int {
+  proved require @value().is_valid() and other.value().is_valid()
+  claim (result < 0) == @value().is_below(other.value())
+  claim (result > 0) == other.value().is_below(@value())
+
+  if @degree == other.degree {
+    proof roots.order_in_one_degree(@value(), other.value())
+    return @above.mul(other.below).compare(other.above.mul(@below))
+  }
+
+  // Both are raised to both degrees.
+  left = @above.pow(other.degree).mul(other.below.pow(@degree))
+  right = other.above.pow(@degree).mul(@below.pow(other.degree))
+  proof {
+    roots.same_power(@above.value(), other.degree)
+    roots.same_power(@below.value(), other.degree)
+    roots.same_power(other.above.value(), @degree)
+    roots.same_power(other.below.value(), @degree)
+  }
+
+  left.compare(right)
 }
 
 // A bracket counts in parts of this many to the unit.
@@ -130,7 +142,7 @@ pub type Scale { pub readonly modulus: Integer, pub readonly brackets: List<Brac
 
 pub fn Scale.new(modulus: Integer, last_dimension: Dimension) -> Scale {
   require modulus.sign() > 0
-  claim result.modulus == modulus
+  claim result.modulus == modulus and result.brackets.size == last_dimension - 1
 
   var brackets = List<Bracket>()
   for at in 0..last_dimension - 1 { brackets.push(Bracket(at + 2, modulus)) }
@@ -155,6 +167,12 @@ pub fn Merit.new(dimension: Dimension, squared_length: Integer, modulus: Integer
 
 pub spec fn Merit.square(self, modulus: Int) -> Root {
   squared_merit(@squared_length.value(), @dimension, modulus)
+}
+
+pub fn Merit.exact_square(self, modulus: Integer) -> Radical {
+  claim result.value() == @square(modulus.value())
+
+  Radical.squared_merit(@squared_length, @dimension, modulus)
 }
 
 pub fn Merit.rounded(self) -> F64 { @logarithm.exp2() }
@@ -185,19 +203,7 @@ pub fn Merit.compare(self, other: Merit, scale: Scale) -> Int {
   if other.is_clearly_below(self, scale) { return 1 }
   if @is_clearly_below(other, scale) { return -1 }
 
-  // For dimensions s and t, both merits are raised to the power 2st.
-  mine = @power(scale.modulus)
-  theirs = other.power(scale.modulus)
-  left = mine.numerator.pow(other.dimension).mul(theirs.denominator.pow(@dimension))
-  right = theirs.numerator.pow(@dimension).mul(mine.denominator.pow(other.dimension))
-  proof {
-    roots.same_power(mine.numerator.value(), other.dimension)
-    roots.same_power(mine.denominator.value(), other.dimension)
-    roots.same_power(theirs.numerator.value(), @dimension)
-    roots.same_power(theirs.denominator.value(), @dimension)
-  }
-
-  left.compare(right)
+  @exact_square(scale.modulus).compare(other.exact_square(scale.modulus))
 }
 
 // This settles most comparisons quickly.
@@ -208,19 +214,6 @@ fn Merit.is_clearly_below(self, other: Merit, scale: Scale) -> Bool {
   (mine, theirs) = (scale.brackets[@dimension - 2], scale.brackets[other.dimension - 2])
   proof order_by_brackets(@squared_length.value(), mine, other.squared_length.value(), theirs)
   @squared_length.mul(theirs.high).compare(other.squared_length.mul(mine.low)) < 0
-}
-
-// Returns merit^(2t).
-fn Merit.power(self, modulus: Integer) -> Fraction {
-  claim result.numerator.value() == @square(modulus.value()).above
-  claim result.denominator.value() == @square(modulus.value()).below
-
-  (gamma_above, gamma_below) = hermite_power(@dimension)
-  proof roots.same_power(@squared_length.value(), @dimension)
-  Fraction {
-    numerator: @squared_length.pow(@dimension).mul_int(gamma_below),
-    denominator: modulus.mul(modulus).mul_int(gamma_above),
-  }
 }
 
 // Returns the rounded logarithm of the squared length whose merit is 1.

@@ -1,9 +1,5 @@
 fn whole(n: Int) -> Integer { Integer.from_int(n) }
 
-fn fraction(numerator: Int, denominator: Int) -> Fraction {
-  Fraction { numerator: whole(numerator), denominator: whole(denominator) }
-}
-
 // The densest lattices are A2, D3, D4, D5, E6, E7 and E8. Each has a shortest squared length of 2,
 // and these are the squares of their determinants.
 test "Hermite's constants are those of the densest lattices" {
@@ -17,24 +13,6 @@ test "Hermite's constants are those of the densest lattices" {
 test "RANDU has its published merits" {
   expect Merit(2, whole(2147221514), whole(1 << 31)).rounded().to_fixed(4) == "0.9305"
   expect Merit(3, whole(118), whole(1 << 31)).rounded().to_fixed(4) == "0.0075"
-}
-
-// In dimension 8 with a modulus of 2^(8k), a squared length of 2^(2k - 1) has a merit of 1/2.
-test "a merit that equals the threshold reaches it, and the next one down doesn't" {
-  k = each(2, 16, 500)
-  bar = Bar(8, whole(1).shl(8 * k), fraction(5, 10))
-  exact = whole(1).shl(2 * k - 1)
-  expect bar.is_reached_by(exact) and not bar.is_reached_by(exact.sub_int(1))
-}
-
-test "a bar agrees with the rounded merit" (dimension: Dimension, length: u8, modulus: u16) {
-  merit = Merit(dimension, whole(Int(length) + 1), whole(Int(modulus) + 2)).rounded()
-  for percent in 0..=100 {
-    bar = Bar(dimension, whole(Int(modulus) + 2), fraction(percent, 100))
-    is_reached = bar.is_reached_by(whole(Int(length) + 1))
-    if merit > F64(percent) / 100.0 + 1e-9 { expect is_reached }
-    if merit < F64(percent) / 100.0 - 1e-9 { expect not is_reached }
-  }
 }
 
 // With a modulus of 2^(24k + 1), squared lengths of 2^(12k - 1) in dimension 4 and 2^(16k - 1) in

@@ -1,6 +1,7 @@
 // Grades many candidates, a part at a time, and puts those that pass in order.
 import big { Integer }
 import parallel
+import ./bar { Bar }
 import ./batch { Strip }
 import ./generator { Generator, Unfit }
 import ./grading { Criteria, Rejected }
@@ -8,7 +9,7 @@ import ./lattice { max_dimension }
 import ./cascade { Plan, least_batch }
 import ./floats { in_grains, one_in_grains, value_at }
 import ./merit { Fraction }
-import ./roots { Root, ratio }
+import ./roots { Root }
 import ./sieve { Screened, Sieve }
 import ./standings { Listing, Standings, has_each_once, is_ranked }
 
@@ -180,38 +181,25 @@ pub fn Heat.prepare_for(edit self, count: Size) {
 
 // The squared merit below which a sieve turns candidates away.
 spec fn Contest.turns_away_below(self, floor: F64) -> Root {
-  match @criteria.threshold {
-    :fraction(fraction) => {
-      threshold = fraction.value()
-      if threshold.above == 0 { return value_at(floor.bits()) }
-      ratio(threshold.above * threshold.above, threshold.below * threshold.below)
-    }
-    :merit_of(named) => named.worst.square(@criteria.modulus.value())
-  }
+  threshold = @criteria.threshold.square()
+  if threshold.above == 0 { value_at(floor.bits()) } else { threshold }
 }
 
 fn Contest.new_sieve(self, plan: Plan, floor: F64) -> Sieve {
   claim result.entered == 0 and result.is_set_to(@criteria.modulus, @turns_away_below(floor))
 
-  match @criteria.threshold {
-    :fraction(Fraction { numerator, denominator }) => {
-      squared = if @accepts_all() {
-        Fraction { numerator: in_grains(floor), denominator: one_in_grains() }
-      } else {
-        Fraction { numerator: numerator.mul(numerator), denominator: denominator.mul(denominator) }
-      }
-
-      Sieve(plan, @criteria.scale, squared)
-    }
-    :merit_of(named) => Sieve.at_merit(plan, @criteria.scale, named.worst)
+  bar = if @accepts_all() {
+    Bar.of_square(Fraction { numerator: in_grains(floor), denominator: one_in_grains() })
+  } else {
+    @criteria.threshold
   }
+
+  Sieve(plan, @criteria.scale, bar)
 }
 
 // Then the sieve can be set to turn away candidates that can't make the top, in whichever dimension
 // shows it first. They still count as accepted.
-fn Contest.accepts_all(self) -> Bool {
-  @criteria.threshold is :fraction(fraction) and fraction.numerator.is_zero()
-}
+fn Contest.accepts_all(self) -> Bool { @criteria.threshold.is_zero() }
 
 pub fn Heat.enter(edit self, multiplier: Integer) {
   claim @count() == (old self).count() + 1
@@ -265,7 +253,7 @@ fn Heat.record_screened(edit self, screened: Screened) {
   claim @tally.counts.total() == (old @tally).counts.total() + screened.count()
 
   // One that's turned away counts as rejected if there's a threshold, and as accepted if not.
-  claim if @contest.criteria.threshold is :fraction(fraction) and fraction.numerator.value() == 0 {
+  claim if @contest.criteria.threshold.square().above == 0 {
     @tally.counts.accepted >= old @tally.counts.accepted + screened.rejected_in.sum()
   } else {
     @tally.counts.rejected_in.sum()

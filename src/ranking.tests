@@ -62,7 +62,7 @@ fn expect_plain_ranking(
   passed.sort()
   shown = passed.first_items(keep.top else passed.size)
   fraction = Fraction { numerator: whole(threshold.billionths), denominator: whole(1_000_000_000) }
-  criteria = Criteria(whole(modulus), fraction, last)
+  criteria = Criteria(whole(modulus), last).with_threshold(Bar.of_fraction(fraction))
   ranking = rank(multipliers, criteria, keep, part_size)
   best = List.filled_by(ranking.best.size(), at => ranking.best.entrant(at).evidence(criteria))
   expect best.map(accepted => accepted.multiplier) == shown.map(entry => whole(entry.1))
@@ -113,7 +113,7 @@ test "a candidate that only just makes the top isn't dropped" {
   modulus = whole(1).shl(bits).sub_int(bits % 2)
   var rng = random.new(bits + last)
   winners = List.filled_by(24, _ => samples.below(edit rng, bits - 1))
-  criteria = Criteria(modulus, Fraction { numerator: whole(0), denominator: whole(1) }, last)
+  criteria = Criteria(modulus, last)
   rounds = [winners.map(winner => modulus.sub(winner)), winners]
 
   var listed = List<List<Integer>>()
@@ -139,7 +139,7 @@ fn expect_only_fit_to_compete(generator: Generator) {
   (top, rejections, tenths) = (each(3, 1000), each(false, true), each(0, 6))
   multipliers = List.filled_by(400, at => whole(at * 37 % 401))
   threshold = Fraction { numerator: whole(tenths), denominator: whole(10) }
-  criteria = Criteria(generator.graded_modulus, threshold, 3)
+  criteria = Criteria(generator.graded_modulus, 3).with_threshold(Bar.of_fraction(threshold))
   (fit, keep) = (multipliers.filter(a => generator.is_fit(a)), Keep { top, rejections })
   ranking = rank_in(Contest(criteria, keep, generator), multipliers)
   expected = rank_in(Contest(criteria, keep), fit)
@@ -183,7 +183,6 @@ test "and so they are with a prime modulus" {
 test "the sieve takes an mcg's multipliers, though they're above the graded modulus" {
   bits = each(3..=256)
   generator = Generator.binary_mcg(whole(1).shl(bits)) else panic("no mcg")
-  zero = Fraction { numerator: whole(0), denominator: whole(1) }
-  contest = Contest(Criteria(generator.graded_modulus, zero, 2), Keep {}, generator)
+  contest = Contest(Criteria(generator.graded_modulus, 2), Keep {}, generator)
   expect contest.plan is some(plan) and plan.width >= bits
 }

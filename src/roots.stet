@@ -24,6 +24,17 @@ pub proof fn order_of_ratios(a: Root, b: Root) {
   claim a.is_at_most(b) == (a.above * b.below <= b.above * a.below)
 }
 
+pub proof fn order_in_one_degree(a: Root, b: Root) {
+  require a.is_valid(), b.is_valid(), a.degree == b.degree
+  claim a.is_at_most(b) == (a.above * b.below <= b.above * a.below)
+  claim b.is_at_most(a) == (b.above * a.below <= a.above * b.below)
+
+  power_of_product(a.above, b.below, a.degree)
+  power_of_product(b.above, a.below, a.degree)
+  power_keeps_order(a.above * b.below, b.above * a.below, a.degree)
+  power_keeps_order(b.above * a.below, a.above * b.below, a.degree)
+}
+
 pub proof fn order_with_ratio(above: Int, below: Int, root: Root) {
   spec (left, right) =
     (above.power(root.degree) * root.below, root.above * below.power(root.degree))

@@ -1,7 +1,6 @@
 import random
 import ./basis { first_basis }
 import ./grading { Criteria }
-import ./merit { Fraction }
 import ./reduction { reduced_rows }
 import ./samples { Generator, Sample, Shape }
 
@@ -14,7 +13,7 @@ fn bases_of(generator: Generator) -> List<List<List<Integer>>> {
 // This tests the search against a proved check, and that the check doesn't just refuse everything.
 fn expect_confirmed(generator: Generator) {
   Generator { multiplier, modulus } = generator
-  criteria = Criteria(modulus, Fraction { numerator: whole(0), denominator: whole(1) }, 8)
+  criteria = Criteria(modulus, 8)
   :accepted(accepted) = criteria.grade(multiplier) else panic("rejected")
   for at, rows in bases_of(generator) {
     length = accepted.vectors[at].squared_length

@@ -1,6 +1,7 @@
 // Screens candidates in batches, with floats, and hands back the few that it can't be sure of.
 import big { Integer, Nat }
 import masks
+import ./bar { Bar }
 import ./batch { Batch, Change, Strip }
 import ./batch_search { Search }
 import ./cascade { Cascade, Judge, Plan }
@@ -8,7 +9,7 @@ import ./cutoff { Cutoff }
 import ./digits { digit_at, integer_of, put_digit }
 import ./lanes { all_lanes, group_of, lane_count }
 import ./lattice { max_dimension }
-import ./merit { Bracket, Fraction, Merit, Scale }
+import ./merit { Scale }
 import ./roots { Root }
 
 // What became of the candidates.
@@ -35,40 +36,24 @@ pub type Sieve {
   pub readonly entered: Int = 0,  // How many candidates it has been given since it last finished.
 }
 
-// Whether it judges each dimension by this modulus and threshold.
-pub spec fn Sieve.is_set_to(self, modulus: Integer, squared_threshold: Root) -> Bool {
+// Whether it judges each dimension by this modulus and bar.
+pub spec fn Sieve.is_set_to(self, modulus: Integer, squared_bar: Root) -> Bool {
   every at, cutoff in @screener.cutoffs {
     cutoff.bracket.dimension == at + 2
       and cutoff.bracket.modulus == modulus
-      and cutoff.squared_threshold == squared_threshold
+      and cutoff.squared_bar == squared_bar
   }
 }
 
 // The plan and the scale have to be for the same modulus and dimensions.
-pub fn Sieve.new(plan: Plan, scale: Scale, squared_threshold: Fraction) -> Sieve {
-  claim result.entered == 0 and result.is_set_to(scale.modulus, squared_threshold.value())
+pub fn Sieve.new(plan: Plan, scale: Scale, bar: Bar) -> Sieve {
+  claim result.entered == 0 and result.is_set_to(scale.modulus, bar.square())
 
-  sieve_with(plan, scale, (bracket, best) => Cutoff(squared_threshold, bracket, best))
-}
-
-// As `new`, for a threshold that's a merit in one of those dimensions.
-pub fn Sieve.at_merit(plan: Plan, scale: Scale, threshold: Merit) -> Sieve {
-  claim result.entered == 0
-  claim result.is_set_to(scale.modulus, threshold.square(scale.modulus.value()))
-
-  sieve_with(
-    plan,
-    scale,
-    (bracket, best) => Cutoff.at_merit(threshold, scale, bracket.dimension, best),
-  )
-}
-
-inline fn sieve_with(plan: Plan, scale: Scale, cutoff_for: fn(Bracket, F64) -> Cutoff) -> Sieve {
   var best_squared_lengths = List<F64>(), cutoffs = List<Cutoff>()
   for bracket in scale.brackets {
     best = plan.best_squared_length(bracket.dimension)
     best_squared_lengths.push(best)
-    cutoffs.push(cutoff_for(bracket, best))
+    cutoffs.push(Cutoff(bar, bracket, best))
   }
 
   Sieve { cascade: Cascade(plan), screener: Screener { plan, best_squared_lengths, cutoffs } }
@@ -132,7 +117,7 @@ Screener is Judge {
   }
 }
 
-// Returns bits for the candidates that surely miss the threshold, and for those that surely meet
+// Returns bits for the candidates that surely miss the bar, and for those that surely meet
 // it. Keeps each one's worst merit so far, squared, in the batch's notes.
 simd fn Screener.measure<n>(self, edit batch: Batch<n>, reduced: [Change<n>]) -> (u64, u64) {
   (best, cutoff) = (@best_squared_lengths[n - 2], copy @cutoffs[n - 2])

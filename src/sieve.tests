@@ -5,6 +5,7 @@ import ./batch_search { tolerance }
 import ./floats
 import ./grading { Criteria }
 import ./lattice { Dimension }
+import ./merit { Fraction }
 import ./samples { Sample, Shape }
 
 fn whole(n: Int) -> Integer { Integer.from_int(n) }
@@ -16,12 +17,8 @@ fn expect_exact_verdicts(
   percent: Int,
   last: Dimension,
 ) -> Int {
-  plan = Plan.of(modulus, last) else panic("too large")
-  square = Fraction { numerator: whole(percent * percent), denominator: whole(100 * 100) }
-  var sieve = Sieve(plan, Scale(modulus, last), square)
-  criteria =
-    Criteria(modulus, Fraction { numerator: whole(percent), denominator: whole(100) }, last)
-  expect_verdicts_of(criteria, edit sieve, multipliers)
+  bar = Bar.of_fraction(Fraction { numerator: whole(percent), denominator: whole(100) })
+  expect_verdicts_of(Criteria(modulus, last).with_threshold(bar), multipliers)
 }
 
 // The same, where the threshold is the merit of `named`.
@@ -31,18 +28,16 @@ fn expect_verdicts_at_merit(
   named: Integer,
   last: Dimension,
 ) -> Int {
-  criteria = Criteria.as_good_as(named, modulus, last)
-  :merit_of(graded) = criteria.threshold else panic("no merit")
-  plan = Plan.of(modulus, last) else panic("too large")
-  var sieve = Sieve.at_merit(plan, criteria.scale, graded.worst)
-  expect_verdicts_of(criteria, edit sieve, multipliers)
+  criteria = Criteria(modulus, last)
+  expect_verdicts_of(criteria.with_threshold(criteria.benchmark(named).bar), multipliers)
 }
 
-fn expect_verdicts_of(criteria: Criteria, edit sieve: Sieve, multipliers: [Integer]) -> Int {
+fn expect_verdicts_of(criteria: Criteria, multipliers: [Integer]) -> Int {
+  plan = Plan.of(criteria.modulus, criteria.last_dimension) else panic("too large")
+  var sieve = Sieve(plan, criteria.scale, criteria.threshold)
   for multiplier in multipliers { sieve.enter(multiplier.magnitude) }
   screened = sieve.finish()
 
-  plan = sieve.plan()
   var doubtful = copy screened.doubtful, rejected_in = [0; 9], at = 0
   for multiplier in multipliers {
     if doubtful.find(multiplier) is some(found) {
@@ -109,7 +104,7 @@ test "so is one that's within the tolerance of it, in any dimension and on eithe
   (bits, last) = (each(40, 128, 256), each(2..=8))
   modulus = whole(1).shl(bits).sub_int(each(0, 189))
   plan = Plan.of(modulus, last) else panic("too large")
-  criteria = Criteria(modulus, Fraction { numerator: whole(0), denominator: whole(1) }, last)
+  criteria = Criteria(modulus, last)
   var rng = random.new(last)
   for _ in 0..3 {
     multiplier = samples.below(edit rng, bits)
@@ -117,7 +112,7 @@ test "so is one that's within the tolerance of it, in any dimension and on eithe
     for offset in [-1.0, -0.01, 0.0, 0.01, 1.0] {
       numerator = floats.in_grains(accepted.worst.rounded().powi(2) * (1.0 + offset * tolerance))
       square = Fraction { numerator, denominator: floats.one_in_grains() }
-      var sieve = Sieve(plan, criteria.scale, square)
+      var sieve = Sieve(plan, criteria.scale, Bar.of_square(square))
       for _ in 0..lane_count { sieve.enter(multiplier.magnitude) }
       expect sieve.finish() == Screened { doubtful: List.filled(lane_count, multiplier) }
     }
@@ -133,14 +128,16 @@ test "it never takes the wrong side of a threshold that's near a lopsided lattic
 ) {
   generator = sample.generator()
   plan = Plan.of(generator.modulus, last) else return
-  criteria =
-    Criteria(generator.modulus, Fraction { numerator: whole(0), denominator: whole(1) }, last)
+  criteria = Criteria(generator.modulus, last)
   :accepted(accepted) = criteria.grade(generator.multiplier) else panic("rejected")
   for side in [-1.0, 1.0] {
     factor = 1.0 + side.ldexp(-1 - Int(closeness % 40))
     numerator = floats.in_grains(accepted.worst.rounded().powi(2) * factor)
-    var sieve =
-      Sieve(plan, criteria.scale, Fraction { numerator, denominator: floats.one_in_grains() })
+    var sieve = Sieve(plan, criteria.scale, Bar.of_square(Fraction {
+      numerator,
+      denominator: floats.one_in_grains(),
+    }))
+
     for _ in 0..lane_count { sieve.enter(generator.multiplier.magnitude) }
     screened = sieve.finish()
     if side < 0.0 {
@@ -156,8 +153,11 @@ test "it stops if the cascade loses a candidate" {
   (modulus, is_lost) = (whole(1009), each(false, true))
   plan = Plan.of(modulus, 3) else panic("too large")
   is_stopped = tasks.isolated(() => {
-    var sieve =
-      Sieve(plan, Scale(modulus, 3), Fraction { numerator: whole(1), denominator: whole(4) })
+    var sieve = Sieve(
+      plan,
+      Scale(modulus, 3),
+      Bar.of_square(Fraction { numerator: whole(1), denominator: whole(4) }),
+    )
     for multiplier in 0..70 { sieve.enter(whole(multiplier).magnitude) }
     if is_lost { sieve.cascade.first_batch().clear() }
     _ = sieve.finish()

@@ -1,13 +1,9 @@
 import random
 import ./lattice { Dimension }
-import ./merit { Bracket, Fraction, fineness }
+import ./merit { Bracket, fineness }
 import ./samples
 
 fn whole(n: Int) -> Integer { Integer.from_int(n) }
-
-fn criteria_for(modulus: Integer) -> Criteria {
-  Criteria(modulus, Fraction { numerator: whole(0), denominator: whole(1) }, 2)
-}
 
 // In dimension 2, a multiplier a near 2^40 and its negative have a shortest squared length of
 // a^2 + 1. So each level is better than the one before by a quarter of the sieve's tolerance.
@@ -42,7 +38,7 @@ fn best_of(candidates: [Candidate], count: Size) -> List<Candidate> {
 }
 
 fn expect_best(steps: [Step], top: Size) {
-  criteria = criteria_for(whole(1).shl(128))
+  criteria = Criteria(whole(1).shl(128), 2)
   var standings = Standings(2), all = List<Candidate>()
   for step in steps {
     var later = Standings(2)
@@ -113,7 +109,7 @@ test "a graded candidate's rounded merit is within its doubt" (
     worst: Merit(dimension, length, modulus),
   })
 
-  (steps, error) = (Int(~standings.graded_keys[0]), doubt(criteria_for(modulus)) / 16)
+  (steps, error) = (Int(~standings.graded_keys[0]), doubt(Criteria(modulus, 2)) / 16)
   low = floats.in_grains(F64.from_bits(u64(max(steps - error, 0))))
   high = floats.in_grains(F64.from_bits(u64(steps + error)))
 

@@ -76,22 +76,6 @@ pub proof fn thresholds_agree(
   roots.order_with_ratio(above * above, below * below, squared_merit(squared_length, t, modulus))
 }
 
-pub proof fn longer_reaches(
-  short: Int,
-  long: Int,
-  t: Dimension,
-  modulus: Int,
-  threshold: Fraction,
-) {
-  require 0 <= short <= long, reaches(short, t, modulus, threshold)
-  claim reaches(long, t, modulus, threshold)
-
-  below = threshold.denominator.value()
-  roots.same_power(short, t)
-  power_of_sum(below, t, t)
-  power_grows_with_base(short, long, t)
-}
-
 pub proof fn longer_is_as_good(short: Int, long: Int, t: Dimension, modulus: Int, least: Root) {
   require 0 <= short <= long, modulus > 0, least.is_valid()
   claim if least.is_at_most(squared_merit(short, t, modulus)) {
