@@ -1,5 +1,5 @@
-// A *bar* is a merit that others are held to, such as the threshold. It can come from a fraction or
-// from a vector, and once it's made, nothing depends on which.
+// A *bar* is a merit that others are held to, such as the threshold or the floor of `--top`. It can
+// come from a fraction or from a vector, and once it's made, nothing depends on which.
 import big { Integer }
 import ./lattice { Dimension }
 import ./merit { Fraction, Merit, Radical, Scale, fineness, squared_merit }

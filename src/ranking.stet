@@ -179,6 +179,17 @@ pub fn Heat.prepare_for(edit self, count: Size) {
   }
 }
 
+// What a sieve holds candidates to.
+type Hurdle =
+  | threshold  // One that's below this is rejected.
+  | floor      // One that's below this is accepted, but can't make the top, so it's only counted.
+
+// With a threshold, every verdict is needed for the counts. With none, the verdicts are known, so a
+// candidate can be dropped in whichever dimension first shows that it won't be listed.
+fn Contest.hurdle(self) -> Hurdle {
+  if @criteria.threshold.is_zero() { :floor } else { :threshold }
+}
+
 // The squared merit below which a sieve turns candidates away.
 spec fn Contest.turns_away_below(self, floor: F64) -> Root {
   threshold = @criteria.threshold.square()
@@ -188,18 +199,13 @@ spec fn Contest.turns_away_below(self, floor: F64) -> Root {
 fn Contest.new_sieve(self, plan: Plan, floor: F64) -> Sieve {
   claim result.entered == 0 and result.is_set_to(@criteria.modulus, @turns_away_below(floor))
 
-  bar = if @accepts_all() {
-    Bar.of_square(Fraction { numerator: in_grains(floor), denominator: one_in_grains() })
-  } else {
-    @criteria.threshold
+  bar = match @hurdle() {
+    :threshold => @criteria.threshold
+    :floor => Bar.of_square(Fraction { numerator: in_grains(floor), denominator: one_in_grains() })
   }
 
   Sieve(plan, @criteria.scale, bar)
 }
-
-// Then the sieve can be set to turn away candidates that can't make the top, in whichever dimension
-// shows it first. They still count as accepted.
-fn Contest.accepts_all(self) -> Bool { @criteria.threshold.is_zero() }
 
 pub fn Heat.enter(edit self, multiplier: Integer) {
   claim @count() == (old self).count() + 1
@@ -254,16 +260,17 @@ fn Heat.record_screened(edit self, screened: Screened) {
 
   // One that's turned away counts as rejected if there's a threshold, and as accepted if not.
   claim if @contest.criteria.threshold.square().above == 0 {
-    @tally.counts.accepted >= old @tally.counts.accepted + screened.rejected_in.sum()
+    @tally.counts.accepted >= old @tally.counts.accepted + screened.below_bar_in.sum()
   } else {
     @tally.counts.rejected_in.sum()
-      >= (old @tally).counts.rejected_in.sum() + screened.rejected_in.sum()
+      >= (old @tally).counts.rejected_in.sum() + screened.below_bar_in.sum()
   }
 
-  turned_away = Counts { rejected_in: screened.rejected_in }
-  @tally.counts.add(
-    if @contest.accepts_all() { Counts { accepted: turned_away.rejected() } } else { turned_away }
-  )
+  @tally.counts.add(match @contest.hurdle() {
+    :threshold => Counts { rejected_in: screened.below_bar_in }
+    :floor => Counts { accepted: screened.below_bar_in.sum() }
+  })
+
   @tally.counts.accepted += screened.merits.size
   @tally.standings.add_screened(screened.multipliers, screened.merits)
   @contest.prune(edit @tally)
@@ -280,6 +287,7 @@ fn Heat.record_screened(edit self, screened: Screened) {
 fn Heat.grade(edit self, multiplier: Integer) {
   claim @tally.counts.total() == (old @tally).counts.total() + 1
   claim @tally.counts.unfit == (old @tally).counts.unfit
+  claim @tally.counts.accepted >= (old @tally).counts.accepted
 
   match @contest.criteria.grade(multiplier) {
     :accepted(accepted) => {

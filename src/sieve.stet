@@ -1,4 +1,5 @@
-// Screens candidates in batches, with floats, and hands back the few that it can't be sure of.
+// Holds candidates to a bar, in batches and with floats, and hands back the few that it can't be
+// sure of.
 import big { Integer, Nat }
 import masks
 import ./bar { Bar }
@@ -14,13 +15,14 @@ import ./roots { Root }
 
 // What became of the candidates.
 pub data Screened {
-  rejected_in: [Int; max_dimension + 1] = [0; max_dimension + 1],  // A count for each dimension.
-  merits: List<F64> = [],  // Each that passed has its worst merit, squared, to `tolerance`,
-  multipliers: List<u64> = [],  // and `limb_count` limbs here.
+  // How many fell below the bar in each dimension.
+  below_bar_in: [Int; max_dimension + 1] = [0; max_dimension + 1],
+  merits: List<F64> = [],        // Each that passed has its worst merit, squared, to `tolerance`,
+  multipliers: List<u64> = [],   // and `limb_count` limbs here.
   doubtful: List<Integer> = [],  // These have to be graded exactly.
 }
 
-pub spec fn Screened.count(self) -> Int { @rejected_in.sum() + @merits.size + @doubtful.size }
+pub spec fn Screened.count(self) -> Int { @below_bar_in.sum() + @merits.size + @doubtful.size }
 
 type Screener {
   plan: Plan,
@@ -94,7 +96,7 @@ pub fn Sieve.finish(edit self) -> Screened {
 
   @cascade.finish(edit @screener)
   screened = replace(edit @screener.screened, Screened {})
-  judged = screened.rejected_in.sum() + screened.merits.size + screened.doubtful.size
+  judged = screened.below_bar_in.sum() + screened.merits.size + screened.doubtful.size
   if judged != @entered { panic("the sieve lost count") }
 
   @entered = 0
@@ -105,7 +107,7 @@ Screener is Judge {
   fn judge<n>(edit self, edit batch: Batch<n>, reduced: [Change<n>]) -> u64 {
     (short, long) = @measure(edit batch, reduced)
     occupied = (u64.max_value() >> (64 - batch.count)) & ~replace(edit @vacant, 0)
-    @screened.rejected_in[n] += (short & occupied).count_ones()
+    @screened.below_bar_in[n] += (short & occupied).count_ones()
     for_each_bit(occupied & ~(short | long), at => {
       multiplier =
         List.filled_by(batch.multiplier_size(), place => batch.multiplier_digit(at, place))
@@ -129,7 +131,7 @@ simd fn Screener.measure<n>(self, edit batch: Batch<n>, reduced: [Change<n>]) ->
     search.measure(cutoff.too_short, ceiling)
     worst.or_lower(search.least * (1.0 / best)).store_at(edit batch.notes(), group * lane_count)
 
-    // Any nonzero vector that's too short is enough to reject, even in a lane that isn't sound.
+    // Any nonzero vector that's too short is enough evidence, even in a lane that isn't sound.
     is_short = cutoff.missed_in(search.least)
     is_long = search.sound & cutoff.met_in(search.least.or_lower(ceiling))
     short |= is_short <<% (lane_count * group)

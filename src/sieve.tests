@@ -59,7 +59,7 @@ fn expect_verdicts_of(criteria: Criteria, multipliers: [Integer]) -> Int {
     }
   }
 
-  expect doubtful.is_empty() and at == screened.merits.size and rejected_in == screened.rejected_in
+  expect doubtful.is_empty() and at == screened.merits.size and rejected_in == screened.below_bar_in
   screened.doubtful.size
 }
 
@@ -141,7 +141,7 @@ test "it never takes the wrong side of a threshold that's near a lopsided lattic
     for _ in 0..lane_count { sieve.enter(generator.multiplier.magnitude) }
     screened = sieve.finish()
     if side < 0.0 {
-      expect screened.rejected_in.sum() == 0
+      expect screened.below_bar_in.sum() == 0
     } else {
       expect screened.merits.is_empty()
     }
