@@ -5,21 +5,28 @@ import ./primes { divide, divides, is_one, is_probable_prime, power_mod, product
 // The search gave up on this composite factor.
 pub data Unfactored { part: Nat }
 
-// Returns each prime of the number once, in ascending order. `known` may have any primes.
-// If it has to search for some, it first calls `before_search`, once.
-pub fn primes_of(number: Nat, known: [Nat], before_search: fn()) -> List<Nat> {
+// A number's primes, as far as they can be had without a search.
+pub type Factoring { found: List<Nat>, unsplit: Nat? }
+
+// `known` may have any primes.
+pub fn Factoring.new(number: Nat, known: [Nat]) -> Factoring {
   require not number.is_zero()
 
   var found = List<Nat>(), rest = number
   divide_out(edit rest, known, edit found)
   divide_out(edit rest, small_primes, edit found)
-  if not add_if_alone(rest, edit found) {
-    before_search()
-    search(rest, 1, edit found)
-  }
+  unsplit = if add_if_alone(rest, edit found) { none } else { some(rest) }
+  Factoring { found, unsplit }
+}
 
-  found.sort_with((a, b) => a.compare(b) < 0)
-  found
+// If so, `finish` can take long, and can fail.
+pub fn Factoring.needs_search(self) -> Bool { @unsplit is not none }
+
+// Returns each prime of the number once, in ascending order.
+pub fn Factoring.finish(take self) -> List<Nat> {
+  if @unsplit is some(rest) { search(rest, 1, edit @found) }
+  @found.sort_with((a, b) => a.compare(b) < 0)
+  take @found
 }
 
 fn divide_out(edit number: Nat, primes: [Nat], edit found: List<Nat>) {

@@ -52,7 +52,7 @@ test "at a power of two, an mcg's fit multipliers give its period from any odd s
 }
 
 fn prime_mcg(modulus: Integer) -> Generator {
-  Generator.prime_mcg(modulus, primes_of(modulus.sub_int(1).magnitude, [], () => {}))
+  Generator.prime_mcg(modulus, primes_of(modulus.sub_int(1).magnitude))
 }
 
 test "at a prime, an mcg's multiplier is fit just if every nonzero seed has the period" {

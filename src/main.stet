@@ -9,7 +9,7 @@ import system
 import ./bar { Bar }
 import ./batch { batch_size }
 import ./batch_report { Writer }
-import ./factoring { Unfactored, primes_of }
+import ./factoring { Factoring, Unfactored }
 import ./generator { Generator, Kind, Unfit }
 import ./grading { Accepted, Benchmark, Criteria, Modulus }
 import ./input
@@ -142,20 +142,19 @@ fn all_primes(period: Nat, lists: [Text]) -> List<Nat> {
     }
   }
 
-  primes_of(period, known, () => announce_search(period)) catch Unfactored(left) {
-    fail Problem.too_few_factors(left.part)
+  factoring = Factoring(period, known)
+  if factoring.needs_search() and period.bit_length() > max_quiet_bits {
+    io.print_error(search_notice)
   }
+
+  factoring.finish() catch Unfactored(left) { fail Problem.too_few_factors(left.part) }
 }
 
 // For a modulus up to 2^1024, the search takes a few seconds at most.
-fn announce_search(period: Nat) {
-  if period.bit_length() <= 1024 { return }
+const max_quiet_bits = 1024
 
-  io.print_error(
-    "spectral: searching for large primes of M-1, which may take minutes. "
-      + "--factors can shorten the search"
-  )
-}
+const search_notice = "spectral: searching for large primes of M-1, which may take minutes. "
+  + "--factors can shorten the search"
 
 // Operands are shared among the cores in about this many parts.
 const part_count = 32

@@ -408,7 +408,7 @@ test "it asks for --factors if it needs them, and takes them in any order and fo
   })
 }
 
-const search_notice = "spectral: searching for large primes of M-1, which may take minutes. "
+const expected_notice = "spectral: searching for large primes of M-1, which may take minutes. "
   + "--factors can shorten the search\n"
 
 test "above 2^1024, it says when it has to search for the primes of M-1" with scenarios {
@@ -424,7 +424,7 @@ test "above 2^1024, it says when it has to search for the primes of M-1" with sc
 
     command = "-m 0x{modulus.to_radix(16)} --generator mcg -d 2 4"
     expect run_command(command)
-      == CommandResult { exit_code: 1, stdout: expected, stderr: search_notice }
+      == CommandResult { exit_code: 1, stdout: expected, stderr: expected_notice }
     expect run_command("{command} --factors 1073748059,2^1279-1")
       == CommandResult { exit_code: 1, stdout: expected }
   })

@@ -19,7 +19,7 @@ fn plain_period(a: Int, m: Int) -> Int {
 test "periods are those of running the generator" {
   prime = small_primes[each(1..60)]
   m = Int(prime.to_u64() else panic("not small"))
-  modulus = PrimeModulus(prime, primes_of(one_below(prime), [], () => {}))
+  modulus = PrimeModulus(prime, primes_of(one_below(prime)))
   for a in 0..=2 * m {
     expect modulus.period_of(nat(a)) == nat(plain_period(a, m))
     expect modulus.has_full_period(nat(a)) == (plain_period(a, m) == m - 1)
@@ -29,7 +29,7 @@ test "periods are those of running the generator" {
 // 43 has the full period, so its nth power has an nth of that, if n divides it.
 test "each prime of a large period is noticed" {
   prime = one_below(nat(1).shl(127))
-  primes = primes_of(one_below(prime), [], () => {})
+  primes = primes_of(one_below(prime))
   modulus = PrimeModulus(prime, primes)
   expect primes.size == 12 and modulus.has_full_period(nat(43))
   for n in primes + [nat(9), nat(27), nat(2 * 49)] {
