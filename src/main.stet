@@ -1,7 +1,7 @@
 // spectral --modulus M [options] [MULTIPLIER...]
 //
 // Reads the command line and the candidates, and prints their ranking.
-import big { Integer, Nat }
+import big { Integer }
 import cli
 import cores
 import io
@@ -9,14 +9,15 @@ import system
 import ./bar { Bar }
 import ./batch { batch_size }
 import ./batch_report { Writer }
-import ./factoring { Factoring, Unfactored }
-import ./generator { Generator, Kind, Unfit }
+import ./generator { Generator, Kind }
 import ./grading { Accepted, Benchmark, Criteria, Modulus }
 import ./input
 import ./lattice { Dimension, max_dimension }
 import ./numbers { parse_threshold, parse_whole }
 import ./numerals { Page }
-import ./primes { divides, is_probable_prime, one_below }
+import ./period_primes
+import ./primes { is_probable_prime, one_below }
+import ./problem { Problem }
 import ./ranking { Contest, Keep, Limit, Ranking, Tally }
 import ./report
 
@@ -45,43 +46,6 @@ Options is cli.Cli {
   as_good_as as "--as-good-as A",
   dimensions as "-d --dimensions N",
   top as "--top N"
-}
-
-type Problem =
-  | bad_modulus
-  | bad_mcg_modulus
-  | needless_factors
-  | bad_factor(Text)
-  | wrong_factor(Text)
-  | too_few_factors(Nat)
-  | bad_threshold
-  | two_thresholds
-  | bad_named(Text)
-  | unfit_named(Unfit)
-  | bad_operand(Text)
-  | bad_line(Int)
-  | no_candidates
-
-const number_forms = "a whole number such as 65539, 0x10003 or 2^16+3"
-
-fn Problem.message(self) -> Text {
-  match self {
-    :bad_modulus => "the modulus must be at least 2, and {number_forms}"
-    :bad_mcg_modulus => "the modulus of an mcg must be a power of two from 8, or an odd prime"
-    :needless_factors => "--factors is only for --generator mcg with an odd prime modulus"
-    :bad_factor(text) => "in --factors, \"{text}\" isn't {number_forms}"
-    :wrong_factor(text) => "in --factors, {text} isn't a prime that divides M-1"
-    :too_few_factors(part) =>
-      "--factors needs more primes of M-1, since this couldn't be factored: {part}"
-    :bad_threshold => "the threshold must be a decimal from 0 to 1, such as 0.7"
-    :two_thresholds => "--as-good-as sets the threshold, so it can't be used with --threshold"
-    :bad_named(text) => "in --as-good-as, \"{text}\" isn't {number_forms}"
-    :unfit_named(unfit) =>
-      "in --as-good-as, {unfit.multiplier} is unfit: {report.reason(unfit.flaw)}"
-    :bad_operand(text) => "the multiplier \"{text}\" isn't {number_forms}"
-    :bad_line(line_number) => "line {line_number} isn't {number_forms}"
-    :no_candidates => "no multipliers were given"
-  }
 }
 
 fn Options.threshold_text(self) -> Text { @threshold else "0" }
@@ -117,7 +81,7 @@ fn named_multiplier(options: Options) -> Integer? {
 fn generator_for(options: Options, modulus: Modulus) -> Generator? {
   number = modulus.magnitude
   if options.generator == :mcg and number.is_odd() and is_probable_prime(number) {
-    return Generator.prime_mcg(modulus, all_primes(one_below(number), options.factors))
+    return Generator.prime_mcg(modulus, period_primes.find(one_below(number), options.factors))
   }
 
   if not options.factors.is_empty() { fail Problem.needless_factors }
@@ -126,35 +90,6 @@ fn generator_for(options: Options, modulus: Modulus) -> Generator? {
     :mcg => Generator.binary_mcg(modulus) else fail Problem.bad_mcg_modulus
   }
 }
-
-// Returns the primes of the period, with the help of the lists that were given to --factors.
-fn all_primes(period: Nat, lists: [Text]) -> List<Nat> {
-  var known = List<Nat>()
-  for list in lists {
-    for text in list.split(',') {
-      factor = (parse_whole(text) else fail Problem.bad_factor(text)).magnitude
-      if known.has(factor) { continue }
-      if not divides(factor, period) or not is_probable_prime(factor) {
-        fail Problem.wrong_factor(text)
-      }
-
-      known.push(factor)
-    }
-  }
-
-  factoring = Factoring(period, known)
-  if factoring.needs_search() and period.bit_length() > max_quiet_bits {
-    io.print_error(search_notice)
-  }
-
-  factoring.finish() catch Unfactored(left) { fail Problem.too_few_factors(left.part) }
-}
-
-// For a modulus up to 2^1024, the search takes a few seconds at most.
-const max_quiet_bits = 1024
-
-const search_notice = "spectral: searching for large primes of M-1, which may take minutes. "
-  + "--factors can shorten the search"
 
 // Operands are shared among the cores in about this many parts.
 const part_count = 32

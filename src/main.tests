@@ -3,6 +3,8 @@ import server/scenarios { CommandResult, run_command, start_command }
 
 fn with_tool(scene: fn()) { scenarios.run(main, autostart: false, scene) }
 
+const number_forms = "a whole number such as 65539, 0x10003 or 2^16+3"
+
 fn refusal(message: Str) -> CommandResult {
   CommandResult { exit_code: 2, stderr: "spectral: {message}\n" }
 }
@@ -68,15 +70,15 @@ test "it warns of a multiplier that shares a factor with the modulus" with scena
 
 test "bad input gets a message and no ranking" with scenarios {
   with_tool(() => {
-    forms = "a whole number such as 65539, 0x10003 or 2^16+3"
     for modulus in ["0", "1", "ten"] {
-      expect run_command("-m {modulus} 3") == refusal("the modulus must be at least 2, and {forms}")
+      expect run_command("-m {modulus} 3")
+        == refusal("the modulus must be at least 2, and {number_forms}")
     }
 
     expect run_command("-m 7 -t 70 3")
       == refusal("the threshold must be a decimal from 0 to 1, such as 0.7")
-    expect run_command("-m 7 3 -3") == refusal("the multiplier \"-3\" isn't {forms}")
-    expect run_command("-m 7", input: "3\n\n4 5\n") == refusal("line 3 isn't {forms}")
+    expect run_command("-m 7 3 -3") == refusal("the multiplier \"-3\" isn't {number_forms}")
+    expect run_command("-m 7", input: "3\n\n4 5\n") == refusal("line 3 isn't {number_forms}")
     expect run_command("-m 7", input: "# nothing\n") == refusal("no multipliers were given")
     expect run_command("-m 2^31-1", input: "# nothing yet\n\n")
       == refusal("no multipliers were given")
@@ -408,7 +410,7 @@ test "it asks for --factors if it needs them, and takes them in any order and fo
   })
 }
 
-const expected_notice = "spectral: searching for large primes of M-1, which may take minutes. "
+const search_notice = "spectral: searching for large primes of M-1, which may take minutes. "
   + "--factors can shorten the search\n"
 
 test "above 2^1024, it says when it has to search for the primes of M-1" with scenarios {
@@ -424,7 +426,7 @@ test "above 2^1024, it says when it has to search for the primes of M-1" with sc
 
     command = "-m 0x{modulus.to_radix(16)} --generator mcg -d 2 4"
     expect run_command(command)
-      == CommandResult { exit_code: 1, stdout: expected, stderr: expected_notice }
+      == CommandResult { exit_code: 1, stdout: expected, stderr: search_notice }
     expect run_command("{command} --factors 1073748059,2^1279-1")
       == CommandResult { exit_code: 1, stdout: expected }
   })
