@@ -5,21 +5,13 @@ import ./batch { batch_size }
 import ./cascade { Plan, least_batch }
 import ./digits { bits_at }
 import ./finder { Finder }
-import ./grading { Criteria, Modulus, max_confirmed_modulus }
+import ./grading { Criteria, Modulus, needs_confirming }
 import ./lanes { Lane, Lanes, all_lanes, each_lane, if_less, lane_count, where_less, zeros }
 import ./numerals { Numeral, Numerals, Page, characters_of, words_for }
 import ./ranking { Contest }
 import ./report
 import ./standings { Listing }
 import ./wholes { each_whole, rounded }
-
-// The first places are the ones that get used, so their vectors are confirmed as the shortest.
-// That would take too long for more of them, or for a larger modulus.
-const confirmed_places = 10
-
-fn needs_confirming(place: Int, modulus: Modulus) -> Bool {
-  place <= confirmed_places and modulus.compare(max_confirmed_modulus) <= 0
-}
 
 // Returns the entries that come after the first `start`, up to place `end`. `writer` is none at
 // first, and can be passed again for the same contest.

@@ -66,10 +66,3 @@ test "a half is too near to call" {
   )
   expect sure == 0b1110_0011
 }
-
-// README.md promises these.
-test "the first ten places are confirmed, for a modulus up to 2^1024" {
-  limit = whole(1).shl(1024)
-  expect needs_confirming(each(1, 10), each(whole(2), limit))
-  expect not needs_confirming(11, whole(2)) and not needs_confirming(1, limit.add_int(1))
-}

@@ -36,8 +36,16 @@ pub fn Criteria.with_threshold(take self, threshold: Bar) -> Criteria {
   Criteria { ..self, threshold }
 }
 
-// Confirming takes too long above this.
-pub const max_confirmed_modulus = Integer.from_int(1).shl(1024)
+// The first places of a ranking are the ones that get used, so their vectors are confirmed as the
+// shortest. That would take too long for more of them, or for a larger modulus.
+const confirmed_places = 10
+const max_confirmed_modulus = Integer.from_int(1).shl(1024)
+
+fn can_confirm(modulus: Modulus) -> Bool { modulus.compare(max_confirmed_modulus) <= 0 }
+
+pub fn needs_confirming(place: Int, modulus: Modulus) -> Bool {
+  place <= confirmed_places and can_confirm(modulus)
+}
 
 // A multiplier that others have to be as good as, and the bar that it sets.
 pub data Benchmark { graded: Accepted, bar: Bar }
@@ -66,7 +74,7 @@ pub fn Criteria.benchmark(self, multiplier: Integer) -> Benchmark {
     }
   }
 
-  graded = if @modulus.compare(max_confirmed_modulus) <= 0 {
+  graded = if can_confirm(@modulus) {
     @confirm(multiplier)
   } else {
     :accepted(accepted) = @grade(multiplier) else panic("a merit is below 0")

@@ -133,3 +133,10 @@ test "one that's worse by less than any float can show is rejected" {
   expect as_good_as(better, modulus, 2).grade(worse) is :rejected(_)
   expect as_good_as(worse, modulus, 2).grade(better) is :accepted(_)
 }
+
+// README.md promises these.
+test "the first ten places are confirmed, for a modulus up to 2^1024" {
+  limit = whole(1).shl(1024)
+  expect needs_confirming(each(1, 10), each(whole(2), limit))
+  expect not needs_confirming(11, whole(2)) and not needs_confirming(1, limit.add_int(1))
+}
