@@ -132,7 +132,9 @@ fn Writer.prepend_entry(
 
   page.make_room(@entry_size)
   @prepend_table(edit page, lane)
-  if not @is_coprime(group, lane, limbs, criteria) { page.prepend(report.shared_factor_warning) }
+  if not @is_surely_coprime(group, lane) {
+    page.prepend(report.shared_factor_warning("it", Nat.from_limbs(limbs), criteria.modulus))
+  }
 
   dimension = figures.worst.of[lane].to_int(2, 8) else panic("no worst dimension")
   page.prepend([u8(dimension) + '0', '\n'])
@@ -191,7 +193,7 @@ inline fn prepend_merit(edit page: Page, millionths: u64) {
 
 // A factor of both the multiplier and the modulus divides every vector's first coordinate. Those of
 // the last few dimensions are small, and seldom have one in common.
-fn Writer.is_coprime(self, group: Int, lane: Lane, multiplier: [u64], criteria: Criteria) -> Bool {
+fn Writer.is_surely_coprime(self, group: Int, lane: Lane) -> Bool {
   var common = 0
   for vectors in reverse @finder.groups[group].vectors {
     if vectors.coordinates[0].size > 2 { break }
@@ -201,7 +203,7 @@ fn Writer.is_coprime(self, group: Int, lane: Lane, multiplier: [u64], criteria: 
     if common == 1 { return true }
   }
 
-  report.is_coprime(Nat.from_limbs(multiplier), criteria.modulus)
+  false
 }
 
 // The floats here and in report.stet differ by far less than this fraction.

@@ -150,7 +150,8 @@ fn print_ranking(options: Options, contest: Contest, named: Accepted?, ranking: 
   if contest.generator is some(generator) {
     heading.add(report.generator_line(generator))
   } else if named is some(graded) {
-    heading.add(report.named_warning(graded.multiplier, modulus))
+    multiplier = graded.multiplier
+    heading.add(report.shared_factor_warning("{multiplier}", multiplier.magnitude, modulus))
   }
 
   io.write_stdout("{heading}{report.summary(ranking.counts)}")

@@ -680,7 +680,8 @@ test "no multiplier that shares a factor sets the threshold or is ranked without
 
     for entry in entries {
       listed = entry.words().get(1)?.to_int() else panic("no multiplier")
-      expect entry.contains(report.shared_factor_warning) == (modulus.gcd(listed) > 1)
+      has_warning = entry.contains("  warning: it shares a factor with the modulus\n")
+      expect has_warning == (modulus.gcd(listed) > 1)
     }
   })
 }

@@ -11,12 +11,6 @@ pub fn generator_line(generator: Generator) -> Text {
     + "graded modulo {generator.graded_modulus}\n"
 }
 
-// For the multiplier that sets the threshold. It's empty if there's nothing to warn of.
-pub fn named_warning(multiplier: Integer, modulus: Integer) -> Text {
-  if is_coprime(multiplier.magnitude, modulus) { return "" }
-  "  warning: {multiplier} shares a factor with the modulus\n"
-}
-
 // Says what became of the candidates, including those that aren't listed.
 pub fn summary(counts: Counts) -> Text {
   candidates = counts.candidates().with_noun("candidate", "candidates")
@@ -39,21 +33,15 @@ pub fn accepted_entry(place: Int, accepted: Accepted, modulus: Integer) -> Text 
   worst = accepted.worst
   heading = "{place}. {name(accepted.multiplier)}: "
     + "merit {worst.rounded().to_fixed(6)}, worst in dimension {worst.dimension}"
-
-  warning = if is_coprime(accepted.multiplier.magnitude, modulus) {
-    ""
-  } else {
-    shared_factor_warning
-  }
-
+  warning = shared_factor_warning("it", accepted.multiplier.magnitude, modulus)
   "\n{heading}\n{warning}{evidence(accepted.vectors, modulus)}"
 }
 
-// The test can't see this, and such a generator falls into a subset of its values for good.
-pub const shared_factor_warning = "  warning: it shares a factor with the modulus\n"
-
-pub fn is_coprime(multiplier: Nat, modulus: Integer) -> Bool {
-  multiplier.gcd(modulus.magnitude).to_u64() == 1
+// The spectral test can't see a shared factor, and such a generator falls into a subset of its
+// values for good. `subject` is what to call the multiplier. If they share none, this is empty.
+pub fn shared_factor_warning(subject: Str, multiplier: Nat, modulus: Integer) -> Text {
+  if multiplier.gcd(modulus.magnitude).to_u64() == 1 { return "" }
+  "  warning: {subject} shares a factor with the modulus\n"
 }
 
 pub fn rejected_entry(rejection: Rejection, modulus: Integer) -> Text {
