@@ -8,7 +8,7 @@ import io
 import system
 import ./bar { Bar }
 import ./batch { batch_size }
-import ./batch_report { Writer }
+import ./batch_entry { Writer }
 import ./generator { Generator, Kind }
 import ./grading { Accepted, Benchmark, Criteria, Modulus }
 import ./input
@@ -19,7 +19,7 @@ import ./period_primes
 import ./primes { is_probable_prime, one_below }
 import ./problem { Problem }
 import ./ranking { Contest, Keep, Limit, Ranking, Tally }
-import ./report
+import ./entry
 
 // Ranks multipliers for congruential generators by the spectral test. Numbers are decimal,
 // hexadecimal after 0x, or like 2^128 and 2^31-1. A generator is an lcg if it has an increment
@@ -148,24 +148,24 @@ fn print_ranking(options: Options, contest: Contest, named: Accepted?, ranking: 
   tested = "dimensions up to {options.dimensions}, threshold {threshold}"
   var heading = "modulus {contest.generator?.modulus else modulus}, {tested}\n"
   if contest.generator is some(generator) {
-    heading.add(report.generator_line(generator))
+    heading.add(entry.generator_line(generator))
   } else if named is some(graded) {
     multiplier = graded.multiplier
-    heading.add(report.shared_factor_warning("{multiplier}", multiplier.magnitude, modulus))
+    heading.add(entry.shared_factor_warning("{multiplier}", multiplier.magnitude, modulus))
   }
 
-  io.write_stdout("{heading}{report.summary(ranking.counts)}")
+  io.write_stdout("{heading}{entry.summary(ranking.counts)}")
   with Writers = IdleWriters {} {
     print_entries(ranking.best.size(), (start, end) => {
       var writer = Writers.take_one()
-      page = batch_report.entries(ranking.best, start, end, contest, edit writer)
+      page = batch_entry.entries(ranking.best, start, end, contest, edit writer)
       if take writer is some(used) { Writers.give_back(used) }
       page
     })
   }
 
   print_entries(ranking.rejections.size, (start, end) => {
-    Page.of(ranking.rejections[start..end].map(one => report.rejected_entry(one, modulus)).join(""))
+    Page.of(ranking.rejections[start..end].map(one => entry.rejected_entry(one, modulus)).join(""))
   })
 }
 

@@ -1,7 +1,7 @@
 // The kinds of bad input, and what the user is told of each.
 import big { Nat }
 import ./generator { Unfit }
-import ./report
+import ./entry
 
 pub type Problem =
   | bad_modulus
@@ -33,7 +33,7 @@ pub fn Problem.message(self) -> Text {
     :two_thresholds => "--as-good-as sets the threshold, so it can't be used with --threshold"
     :bad_named(text) => "in --as-good-as, \"{text}\" isn't {number_forms}"
     :unfit_named(unfit) =>
-      "in --as-good-as, {unfit.multiplier} is unfit: {report.reason(unfit.flaw)}"
+      "in --as-good-as, {unfit.multiplier} is unfit: {entry.reason(unfit.flaw)}"
     :bad_operand(text) => "the multiplier \"{text}\" isn't {number_forms}"
     :bad_line(line_number) => "line {line_number} isn't {number_forms}"
     :no_candidates => "no multipliers were given"

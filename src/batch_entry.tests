@@ -14,7 +14,7 @@ fn expect_plain_entries(multipliers: [Integer], modulus: Integer, last: Dimensio
 
   var expected = ""
   for at in start..listing.size() {
-    expected.add(report.accepted_entry(at + 1, listing.entrant(at).evidence(criteria), modulus))
+    expected.add(entry.accepted_entry(at + 1, listing.entrant(at).evidence(criteria), modulus))
   }
 
   var written = "", writer: Writer? = none

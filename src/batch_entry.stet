@@ -1,4 +1,4 @@
-// Writes many entries of a ranking, exactly as `report.accepted_entry` would, from the vectors that
+// Writes many entries of a ranking, exactly as `entry.accepted_entry` would, from the vectors that
 // a finder gives. That function still writes any entry that floats leave in doubt.
 import big { Integer, Nat }
 import ./batch { batch_size }
@@ -9,7 +9,7 @@ import ./grading { Criteria, Modulus, needs_confirming }
 import ./lanes { Lane, Lanes, all_lanes, each_lane, if_less, lane_count, where_less, zeros }
 import ./numerals { Numeral, Numerals, Page, characters_of, words_for }
 import ./ranking { Contest }
-import ./report
+import ./entry
 import ./standings { Listing }
 import ./wholes { each_whole, rounded }
 
@@ -25,7 +25,7 @@ pub fn entries(
   require start < end <= start + batch_size
 
   // An entry that needs confirming is only ever written from vectors that have been.
-  claim before report.accepted_entry(place, accepted, _) {
+  claim before entry.accepted_entry(place, accepted, _) {
     if needs_confirming(place, contest.criteria.modulus) { contest.criteria.is_confirmed(accepted) }
   }
 
@@ -50,7 +50,7 @@ pub fn entries(
 
     graded = listing.entrant(start + at).evidence(criteria)
     accepted = if is_to_confirm { criteria.confirm(graded.multiplier) } else { graded }
-    text = report.accepted_entry(start + at + 1, accepted, criteria.modulus)
+    text = entry.accepted_entry(start + at + 1, accepted, criteria.modulus)
     page.make_room(text.size)
     page.prepend(text)
   }
@@ -133,7 +133,7 @@ fn Writer.prepend_entry(
   page.make_room(@entry_size)
   @prepend_table(edit page, lane)
   if not @is_surely_coprime(group, lane) {
-    page.prepend(report.shared_factor_warning("it", Nat.from_limbs(limbs), criteria.modulus))
+    page.prepend(entry.shared_factor_warning("it", Nat.from_limbs(limbs), criteria.modulus))
   }
 
   dimension = figures.worst.of[lane].to_int(2, 8) else panic("no worst dimension")
@@ -206,7 +206,7 @@ fn Writer.is_surely_coprime(self, group: Int, lane: Lane) -> Bool {
   false
 }
 
-// The floats here and in report.stet differ by far less than this fraction.
+// The floats here and in entry.stet differ by far less than this fraction.
 const rounding_doubt = 1e-11
 
 simd fn Writer.work_out(edit self, group: Int, first_place: Size) {
