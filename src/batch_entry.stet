@@ -1,62 +1,15 @@
 // Writes many entries of a ranking, exactly as `entry.accepted_entry` would, from the vectors that
-// a finder gives. That function still writes any entry that floats leave in doubt.
-import big { Integer, Nat }
-import ./batch { batch_size }
-import ./cascade { Plan, least_batch }
+// a finder gives. It declines any entry that floats leave in doubt.
+import big { Nat }
+import ./cascade { Plan }
 import ./digits { bits_at }
 import ./finder { Finder }
-import ./grading { Criteria, Modulus, needs_confirming }
+import ./grading { Criteria, Modulus }
 import ./lanes { Lane, Lanes, all_lanes, each_lane, if_less, lane_count, where_less, zeros }
 import ./numerals { Numeral, Numerals, Page, characters_of, words_for }
-import ./ranking { Contest }
 import ./entry
 import ./standings { Listing }
 import ./wholes { each_whole, rounded }
-
-// Returns the entries that come after the first `start`, up to place `end`. `writer` is none at
-// first, and can be passed again for the same contest.
-pub fn entries(
-  listing: Listing,
-  start: Size,
-  end: Size,
-  contest: Contest,
-  edit writer: Writer?,
-) -> Page {
-  require start < end <= start + batch_size
-
-  // An entry that needs confirming is only ever written from vectors that have been.
-  claim before entry.accepted_entry(place, accepted, _) {
-    if needs_confirming(place, contest.criteria.modulus) { contest.criteria.is_confirmed(accepted) }
-  }
-
-  claim before Writer.prepend_entry(_, _, _, first, at, _) {
-    not needs_confirming(first + at + 1, contest.criteria.modulus)
-  }
-
-  criteria = contest.criteria
-  if writer is none and end - start >= least_batch and contest.plan is some(plan) {
-    writer = Writer(plan, criteria.modulus)
-  }
-
-  var page = Page((end - start) * (writer?.entry_size else 0))
-  if edit writer is some(active) { active.find(listing, start, end - start) }
-  for at in reverse 0..end - start {
-    is_to_confirm = needs_confirming(start + at + 1, criteria.modulus)
-    if not is_to_confirm
-        and edit writer is some(active)
-        and active.prepend_entry(edit page, listing, start, at, criteria) {
-      continue
-    }
-
-    graded = listing.entrant(start + at).evidence(criteria)
-    accepted = if is_to_confirm { criteria.confirm(graded.multiplier) } else { graded }
-    text = entry.accepted_entry(start + at + 1, accepted, criteria.modulus)
-    page.make_room(text.size)
-    page.prepend(text)
-  }
-
-  page
-}
 
 // One line of a table, for each lane.
 type Row {
@@ -77,7 +30,7 @@ type Figures {
 
 pub type Writer {
   finder: Finder,
-  entry_size: Size,  // No entry is longer than this.
+  pub readonly entry_size: Size,  // No entry is longer than this.
   best_squared_lengths: List<F64>,
   screened: u64 = 0,  // A bit for each of the batch that the finder was given.
   figures: Figures? = none,
@@ -86,7 +39,7 @@ pub type Writer {
   coordinates: List<Numeral> = [],  // Those of each row in turn.
 }
 
-fn Writer.new(plan: Plan, modulus: Modulus) -> Writer {
+pub fn Writer.new(plan: Plan, modulus: Modulus) -> Writer {
   // A row has two numbers' worth of decimal digits, and the heading has three.
   digits = plan.width * 10 / 33 + 1
   Writer {
@@ -99,7 +52,8 @@ fn Writer.new(plan: Plan, modulus: Modulus) -> Writer {
   }
 }
 
-fn Writer.find(edit self, listing: Listing, first: Size, count: Size) {
+// Finds the vectors of up to a batch of entries, for `prepend_entry`.
+pub fn Writer.find(edit self, listing: Listing, first: Size, count: Size) {
   (@screened, @figures) = (0, none)
   var multipliers = List<[u64]>()
   for at in 0..count {
@@ -114,7 +68,7 @@ fn Writer.find(edit self, listing: Listing, first: Size, count: Size) {
 }
 
 // Returns false, and writes nothing, if the entry is in doubt.
-fn Writer.prepend_entry(
+pub fn Writer.prepend_entry(
   edit self,
   edit page: Page,
   listing: Listing,

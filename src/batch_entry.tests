@@ -1,63 +1,3 @@
-import random
-import ./lattice { Dimension }
-import ./ranking { Keep }
-import ./samples { Sample, Shape }
-
-fn whole(n: Int) -> Integer { Integer.from_int(n) }
-
-fn expect_plain_entries(multipliers: [Integer], modulus: Integer, last: Dimension, start: Size) {
-  criteria = Criteria(modulus, last)
-  contest = Contest(criteria, Keep {})
-  var tally = contest.new_tally()
-  contest.enter_all(edit tally, multipliers, 100)
-  listing = contest.finish(tally).best
-
-  var expected = ""
-  for at in start..listing.size() {
-    expected.add(entry.accepted_entry(at + 1, listing.entrant(at).evidence(criteria), modulus))
-  }
-
-  var written = "", writer: Writer? = none
-  for first in start..listing.size() by batch_size {
-    page = entries(listing, first, min(first + batch_size, listing.size()), contest, edit writer)
-    written.add(page.text().utf8_lossy())
-  }
-
-  expect written == expected
-}
-
-test "it writes random multipliers' entries as the plain report does" {
-  bits = each(20, 48, 64, 127, 128, 256)
-  var rng = random.new(5)
-  multipliers = List.filled_by(110, at => samples.below(edit rng, bits + Int(at % 20 == 0)))
-  expect_plain_entries(multipliers, whole(1).shl(bits).sub_int(bits % 2), each(2, 8), 3)
-}
-
-test "so it does for lopsided lattices" (sample: Sample, last: Dimension) {
-  multipliers = Shape.all.map(shape => Sample { ..sample, shape }.generator().multiplier)
-  near = multipliers.flat_map(multiplier => List.filled_by(6, at => multiplier.add_int(at)))
-  expect_plain_entries(near, sample.generator().modulus, last, 0)
-}
-
-// These have equal vectors, equal merits in two dimensions and shared factors.
-test "so it does for small moduli" {
-  modulus = each(2, 36, 256, 1009, 7200)
-  expect_plain_entries(List.filled_by(150, at => whole(at * 7)), whole(modulus), each(2, 4, 8), 0)
-}
-
-// Modulo 2 k^6, these have a squared length in dimension 3 that's k times the one in dimension 4.
-test "so it does where two dimensions tie for worst" {
-  (modulus, multipliers) = each(
-    (8192, [1224, 2216, 3102, 3348, 942, 1528]),
-    (31250, [4487, 9827, 14605, 8735, 9580, 133]),
-    (93312, [21634, 215, 217, 647, 649, 1079]),
-    (235298, [22789, 115775, 110403, 110781, 113640, 1277]),
-  )
-
-  copies = multipliers.flat_map(multiplier => List.filled(12, whole(multiplier)))
-  expect_plain_entries(copies, whole(modulus), 4, 0)
-}
-
 test "a half is too near to call" {
   var sure: u64 = 0xff
   _ = surely_rounded(

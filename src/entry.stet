@@ -1,33 +1,10 @@
-// The text of a ranking.
+// The text of one candidate's entry in the report.
 import big { Integer, Nat }
-import ./generator { Flaw, Generator }
+import ./generator { Flaw }
 import ./grading { Accepted, merit_of }
 import ./lattice { Vector }
 import ./merit { log2 }
-import ./ranking { Counts, Rejection }
-
-pub fn generator_line(generator: Generator) -> Text {
-  "generator {generator.kind.name}, period {generator.period}, "
-    + "graded modulo {generator.graded_modulus}\n"
-}
-
-// Says what became of the candidates, including those that aren't listed.
-pub fn summary(counts: Counts) -> Text {
-  candidates = counts.candidates().with_noun("candidate", "candidates")
-  var text = "{candidates}: {counts.accepted.with_commas()} accepted, "
-  text.add("{counts.rejected().with_commas()} rejected\n")
-  if counts.unfit > 0 {
-    text.add("  {counts.unfit.with_commas()} rejected as unfit\n")
-  }
-
-  for dimension, count in counts.rejected_in {
-    if count > 0 {
-      text.add("  {count.with_commas()} rejected in dimension {dimension}\n")
-    }
-  }
-
-  text
-}
+import ./ranking { Rejection }
 
 pub fn accepted_entry(place: Int, accepted: Accepted, modulus: Integer) -> Text {
   worst = accepted.worst

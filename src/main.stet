@@ -3,23 +3,19 @@
 // Reads the command line and the candidates, and prints their ranking.
 import big { Integer }
 import cli
-import cores
 import io
 import system
 import ./bar { Bar }
-import ./batch { batch_size }
-import ./batch_entry { Writer }
 import ./generator { Generator, Kind }
-import ./grading { Accepted, Benchmark, Criteria, Modulus }
+import ./grading { Benchmark, Criteria, Modulus }
 import ./input
 import ./lattice { Dimension, max_dimension }
 import ./numbers { parse_threshold, parse_whole }
-import ./numerals { Page }
 import ./period_primes
 import ./primes { is_probable_prime, one_below }
 import ./problem { Problem }
 import ./ranking { Contest, Keep, Limit, Ranking, Tally }
-import ./entry
+import ./report { ThresholdSource }
 
 // Ranks multipliers for congruential generators by the spectral test. Numbers are decimal,
 // hexadecimal after 0x, or like 2^128 and 2^31-1. A generator is an lcg if it has an increment
@@ -48,20 +44,23 @@ Options is cli.Cli {
   top as "--top N"
 }
 
-fn Options.threshold_text(self) -> Text { @threshold else "0" }
-
-// Also returns the grades of the multiplier that --as-good-as names.
-fn contest_for(options: Options) -> (Contest, Accepted?) {
+fn contest_for(options: Options) -> (Contest, ThresholdSource) {
   number = parse_whole(options.modulus) else fail Problem.bad_modulus
   modulus = Modulus.of(number) else fail Problem.bad_modulus
   named = named_multiplier(options)
-  fraction = parse_threshold(options.threshold_text()) else fail Problem.bad_threshold
+  typed = options.threshold else "0"
+  fraction = parse_threshold(typed) else fail Problem.bad_threshold
   generator = generator_for(options, modulus)
   criteria = Criteria(generator?.graded_modulus else modulus, options.dimensions)
-  benchmark = named.map(multiplier => benchmark_for(multiplier, generator, criteria))
-  threshold = benchmark?.bar else Bar.of_fraction(fraction)
+  (threshold, source) = if named is some(multiplier) {
+    benchmark = benchmark_for(multiplier, generator, criteria)
+    (benchmark.bar, ThresholdSource.named(benchmark.graded))
+  } else {
+    (Bar.of_fraction(fraction), ThresholdSource.typed(typed))
+  }
+
   keep = Keep { top: options.top, rejections: options.show_rejected }
-  (Contest(criteria.with_threshold(threshold), keep, generator), benchmark?.graded)
+  (Contest(criteria.with_threshold(threshold), keep, generator), source)
 }
 
 fn benchmark_for(multiplier: Integer, generator: Generator?, criteria: Criteria) -> Benchmark {
@@ -115,64 +114,10 @@ fn rank(options: Options, contest: Contest) -> Ranking {
   ranking
 }
 
-// Formats entries on all cores, a range at a time, and writes each range while later ones are made.
-fn print_entries(count: Size, format: concurrent fn(Size, Size) -> Page) {
-  size = (count / 16).clamp(1, batch_size)
-  starts = List.filled_by(count.ceil_div(size), at => at * size)
-  _ = cores.fold(
-    starts,
-    :in_order,
-    (),
-    start => format(start, min(start + size, count)),
-    (edit _, take page) => io.write_stdout(page.text()),
-  )
-}
-
-// A writer is costly to set up, so the cores pass a few around.
-type IdleWriters { writers: List<Writer> = [] }
-
-fn IdleWriters.take_one(edit self) -> Writer? { @writers.pop() }
-
-fn IdleWriters.give_back(edit self, take writer: Writer) { @writers.push(writer) }
-
-locked port Writers = IdleWriters { take_one, give_back }
-
-fn print_ranking(options: Options, contest: Contest, named: Accepted?, ranking: Ranking) {
-  modulus = contest.criteria.modulus
-  threshold = if named is some(graded) {
-    "{graded.worst.rounded().to_fixed(6)} (merit of {graded.multiplier})"
-  } else {
-    options.threshold_text()
-  }
-
-  tested = "dimensions up to {options.dimensions}, threshold {threshold}"
-  var heading = "modulus {contest.generator?.modulus else modulus}, {tested}\n"
-  if contest.generator is some(generator) {
-    heading.add(entry.generator_line(generator))
-  } else if named is some(graded) {
-    multiplier = graded.multiplier
-    heading.add(entry.shared_factor_warning("{multiplier}", multiplier.magnitude, modulus))
-  }
-
-  io.write_stdout("{heading}{entry.summary(ranking.counts)}")
-  with Writers = IdleWriters {} {
-    print_entries(ranking.best.size(), (start, end) => {
-      var writer = Writers.take_one()
-      page = batch_entry.entries(ranking.best, start, end, contest, edit writer)
-      if take writer is some(used) { Writers.give_back(used) }
-      page
-    })
-  }
-
-  print_entries(ranking.rejections.size, (start, end) => {
-    Page.of(ranking.rejections[start..end].map(one => entry.rejected_entry(one, modulus)).join(""))
-  })
-}
-
 fn run(options: Options) -> u8 {
-  (contest, named) = contest_for(options)
+  (contest, source) = contest_for(options)
   ranking = rank(options, contest)
-  print_ranking(options, contest, named, ranking) catch e {
+  report.print(contest, source, ranking) catch e {
     if e.reason is :closed { return 141 }  // As after `| head`, which needs no message.
     return io.report(3, "spectral: the output is incomplete: {e}")
   }
