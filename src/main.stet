@@ -51,7 +51,7 @@ fn contest_for(options: Options) -> (Contest, ThresholdSource) {
   typed = options.threshold else "0"
   fraction = parse_threshold(typed) else fail Problem.bad_threshold
   generator = generator_for(options, modulus)
-  criteria = Criteria(generator?.graded_modulus else modulus, options.dimensions)
+  criteria = Criteria(generator?.graded_modulus() else modulus, options.dimensions)
   (threshold, source) = if named is some(multiplier) {
     benchmark = benchmark_for(multiplier, generator, criteria)
     (benchmark.bar, ThresholdSource.named(benchmark.graded))
@@ -80,13 +80,13 @@ fn named_multiplier(options: Options) -> Integer? {
 fn generator_for(options: Options, modulus: Modulus) -> Generator? {
   number = modulus.magnitude
   if options.generator == :mcg and number.is_odd() and is_probable_prime(number) {
-    return Generator.prime_mcg(modulus, period_primes.find(one_below(number), options.factors))
+    return Generator.new_prime_mcg(modulus, period_primes.find(one_below(number), options.factors))
   }
 
   if not options.factors.is_empty() { fail Problem.needless_factors }
   match try options.generator {
-    :lcg => Generator.lcg(modulus)
-    :mcg => Generator.binary_mcg(modulus) else fail Problem.bad_mcg_modulus
+    :lcg => Generator.new_lcg(modulus)
+    :mcg => Generator.new_binary_mcg(modulus) else fail Problem.bad_mcg_modulus
   }
 }
 

@@ -68,10 +68,10 @@ pub fn Contest.new(
   keep: Keep,
   take generator: Generator? = none,
 ) -> Contest {
-  require (generator?.graded_modulus else criteria.modulus) == criteria.modulus
+  require (generator?.graded_modulus() else criteria.modulus) == criteria.modulus
 
   // Multipliers are as long as the generator's own modulus, which can be above the graded one.
-  supplied = generator?.modulus else criteria.modulus
+  supplied = generator?.modulus() else criteria.modulus
   extra_bits = supplied.magnitude.bit_length() - criteria.modulus.magnitude.bit_length()
 
   // The sieve doesn't find the vector that a rejection is listed with.

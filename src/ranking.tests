@@ -139,7 +139,7 @@ fn expect_only_fit_to_compete(generator: Generator) {
   (top, rejections, tenths) = (each(3, 1000), each(false, true), each(0, 6))
   multipliers = List.filled_by(400, at => whole(at * 37 % 401))
   threshold = Fraction { numerator: whole(tenths), denominator: whole(10) }
-  criteria = Criteria(generator.graded_modulus, 3).with_threshold(Bar.of_fraction(threshold))
+  criteria = Criteria(generator.graded_modulus(), 3).with_threshold(Bar.of_fraction(threshold))
   (fit, keep) = (multipliers.filter(a => generator.is_fit(a)), Keep { top, rejections })
   ranking = rank_in(Contest(criteria, keep, generator), multipliers)
   expected = rank_in(Contest(criteria, keep), fit)
@@ -165,15 +165,15 @@ fn listed_in(ranking: Ranking, criteria: Criteria) -> List<Integer> {
 }
 
 test "an lcg's unfit multipliers are counted, and change nothing else" {
-  expect_only_fit_to_compete(Generator.lcg(whole(each(256, 243, 324))))
+  expect_only_fit_to_compete(Generator.new_lcg(whole(each(256, 243, 324))))
 }
 
 test "so are an mcg's" {
-  expect_only_fit_to_compete(Generator.binary_mcg(whole(each(256, 1024))) else panic("no mcg"))
+  expect_only_fit_to_compete(Generator.new_binary_mcg(whole(each(256, 1024))) else panic("no mcg"))
 }
 
 test "and so they are with a prime modulus" {
-  expect_only_fit_to_compete(Generator.prime_mcg(whole(251), [
+  expect_only_fit_to_compete(Generator.new_prime_mcg(whole(251), [
     whole(2).magnitude,
     whole(5).magnitude,
   ]))
@@ -182,7 +182,7 @@ test "and so they are with a prime modulus" {
 // One that didn't fit would be graded exactly, which takes many times as long.
 test "the sieve takes an mcg's multipliers, though they're above the graded modulus" {
   bits = each(3..=256)
-  generator = Generator.binary_mcg(whole(1).shl(bits)) else panic("no mcg")
-  contest = Contest(Criteria(generator.graded_modulus, 2), Keep {}, generator)
+  generator = Generator.new_binary_mcg(whole(1).shl(bits)) else panic("no mcg")
+  contest = Contest(Criteria(generator.graded_modulus(), 2), Keep {}, generator)
   expect contest.plan is some(plan) and plan.width >= bits
 }

@@ -41,8 +41,8 @@ fn heading(contest: Contest, source: ThresholdSource) -> Text {
 
   tested = "dimensions up to {criteria.last_dimension}, threshold {threshold}"
   if contest.generator is some(generator) {
-    return "modulus {generator.modulus}, {tested}\n"
-      + "generator {generator.kind.name}, period {generator.period}, "
+    return "modulus {generator.modulus()}, {tested}\n"
+      + "generator {generator.kind().name}, period {generator.period()}, "
       + "graded modulo {criteria.modulus}\n"
   }
 
