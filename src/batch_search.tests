@@ -5,7 +5,7 @@ import ./lattice { max_dimension }
 import ./plain
 import ./quadratic { gram_form, points_within }
 import ./reduction { reduce, reduced_rows }
-import ./samples { Generator, Sample }
+import ./samples { Sample, Trial }
 
 fn float(number: Integer) -> F64 { number.to_float() else panic("too large") }
 
@@ -54,14 +54,14 @@ fn expect_shortest<n>(rows: [List<Integer>], modulus: Integer, shortest: Integer
 // Skews each reduced basis a step at a time, until it's past what the search accepts.
 fn expect_shortest_from<n>(
   take basis: Basis<n>,
-  generator: Generator,
+  trial: Trial,
   lengths: [Integer],
   edit rng: random.Rng,
 ) {
   reduced = reduce(edit basis)
   var rows = basis.rows()
   for _ in 0..40 {
-    if not expect_shortest<n>(rows, generator.modulus, lengths[n - 2]) { break }
+    if not expect_shortest<n>(rows, trial.modulus, lengths[n - 2]) { break }
 
     target = rng.below(n)
     source = (target + 1 + rng.below(n - 1)) % n
@@ -70,38 +70,37 @@ fn expect_shortest_from<n>(
   }
 
   if n < max_dimension {
-    expect_shortest_from(basis.extended(reduced.link), generator, lengths, edit rng)
+    expect_shortest_from(basis.extended(reduced.link), trial, lengths, edit rng)
   }
 }
 
-fn expect_shortest_for(generator: Generator, seed: u32) {
+fn expect_shortest_for(trial: Trial, seed: u32) {
   var rng = random.new(seed)
-  lengths = plain.shortest_squared_lengths(generator.multiplier, generator.modulus, max_dimension)
-  basis = first_basis(generator.multiplier.magnitude, generator.modulus.magnitude)
-  expect_shortest_from(basis, generator, lengths, edit rng)
+  lengths = plain.shortest_squared_lengths(trial.multiplier, trial.modulus, max_dimension)
+  basis = first_basis(trial.multiplier.magnitude, trial.modulus.magnitude)
+  expect_shortest_from(basis, trial, lengths, edit rng)
 }
 
 test "it finds the shortest vector of any sound basis, however skewed" (bits: u8, seed: u32) {
   sample = Sample { bits, is_power_of_two: false, shape: :any_size, seed }
-  expect_shortest_for(sample.generator(), seed)
+  expect_shortest_for(sample.trial(), seed)
 }
 
 test "so it does at real sizes" {
   sample = Sample { bits: each(63, 127, 255), is_power_of_two: true, shape: :any_size, seed: 1 }
-  expect_shortest_for(sample.generator(), u32(each(0..4)))
+  expect_shortest_for(sample.trial(), u32(each(0..4)))
 }
 
 test "it only chooses between two vectors if their lengths differ by more than the tolerance" {
   var rng = random.new(6)
   for step_bits in 0..90 {
     for sign in [-1, 1] {
-      generator = samples.near_tie(edit rng, 100, Integer.from_int(sign).shl(step_bits))
-      rows =
-        reduced_rows(first_basis(generator.multiplier.magnitude, generator.modulus.magnitude), 2)[0]
-      lengths = plain.shortest_squared_lengths(generator.multiplier, generator.modulus, 2)
-      expect expect_shortest<2>(rows, generator.modulus, lengths[0])
+      trial = samples.near_tie(edit rng, 100, Integer.from_int(sign).shl(step_bits))
+      rows = reduced_rows(first_basis(trial.multiplier.magnitude, trial.modulus.magnitude), 2)[0]
+      lengths = plain.shortest_squared_lengths(trial.multiplier, trial.modulus, 2)
+      expect expect_shortest<2>(rows, trial.modulus, lengths[0])
 
-      var search = search_in<2, 1>(rows, generator.modulus)
+      var search = search_in<2, 1>(rows, trial.modulus)
       found = search.find()
       if step_bits <= 100 - 32 { expect found == 0 }
       if step_bits >= 100 - 28 { expect found == 0xff }

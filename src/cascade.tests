@@ -40,14 +40,14 @@ Auditor is Judge {
 }
 
 fn expect_true_rows(sample: Sample, count: Size) {
-  modulus = sample.generator().modulus
+  modulus = sample.trial().modulus
   plan = Plan.of(modulus, 8) else return
   var rng = random.new(sample.seed), expected = List<(Int, Text)>()
   var cascade = Cascade(plan), auditor = Auditor { modulus }
   for _ in 0..count {
     shape = Shape.all[rng.below(Shape.all.size)]
-    generator = Sample { ..sample, shape, seed: u32(rng.below(1 << 32)) }.generator()
-    multiplier = generator.multiplier.magnitude.low_bits(plan.width).to_integer()
+    trial = Sample { ..sample, shape, seed: u32(rng.below(1 << 32)) }.trial()
+    multiplier = trial.multiplier.magnitude.low_bits(plan.width).to_integer()
     for dimension in 2..=8 {
       expected.push((dimension, multiplier.decimal()))
       if not goes_on(multiplier, dimension) { break }

@@ -45,9 +45,9 @@ test "it finds the vectors of nearly all random multipliers" {
 }
 
 test "whatever it finds in lopsided lattices is right" (sample: Sample, last: Dimension) {
-  modulus = sample.generator().modulus
+  modulus = sample.trial().modulus
   multipliers = Shape.all.map(shape => {
-    Sample { ..sample, shape }.generator().multiplier.magnitude
+    Sample { ..sample, shape }.trial().multiplier.magnitude
       .low_bits(Int(sample.bits) + 1)
       .to_integer()
   })

@@ -56,16 +56,14 @@ test "stopping early gives the verdict that testing every dimension would" (
   threshold: Percent,
   last: Dimension,
 ) {
-  generator = sample.generator()
-  lengths = plain.shortest_squared_lengths(generator.multiplier, generator.modulus, last)
-  merits = List.filled_by(last - 1, at => plain.merit(lengths[at], at + 2, generator.modulus))
+  trial = sample.trial()
+  lengths = plain.shortest_squared_lengths(trial.multiplier, trial.modulus, last)
+  merits = List.filled_by(last - 1, at => plain.merit(lengths[at], at + 2, trial.modulus))
 
   // A merit within rounding of the threshold could be on either side, as far as floats can tell.
   low = F64(threshold) / 100.0 * (1.0 - 1e-12)
   high = F64(threshold) / 100.0 * (1.0 + 1e-12)
-  match Criteria(generator.modulus, last)
-      .with_threshold(percent(threshold))
-      .grade(generator.multiplier) {
+  match Criteria(trial.modulus, last).with_threshold(percent(threshold)).grade(trial.multiplier) {
     :accepted(accepted) => {
       least = merits.min() else panic("no dimensions")
       expect least >= low
@@ -82,16 +80,16 @@ test "stopping early gives the verdict that testing every dimension would" (
 }
 
 test "confirming a multiplier gives what grading it did" (sample: Sample, last: Dimension) {
-  generator = sample.generator()
-  criteria = Criteria(generator.modulus, last)
-  expect criteria.grade(generator.multiplier) == :accepted(criteria.confirm(generator.multiplier))
+  trial = sample.trial()
+  criteria = Criteria(trial.modulus, last)
+  expect criteria.grade(trial.multiplier) == :accepted(criteria.confirm(trial.multiplier))
 }
 
 test "a named multiplier meets its own threshold, and so does its negative" (
   sample: Sample,
   last: Dimension,
 ) {
-  samples.Generator { multiplier, modulus } = sample.generator()
+  samples.Trial { multiplier, modulus } = sample.trial()
   criteria = as_good_as(multiplier, modulus, last)
   named = Criteria(modulus, last).benchmark(multiplier).graded
   expect Criteria(modulus, last).grade(multiplier) == :accepted(named)

@@ -1,6 +1,6 @@
 import ./basis { first_basis }
 import ./lattice { Vector }
-import ./samples { Generator, Sample }
+import ./samples { Sample, Trial }
 
 // Bareiss's method, without the sign.
 fn absolute_determinant(take rows: List<List<Integer>>) -> Integer {
@@ -23,18 +23,18 @@ fn absolute_determinant(take rows: List<List<Integer>>) -> Integer {
 
 // Rows that are in the lattice and have its determinant generate all of it. They're nearly
 // perpendicular if the product of their lengths isn't far above that determinant.
-fn expect_reduced_from<n>(take basis: Basis<n>, generator: Generator) {
+fn expect_reduced_from<n>(take basis: Basis<n>, trial: Trial) {
   reduced = reduce(edit basis)
   rows = basis.rows()
-  expect absolute_determinant(rows) == generator.modulus
+  expect absolute_determinant(rows) == trial.modulus
 
   var product = Integer.from_int(1)
   for row in rows {
-    vector = Vector.checked(row, generator.multiplier, generator.modulus) else panic("left it")
+    vector = Vector.checked(row, trial.multiplier, trial.modulus) else panic("left it")
     product = product.mul(vector.squared_length)
   }
 
-  expect product.compare(generator.modulus.pow(2).shl(n * (n - 1) / 2)) <= 0
+  expect product.compare(trial.modulus.pow(2).shl(n * (n - 1) / 2)) <= 0
 
   // The search's error bound needs these.
   model = reduced.model
@@ -43,16 +43,16 @@ fn expect_reduced_from<n>(take basis: Basis<n>, generator: Generator) {
     expect model.squared_noise[k].ldexp(84) <= 100.0 * model.squared_heights[k]
   }
 
-  if n < max_dimension { expect_reduced_from(basis.extended(reduced.link), generator) }
+  if n < max_dimension { expect_reduced_from(basis.extended(reduced.link), trial) }
 }
 
-fn expect_reduced(generator: Generator) {
-  basis = first_basis(generator.multiplier.magnitude, generator.modulus.magnitude)
-  expect_reduced_from(basis, generator)
+fn expect_reduced(trial: Trial) {
+  basis = first_basis(trial.multiplier.magnitude, trial.modulus.magnitude)
+  expect_reduced_from(basis, trial)
 }
 
 test "reduction keeps the lattice, and leaves rows that are nearly perpendicular" (sample: Sample) {
-  expect_reduced(sample.generator())
+  expect_reduced(sample.trial())
 }
 
 test "so it does where a float can't hold an entry" {
@@ -63,5 +63,5 @@ test "so it does where a float can't hold an entry" {
     seed: u32(each(0..3)),
   }
 
-  expect_reduced(sample.generator(scale: 10))
+  expect_reduced(sample.trial(scale: 10))
 }

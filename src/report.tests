@@ -37,9 +37,9 @@ test "it writes random multipliers' entries as the plain report does" {
 }
 
 test "so it does for lopsided lattices" (sample: Sample, last: Dimension) {
-  multipliers = Shape.all.map(shape => Sample { ..sample, shape }.generator().multiplier)
+  multipliers = Shape.all.map(shape => Sample { ..sample, shape }.trial().multiplier)
   near = multipliers.flat_map(multiplier => List.filled_by(6, at => multiplier.add_int(at)))
-  expect_plain_entries(near, sample.generator().modulus, last, 0)
+  expect_plain_entries(near, sample.trial().modulus, last, 0)
 }
 
 // These have equal vectors, equal merits in two dimensions and shared factors.

@@ -1,5 +1,5 @@
-// Generators for tests to try. Random multipliers nearly always give a well-rounded lattice, so
-// most of these are shaped to give a lopsided one, which is where floats run short.
+// Multipliers and moduli for tests to try. Random multipliers nearly always give a well-rounded
+// lattice, so most of these are shaped to give a lopsided one, which is where floats run short.
 import big { Integer, Nat }
 import random
 
@@ -7,10 +7,10 @@ pub type Shape = any_size | short | near_fraction | sparse | near_root | near_mo
 
 pub data Sample { bits: u8, is_power_of_two: Bool, shape: Shape, seed: u32 }
 
-pub data Generator { multiplier: Integer, modulus: Integer }
+pub data Trial { multiplier: Integer, modulus: Integer }
 
 // The modulus has up to 256 times `scale` bits.
-pub fn Sample.generator(self, scale: Int = 1) -> Generator {
+pub fn Sample.trial(self, scale: Int = 1) -> Trial {
   var rng = random.new(@seed)
   bits = (Int(@bits) + 1) * scale
   one = Integer.from_int(1)
@@ -28,7 +28,7 @@ pub fn Sample.generator(self, scale: Int = 1) -> Generator {
     :near_modulus => modulus.sub(short)
   }
 
-  Generator { multiplier, modulus }
+  Trial { multiplier, modulus }
 }
 
 pub fn below(edit rng: random.Rng, bits: Size) -> Integer {
@@ -40,13 +40,13 @@ pub fn below(edit rng: random.Rng, bits: Size) -> Integer {
   Nat.from_limbs(limbs).low_bits(bits).to_integer()
 }
 
-// Returns a generator whose two shortest vectors in dimension 2 have coordinates of about `bits`
+// Returns a trial whose two shortest vectors in dimension 2 have coordinates of about `bits`
 // bits, and lengths that differ by about `step`.
-pub fn near_tie(edit rng: random.Rng, bits: Size, step: Integer) -> Generator {
+pub fn near_tie(edit rng: random.Rng, bits: Size, step: Integer) -> Trial {
   x = below(edit rng, bits - 1).add(Integer.from_int(1).shl(bits))
   y = below(edit rng, bits - 1).add(Integer.from_int(1).shl(bits))
 
   // The vectors are (x, y) and (-x - step, y + 1).
   other_x = x.add(step)
-  Generator { multiplier: x.add(other_x), modulus: x.mul(y.add_int(1)).add(y.mul(other_x)) }
+  Trial { multiplier: x.add(other_x), modulus: x.mul(y.add_int(1)).add(y.mul(other_x)) }
 }

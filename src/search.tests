@@ -4,31 +4,31 @@ import ./lattice { max_dimension }
 import ./numbers { parse_whole }
 import ./plain
 import ./reduction { reduce }
-import ./samples { Generator, Sample, Shape }
+import ./samples { Sample, Shape, Trial }
 
-fn lengths_from<n>(take basis: Basis<n>, generator: Generator) -> List<Integer> {
+fn lengths_from<n>(take basis: Basis<n>, trial: Trial) -> List<Integer> {
   reduced = reduce(edit basis)
-  vector = shortest_vector(basis, reduced.model, generator.multiplier, generator.modulus)
+  vector = shortest_vector(basis, reduced.model, trial.multiplier, trial.modulus)
   var lengths: List<Integer> = [vector.squared_length]
   if n < max_dimension {
-    lengths.append(lengths_from(basis.extended(reduced.link), generator))
+    lengths.append(lengths_from(basis.extended(reduced.link), trial))
   }
 
   lengths
 }
 
-fn lengths(generator: Generator) -> List<Integer> {
-  lengths_from(first_basis(generator.multiplier.magnitude, generator.modulus.magnitude), generator)
+fn lengths(trial: Trial) -> List<Integer> {
+  lengths_from(first_basis(trial.multiplier.magnitude, trial.modulus.magnitude), trial)
 }
 
 fn lengths_for(multiplier: Int, modulus: Integer) -> List<Int> {
-  found = lengths(Generator { multiplier: Integer.from_int(multiplier), modulus })
+  found = lengths(Trial { multiplier: Integer.from_int(multiplier), modulus })
   found.map(length => length.to_int() else panic("too long"))
 }
 
-fn expect_same_as_plain(generator: Generator) {
-  expected = plain.shortest_squared_lengths(generator.multiplier, generator.modulus, max_dimension)
-  expect lengths(generator) == expected
+fn expect_same_as_plain(trial: Trial) {
+  expected = plain.shortest_squared_lengths(trial.multiplier, trial.modulus, max_dimension)
+  expect lengths(trial) == expected
 }
 
 // These are in The Art of Computer Programming, 3.3.4, Table 1, for dimensions 2 to 6.
@@ -73,14 +73,12 @@ test "it agrees with brute force for every multiplier of every small modulus" {
   }
 }
 
-test "it agrees with the plain version" (sample: Sample) {
-  expect_same_as_plain(sample.generator())
-}
+test "it agrees with the plain version" (sample: Sample) { expect_same_as_plain(sample.trial()) }
 
 test "it agrees with the plain version at real sizes, and where a float can't hold an entry" {
   (bits, scale) = each((u8(127), 1), (u8(255), 1), (u8(255), 5))
   sample = Sample { bits, is_power_of_two: each(true, false), shape: each(Shape.all), seed: 7 }
-  expect_same_as_plain(sample.generator(scale))
+  expect_same_as_plain(sample.trial(scale))
 }
 
 // Reducing each of these passes through a basis with long rows that are nearly parallel, and that
@@ -102,7 +100,7 @@ test "it agrees with the plain version on sparse multipliers and their inverses"
     ("2^2065", "2^303-224"),
   )
 
-  expect_same_as_plain(Generator {
+  expect_same_as_plain(Trial {
     multiplier: parse_whole(multiplier) else panic("no multiplier"),
     modulus: parse_whole(modulus) else panic("no modulus"),
   })
@@ -113,9 +111,9 @@ test "it agrees with the plain version on sparse multipliers and their inverses"
 test "it tells apart vectors whose lengths are equal as floats" {
   multiplier = Integer.from_int(1).shl(100)
   d = each(-2..=2)
-  generator = Generator { multiplier, modulus: multiplier.pow(2).add_int(d) }
-  expect lengths(generator)[0] == multiplier.pow(2).add_int(min(d * d, 1))
-  expect_same_as_plain(generator)
+  trial = Trial { multiplier, modulus: multiplier.pow(2).add_int(d) }
+  expect lengths(trial)[0] == multiplier.pow(2).add_int(min(d * d, 1))
+  expect_same_as_plain(trial)
 }
 
 test "it finds the shorter of two vectors, however near their lengths are" {
@@ -123,9 +121,9 @@ test "it finds the shorter of two vectors, however near their lengths are" {
   bits = each(60, 100, 700)
   for step_bits in 0..bits - 10 by bits / 60 {
     for sign in [-1, 1] {
-      generator = samples.near_tie(edit rng, bits, Integer.from_int(sign).shl(step_bits))
-      expected = plain.shortest_squared_lengths(generator.multiplier, generator.modulus, 2)
-      expect lengths(generator)[0] == expected[0]
+      trial = samples.near_tie(edit rng, bits, Integer.from_int(sign).shl(step_bits))
+      expected = plain.shortest_squared_lengths(trial.multiplier, trial.modulus, 2)
+      expect lengths(trial)[0] == expected[0]
     }
   }
 }
@@ -166,7 +164,7 @@ test "a model's squared lengths are as accurate as the margin assumes" (
   sample: Sample,
   is_huge: Bool,
 ) {
-  Generator { multiplier, modulus } = sample.generator(scale: if is_huge { 8 } else { 1 })
+  Trial { multiplier, modulus } = sample.trial(scale: if is_huge { 8 } else { 1 })
   var rng = random.new(sample.seed)
   expect_accurate_from(first_basis(multiplier.magnitude, modulus.magnitude), edit rng)
 }

@@ -27,9 +27,9 @@ pub fn confirms(
   }
 
   columns = List.filled_by(rows.size, column => List.filled_by(rows.size, row => rows[row][column]))
-  generators = List.filled_by(rows.size, at => generator(at, rows.size, multiplier, modulus))
-  weights = solve(columns, generators) else return false
-  if not gives_all(weights, columns, generators) { return false }
+  spanning = List.filled_by(rows.size, at => spanning_row(at, rows.size, multiplier, modulus))
+  weights = solve(columns, spanning) else return false
+  if not gives_all(weights, columns, spanning) { return false }
 
   form = gram_form(columns)
   shorter = points_within(form, squared_length.sub_int(1))
@@ -52,7 +52,8 @@ pub fn confirms(
 }
 
 // The rows (m, 0, ..., 0), (-a, 1, 0, ..., 0), (0, -a, 1, ..., 0) and so on generate the lattice.
-spec fn generator_entry(row: Int, column: Int, multiplier: Int, modulus: Int) -> Int {
+// They're its *spanning rows*.
+spec fn spanning_entry(row: Int, column: Int, multiplier: Int, modulus: Int) -> Int {
   if column == row - 1 {
     -multiplier
   } else if column != row {
@@ -64,10 +65,10 @@ spec fn generator_entry(row: Int, column: Int, multiplier: Int, modulus: Int) ->
   }
 }
 
-fn generator(row: Size, size: Size, multiplier: Integer, modulus: Integer) -> List<Integer> {
+fn spanning_row(row: Size, size: Size, multiplier: Integer, modulus: Integer) -> List<Integer> {
   claim result.size == size
   claim every column, entry in result {
-    entry.value() == generator_entry(row, column, multiplier.value(), modulus.value())
+    entry.value() == spanning_entry(row, column, multiplier.value(), modulus.value())
   }
 
   var entries = List.filled(size, Integer.from_int(0))

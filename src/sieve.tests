@@ -79,8 +79,8 @@ test "whatever it settles of lopsided lattices is right" (
   has_threshold: Bool,
   last: Dimension,
 ) {
-  modulus = sample.generator().modulus
-  multipliers = Shape.all.map(shape => Sample { ..sample, shape }.generator().multiplier)
+  modulus = sample.trial().modulus
+  multipliers = Shape.all.map(shape => Sample { ..sample, shape }.trial().multiplier)
   has_sieve = modulus.compare(whole(1).shl(256)) <= 0
   expect (Plan.of(modulus, last) is not none) == has_sieve
   if has_sieve {
@@ -126,10 +126,10 @@ test "it never takes the wrong side of a threshold that's near a lopsided lattic
   last: Dimension,
   closeness: u8,
 ) {
-  generator = sample.generator()
-  plan = Plan.of(generator.modulus, last) else return
-  criteria = Criteria(generator.modulus, last)
-  :accepted(accepted) = criteria.grade(generator.multiplier) else panic("rejected")
+  trial = sample.trial()
+  plan = Plan.of(trial.modulus, last) else return
+  criteria = Criteria(trial.modulus, last)
+  :accepted(accepted) = criteria.grade(trial.multiplier) else panic("rejected")
   for side in [-1.0, 1.0] {
     factor = 1.0 + side.ldexp(-1 - Int(closeness % 40))
     numerator = floats.in_grains(accepted.worst.rounded().powi(2) * factor)
@@ -138,7 +138,7 @@ test "it never takes the wrong side of a threshold that's near a lopsided lattic
       denominator: floats.one_in_grains(),
     }))
 
-    for _ in 0..lane_count { sieve.enter(generator.multiplier.magnitude) }
+    for _ in 0..lane_count { sieve.enter(trial.multiplier.magnitude) }
     screened = sieve.finish()
     if side < 0.0 {
       expect screened.below_bar_in.sum() == 0
@@ -186,11 +186,11 @@ test "whatever it settles at a lopsided lattice's merit is right" (
   sample: Sample,
   last: Dimension,
 ) {
-  generator = sample.generator()
-  if Plan.of(generator.modulus, last) is none { return }
+  trial = sample.trial()
+  if Plan.of(trial.modulus, last) is none { return }
 
-  multipliers = Shape.all.map(shape => Sample { ..sample, shape }.generator().multiplier)
-  _ = expect_verdicts_at_merit(multipliers, generator.modulus, generator.multiplier, last)
+  multipliers = Shape.all.map(shape => Sample { ..sample, shape }.trial().multiplier)
+  _ = expect_verdicts_at_merit(multipliers, trial.modulus, trial.multiplier, last)
 }
 
 test "so is whatever it settles at each merit of a small modulus" {

@@ -1,7 +1,7 @@
 part of shortest
 
-// A vector of the lattice is the sum of the generators, each times this. These are the partial sums
-// of Horner's rule, and then the multiple of the modulus that it ends with.
+// A vector of the lattice is the sum of the spanning rows, each times this. These are the partial
+// sums of Horner's rule, and then the multiple of the modulus that it ends with.
 spec fn share(row: Int, xs: [Int], a: Int, m: Int) -> Int {
   if row >= xs.size or row < 0 or m <= 0 {
     0
@@ -19,7 +19,7 @@ spec fn plus_multiple(zs: [Int], factor: Int, other: [Int]) -> [Int] {
   [zs[0] + factor * other[0]] + plus_multiple(zs[1..], factor, other[1..])
 }
 
-// The weights of the rows that add up to the shares of the generators from `row` on.
+// The weights of the rows that add up to the shares of the spanning rows from `row` on.
 spec fn weights_from(row: Int, weights: [List<Integer>], xs: [Int], a: Int, m: Int) -> [Int] {
   claim result.size == xs.size
   decreases max(weights.size - row, 0)
@@ -40,16 +40,16 @@ proof fn dot_is_linear(column: [Integer], zs: [Int], factor: Int, other: [Int]) 
   if column.size > 0 and zs.size > 0 { dot_is_linear(column[1..], zs[1..], factor, other[1..]) }
 }
 
-// Whether these weights make each generator from the rows.
-spec fn generates(weights: [List<Integer>], columns: [List<Integer>], a: Int, m: Int) -> Bool {
+// Whether these weights make each spanning row from the rows.
+spec fn spans(weights: [List<Integer>], columns: [List<Integer>], a: Int, m: Int) -> Bool {
   weights.size == columns.size and every row in 0..columns.size {
     weights[row].size == columns.size and every at, column in columns {
-      dot(column, values(weights[row])) == generator_entry(row, at, a, m)
+      dot(column, values(weights[row])) == spanning_entry(row, at, a, m)
     }
   }
 }
 
-// Just two generators have an entry in any column.
+// Just two spanning rows have an entry in any column.
 proof fn coordinate_from(
   row: Int,
   at: Int,
@@ -59,10 +59,10 @@ proof fn coordinate_from(
   a: Int,
   m: Int,
 ) {
-  require generates(weights, columns, a, m), xs.size == columns.size
+  require spans(weights, columns, a, m), xs.size == columns.size
   require 0 <= at < xs.size, 0 <= row <= xs.size
 
-  spec own = if row <= at { share(at, xs, a, m) * generator_entry(at, at, a, m) } else { 0 }
+  spec own = if row <= at { share(at, xs, a, m) * spanning_entry(at, at, a, m) } else { 0 }
   spec next = if row <= at + 1 { share(at + 1, xs, a, m) * a } else { 0 }
   claim dot(columns[at], weights_from(row, weights, xs, a, m)) == own - next
 
@@ -76,13 +76,13 @@ proof fn coordinate_from(
       share(row, xs, a, m),
       values(weights[row]),
     )
-    prove dot(columns[at], values(weights[row])) == generator_entry(row, at, a, m)
+    prove dot(columns[at], values(weights[row])) == spanning_entry(row, at, a, m)
   }
 }
 
-// Rows that make the generators make every vector of the lattice.
+// Rows that make the spanning rows make every vector of the lattice.
 proof fn is_spanned(weights: [List<Integer>], columns: [List<Integer>], xs: [Int], a: Int, m: Int) {
-  require generates(weights, columns, a, m), xs.size == columns.size, is_in_lattice(xs, a, m)
+  require spans(weights, columns, a, m), xs.size == columns.size, is_in_lattice(xs, a, m)
 
   spec zs = weights_from(0, weights, xs, a, m)
   claim quadratic.sum_of_squared_dots(columns, zs) == sum_of_squares(xs)
