@@ -1,8 +1,4 @@
-fn whole(n: Int) -> Integer { Integer.from_int(n) }
-
-fn fraction(numerator: Int, denominator: Int) -> Fraction {
-  Fraction { numerator: whole(numerator), denominator: whole(denominator) }
-}
+import ./helpers { fraction, percent, whole }
 
 // In dimension 8 with a modulus of 2^(8k), a squared length of 2^(2k - 1) has a merit of 1/2.
 test "a merit that equals the threshold reaches it, and the next one down doesn't" {
@@ -15,11 +11,10 @@ test "a merit that equals the threshold reaches it, and the next one down doesn'
 test "a bar agrees with the rounded merit" (dimension: Dimension, length: u8, modulus: u16) {
   merit = Merit(dimension, whole(Int(length) + 1), whole(Int(modulus) + 2)).rounded()
   scale = Scale(whole(Int(modulus) + 2), dimension)
-  for percent in 0..=100 {
-    bar = Bar.of_fraction(fraction(percent, 100))
-    is_reached = bar.is_reached_by(whole(Int(length) + 1), dimension, scale)
-    if merit > F64(percent) / 100.0 + 1e-9 { expect is_reached }
-    if merit < F64(percent) / 100.0 - 1e-9 { expect not is_reached }
+  for threshold in 0..=100 {
+    is_reached = percent(threshold).is_reached_by(whole(Int(length) + 1), dimension, scale)
+    if merit > F64(threshold) / 100.0 + 1e-9 { expect is_reached }
+    if merit < F64(threshold) / 100.0 - 1e-9 { expect not is_reached }
   }
 }
 

@@ -1,3 +1,5 @@
+import ./helpers { plus_multiple }
+
 // Limbs at which carries begin and end.
 type Limb = zero | half | below_half | full | other(u64)
 
@@ -9,10 +11,6 @@ fn number(limbs: [Limb]) -> Nat {
     :full => u64.max_value()
     :other(value) => value
   }))
-}
-
-fn plus_multiple(row: [Integer], factor: Integer, other: [Integer]) -> List<Integer> {
-  List.filled_by(row.size, column => row[column].add(factor.mul(other[column])))
 }
 
 type Index = Int where 0 <= it <= 2

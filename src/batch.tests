@@ -1,7 +1,6 @@
 import big { Integer, Nat }
 import ./digits { digits_of, integer_of }
-
-fn whole(n: Int) -> Integer { Integer.from_int(n) }
+import ./helpers { plus_multiple, whole }
 
 pub fn rows_in<n>(batch: Batch<n>, at: Size) -> List<List<Integer>> {
   List.filled_by(n, row => List.filled_by(n, column => {
@@ -9,10 +8,6 @@ pub fn rows_in<n>(batch: Batch<n>, at: Size) -> List<List<Integer>> {
       batch.planes[index<n>(place, at / lane_count)][column][row].of[at % lane_count]
     }))
   }))
-}
-
-fn plus_multiple(row: [Integer], factor: Integer, other: [Integer]) -> List<Integer> {
-  List.filled_by(row.size, column => row[column].add(factor.mul(other[column])))
 }
 
 fn product<n>(weights: [[Int; n]; n], rows: [List<Integer>]) -> List<List<Integer>> {

@@ -1,13 +1,12 @@
 import big { Integer }
 import random
 import ./basis { Basis, first_basis }
+import ./helpers { float, plus_multiple, whole }
 import ./lattice { max_dimension }
 import ./plain
 import ./quadratic { gram_form, points_within }
 import ./reduction { reduce, reduced_rows }
 import ./samples { Sample, Trial }
-
-fn float(number: Integer) -> F64 { number.to_float() else panic("too large") }
 
 fn search_in<n, finds>(rows: [List<Integer>], modulus: Integer) -> Search<n, finds> {
   var rounded = zero_matrix<n>()
@@ -18,14 +17,10 @@ fn search_in<n, finds>(rows: [List<Integer>], modulus: Integer) -> Search<n, fin
   Search.new<n, finds>(rounded, float(modulus) * float(modulus))
 }
 
-fn plus_multiple(row: [Integer], factor: Int, other: [Integer]) -> List<Integer> {
-  List.filled_by(row.size, column => row[column].add(other[column].mul_int(factor)))
-}
-
 fn squared_length_of(rows: [List<Integer>], weights: [Lanes]) -> Integer {
   var sum = List.filled(rows.size, Integer.from_int(0)), total = Integer.from_int(0)
   for k, row in rows {
-    sum = plus_multiple(sum, whole_weight(weights[k].of[0]), row)
+    sum = plus_multiple(sum, whole(whole_weight(weights[k].of[0])), row)
   }
 
   for x in sum { total = total.add(x.mul(x)) }
@@ -65,7 +60,7 @@ fn expect_shortest_from<n>(
 
     target = rng.below(n)
     source = (target + 1 + rng.below(n - 1)) % n
-    rows[target] = plus_multiple(rows[target], 2 * rng.below(2) - 1, rows[source])
+    rows[target] = plus_multiple(rows[target], whole(2 * rng.below(2) - 1), rows[source])
     rows.swap(rng.below(n), rng.below(n))
   }
 

@@ -1,9 +1,8 @@
 import big { Integer }
 import ./cascade { Plan }
+import ./helpers { fraction, whole }
 import ./lattice { Dimension }
 import ./merit { Fraction, Merit, Scale }
-
-fn whole(n: Int) -> Integer { Integer.from_int(n) }
 
 fn cutoff_for(squared_threshold: Fraction, modulus: Integer, dimension: Dimension) -> Cutoff {
   plan = Plan.of(modulus, dimension) else panic("too large")
@@ -40,7 +39,7 @@ test "so does each power of two, down past the smallest float" {
 
 // In dimension 8 with a modulus of 2^128, a squared length of 2^31 has a merit of 1/2.
 test "it settles lengths that are clear of the threshold, and no others" {
-  cutoff = cutoff_for(Fraction { numerator: whole(1), denominator: whole(4) }, whole(1).shl(128), 8)
+  cutoff = cutoff_for(fraction(1, 4), whole(1).shl(128), 8)
   exact = (1.0).ldexp(31)
   lengths = Lanes {
     of: [1.0, exact - 2.0, exact - 0.5, exact, exact + 0.5, exact + 2.0, 0.0, 0.0 / 0.0],

@@ -1,6 +1,4 @@
-import ./numbers { parse_whole }
-
-fn nat(text: Str) -> Nat { (parse_whole(text) else panic("not a number")).magnitude }
+import ./helpers { nat, parse_nat }
 
 pub fn primes_of(number: Nat, known: [Nat] = []) -> List<Nat> { Factoring(number, known).finish() }
 
@@ -37,17 +35,17 @@ test "it parts primes that are just above the small ones" {
 }
 
 test "it finds primes up to 2^32, and a largest one of any size, however often they're repeated" {
-  primes = ["1093", "3511", "2^32-17", "2^32-5", "2^89-1"].map(text => nat(text))
+  primes = ["1093", "3511", "2^32-17", "2^32-5", "2^89-1"].map(text => parse_nat(text))
   (times, largest_times) = each((1, 1), (2, 2), (3, 5))
   number = product_of(primes[..4]).pow(times).mul(primes[4].pow(largest_times))
   expect primes_of(number) == primes
 }
 
 test "it gives up on two large primes, unless it's told one" {
-  (six, low, high) = (nat("6"), nat("2^61-1"), nat("2^64-59"))
+  (six, low, high) = (nat(6), parse_nat("2^61-1"), parse_nat("2^64-59"))
   number = product_of([six, low, high])
   expect primes_of(number) fails Unfactored(left) and left.part == low.mul(high)
-  for known in [[low, low], [high, nat("3")], [high, low]] {
-    expect primes_of(number, known) == [nat("2"), nat("3"), low, high]
+  for known in [[low, low], [high, nat(3)], [high, low]] {
+    expect primes_of(number, known) == [nat(2), nat(3), low, high]
   }
 }

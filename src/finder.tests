@@ -1,13 +1,10 @@
 import big { Integer }
 import random
-import sim
-import tasks
 import ./grading { Criteria }
+import ./helpers { stops, whole }
 import ./samples { Sample, Shape }
 import ./wholes { integer_in }
 import ./lattice { Dimension }
-
-fn whole(n: Int) -> Integer { Integer.from_int(n) }
 
 pub fn finder_for(multipliers: [Integer], modulus: Integer, last: Dimension) -> Finder {
   plan = Plan.of(modulus, last) else panic("too large")
@@ -64,19 +61,15 @@ test "it leaves out multipliers with two shortest vectors" {
 
 // This finder searches the lattices of one modulus, and checks its vectors against another.
 test "it stops on a vector that fails its check" {
-  sim.allow_panics(1)
   searched = Plan.of(whole(1).shl(128), 8) else panic("too large")
   offset = each(0, 1)
   var rng = random.new(6)
   multipliers =
     List.filled_by(each(8, 64), _ => samples.below(edit rng, 128).magnitude.low_limbs(2))
-  is_stopped = tasks.isolated(() => {
+  is_stopped = stops(() => {
     var finder = Finder(searched, whole(1).shl(128).sub_int(offset))
     finder.find(multipliers.map(each_one => each_one[..]))
-    false
-  }) catch _ {
-    true
-  }
+  })
 
   expect is_stopped == (offset == 1)
 }

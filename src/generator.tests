@@ -3,9 +3,8 @@ import ./batch { zero_strip }
 import ./cascade { Plan }
 import ./digits { digit_at }
 import ./factoring { primes_of }
+import ./helpers { whole }
 import ./samples
-
-fn whole(n: Int) -> Integer { Integer.from_int(n) }
 
 // Runs x -> a x + c (mod m) from the seed, and returns the length of the cycle that it falls into.
 fn plain_period(a: Int, c: Int, m: Int, seed: Int) -> Int {

@@ -1,17 +1,7 @@
+import ./helpers { Percent, as_good_as, percent, whole }
 import ./merit { Fraction }
 import ./plain
 import ./samples { Sample }
-
-fn whole(n: Int) -> Integer { Integer.from_int(n) }
-
-fn percent(n: Int) -> Bar {
-  Bar.of_fraction(Fraction { numerator: whole(n), denominator: whole(100) })
-}
-
-fn as_good_as(named: Integer, modulus: Integer, last: Dimension) -> Criteria {
-  criteria = Criteria(modulus, last)
-  criteria.with_threshold(criteria.benchmark(named).bar)
-}
 
 test "RANDU passes in two dimensions, and is rejected in the third" {
   expect Criteria(whole(1 << 31), 2).with_threshold(percent(90)).grade(whole(65539)) is :accepted(_)
@@ -48,8 +38,6 @@ test "a multiplier whose worst merit equals the threshold is accepted" {
 
   expect ties > 0
 }
-
-type Percent = Int where 0 <= it <= 100
 
 test "stopping early gives the verdict that testing every dimension would" (
   sample: Sample,

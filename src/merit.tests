@@ -1,4 +1,4 @@
-fn whole(n: Int) -> Integer { Integer.from_int(n) }
+import ./helpers { whole }
 
 // The densest lattices are A2, D3, D4, D5, E6, E7 and E8. Each has a shortest squared length of 2,
 // and these are the squares of their determinants.

@@ -1,9 +1,6 @@
-import sim
-import tasks
 import ./factoring { primes_of }
+import ./helpers { nat, stops }
 import ./primes { small_primes }
-
-fn nat(n: Int) -> Nat { Nat.from_u64(u64(n)) }
 
 // How many different values the generator goes on to visit.
 fn plain_period(a: Int, m: Int) -> Int {
@@ -40,14 +37,8 @@ test "each prime of a large period is noticed" {
 }
 
 test "it stops if a prime is missing, or doesn't belong" {
-  sim.allow_panics(1)
   primes: List<Int> = each([2, 3, 5], [2, 3], [3, 5], [2, 3, 5, 7])
-  is_stopped = tasks.isolated(() => {
-    _ = PrimeModulus(nat(61), primes.map(nat))
-    false
-  }) catch _ {
-    true
-  }
+  is_stopped = stops(() => { _ = PrimeModulus(nat(61), primes.map(nat)) })
 
   expect is_stopped == (primes != [2, 3, 5])
 }

@@ -1,6 +1,7 @@
 // The spectral test as textbooks have it, with no floats and none of the program's code: integral
 // LLL (Cohen, A Course in Computational Algebraic Number Theory, 2.6.7), then an exact search.
 import big { Integer }
+import ./helpers { float, whole }
 
 // Returns the shortest squared lengths in dimensions 2 to `last`.
 pub fn shortest_squared_lengths(multiplier: Integer, modulus: Integer, last: Int) -> List<Integer> {
@@ -25,8 +26,6 @@ pub fn merit(squared_length: Integer, t: Int, modulus: Integer) -> F64 {
   gamma = [4.0 / 3.0, 2.0, 4.0, 8.0, 64.0 / 3.0, 64.0, 256.0][t - 2].pow(1.0 / F64(t))
   (float(squared_length) / gamma).sqrt() / float(modulus).pow(1.0 / F64(t))
 }
-
-fn float(n: Integer) -> F64 { n.to_float() else panic("too large for a float") }
 
 // d[i] is the Gram determinant of the first i rows, and lambda[k][j] is mu[k][j] * d[j + 1].
 type Lattice { rows: List<List<Integer>>, d: List<Integer>, lambda: List<List<Integer>> }
@@ -97,8 +96,6 @@ fn Lattice.search(self, k: Int, above: Integer, edit weights: [Integer], edit be
     }
   }
 }
-
-fn whole(n: Int) -> Integer { Integer.from_int(n) }
 
 fn divide(a: Integer, b: Integer) -> big.Division { a.div_rem_floor(b) else panic("zero divisor") }
 

@@ -1,6 +1,4 @@
-import ./numbers { parse_whole }
-
-fn nat(text: Str) -> Nat { (parse_whole(text) else panic("not a number")).magnitude }
+import ./helpers { parse_nat }
 
 fn is_plain_prime(n: u64) -> Bool {
   for divisor in 2..=n.isqrt() {
@@ -31,12 +29,12 @@ test "each half of the test is wrong about just the numbers that it's known to b
 }
 
 test "composites that pass Miller-Rabin are refused" {
-  number = nat(each("3825123056546413051", "3317044064679887385961981", "2^67-1", "2^128+1"))
+  number = parse_nat(each("3825123056546413051", "3317044064679887385961981", "2^67-1", "2^128+1"))
   expect passes_miller_rabin(number) and not is_probable_prime(number)
 }
 
 test "large primes pass, and their squares don't" {
-  prime = nat(each("2^61-1", "2^64-59", "2^127-1", "2^128-159", "2^255-19", "2^1024-105"))
+  prime = parse_nat(each("2^61-1", "2^64-59", "2^127-1", "2^128-159", "2^255-19", "2^1024-105"))
   expect is_probable_prime(prime)
   expect not is_probable_prime(prime.pow(2)) and not passes_lucas(prime.pow(2))
 }

@@ -1,4 +1,4 @@
-fn whole(n: Int) -> Integer { Integer.from_int(n) }
+import ./helpers { whole }
 
 type Entry = Int where -3 <= it <= 3
 

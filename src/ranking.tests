@@ -1,10 +1,8 @@
 import random
+import ./helpers { fraction, nat, percent, whole }
 import ./lattice { Dimension }
-import ./merit { Fraction }
 import ./plain
 import ./samples
-
-fn whole(n: Int) -> Integer { Integer.from_int(n) }
 
 // At these sizes, no merit is within rounding of the threshold that isn't 0.
 table Threshold | billionths: Int {
@@ -13,14 +11,14 @@ table Threshold | billionths: Int {
 }
 
 // Each round of two parts starts from the floor that the rounds before it reached.
-fn rank(multipliers: [u8], criteria: Criteria, keep: Keep, part_size: Limit) -> Ranking {
-  contest = Contest(criteria, keep)
+fn rank(contest: Contest, multipliers: [Integer], part_size: Limit) -> Ranking {
   var tally = contest.new_tally()
-  for round in multipliers.map(a => whole(a)).chunks(2 * part_size) {
-    contest.enter_all(edit tally, round, part_size)
-  }
-
+  for round in multipliers.chunks(2 * part_size) { contest.enter_all(edit tally, round, part_size) }
   contest.finish(tally)
+}
+
+fn listed_in(ranking: Ranking, criteria: Criteria) -> List<Integer> {
+  List.filled_by(ranking.best.size(), at => ranking.best.entrant(at).evidence(criteria).multiplier)
 }
 
 // Returns the merits in billionths, so that equal ones are equal whatever the rounding.
@@ -61,11 +59,10 @@ fn expect_plain_ranking(
 
   passed.sort()
   shown = passed.first_items(keep.top else passed.size)
-  fraction = Fraction { numerator: whole(threshold.billionths), denominator: whole(1_000_000_000) }
-  criteria = Criteria(whole(modulus), last).with_threshold(Bar.of_fraction(fraction))
-  ranking = rank(multipliers, criteria, keep, part_size)
-  best = List.filled_by(ranking.best.size(), at => ranking.best.entrant(at).evidence(criteria))
-  expect best.map(accepted => accepted.multiplier) == shown.map(entry => whole(entry.1))
+  bar = Bar.of_fraction(fraction(threshold.billionths, 1_000_000_000))
+  criteria = Criteria(whole(modulus), last).with_threshold(bar)
+  ranking = rank(Contest(criteria, keep), multipliers.map(a => whole(a)), part_size)
+  expect listed_in(ranking, criteria) == shown.map(entry => whole(entry.1))
   expect ranking.rejections.map(multiplier_of) == if keep.rejections { failed } else { [] }
   expect ranking.counts == Counts { accepted: passed.size, rejected_in: failed_in }
   expect ranking.counts.candidates() == multipliers.size
@@ -125,24 +122,22 @@ test "a candidate that only just makes the top isn't dropped" {
       expect tally.floor > 0.0
     }
 
-    best = contest.finish(tally).best
-    listed.push(List.filled_by(top, at => best.entrant(at).evidence(criteria).multiplier))
+    listed.push(listed_in(contest.finish(tally), criteria))
   }
 
-  expect listed[0] == listed[1] and winners.has(listed[1][0])
+  expect listed[0].size == top and listed[0] == listed[1] and winners.has(listed[1][0])
 }
 
 // The ranking is that of the fit ones alone, with no generator. A multiplier ties with its
 // negative, which is often unfit, so those would take places and raise the floor if they were let
 // in.
 fn expect_only_fit_to_compete(generator: Generator) {
-  (top, rejections, tenths) = (each(3, 1000), each(false, true), each(0, 6))
+  (top, rejections, threshold) = (each(3, 1000), each(false, true), each(0, 60))
   multipliers = List.filled_by(400, at => whole(at * 37 % 401))
-  threshold = Fraction { numerator: whole(tenths), denominator: whole(10) }
-  criteria = Criteria(generator.graded_modulus(), 3).with_threshold(Bar.of_fraction(threshold))
+  criteria = Criteria(generator.graded_modulus(), 3).with_threshold(percent(threshold))
   (fit, keep) = (multipliers.filter(a => generator.is_fit(a)), Keep { top, rejections })
-  ranking = rank_in(Contest(criteria, keep, generator), multipliers)
-  expected = rank_in(Contest(criteria, keep), fit)
+  ranking = rank(Contest(criteria, keep, generator), multipliers, 50)
+  expected = rank(Contest(criteria, keep), fit, 50)
   expect ranking.counts == Counts { ..expected.counts, unfit: multipliers.size - fit.size }
   expect listed_in(ranking, criteria) == listed_in(expected, criteria)
   expect ranking.counts.accepted > 3 and ranking.counts.unfit > 0
@@ -154,16 +149,6 @@ fn expect_only_fit_to_compete(generator: Generator) {
       .map(a => (a, not fit.has(a)))
 }
 
-fn rank_in(contest: Contest, multipliers: [Integer]) -> Ranking {
-  var tally = contest.new_tally()
-  for round in multipliers.chunks(100) { contest.enter_all(edit tally, round, 50) }
-  contest.finish(tally)
-}
-
-fn listed_in(ranking: Ranking, criteria: Criteria) -> List<Integer> {
-  List.filled_by(ranking.best.size(), at => ranking.best.entrant(at).evidence(criteria).multiplier)
-}
-
 test "an lcg's unfit multipliers are counted, and change nothing else" {
   expect_only_fit_to_compete(Generator.new_lcg(whole(each(256, 243, 324))))
 }
@@ -173,10 +158,7 @@ test "so are an mcg's" {
 }
 
 test "and so they are with a prime modulus" {
-  expect_only_fit_to_compete(Generator.new_prime_mcg(whole(251), [
-    whole(2).magnitude,
-    whole(5).magnitude,
-  ]))
+  expect_only_fit_to_compete(Generator.new_prime_mcg(whole(251), [nat(2), nat(5)]))
 }
 
 // One that didn't fit would be graded exactly, which takes many times as long.

@@ -1,11 +1,10 @@
 import big { Integer }
 import random
 import ./grading { Criteria }
+import ./helpers { whole }
 import ./lattice { Dimension }
 import ./ranking { Keep }
 import ./samples { Sample, Shape }
-
-fn whole(n: Int) -> Integer { Integer.from_int(n) }
 
 fn expect_plain_entries(multipliers: [Integer], modulus: Integer, last: Dimension, start: Size) {
   criteria = Criteria(modulus, last)

@@ -1,10 +1,9 @@
 import random
 import ./basis { first_basis }
 import ./grading { Criteria }
+import ./helpers { whole }
 import ./reduction { reduced_rows }
 import ./samples { Sample, Shape, Trial }
-
-fn whole(n: Int) -> Integer { Integer.from_int(n) }
 
 fn bases_of(trial: Trial) -> List<List<List<Integer>>> {
   reduced_rows(first_basis(trial.multiplier.magnitude, trial.modulus.magnitude), 8)

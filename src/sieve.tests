@@ -1,24 +1,20 @@
 import random
-import sim
-import tasks
 import ./batch_search { tolerance }
 import ./floats
 import ./grading { Criteria }
+import ./helpers { Percent, as_good_as, percent, stops, whole }
 import ./lattice { Dimension }
 import ./merit { Fraction }
 import ./samples { Sample, Shape }
-
-fn whole(n: Int) -> Integer { Integer.from_int(n) }
 
 // Compares the sieve with exact grading, and returns how many it handed back.
 fn expect_exact_verdicts(
   multipliers: [Integer],
   modulus: Integer,
-  percent: Int,
+  threshold: Percent,
   last: Dimension,
 ) -> Int {
-  bar = Bar.of_fraction(Fraction { numerator: whole(percent), denominator: whole(100) })
-  expect_verdicts_of(Criteria(modulus, last).with_threshold(bar), multipliers)
+  expect_verdicts_of(Criteria(modulus, last).with_threshold(percent(threshold)), multipliers)
 }
 
 // The same, where the threshold is the merit of `named`.
@@ -28,8 +24,7 @@ fn expect_verdicts_at_merit(
   named: Integer,
   last: Dimension,
 ) -> Int {
-  criteria = Criteria(modulus, last)
-  expect_verdicts_of(criteria.with_threshold(criteria.benchmark(named).bar), multipliers)
+  expect_verdicts_of(as_good_as(named, modulus, last), multipliers)
 }
 
 fn expect_verdicts_of(criteria: Criteria, multipliers: [Integer]) -> Int {
@@ -71,11 +66,9 @@ test "it settles nearly all random multipliers, as exact grading would" {
   expect expect_exact_verdicts(multipliers, modulus, each(0, 50), 8) <= 2
 }
 
-type Percent = Int where 0 <= it <= 100
-
 test "whatever it settles of lopsided lattices is right" (
   sample: Sample,
-  percent: Percent,
+  threshold: Percent,
   has_threshold: Bool,
   last: Dimension,
 ) {
@@ -84,7 +77,7 @@ test "whatever it settles of lopsided lattices is right" (
   has_sieve = modulus.compare(whole(1).shl(256)) <= 0
   expect (Plan.of(modulus, last) is not none) == has_sieve
   if has_sieve {
-    _ = expect_exact_verdicts(multipliers, modulus, if has_threshold { percent } else { 0 }, last)
+    _ = expect_exact_verdicts(multipliers, modulus, if has_threshold { threshold } else { 0 }, last)
   }
 }
 
@@ -99,6 +92,13 @@ test "a merit that equals the threshold is handed back" {
   expect expect_exact_verdicts(List.filled_by(3600, whole), whole(7200), 50, 4) > 0
 }
 
+fn bar_with_square(square: F64) -> Bar {
+  Bar.of_square(Fraction {
+    numerator: floats.in_grains(square),
+    denominator: floats.one_in_grains(),
+  })
+}
+
 // The sieve's floats can be off by `tolerance`, so it mustn't take a side on anything closer.
 test "so is one that's within the tolerance of it, in any dimension and on either side" {
   (bits, last) = (each(40, 128, 256), each(2..=8))
@@ -110,9 +110,8 @@ test "so is one that's within the tolerance of it, in any dimension and on eithe
     multiplier = samples.below(edit rng, bits)
     :accepted(accepted) = criteria.grade(multiplier) else panic("rejected")
     for offset in [-1.0, -0.01, 0.0, 0.01, 1.0] {
-      numerator = floats.in_grains(accepted.worst.rounded().powi(2) * (1.0 + offset * tolerance))
-      square = Fraction { numerator, denominator: floats.one_in_grains() }
-      var sieve = Sieve(plan, criteria.scale, Bar.of_square(square))
+      bar = bar_with_square(accepted.worst.rounded().powi(2) * (1.0 + offset * tolerance))
+      var sieve = Sieve(plan, criteria.scale, bar)
       for _ in 0..lane_count { sieve.enter(multiplier.magnitude) }
       expect sieve.finish() == Screened { doubtful: List.filled(lane_count, multiplier) }
     }
@@ -132,12 +131,8 @@ test "it never takes the wrong side of a threshold that's near a lopsided lattic
   :accepted(accepted) = criteria.grade(trial.multiplier) else panic("rejected")
   for side in [-1.0, 1.0] {
     factor = 1.0 + side.ldexp(-1 - Int(closeness % 40))
-    numerator = floats.in_grains(accepted.worst.rounded().powi(2) * factor)
-    var sieve = Sieve(plan, criteria.scale, Bar.of_square(Fraction {
-      numerator,
-      denominator: floats.one_in_grains(),
-    }))
-
+    bar = bar_with_square(accepted.worst.rounded().powi(2) * factor)
+    var sieve = Sieve(plan, criteria.scale, bar)
     for _ in 0..lane_count { sieve.enter(trial.multiplier.magnitude) }
     screened = sieve.finish()
     if side < 0.0 {
@@ -149,22 +144,14 @@ test "it never takes the wrong side of a threshold that's near a lopsided lattic
 }
 
 test "it stops if the cascade loses a candidate" {
-  sim.allow_panics(1)
   (modulus, is_lost) = (whole(1009), each(false, true))
   plan = Plan.of(modulus, 3) else panic("too large")
-  is_stopped = tasks.isolated(() => {
-    var sieve = Sieve(
-      plan,
-      Scale(modulus, 3),
-      Bar.of_square(Fraction { numerator: whole(1), denominator: whole(4) }),
-    )
+  is_stopped = stops(() => {
+    var sieve = Sieve(plan, Scale(modulus, 3), percent(50))
     for multiplier in 0..70 { sieve.enter(whole(multiplier).magnitude) }
     if is_lost { sieve.cascade.first_batch().clear() }
     _ = sieve.finish()
-    false
-  }) catch _ {
-    true
-  }
+  })
 
   expect is_stopped == is_lost
 }

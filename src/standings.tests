@@ -1,9 +1,8 @@
 import random
+import ./helpers { whole }
 import ./lattice { Dimension }
 import ./merit { Bracket, fineness }
 import ./samples
-
-fn whole(n: Int) -> Integer { Integer.from_int(n) }
 
 // In dimension 2, a multiplier a near 2^40 and its negative have a shortest squared length of
 // a^2 + 1. So each level is better than the one before by a quarter of the sieve's tolerance.
