@@ -2,35 +2,11 @@
 """Runs the built program, $PROGRAM, with --generator at real sizes. Fitness is worked out here from
 known factors, and fit multipliers have to be ranked as they'd be alone at the graded modulus."""
 import math
-import os
-import random
 import re
-import subprocess
-import tempfile
 
-rng = random.Random(1)
+from helpers import call, is_prime, random_prime, rng, run
+
 MERSENNE_127_PRIMES = [2, 3, 7, 19, 43, 73, 127, 337, 5419, 92737, 649657, 77158673929]
-
-
-def call(modulus, multipliers, *options, spell=hex, is_piped=True, timeout=300):
-    text = "".join(spell(a) + "\n" for a in multipliers)
-    with tempfile.TemporaryFile("w+") as file:
-        if not is_piped:
-            file.write(text)
-            file.seek(0)
-        return subprocess.run(
-            [os.environ["PROGRAM"], "-m", hex(modulus), *options],
-            **({"input": text} if is_piped else {"stdin": file}),
-            capture_output=True,
-            text=True,
-            timeout=timeout,
-        )
-
-
-def run(*arguments, **settings):
-    done = call(*arguments, **settings)
-    assert done.returncode == 0 and done.stderr == "", done.stderr
-    return done.stdout
 
 
 class Lcg:
@@ -97,17 +73,6 @@ def check_reports(generator, count):
         assert run(modulus, multipliers, *options) == short, (modulus, options)
         assert run(modulus, multipliers, *options, spell=str, is_piped=False) == short
         assert run(modulus, multipliers, *options, "--show-rejected") == long, (modulus, options)
-
-
-def is_prime(n):
-    return all(pow(base, n - 1, n) == 1 for base in [2, 3, 5, 7, 11])
-
-
-def random_prime(bits):
-    """Returns one that's a little below 2^bits."""
-    while not is_prime(n := 2**bits - rng.getrandbits(bits - 4)):
-        pass
-    return n
 
 
 def prime_after_multiple(primes):

@@ -3,33 +3,17 @@
 says that it's searching for the primes of M-1."""
 import itertools
 import math
-import os
-import random
-import resource
-import subprocess
 
-rng = random.Random(1)
+from helpers import call, is_prime, random_prime, rng, start
+
 NOTICE = (
     "spectral: searching for large primes of M-1, which may take minutes. "
     "--factors can shorten the search\n"
 )
 
 
-def call(modulus, *options):
-    command = [os.environ["PROGRAM"], "-m", hex(modulus), "--generator", "mcg", "--show-rejected"]
-    return subprocess.run(
-        [*command, *options, "2", "3", "5"], capture_output=True, text=True, timeout=300
-    )
-
-
-def is_prime(n):
-    return all(n % k for k in range(2, 1000)) and all(pow(k, n - 1, n) == 1 for k in [2, 3, 5, 7])
-
-
-def random_prime(bits):
-    while not is_prime(n := 2**bits - rng.getrandbits(bits - 4)):
-        pass
-    return n
+def grade(modulus, *options):
+    return call(modulus, [], "--generator", "mcg", "--show-rejected", *options, "2", "3", "5")
 
 
 def prime_of_size(bits, primes):
@@ -48,7 +32,7 @@ def check_notice(modulus, large_primes):
     for count in range(len(distinct) + 1):
         for given in itertools.combinations(distinct, count):
             options = [f"--factors={prime}" for prime in given]
-            done = call(modulus, *options)
+            done = grade(modulus, *options)
             is_due = modulus > 2**1024 and len(distinct) - count >= 2
             assert done.stderr == (NOTICE if is_due else ""), (modulus, given, done.stderr)
             reports.add((done.returncode, done.stdout))
@@ -69,7 +53,7 @@ def check_notices():
     check_notice(2**1024 + 1657867, [2**1023 + 828933])  # M-1 is twice a prime.
 
     primes = [2**127 - 1, largest]
-    done = call(prime_of_size(1025, primes))
+    done = grade(prime_of_size(1025, primes))
     refusal = "spectral: --factors needs more primes of M-1, since this couldn't be factored: "
     assert done.stderr == f"{NOTICE}{refusal}{math.prod(primes)}\n", done.stderr
     assert done.returncode == 2 and done.stdout == ""
@@ -77,12 +61,7 @@ def check_notices():
 
 def check_notice_comes_first():
     """This search would take many minutes. The program gets half a minute of processor time."""
-    with subprocess.Popen(
-        [os.environ["PROGRAM"], "-m", "2^19937-1", "--generator", "mcg", "3"],
-        preexec_fn=lambda: resource.setrlimit(resource.RLIMIT_CPU, (30, 30)),
-        stderr=subprocess.PIPE,
-        text=True,
-    ) as process:
+    with start(2**19937 - 1, "--generator", "mcg", "3", cpu_seconds=30) as process:
         first_line = process.stderr.readline()
         process.kill()
     assert first_line == NOTICE, first_line

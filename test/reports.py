@@ -1,42 +1,24 @@
 #!/usr/bin/env python3
 """Runs the built program, $PROGRAM, at real sizes, and checks its reports with Python's integers."""
+import functools
 import math
-import os
-import random
 import re
-import subprocess
 import sys
-import tempfile
 from fractions import Fraction
+
+import helpers
+from helpers import rng
 
 if hasattr(sys, "set_int_max_str_digits"):
     sys.set_int_max_str_digits(0)
 
 HERMITE_POWERS = {2: Fraction(4, 3), 3: 2, 4: 4, 5: 8, 6: Fraction(64, 3), 7: 64, 8: 256}
-rng = random.Random(1)
+run = functools.partial(helpers.run, cores=4)
 
 
 def merit_power(squared_length, t, modulus):
     """Returns merit^(2t)."""
     return Fraction(squared_length**t, modulus**2) / HERMITE_POWERS[t]
-
-
-def run(modulus, multipliers, *options, cores="4", spell=hex, is_piped=True, timeout=300):
-    text = "".join(spell(a) + "\n" for a in multipliers)
-    with tempfile.TemporaryFile("w+") as file:
-        if not is_piped:
-            file.write(text)
-            file.seek(0)
-        done = subprocess.run(
-            [os.environ["PROGRAM"], "-m", hex(modulus), *options],
-            **({"input": text} if is_piped else {"stdin": file}),
-            env={**os.environ, "STET_CORES": cores},
-            capture_output=True,
-            text=True,
-            timeout=timeout,
-        )
-    assert done.returncode == 0 and done.stderr == "", done.stderr
-    return done.stdout
 
 
 def read_entries(report, modulus):
@@ -76,7 +58,7 @@ def check_screening(modulus, count, threshold):
 
     options = ["-t", threshold, "--show-rejected"]
     report = run(modulus, multipliers, *options)
-    assert report == run(modulus, multipliers, *options, cores="1")
+    assert report == run(modulus, multipliers, *options, cores=1)
     accepted, rejected = read_entries(report, modulus)
     assert accepted == [entry for entry in everyone if not misses(entry[1])]
     assert len(accepted) + len(rejected) == count
@@ -107,7 +89,7 @@ def check_sieve(modulus, multipliers, *options):
     exact = run(modulus, multipliers, *options, "--show-rejected").split("\nrejected ")[0]
     assert run(modulus, multipliers, *options) == exact, (modulus, options)
     assert run(modulus, multipliers, *options, spell=str, is_piped=False) == exact
-    assert run(modulus, multipliers, *options, cores="1", is_piped=False) == exact
+    assert run(modulus, multipliers, *options, cores=1, is_piped=False) == exact
 
 
 def odd_multipliers(modulus, count):

@@ -2,16 +2,11 @@
 """Runs the built program, $PROGRAM, on multipliers of every shape that gives a lopsided lattice, at
 moduli up to 2^1024. A stall can be as rare as one in ten thousand of a shape, so it takes many.
 
-Each run has to list a whole batch within a second of processor time, which a busy machine doesn't
-use up as it would a second on the clock."""
+Each run has to list a whole batch within a second of processor time."""
 import math
-import os
-import random
 import re
-import resource
-import subprocess
 
-rng = random.Random(1)
+from helpers import rng, run
 
 
 def sign():
@@ -45,18 +40,7 @@ def draw_multiplier(modulus):
 
 
 def squared_lengths(modulus, multipliers, *options):
-    done = subprocess.run(
-        [os.environ["PROGRAM"], "-m", hex(modulus), *options],
-        input="".join(f"{a:#x}\n" for a in multipliers),
-        env={**os.environ, "STET_CORES": "1"},
-        preexec_fn=lambda: resource.setrlimit(resource.RLIMIT_CPU, (1, 1)),
-        capture_output=True,
-        text=True,
-        timeout=300,
-    )
-    assert done.returncode >= 0, f"a batch stalled at the modulus {modulus:#x}"
-    assert done.returncode == 0 and done.stderr == "", done.stderr
-    entries = done.stdout.split("\n\n")[1:]
+    entries = run(modulus, multipliers, *options, cores=1, cpu_seconds=1).split("\n\n")[1:]
     return {int(entry.split()[1]): re.findall(r" (\d+)  \(", entry) for entry in entries}
 
 
