@@ -1,13 +1,7 @@
-// These tests run the real main on a simulated machine.
+// These tests run the real main on a simulated machine, as do those in command/.
 import server/scenarios { CommandResult, run_command, start_command }
 
-fn with_tool(scene: fn()) { scenarios.run(main, autostart: false, scene) }
-
-const number_forms = "a whole number such as 65539, 0x10003 or 2^16+3"
-
-fn refusal(message: Str) -> CommandResult {
-  CommandResult { exit_code: 2, stderr: "spectral: {message}\n" }
-}
+pub fn with_tool(scene: fn()) { scenarios.run(main, autostart: false, scene) }
 
 const minimal_standards = """
   modulus 2147483647, dimensions up to 3, threshold 0.4
@@ -58,43 +52,6 @@ test "it shows why a multiplier was rejected, and exits with 1 if all were" with
 
     expect run_command("-m 2^31 -t 0.5 --show-rejected 65539")
       == CommandResult { exit_code: 1, stdout: expected }
-  })
-}
-
-test "it warns of a multiplier that shares a factor with the modulus" with scenarios {
-  with_tool(() => {
-    expect run_command("-m 2^32 1664526").stdout.contains("warning: it shares a factor")
-    expect not run_command("-m 2^32 1664525").stdout.contains("warning")
-  })
-}
-
-test "bad input gets a message and no ranking" with scenarios {
-  with_tool(() => {
-    for modulus in ["0", "1", "ten"] {
-      expect run_command("-m {modulus} 3")
-        == refusal("the modulus must be at least 2, and {number_forms}")
-    }
-
-    expect run_command("-m 7 -t 70 3")
-      == refusal("the threshold must be a decimal from 0 to 1, such as 0.7")
-    expect run_command("-m 7 3 -3") == refusal("the multiplier \"-3\" isn't {number_forms}")
-    expect run_command("-m 7", input: "3\n\n4 5\n") == refusal("line 3 isn't {number_forms}")
-    expect run_command("-m 7", input: "# nothing\n") == refusal("no multipliers were given")
-    expect run_command("-m 2^31-1", input: "# nothing yet\n\n")
-      == refusal("no multipliers were given")
-    expect run_command("-m 7 -d 9 3") == refusal("--dimensions must be 2 to 8 (see --help)")
-    expect run_command("-m 7 -d 1 3") == refusal("--dimensions must be 2 to 8 (see --help)")
-    expect run_command("-m 7 --top 0 3") == refusal("--top must be at least 1 (see --help)")
-    expect run_command("3").exit_code == 2
-  })
-}
-
-test "a comment doesn't hide lines that end with carriage returns" with scenarios {
-  with_tool(() => {
-    expect run_command("-m 2^31-1", input: "16807 # Park and Miller\r48271\r69621\r")
-      == refusal("line 1 isn't {number_forms}")
-    expect run_command("-m 2^31-1", input: "48271\n16807 # Park and Miller\r69621\r")
-      == refusal("line 2 isn't {number_forms}")
   })
 }
 
@@ -206,13 +163,6 @@ test "an lcg's modulus needn't be a power of two" with scenarios {
   })
 }
 
-test "there's no other kind of generator" with scenarios {
-  with_tool(() => {
-    expect run_command("-m 2^32 --generator xorshift 5")
-      == refusal("--generator has to be one of lcg, mcg (see --help)")
-  })
-}
-
 test "an mcg with a power of two is graded modulo a quarter of it" with scenarios {
   with_tool(() => {
     input = """
@@ -292,19 +242,6 @@ test "a multiplier that's 3 modulo 8 is unfit, though it has the period" with sc
 
     expect run_command("-m 2^31 --generator mcg --show-rejected 65539")
       == CommandResult { exit_code: 1, stdout: expected }
-  })
-}
-
-test "an mcg can't have just any modulus" with scenarios {
-  with_tool(() => {
-    for modulus in ["2", "4", "9", "24", "2^64+1", "2^64-1", "3317044064679887385961981"] {
-      expect run_command("-m {modulus} --generator mcg 48271")
-        == refusal("the modulus of an mcg must be a power of two from 8, or an odd prime")
-    }
-
-    for modulus in [3, 8] {
-      expect run_command("-m {modulus} --generator mcg 5").exit_code == 0
-    }
   })
 }
 
@@ -389,70 +326,6 @@ test "--factors supplies a prime that's too large to find" with scenarios {
       + "1386637803915568539462782836754924251551111316654248586137012 "
       + "843445131852301402404725425650805665525959714404965064804338"
     expect run_command(command) == CommandResult { stdout: expected }
-  })
-}
-
-test "it asks for --factors if it needs them, and takes them in any order and form" with scenarios {
-  with_tool(() => {
-    // This is 20 * (2^61 - 1) * (2^64 - 59) + 1.
-    command =
-      "-m 850705917302346155568606886233070634141 --generator mcg -d 2 --show-rejected 2 3 5 7"
-    expect run_command(command) == refusal(
-      "--factors needs more primes of M-1, since this couldn't be factored: "
-        + "42535295865117307778430344311653531707"
-    )
-
-    expected = run_command("{command} --factors 2^61-1")
-    expect expected.exit_code == 0
-    for factors in ["0xffffffffffffffc5", "2^64-59,2,2^61-1,2", "2^61-1 --factors 2"] {
-      expect run_command("{command} --factors {factors}") == expected
-    }
-  })
-}
-
-const search_notice = "spectral: searching for large primes of M-1, which may take minutes. "
-  + "--factors can shorten the search\n"
-
-test "above 2^1024, it says when it has to search for the primes of M-1" with scenarios {
-  with_tool(() => {
-    modulus = Integer.from_int(1).shl(1279).sub_int(1).mul_int(2 * 1073748059).add_int(1)
-    expected = """
-      modulus {modulus}, dimensions up to 2, threshold 0
-      generator mcg, period {modulus.sub_int(1)}, graded modulo {modulus}
-      1 candidate: 0 accepted, 1 rejected
-        1 rejected as unfit
-
-      """
-
-    command = "-m 0x{modulus.to_radix(16)} --generator mcg -d 2 4"
-    expect run_command(command)
-      == CommandResult { exit_code: 1, stdout: expected, stderr: search_notice }
-    expect run_command("{command} --factors 1073748059,2^1279-1")
-      == CommandResult { exit_code: 1, stdout: expected }
-  })
-}
-
-test "a factor has to be a prime of M-1" with scenarios {
-  with_tool(() => {
-    command = "-m 2^31-1 --generator mcg --factors"
-    for factor in ["77", "5", "9", "0", "1", "2^31-1", "2^100000+1"] {
-      expect run_command("{command} 331,{factor} 48271")
-        == refusal("in --factors, {factor} isn't a prime that divides M-1")
-    }
-
-    for factor in ["", "-3", "seven"] {
-      expect run_command("{command} 331,{factor} 48271")
-        == refusal("in --factors, \"{factor}\" isn't {number_forms}")
-    }
-  })
-}
-
-test "--factors is only for an mcg with a prime modulus" with scenarios {
-  with_tool(() => {
-    for rest in ["7", "7 --generator lcg", "8 --generator mcg", "9 --generator mcg"] {
-      expect run_command("--factors 2 -m {rest} 5")
-        == refusal("--factors is only for --generator mcg with an odd prime modulus")
-    }
   })
 }
 
@@ -590,121 +463,6 @@ test "multipliers that tie with the named one are accepted" with scenarios {
     expect run_command("-m 2^31-1 -d 2 -t 0.783629 {ties}").exit_code == 1
     expect run_command("-m 2^31-1 -d 2 --as-good-as 69621 {ties}").stdout
       .contains("threshold 0.783629 (merit of 69621)\n4 candidates: 4 accepted, 0 rejected\n")
-  })
-}
-
-test "it warns if the named multiplier shares a factor with the modulus" with scenarios {
-  with_tool(() => {
-    expected = """
-      modulus 2147483648, dimensions up to 3, threshold 0.489712 (merit of 69070)
-        warning: 69070 shares a factor with the modulus
-      2 candidates: 1 accepted, 1 rejected
-        1 rejected in dimension 3
-
-      1. 69069 (0x10dcd): merit 0.497058, worst in dimension 3
-        dim     merit       gap  squared length  shortest vector
-          2  0.654060  2^-14.99      1060802464  (9700, -31092)
-          3  0.497058   2^-9.49          518136  (44, 26, -718)
-
-      """
-
-    command = "-m 2^31 -d 3 --as-good-as 69070 69069 65539"
-    expect run_command(command) == CommandResult { stdout: expected }
-  })
-}
-
-test "that warning has the multiplier unreduced, and a listed one keeps its own" with scenarios {
-  with_tool(() => {
-    expected = """
-      modulus 10000000000, dimensions up to 3, threshold 0.621182 (merit of 13141592625)
-        warning: 13141592625 shares a factor with the modulus
-      2 candidates: 1 accepted, 1 rejected
-        1 rejected in dimension 3
-
-      1. 3141592625 (0xbb40e631): merit 0.621182, worst in dimension 2
-        warning: it shares a factor with the modulus
-        dim     merit       gap  squared length  shortest vector
-          2  0.621182  2^-16.03      4455613576  (66750, 226)
-          3  0.674526  2^-10.67         2660774  (1625, 57, -130)
-
-      """
-
-    command = "-m 10000000000 -d 3 --as-good-as 13141592625 3141592621 3141592625"
-    expect run_command(command) == CommandResult { stdout: expected }
-  })
-}
-
-test "the warning is there even if no candidate is accepted" with scenarios {
-  with_tool(() => {
-    modulus = Integer.from_int(1).shl(1024)
-    expected = """
-      modulus {modulus}, dimensions up to 8, threshold 0.000000 (merit of 365375409332725729550921208179070754913983134554)
-        warning: 365375409332725729550921208179070754913983134554 shares a factor with the modulus
-      1 candidate: 0 accepted, 1 rejected
-        1 rejected in dimension 2
-
-      """
-
-    command = "-m 2^1024 --as-good-as 2^158-1190 2^134-135"
-    expect run_command(command) == CommandResult { exit_code: 1, stdout: expected }
-  })
-}
-
-type SmallModulus = Int where 2 <= it <= 64
-
-test "no multiplier that shares a factor sets the threshold or is ranked without a warning" (
-  modulus: SmallModulus,
-  named: u8,
-  other: u8,
-  is_supplied: Bool,
-  kind: Kind?,
-) with scenarios {
-  with_tool(() => {
-    generator = kind.map(chosen => " --generator {chosen.name}") else ""
-    candidates = if is_supplied { "{other} {named}" } else { "{other}" }
-    result = run_command("-m {modulus}{generator} -d 3 --as-good-as {named} {candidates}")
-    is_shared = modulus.gcd(named) > 1
-    if kind is not none {
-      expect not result.stdout.contains("warning")
-      if is_shared { expect result.exit_code == 2 and result.stdout == "" }
-      return
-    }
-
-    parts = result.stdout.split_text("\n\n").list()
-    (heading, entries) = (parts[0], parts[1..])
-    expect result.stderr == "" and result.exit_code == Int(entries.is_empty())
-    expect heading.count("warning") == Int(is_shared)
-    if is_shared {
-      expect heading.lines()[1] == "  warning: {named} shares a factor with the modulus"
-    }
-
-    for entry in entries {
-      listed = entry.words().get(1)?.to_int() else panic("no multiplier")
-      has_warning = entry.contains("  warning: it shares a factor with the modulus\n")
-      expect has_warning == (modulus.gcd(listed) > 1)
-    }
-  })
-}
-
-test "bad input to --as-good-as gets a message that names it" with scenarios {
-  with_tool(() => {
-    for threshold in ["-t 0", "--threshold 0.5", "-t high"] {
-      expect run_command("-m 2^31-1 --as-good-as 69621 {threshold} 48271")
-        == refusal("--as-good-as sets the threshold, so it can't be used with --threshold")
-    }
-
-    for named in ["0.7", "-3", "2^3-9"] {
-      expect run_command("-m 2^31-1 --as-good-as {named} 48271")
-        == refusal("in --as-good-as, \"{named}\" isn't {number_forms}")
-    }
-
-    expect run_command("-m 2^31 --generator mcg --as-good-as 65539 69069")
-      == refusal("in --as-good-as, 65539 is unfit: it isn't 5 modulo 8")
-    expect run_command("-m 2^31 --generator lcg --as-good-as 65539 69069")
-      == refusal("in --as-good-as, 65539 is unfit: it doesn't give the full period")
-    expect run_command("-m 2^31-1 --generator mcg --as-good-as 1513477735", input: "bad\n")
-      == refusal("in --as-good-as, 1513477735 is unfit: its period is 3")
-    expect run_command("-m 2^31-1 --as-good-as 69621") == refusal("no multipliers were given")
   })
 }
 
