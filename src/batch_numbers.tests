@@ -28,7 +28,12 @@ fn read_lines(lines: [List<u8>], plan: Plan) -> List<Bool> {
   })
 }
 
-test "it reads just the numbers that fit" (bits: u8, limbs: [u64; 5], is_hex: Bool, has_cr: Bool) {
+test "the number reader reads just the numbers that fit" (
+  bits: u8,
+  limbs: [u64; 5],
+  is_hex: Bool,
+  has_cr: Bool,
+) {
   plan = plan_for(Int(bits) + 1)
   limit = Nat.from_u64(1).shl(plan.width)
   var numbers: List<Nat> = [Nat.zero(), limit, limit.checked_sub(Nat.from_u64(1)) else limit]
@@ -43,7 +48,7 @@ test "it reads just the numbers that fit" (bits: u8, limbs: [u64; 5], is_hex: Bo
   expect read_lines(lines, plan) == numbers.map(number => number.compare(limit) < 0)
 }
 
-test "it notices any wrong byte in any position" {
+test "the number reader notices any wrong byte in any position" {
   good = each("0x0123456789abcdefABCDEF", "12345678901234567", "0X1", "7", "0x12\r", "345\r")
   is_hex = good.size > 2 and good[1].is_letter()
   for at in 0..good.size {

@@ -76,17 +76,20 @@ fn expect_shortest_for(trial: Trial, seed: u32) {
   expect_shortest_from(basis, trial, lengths, edit rng)
 }
 
-test "it finds the shortest vector of any sound basis, however skewed" (bits: u8, seed: u32) {
+test "the batch search finds the shortest vector of any sound basis, however skewed" (
+  bits: u8,
+  seed: u32,
+) {
   sample = Sample { bits, is_power_of_two: false, shape: :any_size, seed }
   expect_shortest_for(sample.trial(), seed)
 }
 
-test "so it does at real sizes" {
+test "the batch search finds the shortest vector of a skewed basis at real sizes" {
   sample = Sample { bits: each(63, 127, 255), is_power_of_two: true, shape: :any_size, seed: 1 }
   expect_shortest_for(sample.trial(), u32(each(0..4)))
 }
 
-test "it only chooses between two vectors if their lengths differ by more than the tolerance" {
+test "the batch search only chooses between vectors whose lengths differ by over the tolerance" {
   var rng = random.new(6)
   for step_bits in 0..90 {
     for sign in [-1, 1] {
@@ -167,7 +170,7 @@ fn expect_shortest_in_flat_bases<n>(edit rng: random.Rng) {
   }
 }
 
-test "it finds the shortest vector of a flat basis" {
+test "the batch search finds the shortest vector of a flat basis" {
   var rng = random.new(each(0..8))
   expect_shortest_in_flat_bases<3>(edit rng)
   expect_shortest_in_flat_bases<4>(edit rng)
@@ -176,7 +179,7 @@ test "it finds the shortest vector of a flat basis" {
 }
 
 // The rows are perpendicular, so the search would pass over the longer one if it had no slack.
-test "it notices a rival to the shortest vector in any row" {
+test "the batch search notices a rival to the shortest vector in any row" {
   (shortest, rival) = (each(0..8), each(0..8))
   (step, is_clear) = each((1 << 7, false), (1 << 12, true))
   var determinant = Integer.from_int(1), rows = List.filled(8, List.filled(8, Integer.from_int(0)))

@@ -68,7 +68,7 @@ test "a judge sees each candidate once in each dimension, with true rows of its 
   expect_true_rows(sample, count % 16)
 }
 
-test "so it does when the batches fill up" {
+test "a judge sees each candidate once, with true rows, when the batches fill up" {
   sample = Sample {
     bits: each(19, 63, 127, 255),
     is_power_of_two: true,
@@ -81,7 +81,7 @@ test "so it does when the batches fill up" {
 
 // In the first, a basis grows in every dimension, and its carries once overflowed. In the second, a
 // basis ends up with a row of zeros.
-test "so it does when a reduction goes astray" {
+test "a judge sees each candidate once, with true rows, when a reduction goes astray" {
   expect_true_rows(
     Sample { bits: 146, is_power_of_two: false, shape: :sparse, seed: 2254285722 },
     5,

@@ -28,7 +28,7 @@ test "every threshold has a cutoff, however small it is" (
   expect cutoff.too_short < cutoff.long_enough
 }
 
-test "so does each power of two, down past the smallest float" {
+test "each power of two has a cutoff, down past the smallest float" {
   (modulus, dimension) = (each(whole(2), whole(1).shl(256)), each(2, 8))
   for halvings in 0..1100 {
     threshold = Fraction { numerator: whole(1), denominator: whole(1).shl(halvings) }
@@ -38,7 +38,7 @@ test "so does each power of two, down past the smallest float" {
 }
 
 // In dimension 8 with a modulus of 2^128, a squared length of 2^31 has a merit of 1/2.
-test "it settles lengths that are clear of the threshold, and no others" {
+test "a cutoff settles lengths that are clear of the threshold, and no others" {
   cutoff = cutoff_for(fraction(1, 4), whole(1).shl(128), 8)
   exact = (1.0).ldexp(31)
   lengths = Lanes {

@@ -20,13 +20,13 @@ fn plain_primes(number: u64) -> List<Nat> {
   found
 }
 
-test "it finds the primes that trial division does" (a: u16, b: u16, c: u16) {
+test "factoring finds the primes that trial division does" (a: u16, b: u16, c: u16) {
   number = (u64(a) + 1) * (u64(b) + 1) * (u64(c) + 1)
   expect primes_of(Nat.from_u64(number)) == plain_primes(number)
 }
 
 // Their cycles are so short that a walk often closes two of them at once.
-test "it parts primes that are just above the small ones" {
+test "factoring parts primes that are just above the small ones" {
   primes = List.filled_by(300, at => Nat.from_u64(4096 + u64(at))).filter(is_probable_prime)
   expect primes_of(product_of(primes)) == primes
   for at, low in primes {
@@ -34,14 +34,14 @@ test "it parts primes that are just above the small ones" {
   }
 }
 
-test "it finds primes up to 2^32, and a largest one of any size, however often they're repeated" {
+test "factoring finds primes up to 2^32 and a largest one of any size, even if they're repeated" {
   primes = ["1093", "3511", "2^32-17", "2^32-5", "2^89-1"].map(text => parse_nat(text))
   (times, largest_times) = each((1, 1), (2, 2), (3, 5))
   number = product_of(primes[..4]).pow(times).mul(primes[4].pow(largest_times))
   expect primes_of(number) == primes
 }
 
-test "it gives up on two large primes, unless it's told one" {
+test "factoring gives up on two large primes, unless it's told one" {
   (six, low, high) = (nat(6), parse_nat("2^61-1"), parse_nat("2^64-59"))
   number = product_of([six, low, high])
   expect primes_of(number) fails Unfactored(left) and left.part == low.mul(high)

@@ -34,14 +34,14 @@ fn expect_exact_vectors(multipliers: [Integer], modulus: Integer, last: Dimensio
   multipliers.size - groups.sum(evidence => evidence.found.count_ones())
 }
 
-test "it finds the vectors of nearly all random multipliers" {
+test "the finder finds the vectors of nearly all random multipliers" {
   bits = each(64, 78, 103, 127, 128, 256)
   var rng = random.new(3)
   multipliers = List.filled_by(each(64, 43), _ => samples.below(edit rng, bits))
   expect expect_exact_vectors(multipliers, whole(1).shl(bits).sub_int(bits % 2), 8) <= 1
 }
 
-test "whatever it finds in lopsided lattices is right" (sample: Sample, last: Dimension) {
+test "whatever the finder finds in lopsided lattices is right" (sample: Sample, last: Dimension) {
   modulus = sample.trial().modulus
   multipliers = Shape.all.map(shape => {
     Sample { ..sample, shape }.trial().multiplier.magnitude
@@ -52,7 +52,7 @@ test "whatever it finds in lopsided lattices is right" (sample: Sample, last: Di
   if Plan.of(modulus, last) is not none { _ = expect_exact_vectors(multipliers, modulus, last) }
 }
 
-test "it leaves out multipliers with two shortest vectors" {
+test "the finder leaves out multipliers with two shortest vectors" {
   modulus = each(2, 5, 64, 1009, 65536)
   multipliers = List.filled_by(64, at => whole(at * 37))
   _ = expect_exact_vectors(multipliers, whole(modulus), each(2, 4, 8))
@@ -60,7 +60,7 @@ test "it leaves out multipliers with two shortest vectors" {
 }
 
 // This finder searches the lattices of one modulus, and checks its vectors against another.
-test "it stops on a vector that fails its check" {
+test "the finder stops on a vector that fails its check" {
   searched = Plan.of(whole(1).shl(128), 8) else panic("too large")
   offset = each(0, 1)
   var rng = random.new(6)
@@ -75,7 +75,7 @@ test "it stops on a vector that fails its check" {
 }
 
 // Their products have digits that are larger than the modulus, which `reduce` once left out.
-test "the check passes multipliers that are far above a small modulus" {
+test "the finder's check passes multipliers that are far above a small modulus" {
   (modulus, bits) = each((243, 25), (564069, 25), (47873217, 51))
   var rng = random.new(5)
   multipliers = List.filled_by(64, _ => samples.below(edit rng, bits))

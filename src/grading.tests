@@ -85,7 +85,7 @@ test "a named multiplier meets its own threshold, and so does its negative" (
   expect criteria.grade(multiplier.mul(modulus.sub_int(1))) is :accepted(_)
 }
 
-test "so it does at a modulus that's too large to confirm" {
+test "a named multiplier meets its own threshold at a modulus that's too large to confirm" {
   (multiplier, modulus) = (whole(3).pow(700), max_confirmed_modulus.add_int(each(0, 1)))
   expect as_good_as(multiplier, modulus, 4).grade(multiplier) is :accepted(_)
 }
@@ -113,7 +113,7 @@ test "a multiplier is accepted just if it's at least as good as the named one" {
 }
 
 // With x = 2^200, the multipliers x and x + 1 have the shortest vectors (x, -1) and (x + 1, -1).
-test "one that's worse by less than any float can show is rejected" {
+test "a multiplier that's worse than the named one by less than a float can show is rejected" {
   (worse, modulus) = (whole(1).shl(200), whole(1).shl(402).add(whole(1).shl(199)))
   better = worse.add_int(1)
   expect as_good_as(better, modulus, 2).grade(worse) is :rejected(_)

@@ -41,7 +41,7 @@ test "every modulus has narrow brackets" (limbs: List<u64>, shift: u8) {
   expect_narrow_brackets(big.Nat.from_limbs(limbs).shr(shift).to_integer().add_int(2))
 }
 
-test "so does each small one, and those around each power of two" {
+test "small moduli, and those around each power of two, have narrow brackets" {
   for modulus in 2..2000 { expect_narrow_brackets(whole(modulus)) }
   for bits in List.filled_by(300, at => at + 2) + [1023, 1024, 1025, 4096, 65536] {
     for step in -1..=1 { expect_narrow_brackets(whole(1).shl(bits).add_int(step)) }

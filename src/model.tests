@@ -21,6 +21,6 @@ test "rows far outside a float's range are pictured within it" {
   expect model.squared_heights[0] < 1e40
 }
 
-test "only wide gaps are narrowed" {
+test "a model narrows only the wide gaps between its rows' scales" {
   expect gap_closing_shifts([1000, 10, 1020, 1000, 5000]) == [934, 0, 934, 934, 4858]
 }

@@ -8,7 +8,7 @@ test "a whole number can be written in three ways" {
   expect decimal_of("2^0") == "1" and decimal_of("2^2-4") == "0"
 }
 
-test "anything else is refused" {
+test "text that's in none of a whole number's three forms is refused" {
   text = each(
     "",
     "-1",
@@ -35,9 +35,11 @@ test "anything else is refused" {
   expect parse_whole(text) is none
 }
 
-test "there's no limit on digits" { expect decimal_of("9".repeat(6000)) == "9".repeat(6000) }
+test "a whole number has no limit on its digits" {
+  expect decimal_of("9".repeat(6000)) == "9".repeat(6000)
+}
 
-test "what's printed reads back" (limbs: List<u64>) {
+test "a whole number that's printed reads back" (limbs: List<u64>) {
   number = big.Nat.from_limbs(limbs).to_integer()
   expect parse_whole(number.decimal()) == number
   expect parse_whole("0x{number.to_radix(16)}") == number

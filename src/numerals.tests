@@ -27,7 +27,7 @@ test "numbers are written as big integers write them" (
   )
 }
 
-test "so are those around each power of ten, and half of each" {
+test "numbers around each power of ten, and half of each, are written as big integers write them" {
   power = Integer.from_int(10).pow(each(0..77))
   for number in [power, power.mul_int(5)] {
     for step in -1..=1 { expect_written(number.add_int(step)) }

@@ -36,7 +36,7 @@ test "each prime of a large period is noticed" {
   }
 }
 
-test "it stops if a prime is missing, or doesn't belong" {
+test "setting up a prime modulus stops if a prime of M-1 is missing, or doesn't belong" {
   primes: List<Int> = each([2, 3, 5], [2, 3], [3, 5], [2, 3, 5, 7])
   is_stopped = stops(() => { _ = PrimeModulus(nat(61), primes.map(nat)) })
 

@@ -8,7 +8,7 @@ fn is_plain_prime(n: u64) -> Bool {
   n >= 2
 }
 
-test "it tells primes from composites, with and without small factors" {
+test "the prime test tells primes from composites, with and without small factors" {
   first: u64 = each(0, 4099 * 4099 - 2500, (1 << 32) - 2500)
   for n in first..first + 5000 {
     expect is_probable_prime(Nat.from_u64(n)) == is_plain_prime(n)
@@ -16,7 +16,7 @@ test "it tells primes from composites, with and without small factors" {
 }
 
 // The lists are A001262 and A217255 in the OEIS.
-test "each half of the test is wrong about just the numbers that it's known to be" {
+test "each half of the prime test is wrong about just the numbers that it's known to be" {
   var miller_rabin = List<u64>(), lucas = List<u64>()
   for half in 3..15_000 {
     n = 2 * u64(half) + 1
@@ -33,7 +33,7 @@ test "composites that pass Miller-Rabin are refused" {
   expect passes_miller_rabin(number) and not is_probable_prime(number)
 }
 
-test "large primes pass, and their squares don't" {
+test "large primes pass the prime test, and their squares don't" {
   prime = parse_nat(each("2^61-1", "2^64-59", "2^127-1", "2^128-159", "2^255-19", "2^1024-105"))
   expect is_probable_prime(prime)
   expect not is_probable_prime(prime.pow(2)) and not passes_lucas(prime.pow(2))

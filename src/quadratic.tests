@@ -4,7 +4,10 @@ type Entry = Int where -3 <= it <= 3
 
 // The claims don't rule out a stop, or a point that's past the bound. Each unit of a point
 // adds at least 5 to the length of these rows' sum, so no coordinate can be past 3.
-test "it lists just the points within the bound" (entries: [[Entry; 3]; 3], bound: u8) {
+test "the exact search lists just the points within the bound" (
+  entries: [[Entry; 3]; 3],
+  bound: u8,
+) {
   columns = List.filled_by(3, column => {
     List.filled_by(3, row => entries[row][column] + if row == column { 14 } else { 0 })
   })

@@ -153,11 +153,11 @@ test "an lcg's unfit multipliers are counted, and change nothing else" {
   expect_only_fit_to_compete(Generator.new_lcg(whole(each(256, 243, 324))))
 }
 
-test "so are an mcg's" {
+test "at a power of two, an mcg's unfit multipliers are counted, and change nothing else" {
   expect_only_fit_to_compete(Generator.new_binary_mcg(whole(each(256, 1024))) else panic("no mcg"))
 }
 
-test "and so they are with a prime modulus" {
+test "at a prime, an mcg's unfit multipliers are counted, and change nothing else" {
   expect_only_fit_to_compete(Generator.new_prime_mcg(whole(251), [nat(2), nat(5)]))
 }
 

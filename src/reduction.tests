@@ -55,7 +55,7 @@ test "reduction keeps the lattice, and leaves rows that are nearly perpendicular
   expect_reduced(sample.trial())
 }
 
-test "so it does where a float can't hold an entry" {
+test "reduction keeps the lattice and shortens its rows where a float can't hold an entry" {
   sample = Sample {
     bits: 255,
     is_power_of_two: true,

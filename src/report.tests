@@ -28,27 +28,30 @@ fn expect_plain_entries(multipliers: [Integer], modulus: Integer, last: Dimensio
   expect written == expected
 }
 
-test "it writes random multipliers' entries as the plain report does" {
+test "random multipliers' entries are the same in batches as one at a time" {
   bits = each(20, 48, 64, 127, 128, 256)
   var rng = random.new(5)
   multipliers = List.filled_by(110, at => samples.below(edit rng, bits + Int(at % 20 == 0)))
   expect_plain_entries(multipliers, whole(1).shl(bits).sub_int(bits % 2), each(2, 8), 3)
 }
 
-test "so it does for lopsided lattices" (sample: Sample, last: Dimension) {
+test "lopsided lattices' entries are the same in batches as one at a time" (
+  sample: Sample,
+  last: Dimension,
+) {
   multipliers = Shape.all.map(shape => Sample { ..sample, shape }.trial().multiplier)
   near = multipliers.flat_map(multiplier => List.filled_by(6, at => multiplier.add_int(at)))
   expect_plain_entries(near, sample.trial().modulus, last, 0)
 }
 
 // These have equal vectors, equal merits in two dimensions and shared factors.
-test "so it does for small moduli" {
+test "entries for small moduli are the same in batches as one at a time" {
   modulus = each(2, 36, 256, 1009, 7200)
   expect_plain_entries(List.filled_by(150, at => whole(at * 7)), whole(modulus), each(2, 4, 8), 0)
 }
 
 // Modulo 2 k^6, these have a squared length in dimension 3 that's k times the one in dimension 4.
-test "so it does where two dimensions tie for worst" {
+test "entries with a tie for the worst dimension are the same in batches as one at a time" {
   (modulus, multipliers) = each(
     (8192, [1224, 2216, 3102, 3348, 942, 1528]),
     (31250, [4487, 9827, 14605, 8735, 9580, 133]),

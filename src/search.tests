@@ -32,7 +32,7 @@ fn expect_same_as_plain(trial: Trial) {
 }
 
 // These are in The Art of Computer Programming, 3.3.4, Table 1, for dimensions 2 to 6.
-test "it finds Knuth's published lengths" {
+test "the search finds Knuth's published lengths" {
   mersenne = Integer.from_int((1 << 31) - 1)
   expect lengths_for(16807, mersenne)[..5] == [282475250, 408197, 21682, 4439, 895]
   expect lengths_for(48271, mersenne)[..5] == [1990735345, 1433881, 47418, 4404, 1402]
@@ -65,7 +65,7 @@ fn brute_force(multiplier: Int, modulus: Int) -> List<Int> {
   copy lengths[1..]
 }
 
-test "it agrees with brute force for every multiplier of every small modulus" {
+test "the search agrees with brute force for every multiplier of every small modulus" {
   for modulus in 2..70 {
     for multiplier in 0..=modulus {
       expect lengths_for(multiplier, Integer.from_int(modulus)) == brute_force(multiplier, modulus)
@@ -73,9 +73,11 @@ test "it agrees with brute force for every multiplier of every small modulus" {
   }
 }
 
-test "it agrees with the plain version" (sample: Sample) { expect_same_as_plain(sample.trial()) }
+test "the search agrees with the plain version" (sample: Sample) {
+  expect_same_as_plain(sample.trial())
+}
 
-test "it agrees with the plain version at real sizes, and where a float can't hold an entry" {
+test "the search agrees with the plain version at real sizes, and beyond a float's range" {
   (bits, scale) = each((u8(127), 1), (u8(255), 1), (u8(255), 5))
   sample = Sample { bits, is_power_of_two: each(true, false), shape: each(Shape.all), seed: 7 }
   expect_same_as_plain(sample.trial(scale))
@@ -83,7 +85,7 @@ test "it agrees with the plain version at real sizes, and where a float can't ho
 
 // Reducing each of these passes through a basis with long rows that are nearly parallel, and that
 // only a step too large for a matrix can shorten.
-test "it agrees with the plain version on sparse multipliers and their inverses" {
+test "the search agrees with the plain version on sparse multipliers and their inverses" {
   (modulus, multiplier) = each(
     ("2^148", "242767077346133409774358615342505988305628795"),
     ("2^152", "4943235858299813297942824492938675241718324055"),
@@ -108,7 +110,7 @@ test "it agrees with the plain version on sparse multipliers and their inverses"
 
 // With m = a^2 + d, the lattice has (a, -1) and (d, a). For a = 2^100 their squared lengths differ
 // only in the last few of 200 bits.
-test "it tells apart vectors whose lengths are equal as floats" {
+test "the search tells apart vectors whose lengths are equal as floats" {
   multiplier = Integer.from_int(1).shl(100)
   d = each(-2..=2)
   trial = Trial { multiplier, modulus: multiplier.pow(2).add_int(d) }
@@ -116,7 +118,7 @@ test "it tells apart vectors whose lengths are equal as floats" {
   expect_same_as_plain(trial)
 }
 
-test "it finds the shorter of two vectors, however near their lengths are" {
+test "the search finds the shorter of two vectors, however near their lengths are" {
   var rng = random.new(7)
   bits = each(60, 100, 700)
   for step_bits in 0..bits - 10 by bits / 60 {

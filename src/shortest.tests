@@ -21,18 +21,20 @@ fn expect_confirmed(trial: Trial) {
   }
 }
 
-test "it confirms the search's squared length, and refuses the next one up" (sample: Sample) {
+test "the exact check confirms the search's squared length, and refuses the next one up" (
+  sample: Sample,
+) {
   expect_confirmed(sample.trial())
 }
 
-test "so it does at real sizes, and where a float can't hold an entry" {
+test "the exact check confirms just the shortest length at real sizes, and beyond a float's range" {
   (bits, scale) = each((u8(127), 1), (u8(255), 1), (u8(255), 5))
   expect_confirmed(
     Sample { bits, is_power_of_two: true, shape: each(Shape.all), seed: 8 }.trial(scale)
   )
 }
 
-test "so it does for small moduli, which are full of ties" {
+test "the exact check confirms just the shortest length for small moduli, which are full of ties" {
   modulus = each(2, 3, 16, 31)
   for multiplier in 0..=modulus {
     expect_confirmed(Trial { multiplier: whole(multiplier), modulus: whole(modulus) })
@@ -40,7 +42,7 @@ test "so it does for small moduli, which are full of ties" {
 }
 
 // No vector is shorter than 1, so only the rows can be at fault.
-test "it refuses rows that aren't a basis of the lattice" {
+test "the exact check refuses rows that aren't a basis of the lattice" {
   var rng = random.new(9)
   trial = Trial { multiplier: samples.below(edit rng, 64), modulus: whole(1).shl(64) }
   var rows = copy bases_of(trial)[each(0..7)]

@@ -58,7 +58,7 @@ fn expect_verdicts_of(criteria: Criteria, multipliers: [Integer]) -> Int {
   screened.doubtful.size
 }
 
-test "it settles nearly all random multipliers, as exact grading would" {
+test "the sieve settles nearly all random multipliers, as exact grading would" {
   bits = each(31, 64, 127, 128, 256)
   modulus = whole(1).shl(bits).sub_int(bits % 2)
   var rng = random.new(2)
@@ -66,7 +66,7 @@ test "it settles nearly all random multipliers, as exact grading would" {
   expect expect_exact_verdicts(multipliers, modulus, each(0, 50), 8) <= 2
 }
 
-test "whatever it settles of lopsided lattices is right" (
+test "whatever the sieve settles of lopsided lattices is right" (
   sample: Sample,
   threshold: Percent,
   has_threshold: Bool,
@@ -81,14 +81,14 @@ test "whatever it settles of lopsided lattices is right" (
   }
 }
 
-test "whatever it settles for a small modulus is right" {
+test "whatever the sieve settles for a small modulus is right" {
   modulus = each(2, 3, 4, 7, 16, 101, 256)
   multipliers = List.filled_by(modulus + 3, whole)
   _ = expect_exact_verdicts(multipliers, whole(modulus), each(0, 50, 75, 100), 8)
 }
 
 // Modulo 7200, a squared length of 30 in dimension 4 has a merit of exactly 1/2.
-test "a merit that equals the threshold is handed back" {
+test "the sieve hands back a merit that equals the threshold" {
   expect expect_exact_verdicts(List.filled_by(3600, whole), whole(7200), 50, 4) > 0
 }
 
@@ -100,7 +100,7 @@ fn bar_with_square(square: F64) -> Bar {
 }
 
 // The sieve's floats can be off by `tolerance`, so it mustn't take a side on anything closer.
-test "so is one that's within the tolerance of it, in any dimension and on either side" {
+test "the sieve hands back a merit within the tolerance of its bar, in any dimension or direction" {
   (bits, last) = (each(40, 128, 256), each(2..=8))
   modulus = whole(1).shl(bits).sub_int(each(0, 189))
   plan = Plan.of(modulus, last) else panic("too large")
@@ -120,7 +120,7 @@ test "so is one that's within the tolerance of it, in any dimension and on eithe
 
 // A lopsided lattice misses any ordinary threshold, so a wrong rejection only shows at its own
 // merit.
-test "it never takes the wrong side of a threshold that's near a lopsided lattice's merit" (
+test "the sieve never takes the wrong side of a bar that's near a lopsided lattice's merit" (
   sample: Sample,
   last: Dimension,
   closeness: u8,
@@ -143,7 +143,7 @@ test "it never takes the wrong side of a threshold that's near a lopsided lattic
   }
 }
 
-test "it stops if the cascade loses a candidate" {
+test "the sieve stops if the cascade loses a candidate" {
   (modulus, is_lost) = (whole(1009), each(false, true))
   plan = Plan.of(modulus, 3) else panic("too large")
   is_stopped = stops(() => {
@@ -160,7 +160,7 @@ test "a modulus that's too large has no plan" {
   expect Plan.of(whole(1).shl(256).add_int(1), 8) is none
 }
 
-test "at a multiplier's merit, it settles nearly all random ones, as exact grading would" {
+test "at a multiplier's merit, the sieve settles nearly all random ones, as exact grading would" {
   bits = each(64, 127, 256)
   modulus = whole(1).shl(bits).sub_int(bits % 2)
   var rng = random.new(3)
@@ -169,7 +169,7 @@ test "at a multiplier's merit, it settles nearly all random ones, as exact gradi
 }
 
 // The named multiplier is one of those that are screened, so there's always a tie.
-test "whatever it settles at a lopsided lattice's merit is right" (
+test "whatever the sieve settles at a lopsided lattice's merit is right" (
   sample: Sample,
   last: Dimension,
 ) {
@@ -180,7 +180,7 @@ test "whatever it settles at a lopsided lattice's merit is right" (
   _ = expect_verdicts_at_merit(multipliers, trial.modulus, trial.multiplier, last)
 }
 
-test "so is whatever it settles at each merit of a small modulus" {
+test "whatever the sieve settles at each merit of a small modulus is right" {
   modulus = each(2, 3, 16, 61, 64)
   multipliers = List.filled_by(modulus, whole)
   for named in multipliers[..=modulus / 2] {

@@ -144,7 +144,7 @@ test "an mcg with a power of two is graded modulo a quarter of it" with scenario
   })
 }
 
-test "a multiplier that's 3 modulo 8 is unfit, though it has the period" with scenarios {
+test "an mcg's multiplier that's 3 modulo 8 is unfit, though it has the period" with scenarios {
   with_tool(() => {
     expected = """
       modulus 2147483648, dimensions up to 8, threshold 0
@@ -200,7 +200,7 @@ test "with a prime modulus, an unfit multiplier is listed with its period" with 
   })
 }
 
-test "it finds the primes that a period depends on" with scenarios {
+test "the primes that a period depends on are found without --factors" with scenarios {
   with_tool(() => {
     expected = """
       modulus 340282366920938463463374607431768211297, dimensions up to 8, threshold 0

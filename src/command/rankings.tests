@@ -19,7 +19,7 @@ const minimal_standards = """
 
   """
 
-test "it ranks multipliers from the command line or from its input" with scenarios {
+test "multipliers are ranked alike from the command line and from standard input" with scenarios {
   with_tool(() => {
     expected = CommandResult { stdout: minimal_standards }
     expect run_command("-m 2^31-1 -t 0.4 -d 3 16807 69621 48271") == expected

@@ -8,24 +8,44 @@ fn refusal(message: Str) -> CommandResult {
   CommandResult { exit_code: 2, stderr: "spectral: {message}\n" }
 }
 
-test "bad input gets a message and no ranking" with scenarios {
+test "the modulus has to be given, as a whole number from 2" with scenarios {
   with_tool(() => {
     for modulus in ["0", "1", "ten"] {
       expect run_command("-m {modulus} 3")
         == refusal("the modulus must be at least 2, and {number_forms}")
     }
 
+    expect run_command("3").exit_code == 2
+  })
+}
+
+test "a threshold above 1 is refused" with scenarios {
+  with_tool(() => {
     expect run_command("-m 7 -t 70 3")
       == refusal("the threshold must be a decimal from 0 to 1, such as 0.7")
+  })
+}
+
+test "a multiplier that can't be read is named, or its line is" with scenarios {
+  with_tool(() => {
     expect run_command("-m 7 3 -3") == refusal("the multiplier \"-3\" isn't {number_forms}")
     expect run_command("-m 7", input: "3\n\n4 5\n") == refusal("line 3 isn't {number_forms}")
+  })
+}
+
+test "input with no multipliers is refused" with scenarios {
+  with_tool(() => {
     expect run_command("-m 7", input: "# nothing\n") == refusal("no multipliers were given")
     expect run_command("-m 2^31-1", input: "# nothing yet\n\n")
       == refusal("no multipliers were given")
+  })
+}
+
+test "--dimensions and --top have to be in range" with scenarios {
+  with_tool(() => {
     expect run_command("-m 7 -d 9 3") == refusal("--dimensions must be 2 to 8 (see --help)")
     expect run_command("-m 7 -d 1 3") == refusal("--dimensions must be 2 to 8 (see --help)")
     expect run_command("-m 7 --top 0 3") == refusal("--top must be at least 1 (see --help)")
-    expect run_command("3").exit_code == 2
   })
 }
 
@@ -38,7 +58,7 @@ test "a comment doesn't hide lines that end with carriage returns" with scenario
   })
 }
 
-test "there's no other kind of generator" with scenarios {
+test "--generator refuses any kind but lcg and mcg" with scenarios {
   with_tool(() => {
     expect run_command("-m 2^32 --generator xorshift 5")
       == refusal("--generator has to be one of lcg, mcg (see --help)")
@@ -82,7 +102,7 @@ test "a factor has to be a prime of M-1" with scenarios {
   })
 }
 
-test "it asks for --factors if it needs them, and takes them in any order and form" with scenarios {
+test "--factors is asked for if it's needed, and is taken in any order and form" with scenarios {
   with_tool(() => {
     // This is 20 * (2^61 - 1) * (2^64 - 59) + 1.
     command =

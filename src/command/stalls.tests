@@ -25,7 +25,7 @@ test "a multiplier that's made for shifts and adds is graded like any other" wit
   })
 }
 
-test "it doesn't hold up a screening" with scenarios {
+test "multipliers that are made for shifts and adds don't hold up a screening" with scenarios {
   with_tool(() => {
     input = """
       2993155353253689176481225765565461888592943391965181
@@ -77,7 +77,7 @@ test "it doesn't hold up a screening" with scenarios {
   })
 }
 
-test "nor does the inverse of one, when --as-good-as names it" with scenarios {
+test "the inverse of a sparse multiplier doesn't stall when --as-good-as names it" with scenarios {
   with_tool(() => {
     expected = """
       modulus 1461501637330902918203684832716283019655932542976, dimensions up to 8, threshold 0.000000 (merit of 1120334131990127811380382201443231112980297436715)

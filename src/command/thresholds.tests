@@ -2,7 +2,7 @@
 import server/scenarios { CommandResult, run_command }
 import ../main { with_tool }
 
-test "it shows why a multiplier was rejected, and exits with 1 if all were" with scenarios {
+test "--show-rejected gives the vector, and the exit code is 1 if all are rejected" with scenarios {
   with_tool(() => {
     expected = """
       modulus 2147483648, dimensions up to 8, threshold 0.5
@@ -166,7 +166,7 @@ test "the named multiplier is graded on the generator's own lattice" with scenar
   })
 }
 
-test "it exits with 1 if none is as good as the named multiplier" with scenarios {
+test "the exit code is 1 if no candidate is as good as the named multiplier" with scenarios {
   with_tool(() => {
     expected = """
       modulus 18446744073709551616, dimensions up to 8, threshold 0.760215 (merit of 15074714826142052245)

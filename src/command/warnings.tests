@@ -4,14 +4,14 @@ import server/scenarios { CommandResult, run_command }
 import ../generator { Kind }
 import ../main { with_tool }
 
-test "it warns of a multiplier that shares a factor with the modulus" with scenarios {
+test "an entry warns if its multiplier shares a factor with the modulus" with scenarios {
   with_tool(() => {
     expect run_command("-m 2^32 1664526").stdout.contains("warning: it shares a factor")
     expect not run_command("-m 2^32 1664525").stdout.contains("warning")
   })
 }
 
-test "it warns if the named multiplier shares a factor with the modulus" with scenarios {
+test "the heading warns if the named multiplier shares a factor with the modulus" with scenarios {
   with_tool(() => {
     expected = """
       modulus 2147483648, dimensions up to 3, threshold 0.489712 (merit of 69070)
@@ -31,7 +31,8 @@ test "it warns if the named multiplier shares a factor with the modulus" with sc
   })
 }
 
-test "that warning has the multiplier unreduced, and a listed one keeps its own" with scenarios {
+test "the heading's warning has the multiplier unreduced, and an entry keeps its own"
+    with scenarios {
   with_tool(() => {
     expected = """
       modulus 10000000000, dimensions up to 3, threshold 0.621182 (merit of 13141592625)
@@ -52,7 +53,7 @@ test "that warning has the multiplier unreduced, and a listed one keeps its own"
   })
 }
 
-test "the warning is there even if no candidate is accepted" with scenarios {
+test "the heading warns of a shared factor even if no candidate is accepted" with scenarios {
   with_tool(() => {
     modulus = Integer.from_int(1).shl(1024)
     expected = """
@@ -107,7 +108,7 @@ test "no multiplier that shares a factor sets the threshold or is ranked without
 const search_notice = "spectral: searching for large primes of M-1, which may take minutes. "
   + "--factors can shorten the search\n"
 
-test "above 2^1024, it says when it has to search for the primes of M-1" with scenarios {
+test "above 2^1024, a search for the primes of M-1 is announced" with scenarios {
   with_tool(() => {
     modulus = Integer.from_int(1).shl(1279).sub_int(1).mul_int(2 * 1073748059).add_int(1)
     expected = """
