@@ -1,5 +1,5 @@
 // Writes many entries of a ranking, exactly as `entry.accepted_entry` would, from the vectors that
-// a finder gives. It declines any entry that floats leave in doubt.
+// a finder gives. It declines any entry that floats can't settle.
 import big { Nat }
 import ./cascade { Plan }
 import ./digits { bits_at }
@@ -67,7 +67,7 @@ pub fn Writer.find(edit self, listing: Listing, first: Size, count: Size) {
   if @screened != 0 { @finder.find(multipliers) }
 }
 
-// Returns false, and writes nothing, if the entry is in doubt.
+// Returns false, and writes nothing, if floats can't settle the entry.
 pub fn Writer.prepend_entry(
   edit self,
   edit page: Page,
@@ -160,8 +160,9 @@ fn Writer.is_surely_coprime(self, group: Int, lane: Lane) -> Bool {
   false
 }
 
-// The floats here and in entry.stet differ by far less than this fraction.
-const rounding_doubt = 1e-11
+// A merit or a gap that's worked out here differs from entry.stet's by far less than this fraction
+// of itself.
+const relative_figure_error = 1e-11
 
 simd fn Writer.work_out(edit self, group: Int, first_place: Size) {
   evidence = @finder.groups[group]
@@ -198,7 +199,7 @@ simd fn Writer.work_out(edit self, group: Int, first_place: Size) {
     })
   }
 
-  sure &= where_less(least * (1.0 + rounding_doubt), second_least)
+  sure &= where_less(least * (1.0 + relative_figure_error), second_least)
   place = List.filled_by(3, at => each_whole(k => bits_at([u64(first_place + k)], at)))
   @figures = Figures {
     group,
@@ -212,6 +213,6 @@ simd fn Writer.work_out(edit self, group: Int, first_place: Size) {
 // Clears the bit of any lane that's too near a half to call.
 inline fn surely_rounded(number: Lanes, edit sure: u64) -> Lanes {
   nearest = number.rounded()
-  sure &= where_less((number - nearest).abs() + number * rounding_doubt, all_lanes(0.5))
+  sure &= where_less((number - nearest).abs() + number * relative_figure_error, all_lanes(0.5))
   nearest
 }

@@ -59,9 +59,10 @@ pub inline fn Search.new<n, finds>(
 }
 
 // In each sound lane, lowers `least` to that of the shortest vector. It doesn't look for vectors
-// that are longer than `ceiling`, or in lanes where a row is already below `floor`.
-pub inline fn Search.measure(edit self, floor: F64, ceiling: Lanes) {
-  @bound = @least.or_lower(ceiling).only_in(@sound & ~where_less(@least, all_lanes(floor)))
+// that are longer than `longest`, or in lanes where a row is already below `too_short`. Both are
+// squared lengths.
+pub inline fn Search.measure(edit self, too_short: F64, longest: Lanes) {
+  @bound = @least.or_lower(longest).only_in(@sound & ~where_less(@least, all_lanes(too_short)))
   @run()
 }
 

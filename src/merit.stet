@@ -113,8 +113,8 @@ pub fn Bracket.new(dimension: Dimension, modulus: Integer) -> Bracket {
 
   // This comes from a few roundings of numbers up to about twice the modulus's bit length.
   logarithm = log2_of_best(dimension, modulus) + F64(fineness).log2()
-  doubt = (logarithm * F64(dimension)) * 1e-14
-  (low, high) = (exp2(logarithm - doubt), exp2(logarithm + doubt))
+  log_error = (logarithm * F64(dimension)) * 1e-14
+  (low, high) = (exp2(logarithm - log_error), exp2(logarithm + log_error))
 
   (gamma_above, gamma_below) = hermite_power(dimension)
   exact = Integer.from_int(fineness).pow(dimension).mul(modulus.mul(modulus).mul_int(gamma_above))
@@ -122,7 +122,7 @@ pub fn Bracket.new(dimension: Dimension, modulus: Integer) -> Bracket {
     and low.pow(dimension).mul_int(gamma_below).compare(exact) <= 0
     and high.sign() > 0
     and high.pow(dimension).mul_int(gamma_below).compare(exact) >= 0
-  if not is_between { panic("a logarithm is further off than its doubt") }
+  if not is_between { panic("a logarithm is further off than its allowed error") }
 
   proof {
     roots.same_power(low.value(), dimension)

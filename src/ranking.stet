@@ -275,7 +275,7 @@ fn Heat.record_screened(edit self, screened: Screened) {
   @tally.standings.add_screened(screened.multipliers, screened.merits)
   @contest.prune(edit @tally)
   spec settled = @tally.counts
-  for at, multiplier in screened.doubtful {
+  for at, multiplier in screened.unsettled {
     invariant @tally.counts.total() == settled.total() + at
     invariant @tally.counts.accepted >= settled.accepted
     invariant @tally.counts.rejected_in.sum() >= settled.rejected_in.sum()

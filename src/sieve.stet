@@ -17,12 +17,12 @@ import ./roots { Root }
 pub data Screened {
   // How many fell below the bar in each dimension.
   below_bar_in: [Int; max_dimension + 1] = [0; max_dimension + 1],
-  merits: List<F64> = [],        // Each that passed has its worst merit, squared, to `tolerance`,
-  multipliers: List<u64> = [],   // and `limb_count` limbs here.
-  doubtful: List<Integer> = [],  // These have to be graded exactly.
+  merits: List<F64> = [],         // Each that passed has its worst merit, squared, to `tolerance`,
+  multipliers: List<u64> = [],    // and `limb_count` limbs here.
+  unsettled: List<Integer> = [],  // Floats gave no verdict on these, so they need exact grading.
 }
 
-pub spec fn Screened.count(self) -> Int { @below_bar_in.sum() + @merits.size + @doubtful.size }
+pub spec fn Screened.count(self) -> Int { @below_bar_in.sum() + @merits.size + @unsettled.size }
 
 type Screener {
   plan: Plan,
@@ -68,7 +68,7 @@ pub fn Sieve.enter(edit self, multiplier: Nat) {
 
   @entered += 1
   if multiplier.bit_length() > @plan().width {
-    @screener.screened.doubtful.push(Integer.from_sign_and_magnitude(false, multiplier))
+    @screener.screened.unsettled.push(Integer.from_sign_and_magnitude(false, multiplier))
     return
   }
 
@@ -96,7 +96,7 @@ pub fn Sieve.finish(edit self) -> Screened {
 
   @cascade.finish(edit @screener)
   screened = replace(edit @screener.screened, Screened {})
-  judged = screened.below_bar_in.sum() + screened.merits.size + screened.doubtful.size
+  judged = screened.below_bar_in.sum() + screened.merits.size + screened.unsettled.size
   if judged != @entered { panic("the sieve lost count") }
 
   @entered = 0
@@ -111,7 +111,7 @@ Screener is Judge {
     for_each_bit(occupied & ~(short | long), at => {
       multiplier =
         List.filled_by(batch.multiplier_size(), place => batch.multiplier_digit(at, place))
-      @screened.doubtful.push(integer_of(multiplier))
+      @screened.unsettled.push(integer_of(multiplier))
     })
 
     if n == @plan.last_dimension { for_each_bit(long & occupied, at => @accept(batch, at)) }
@@ -127,13 +127,13 @@ simd fn Screener.measure<n>(self, edit batch: Batch<n>, reduced: [Change<n>]) ->
   for group, change in reduced {
     worst = if n == 2 { all_lanes(2.0) } else { group_of(batch.notes(), group) }
     var search = Search.new<n, 0>(change.rounded, @plan.rounded * @plan.rounded)
-    ceiling = worst * best
-    search.measure(cutoff.too_short, ceiling)
+    longest = worst * best
+    search.measure(cutoff.too_short, longest)
     worst.or_lower(search.least * (1.0 / best)).store_at(edit batch.notes(), group * lane_count)
 
     // Any nonzero vector that's too short is enough evidence, even in a lane that isn't sound.
     is_short = cutoff.missed_in(search.least)
-    is_long = search.sound & cutoff.met_in(search.least.or_lower(ceiling))
+    is_long = search.sound & cutoff.met_in(search.least.or_lower(longest))
     short |= is_short <<% (lane_count * group)
     long |= is_long <<% (lane_count * group)
   }

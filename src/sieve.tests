@@ -33,10 +33,10 @@ fn expect_verdicts_of(criteria: Criteria, multipliers: [Integer]) -> Int {
   for multiplier in multipliers { sieve.enter(multiplier.magnitude) }
   screened = sieve.finish()
 
-  var doubtful = copy screened.doubtful, rejected_in = [0; 9], at = 0
+  var unsettled = copy screened.unsettled, rejected_in = [0; 9], at = 0
   for multiplier in multipliers {
-    if doubtful.find(multiplier) is some(found) {
-      _ = doubtful.remove(found)
+    if unsettled.find(multiplier) is some(found) {
+      _ = unsettled.remove(found)
       continue
     }
 
@@ -54,8 +54,10 @@ fn expect_verdicts_of(criteria: Criteria, multipliers: [Integer]) -> Int {
     }
   }
 
-  expect doubtful.is_empty() and at == screened.merits.size and rejected_in == screened.below_bar_in
-  screened.doubtful.size
+  expect unsettled.is_empty()
+    and at == screened.merits.size
+    and rejected_in == screened.below_bar_in
+  screened.unsettled.size
 }
 
 test "the sieve settles nearly all random multipliers, as exact grading would" {
@@ -113,7 +115,7 @@ test "the sieve hands back a merit within the tolerance of its bar, in any dimen
       bar = bar_with_square(accepted.worst.rounded().powi(2) * (1.0 + offset * tolerance))
       var sieve = Sieve(plan, criteria.scale, bar)
       for _ in 0..lane_count { sieve.enter(multiplier.magnitude) }
-      expect sieve.finish() == Screened { doubtful: List.filled(lane_count, multiplier) }
+      expect sieve.finish() == Screened { unsettled: List.filled(lane_count, multiplier) }
     }
   }
 }

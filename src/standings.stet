@@ -129,7 +129,7 @@ fn floor_of(keys: [u64], entrants: Entrants, criteria: Criteria) -> F64 {
   }
 
   last_key = keys.max() else panic("no keys")
-  steps = max(Int(~last_key) - doubt(criteria), 0)
+  steps = max(Int(~last_key) - merit_error_steps(criteria), 0)
   floor = F64.from_bits(u64(steps))
   if floor.bits() != steps { panic("a merit isn't a number") }
 
@@ -144,16 +144,19 @@ fn floor_of(keys: [u64], entrants: Entrants, criteria: Criteria) -> F64 {
   floor
 }
 
-// A float's next one up is larger by a fraction of at least 2^-53.
-const sieve_doubt = (2.0 * tolerance).ldexp(53).to_int_clamped()
+// These errors are counted in steps from one float to the next. Each step is a fraction of at least
+// 2^-53, so this many cover the sieve's tolerance twice over.
+const sieve_error_steps = (2.0 * tolerance).ldexp(53).to_int_clamped()
 
-// A rounded squared merit is within this many steps of the exact one. A graded candidate's comes
-// from a few roundings of logarithms up to twice the modulus's bit length, and the second term is
-// hundreds of times what those can add up to.
-fn doubt(criteria: Criteria) -> Int {
+// A graded candidate's merit comes from a few roundings of logarithms up to twice the modulus's bit
+// length. This is hundreds of times what those can add up to.
+const error_steps_per_modulus_bit = 9000
+
+// A rounded squared merit is within this many steps of the exact one, whichever way it came.
+fn merit_error_steps(criteria: Criteria) -> Int {
   claim result >= allowed_error(criteria)
 
-  sieve_doubt + 9000 * criteria.modulus.magnitude.bit_length()
+  sieve_error_steps + error_steps_per_modulus_bit * criteria.modulus.magnitude.bit_length()
 }
 
 // Returns the candidates' numbers, in the memory that held their keys. It begins with the best
@@ -171,7 +174,7 @@ fn best_first(
   spec given = keys
   var order = keys
   mask = sort_with_numbers(edit order)
-  gap = 2 * u64(doubt(criteria)) + 2 * mask
+  gap = 2 * u64(merit_error_steps(criteria)) + 2 * mask
   runs = close_runs(order, count, gap)
   spec tagged = order
   for edit key in order { key &= mask }

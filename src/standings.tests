@@ -89,7 +89,7 @@ test "a worse candidate that's rounded up stays behind a better one that's round
 }
 
 // The claims about the order only hold if this does. A merit can be far below the smallest float.
-test "a graded candidate's rounded merit is within its doubt" (
+test "a graded candidate's rounded merit is well within its allowed error" (
   dimension: Dimension,
   seed: u32,
   size: u8,
@@ -108,7 +108,7 @@ test "a graded candidate's rounded merit is within its doubt" (
     worst: Merit(dimension, length, modulus),
   })
 
-  (steps, error) = (Int(~standings.graded_keys[0]), doubt(Criteria(modulus, 2)) / 16)
+  (steps, error) = (Int(~standings.graded_keys[0]), merit_error_steps(Criteria(modulus, 2)) / 16)
   low = floats.in_grains(F64.from_bits(u64(max(steps - error, 0))))
   high = floats.in_grains(F64.from_bits(u64(steps + error)))
 
