@@ -13,13 +13,19 @@ pub const max_groups = 8
 pub const batch_size = max_groups * lane_count
 
 // A step for one group has to wait for a division, so the processor is given several groups to
-// overlap. Larger matrices need fewer, and more wouldn't fit in its first cache.
-pub inline fn groups_in<n>() -> Size { min(24 / n, max_groups) }
+// overlap. Larger matrices need fewer, and more wouldn't fit in its first cache. So a batch's
+// groups have at most this many rows between them.
+const max_rows = 24
 
-// One number for each candidate, and room for a last group of lanes to spill over.
-pub type Strip<n> = [F64; lane_count * (min(24 / n, max_groups) + 1)]
+pub inline fn groups_in<n>() -> Size { min(max_rows / n, max_groups) }
 
-pub inline fn zero_strip<n>() -> Strip<n> { [0.0; lane_count * (min(24 / n, max_groups) + 1)] }
+// One number for each candidate, and room for a last group of lanes to spill over. An array's size
+// can't call `groups_in`, so this repeats it.
+pub type Strip<n> = [F64; lane_count * (min(max_rows / n, max_groups) + 1)]
+
+pub inline fn zero_strip<n>() -> Strip<n> { zero_array() }
+
+inline fn zero_array<size>() -> [F64; size] { [0.0; size] }
 
 // The digits of one place for all of the groups come before the next place's.
 inline fn index<n>(place: Int, group: Int) -> Int { place * groups_in<n>() + group }

@@ -2,7 +2,7 @@
 // a finder gives. It declines any entry that floats can't settle.
 import big { Nat }
 import ./cascade { Plan }
-import ./digits { bits_at }
+import ./digits { bits_at, most_decimal_digits }
 import ./finder { Finder }
 import ./grading { Criteria, Modulus }
 import ./lanes { Lane, Lanes, all_lanes, each_lane, if_less, lane_count, where_less, zeros }
@@ -39,12 +39,27 @@ pub type Writer {
   coordinates: List<Numeral> = [],  // Those of each row in turn.
 }
 
+// Apart from long numbers, an entry's first line has at most 64 bytes, a warning has 47, and the
+// titles of the columns have 60. This is their sum, rounded up.
+const top_text_size = 200
+
+// Apart from long numbers, a row has at most 47 bytes of figures, spaces and brackets. Each of up
+// to 8 coordinates adds 4, for its sign, its separator and a digit that's partly used.
+const row_text_size = 80
+
+fn most_entry_size(plan: Plan) -> Size {
+  digits = most_decimal_digits(plan.width)
+
+  // The top has the multiplier twice, and a title that's as wide as a squared length. A row has a
+  // squared length, and coordinates that together are no longer than the modulus.
+  (top, row) = (top_text_size + 3 * digits, row_text_size + 2 * digits)
+  top + (plan.last_dimension - 1) * row
+}
+
 pub fn Writer.new(plan: Plan, modulus: Modulus) -> Writer {
-  // A row has two numbers' worth of decimal digits, and the heading has three.
-  digits = plan.width * 10 / 33 + 1
   Writer {
     finder: Finder(plan, modulus),
-    entry_size: 200 + 3 * digits + (plan.last_dimension - 1) * (80 + 2 * digits),
+    entry_size: most_entry_size(plan),
     best_squared_lengths: List.filled_by(
       plan.last_dimension - 1,
       at => plan.best_squared_length(at + 2),

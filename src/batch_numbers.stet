@@ -4,9 +4,9 @@
 // checked and combined within a u64, so arithmetic on them is meant to wrap.
 import big { Nat }
 import ./batch { Strip, batch_size, max_groups, zero_strip }
-import ./digits { bits_at, digit_bits, unit_of }
+import ./digits { bits_at, digit_bits, most_decimal_digits, unit_of }
 import ./lanes { lane_count }
-import ./cascade { Plan }
+import ./cascade { Plan, max_modulus_bits }
 
 type Row = [u64; batch_size]
 
@@ -50,14 +50,19 @@ pub fn NumberReader.new(plan: Plan) -> NumberReader {
   }
 }
 
-// A line can't be read unless at least this many bytes of the text come before its end.
-pub const margin = 96
+// Decimal takes the most words.
+const max_word_count = most_decimal_digits(max_modulus_bits).ceil_div(8)
+
+// This many bytes of the text have to come before its first line. However short a line is, all of a
+// number's words are loaded from before its end, and that can be a byte early, for a CR. The rest
+// makes it a whole number of 32-byte vectors.
+pub const padding = (8 * max_word_count + 1).round_up(32)
 
 // Reads the lines that lie between each of `breaks` and the next, in the radix of the first. They
 // can end with CR LF if it does. Returns a bit for each one that it could read. The others' digits
 // mean nothing.
 pub simd fn NumberReader.read(edit self, text: [u8], breaks: [Size]) -> u64 {
-  require 2 <= breaks.size <= batch_size + 1, breaks[0] + 1 >= margin
+  require 2 <= breaks.size <= batch_size + 1, breaks[0] + 1 >= padding
 
   is_hexadecimal =
     text[breaks[0] + 1..].starts_with("0x") or text[breaks[0] + 1..].starts_with("0X")
@@ -93,8 +98,8 @@ pub simd fn NumberReader.read(edit self, text: [u8], breaks: [Size]) -> u64 {
   }
 
   for word, edit row in words {
-    shifted = text[margin - 1 - 8 * (word + 1)..]
-    for at in 0..count { row[at] = shifted.load_le64(ends[at] -% (margin - 1)) }
+    shifted = text[padding - 1 - 8 * (word + 1)..]
+    for at in 0..count { row[at] = shifted.load_le64(ends[at] -% (padding - 1)) }
   }
 
   for word, edit row in words {

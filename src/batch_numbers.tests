@@ -8,7 +8,7 @@ fn plan_for(bits: Int) -> Plan {
 
 // Whatever it reads, it reads as `parse_whole` does.
 fn read_lines(lines: [List<u8>], plan: Plan) -> List<Bool> {
-  var text = List.filled(margin, u8('7')), breaks: List<Size> = [margin - 1]
+  var text = List.filled(padding, u8('7')), breaks: List<Size> = [padding - 1]
   for line in lines {
     text.extend(line)
     breaks.push(text.size)

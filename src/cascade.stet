@@ -10,7 +10,7 @@ import ./lattice { Dimension }
 import ./merit { hermite_power }
 
 // Beyond this, too many bases come out of the batches skewed, and are handed back.
-const max_modulus_bits = 256
+pub const max_modulus_bits = 256
 
 // Setting up a cascade takes about as long as grading this many candidates exactly.
 pub const least_batch = 12

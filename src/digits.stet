@@ -68,3 +68,6 @@ pub fn put_digit(edit limbs: [u64], place: Size, digit: F64) {
   limbs[at] |= bits <<% shift
   if shift > 0 and bits >> (64 - shift) != 0 { limbs[at + 1] |= bits >> (64 - shift) }
 }
+
+// No number of this many bits is longer in decimal, since 10 / 33 is just above log10(2).
+pub fn most_decimal_digits(bits: Size) -> Size { bits * 10 / 33 + 1 }

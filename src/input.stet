@@ -2,7 +2,7 @@
 // file.
 import cores
 import io
-import ./batch_numbers { margin }
+import ./batch_numbers { padding }
 import ./lines { LineReader }
 import ./ranking { Contest, Tally }
 
@@ -22,7 +22,12 @@ pub fn enter_input(contest: Contest) -> Tally {
 
 // Pieces start small and grow with the input. So even a short input keeps every core busy, and the
 // floor has risen before the large ones begin.
-fn piece_size(position: Size, least: Size) -> Size { min(max(position / 16, least), 1 << 21) }
+fn piece_size(position: Size, least: Size) -> Size {
+  min(max(position / 16, least), max_piece_size)
+}
+
+// A piece of a pipe is held in memory until a core is done with it.
+const max_piece_size = 1 << 21
 
 // A sieve needs a few batches of lines to be worth setting up.
 const least_to_screen = 1 << 13
@@ -88,13 +93,13 @@ fn Stream.next(edit self) -> Lines? {
   size = ((wanted.find_last('\n') else arrived.find('\n')) else arrived.size - 1) + 1
   has_mark = @position == 0 and arrived.starts_with(byte_order_mark)
   var text = List<u8>()
-  text.reserve(margin + size + 1)
-  text.grow_to(margin, 0)
+  text.reserve(padding + size + 1)
+  text.grow_to(padding, 0)
   text.extend(arrived[..size])
   if text.last() != '\n' { text.push('\n') }
   @reader.skip(size)
   @position += size
-  Lines { text, start: margin + if has_mark { byte_order_mark.size } else { 0 } }
+  Lines { text, start: padding + if has_mark { byte_order_mark.size } else { 0 } }
 }
 
 // A piece of a file has the lines that start in this range.
@@ -127,20 +132,21 @@ fn next_range(edit from: Size, file_size: Size) -> Range? {
 const chunk_size = 1 << 16
 
 fn enter_range(file: io.File, range: Range, first_chunk_size: Size, edit reader: LineReader) {
-  var buffer = List.filled(margin + min(first_chunk_size, range.to - range.from + 128) + 1, u8(0))
+  var buffer = List.filled(padding + min(first_chunk_size, range.to - range.from + 128) + 1, u8(0))
   var at = first_line_start(file, range, edit buffer[..min(buffer.size, 1024)]) else return
   while at < range.to {
-    room = buffer.size - margin - 1
-    size = file.read_at(at, edit buffer[margin..margin + room])
+    room = buffer.size - padding - 1
+    size = file.read_at(at, edit buffer[padding..padding + room])
     if size == 0 { return }
 
     // This ends a last line that has no line feed, and is otherwise left out.
-    buffer[margin + size] = '\n'
-    arrived = buffer[margin..margin + size + Int(size < room and buffer[margin + size - 1] != '\n')]
+    buffer[padding + size] = '\n'
+    arrived =
+      buffer[padding..padding + size + Int(size < room and buffer[padding + size - 1] != '\n')]
     last = min(range.to - 1 - at, arrived.size)
     if (arrived[last..].find('\n').map(past => last + past) else arrived.find_last('\n'))
         is some(end) {
-      reader.enter(buffer[..=margin + end], margin)
+      reader.enter(buffer[..=padding + end], padding)
       if size < room and end + 1 >= size { return }
       at += end + 1
     } else {

@@ -124,6 +124,14 @@ test "the cores read a file of many pieces as one reader would" {
   expect reading == plain_reading(texts)
 }
 
+test "a pass has room for its breaks, however many a block of blank lines adds" {
+  var texts = List<Text>()
+  texts.grow_to(600, "")
+  (texts[0], texts[599]) = ("#".repeat(each(0..=64)), "5")
+  Fs.files["in"] = concat([texts.join("\n")])
+  expect read_in_ranges(io.open("in"), 1000, chunk_size) == plain_reading(texts)
+}
+
 test "the ranges cover a file" {
   size = each(0, 1, 8192, 8193, 1 << 30)
   var from: Size = 0, end = 0

@@ -1,7 +1,7 @@
 // Enters the multiplier on each line of some text. Blank lines are skipped, and # begins a comment.
 import masks
 import ./batch { batch_size }
-import ./batch_numbers { NumberReader, margin }
+import ./batch_numbers { NumberReader, padding }
 import ./numbers { parse_whole }
 import ./ranking { Heat, Tally }
 
@@ -25,12 +25,22 @@ pub fn LineReader.finish(take self) -> Outcome {
 // Line breaks are found this many at a time, or a few more.
 const breaks_per_pass = 4 * batch_size
 
+// Text is searched a block at a time, with a bit of a u64 for each byte.
+const block_size = 64
+
+// Storing this many at a time, whether they're there or not, saves mispredicting how many there
+// are.
+const breaks_per_store = 4
+
+// The last block of a pass can be all line feeds, and its last store can reach past them.
+const max_breaks = breaks_per_pass + block_size + breaks_per_store
+
 // Enters the lines from `start` on, the last of which ends with a line feed like the rest. What
 // comes before `start` is only padding.
 pub fn LineReader.enter(edit self, text: [u8], start: Size) {
-  require margin <= start <= text.size
+  require padding <= start <= text.size
 
-  var breaks: [Size; breaks_per_pass + 72] = [start - 1; breaks_per_pass + 72]
+  var breaks: [Size; max_breaks] = [start - 1; max_breaks]
   var count: Size = 1, scanned = start
   while not @has_bad_line and (scanned < text.size or count > 1) {
     find_breaks(text, edit scanned, edit breaks, edit count)
@@ -48,26 +58,25 @@ pub fn LineReader.enter(edit self, text: [u8], start: Size) {
 simd fn find_breaks(
   text: [u8],
   edit scanned: Size,
-  edit breaks: [Size; breaks_per_pass + 72],
+  edit breaks: [Size; max_breaks],
   edit count: Size,
 ) {
   var at = scanned, size = count
-  while size <= breaks_per_pass and at + 64 <= text.size {
-    block = text[at..at + 64]
+  while size <= breaks_per_pass and at + block_size <= text.size {
+    block = text[at..at + block_size]
     var found = masks.bitmask_x64(k => block[k] == '\n')
     end = size + found.count_ones()
 
-    // Storing four at a time, whether they're there or not, saves mispredicting how many there are.
     while size < end {
-      for k in 0..4 {
+      for k in 0..breaks_per_store {
         breaks[size + k] = at + masks.first_set_bit(found)
         found = masks.clear_first_set_bit(found)
       }
 
-      size += 4
+      size += breaks_per_store
     }
 
-    (at, size) = (at + 64, end)
+    (at, size) = (at + block_size, end)
   }
 
   while size <= breaks_per_pass and at < text.size {

@@ -13,9 +13,12 @@ fn expect_plain_entries(multipliers: [Integer], modulus: Integer, last: Dimensio
   contest.enter_all(edit tally, multipliers, 100)
   listing = contest.finish(tally).best
 
+  room = contest.plan.map(plan => Writer(plan, modulus).entry_size)
   var expected = ""
   for at in start..listing.size() {
-    expected.add(entry.accepted_entry(at + 1, listing.entrant(at).evidence(criteria), modulus))
+    text = entry.accepted_entry(at + 1, listing.entrant(at).evidence(criteria), modulus)
+    expected.add(text)
+    if listing.entrant(at) is :screened(_) { expect room is some(size) and text.size <= size }
   }
 
   var written = "", writer: Writer? = none
