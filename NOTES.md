@@ -28,7 +28,7 @@ With `--generator`, vectors and merits go by the graded modulus.
 - A multiplier that's supplied twice is listed twice.
 - Without `--generator`, a ranked multiplier that shares a factor with the modulus has a warning in
   its entry. With it, such a multiplier is unfit.
-- `--factors` can be given more than once, and all of its lists count. An empty item is bad input.
+- An empty item in `--factors` is bad input.
 - Bad input to `--generator`, `--factors` or `--as-good-as` is reported before any multiplier is
   read.
 - A vector's first nonzero coordinate is positive. If several are equally short, one is shown.
