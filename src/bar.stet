@@ -37,7 +37,6 @@ pub fn Bar.of_square(square: Fraction) -> Bar {
   claim result.square() == square.value()
 
   exact = Radical { above: square.numerator, below: square.denominator, degree: 1 }
-  proof roots.order_of_ratios(square.value(), square.value())
   Bar { exact, low: square, high: square }
 }
 
@@ -73,12 +72,14 @@ pub fn Bar.is_reached_by(self, squared_length: Integer, t: Dimension, scale: Sca
     least = ratio(fine_length.value(), bracket.high.value())
     most = ratio(fine_length.value(), bracket.low.value())
     merit.is_bracketed(squared_length.value(), bracket)
+
+    // The merit reaches the bar if bar <= high <= least <= merit,
     roots.order_of_ratios(@high.value(), least)
     roots.is_transitive(@square(), @high.value(), least)
-    roots.is_transitive(@square(), least, square)
+
+    // and misses it if merit <= most < low <= bar.
     roots.order_of_ratios(@low.value(), most)
     roots.is_transitive(square, most, @low.value())
-    roots.is_transitive(square, @low.value(), @square())
   }
 
   if fine_length.mul(@high.denominator).compare(@high.numerator.mul(bracket.high)) >= 0 {

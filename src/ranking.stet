@@ -277,7 +277,6 @@ fn Heat.record_screened(edit self, screened: Screened) {
   spec settled = @tally.counts
   for at, multiplier in screened.unsettled {
     invariant @tally.counts.total() == settled.total() + at
-    invariant @tally.counts.accepted >= settled.accepted
     invariant @tally.counts.rejected_in.sum() >= settled.rejected_in.sum()
 
     @grade(multiplier)
