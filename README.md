@@ -10,14 +10,18 @@ and ranks them by their worst dimension.
 
 ## Screening candidates
 Build the program with `stet build -o tmp/spectral`. This example screens a million random odd
-multipliers for a 64-bit generator that has an increment, and lists the best two. To run it, leave
-out the prompts `$` and `>`.
+multipliers for a 64-bit generator that has an increment, and lists the best two.
+
+```sh
+python3 -c 'import random
+random.seed(1)
+for _ in range(10**6): print(random.getrandbits(64) | 1)' |
+  tmp/spectral --modulus 2^64 --generator lcg --threshold 0.7 --top 2
+```
+
+It prints:
 
 ```
-$ python3 -c 'import random
-> random.seed(1)
-> for _ in range(10**6): print(random.getrandbits(64) | 1)' |
->   tmp/spectral --modulus 2^64 --generator lcg --threshold 0.7 --top 2
 modulus 18446744073709551616, dimensions up to 8, threshold 0.7
 generator lcg, period 18446744073709551616, graded modulo 18446744073709551616
 1,000,000 candidates: 20 accepted, 999,980 rejected
@@ -135,8 +139,13 @@ above the modulus, and is only counted or listed if you supply it as a candidate
 `--generator`, an A that shares a factor with the modulus still sets the threshold, and the report's
 second line warns of it.
 
+```sh
+tmp/spectral -m 2^31-1 -d 3 --as-good-as 69621 16807 48271
 ```
-$ tmp/spectral -m 2^31-1 -d 3 --as-good-as 69621 16807 48271
+
+It prints:
+
+```
 modulus 2147483647, dimensions up to 3, threshold 0.783629 (merit of 69621)
 2 candidates: 1 accepted, 1 rejected
   1 rejected in dimension 2

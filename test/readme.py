@@ -6,10 +6,10 @@ import re
 import subprocess
 
 readme = (pathlib.Path(__file__).parent.parent / "README.md").read_text()
-examples = re.findall(r"^```\n\$ (.*\n(?:> .*\n)*)((?:.*\n)*?)```$", readme, re.M)
-assert len(examples) == readme.count("\n$ ") > 0
+examples = re.findall(r"^```sh\n([^`]*)```\n\nIt prints:\n\n```\n([^`]*)```$", readme, re.M)
+assert len(examples) == readme.count("```sh") > 0
 
-for prompted, shown in examples:
-    command = prompted.replace("\n> ", "\n").replace("tmp/spectral", '"$PROGRAM"')
+for example, shown in examples:
+    command = example.replace("tmp/spectral", '"$PROGRAM"')
     done = subprocess.run(command, shell=True, capture_output=True, text=True, timeout=300)
     assert (done.returncode, done.stdout, done.stderr) == (0, shown, ""), (command, done)
