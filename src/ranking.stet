@@ -287,6 +287,7 @@ fn Heat.grade(edit self, multiplier: Integer) {
   claim @tally.counts.total() == (old @tally).counts.total() + 1
   claim @tally.counts.unfit == (old @tally).counts.unfit
   claim @tally.counts.accepted >= (old @tally).counts.accepted
+  claim @tally.counts.rejected_in.sum() >= (old @tally).counts.rejected_in.sum()
 
   match @contest.criteria.grade(multiplier) {
     :accepted(accepted) => {
